@@ -1,0 +1,72 @@
+// The geometry of one triangle.
+//
+// Positions are stored as F32s, but the arithmetic is in F64s. A product of up to six F32s neither
+// overflows nor vanishes there, so nothing here depends on a mesh's units. The functions are inline
+// and have no early returns, so that the search can run them in vector lanes.
+import vectors { Vec3 }
+
+pub type Position = Vec3<F32>
+pub type Vector = Vec3<F64>
+
+// Seen from the front, the corners go counterclockwise.
+pub data Triangle { a: Vector, b: Vector, c: Vector }
+
+// A point on a triangle, as the shares of corners b and c in it, and how far it is from a query.
+pub data Spot { b_share: F64, c_share: F64, distance_squared: F64 }
+
+pub inline fn Spot.a_share(self) -> F64 { 1.0 - @b_share - @c_share }
+
+// The side that a compatible triangle faces: within some angle of `normal`, whose length is 1.
+pub data Cone { normal: Vector, min_cosine: F64 }
+
+pub inline fn Triangle.of(a: Position, b: Position, c: Position) -> Triangle {
+  Triangle { a: a.to_f64(), b: b.to_f64(), c: c.to_f64() }
+}
+
+// Points out of the front. Its length is twice the triangle's area.
+pub inline fn Triangle.normal(self) -> Vector { (@b - @a).cross(@c - @a) }
+
+// However wide the cone is, this is false of a triangle that's edge-on, faces away or has no area.
+pub inline fn Triangle.faces(self, cone: Cone) -> Bool {
+  normal = @normal()
+  along = normal.dot(cone.normal)
+  (along > 0.0) & (along * along >= cone.min_cosine * cone.min_cosine * normal.length_squared())
+}
+
+// The closest point is on an edge, or else straight below `point`. Each candidate's distance is
+// measured to a real point of the triangle, so rounding in a sliver can't make it seem too close.
+pub inline fn Triangle.closest_to(self, point: Vector) -> Spot {
+  ab = @b - @a
+  ac = @c - @a
+  ap = point - @a
+
+  on_ab = share_along(ab, ap)
+  on_ac = share_along(ac, ap)
+  on_bc = share_along(@c - @b, point - @b)
+  on_edge = closer(
+    closer(spot_at(ab, ac, ap, on_ab, 0.0), spot_at(ab, ac, ap, 0.0, on_ac)),
+    spot_at(ab, ac, ap, 1.0 - on_bc, on_bc),
+  )
+
+  // With no area the shares are NaNs, which aren't inside.
+  normal = @normal()
+  across = ap.cross(normal) * (1.0 / normal.length_squared())
+  below = spot_at(ab, ac, ap, -ac.dot(across), ab.dot(across))
+  is_inside = (below.b_share >= 0.0) & (below.c_share >= 0.0) & (below.a_share() >= 0.0)
+  if is_inside { closer(on_edge, below) } else { on_edge }
+}
+
+// How far along `edge`, from 0 to 1, its closest point to `offset` is. It's 0 if it has no length.
+inline fn share_along(edge: Vector, offset: Vector) -> F64 {
+  share = offset.dot(edge) / edge.length_squared()
+  from_start = if share > 0.0 { share } else { 0.0 }
+  if from_start < 1.0 { from_start } else { 1.0 }
+}
+
+inline fn spot_at(ab: Vector, ac: Vector, ap: Vector, b_share: F64, c_share: F64) -> Spot {
+  Spot { b_share, c_share, distance_squared: (ap - ab * b_share - ac * c_share).length_squared() }
+}
+
+inline fn closer(first: Spot, second: Spot) -> Spot {
+  if second.distance_squared < first.distance_squared { second } else { first }
+}

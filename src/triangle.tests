@@ -1,0 +1,58 @@
+import arrays
+import vectors { vec3 }
+import ./plain
+
+const flat = Triangle { a: vec3(0.0, 0.0, 0.0), b: vec3(4.0, 0.0, 0.0), c: vec3(0.0, 4.0, 0.0) }
+
+fn closest_on_flat(x: F64, y: F64, z: F64) -> (F64, F64, F64) {
+  spot = flat.closest_to(vec3(x, y, z))
+  (spot.b_share, spot.c_share, spot.distance_squared)
+}
+
+test "the closest point may be inside, at a corner or on an edge" {
+  expect closest_on_flat(1.0, 2.0, 3.0) == (0.25, 0.5, 9.0)
+  expect closest_on_flat(-1.0, -1.0, 0.0) == (0.0, 0.0, 2.0)
+  expect closest_on_flat(6.0, -1.0, 0.0) == (1.0, 0.0, 5.0)
+  expect closest_on_flat(0.0, 7.0, 0.0) == (0.0, 1.0, 9.0)
+  expect closest_on_flat(1.0, -2.0, 0.0) == (0.25, 0.0, 4.0)
+  expect closest_on_flat(-2.0, 3.0, 0.0) == (0.0, 0.75, 4.0)
+  expect closest_on_flat(3.0, 3.0, 1.0) == (0.5, 0.5, 3.0)
+}
+
+// On a small grid, corners often coincide or line up.
+type Step = Int where -3 <= it <= 3
+data GridPoint { x: Step, y: Step, z: Step }
+
+fn GridPoint.scaled(self, unit: F64) -> Vector {
+  (vec3(F64(@x), F64(@y), F64(@z)) * unit).to_f32().to_f64()
+}
+
+test "the closest point is on the triangle, and as close as the plain one, in any units" (
+  corners: [GridPoint; 3],
+  query: GridPoint,
+) {
+  for unit in [1.0, 0.1, 1e-37, 1e38] {
+    [a, b, c] = arrays.map(corners, corner => corner.scaled(unit))
+    point = query.scaled(unit)
+    spot = Triangle { a, b, c }.closest_to(point)
+    expect spot.a_share() >= -1e-15 and spot.b_share >= 0.0 and spot.c_share >= 0.0
+
+    expected = plain.distance(point, a, b, c)
+    found = a * spot.a_share() + b * spot.b_share + c * spot.c_share
+    expect (spot.distance_squared.sqrt() - expected).abs() <= 1e-7 * unit
+    expect ((found - point).length() - expected).abs() <= 1e-7 * unit
+  }
+}
+
+test "a triangle faces the cones that hold its normal" {
+  tilted = vec3(0.6, 0.0, 0.8)
+  expect flat.faces(Cone { normal: tilted, min_cosine: 0.79 })
+  expect not flat.faces(Cone { normal: tilted, min_cosine: 0.81 })
+}
+
+test "no cone accepts a triangle that faces away, is edge-on or has no area" {
+  min_cosine = each(0.5, 0.0, -1.0)
+  expect not flat.faces(Cone { normal: vec3(0.0, 0.0, -1.0), min_cosine })
+  expect not flat.faces(Cone { normal: vec3(1.0, 0.0, 0.0), min_cosine })
+  expect not Triangle { ..flat, c: flat.b }.faces(Cone { normal: vec3(0.0, 0.0, 1.0), min_cosine })
+}
