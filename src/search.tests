@@ -1,0 +1,89 @@
+import arrays
+import random
+import ./plain
+
+data Soup { positions: List<Position> = [], triangles: List<Corners> = [] }
+
+fn random_vector(edit rng: random.Rng) -> Vector { vec3(rng.normal(), rng.normal(), rng.normal()) }
+
+// Small triangles for the most part, with some large ones, slivers, lines and points.
+fn random_soup(edit rng: random.Rng, count: Size, unit: F64, center: Vector) -> Soup {
+  var soup = Soup {}
+  for at in 0..count {
+    a = center + random_vector(edit rng) * unit
+    size = if rng.chance(0.05) { unit } else { 0.1 * unit }
+    b = a + random_vector(edit rng) * size
+    c = a + random_vector(edit rng) * size
+    corners = match rng.below(12) {
+      0 => [a, a, a]
+      1 => [a, b, b]
+      2 => [a, b, a.mix(b, 0.3)]
+      else => [a, b, c]
+    }
+
+    for corner in corners { soup.positions.push(corner.to_f32()) }
+    soup.triangles.push([u32(3 * at), u32(3 * at + 1), u32(3 * at + 2)])
+  }
+
+  soup
+}
+
+// Infinite if the triangle is turned more than `max_degrees` from the normal.
+fn Soup.plain_distance(self, corners: Corners, point: Vector, facing: (Vector, F64)?) -> F64 {
+  [a, b, c] = arrays.map(corners, corner => @positions[corner].to_f64())
+  if facing is some((normal, max_degrees)) {
+    degrees = plain.degrees_from(normal, a, b, c) else return F64.infinity()
+    if degrees > max_degrees { return F64.infinity() }
+  }
+
+  plain.distance(point, a, b, c)
+}
+
+fn compare_with_plain_search(seed: Int, count: Size, unit: F64, center: Vector) {
+  var rng = random.new(seed)
+  soup = random_soup(edit rng, count, unit, center)
+  index = Index.new(soup.positions, soup.triangles)
+  for _ in 0..12 {
+    point = center + random_vector(edit rng) * unit
+    reach = if rng.chance(0.5) { F64.infinity() } else { rng.float() * unit }
+    normal = random_vector(edit rng).normalize_or_zero()
+    facing = if rng.chance(0.25) { none } else { some((normal, 5.0 + 85.0 * rng.float())) }
+
+    var least = F64.infinity()
+    for corners in soup.triangles {
+      least = min(least, soup.plain_distance(corners, point, facing))
+    }
+
+    cone = facing.map(((_, degrees)) => Cone { normal, min_cosine: degrees.to_radians().cos() })
+    found = index.closest(point, cone, reach)
+    expect (found is not none) == (least.is_finite() and least <= reach)
+    if found is some(hit) {
+      expect hit.spot.distance_squared.sqrt().is_near(least, 1e-6 * unit)
+      expect soup.plain_distance(hit.corners, point, facing).is_near(least, 1e-6 * unit)
+    }
+  }
+}
+
+test "the closest distance matches a plain search" (seed: u32, count: u8) {
+  compare_with_plain_search(seed, count, 1.0, Vector.zero())
+}
+
+test "it matches where a packet or a level of the tree fills up" {
+  compare_with_plain_search(1, each(0, 1, 8, 9, 64, 65, 512, 513, 4097), 1.0, Vector.zero())
+}
+
+test "it matches in any units, and far from the origin" {
+  for unit in [1e-30, 1e-3, 1e3, 1e30] { compare_with_plain_search(2, 200, unit, Vector.zero()) }
+  compare_with_plain_search(3, 200, 1.0, vec3(1e5, -1e5, 1e4))
+}
+
+test "a triangle at exactly the reach is found" {
+  index = Index.new([vec3(0.0, 0.0, 0.0), vec3(1.0, 0.0, 0.0), vec3(0.0, 1.0, 0.0)], [[0, 1, 2]])
+  expect index.closest(vec3(0.25, 0.25, 2.0), none, 2.0) is not none
+  expect index.closest(vec3(0.25, 0.25, 2.0), none, 1.999) is none
+}
+
+test "triangles that all lie in one point are found" {
+  index = Index.new([vec3(1.0, 1.0, 1.0)], List.filled(100, [0, 0, 0]))
+  expect index.closest(vec3(1.0, 1.0, 3.0), none, 9.0)?.spot.distance_squared == 4.0
+}
