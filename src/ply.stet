@@ -1,0 +1,98 @@
+// A PLY file in memory. Each property is a column, so one can be read, dropped or added without
+// disturbing the others.
+
+// Says what's wrong with a file's contents.
+pub data Invalid { message: Text }
+
+pub table Format | keyword: Str {
+  ascii          | "ascii"
+  binary         | "binary_little_endian"
+}
+
+pub table Kind | keyword: Str | size: Size {
+  int8         | "char"       | 1
+  uint8        | "uchar"      | 1
+  int16        | "short"      | 2
+  uint16       | "ushort"     | 2
+  int32        | "int"        | 4
+  uint32       | "uint"       | 4
+  float32      | "float"      | 4
+  float64      | "double"     | 8
+}
+
+pub fn Kind.is_float(self) -> Bool { self is :float32 | :float64 }
+
+// Reads the little-endian number at `at`. An F64 holds every kind exactly.
+pub inline fn Kind.load(self, bytes: [u8], at: Size) -> F64 {
+  match self {
+    :int8 => F64(i8.wrap(bytes[at]))
+    :uint8 => F64(bytes[at])
+    :int16 => F64(i16.wrap(bytes.load_le16(at)))
+    :uint16 => F64(bytes.load_le16(at))
+    :int32 => F64(i32.wrap(bytes.load_le32(at)))
+    :uint32 => F64(bytes.load_le32(at))
+    :float32 => F64(F32.from_bits(bytes.load_le32(at)))
+    :float64 => F64.from_bits(bytes.load_le64(at))
+  }
+}
+
+// Appends `number` in little-endian order. Returns false if this kind has no such integer.
+pub fn Kind.put_int(self, number: Int, edit bytes: List<u8>) -> Bool {
+  fits = match self {
+    :int8 => i8.of(number) is not none
+    :uint8 => u8.of(number) is not none
+    :int16 => i16.of(number) is not none
+    :uint16 => u16.of(number) is not none
+    :int32 => i32.of(number) is not none
+    :uint32 => u32.of(number) is not none
+    :float32 | :float64 => false
+  }
+
+  if fits { bytes.extend(u64.wrap(number).le_bytes()[..@size]) }
+  fits
+}
+
+pub data Column {
+  name: Text,
+  kind: Kind,
+  bytes: List<u8> = [],  // The items of all the rows, in little-endian order.
+
+  // Only a list property has these: the kind of its lengths, and how many items each row ends at.
+  length_kind: Kind? = none,
+  ends: List<Size> = [],
+}
+
+pub inline fn Column.item(self, at: Size) -> F64 { @kind.load(@bytes, at * @kind.size) }
+
+// The row's first item, and the one after its last.
+pub inline fn Column.span(self, row: Size) -> (Size, Size) {
+  if @length_kind is none { return (row, row + 1) }
+  (if row == 0 { 0 } else { @ends[row - 1] }, @ends[row])
+}
+
+pub data Element { name: Text, rows: Size, columns: List<Column> = [] }
+
+// Finds a property that has one number in each row.
+pub fn Element.scalar(self, name: Str) -> read Column? {
+  column = try @columns.first_where(column => column.name == name)
+  if column.length_kind is not none {
+    fail Invalid { message: "{@name} property {name} is a list" }
+  }
+
+  column
+}
+
+pub fn Element.required(self, name: Str) -> read Column {
+  @scalar(name) else fail Invalid { message: "there's no {@name} property {name}" }
+}
+
+pub data Ply {
+  format: Format,
+  comments: List<List<u8>> = [],  // Whole lines, which can name a texture, for instance.
+  elements: List<Element> = [],
+}
+
+pub fn Ply.element(self, name: Str) -> edit Element fails Invalid {
+  @elements.first_where(element => element.name == name)
+    else fail Invalid { message: "there's no {name} element" }
+}
