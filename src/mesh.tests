@@ -1,0 +1,36 @@
+import ./ply_reader
+import ./samples
+
+const square = "0 0 0, 1 0 0, 1 1 0, 0 1 0"
+
+test "triangles and quads are read" {
+  (mesh, faces) = Mesh.from_ply(samples.file("x y z", square, "0 1 2 3 0, 3 2 1 0"))
+  expect mesh.positions[2] == vec3(1.0, 1.0, 0.0)
+  expect mesh.triangles == [[0, 1, 2], [0, 2, 3], [3, 2, 1]]
+  expect faces == [0, 0, 1]
+}
+
+test "both halves of a concave quad face its way, whichever corner comes first" {
+  face = each("0 1 2 3 0", "1 2 3 0 0", "2 3 0 1 0", "3 0 1 2 0")
+  (mesh, _) = Mesh.from_ply(samples.file("x y z", "0 0 0, 4 0 0, 1 1 0, 0 4 0", face))
+  expect mesh.triangles.all(corners => mesh.triangle(corners).normal().z > 0.0)
+}
+
+fn problem_after_replacing(part: Str, by: Str) -> Text {
+  file = ply_reader.parse(samples.text("x y z", square, "0 1 2 0").replace(part, by))
+  _ = Mesh.from_ply(file) catch e { return e.message }
+  "none"
+}
+
+test problem_after_replacing {
+  "vertex_indices", "vertex_index" => "none"
+  "vertex_indices", "corners"      => "there's no face property vertex_indices"
+  "uchar int", "uchar float"       => "face property vertex_indices isn't a list of integers"
+  "element face", "element edge"   => "there's no face element"
+  "float z", "float w"             => "there's no vertex property z"
+  "1 1 0", "1 nan 0"               => "vertex 2: x, y, z have to be finite 32-bit floats"
+  "3 0 1 2", "3 0 1 4"             => "face 0 uses vertex 4, which doesn't exist"
+  "3 0 1 2", "3 0 1 -1"            => "face 0 uses vertex -1, which doesn't exist"
+  "3 0 1 2", "2 0 1"               => "face 0 has 2 corners, and not 3 or 4"
+  "3 0 1 2", "5 0 1 2 3 0"         => "face 0 has 5 corners, and not 3 or 4"
+}

@@ -1,0 +1,28 @@
+// Builds small PLY files for the tests.
+import ./ply { Ply }
+import ./ply_reader
+
+fn declaration(name: Str) -> Text {
+  is_color = name is "red" | "green" | "blue" | "alpha"
+  kind = if is_color { "uchar" } else if name.starts_with("bone") { "int" } else { "float" }
+  "property {kind} {name}\n"
+}
+
+// `names` are the vertex properties. Rows are separated by commas, and a face is its corners,
+// followed by its material.
+pub fn text(names: Str, vertices: Str, faces: Str) -> Text {
+  vertex_rows = vertices.split(',').filter(row => not row.is_blank()).map(row => "{row.trim()}\n")
+  face_rows = faces.split(',')
+    .filter(row => not row.is_blank())
+    .map(row => "{row.words().count() - 1} {row.trim()}\n")
+
+  var out = "ply\nformat ascii 1.0\nelement vertex {vertex_rows.size}\n"
+  for name in names.words() { out.add(declaration(name)) }
+  out.add("element face {face_rows.size}\nproperty list uchar int vertex_indices\n")
+  out.add("property uchar material_index\nend_header\n")
+  out + vertex_rows.join("") + face_rows.join("")
+}
+
+pub fn file(names: Str, vertices: Str, faces: Str) -> Ply {
+  ply_reader.parse(text(names, vertices, faces))
+}
