@@ -1,0 +1,56 @@
+// A color and bone weights while they're being blended. They're only rounded once, at the end.
+import arrays
+import vectors { Vec4 }
+import ./skin { BoneLimit, Pull, Skin, Strength }
+
+pub data Influence { bone: u16, share: F64 }
+
+pub data Detail {
+  color: Vec4<F64> = Vec4.zero(),    // Red, green, blue and alpha, from 0 to 255.
+  influences: List<Influence> = [],  // One for each bone. Once it's blended, their shares total 1.
+}
+
+// Mixes in `share` of another detail. The shares in one blend should total 1.
+pub fn Detail.add(edit self, other: Detail, share: F64) {
+  @color += other.color * share
+  for influence in other.influences { @add_bone(influence.bone, influence.share * share) }
+}
+
+pub fn Detail.add_bone(edit self, bone: u16, share: F64) {
+  if share <= 0.0 { return }
+  if edit @influences.first_where(each => each.bone == bone) is some(known) {
+    known.share += share
+  } else {
+    @influences.push(Influence { bone, share })
+  }
+}
+
+pub fn Detail.rounded_color(self) -> [u8; 4] {
+  arrays.map([@color.x, @color.y, @color.z, @color.w], channel => {
+    u8(channel.round().to_int(0, 255) else panic("a blend stays between its colors"))
+  })
+}
+
+// The strength of a bone that has a vertex to itself.
+const whole = 1 << 30
+
+pub fn Detail.skin(self, limit: BoneLimit) -> Skin {
+  claim result.weights.size <= limit
+
+  pulls = @influences.filter_map(influence => {
+    rounded = (influence.share * F64(whole)).round().to_int() else panic("a share is at most 1")
+    if rounded == 0 { none } else { Pull { bone: influence.bone, strength: Strength(rounded) } }
+  })
+
+  Skin.of(pulls, limit)
+}
+
+// The share that belonged to bones which `finished` doesn't have.
+pub fn Detail.share_lost_in(self, finished: Skin) -> F64 {
+  var lost = 0.0
+  for influence in @influences {
+    if not finished.weights.any(weight => weight.bone == influence.bone) { lost += influence.share }
+  }
+
+  lost
+}
