@@ -1,0 +1,60 @@
+import ./ply_reader
+import ./samples
+import ./triangle { Spot }
+
+// The weights are on three different scales. The last vertex is a prop's, and has none.
+fn sample() -> Text {
+  samples.text(
+    "x y z red green blue bone0 weight0 bone1 weight1",
+    "0 0 0 200 0 0 4 1 -1 0, 1 0 0 0 100 0 5 51 4 204, 0 1 0 0 0 40 6 3 6 3, 0 0 1 0 0 0 0 0 0 0",
+    "0 1 2 0, 0 1 3 7",
+  )
+}
+
+const middle = Hit {
+  corners: [0, 1, 2],
+  spot: Spot { b_share: 0.25, c_share: 0.25, distance_squared: 0.0 },
+}
+
+test "the corners are blended, whatever scale each one's weights are on" {
+  file = ply_reader.parse(sample())
+  detail = Original.from_ply(file, [7]).detail_at(middle)
+  expect detail.rounded_color() == [100, 25, 10, 255]
+  expect detail.influences.map(each => (each.bone, each.share)) == [(4, 0.7), (5, 0.05), (6, 0.25)]
+}
+
+test "faces are excluded by their material" {
+  file = ply_reader.parse(sample())
+  original = Original.from_ply(file, [7])
+  expect original.allowed == [[0, 1, 2]] and original.excluded == [[0, 1, 3]]
+}
+
+test "colors may be floats or 16 bits, and alpha is carried" {
+  (kind, full, fifth) = each(("float", "1", "0.2"), ("ushort", "65535", "13107"))
+  vertex = "0 0 0 {full} 0 {fifth} {fifth} 0 1"
+  text = samples.text("x y z red green blue alpha bone0 weight0", "{vertex},".repeat(3), "0 1 2 0")
+  file = ply_reader.parse(text.replace("property uchar", "property {kind}"))
+  expect Original.from_ply(file, []).detail_at(middle).rounded_color() == [255, 0, 51, 51]
+}
+
+fn problem_with(part: Str, by: Str, excluded: [Int]) -> Text {
+  file = ply_reader.parse(sample().replace(part, by))
+  _ = Original.from_ply(file, excluded) catch e { return e.message }
+  "none"
+}
+
+test problem_with {
+  "ply", "ply", []               => "vertex 3 has no bone weights"
+  "ply", "ply", [7, 8]           => "no face has material 8"
+  "ply", "ply", [7, 0]           => "there are no faces left to transfer from"
+  "material_index", "group", [7] => "there's no face property material_index"
+  "green", "lime", [7]           => "there's no vertex property green"
+  "uchar red", "float red", [7]  => "vertex 0 has a color that's out of range"
+  "bone1", "bone2", [7]          => "there's no vertex property bone1"
+  "weight", "mass", [7]          => "there's no vertex property weight0"
+  "5 51", "5 -51", [7]           => "vertex 1 has a negative or unusable weight"
+  "5 51", "5 nan", [7]           => "vertex 1 has a negative or unusable weight"
+  "5 51", "5 inf", [7]           => "vertex 1 has a negative or unusable weight"
+  "5 51", "65536 51", [7]        => "vertex 1 has a bone that isn't from 0 to 65535"
+  "5 51", "65535 51", [7]        => "none"
+}
