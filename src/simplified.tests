@@ -1,0 +1,39 @@
+import vectors { vec3 }
+import ./samples
+
+fn normals_of(names: Str, vertices: Str, faces: Str) -> List<Vector?> {
+  Simplified.from_ply(samples.file(names, vertices, faces)).vertices.map(vertex => vertex.normal)
+}
+
+const up = vec3(0.0, 0.0, 1.0)
+
+// Two slopes of a roof, each with its own copy of the ridge.
+const roof = "0 0 1, 0 1 1, -2 0 0, -0 0 1, 2 0 0, 0 1 1"
+const roof_faces = "0 1 2 0, 3 4 5 0"
+
+test "vertices at one position share a site and its neighbors" {
+  simplified = Simplified.from_ply(samples.file("x y z", roof, roof_faces))
+  expect simplified.sites.map(site => site.vertices) == [[0, 3], [1, 5], [2], [4]]
+  expect simplified.sites.map(site => site.neighbors) == [[1, 2, 3], [0, 2, 3], [0, 1], [0, 1]]
+}
+
+test "both sides of a seam get one normal" {
+  normals = normals_of("x y z", roof, roof_faces)
+  expect normals[0] == normals[3] and normals[1] == normals[5]
+  expect normals[0] is some(normal) and (normal - up).length() < 1e-12
+}
+
+test "the two sides of a sheet keep their own normals" {
+  normals = normals_of("x y z", "0 0 0, 1 0 0, 0 1 0,".repeat(2), "0 1 2 0, 5 4 3 0")
+  expect normals[0] == up and normals[3] == -up
+}
+
+test "the file's normals are used, unless they're zero" {
+  normals = normals_of("x y z nx ny nz", "0 0 0 0 -8 0, 1 0 0 0 0 0, 0 1 0 0 0 1", "0 1 2 0")
+  expect normals == [vec3(0.0, -1.0, 0.0), up, up]
+}
+
+test "a vertex has no normal if its faces cancel, have no area or are missing" {
+  faces = each("0 1 2 0, 2 1 0 0", "0 1 1 0", "")
+  expect normals_of("x y z", "0 0 0, 1 0.3 0, 0.1 1 0.7", faces) == [none, none, none]
+}
