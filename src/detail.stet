@@ -10,7 +10,7 @@ pub data Detail {
   influences: List<Influence> = [],  // One for each bone. Once it's blended, their shares total 1.
 }
 
-// Mixes in `share` of another detail. The shares in one blend should total 1.
+// Mixes in `share` of another detail.
 pub fn Detail.add(edit self, other: Detail, share: F64) {
   @color += other.color * share
   for influence in other.influences { @add_bone(influence.bone, influence.share * share) }
@@ -23,6 +23,18 @@ pub fn Detail.add_bone(edit self, bone: u16, share: F64) {
   } else {
     @influences.push(Influence { bone, share })
   }
+}
+
+// Drops all but the `count` strongest bones, and scales the shares that are left to total 1.
+pub fn Detail.keep_strongest(edit self, count: Size) {
+  if @influences.size > count {
+    @influences.sort_by(influence => (-influence.share, influence.bone))
+    @influences.truncate(count)
+  }
+
+  var total = 0.0
+  for influence in @influences { total += influence.share }
+  for edit influence in @influences { influence.share /= total }
 }
 
 pub fn Detail.rounded_color(self) -> [u8; 4] {
