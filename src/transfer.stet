@@ -1,0 +1,115 @@
+// Carries the original's detail to each vertex of the simplified mesh.
+import parallel
+import ./detail { Detail }
+import ./fill
+import ./original { Original }
+import ./search { Bounds, Hit, Index }
+import ./simplified { Simplified }
+import ./skin { BoneLimit, Skin }
+import ./triangle { Cone, Triangle, Vector }
+
+pub type Distance = F64 where it > 0.0, "has to be above 0"
+pub type Degrees = F64 where 0.0 < it <= 90.0, "has to be above 0, and at most 90"
+
+pub data Limits { bones: BoneLimit, distance: Distance?, degrees: Degrees }
+
+// The distance limit if none is given, as a share of the original's diagonal.
+const default_reach = 0.02
+
+// Why a vertex has no direct transfer.
+pub type Doubt = no_normal | too_far | faces_away | excluded
+
+pub type Origin = direct(distance: F64) | filled(Doubt) | detached(Doubt)
+
+pub data Finished {
+  origin: Origin,
+  color: [u8; 4],
+  skin: Skin,
+  lost_share: F64,  // How much of the blend's weight was on bones that were dropped.
+}
+
+// Not one vertex is within `reach` of a compatible surface, so there's nothing to fill from.
+pub data NothingMatched { reach: F64 }
+
+type Match = found(distance: F64, Detail) | doubtful(Doubt)
+
+pub fn run(from: Original, to: Simplified, limits: Limits) -> List<Finished> {
+  claim if succeeds { result.size == to.vertices.size }
+  claim if succeeds {
+    every vertex in result { vertex.skin.weights.size <= limits.bones }
+  }
+
+  surfaces = Surfaces.new(from, limits)
+  matches = parallel.filled_by(to.vertices.size, at => {
+    surfaces.match_for(from, to.position(at).to_f64(), to.vertices[at].normal)
+  })
+
+  known = parallel.map(to.sites, site => closest_detail(site.vertices, matches))
+  if known.all(detail => detail is none) { fail NothingMatched { reach: surfaces.reach } }
+
+  filled = fill.from_neighbors(to.sites, known)
+  parallel.filled_by(to.vertices.size, at => {
+    site = to.vertices[at].site
+    finish(matches[at], filled.details[site], filled.is_detached[site], limits.bones)
+  })
+}
+
+data Surfaces { allowed: Index, excluded: Index, reach: F64, min_cosine: F64 }
+
+fn Surfaces.new(from: Original, limits: Limits) -> Surfaces {
+  Surfaces {
+    allowed: Index.new(from.positions, from.allowed),
+    excluded: Index.new(from.positions, from.excluded),
+    reach: limits.distance
+      else (default_reach * Bounds.of(from.positions, from.allowed).size().length()),
+    min_cosine: limits.degrees.to_radians().cos(),
+  }
+}
+
+fn Surfaces.match_for(self, from: Original, point: Vector, normal: Vector?) -> Match {
+  cone = Cone { normal: normal else return :doubtful(:no_normal), min_cosine: @min_cosine }
+  hit = @allowed.closest(point, cone, @reach) else return :doubtful(@doubt_at(point))
+  if not is_facing(from, hit, cone) { panic("the search returned a triangle that faces away") }
+  :found(hit.spot.distance_squared.sqrt(), from.detail_at(hit))
+}
+
+// Asks the corners that are about to be blended, and not the search's copy of them.
+fn is_facing(from: Original, hit: Hit, cone: Cone) -> Bool {
+  [a, b, c] = hit.corners
+  Triangle.of(from.positions[a], from.positions[b], from.positions[c]).faces(cone)
+}
+
+// Blames the closest surface within reach, if there is one.
+fn Surfaces.doubt_at(self, point: Vector) -> Doubt {
+  turned = @allowed.closest(point, none, @reach)
+  reach = turned.map(hit => hit.spot.distance_squared.sqrt()) else @reach
+  if @excluded.closest(point, none, reach) is not none { return :excluded }
+  if turned is none { :too_far } else { :faces_away }
+}
+
+// A site's best direct transfer stands for it when other vertices are filled.
+fn closest_detail(vertices: [Size], matches: [Match]) -> Detail? {
+  closest = try vertices.min_by(at => {
+    if matches[at] is :found(distance, _) { distance } else { F64.infinity() }
+  })
+
+  if matches[closest] is :found(_, detail) { detail } else { none }
+}
+
+fn finish(own: Match, at_site: Detail, is_detached: Bool, limit: BoneLimit) -> Finished {
+  claim result.skin.weights.size <= limit
+
+  // A vertex that was filled in never passes for a direct transfer.
+  claim (result.origin is :direct(_)) == (own is :found(_, _))
+
+  match own {
+    :found(distance, detail) => Finished.of(:direct(distance), detail, limit)
+    :doubtful(doubt) if is_detached => Finished.of(:detached(doubt), at_site, limit)
+    :doubtful(doubt) => Finished.of(:filled(doubt), at_site, limit)
+  }
+}
+
+fn Finished.of(origin: Origin, detail: Detail, limit: BoneLimit) -> Finished {
+  skin = detail.skin(limit)
+  Finished { origin, color: detail.rounded_color(), lost_share: detail.share_lost_in(skin), skin }
+}

@@ -1,0 +1,121 @@
+import arrays
+import random
+import vectors { vec3 }
+import ./plain
+import ./ply_reader
+import ./samples
+
+const detail_names = "x y z red green blue bone0 weight0"
+
+// Three sheets over one another. The lowest faces up, and fades from bone 1 to bone 2. Above it are
+// one on bone 8 that faces down, and one on bone 9 that faces up and has material 5.
+const sheets = samples.text(
+  detail_names,
+  "0 0 0 0 0 0 1 1, 4 0 0 200 0 0 2 1, 4 4 0 200 0 0 2 1, 0 4 0 0 0 0 1 1,"
+    + "0 0 1 0 99 0 8 1, 4 0 1 0 99 0 8 1, 4 4 1 0 99 0 8 1, 0 4 1 0 99 0 8 1,"
+    + "0 0 2 0 0 99 9 1, 4 0 2 0 0 99 9 1, 4 4 2 0 0 99 9 1, 0 4 2 0 0 99 9 1",
+  "0 1 2 3 0, 7 6 5 4 0, 8 9 10 11 5",
+)
+
+fn onto(vertices: Str, faces: Str, distance: Distance?, bones: BoneLimit = 4) -> List<Text> {
+  file = ply_reader.parse(sheets)
+  to = Simplified.from_ply(samples.file("x y z nx ny nz", vertices, faces))
+  run(Original.from_ply(file, [5]), to, Limits { bones, distance, degrees: 60.0 }).map(vertex => {
+    weights = vertex.skin.weights.map(each => "{each.bone}:{each.amount}").join(" ")
+    "{vertex.origin} red {vertex.color[0]} {weights}"
+  })
+}
+
+test "a vertex passes over nearer sheets that face away or are excluded" {
+  expect onto("1 1 2 0 0 1", "", 3.0) == ["direct(2) red 50 1:191 2:64"]
+  expect onto("1 1 0 0 0 -1", "", 3.0) == ["direct(1) red 0 8:255"]
+  expect onto("1 1 2 0 0 1", "", 3.0, bones: 1) == ["direct(2) red 50 1:255"]
+}
+
+test "a doubtful vertex is filled from its neighbor, and says why" {
+  for (vertex, doubt) in [
+    ("1 1 9 0 0 1", "too_far"),
+    ("1 1 1 0 0 1", "faces_away"),
+    ("2 1 0 1 0 0.5", "faces_away"),
+    ("1 1 2 0 0 1", "excluded"),
+    ("2 1 0 0 0 0", "no_normal"),
+  ] {
+    expect onto("1 1 0 0 0 1, {vertex}", "0 1 1 0", 0.5)[1] == "filled({doubt}) red 50 1:191 2:64"
+  }
+}
+
+test "a doubtful vertex copies its twin, so the seam between them can't open" {
+  finished = onto("3 1 0 0 0 1, 1 1 0 0 0 -1, 1 1 0 0 0 1", "0 1 1 0", 0.5)
+  expect finished[1..] == ["filled(faces_away) red 50 1:191 2:64", "direct(0) red 50 1:191 2:64"]
+}
+
+test "a loose vertex takes after a direct one, and not the excluded sheet that it lies on" {
+  expect onto("1 1 0 0 0 1, 1 1 2 0 0 1", "", 0.5)[1] == "detached(excluded) red 50 1:191 2:64"
+}
+
+test "the default distance is 2% of the diagonal of what isn't excluded" {
+  finished = onto("1 1 0.114 0 0 1, 1 1 0.116 0 0 1", "", none)
+  expect finished[0].starts_with("direct") and finished[1].starts_with("detached(too_far)")
+}
+
+test "it fails if there's nothing to fill from" {
+  expect onto(each("1 1 9 0 0 1", ""), "", 0.5) fails NothingMatched { .. }
+}
+
+fn random_point(edit rng: random.Rng) -> Vector {
+  vec3(rng.normal(), rng.normal(), rng.normal()).to_f32().to_f64()
+}
+
+// Each triangle has a bone to itself, so a vertex's weights show where they came from. Every third
+// triangle is excluded.
+test "direct transfers match a plain search, and nothing else gets in" (
+  seed: u32,
+  bones: BoneLimit,
+) {
+  var rng = random.new(seed)
+  triangles = List.filled_by(30, _ => arrays.map([0, 1, 2], _ => random_point(edit rng)))
+  var queries = List.filled_by(24, _ => (random_point(edit rng), random_point(edit rng)))
+  degrees = 30.0 + 60.0 * rng.float()
+
+  // At least this one matches.
+  [first, second, third] = triangles[0]
+  queries[0] =
+    (((first + second + third) / 3.0).to_f32().to_f64(), (second - first).cross(third - first))
+
+  var corner_rows = "", face_rows = "", query_rows = "", strip = ""
+  for at, corners in triangles {
+    for p in corners { corner_rows.add("{p.x} {p.y} {p.z} {at} 0 0 {at} 1,") }
+    face_rows.add("{3 * at} {3 * at + 1} {3 * at + 2} {at % 3},")
+  }
+
+  for (p, n) in queries { query_rows.add("{p.x} {p.y} {p.z} {n.x} {n.y} {n.z},") }
+  for at in 0..18 { strip.add("{at} {at + 1} {at + 2} 0,") }
+
+  closest = queries.map(((point, normal)) => {
+    var best: (F64, Int)? = none
+    for at, [a, b, c] in triangles {
+      angle = plain.degrees_from(normal, a, b, c) else continue
+      distance = plain.distance(point, a, b, c)
+      if at % 3 != 2 and angle <= degrees and distance <= (best?.0 else 1.0) {
+        best = (distance, at)
+      }
+    }
+
+    best
+  })
+
+  file = samples.file(detail_names, corner_rows, face_rows)
+  to = Simplified.from_ply(samples.file("x y z nx ny nz", query_rows, strip))
+  limits = Limits { bones, distance: 1.0, degrees }
+  matched_bones = closest.filter_map(best => best?.1)
+  for at, vertex in run(Original.from_ply(file, [2]), to, limits) {
+    expect vertex.skin.weights.all(weight => matched_bones.has(weight.bone))
+    if closest[at] is some((distance, bone)) {
+      expect vertex.origin is :direct(found) and found.is_near(distance, 1e-6)
+      expect vertex.skin.weights.map(weight => Int(weight.bone)) == [bone]
+      expect vertex.color[0] == bone
+    } else {
+      expect vertex.origin is not :direct(_)
+    }
+  }
+}
