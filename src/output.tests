@@ -1,0 +1,21 @@
+import ./samples
+import ./skin { Pull, Skin }
+
+// The properties of a vertex that had stale detail, after it's given two bones.
+fn properties_with(slots: BoneLimit, has_colors: Bool) -> Text {
+  var file = samples.file("x red s bone7 weight7 inspect boneless", "1 2 0.5 3 4 5 6", "")
+  skin = Skin.of([Pull { bone: 300, strength: 4 }, Pull { bone: 2, strength: 1 }], slots)
+  vertex = Finished { origin: :filled(:too_far), color: [10, 20, 30, 40], skin, lost_share: 0.0 }
+  add_detail(edit file.element("vertex"), [vertex], [1], slots, has_colors)
+  file.element("vertex").columns.map(column => "{column.name}={column.item(0)}").join(" ")
+}
+
+test "stale detail is replaced, and spare slots are zeros" {
+  expect properties_with(3, true)
+    == "x=1 s=0.5 boneless=6 red=10 green=20 blue=30 alpha=40 "
+      + "bone0=300 weight0=204 bone1=2 weight1=51 bone2=0 weight2=0 inspect=1"
+}
+
+test "a vertex keeps its color if the original has none" {
+  expect properties_with(1, false) == "x=1 red=2 s=0.5 boneless=6 bone0=300 weight0=255 inspect=1"
+}
