@@ -1,0 +1,121 @@
+#!/usr/bin/env python3
+"""Runs the built program, $PROGRAM, on 2 million triangles and 100,000 vertices, in binary.
+
+The original is a ring with two shells around it. One faces inward and one is excluded, and both
+are closer to the simplified mesh than the ring is. The ring's detail is a formula of position,
+which says what each vertex should get.
+"""
+import csv
+import math
+import os
+import struct
+import subprocess
+import time
+
+BONES = 48
+SHELL_BONE = 900
+RING, LINING, SIMPLIFIED, ARMOR, BUMP = 0.40, 0.408, 0.41, 0.412, 0.6  # Radii of the tube.
+
+
+def point(u, v, radius):
+    across = 1 + radius * math.cos(math.tau * v)
+    height = radius * math.sin(math.tau * v)
+    return across * math.cos(math.tau * u), across * math.sin(math.tau * u), height
+
+
+def color(u, v):
+    return 127 + 120 * math.sin(math.tau * u), 127 + 120 * math.cos(math.tau * v), 60
+
+
+def influences(u):
+    """Six bones, of which the console keeps four. The offset avoids a tie for fourth place."""
+    center = u * BONES + 0.004
+    first = math.floor(center) - 2
+    return [(b % BONES, math.exp(-((b - center) ** 2))) for b in range(first, first + 6)]
+
+
+def grid(rows, columns):
+    """The last row and column repeat the first, as at a texture's seam."""
+    return [(i % rows / rows, j % columns / columns)
+            for i in range(rows + 1) for j in range(columns + 1)]
+
+
+def grid_faces(rows, columns, first, material, is_reversed=False):
+    for i in range(rows):
+        for j in range(columns):
+            a = first + i * (columns + 1) + j
+            b = a + columns + 1
+            for corners in (a, b, b + 1), (a, b + 1, a + 1):
+                yield struct.pack("<B3iB", 3, *(corners[::-1] if is_reversed else corners), material)
+
+
+def save(name, properties, vertices, faces):
+    header = ["ply", "format binary_little_endian 1.0", f"element vertex {len(vertices)}"]
+    header += [f"property {each}" for each in ["float x", "float y", "float z"] + properties]
+    header += [f"element face {len(faces)}", "property list uchar int vertex_indices"]
+    header += ["property uchar material_index", "end_header\n"]
+    with open(name, "wb") as file:
+        file.write("\n".join(header).encode() + b"".join(vertices) + b"".join(faces))
+
+
+def save_original():
+    pack = struct.Struct("<3f3B" + "Hf" * 6).pack
+    vertices, faces = [], list(grid_faces(1400, 600, 0, 0))
+    slots = {}
+    for u, v in grid(1400, 600):
+        if u not in slots:
+            slots[u] = [number for pair in influences(u) for number in pair]
+        vertices.append(pack(*point(u, v, RING), *map(round, color(u, v)), *slots[u]))
+
+    for radius, material in (LINING, 0), (ARMOR, 3):
+        faces += grid_faces(400, 200, len(vertices), material, is_reversed=radius == LINING)
+        vertices += [pack(*point(u, v, radius), 0, 0, 255, SHELL_BONE, 1, *[0] * 10)
+                     for u, v in grid(400, 200)]
+
+    properties = ["uchar red", "uchar green", "uchar blue"]
+    properties += [each for k in range(6) for each in (f"ushort bone{k}", f"float weight{k}")]
+    save("original.ply", properties, vertices, faces)
+
+
+def is_on_bump(u, v):
+    return math.hypot(u - 0.3, (v - 0.25) / 2) < 0.03
+
+
+save_original()
+places = grid(500, 200)
+vertices = [struct.pack("<3f", *point(u, v, BUMP if is_on_bump(u, v) else SIMPLIFIED))
+            for u, v in places]
+faces = list(grid_faces(500, 200, 0, 0))
+save("simplified.ply", [], vertices, faces)
+
+start = time.monotonic()
+subprocess.run([os.environ["PROGRAM"], "original.ply", "simplified.ply", "--exclude", "3",
+                "--out", "out.ply", "--report", "list.csv"], check=True)
+print(f"took {time.monotonic() - start:.2f} s")
+
+with open("out.ply", "rb") as file:
+    body = file.read().split(b"end_header\n", 1)[1]
+layout = struct.Struct("<12s4B" + "HB" * 4 + "B")
+end = layout.size * len(places)
+assert body[end:] == b"".join(faces)
+
+flagged = []
+for at, (position, *row, flags) in enumerate(layout.iter_unpack(body[:end])):
+    u, v = places[at]
+    weights = {bone: amount for bone, amount in zip(row[4::2], row[5::2]) if amount}
+    assert position == vertices[at], at
+    assert sum(weights.values()) == 255 and SHELL_BONE not in weights and row[2] == 60, at
+    assert bool(flags & 1) == is_on_bump(u, v), at
+    if flags:
+        flagged.append(at)
+
+    # Around the bump the vertices face sideways, so the formula only holds away from it.
+    if math.hypot(u - 0.3, (v - 0.25) / 2) > 0.04:
+        assert flags == 0, at
+        assert all(abs(got - wanted) <= 1.5 for got, wanted in zip(row, color(u, v))), at
+        kept = sorted(influences(u), key=lambda pair: -pair[1])[:4]
+        total = sum(share for _, share in kept)
+        assert all(abs(weights.get(b, 0) - 255 * share / total) <= 2 for b, share in kept), at
+
+with open("list.csv") as file:
+    assert sorted(int(row["vertex"]) for row in csv.DictReader(file)) == flagged
