@@ -59,3 +59,16 @@ pub simd fn Packet.distances_squared(self, point: Vector, cone: Cone?) -> [F64; 
 
   distances
 }
+
+// A triangle with no area gets zeros.
+pub simd fn Packet.unit_normals(self) -> Positions {
+  var x = [F32(0); lanes], y = [F32(0); lanes], z = [F32(0); lanes]
+  for lane in 0..lanes {
+    normal = @triangle(lane).normal()
+    length = normal.length()
+    unit = (normal * (1.0 / if length > 0.0 { length } else { 1.0 })).to_f32()
+    (x[lane], y[lane], z[lane]) = (unit.x, unit.y, unit.z)
+  }
+
+  Positions { x, y, z }
+}

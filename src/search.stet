@@ -1,7 +1,8 @@
 // Finds the closest triangle to a point, without testing the ones that are plainly too far away.
 //
 // The triangles are sorted along a space-filling curve and cut into packets of eight. Above those
-// is a tree in which each node holds the bounding boxes of eight children.
+// is a tree in which each node holds two boxes for each of eight children: one around its
+// triangles, and one around their unit normals.
 import arrays
 import masks
 import parallel
@@ -35,8 +36,14 @@ pub fn Bounds.of(positions: [Position], triangles: [Corners]) -> Bounds {
 
 pub fn Bounds.size(self) -> Vector { @high.to_f64() - @low.to_f64() }
 
+// One box for each lane.
+data Boxes { low: Positions, high: Positions }
+
 // Packets are numbered first, and then nodes. A node's children have consecutive numbers.
-data Node { low: Positions, high: Positions, first_child: Size }
+data Node { corners: Boxes, normals: Boxes, first_child: Size }
+
+// What a node knows of one child.
+data Summary { corners: Bounds, normals: Bounds }
 
 pub type Index {
   order: List<Corners>,  // The triangle in each lane of each packet.
@@ -58,7 +65,7 @@ pub fn Index.new(positions: [Position], triangles: [Corners]) -> Index {
   )
 
   var nodes = List<Node>(), first_child = 0
-  var level = parallel.map(packets, packet => packet_bounds(packet))
+  var level = parallel.map(packets, packet => Summary.of(packet))
   while level.size > 1 or (level.size == 1 and nodes.is_empty()) {
     parents = List.filled_by(
       level.size.ceil_div(lanes),
@@ -66,7 +73,11 @@ pub fn Index.new(positions: [Position], triangles: [Corners]) -> Index {
     )
 
     first_child += level.size
-    level = parents.map(parent => lane_bounds(empty_bounds, parent.low, parent.high))
+    level = parents.map(parent => Summary {
+      corners: parent.corners.bounds(),
+      normals: parent.normals.bounds(),
+    })
+
     nodes.append(parents)
   }
 
@@ -98,31 +109,46 @@ inline fn spread_bits(cell: F64) -> u64 {
   (bits | (bits << 2)) & 0x2492_4924_9249
 }
 
-fn packet_bounds(packet: Packet) -> Bounds {
-  of_a = lane_bounds(empty_bounds, packet.a, packet.a)
-  lane_bounds(lane_bounds(of_a, packet.b, packet.b), packet.c, packet.c)
+fn Summary.of(packet: Packet) -> Summary {
+  var corners = empty_bounds
+  for lane in 0..lanes {
+    (a, b, c) = (packet.a.get(lane), packet.b.get(lane), packet.c.get(lane))
+    corners = corners.joined(a.min(b).min(c), a.max(b).max(c))
+  }
+
+  normals = packet.unit_normals()
+  Summary { corners, normals: Boxes { low: normals, high: normals }.bounds() }
 }
 
-inline fn lane_bounds(start: Bounds, low: Positions, high: Positions) -> Bounds {
-  var bounds = start
-  for lane in 0..lanes { bounds = bounds.joined(low.get(lane), high.get(lane)) }
+fn Node.of(children: [Summary], first_child: Size) -> Node {
+  require children.size <= lanes
+
+  var node = Node { corners: Boxes.empty(), normals: Boxes.empty(), first_child }
+  for lane, child in children {
+    node.corners.set(lane, child.corners)
+    node.normals.set(lane, child.normals)
+  }
+
+  node
+}
+
+inline fn Boxes.empty() -> Boxes {
+  Boxes { low: Positions.all(empty_bounds.low), high: Positions.all(empty_bounds.high) }
+}
+
+inline fn Boxes.set(edit self, lane: Lane, bounds: Bounds) {
+  @low.set(lane, bounds.low)
+  @high.set(lane, bounds.high)
+}
+
+inline fn Boxes.bounds(self) -> Bounds {
+  var bounds = empty_bounds
+  for lane in 0..lanes { bounds = bounds.joined(@low.get(lane), @high.get(lane)) }
   bounds
 }
 
-fn Node.of(children: [Bounds], first_child: Size) -> Node {
-  require children.size <= lanes
-
-  var low = Positions.all(empty_bounds.low), high = Positions.all(empty_bounds.high)
-  for lane, child in children {
-    low.set(lane, child.low)
-    high.set(lane, child.high)
-  }
-
-  Node { low, high, first_child }
-}
-
-// The square of the distance from `point` to a child's box.
-inline fn Node.distance_squared(self, lane: Lane, point: Vector) -> F64 {
+// The square of the distance from `point` to one of the boxes.
+inline fn Boxes.distance_squared(self, lane: Lane, point: Vector) -> F64 {
   below = @low.get(lane).to_f64() - point
   above = point - @high.get(lane).to_f64()
   vec3(gap(below.x, above.x), gap(below.y, above.y), gap(below.z, above.z)).length_squared()
@@ -132,6 +158,10 @@ inline fn gap(below: F64, above: F64) -> F64 {
   outside = if below > above { below } else { above }
   if outside > 0.0 { outside } else { 0.0 }
 }
+
+// The square of the distance from a cone's normal to the unit normals on its rim, with room for
+// their rounding to F32s.
+fn rim_squared(cone: Cone) -> F64 { ((2.0 - 2.0 * cone.min_cosine).sqrt() + 1e-6).powi(2) }
 
 // A packet or a node that's still to be searched.
 data Pending { child: Size, distance_squared: F64 }
@@ -143,6 +173,8 @@ const max_pending = 7 * 19
 pub simd fn Index.closest(self, point: Vector, cone: Cone?, reach: F64) -> Hit? {
   if @nodes.is_empty() { return none }
 
+  normal = cone?.normal else Vector.zero()
+  rim = cone.map(wanted => rim_squared(wanted)) else F64.infinity()
   var least = (reach * reach).nextafter(F64.infinity()), best: Size? = none
   var pending = [Pending { child: 0, distance_squared: 0.0 }; max_pending], count = 1
   pending[0].child = @packets.size + @nodes.size - 1
@@ -161,7 +193,12 @@ pub simd fn Index.closest(self, point: Vector, cone: Cone?, reach: F64) -> Hit? 
 
     node = @nodes[child - @packets.size]
     var distances = [0.0; lanes], near: u64 = 0
-    for lane in 0..lanes { distances[lane] = node.distance_squared(lane, point) }
+    for lane in 0..lanes {
+      distance = node.corners.distance_squared(lane, point)
+      may_face = node.normals.distance_squared(lane, normal) <= rim
+      distances[lane] = if may_face { distance } else { F64.infinity() }
+    }
+
     for lane in 0..lanes {
       near |= if distances[lane] < least { u64(1) << lane } else { 0 }
     }

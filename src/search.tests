@@ -87,3 +87,18 @@ test "triangles that all lie in one point are found" {
   index = Index.new([vec3(1.0, 1.0, 1.0)], List.filled(100, [0, 0, 0]))
   expect index.closest(vec3(1.0, 1.0, 3.0), none, 9.0)?.spot.distance_squared == 4.0
 }
+
+// With one triangle, the box around the normals is a single rounded point.
+test "a triangle that's just inside a cone, however narrow, is found" (seed: u32) {
+  var rng = random.new(seed)
+  corners = List.filled_by(3, _ => random_vector(edit rng).to_f32())
+  [a, b, c] = arrays.map([0, 1, 2], at => corners[at].to_f64())
+  index = Index.new(corners, [[0, 1, 2]])
+  for tilt in [1e-4, 1e-2, 1.0] {
+    normal = (
+      (b - a).cross(c - a).normalize_or_zero() + (b - a).normalize_or_zero() * tilt
+    ).normalize_or_zero()
+    cone = Cone { normal, min_cosine: (tilt.atan() + 1e-9).cos() }
+    expect index.closest(a, cone, 1.0) is not none
+  }
+}

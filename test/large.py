@@ -119,3 +119,9 @@ for at, (position, *row, flags) in enumerate(layout.iter_unpack(body[:end])):
 
 with open("list.csv") as file:
     assert sorted(int(row["vertex"]) for row in csv.DictReader(file)) == flagged
+
+# Almost nothing is compatible here, and nothing is out of reach. This takes a few seconds if the
+# search skips whole branches that face the wrong way, and many minutes if it doesn't.
+subprocess.run([os.environ["PROGRAM"], "original.ply", "simplified.ply", "--max-angle", "0.1",
+                "--max-distance", "100", "--out", "out.ply", "--report", "list.csv"],
+               check=True, timeout=90)
