@@ -15,3 +15,26 @@
 4. A direct transfer comes from the closest compatible point, as a plain search would find it.
 5. Every vertex that was filled in is flagged, both in the mesh and in the list to inspect.
 6. My simplified mesh keeps its shape and its other data, and my input files are never overwritten.
+
+## Other rules
+- A triangle faces the way that its winding says. The original's own normals are ignored, and a
+  triangle with no area is never a source.
+- A missing or zero normal on the simplified mesh is worked out from its faces. Vertices in one spot
+  share their faces for that, unless they face apart.
+- The default distance is measured on the faces that aren't excluded.
+- A color channel is from 0 to 1 as a float, to 65535 as a `ushort`, and otherwise to 255. Colors are
+  blended as stored, with no gamma conversion, and a missing alpha is 255.
+- If the original has no colors, none are written, and the simplified mesh keeps its own.
+- Colors, weights and flags that the simplified mesh already has are replaced.
+- The bone limit keeps the strongest bones. A tie goes to the lower number.
+- Vertices at exactly the same position count as joined. A doubtful one copies the closest direct
+  transfer among them, if there is one.
+- A hole is filled from its rim inward and then smoothed 32 times, with nearer neighbors counting for
+  more. In a hole that's dozens of edges wide, the fade is mostly near the middle.
+- `doubt` names the closest surface within the distance limit, and is `too_far` if there's none.
+- These are refused: a material to exclude that no face has, a face with more than four corners, a
+  position or normal that isn't finite, and a vertex of an allowed face with no weight, a negative
+  weight, or a bone or color that's out of range.
+- Positions are searched as 32-bit floats, even if the file has doubles. They're written unchanged.
+- Each output is replaced whole, the report first. If the mesh then can't be saved, the new report
+  stands beside the old mesh.
