@@ -1,5 +1,4 @@
 // A color and bone weights while they're being blended. They're only rounded once, at the end.
-import arrays
 import vectors { Vec4 }
 import ./skin { BoneLimit, Pull, Skin, Strength }
 
@@ -38,9 +37,11 @@ pub fn Detail.keep_strongest(edit self, count: Size) {
 }
 
 pub fn Detail.rounded_color(self) -> [u8; 4] {
-  arrays.map([@color.x, @color.y, @color.z, @color.w], channel => {
-    u8(channel.round().to_int(0, 255) else panic("a blend stays between its colors"))
-  })
+  [to_byte(@color.x), to_byte(@color.y), to_byte(@color.z), to_byte(@color.w)]
+}
+
+fn to_byte(channel: F64) -> u8 {
+  u8(channel.round().to_int(0, 255) else panic("a blend stays between its colors"))
 }
 
 // The strength of a bone that has a vertex to itself.

@@ -1,15 +1,12 @@
 // The shape of a mesh, from a PLY file.
 import parallel
 import vectors { vec3 }
-import ./packet { Corners }
 import ./ply { Column, Element, Invalid, Ply }
-import ./triangle { Position, Triangle }
+import ./triangle { Corners, Position, Triangle }
 
 pub data Mesh { positions: List<Position>, triangles: List<Corners> }
 
-pub inline fn Mesh.triangle(self, corners: Corners) -> Triangle {
-  Triangle.of(@positions[corners[0]], @positions[corners[1]], @positions[corners[2]])
-}
+pub inline fn Mesh.triangle(self, corners: Corners) -> Triangle { Triangle.at(@positions, corners) }
 
 // Also returns the face that each triangle came from, since a quad makes two.
 pub fn Mesh.from_ply(file: Ply) -> (Mesh, List<Size>) {

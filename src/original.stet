@@ -5,10 +5,9 @@ import parallel
 import vectors { vec4 }
 import ./detail { Detail }
 import ./mesh { Mesh }
-import ./packet { Corners }
 import ./ply { Column, Element, Invalid, Ply }
 import ./search { Hit }
-import ./triangle { Position }
+import ./triangle { Corners, Position }
 
 pub const channel_names: [Str; 4] = ["red", "green", "blue", "alpha"]
 

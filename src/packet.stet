@@ -1,6 +1,6 @@
 // Eight triangles, laid out so that a vertex is tested against all of them at once.
 import vectors { vec3 }
-import ./triangle { Cone, Position, Triangle, Vector }
+import ./triangle { Cone, Corners, Position, Triangle, Vector }
 
 pub const lanes = 8
 pub type Lane = Int where 0 <= it < lanes
@@ -19,9 +19,6 @@ pub inline fn Positions.set(edit self, lane: Lane, position: Position) {
   @y[lane] = position.y
   @z[lane] = position.z
 }
-
-// A triangle, as the numbers of its vertices.
-pub type Corners = [u32; 3]
 
 pub data Packet { a: Positions, b: Positions, c: Positions }
 

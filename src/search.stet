@@ -3,12 +3,11 @@
 // The triangles are sorted along a space-filling curve and cut into packets of eight. Above those
 // is a tree in which each node holds two boxes for each of eight children: one around its
 // triangles, and one around their unit normals.
-import arrays
 import masks
 import parallel
 import vectors { vec3 }
-import ./packet { Corners, Lane, Packet, Positions, lanes }
-import ./triangle { Cone, Position, Spot, Vector }
+import ./packet { Lane, Packet, Positions, lanes }
+import ./triangle { Cone, Corners, Position, Spot, Triangle, Vector }
 
 pub data Bounds { low: Position, high: Position }
 
@@ -89,7 +88,7 @@ fn along_curve(positions: [Position], triangles: [Corners]) -> List<Corners> {
   bounds = Bounds.of(positions, triangles)
   cells_per_unit = F64(cells) / bounds.size().max_abs_component()
   var coded = parallel.map(triangles, corners => {
-    [a, b, c] = arrays.map(corners, corner => positions[corner].to_f64())
+    Triangle { a, b, c } = Triangle.at(positions, corners)
     cell = ((a + b + c) / 3.0 - bounds.low.to_f64()) * cells_per_unit
     (Int(spread_bits(cell.x) | (spread_bits(cell.y) << 1) | (spread_bits(cell.z) << 2)), corners)
   })

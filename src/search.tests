@@ -1,4 +1,3 @@
-import arrays
 import random
 import ./plain
 
@@ -30,7 +29,7 @@ fn random_soup(edit rng: random.Rng, count: Size, unit: F64, center: Vector) -> 
 
 // Infinite if the triangle is turned more than `max_degrees` from the normal.
 fn Soup.plain_distance(self, corners: Corners, point: Vector, facing: (Vector, F64)?) -> F64 {
-  [a, b, c] = arrays.map(corners, corner => @positions[corner].to_f64())
+  [a, b, c] = corners.map(corner => @positions[corner].to_f64()) else panic("three corners")
   if facing is some((normal, max_degrees)) {
     degrees = plain.degrees_from(normal, a, b, c) else return F64.infinity()
     if degrees > max_degrees { return F64.infinity() }
@@ -92,7 +91,7 @@ test "triangles that all lie in one point are found" {
 test "a triangle that's just inside a cone, however narrow, is found" (seed: u32) {
   var rng = random.new(seed)
   corners = List.filled_by(3, _ => random_vector(edit rng).to_f32())
-  [a, b, c] = arrays.map([0, 1, 2], at => corners[at].to_f64())
+  Triangle { a, b, c } = Triangle.at(corners, [0, 1, 2])
   index = Index.new(corners, [[0, 1, 2]])
   for tilt in [1e-4, 1e-2, 1.0] {
     normal = (

@@ -1,5 +1,4 @@
 // The simplified mesh: which way each vertex faces, and what its neighbors are.
-import arrays
 import ./mesh { Mesh }
 import ./ply { Ply }
 import ./triangle { Position, Vector }
@@ -36,16 +35,16 @@ pub fn Simplified.from_ply(file: Ply) -> Simplified {
 fn welded(shape: Mesh) -> Simplified {
   var vertices = List<Vertex>(), sites = List<Site>(), site_at = Map<[u32; 3], Size>()
   for vertex, position in shape.positions {
-    // Adding 0 turns -0 into 0.
-    key = arrays.map([position.x, position.y, position.z], x => (x + 0.0).bits())
+    Position { x, y, z } = position + 0.0  // This turns -0 into 0.
+    key = [x.bits(), y.bits(), z.bits()]
     site = site_at.get_or_insert(key, sites.size)
     if site == sites.size { sites.push(Site { position }) }
     sites[site].vertices.push(vertex)
     vertices.push(Vertex { site, normal: none })
   }
 
-  for corners in shape.triangles {
-    [a, b, c] = arrays.map(corners, corner => vertices[corner].site)
+  for [first, second, third] in shape.triangles {
+    (a, b, c) = (vertices[first].site, vertices[second].site, vertices[third].site)
     sites[a].neighbors.extend([b, c])
     sites[b].neighbors.extend([a, c])
     sites[c].neighbors.extend([a, b])

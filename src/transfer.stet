@@ -3,7 +3,7 @@ import parallel
 import ./detail { Detail }
 import ./fill
 import ./original { Original }
-import ./search { Bounds, Hit, Index }
+import ./search { Bounds, Index }
 import ./simplified { Simplified }
 import ./skin { BoneLimit, Skin }
 import ./triangle { Cone, Triangle, Vector }
@@ -69,14 +69,13 @@ fn Surfaces.new(from: Original, limits: Limits) -> Surfaces {
 fn Surfaces.match_for(self, from: Original, point: Vector, normal: Vector?) -> Match {
   cone = Cone { normal: normal else return :doubtful(:no_normal), min_cosine: @min_cosine }
   hit = @allowed.closest(point, cone, @reach) else return :doubtful(@doubt_at(point))
-  if not is_facing(from, hit, cone) { panic("the search returned a triangle that faces away") }
-  :found(hit.spot.distance_squared.sqrt(), from.detail_at(hit))
-}
 
-// Asks the corners that are about to be blended, and not the search's copy of them.
-fn is_facing(from: Original, hit: Hit, cone: Cone) -> Bool {
-  [a, b, c] = hit.corners
-  Triangle.of(from.positions[a], from.positions[b], from.positions[c]).faces(cone)
+  // This asks the corners that are about to be blended, and not the search's copy of them.
+  if not Triangle.at(from.positions, hit.corners).faces(cone) {
+    panic("the search returned a triangle that faces away")
+  }
+
+  :found(hit.spot.distance_squared.sqrt(), from.detail_at(hit))
 }
 
 // Blames the closest surface within reach, if there is one.

@@ -1,4 +1,3 @@
-import arrays
 import random
 import vectors { vec3 }
 import ./plain
@@ -73,7 +72,11 @@ test "direct transfers match a plain search, and nothing else gets in" (
   bones: BoneLimit,
 ) {
   var rng = random.new(seed)
-  triangles = List.filled_by(30, _ => arrays.map([0, 1, 2], _ => random_point(edit rng)))
+  triangles = List.filled_by(30, _ => [
+    random_point(edit rng),
+    random_point(edit rng),
+    random_point(edit rng),
+  ])
   var queries = List.filled_by(24, _ => (random_point(edit rng), random_point(edit rng)))
   degrees = 30.0 + 60.0 * rng.float()
 

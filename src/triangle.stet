@@ -11,6 +11,9 @@ pub type Vector = Vec3<F64>
 // Seen from the front, the corners go counterclockwise.
 pub data Triangle { a: Vector, b: Vector, c: Vector }
 
+// A triangle, as the numbers of its vertices.
+pub type Corners = [u32; 3]
+
 // A point on a triangle, as the shares of corners b and c in it, and how far it is from a query.
 pub data Spot { b_share: F64, c_share: F64, distance_squared: F64 }
 
@@ -21,6 +24,10 @@ pub data Cone { normal: Vector, min_cosine: F64 }
 
 pub inline fn Triangle.of(a: Position, b: Position, c: Position) -> Triangle {
   Triangle { a: a.to_f64(), b: b.to_f64(), c: c.to_f64() }
+}
+
+pub inline fn Triangle.at(positions: [Position], corners: Corners) -> Triangle {
+  Triangle.of(positions[corners[0]], positions[corners[1]], positions[corners[2]])
 }
 
 // Points out of the front. Its length is twice the triangle's area.

@@ -1,4 +1,3 @@
-import arrays
 import vectors { vec3 }
 import ./plain
 
@@ -32,7 +31,7 @@ test "the closest point is on the triangle, and as close as the plain one, in an
   query: GridPoint,
 ) {
   for unit in [1.0, 0.1, 1e-37, 1e38] {
-    [a, b, c] = arrays.map(corners, corner => corner.scaled(unit))
+    (a, b, c) = (corners[0].scaled(unit), corners[1].scaled(unit), corners[2].scaled(unit))
     point = query.scaled(unit)
     spot = Triangle { a, b, c }.closest_to(point)
     expect spot.a_share() >= -1e-15 and spot.b_share >= 0.0 and spot.c_share >= 0.0
