@@ -73,6 +73,9 @@ test "bad input is refused, and nothing is written" with scenarios {
       == refusal(2, "notes.txt: it isn't a PLY file")
     expect run_command("simple.ply arm.ply {outputs}")
       == refusal(2, "simple.ply: there's no vertex property bone0")
+    write_file("flat.ply", simple_arm.replace("float z", "float w"))
+    expect run_command("arm.ply flat.ply {outputs}")
+      == refusal(2, "flat.ply: there's no vertex property z")
     expect run_command("{command} --exclude 4") == refusal(2, "arm.ply: no face has material 4")
     for option in ["bones 0", "bones 9", "angle 0", "angle 91", "distance 0", "distance nan"] {
       expect run_command("{command} --max-{option}").exit_code == 2

@@ -58,3 +58,10 @@ test problem_with {
   "5 51", "65536 51", [7]        => "vertex 1 has a bone that isn't from 0 to 65535"
   "5 51", "65535 51", [7]        => "none"
 }
+
+test "a bone that's stored as a float has to be whole" {
+  file = ply_reader.parse(sample().replace("int bone", "float bone").replace("5 51", "5.5 51"))
+  expect Original.from_ply(file, [7]) fails Invalid {
+    message: "vertex 1 has a bone that isn't from 0 to 65535",
+  }
+}

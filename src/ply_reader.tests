@@ -45,23 +45,24 @@ test "binary, and text with CR LF and blank lines, give the same columns" {
 fn problem_after_replacing(part: Str, by: Str) -> Text { problem_with(text_file.replace(part, by)) }
 
 test problem_after_replacing {
-  "ply", "obj"                     => "it isn't a PLY file"
-  "ascii", "binary_big_endian"     => "line 2: the format has to be ascii or binary_little_endian"
-  "format ascii 1.0", ""           => "line 10: the header has no format"
-  "vertex 2", "vertex -2"          => "line 4: the count isn't a whole number"
-  "element vertex 2", ""           => "line 5: the property has no element"
-  "element face", "element vertex" => "line 7: there are two vertex elements"
-  "height", "x"                    => "line 6: there are two x properties"
-  "int16", "long"                  => "line 6: long isn't a PLY type"
-  "list uchar", "list float"       => "line 8: a list's length has to be an integer"
-  "end_header", ""                 => "line 11: this doesn't belong in a PLY header"
-  "1.5 -2", "1.5"                  => "line 11: there are too few numbers"
-  "1.5 -2", "1.5 -2 3"             => "line 11: there are too many numbers"
-  "1.5", "one"                     => "line 11: one isn't a valid float"
-  "300", "40000"                   => "line 12: 40000 isn't a valid short"
-  "face 2", "face 3"               => "the file ends before its last face"
-  "face 2", "face 1"               => "there's more data than the header declares"
-  "1.5", "nan"                     => "none"
+  "ply", "obj"                       => "it isn't a PLY file"
+  "ascii", "binary_big_endian"       => "line 2: the format has to be ascii or binary_little_endian"
+  "format ascii 1.0", ""             => "line 10: the header has no format"
+  "vertex 2", "vertex -2"            => "line 4: the count isn't a whole number"
+  "element vertex 2", ""             => "line 5: the property has no element"
+  "element face", "element vertex"   => "line 7: there are two vertex elements"
+  "height", "x"                      => "line 6: there are two x properties"
+  "int16", "long"                    => "line 6: long isn't a PLY type"
+  "list uchar", "list float"         => "line 8: a list's length has to be an integer"
+  "end_header", ""                   => "line 11: this doesn't belong in a PLY header"
+  "1.5 -2", "1.5"                    => "line 11: there are too few numbers"
+  "1.5 -2", "1.5 -2 3"               => "line 11: there are too many numbers"
+  "1.5", "one"                       => "line 11: one isn't a valid float"
+  "300", "40000"                     => "line 12: 40000 isn't a valid short"
+  "face 2", "face 3"                 => "the file ends before its last face"
+  "face 2", "face 1"                 => "there's more data than the header declares"
+  "face 2", "face 99999999999999999" => "line 7: the count is too large"
+  "1.5", "nan"                       => "none"
 }
 
 test "a binary file that's cut short anywhere is refused" {
@@ -78,4 +79,15 @@ test "a damaged file is read or refused, and never panics" (at: u16, byte: u8, i
   var bytes = if is_text { copy text_file.bytes } else { binary_file() }
   bytes[Int(at) % bytes.size] = byte
   expect not problem_with(bytes).is_empty()
+}
+
+test "a list's length can't be negative" {
+  signed = text_file.replace("list uchar", "list char")
+  expect problem_with(signed.replace("0 9", "-1 9")) == "a list's length is negative"
+}
+
+test "a list isn't taken for a single number" {
+  expect parse(text_file).element("face").scalar("vertex_indices") fails Invalid {
+    message: "face property vertex_indices is a list",
+  }
 }
