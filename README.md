@@ -59,10 +59,10 @@ where neighbors share a `place`, and the largest place is first. Vertices are co
 **Proved,** for the results in memory:
 - Each vertex's weights total exactly 255, and name no more bones than the limit.
 - Rounding the weights brings in no bone that wasn't in the blend.
-- A vertex is flagged as filled in exactly when the search gave it no match, and every flagged vertex
-  has a row for the report.
+- A doubtful vertex is never recorded as a direct transfer. Just those that aren't direct are flagged
+  as filled in, and every flagged vertex has a row for the report.
 
-Writing those results to the two files is only tested.
+Deciding which vertices are doubtful, and writing the results to the two files, are only tested.
 
 **Checked on every run:** each direct transfer's triangle faces the vertex's way. The program stops
 if one doesn't. The test of facing is the search's own, and is compared with a plain one in the tests.
