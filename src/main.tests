@@ -1,5 +1,9 @@
 // These tests run the real main on a simulated machine.
+import random
 import server/scenarios { CommandResult, check_all_or_nothing, read_file, run_command, write_file }
+import ./plain/command as plain
+import ./plain/transfer as plain_transfer
+import ./scenes { Scene }
 
 const arm: [u8] = embed "../examples/arm.ply"
 const simple_arm: [u8] = embed "../examples/arm_simple.ply"
@@ -115,4 +119,42 @@ test "whatever fails, the mesh is the old one or the new one" with scenarios {
     write_file("out.ply", "old")
     check_all_or_nothing(command, ignored_files: ["list.csv"])
   })
+}
+
+fn compare_with_plain(scene: Scene, bones: BoneLimit, degrees: Degrees) {
+  limits = plain_transfer.Limits { bones, distance: none, degrees }
+  expected = plain.run(scene.original, scene.simplified, [scenes.prop_material], limits)
+  with_tool(() => {
+    write_file("arm.ply", scene.original)
+    write_file("simple.ply", scene.simplified)
+    result = run_command("{command} --exclude 7 --max-bones {bones} --max-angle {degrees}")
+    match expected {
+      :written(mesh, report) => {
+        expect result.exit_code == 0
+        expect written("list.csv") == report
+        expect scenarios.read_file_bytes("out.ply") == mesh
+      }
+      :bad_original(message) => expect result == refusal(2, logged("arm.ply: {message}"))
+      :bad_simplified(message) => expect result == refusal(2, logged("simple.ply: {message}"))
+      :nothing_matched => expect result.exit_code == 1
+    }
+  })
+}
+
+// A message can quote control characters from a damaged file, which the log escapes.
+fn logged(message: Str) -> Text { "{system.unquoted_line(message)}" }
+
+test "both outputs are the plain version's, byte for byte" (seed: u32, bones: BoneLimit)
+    with scenarios {
+  var rng = random.new(seed)
+  scene = scenes.generate(edit rng, rng.between(2, 14))
+  compare_with_plain(scene, bones, F64(rng.between(15, 90)))
+}
+
+test "a damaged file gets the plain version's answer or message" (seed: u32) with scenarios {
+  var rng = random.new(seed)
+  var scene = scenes.generate(edit rng, rng.between(2, 6))
+  if rng.chance(0.7) { scenes.damage(edit rng, edit scene.original) }
+  if rng.chance(0.4) { scenes.damage(edit rng, edit scene.simplified) }
+  compare_with_plain(scene, 4, 60.0)
 }

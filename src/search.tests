@@ -1,5 +1,5 @@
 import random
-import ./plain
+import ./plain/geometry as plain
 
 data Soup { positions: List<Position> = [], triangles: List<Corners> = [] }
 

@@ -1,6 +1,6 @@
 import random
 import vectors { vec3 }
-import ./plain
+import ./plain/geometry as plain
 import ./ply_reader
 import ./samples
 

@@ -1,5 +1,5 @@
 import vectors { vec3 }
-import ./plain
+import ./plain/geometry as plain
 
 const flat = Triangle { a: vec3(0.0, 0.0, 0.0), b: vec3(4.0, 0.0, 0.0), c: vec3(0.0, 4.0, 0.0) }
 

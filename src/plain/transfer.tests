@@ -1,0 +1,214 @@
+// The plain way to transfer and fill, which tests every triangle for every vertex.
+import /src/triangle { Cone, Corners, Position, Triangle, Vector }
+import ./blending { BoneLimit, Detail, Skin }
+import ./meshes { Hit, Original, Simplified, Site }
+
+pub type Distance = F64 where it > 0.0, "has to be above 0"
+pub type Degrees = F64 where 0.0 < it <= 90.0, "has to be above 0, and at most 90"
+
+pub data Limits { bones: BoneLimit, distance: Distance?, degrees: Degrees }
+
+// The distance limit if none is given, as a share of the original's diagonal.
+const default_reach = 0.02
+
+// Why a vertex has no direct transfer.
+pub type Doubt = no_normal | too_far | faces_away | excluded
+
+pub type Origin = direct(distance: F64) | filled(Doubt) | detached(Doubt)
+
+pub data Finished {
+  origin: Origin,
+  color: [u8; 4],
+  skin: Skin,
+  lost_share: F64,  // How much of the blend's weight was on bones that were dropped.
+}
+
+// Not one vertex is within `reach` of a compatible surface, so there's nothing to fill from.
+pub data NothingMatched { reach: F64 }
+
+type Match = found(distance: F64, Detail) | doubtful(Doubt)
+
+pub fn run(from: Original, to: Simplified, limits: Limits) -> List<Finished> {
+  surfaces = Surfaces.new(from, limits)
+  matches = List.filled_by(to.vertices.size, at => {
+    surfaces.match_for(from, to.position(at).to_f64(), to.vertices[at].normal)
+  })
+
+  known = to.sites.map(site => closest_detail(site.vertices, matches))
+  if known.all(detail => detail is none) { fail NothingMatched { reach: surfaces.reach } }
+
+  filled = from_neighbors(to.sites, known)
+  List.filled_by(to.vertices.size, at => {
+    site = to.vertices[at].site
+    finish(matches[at], filled.details[site], filled.is_detached[site], limits.bones)
+  })
+}
+
+pub data Soup { positions: List<Position>, triangles: List<Corners> }
+
+// A tie goes to the triangle with the lowest vertex numbers.
+pub fn Soup.closest(self, point: Vector, cone: Cone?, reach: F64) -> Hit? {
+  var best: Hit? = none
+  for corners in @triangles {
+    triangle = Triangle.at(@positions, corners)
+    if cone is some(wanted) and not triangle.faces(wanted) { continue }
+    spot = triangle.closest_to(point)
+    if spot.distance_squared > reach * reach { continue }
+    if best is some(known)
+        and (known.spot.distance_squared, known.corners) <= (spot.distance_squared, corners) {
+      continue
+    }
+
+    best = Hit { corners, spot }
+  }
+
+  best
+}
+
+fn diagonal(from: Original) -> F64 {
+  var low = from.positions[from.allowed[0][0]], high = low
+  for corners in from.allowed {
+    for at in corners {
+      (low, high) = (low.min(from.positions[at]), high.max(from.positions[at]))
+    }
+  }
+
+  (high.to_f64() - low.to_f64()).length()
+}
+
+data Surfaces { allowed: Soup, excluded: Soup, reach: F64, min_cosine: F64 }
+
+fn Surfaces.new(from: Original, limits: Limits) -> Surfaces {
+  Surfaces {
+    allowed: Soup { positions: from.positions, triangles: from.allowed },
+    excluded: Soup { positions: from.positions, triangles: from.excluded },
+    reach: limits.distance else (default_reach * diagonal(from)),
+    min_cosine: limits.degrees.to_radians().cos(),
+  }
+}
+
+fn Surfaces.match_for(self, from: Original, point: Vector, normal: Vector?) -> Match {
+  cone = Cone { normal: normal else return :doubtful(:no_normal), min_cosine: @min_cosine }
+  hit = @allowed.closest(point, cone, @reach) else return :doubtful(@doubt_at(point))
+
+  // This asks the corners that are about to be blended, and not the search's copy of them.
+  if not Triangle.at(from.positions, hit.corners).faces(cone) {
+    panic("the search returned a triangle that faces away")
+  }
+
+  :found(hit.spot.distance_squared.sqrt(), from.detail_at(hit))
+}
+
+// Blames the closest surface within reach, if there is one.
+fn Surfaces.doubt_at(self, point: Vector) -> Doubt {
+  turned = @allowed.closest(point, none, @reach)
+  reach = turned.map(hit => hit.spot.distance_squared.sqrt()) else @reach
+  if @excluded.closest(point, none, reach) is not none { return :excluded }
+  if turned is none { :too_far } else { :faces_away }
+}
+
+// A site's best direct transfer stands for it when other vertices are filled.
+fn closest_detail(vertices: [Size], matches: [Match]) -> Detail? {
+  closest = try vertices.min_by(at => {
+    if matches[at] is :found(distance, _) { distance } else { F64.infinity() }
+  })
+
+  if matches[closest] is :found(_, detail) { detail } else { none }
+}
+
+fn finish(own: Match, at_site: Detail, is_detached: Bool, limit: BoneLimit) -> Finished {
+  match own {
+    :found(distance, detail) => Finished.of(:direct(distance), detail, limit)
+    :doubtful(doubt) if is_detached => Finished.of(:detached(doubt), at_site, limit)
+    :doubtful(doubt) => Finished.of(:filled(doubt), at_site, limit)
+  }
+}
+
+fn Finished.of(origin: Origin, detail: Detail, limit: BoneLimit) -> Finished {
+  skin = detail.skin(limit)
+  Finished { origin, color: detail.rounded_color(), lost_share: detail.share_lost_in(skin), skin }
+}
+
+const smoothing_passes = 32
+
+// Far more than a console keeps. Without a limit, every bone around a hole would reach all of it.
+const max_influences = 16
+
+pub data Filled {
+  details: List<Detail>,
+  is_detached: List<Bool>,  // No path of edges leads from the site to one that was known.
+}
+
+// `known` has an entry for each site, and those that aren't none are kept as they are.
+pub fn from_neighbors(sites: [Site], take known: List<Detail?>) -> Filled {
+  require known.size == sites.size
+  require known.any(detail => detail is not none)
+
+  var details = known, gaps = List<Size>(), anchors = List<Size>()
+  for at, detail in details {
+    if detail is none { gaps.push(at) } else { anchors.push(at) }
+  }
+
+  spread_inward(sites, anchors, edit details)
+  is_detached = details.map(detail => detail is none)
+  if is_detached.has(true) { copy_closest(sites, anchors, edit details) }
+
+  // Each ring only saw the one outside it, which leaves a crease where two sides meet.
+  gaps.retain(at => not sites[at].neighbors.is_empty())
+  for _ in 0..smoothing_passes { average_at(gaps, sites, edit details) }
+
+  var filled = List<Detail>()
+  for detail in take details { filled.push(detail else panic("every site has been filled")) }
+  Filled { details: filled, is_detached }
+}
+
+// Fills one ring of sites at a time, starting next to the anchors.
+fn spread_inward(sites: [Site], anchors: [Size], edit details: [Detail?]) {
+  var is_reached = details.map(detail => detail is not none), ring = copy anchors
+  while not ring.is_empty() {
+    var next = List<Size>()
+    for at in ring {
+      for neighbor in sites[at].neighbors {
+        if not replace(edit is_reached[neighbor], true) { next.push(neighbor) }
+      }
+    }
+
+    average_at(next, sites, edit details)
+    ring = next
+  }
+}
+
+// A loose piece, such as a button, has no neighbors but the anchors that are near it in space.
+fn copy_closest(sites: [Site], anchors: [Size], edit details: [Detail?]) {
+  points = anchors.map(at => [u32(at); 3])
+  index = Soup { positions: sites.map(site => site.position), triangles: points }
+  copies = List.filled_by(sites.size, at => {
+    if details[at] is not none { return none }
+    index.closest(sites[at].position.to_f64(), none, F64.infinity())
+  })
+
+  for at, found in copies {
+    if found is some(hit) { details[at] = details[hit.corners[0]] }
+  }
+}
+
+// Works out all the averages before it stores any, so the order of the sites makes no difference.
+fn average_at(targets: [Size], sites: [Site], edit details: [Detail?]) {
+  averages = targets.map(at => average_around(sites[at], sites, details))
+  for at, average in take averages { details[targets[at]] = average }
+}
+
+// Nearer neighbors count for more. No two sites are in one place, so no distance is 0.
+fn average_around(site: Site, sites: [Site], details: [Detail?]) -> Detail {
+  var sum = Detail {}, total = 0.0
+  for neighbor in site.neighbors {
+    detail = details[neighbor] else continue
+    closeness = 1.0 / (sites[neighbor].position.to_f64() - site.position.to_f64()).length()
+    sum.add(detail, closeness)
+    total += closeness
+  }
+
+  sum.color /= total
+  sum.keep_strongest(max_influences)
+  sum
+}

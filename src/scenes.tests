@@ -1,0 +1,175 @@
+// Generates pairs of meshes in many layouts, to compare the program with its plain version on.
+import random { Rng }
+import vectors { vec3 }
+import ./plain/writer
+import ./ply { Column, Element, Kind, Ply }
+import ./triangle { Vector }
+
+pub const prop_material = 7
+
+pub data Scene { original: List<u8>, simplified: List<u8> }
+
+// The original is two wavy sheets, back to back, and a prop. The simplified mesh lies near them.
+// It has seams, loose pieces, and patches that are too far away or face the wrong way.
+pub fn generate(edit rng: Rng, side: Size) -> Scene {
+  unit = pick(edit rng, [1.0, 1.0, 250.0, 1e-20, 1e20])
+  original = original(edit rng, side, unit)
+  Scene { original, simplified: simplified(edit rng, side / 2 + 2, unit) }
+}
+
+// Changes, drops or repeats a few bytes, in the rows more often than in the header.
+pub fn damage(edit rng: Rng, edit bytes: List<u8>) {
+  for _ in 0..rng.between(1, 3) {
+    rows_at = bytes.find_bytes("end_header") else 0
+    at = rng.between(if rng.chance(0.8) { rows_at } else { 0 }, bytes.size - 1)
+    match rng.below(4) {
+      0 => bytes[at] = u8(rng.below(256))
+      1 => bytes.remove(at)
+      2 => bytes.insert(at, pick(edit rng, "-.9e\n \t".bytes))
+      else => bytes[at] = pick(edit rng, "-.09\n ".bytes)
+    }
+  }
+}
+
+fn pick<T: Copy>(edit rng: Rng, choices: [T]) -> T { choices[rng.below(choices.size)] }
+
+data Face { corners: List<Int>, material: Int }
+data Sheets { points: List<Vector> = [], faces: List<Face> = [] }
+
+fn Sheets.add(edit self, edit rng: Rng, side: Size, corner: Vector, size: F64, material: Int) {
+  first = @points.size
+  for i in 0..=side {
+    for j in 0..=side {
+      x = corner.x + size * (F64(i) + 0.3 * rng.float()) / F64(side)
+      y = corner.y + size.abs() * (F64(j) + 0.3 * rng.float()) / F64(side)
+      @points.push(vec3(x, y, corner.z + 0.1 * (5.0 * x).sin() * (4.0 * y).cos()))
+    }
+  }
+
+  quads = pick(edit rng, [0.0, 0.0, 0.5, 1.0])
+  for i in 0..side {
+    for j in 0..side {
+      a = first + i * (side + 1) + j
+      b = a + side + 1
+      if rng.chance(quads) {
+        @faces.push(Face { corners: [a, b, b + 1, a + 1], material })
+      } else {
+        @faces.push(Face { corners: [a, b, b + 1], material })
+        @faces.push(Face { corners: [a, b + 1, a + 1], material })
+      }
+    }
+  }
+}
+
+fn put(edit column: Column, number: F64) {
+  match column.kind {
+    :float32 => column.bytes.put_le32(F32(number).bits())
+    :float64 => column.bytes.put_le64(number.bits())
+    else => expect column.kind.put_int(number.to_int() else panic("finite"), edit column.bytes)
+  }
+}
+
+fn add_column(edit element: Element, name: Str, kind: Kind, number_at: fn(Int) -> F64) {
+  var column = Column { name, kind }
+  for row in 0..element.rows { put(edit column, number_at(row)) }
+  element.columns.push(column)
+}
+
+fn Sheets.vertices(self, edit rng: Rng, unit: F64) -> Element {
+  var vertices = Element { name: "vertex", rows: @points.size }
+  kind = pick(edit rng, [Kind.float32, :float32, :float64])
+  for axis, name in ["x", "y", "z"] {
+    add_column(edit vertices, name, kind, at => @points[at].component(axis) * unit)
+  }
+
+  vertices
+}
+
+fn Sheets.encode(take self, edit rng: Rng, take vertices: Element) -> List<u8> {
+  if rng.chance(0.3) { rng.shuffle(edit @faces) }
+  if rng.chance(0.3) { rng.shuffle(edit vertices.columns) }
+  var indices = Column {
+    name: "vertex_indices",
+    kind: pick(edit rng, [Kind.int32, :uint32, :uint16]),
+    length_kind: pick(edit rng, [Kind.uint8, :int32]),
+  }
+
+  for face in @faces {
+    for corner in face.corners { put(edit indices, F64(corner)) }
+    indices.ends.push(indices.bytes.size / indices.kind.size)
+  }
+
+  var faces = Element { name: "face", rows: @faces.size, columns: [indices] }
+  kind = pick(edit rng, [Kind.uint8, :int32, :float32])
+  add_column(edit faces, "material_index", kind, at => F64(@faces[at].material))
+
+  var notes = Element { name: "note", rows: rng.below(40) }
+  add_column(edit notes, "mood", :int16, at => F64(3 - at))
+  var elements: List<Element> = [vertices, faces, notes]
+  if rng.chance(0.3) { rng.shuffle(edit elements) }
+  writer.encode(Ply { format: if rng.chance(0.5) { :ascii } else { :binary }, elements })
+}
+
+fn original(edit rng: Rng, side: Size, unit: F64) -> List<u8> {
+  var sheets = Sheets {}
+  sheets.add(edit rng, side, vec3(0.0, 0.0, 0.0), 1.0, 0)
+  sheets.add(edit rng, side, vec3(1.0, 0.0, -0.01), -1.0, 1)
+  body = sheets.points.size
+  sheets.add(edit rng, 3, vec3(0.1, 0.1, 0.06), 0.3, prop_material)
+
+  var vertices = sheets.vertices(edit rng, unit)
+  (color_kind, full) = pick(edit rng, [(Kind.uint8, 255.0), (:uint16, 65535.0), (:float32, 1.0)])
+  for name in ["red", "green", "blue", "alpha"][..pick(edit rng, [0, 3, 4])] {
+    add_column(edit vertices, name, color_kind, _ => full * rng.float())
+  }
+
+  // The prop has no weights, and a slot that's unused may name any bone.
+  bone_kind = pick(edit rng, [Kind.uint8, :uint16, :int32, :float32])
+  weight_kind = pick(edit rng, [Kind.float32, :float32, :float64, :uint8])
+  bones = pick(edit rng, [3, 12, 200])
+  for slot in 0..pick(edit rng, [1, 4, 6, 10]) {
+    add_column(edit vertices, "bone{slot}", bone_kind, _ => F64(rng.below(bones)))
+    add_column(edit vertices, "weight{slot}", weight_kind, at => {
+      if at >= body or (slot > 0 and rng.chance(0.4)) { 0.0 } else { 1.0 + 200.0 * rng.float() }
+    })
+  }
+
+  sheets.encode(edit rng, vertices)
+}
+
+fn simplified(edit rng: Rng, side: Size, unit: F64) -> List<u8> {
+  var sheets = Sheets {}
+  sheets.add(edit rng, side, vec3(0.0, 0.0, 0.004), 1.0, 0)
+  front = sheets.points.size
+  sheets.add(edit rng, side, vec3(1.0, 0.0, -0.007), -1.0, 0)
+  sheets.add(edit rng, 2, vec3(0.15, 0.15, 0.06), 0.2, 0)
+  for edit point in sheets.points {
+    if (point.x - 0.7).hypot(point.y - 0.6) < 0.25 { point.z += 0.3 }
+  }
+
+  for edit face in sheets.faces {
+    if rng.chance(0.1) {
+      sheets.points.push(sheets.points[face.corners[0]])
+      face.corners[0] = sheets.points.size - 1
+    }
+  }
+
+  var vertices = sheets.vertices(edit rng, unit)
+  if rng.chance(0.6) {
+    lengths = List.filled_by(vertices.rows, _ => if rng.chance(0.1) { 0.0 } else { 1.0 })
+    add_column(edit vertices, "nx", :float32, at => lengths[at] * 0.4 * rng.normal())
+    add_column(edit vertices, "ny", :float32, at => lengths[at] * 0.4 * rng.normal())
+    add_column(
+      edit vertices,
+      "nz",
+      :float32,
+      at => lengths[at] * if at < front { 1.0 } else { -1.0 },
+    )
+  }
+
+  for name in ["s", "red", "weight0"][..rng.below(4)] {
+    add_column(edit vertices, name, :float32, _ => rng.float())
+  }
+
+  sheets.encode(edit rng, vertices)
+}
