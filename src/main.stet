@@ -10,6 +10,7 @@ import ./ply_reader
 import ./ply_writer
 import ./simplified { Simplified }
 import ./skin { BoneLimit }
+import ./source { Source }
 import ./transfer { Degrees, Distance, Limits }
 
 // Carries colors and bone weights from a detailed PLY mesh to a simplified one.
@@ -39,8 +40,17 @@ fn invalid(file: cli.File, problem: Invalid) -> Failure {
 }
 
 fn read_ply(file: cli.File) -> Ply {
-  bytes = io.read(file.path()) catch e { fail Failure { exit_code: bad_input, message: "{e}" } }
-  ply_reader.parse(bytes) catch e { fail invalid(file, e) }
+  {
+    from = Source.open(file.path())
+    whole = ply_reader.read_whole(from)
+    from.fail_if_changed()
+    whole
+  } catch e {
+    match e {
+      Invalid(problem) => fail invalid(file, problem)
+      io.Error(problem) => fail Failure { exit_code: bad_input, message: "{problem}" }
+    }
+  }
 }
 
 // Two names for a file that doesn't exist yet only show as the same if they're spelled alike.

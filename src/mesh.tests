@@ -1,4 +1,3 @@
-import ./ply_reader
 import ./samples
 
 const square = "0 0 0, 1 0 0, 1 1 0, 0 1 0"
@@ -17,7 +16,7 @@ test "both halves of a concave quad face its way, whichever corner comes first" 
 }
 
 fn problem_after_replacing(part: Str, by: Str) -> Text {
-  file = ply_reader.parse(samples.text("x y z", square, "0 1 2 0").replace(part, by))
+  file = samples.parse(samples.text("x y z", square, "0 1 2 0").replace(part, by))
   _ = Mesh.from_ply(file) catch e { return e.message }
   "none"
 }

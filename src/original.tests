@@ -1,4 +1,3 @@
-import ./ply_reader
 import ./samples
 import ./triangle { Spot }
 
@@ -17,14 +16,14 @@ const middle = Hit {
 }
 
 test "the corners are blended, whatever scale each one's weights are on" {
-  file = ply_reader.parse(sample())
+  file = samples.parse(sample())
   detail = Original.from_ply(file, [7]).detail_at(middle)
   expect detail.rounded_color() == [100, 25, 10, 255]
   expect detail.influences.map(each => (each.bone, each.share)) == [(4, 0.7), (5, 0.05), (6, 0.25)]
 }
 
 test "faces are excluded by their material" {
-  file = ply_reader.parse(sample())
+  file = samples.parse(sample())
   original = Original.from_ply(file, [7])
   expect original.allowed == [[0, 1, 2]] and original.excluded == [[0, 1, 3]]
 }
@@ -33,12 +32,12 @@ test "colors may be floats or 16 bits, and alpha is carried" {
   (kind, full, fifth) = each(("float", "1", "0.2"), ("ushort", "65535", "13107"))
   vertex = "0 0 0 {full} 0 {fifth} {fifth} 0 1"
   text = samples.text("x y z red green blue alpha bone0 weight0", "{vertex},".repeat(3), "0 1 2 0")
-  file = ply_reader.parse(text.replace("property uchar", "property {kind}"))
+  file = samples.parse(text.replace("property uchar", "property {kind}"))
   expect Original.from_ply(file, []).detail_at(middle).rounded_color() == [255, 0, 51, 51]
 }
 
 fn problem_with(part: Str, by: Str, excluded: [Int]) -> Text {
-  file = ply_reader.parse(sample().replace(part, by))
+  file = samples.parse(sample().replace(part, by))
   _ = Original.from_ply(file, excluded) catch e { return e.message }
   "none"
 }
@@ -60,7 +59,7 @@ test problem_with {
 }
 
 test "a bone that's stored as a float has to be whole" {
-  file = ply_reader.parse(sample().replace("int bone", "float bone").replace("5 51", "5.5 51"))
+  file = samples.parse(sample().replace("int bone", "float bone").replace("5 51", "5.5 51"))
   expect Original.from_ply(file, [7]) fails Invalid {
     message: "vertex 1 has a bone that isn't from 0 to 65535",
   }

@@ -36,6 +36,12 @@ pub inline fn Kind.load(self, bytes: [u8], at: Size) -> F64 {
   }
 }
 
+// Reads the length of a list.
+pub inline fn Kind.load_length(self, bytes: [u8], at: Size) -> Size {
+  length = @load(bytes, at).to_int(0, 1 << 32)
+  length else fail Invalid { message: "a list's length is negative" }
+}
+
 // Appends `number` in little-endian order. Returns false if this kind has no such integer.
 pub fn Kind.put_int(self, number: Int, edit bytes: List<u8>) -> Bool {
   fits = match self {
@@ -71,6 +77,29 @@ pub inline fn Column.span(self, row: Size) -> (Size, Size) {
 }
 
 pub data Element { name: Text, rows: Size, columns: List<Column> = [] }
+
+// The same element with no rows.
+pub fn Element.emptied(self) -> Element {
+  columns =
+    @columns.map(each => Column { name: each.name, kind: each.kind, length_kind: each.length_kind })
+  Element { name: @name, rows: 0, columns }
+}
+
+// Adds the rows of `more`, which has the same columns.
+pub fn Element.extend(edit self, more: Element) {
+  require more.columns.size == @columns.size
+
+  @rows += more.rows
+  for at, edit column in @columns {
+    items = column.bytes.size / column.kind.size
+    column.bytes.extend(more.columns[at].bytes)
+    for end in more.columns[at].ends { column.ends.push(items + end) }
+  }
+}
+
+pub fn Element.cut_short(self) -> Invalid {
+  Invalid { message: "the file ends before its last {@name}" }
+}
 
 // Finds a property that has one number in each row.
 pub fn Element.scalar(self, name: Str) -> read Column? {

@@ -1,184 +1,234 @@
-// Reads a PLY file, as text or as little-endian binary.
-import ./ply { Column, Element, Format, Invalid, Kind, Ply }
+// Reads a PLY file's rows in blocks, on all cores.
+//
+// Nothing in the file says where a row starts or an element ends, so the reader guesses. It decodes
+// a wave of blocks side by side, keeps them up to the first one that shows the guess to be wrong,
+// and starts the next wave there.
+import cores
+import ./binary_rows
+import ./ply { Element, Invalid, Ply }
+import ./ply_header
+import ./source { Source }
+import ./text_rows { Lines }
 
-// The part of the file that's still to be read, and the number of the last line that was.
-type Input { rest: [u8], line_number: Int = 0 }
+// A place between two rows. Only a text file's lines are counted.
+data Cursor { at: Size, line_count: Size, row: Size = 0 }
 
-pub fn parse(bytes: [u8]) -> Ply {
-  var input = Input { rest: bytes }
-  var file = input.header()
-  format = file.format
-  for edit element in file.elements {
+// Some whole rows of an element, and the bytes of the file that they're in.
+pub data Span { start: Size, end: Size, first_row: Size, rows: Size }
+
+pub type Reader {
+  source: read Source,
+  pub readonly header: Ply,  // Its columns are empty.
+  starts: List<Cursor>,      // Where each element starts, as far as that's known.
+}
+
+pub fn Reader.new(from: Source) -> Reader {
+  header = ply_header.read(from)
+  start = Cursor { at: header.size, line_count: header.line_count }
+  Reader { source: from, header: header.file, starts: [start] }
+}
+
+pub fn read_whole(from: Source) -> Ply {
+  var reader = Reader.new(from)
+  var file = copy reader.header
+  for number, edit element in file.elements {
     if element.columns.is_empty() { continue }
-    match format {
-      :ascii => input.text_rows(edit element)
-      :binary => input.binary_rows(edit element)
-    }
+    element = reader.scan(
+      number,
+      element.emptied(),
+      block => block,
+      (edit whole, _, take block) => whole.extend(block),
+    )
   }
 
-  if not input.rest.trim().is_empty() {
-    fail Invalid { message: "there's more data than the header declares" }
-  }
-
+  reader.finish()
   file
 }
 
-// The next line that isn't blank.
-fn Input.line(edit self) -> [u8]? {
-  while not @rest.is_empty() {
-    (line, rest) = @rest.cut('\n')
-    @rest = rest else []
-    @line_number += 1
-    if not line.trim().is_empty() { return line.trim() }
-  }
-
-  none
-}
-
-fn Input.error(self, problem: Str) -> Invalid {
-  Invalid { message: "line {@line_number}: {problem}" }
-}
-
-fn cut_short(element: Element) -> Invalid {
-  Invalid { message: "the file ends before its last {element.name}" }
-}
-
-fn Input.header(edit self) -> Ply {
-  if @line() != "ply".bytes { fail Invalid { message: "it isn't a PLY file" } }
-
-  var format: Format? = none, comments = List<List<u8>>(), elements = List<Element>()
-  loop {
-    line = @line() else fail Invalid { message: "the header has no end" }
-    words = line.words().map(word => word.utf8_lossy())
-    match words {
-      ["end_header"] => break
-      ["comment" | "obj_info", ..] => comments.push(copy line)
-      ["format", name, "1.0"] => format = Format.all.first_where(each => each.keyword == name)
-        else fail @error("the format has to be ascii or binary_little_endian")
-      ["element", name, count] => {
-        rows = count.parse_digits(10) else fail @error("the count isn't a whole number")
-        if elements.any(each => each.name == name) { fail @error("there are two {name} elements") }
-        elements.push(Element {
-          name,
-          rows: Size.of(rows) else fail @error("the count is too large"),
-        })
-      }
-      ["property", ..] => {
-        column = @property(words[1..])
-        edit element = elements.last() else fail @error("the property has no element")
-        if element.columns.any(each => each.name == column.name) {
-          fail @error("there are two {column.name} properties")
-        }
-
-        element.columns.push(column)
-      }
-      else => fail @error("this doesn't belong in a PLY header")
-    }
-  }
-
-  Ply { format: format else fail @error("the header has no format"), comments, elements }
-}
-
-fn Input.property(self, words: [Text]) -> Column {
-  match words {
-    [kind, name] => Column { name, kind: @kind(kind) }
-    ["list", length, kind, name] => {
-      length_kind = @kind(length)
-      if length_kind.is_float() { fail @error("a list's length has to be an integer") }
-      Column { name, kind: @kind(kind), length_kind }
-    }
-    else => fail @error("a property needs a type and a name")
-  }
-}
-
-fn Input.kind(self, word: Str) -> Kind {
-  Kind.all.first_where(kind => kind.keyword == word or kind.name == word)
-    else fail @error("{word} isn't a PLY type")
-}
-
-fn Input.text_rows(edit self, edit element: Element) {
-  var length_bytes = List<u8>()
-  for _ in 0..element.rows {
-    line = @line() else fail cut_short(element)
-    var words = line.words()
-    for edit column in element.columns {
-      var length = 1
-      if column.length_kind is some(length_kind) {
-        length_bytes.clear()
-        @put_word(words.next(), length_kind, edit length_bytes)
-        length = list_length(length_kind, length_bytes)
-        column.ends.push(column.bytes.size / column.kind.size + length)
-      }
-
-      for _ in 0..length { @put_word(words.next(), column.kind, edit column.bytes) }
+// Checks every element that hasn't been scanned, and that nothing comes after them.
+pub fn Reader.finish(edit self) {
+  @skip_to(@header.elements.size)
+  var at = @starts[@header.elements.size].at
+  while at < @source.size {
+    rest = @source.read(at, at + @source.block_size)
+    if not rest.trim().is_empty() {
+      fail Invalid { message: "there's more data than the header declares" }
     }
 
-    if words.next() is not none { fail @error("there are too many numbers") }
+    at += rest.size
   }
 }
 
-fn Input.put_word(self, next_word: [u8]?, kind: Kind, edit bytes: List<u8>) {
-  word = next_word else fail @error("there are too few numbers")
-  if kind is :float32 and (word.to_f32() else word.to_inf_or_nan().map(x => F32(x))) is some(x) {
-    bytes.put_le32(x.bits())
-  } else if kind is :float64 and (word.to_float() else word.to_inf_or_nan()) is some(x) {
-    bytes.put_le64(x.bits())
-  } else if not (word.to_int() is some(number) and kind.put_int(number, edit bytes)) {
-    fail @error("{word.utf8_lossy()} isn't a valid {kind.keyword}")
+// Calls `digest` on blocks of an element's rows, on any core, and passes its results to `add` in
+// order. `digest` may also be given blocks that turn out to be wrong guesses.
+pub fn Reader.scan<S: Owned, R: Copy + Owned>(
+  edit self,
+  element: Size,
+  take initial: S,
+  digest: concurrent fn(take Element) -> R,
+  add: concurrent fn(edit S, Span, take R),
+) -> S {
+  @skip_to(element)
+  @scan_from_start(element, initial, digest, add)
+}
+
+fn Reader.skip_to(edit self, element: Size) {
+  while @starts.size <= element {
+    _ = @scan_from_start(@starts.size - 1, 0, _ => 0, (edit _, _, take _) => {})
   }
 }
 
-inline fn list_length(kind: Kind, bytes: [u8]) -> Int {
-  kind.load(bytes, 0).to_int(0, 1 << 32)
-    else fail Invalid { message: "a list's length is negative" }
-}
+// The bytes in which a block's rows are expected to start. If `is_sure`, the first one does.
+data Guess { start: Size, end: Size, is_sure: Bool }
 
-fn Input.binary_rows(edit self, edit element: Element) {
-  if element.columns.all(column => column.length_kind is none) { return @fixed_rows(edit element) }
+data Decoded { size: Size, line_count: Size, rows: Size }
 
-  error = cut_short(element)
-  for _ in 0..element.rows {
-    for edit column in element.columns {
-      var length = 1
-      if column.length_kind is some(length_kind) {
-        length = list_length(length_kind, @next_bytes(length_kind.size) else fail error)
-        column.ends.push((column.ends.last() else 0) + length)
-      }
+data Progress<S> { total: S, cursor: Cursor, has_missed: Bool = false }
 
-      column.bytes.extend(@next_bytes(length * column.kind.size) else fail error)
+fn Reader.scan_from_start<S: Owned, R: Copy + Owned>(
+  edit self,
+  element: Size,
+  take initial: S,
+  digest: concurrent fn(take Element) -> R,
+  add: concurrent fn(edit S, Span, take R),
+) -> S {
+  declared = @header.elements[element]
+  start = @starts[element]
+  var progress = Progress { total: initial, cursor: start }
+  while progress.cursor.row < declared.rows and not declared.columns.is_empty() {
+    cursor = copy progress.cursor
+    if cursor.at == @source.size { fail declared.cut_short() }
+    wave = match @header.format {
+      :ascii => @guess_lines(declared, start, cursor)
+      :binary if progress.has_missed => @walk_rows(declared, cursor)
+      :binary => @guess_even_rows(declared, cursor)
     }
+
+    progress.has_missed = false
+    progress = cores.fold(
+      wave,
+      :in_order,
+      progress,
+      guess => {
+        (decoded, block) = try @decode(declared, guess, cursor)
+        some((decoded, digest(block)))
+      },
+      (edit so_far, take found) => {
+        if so_far.has_missed { return }
+        so_far.has_missed = true
+        (decoded, result) = take found else return
+        span = so_far.cursor.advance(decoded, declared.rows) else return
+        so_far.has_missed = false
+        add(edit so_far.total, span, result)
+      },
+    )
   }
+
+  if @starts.size == element + 1 { @starts.push(Cursor { ..progress.cursor, row: 0 }) }
+  take progress.total
 }
 
-inline fn Input.next_bytes(edit self, count: Size) -> [u8]? {
-  bytes = try @rest.slice(0, count)
-  @rest = @rest[count..]
-  bytes
+// Moves past a block, unless it runs into the next element.
+fn Cursor.advance(edit self, block: Decoded, total_rows: Size) -> Span? {
+  if @row == total_rows or block.rows > total_rows - @row { return none }
+  span = Span { start: @at, end: @at + block.size, first_row: @row, rows: block.rows }
+  self = Cursor { at: span.end, line_count: @line_count + block.line_count, row: @row + block.rows }
+  span
 }
 
-// With no lists, every row is the same size, so the columns can be picked out side by side.
-fn Input.fixed_rows(edit self, edit element: Element) {
-  sizes = element.columns.map(column => column.kind.size)
-  stride = sizes.sum()
-  if element.rows > @rest.size / stride { fail cut_short(element) }
+// Goes by the length of the rows so far. It aims short, since blocks past the end are wasted.
+fn Reader.guess_lines(self, declared: Element, start: Cursor, cursor: Cursor) -> List<Guess> {
+  step = @source.block_size
+  row_size = if cursor.row == 0 {
+    2 * declared.columns.size
+  } else {
+    (cursor.at - start.at) / cursor.row
+  }
 
-  rows = element.rows
-  table_bytes = @rest[..rows * stride]
-  @rest = @rest[rows * stride..]
-  element.columns.parallel_each((at, edit column) => {
-    offset = sizes[..at].sum()
-    column.bytes.reserve_exact(rows * sizes[at])
-    match sizes[at] {
-      1 => for row in 0..rows { column.bytes.push(table_bytes[row * stride + offset]) }
-      2 => for row in 0..rows {
-        column.bytes.put_le16(table_bytes.load_le16(row * stride + offset))
-      }
-      4 => for row in 0..rows {
-        column.bytes.put_le32(table_bytes.load_le32(row * stride + offset))
-      }
-      else => for row in 0..rows {
-        column.bytes.put_le64(table_bytes.load_le64(row * stride + offset))
-      }
-    }
+  left = @source.size - cursor.at
+  expected = min((declared.rows - cursor.row).checked_mul(row_size) else left, left)
+  size = if expected > 16 * step { expected - expected / 8 } else { min(expected + step, left) }
+  List.filled_by(size.ceil_div(step), at => {
+    Guess { start: cursor.at + at * step, end: cursor.at + (at + 1) * step, is_sure: at == 0 }
   })
+}
+
+// Guesses that every row is the size of the next one.
+fn Reader.guess_even_rows(self, declared: Element, cursor: Cursor) -> List<Guess> {
+  stride = @walk_block(declared, cursor.at, 1).0 - cursor.at
+  rows = min(declared.rows - cursor.row, (@source.size - cursor.at) / stride)
+  step = @source.block_size.ceil_div(stride)
+  List.filled_by(rows.ceil_div(step), at => Guess {
+    start: cursor.at + at * step * stride,
+    end: cursor.at + min((at + 1) * step, rows) * stride,
+    is_sure: false,
+  })
+}
+
+// Finds where the rest of the blocks are by stepping over every row, on one core.
+fn Reader.walk_rows(self, declared: Element, cursor: Cursor) -> List<Guess> {
+  var wave = List<Guess>(), start = cursor.at, left = declared.rows - cursor.row
+  while left > 0 {
+    (end, rows) = @walk_block(declared, start, left)
+    wave.push(Guess { start, end, is_sure: true })
+    (start, left) = (end, left - rows)
+  }
+
+  wave
+}
+
+// Steps over at least one row and at most `limit`. Returns where they end, and their number.
+fn Reader.walk_block(self, declared: Element, start: Size, limit: Size) -> (Size, Size) {
+  var wanted = min(@source.block_size, min(limit, @source.block_size) * 256)
+  loop {
+    bytes = @source.read(start, start + wanted)
+    var at = 0, rows = 0
+    while rows < limit and binary_rows.row_end(declared, bytes, at) is some(end) {
+      (at, rows) = (end, rows + 1)
+    }
+
+    if rows > 0 { return (start + at, rows) }
+    if bytes.size < wanted { fail declared.cut_short() }
+    wanted *= 2
+  }
+}
+
+// Returns none if the guess is wrong. Only a block that's sure can say that the file is invalid.
+fn Reader.decode(self, declared: Element, guess: Guess, cursor: Cursor) -> (Decoded, Element)? {
+  if @header.format is :binary {
+    bytes = @source.read(guess.start, guess.end)
+    block = if guess.is_sure {
+      binary_rows.decode(declared, bytes)
+    } else {
+      try binary_rows.decode_even(declared, bytes)
+    }
+
+    return (Decoded { size: bytes.size, line_count: 0, rows: block.rows }, block)
+  }
+
+  (bytes, skipped) = @read_lines(guess)
+  var lines = Lines { rest: bytes[skipped..], number: cursor.line_count }
+  block = text_rows.decode(declared, edit lines, declared.rows - cursor.row) catch e {
+    if guess.is_sure { fail e }
+    return none
+  }
+
+  size = bytes.size - skipped - lines.rest.size
+  (Decoded { size, line_count: lines.number - cursor.line_count, rows: block.rows }, block)
+}
+
+// Reads the lines that start in a guess. They come after the returned number of other bytes.
+fn Reader.read_lines(self, guess: Guess) -> (List<u8>, Size) {
+  from = guess.start - 1  // A line starts at the guess's first byte if this one ends a line.
+  var bytes = @source.read(from, guess.end + @source.block_size.ceil_div(512))
+  var last = min(guess.end - 1 - from, bytes.size)
+  first = bytes[..last].find('\n') else return ([], 0)
+  loop {
+    last += bytes[last..].find_or_end('\n')
+    if last < bytes.size or from + last == @source.size { break }
+    bytes.append(@source.read(from + last, from + 2 * last))
+  }
+
+  bytes.truncate(last + 1)
+  (bytes, first + 1)
 }

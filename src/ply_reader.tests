@@ -1,3 +1,9 @@
+import io
+import random
+import ./plain/reader as plain
+import ./samples { parse }
+import ./scenes
+
 const declarations = """
   comment made by hand
   element vertex 2
@@ -90,4 +96,35 @@ test "a list isn't taken for a single number" {
   expect parse(text_file).element("face").scalar("vertex_indices") fails Invalid {
     message: "face property vertex_indices is a list",
   }
+}
+
+type Outcome = decoded(Ply) | refused(Text)
+
+fn compare_with_plain(bytes: [u8], block_size: source.BlockSize) {
+  expected: Outcome = :decoded(plain.parse(bytes)) catch e { :refused(e.message) }
+  found: Outcome = :decoded(read_whole(Source.of(bytes, block_size))) catch e {
+    match e {
+      Invalid(problem) => :refused(problem.message)
+      io.Error(_) => panic("it's in memory")
+    }
+  }
+
+  expect found == expected
+}
+
+test "wherever the blocks are cut, the result is the plain reader's" {
+  spaced = text_file.replace("\n", " \r\n\r\n")
+  for size in 1..40 {
+    for bytes in [binary_file(), copy text_file.bytes, copy spaced.bytes] {
+      compare_with_plain(bytes, size)
+      compare_with_plain(bytes[..bytes.size - size], 3)
+    }
+  }
+}
+
+test "a generated or damaged file gives the plain reader's result" (seed: u32) {
+  var rng = random.new(seed)
+  var bytes = scenes.generate(edit rng, rng.between(2, 9)).original
+  if rng.chance(0.5) { scenes.damage(edit rng, edit bytes) }
+  compare_with_plain(bytes, 1 + rng.below(1 << rng.between(4, 16)))
 }

@@ -1,5 +1,5 @@
 import ./ply { Format, Kind }
-import ./ply_reader
+import ./samples
 
 test "a text file is written as it was read" {
   text = """
@@ -18,7 +18,7 @@ test "a text file is written as it was read" {
     3 0 1 1
 
     """
-  expect encode(ply_reader.parse(text)) == text.bytes
+  expect encode(samples.parse(text)) == text.bytes
 }
 
 type Row = List<u64> where it.size <= 5
@@ -41,11 +41,11 @@ test "what's written reads back bit for bit" (format: Format, kind: Kind, rows: 
   fixed = Element { name: "fixed", rows: rows.size, columns: [single] }
   ragged = Element { name: "ragged", rows: rows.size, columns: [several, single] }
   file = Ply { format, elements: [fixed, ragged] }
-  expect ply_reader.parse(encode(file)) == file
+  expect samples.parse(encode(file)) == file
 }
 
 test "infinities and NaNs survive as text" {
   text = "ply\nformat ascii 1.0\nelement v 3\nproperty float s\nend_header\ninf\n-inf\nnan\n"
-  file = ply_reader.parse(text)
-  expect ply_reader.parse(encode(file)) == file
+  file = samples.parse(text)
+  expect samples.parse(encode(file)) == file
 }

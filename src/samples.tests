@@ -1,6 +1,8 @@
 // Builds small PLY files for the tests.
+import io
 import ./ply { Ply }
 import ./ply_reader
+import ./source { Source }
 
 fn declaration(name: Str) -> Text {
   is_color = name is "red" | "green" | "blue" | "alpha"
@@ -23,6 +25,8 @@ pub fn text(names: Str, vertices: Str, faces: Str) -> Text {
   out + vertex_rows.join("") + face_rows.join("")
 }
 
-pub fn file(names: Str, vertices: Str, faces: Str) -> Ply {
-  ply_reader.parse(text(names, vertices, faces))
+pub fn file(names: Str, vertices: Str, faces: Str) -> Ply { parse(text(names, vertices, faces)) }
+
+pub fn parse(bytes: [u8]) -> Ply {
+  ply_reader.read_whole(Source.of(bytes)) catch io.Error(_) { panic("it's in memory") }
 }

@@ -1,7 +1,6 @@
 import random
 import vectors { vec3 }
 import ./plain/geometry as plain
-import ./ply_reader
 import ./samples
 
 const detail_names = "x y z red green blue bone0 weight0"
@@ -17,7 +16,7 @@ const sheets = samples.text(
 )
 
 fn onto(vertices: Str, faces: Str, distance: Distance?, bones: BoneLimit = 4) -> List<Text> {
-  file = ply_reader.parse(sheets)
+  file = samples.parse(sheets)
   to = Simplified.from_ply(samples.file("x y z nx ny nz", vertices, faces))
   run(Original.from_ply(file, [5]), to, Limits { bones, distance, degrees: 60.0 }).map(vertex => {
     weights = vertex.skin.weights.map(each => "{each.bone}:{each.amount}").join(" ")
