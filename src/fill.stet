@@ -1,8 +1,9 @@
 // Fills the sites that got no direct transfer from their neighbors.
 import parallel
 import ./detail { Detail }
-import ./search { Index }
+import ./search { Query, Surface }
 import ./simplified { Site }
+import ./tree { Tree }
 
 const smoothing_passes = 32
 
@@ -56,10 +57,12 @@ fn spread_inward(sites: [Site], anchors: [Size], edit details: [Detail?]) {
 // A loose piece, such as a button, has no neighbors but the anchors that are near it in space.
 fn copy_closest(sites: [Site], anchors: [Size], edit details: [Detail?]) {
   points = anchors.map(at => [u32(at); 3])
-  index = Index.new(sites.map(site => site.position), points)
+  positions = sites.map(site => site.position)
+  tree = Tree.of(positions, points)
+  surface = Surface { tree, positions }
   copies = parallel.filled_by(sites.size, at => {
     if details[at] is not none { return none }
-    index.closest(sites[at].position.to_f64(), none, F64.infinity())
+    surface.closest(Query { point: sites[at].position, cone: none }, F64.infinity())
   })
 
   for at, found in copies {

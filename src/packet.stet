@@ -1,16 +1,15 @@
-// Eight triangles, laid out so that a vertex is tested against all of them at once.
+// Sixteen triangles, laid out so that a vertex is tested against all of them at once.
 import vectors { vec3 }
 import ./triangle { Cone, Corners, Position, Triangle, Vector }
 
-pub const lanes = 8
+pub const lanes = 16
 pub type Lane = Int where 0 <= it < lanes
 
-// One position for each lane.
-pub data Positions { x: [F32; lanes], y: [F32; lanes], z: [F32; lanes] }
+// One number for each lane.
+pub type Row = [F32; lanes]
 
-pub inline fn Positions.all(position: Position) -> Positions {
-  Positions { x: [position.x; lanes], y: [position.y; lanes], z: [position.z; lanes] }
-}
+// One position for each lane.
+pub data Positions { x: Row = [0.0; lanes], y: Row = [0.0; lanes], z: Row = [0.0; lanes] }
 
 pub inline fn Positions.get(self, lane: Lane) -> Position { vec3(@x[lane], @y[lane], @z[lane]) }
 
@@ -20,20 +19,16 @@ pub inline fn Positions.set(edit self, lane: Lane, position: Position) {
   @z[lane] = position.z
 }
 
-pub data Packet { a: Positions, b: Positions, c: Positions }
+pub data Packet {
+  a: Positions = Positions {},
+  b: Positions = Positions {},
+  c: Positions = Positions {},
+}
 
-// `corners_in` gives each lane's triangle.
-pub inline fn Packet.of(positions: [Position], corners_in: fn(Lane) -> Corners) -> Packet {
-  zeros = Positions.all(Position.zero())
-  var packet = Packet { a: zeros, b: zeros, c: zeros }
-  for lane in 0..lanes {
-    [a, b, c] = corners_in(lane)
-    packet.a.set(lane, positions[a])
-    packet.b.set(lane, positions[b])
-    packet.c.set(lane, positions[c])
-  }
-
-  packet
+pub inline fn Packet.set(edit self, lane: Lane, positions: [Position], corners: Corners) {
+  @a.set(lane, positions[corners[0]])
+  @b.set(lane, positions[corners[1]])
+  @c.set(lane, positions[corners[2]])
 }
 
 pub inline fn Packet.triangle(self, lane: Lane) -> Triangle {
@@ -55,17 +50,4 @@ pub simd fn Packet.distances_squared(self, point: Vector, cone: Cone?) -> [F64; 
   }
 
   distances
-}
-
-// A triangle with no area gets zeros.
-pub simd fn Packet.unit_normals(self) -> Positions {
-  var x = [F32(0); lanes], y = [F32(0); lanes], z = [F32(0); lanes]
-  for lane in 0..lanes {
-    normal = @triangle(lane).normal()
-    length = normal.length()
-    unit = (normal * (1.0 / if length > 0.0 { length } else { 1.0 })).to_f32()
-    (x[lane], y[lane], z[lane]) = (unit.x, unit.y, unit.z)
-  }
-
-  Positions { x, y, z }
 }

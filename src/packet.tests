@@ -11,7 +11,8 @@ test "each lane gives what its triangle gives alone" (seed: u32) {
   point = random_position(edit rng).to_f64()
   cone = Cone { normal: vec3(0.0, 0.6, 0.8), min_cosine: 0.25 }
 
-  packet = Packet.of(positions, lane => triangles[lane])
+  var packet = Packet {}
+  for lane, corners in triangles { packet.set(lane, positions, corners) }
   for lane, [a, b, c] in triangles {
     alone = Triangle.of(positions[a], positions[b], positions[c])
     expected = alone.closest_to(point).distance_squared

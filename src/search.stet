@@ -1,221 +1,201 @@
 // Finds the closest triangle to a point, without testing the ones that are plainly too far away.
 //
-// The triangles are sorted along a space-filling curve and cut into packets of eight. Above those
-// is a tree in which each node holds two boxes for each of eight children: one around its
-// triangles, and one around their unit normals.
+// The tree's F32s only rule triangles out. Those that are left are measured exactly, so the answer
+// doesn't depend on the shape of the tree.
 import masks
-import parallel
-import vectors { vec3 }
-import ./packet { Lane, Packet, Positions, lanes }
+import ./bounds { Bounds }
+import ./leaves { page_leaves }
+import ./packet { Lane, Packet, Row, lanes }
+import ./shell { shrink }
+import ./tree { Branch, Leaf, Tree, Twig }
 import ./triangle { Cone, Corners, Position, Spot, Triangle, Vector }
-
-pub data Bounds { low: Position, high: Position }
-
-// Every point is infinitely far from these.
-const empty_bounds = Bounds {
-  low: vec3(F32.infinity(), F32.infinity(), F32.infinity()),
-  high: vec3(-F32.infinity(), -F32.infinity(), -F32.infinity()),
-}
-
-inline fn Bounds.joined(self, low: Position, high: Position) -> Bounds {
-  Bounds { low: @low.min(low), high: @high.max(high) }
-}
-
-pub fn Bounds.of(positions: [Position], triangles: [Corners]) -> Bounds {
-  parallel.reduce(
-    triangles,
-    empty_bounds,
-    (bounds, [a, b, c]) => bounds.joined(
-      positions[a].min(positions[b]).min(positions[c]),
-      positions[a].max(positions[b]).max(positions[c]),
-    ),
-    (left, right) => left.joined(right.low, right.high),
-  )
-}
-
-pub fn Bounds.size(self) -> Vector { @high.to_f64() - @low.to_f64() }
-
-// One box for each lane.
-data Boxes { low: Positions, high: Positions }
-
-// Packets are numbered first, and then nodes. A node's children have consecutive numbers.
-data Node { corners: Boxes, normals: Boxes, first_child: Size }
-
-// What a node knows of one child.
-data Summary { corners: Bounds, normals: Bounds }
-
-pub type Index {
-  order: List<Corners>,  // The triangle in each lane of each packet.
-  packets: List<Packet>,
-  nodes: List<Node>,  // The root is last.
-}
 
 pub data Hit { corners: Corners, spot: Spot }
 
-pub fn Index.new(positions: [Position], triangles: [Corners]) -> Index {
-  var order = along_curve(positions, triangles)
+// A tree, and the positions that its triangles' corners refer to.
+pub data Surface { tree: read Tree, positions: [Position] }
 
-  // A triangle that's there twice changes no answer, so the last one fills its packet.
-  if order.last() is some(last) { order.grow_to(order.size.round_up(lanes), last) }
+// If there's a cone, only triangles that face it count.
+pub data Query { point: Position, cone: Cone? }
 
-  packets = parallel.filled_by(
-    order.size / lanes,
-    at => Packet.of(positions, lane => order[at * lanes + lane]),
-  )
+// The closest triangle so far. Until one is found, the distance is the most that's allowed.
+pub data Best { distance_squared: F64, corners: Corners? = none }
 
-  var nodes = List<Node>(), first_child = 0
-  var level = parallel.map(packets, packet => Summary.of(packet))
-  while level.size > 1 or (level.size == 1 and nodes.is_empty()) {
-    parents = List.filled_by(
-      level.size.ceil_div(lanes),
-      at => Node.of(level[at * lanes..].first_items(lanes), first_child + at * lanes),
-    )
+// A query as the tree sees it. Distances from it are in units of a search radius.
+pub data Probe {
+  point: Position,
+  normal: Position,
+  rim: F32,  // The distance from `normal` to the unit normals on the rim of its cone.
+}
 
-    first_child += level.size
-    level = parents.map(parent => Summary {
-      corners: parent.corners.bounds(),
-      normals: parent.normals.bounds(),
-    })
-
-    nodes.append(parents)
+pub inline fn Probe.of(query: Query) -> Probe {
+  Probe {
+    point: query.point * shrink,
+    normal: (query.cone?.normal else Vector.zero()).to_f32(),
+    rim: query.cone.map(cone => F32((2.0 - 2.0 * cone.min_cosine).sqrt() + 1e-5)) else 2.0,
   }
-
-  Index { order, packets, nodes }
 }
 
-// Sorts triangles by the Morton codes of their centers, which keeps most neighbors together.
-fn along_curve(positions: [Position], triangles: [Corners]) -> List<Corners> {
-  bounds = Bounds.of(positions, triangles)
-  cells_per_unit = F64(cells) / bounds.size().max_abs_component()
-  var coded = parallel.map(triangles, corners => {
-    Triangle { a, b, c } = Triangle.at(positions, corners)
-    cell = ((a + b + c) / 3.0 - bounds.low.to_f64()) * cells_per_unit
-    (Int(spread_bits(cell.x) | (spread_bits(cell.y) << 1) | (spread_bits(cell.z) << 2)), corners)
-  })
-
-  parallel.sort_by_int(edit coded, ((code, _)) => code)
-  parallel.map(coded, ((_, corners)) => corners)
+// A distance in the tree's units, with room for all of the tree's rounding. It's kept to a range
+// whose reciprocals are ordinary F32s, and whose top is farther than any two positions can be.
+pub inline fn tree_radius(distance: F64) -> F64 {
+  min(distance * F64(shrink) * 1.0005 + 1e-37, 8e37)
 }
 
-const cells = 1 << 16
-
-// Puts two zeros between the bits of a cell's number.
-inline fn spread_bits(cell: F64) -> u64 {
-  var bits = u64(cell.to_int_clamped(0, cells - 1))
-  bits = (bits | (bits << 16)) & 0x0000_ff00_00ff
-  bits = (bits | (bits << 8)) & 0x00f0_0f00_f00f
-  bits = (bits | (bits << 4)) & 0x0c30_c30c_30c3
-  (bits | (bits << 2)) & 0x2492_4924_9249
-}
-
-fn Summary.of(packet: Packet) -> Summary {
-  var corners = empty_bounds
+// The square of the least distance to each leaf times `scale`, or infinity if it faces away.
+pub inline fn leaf_distances(twig: Twig, probe: Probe, scale: F32) -> Row {
+  var distances: Row = [0.0; lanes]
   for lane in 0..lanes {
-    (a, b, c) = (packet.a.get(lane), packet.b.get(lane), packet.c.get(lane))
-    corners = corners.joined(a.min(b).min(c), a.max(b).max(c))
+    distance = (twig.shells.gap_to(lane, probe.point) * scale).length_squared()
+    may_face = twig.shells.may_face(lane, probe.normal, probe.rim)
+    distances[lane] = if may_face { distance } else { F32.infinity() }
   }
 
-  normals = packet.unit_normals()
-  Summary { corners, normals: Boxes { low: normals, high: normals }.bounds() }
+  distances
 }
 
-fn Node.of(children: [Summary], first_child: Size) -> Node {
-  require children.size <= lanes
-
-  var node = Node { corners: Boxes.empty(), normals: Boxes.empty(), first_child }
-  for lane, child in children {
-    node.corners.set(lane, child.corners)
-    node.normals.set(lane, child.normals)
+inline fn child_distances(branch: Branch, probe: Probe, scale: F32) -> Row {
+  var distances: Row = [0.0; lanes]
+  for lane in 0..lanes {
+    distance = (branch.corners.get(lane).gap_to(Bounds.at(probe.point)) * scale).length_squared()
+    turn = branch.normals.get(lane).gap_to(Bounds.at(probe.normal)).length_squared()
+    distances[lane] = if turn <= probe.rim * probe.rim { distance } else { F32.infinity() }
   }
 
-  node
+  distances
 }
 
-inline fn Boxes.empty() -> Boxes {
-  Boxes { low: Positions.all(empty_bounds.low), high: Positions.all(empty_bounds.high) }
+pub inline fn lanes_within(distances: Row, limit: F32) -> u64 {
+  masks.bitmask_x16(lane => distances[lane] <= limit)
 }
 
-inline fn Boxes.set(edit self, lane: Lane, bounds: Bounds) {
-  @low.set(lane, bounds.low)
-  @high.set(lane, bounds.high)
-}
+// Measures a leaf's triangles. A tie goes to the lowest vertex numbers.
+pub simd fn Surface.visit(self, leaf: Leaf, query: Query, edit best: Best) {
+  page = @tree.page(leaf)
+  var packet = Packet {}
+  page.load(leaf % page_leaves, @positions, edit packet)
+  distances = packet.distances_squared(query.point.to_f64(), query.cone)
 
-inline fn Boxes.bounds(self) -> Bounds {
-  var bounds = empty_bounds
-  for lane in 0..lanes { bounds = bounds.joined(@low.get(lane), @high.get(lane)) }
-  bounds
-}
+  var least = distances[0]
+  for distance in distances {
+    least = if distance < least { distance } else { least }
+  }
 
-// The square of the distance from `point` to one of the boxes.
-inline fn Boxes.distance_squared(self, lane: Lane, point: Vector) -> F64 {
-  below = @low.get(lane).to_f64() - point
-  above = point - @high.get(lane).to_f64()
-  vec3(gap(below.x, above.x), gap(below.y, above.y), gap(below.z, above.z)).length_squared()
-}
+  if least > best.distance_squared or least == F64.infinity() { return }
 
-inline fn gap(below: F64, above: F64) -> F64 {
-  outside = if below > above { below } else { above }
-  if outside > 0.0 { outside } else { 0.0 }
-}
-
-// The square of the distance from a cone's normal to the unit normals on its rim, with room for
-// their rounding to F32s.
-fn rim_squared(cone: Cone) -> F64 { ((2.0 - 2.0 * cone.min_cosine).sqrt() + 1e-6).powi(2) }
-
-// A packet or a node that's still to be searched.
-data Pending { child: Size, distance_squared: F64 }
-
-// Each level leaves at most seven children waiting, and no list is long enough for 19 levels.
-const max_pending = 7 * 19
-
-// The closest triangle within `reach` of `point`. If there's a cone, only those that face it count.
-pub simd fn Index.closest(self, point: Vector, cone: Cone?, reach: F64) -> Hit? {
-  if @nodes.is_empty() { return none }
-
-  normal = cone?.normal else Vector.zero()
-  rim = cone.map(wanted => rim_squared(wanted)) else F64.infinity()
-  var least = (reach * reach).nextafter(F64.infinity()), best: Size? = none
-  var pending = [Pending { child: 0, distance_squared: 0.0 }; max_pending], count = 1
-  pending[0].child = @packets.size + @nodes.size - 1
-  while count > 0 {
-    count -= 1
-    Pending { child, distance_squared } = pending[count]
-    if distance_squared >= least { continue }
-
-    if child < @packets.size {
-      for lane, distance in @packets[child].distances_squared(point, cone) {
-        if distance < least { (least, best) = (distance, child * lanes + lane) }
-      }
-
+  var tied: u64 = masks.bitmask_x16(lane => distances[lane] == least)
+  while tied != 0 {
+    corners = page.corners(leaf % page_leaves, masks.first_set_bit(tied))
+    tied = masks.clear_first_set_bit(tied)
+    if least == best.distance_squared and best.corners is some(known) and known < corners {
       continue
     }
 
-    node = @nodes[child - @packets.size]
-    var distances = [0.0; lanes], near: u64 = 0
-    for lane in 0..lanes {
-      distance = node.corners.distance_squared(lane, point)
-      may_face = node.normals.distance_squared(lane, normal) <= rim
-      distances[lane] = if may_face { distance } else { F64.infinity() }
-    }
+    best = Best { distance_squared: least, corners }
+  }
+}
 
-    for lane in 0..lanes {
-      near |= if distances[lane] < least { u64(1) << lane } else { 0 }
-    }
+pub inline fn Surface.hit(self, query: Query, best: Best) -> Hit? {
+  corners = try best.corners
+  Hit { corners, spot: Triangle.at(@positions, corners).closest_to(query.point.to_f64()) }
+}
 
-    // The nearest child goes on top, since what it finds usually rules out the others.
-    first = count
-    while near != 0 {
-      lane = masks.first_set_bit(near)
-      near = masks.clear_first_set_bit(near)
-      pending[count] = Pending { child: node.first_child + lane, distance_squared: distances[lane] }
-      if count > first and distances[lane] > pending[count - 1].distance_squared {
-        pending.swap(count - 1, count)
-      }
+// The closest triangle within `reach`.
+pub fn Surface.closest(self, query: Query, reach: F64) -> Hit? {
+  var best = Best { distance_squared: reach * reach }
+  @improve(query, edit best, false)
+  @hit(query, best)
+}
 
-      count += 1
+pub fn Surface.has_any_within(self, point: Position, reach: F64) -> Bool {
+  var best = Best { distance_squared: reach * reach }
+  @improve(Query { point, cone: none }, edit best, true)
+  best.corners is not none
+}
+
+// A leaf, twig or branch that's still to be searched, and its least distance in the tree's units.
+data Pending { distance_squared: F64, number: u32, is_leaf: Bool }
+
+// Each level leaves at most fifteen waiting, and has an eighth as many members as the one below.
+const max_pending = 16 * 12
+
+// Looks for something closer than `best`, nearest branch first. With `stops_early`, the first will
+// do.
+pub simd fn Surface.improve(self, query: Query, edit best: Best, stops_early: Bool) {
+  if @tree.branches.is_empty() { return }
+
+  probe = Probe.of(query)
+  farthest =
+    (@tree.bounds.low.to_f64() - query.point.to_f64()).length() + @tree.bounds.size().length()
+  var radius = tree_radius(min(best.distance_squared.sqrt(), farthest)), scale = F32(1.0 / radius)
+  var pending = [Pending { distance_squared: 0.0, number: 0, is_leaf: false }; max_pending]
+  var count = 1
+  pending[0].number = u32(@tree.twigs.size + @tree.branches.size - 1)
+  while count > 0 {
+    count -= 1
+    Pending { distance_squared, number, is_leaf } = pending[count]
+    if distance_squared > radius * radius { continue }
+
+    if is_leaf {
+      @visit(number, query, edit best)
+      if best.corners is none { continue }
+      if stops_early { return }
+      radius = tree_radius(best.distance_squared.sqrt())
+      scale = F32(1.0 / radius)
+    } else if number < @tree.twigs.size {
+      twig = @tree.twigs[number]
+      distances = leaf_distances(twig, probe, scale)
+      push_near(
+        edit pending,
+        edit count,
+        lanes_within(distances, 1.0) & twig.used,
+        lane => Pending {
+          distance_squared: unscaled(distances[lane], radius),
+          number: twig.leaves[lane],
+          is_leaf: true,
+        },
+      )
+    } else {
+      branch = @tree.branches[number - @tree.twigs.size]
+      distances = child_distances(branch, probe, scale)
+      push_near(
+        edit pending,
+        edit count,
+        lanes_within(distances, 1.0) & branch.used,
+        lane => Pending {
+          distance_squared: unscaled(distances[lane], radius),
+          number: u32(branch.first_child + lane),
+          is_leaf: false,
+        },
+      )
     }
   }
+}
 
-  at = try best
-  Hit { corners: @order[at], spot: @packets[at / lanes].triangle(at % lanes).closest_to(point) }
+// A square that has nearly vanished may have been rounded up by a large share of itself.
+inline fn unscaled(distance_squared: F32, radius: F64) -> F64 {
+  (F64(distance_squared) - 1e-37) * (radius * radius)
+}
+
+// The nearest goes on top, since what it finds usually rules out the others.
+inline fn push_near(
+  edit pending: [Pending],
+  edit count: Int,
+  near: u64,
+  child_in: fn(Lane) -> Pending,
+) {
+  var left = near
+  first = count
+  while left != 0 {
+    child = child_in(masks.first_set_bit(left))
+    left = masks.clear_first_set_bit(left)
+    var at = count
+    while at > first and pending[at - 1].distance_squared < child.distance_squared {
+      pending[at] = pending[at - 1]
+      at -= 1
+    }
+
+    pending[at] = child
+    count += 1
+  }
 }

@@ -1,4 +1,6 @@
 import random
+import vectors { vec3 }
+import ./plain/transfer as plain_transfer
 import ./plain/geometry as plain
 
 data Soup { positions: List<Position> = [], triangles: List<Corners> = [] }
@@ -41,9 +43,11 @@ fn Soup.plain_distance(self, corners: Corners, point: Vector, facing: (Vector, F
 fn compare_with_plain_search(seed: Int, count: Size, unit: F64, center: Vector) {
   var rng = random.new(seed)
   soup = random_soup(edit rng, count, unit, center)
-  index = Index.new(soup.positions, soup.triangles)
+  tree = Tree.of(soup.positions, soup.triangles)
+  surface = Surface { tree, positions: soup.positions }
+  every_triangle = plain_transfer.Soup { positions: soup.positions, triangles: soup.triangles }
   for _ in 0..12 {
-    point = center + random_vector(edit rng) * unit
+    point = (center + random_vector(edit rng) * unit).to_f32().to_f64()
     reach = if rng.chance(0.5) { F64.infinity() } else { rng.float() * unit }
     normal = random_vector(edit rng).normalize_or_zero()
     facing = if rng.chance(0.25) { none } else { some((normal, 5.0 + 85.0 * rng.float())) }
@@ -54,7 +58,10 @@ fn compare_with_plain_search(seed: Int, count: Size, unit: F64, center: Vector) 
     }
 
     cone = facing.map(((_, degrees)) => Cone { normal, min_cosine: degrees.to_radians().cos() })
-    found = index.closest(point, cone, reach)
+    found = surface.closest(Query { point: point.to_f32(), cone }, reach)
+    expect found?.corners == every_triangle.closest(point, cone, reach)?.corners
+    expect surface.has_any_within(point.to_f32(), reach)
+      == (every_triangle.closest(point, none, reach) is not none)
     expect (found is not none) == (least.is_finite() and least <= reach)
     if found is some(hit) {
       expect hit.spot.distance_squared.sqrt().is_near(least, 1e-6 * unit)
@@ -68,23 +75,48 @@ test "the closest distance matches a plain search" (seed: u32, count: u8) {
 }
 
 test "it matches where a packet or a level of the tree fills up" {
-  compare_with_plain_search(1, each(0, 1, 8, 9, 64, 65, 512, 513, 4097), 1.0, Vector.zero())
+  compare_with_plain_search(
+    1,
+    each(0, 1, 8, 9, 16, 17, 64, 65, 256, 257, 512, 513, 4096, 4097),
+    1.0,
+    Vector.zero(),
+  )
 }
 
 test "it matches in any units, and far from the origin" {
-  for unit in [1e-30, 1e-3, 1e3, 1e30] { compare_with_plain_search(2, 200, unit, Vector.zero()) }
+  for unit in [1e-42, 1e-36, 1e-30, 1e-3, 1e3, 1e30, 5e37] {
+    compare_with_plain_search(2, 200, unit, Vector.zero())
+  }
+
   compare_with_plain_search(3, 200, 1.0, vec3(1e5, -1e5, 1e4))
 }
 
+fn closest_among(
+  positions: [Position],
+  triangles: [Corners],
+  point: Vector,
+  cone: Cone?,
+  reach: F64,
+) -> Hit? {
+  tree = Tree.of(positions, triangles)
+  Surface { tree, positions }.closest(Query { point: point.to_f32(), cone }, reach)
+}
+
 test "a triangle at exactly the reach is found" {
-  index = Index.new([vec3(0.0, 0.0, 0.0), vec3(1.0, 0.0, 0.0), vec3(0.0, 1.0, 0.0)], [[0, 1, 2]])
-  expect index.closest(vec3(0.25, 0.25, 2.0), none, 2.0) is not none
-  expect index.closest(vec3(0.25, 0.25, 2.0), none, 1.999) is none
+  corners: [Position] = [vec3(0.0, 0.0, 0.0), vec3(1.0, 0.0, 0.0), vec3(0.0, 1.0, 0.0)]
+  expect closest_among(corners, [[0, 1, 2]], vec3(0.25, 0.25, 2.0), none, 2.0) is not none
+  expect closest_among(corners, [[0, 1, 2]], vec3(0.25, 0.25, 2.0), none, 1.999) is none
 }
 
 test "triangles that all lie in one point are found" {
-  index = Index.new([vec3(1.0, 1.0, 1.0)], List.filled(100, [0, 0, 0]))
-  expect index.closest(vec3(1.0, 1.0, 3.0), none, 9.0)?.spot.distance_squared == 4.0
+  triangles = List<Corners>.filled(100, [0, 0, 0])
+  expect closest_among(
+    [vec3(1.0, 1.0, 1.0)],
+    triangles,
+    vec3(1.0, 1.0, 3.0),
+    none,
+    9.0,
+  )?.spot.distance_squared == 4.0
 }
 
 // With one triangle, the box around the normals is a single rounded point.
@@ -92,12 +124,11 @@ test "a triangle that's just inside a cone, however narrow, is found" (seed: u32
   var rng = random.new(seed)
   corners = List.filled_by(3, _ => random_vector(edit rng).to_f32())
   Triangle { a, b, c } = Triangle.at(corners, [0, 1, 2])
-  index = Index.new(corners, [[0, 1, 2]])
   for tilt in [1e-4, 1e-2, 1.0] {
     normal = (
       (b - a).cross(c - a).normalize_or_zero() + (b - a).normalize_or_zero() * tilt
     ).normalize_or_zero()
     cone = Cone { normal, min_cosine: (tilt.atan() + 1e-9).cos() }
-    expect index.closest(a, cone, 1.0) is not none
+    expect closest_among(corners, [[0, 1, 2]], a, cone, 1.0) is not none
   }
 }

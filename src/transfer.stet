@@ -3,10 +3,11 @@ import parallel
 import ./detail { Detail }
 import ./fill
 import ./original { Original }
-import ./search { Bounds, Index }
+import ./search { Query, Surface }
 import ./simplified { Simplified }
 import ./skin { BoneLimit, Skin }
-import ./triangle { Cone, Triangle, Vector }
+import ./triangle { Cone, Position, Triangle, Vector }
+import ./tree { Tree }
 
 pub type Distance = F64 where it > 0.0, "has to be above 0"
 pub type Degrees = F64 where 0.0 < it <= 90.0, "has to be above 0, and at most 90"
@@ -39,9 +40,11 @@ pub fn run(from: Original, to: Simplified, limits: Limits) -> List<Finished> {
     every vertex in result { vertex.skin.weights.size <= limits.bones }
   }
 
-  surfaces = Surfaces.new(from, limits)
+  allowed = Tree.of(from.positions, from.allowed)
+  excluded = Tree.of(from.positions, from.excluded)
+  surfaces = Surfaces.new(from.positions, allowed, excluded, limits)
   matches = parallel.filled_by(to.vertices.size, at => {
-    surfaces.match_for(from, to.position(at).to_f64(), to.vertices[at].normal)
+    surfaces.match_for(from, to.position(at), to.vertices[at].normal)
   })
 
   known = parallel.map(to.sites, site => closest_detail(site.vertices, matches))
@@ -54,21 +57,20 @@ pub fn run(from: Original, to: Simplified, limits: Limits) -> List<Finished> {
   })
 }
 
-data Surfaces { allowed: Index, excluded: Index, reach: F64, min_cosine: F64 }
+data Surfaces { allowed: Surface, excluded: Surface, reach: F64, min_cosine: F64 }
 
-fn Surfaces.new(from: Original, limits: Limits) -> Surfaces {
+fn Surfaces.new(positions: [Position], allowed: Tree, excluded: Tree, limits: Limits) -> Surfaces {
   Surfaces {
-    allowed: Index.new(from.positions, from.allowed),
-    excluded: Index.new(from.positions, from.excluded),
-    reach: limits.distance
-      else (default_reach * Bounds.of(from.positions, from.allowed).size().length()),
+    allowed: Surface { tree: allowed, positions },
+    excluded: Surface { tree: excluded, positions },
+    reach: limits.distance else (default_reach * allowed.bounds.size().length()),
     min_cosine: limits.degrees.to_radians().cos(),
   }
 }
 
-fn Surfaces.match_for(self, from: Original, point: Vector, normal: Vector?) -> Match {
+fn Surfaces.match_for(self, from: Original, point: Position, normal: Vector?) -> Match {
   cone = Cone { normal: normal else return :doubtful(:no_normal), min_cosine: @min_cosine }
-  hit = @allowed.closest(point, cone, @reach) else return :doubtful(@doubt_at(point))
+  hit = @allowed.closest(Query { point, cone }, @reach) else return :doubtful(@doubt_at(point))
 
   // This asks the corners that are about to be blended, and not the search's copy of them.
   if not Triangle.at(from.positions, hit.corners).faces(cone) {
@@ -79,11 +81,17 @@ fn Surfaces.match_for(self, from: Original, point: Vector, normal: Vector?) -> M
 }
 
 // Blames the closest surface within reach, if there is one.
-fn Surfaces.doubt_at(self, point: Vector) -> Doubt {
-  turned = @allowed.closest(point, none, @reach)
-  reach = turned.map(hit => hit.spot.distance_squared.sqrt()) else @reach
-  if @excluded.closest(point, none, reach) is not none { return :excluded }
-  if turned is none { :too_far } else { :faces_away }
+fn Surfaces.doubt_at(self, point: Position) -> Doubt {
+  query = Query { point, cone: none }
+  prop = @excluded.closest(query, @reach) else {
+    return if @allowed.has_any_within(point, @reach) { :faces_away } else { :too_far }
+  }
+
+  // An allowed surface that's much farther than the excluded one can't take the blame.
+  reach = min(@reach, 1.01 * prop.spot.distance_squared.sqrt())
+  turned = @allowed.closest(query, reach) else return :excluded
+  distance = turned.spot.distance_squared.sqrt()
+  if prop.spot.distance_squared <= distance * distance { :excluded } else { :faces_away }
 }
 
 // A site's best direct transfer stands for it when other vertices are filled.

@@ -1,0 +1,69 @@
+// Boxes along the axes, and an order that keeps neighbors in them together.
+import vectors { vec3 }
+import ./triangle { Position, Vector }
+
+// Unlike `min` and `max`, these are one instruction, because they make no promise about NaNs.
+pub inline fn lesser(a: F32, b: F32) -> F32 {
+  if a < b { a } else { b }
+}
+
+pub inline fn greater(a: F32, b: F32) -> F32 {
+  if a > b { a } else { b }
+}
+
+pub inline fn lowest(a: Position, b: Position) -> Position {
+  vec3(lesser(a.x, b.x), lesser(a.y, b.y), lesser(a.z, b.z))
+}
+
+pub inline fn highest(a: Position, b: Position) -> Position {
+  vec3(greater(a.x, b.x), greater(a.y, b.y), greater(a.z, b.z))
+}
+
+pub data Bounds { low: Position, high: Position }
+
+// Every point is infinitely far from these.
+pub const empty = Bounds {
+  low: vec3(F32.infinity(), F32.infinity(), F32.infinity()),
+  high: vec3(-F32.infinity(), -F32.infinity(), -F32.infinity()),
+}
+
+pub inline fn Bounds.at(point: Position) -> Bounds { Bounds { low: point, high: point } }
+
+pub inline fn Bounds.around(center: Position, radius: Position) -> Bounds {
+  Bounds { low: center - radius, high: center + radius }
+}
+
+pub inline fn Bounds.joined(self, other: Bounds) -> Bounds {
+  Bounds { low: lowest(@low, other.low), high: highest(@high, other.high) }
+}
+
+pub fn Bounds.size(self) -> Vector { @high.to_f64() - @low.to_f64() }
+
+// How far apart two boxes are along each axis.
+pub inline fn Bounds.gap_to(self, other: Bounds) -> Position {
+  highest(highest(@low - other.high, other.low - @high), Position.zero())
+}
+
+// A Morton curve through a box.
+pub data Curve { origin: Vector, cells_per_unit: F64 }
+
+const cells = 1 << 16
+
+pub fn Curve.through(box: Bounds) -> Curve {
+  Curve { origin: box.low.to_f64(), cells_per_unit: F64(cells) / box.size().max_abs_component() }
+}
+
+// How far along the curve a point is. One outside the box counts as on its side.
+pub inline fn Curve.code(self, point: Vector) -> Int {
+  cell = (point - @origin) * @cells_per_unit
+  Int(spread_bits(cell.x) | (spread_bits(cell.y) << 1) | (spread_bits(cell.z) << 2))
+}
+
+// Puts two zeros between the bits of a cell's number.
+inline fn spread_bits(cell: F64) -> u64 {
+  var bits = u64(cell.to_int_clamped(0, cells - 1))
+  bits = (bits | (bits << 16)) & 0x0000_ff00_00ff
+  bits = (bits | (bits << 8)) & 0x00f0_0f00_f00f
+  bits = (bits | (bits << 4)) & 0x0c30_c30c_30c3
+  (bits | (bits << 2)) & 0x2492_4924_9249
+}

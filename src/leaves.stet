@@ -1,0 +1,161 @@
+// Cuts triangles into leaves of sixteen, and fits a shell to each.
+//
+// Triangles that are together in a file are nearly always together in space, so they're taken as
+// they come. Only the strays, for which that isn't so, have to be sorted.
+import parallel
+import ./bounds { Bounds, Curve }
+import ./packet { Lane, Packet, lanes }
+import ./shell { Fit, Shell }
+import ./triangle { Corners, Position, Triangle }
+
+pub const page_leaves = 256
+const page_triangles = page_leaves * lanes
+
+type Halves = [[u16; 3]; lanes]
+
+// Up to `page_leaves` leaves. A corner is stored as its distance from `base`, which usually needs
+// no high half.
+pub type Page { base: u32, low: List<Halves>, high: List<Halves> }
+
+fn Page.of(triangles: [Corners], kept: [Size]) -> Page {
+  var base = u32.max_value(), top: u32 = 0
+  for [a, b, c] in triangles {
+    (base, top) = (min(base, min(a, min(b, c))), max(top, max(a, max(b, c))))
+  }
+
+  low = kept.map(first => halves(triangles[first..first + lanes], base, 0))
+  if top - base <= 0xffff { return Page { base, low, high: [] } }
+  Page { base, low, high: kept.map(first => halves(triangles[first..first + lanes], base, 16)) }
+}
+
+inline fn halves(triangles: [Corners], base: u32, shift: Int) -> Halves {
+  var found: Halves = [[0; 3]; lanes]
+  for lane in 0..lanes {
+    for k in 0..3 {
+      found[lane][k] = u16.wrap((triangles[lane][k] -% base) >> shift)
+    }
+  }
+
+  found
+}
+
+pub inline fn Page.corners(self, leaf: Size, lane: Lane) -> Corners {
+  low = @low[leaf][lane]
+  high: [u16; 3] = if @high.is_empty() { [0; 3] } else { @high[leaf][lane] }
+  [@vertex(low[0], high[0]), @vertex(low[1], high[1]), @vertex(low[2], high[2])]
+}
+
+inline fn Page.vertex(self, low: u16, high: u16) -> u32 { @base + (u32(low) | (u32(high) << 16)) }
+
+pub inline fn Page.load(self, leaf: Size, positions: [Position], edit into: Packet) {
+  if @high.is_empty() {
+    near = positions[@base..]
+    for lane, [a, b, c] in @low[leaf] { into.set(lane, near, [a, b, c]) }
+  } else {
+    for lane in 0..lanes { into.set(lane, positions, @corners(leaf, lane)) }
+  }
+}
+
+pub inline fn Page.prefetch_leaf(self, leaf: Size) {
+  for halves in [@low[..], @high[..]] {
+    halves.prefetch(leaf)
+    halves.prefetch(leaf + 1)
+  }
+}
+
+// Vertices with nearby numbers share cache lines, so a few of them bring in the rest.
+pub inline fn Page.prefetch_corners(self, leaf: Size, positions: [Position]) {
+  if @high.is_empty() {
+    for lane in 0..lanes by 5 {
+      for corner in @low[leaf][lane] { positions.prefetch(Int(@base) + corner) }
+    }
+  } else {
+    for lane in 0..lanes {
+      for corner in @corners(leaf, lane) { positions.prefetch(corner) }
+    }
+  }
+}
+
+pub data Leaves {
+  pages: List<Page> = [],
+  shells: List<List<Shell>> = [],  // Each page has a list, with one for each of its leaves.
+  strays: List<List<Corners>> = [],
+  bounds: Bounds = bounds.empty,
+}
+
+pub fn Leaves.of(positions: [Position], triangles: [Corners]) -> Leaves {
+  var leaves = Leaves {}
+  for page in triangles.chunks(page_triangles) { leaves.add_page(positions, page, false) }
+  leaves
+}
+
+pub fn Leaves.append(edit self, take more: Leaves) {
+  @bounds = @bounds.joined(more.bounds)
+  @pages.append(take more.pages)
+  @shells.append(take more.shells)
+  @strays.append(take more.strays)
+}
+
+pub fn Leaves.is_empty(self) -> Bool { @pages.is_empty() and @strays.is_empty() }
+
+// Makes leaves of the strays, in the order of a curve through their centers.
+pub fn Leaves.gather_strays(edit self, positions: [Position]) {
+  curve = Curve.through(@bounds)
+  strays = @strays.take().flatten()
+  var coded = parallel.map(strays, corners => {
+    Triangle { a, b, c } = Triangle.at(positions, corners)
+    (curve.code((a + b + c) / 3.0), corners)
+  })
+
+  parallel.sort_by_int(edit coded, ((code, _)) => code)
+  sorted = parallel.map(coded.chunks(page_triangles).list(), page => {
+    var leaves = Leaves {}
+    leaves.add_page(positions, page.map(((_, corners)) => corners), true)
+    leaves
+  })
+
+  for more in take sorted { @append(more) }
+}
+
+fn Leaves.add_page(edit self, positions: [Position], triangles: [Corners], is_sorted: Bool) {
+  // A triangle that's there twice changes no answer, so the last one fills its leaf.
+  if triangles.size % lanes != 0 {
+    var whole = copy triangles
+    whole.grow_to(triangles.size.round_up(lanes), triangles[triangles.size - 1])
+    return @add_page(positions, whole, is_sorted)
+  }
+
+  var kept = List<Size>(), shells = List<Shell>(), strays = List<Corners>()
+  var packets = [Packet {}; lanes]
+  shells.reserve_exact(triangles.size / lanes)
+  for first in 0..triangles.size by lanes * lanes {
+    group = triangles[first..].first_items(lanes * lanes)
+    load_across(positions, group, edit packets)
+    fit = Fit.of(packets)
+    for lane in 0..group.size / lanes {
+      @bounds = @bounds.joined(Bounds { low: fit.low.get(lane), high: fit.high.get(lane) })
+      if fit.is_scattered[lane] and not is_sorted {
+        strays.extend(group.chunk(lane, lanes))
+      } else {
+        kept.push(first + lane * lanes)
+        shells.push(fit.shells.get(lane))
+      }
+    }
+  }
+
+  if not strays.is_empty() { @strays.push(strays) }
+  if not kept.is_empty() {
+    @pages.push(Page.of(triangles, kept))
+    @shells.push(shells)
+  }
+}
+
+// Puts each leaf in one lane of all the packets.
+fn load_across(positions: [Position], group: [Corners], edit packets: [Packet; lanes]) {
+  require group.size <= lanes * lanes
+
+  for lane in 0..group.size / lanes {
+    leaf = group[lane * lanes..lane * lanes + lanes]
+    for at in 0..lanes { packets[at].set(lane, positions, leaf[at]) }
+  }
+}

@@ -1,0 +1,242 @@
+// A shell is a box around a leaf's triangles that's turned to lie along them, and a ball around
+// their unit normals. On a smooth surface it's nearly flat, so it gives almost the true distance.
+//
+// Shells are in F32s. Each is a little too large, so that rounding can't hide a triangle.
+import vectors { vec3 }
+import ./bounds { Bounds, greater, highest, lesser, lowest }
+import ./packet { Lane, Packet, Positions, Row, lanes }
+import ./triangle { Position }
+
+// Shells hold lengths times this, so that no difference between two positions overflows.
+pub const shrink: F32 = 0.0625
+
+// Covers a few roundings of an F32, as a share of its size.
+const rounding: F32 = 1e-6
+
+// An axis is a unit vector times this.
+const axis_unit: F32 = 32_767.0
+
+pub data Shell {
+  center: Position,
+  normal: [i16; 3],  // This is both the box's first axis and the middle of the ball.
+  along: [i16; 3],
+  radii: [u16; 3],  // These and `spread` are the high halves of F32s.
+  spread: u16,      // The ball's radius.
+}
+
+inline fn widened(half: u16) -> F32 { F32.from_bits(u32(half) << 16) }
+
+inline fn rounded_up(length: F32) -> u16 { u16.wrap(length.bits() >> 16) +% 1 }
+
+inline fn axis(x: i16, y: i16, z: i16) -> Position {
+  vec3(F32(x), F32(y), F32(z)) * (1.0 / axis_unit)
+}
+
+inline fn turned(offset: Position, normal: Position, along: Position) -> Position {
+  vec3(offset.dot(normal), offset.dot(along), offset.dot(normal.cross(along)))
+}
+
+// A share of a box's whole size, for each of its axes.
+inline fn margin(radii: Position, share: F32) -> Position {
+  length = (radii.x + radii.y + radii.z) * share
+  vec3(length, length, length)
+}
+
+// One shell for each lane.
+pub data Shells {
+  center: Positions = Positions {},
+  normal: [[i16; lanes]; 3] = [[0; lanes]; 3],
+  along: [[i16; lanes]; 3] = [[0; lanes]; 3],
+  radii: [[u16; lanes]; 3] = [[0; lanes]; 3],
+  spread: [u16; lanes] = [0; lanes],
+}
+
+pub inline fn Shells.get(self, lane: Lane) -> Shell {
+  Shell {
+    center: @center.get(lane),
+    normal: [@normal[0][lane], @normal[1][lane], @normal[2][lane]],
+    along: [@along[0][lane], @along[1][lane], @along[2][lane]],
+    radii: [@radii[0][lane], @radii[1][lane], @radii[2][lane]],
+    spread: @spread[lane],
+  }
+}
+
+pub inline fn Shells.set(edit self, lane: Lane, shell: Shell) {
+  @center.set(lane, shell.center)
+  for k in 0..3 {
+    @normal[k][lane] = shell.normal[k]
+    @along[k][lane] = shell.along[k]
+    @radii[k][lane] = shell.radii[k]
+  }
+
+  @spread[lane] = shell.spread
+}
+
+inline fn Shells.normal_in(self, lane: Lane) -> Position {
+  axis(@normal[0][lane], @normal[1][lane], @normal[2][lane])
+}
+
+inline fn Shells.along_in(self, lane: Lane) -> Position {
+  axis(@along[0][lane], @along[1][lane], @along[2][lane])
+}
+
+inline fn Shells.radii_in(self, lane: Lane) -> Position {
+  vec3(widened(@radii[0][lane]), widened(@radii[1][lane]), widened(@radii[2][lane]))
+}
+
+// How far a point is outside a shell, along each of its axes. Those are only at right angles to
+// within a ten-thousandth, so the length can be that much too long.
+pub inline fn Shells.gap_to(self, lane: Lane, point: Position) -> Position {
+  offset = turned(point - @center.get(lane), @normal_in(lane), @along_in(lane))
+  highest(offset.abs() - @radii_in(lane), Position.zero())
+}
+
+// Whether some triangle's unit normal may be within `rim` of `normal`.
+pub inline fn Shells.may_face(self, lane: Lane, normal: Position, rim: F32) -> Bool {
+  limit = rim + widened(@spread[lane])
+  (normal - @normal_in(lane)).length_squared() <= limit * limit
+}
+
+pub inline fn Shells.corner_bounds(self, lane: Lane) -> Bounds {
+  (normal, along, radii) = (@normal_in(lane), @along_in(lane), @radii_in(lane))
+  reach = normal.abs() * radii.x + along.abs() * radii.y + normal.cross(along).abs() * radii.z
+  center = @center.get(lane)
+  Bounds.around(center, reach + margin(radii, 1e-3) + center.abs() * rounding)
+}
+
+pub inline fn Shells.normal_bounds(self, lane: Lane) -> Bounds {
+  spread = widened(@spread[lane])
+  Bounds.around(@normal_in(lane), vec3(spread, spread, spread))
+}
+
+// What was found out about sixteen leaves.
+pub data Fit {
+  shells: Shells = Shells {},
+  low: Positions = Positions {},  // These are the exact bounds, and aren't shrunk.
+  high: Positions = Positions {},
+  is_scattered: [Bool; lanes] = [false; lanes],  // Its triangles are too far apart to be touching.
+}
+
+// Fits a shell to each of sixteen leaves. Each lane is a leaf, and each packet has one triangle of
+// it.
+pub simd fn Fit.of(triangles: [Packet; lanes]) -> Fit {
+  var low = triangles[0].a, high = low
+  for packet in triangles {
+    for lane in 0..lanes {
+      (a, b, c) = (packet.a.get(lane), packet.b.get(lane), packet.c.get(lane))
+      low.set(lane, lowest(lowest(low.get(lane), a), lowest(b, c)))
+      high.set(lane, highest(highest(high.get(lane), a), highest(b, c)))
+    }
+  }
+
+  // Directions are worked out as if each leaf were 1 across, so that no product overflows.
+  var scale: Row = [0.0; lanes]
+  for lane in 0..lanes {
+    size = high.get(lane) * shrink - low.get(lane) * shrink
+    scale[lane] = shrink / greater(greater(size.x, size.y), greater(size.z, 1e-30))
+  }
+
+  var fit = Fit { low, high }
+  fit.aim(triangles, scale)
+  fit.measure(triangles)
+  fit
+}
+
+// Chooses the axes, and finds how far the normals spread.
+inline fn Fit.aim(edit self, triangles: [Packet; lanes], scale: Row) {
+  var normals = [Positions {}; lanes], sum = Positions {}, edges: Row = [0.0; lanes]
+  var least_cosine: Row = [1.0; lanes]  // This is squared, and keeps its sign.
+  for at, packet in triangles {
+    for lane in 0..lanes {
+      ab = (packet.b.get(lane) - packet.a.get(lane)) * scale[lane]
+      ac = (packet.c.get(lane) - packet.a.get(lane)) * scale[lane]
+      normal = ab.cross(ac)
+      normals[at].set(lane, normal)
+      sum.set(lane, sum.get(lane) + normal)
+      edges[lane] += greater(ab.length_squared(), ac.length_squared())
+
+      // F32s can't tell which way a sliver faces.
+      is_clear = normal.length_squared() > 1e-6 * ab.length_squared() * ac.length_squared() + 1e-20
+      least_cosine[lane] = if is_clear { least_cosine[lane] } else { -1.0 }
+    }
+  }
+
+  var middle = Positions {}
+  for lane in 0..lanes {
+    normal = unit_or(sum.get(lane), vec3(0.0, 0.0, 1.0))
+    middle.set(lane, normal)
+
+    // Most files list triangles in strips, so the first and last are the leaf's two ends.
+    run = (triangles[lanes - 1].a.get(lane) - triangles[0].a.get(lane)) * scale[lane]
+    spare = if normal.x.abs() < 0.7 { vec3(F32(1), 0.0, 0.0) } else { vec3(F32(0), 1.0, 0.0) }
+    side = normal.cross(run)
+    along =
+      unit_or((if is_usable(side, 1e-4) { side } else { normal.cross(spare) }).cross(normal), spare)
+    for k in 0..3 {
+      @shells.normal[k][lane] = to_axis(normal.component(k))
+      @shells.along[k][lane] = to_axis(along.component(k))
+    }
+  }
+
+  for normal in normals {
+    for lane in 0..lanes {
+      dot = normal.get(lane).dot(middle.get(lane))
+      cosine = dot * dot.abs() / normal.get(lane).length_squared()
+      least_cosine[lane] = lesser(cosine, least_cosine[lane])
+    }
+  }
+
+  for lane in 0..lanes {
+    cosine = least_cosine[lane].abs().sqrt() * if least_cosine[lane] < 0.0 { F32(-1) } else { 1.0 }
+    @shells.spread[lane] = rounded_up((2.0 - 2.0 * cosine + 4.0 * rounding).sqrt() + 1e-3)
+  }
+
+  for lane in 0..lanes { @is_scattered[lane] = edges[lane] * F32(lanes) < 1.0 }
+}
+
+inline fn unit_or(vector: Position, spare: Position) -> Position {
+  if is_usable(vector, 1e-20) { vector * (1.0 / vector.length_squared().sqrt()) } else { spare }
+}
+
+// This is false of a vector that's too short, and of one that has overflowed.
+inline fn is_usable(vector: Position, least_squared: F32) -> Bool {
+  (vector.length_squared() > least_squared) & (vector.length_squared() < 1e6)
+}
+
+inline fn to_axis(component: F32) -> i16 {
+  i16((component * axis_unit).round_half_even().to_int_clamped(-32_767, 32_767))
+}
+
+// Finds each box's center and radii, along the axes as they were rounded.
+inline fn Fit.measure(edit self, triangles: [Packet; lanes]) {
+  var normal = Positions {}, along = Positions {}, origin = Positions {}
+  for lane in 0..lanes {
+    normal.set(lane, @shells.normal_in(lane))
+    along.set(lane, @shells.along_in(lane))
+    origin.set(lane, triangles[0].a.get(lane) * shrink)
+  }
+
+  var low = Positions {}, high = Positions {}
+  for packet in triangles {
+    for lane in 0..lanes {
+      a = turned(packet.a.get(lane) * shrink - origin.get(lane), normal.get(lane), along.get(lane))
+      b = turned(packet.b.get(lane) * shrink - origin.get(lane), normal.get(lane), along.get(lane))
+      c = turned(packet.c.get(lane) * shrink - origin.get(lane), normal.get(lane), along.get(lane))
+      low.set(lane, lowest(lowest(low.get(lane), a), lowest(b, c)))
+      high.set(lane, highest(highest(high.get(lane), a), highest(b, c)))
+    }
+  }
+
+  for lane in 0..lanes {
+    (n, u) = (normal.get(lane), along.get(lane))
+    wanted = (low.get(lane) + high.get(lane)) * 0.5
+    center = origin.get(lane) + (n * wanted.x + u * wanted.y + n.cross(u) * wanted.z)
+    @shells.center.set(lane, center)
+
+    // The center has been rounded, so the radii are measured from where it really is.
+    middle = turned(center - origin.get(lane), n, u)
+    radii = highest(high.get(lane) - middle, middle - low.get(lane))
+    padded = radii + margin(radii, 8.0 * rounding)
+    for k in 0..3 { @shells.radii[k][lane] = rounded_up(padded.component(k)) }
+  }
+}

@@ -1,0 +1,168 @@
+// A tree over the leaves. A twig holds up to sixteen leaves' shells, and a branch holds two boxes
+// for each of up to sixteen children: one around its triangles, and one around their unit normals.
+import parallel
+import ./bounds { Bounds, Curve }
+import ./leaves { Leaves, Page, page_leaves }
+import ./packet { Lane, Positions, lanes }
+import ./shell { Shells, shrink }
+import ./triangle { Corners, Position }
+
+// A leaf's page times `page_leaves`, plus its place in that page.
+pub type Leaf = u32
+
+// Spare lanes repeat the first one, and have no bit in `used`.
+pub data Twig { shells: Shells, leaves: [Leaf; lanes], used: u16 }
+
+// One box for each lane.
+pub data Boxes { low: Positions = Positions {}, high: Positions = Positions {} }
+
+pub inline fn Boxes.get(self, lane: Lane) -> Bounds {
+  Bounds { low: @low.get(lane), high: @high.get(lane) }
+}
+
+inline fn Boxes.set(edit self, lane: Lane, box: Bounds) {
+  @low.set(lane, box.low)
+  @high.set(lane, box.high)
+}
+
+inline fn Boxes.bounds(self) -> Bounds {
+  var all = bounds.empty
+  for lane in 0..lanes { all = all.joined(@get(lane)) }
+  all
+}
+
+// Twigs are numbered first, and then branches. A branch's children have consecutive numbers.
+pub data Branch { corners: Boxes, normals: Boxes, first_child: Size, used: u16 }
+
+pub type Tree {
+  pub readonly pages: List<Page>,
+  pub readonly twigs: List<Twig>,
+  pub readonly branches: List<Branch>,  // The root is last.
+  pub readonly bounds: Bounds,
+}
+
+pub inline fn Tree.page(self, leaf: Leaf) -> read Page { @pages[leaf / page_leaves] }
+
+pub fn Tree.new(positions: [Position], take from: Leaves) -> Tree {
+  var all = from
+  all.gather_strays(positions)
+  order = along_curve(all)
+  var starts = cuts(order.size, at => order[at].code)
+  twigs = parallel.filled_by(starts.size - 1, at => Twig.of(order[starts[at]..starts[at + 1]], all))
+
+  var level = parallel.filled_by(twigs.size, at => twigs[at].summary(order[starts[at]].code))
+  var branches = List<Branch>(), first_child = 0
+  while level.size > 1 or (level.size == 1 and branches.is_empty()) {
+    starts = cuts(level.size, at => level[at].code)
+    parents = parallel.filled_by(starts.size - 1, at => {
+      Branch.of(level[starts[at]..starts[at + 1]], first_child + starts[at])
+    })
+
+    first_child += level.size
+    level = List.filled_by(parents.size, at => Summary {
+      corners: parents[at].corners.bounds(),
+      normals: parents[at].normals.bounds(),
+      code: level[starts[at]].code,
+    })
+
+    branches.append(parents)
+  }
+
+  Tree { bounds: all.bounds, pages: take all.pages, twigs, branches }
+}
+
+// The same for triangles that are all at hand.
+pub fn Tree.of(positions: [Position], triangles: [Corners]) -> Tree {
+  var all = Leaves {}
+  parts = parallel.map(triangles.chunks(1 << 15).list(), part => Leaves.of(positions, part))
+  for part in take parts { all.append(part) }
+  Tree.new(positions, all)
+}
+
+data Placed { code: Int, leaf: Leaf }
+
+fn along_curve(all: Leaves) -> List<Placed> {
+  curve = Curve.through(Bounds { low: all.bounds.low * shrink, high: all.bounds.high * shrink })
+  var starts: List<Int> = [0]
+  for shells in all.shells { starts.push(starts[starts.size - 1] + shells.size) }
+
+  var order = List.filled(starts[starts.size - 1], Placed { code: 0, leaf: 0 })
+  parallel.parts(edit order, starts, (page, edit part) => {
+    for at, shell in all.shells[page] {
+      part[at] = Placed {
+        code: curve.code(shell.center.to_f64()),
+        leaf: Leaf(page * page_leaves + at),
+      }
+    }
+  })
+
+  parallel.sort_by_int(edit order, placed => placed.code)
+  order
+}
+
+// Where groups of up to sixteen items start, and where the last one ends. A group that's at least
+// half full ends at the curve's longest jump, since one that spanned the jump would have a large
+// box.
+inline fn cuts(count: Size, code_at: fn(Size) -> Int) -> List<Size> {
+  var starts: List<Size> = [0], start = 0
+  while count - start > lanes {
+    var end = start, longest = 0
+    for at in start + lanes / 2..=start + lanes {
+      jump = (code_at(at - 1) ^ code_at(at)).bit_width()
+      if jump >= longest { (end, longest) = (at, jump) }
+    }
+
+    starts.push(end)
+    start = end
+  }
+
+  if count > 0 { starts.push(count) }
+  starts
+}
+
+inline fn first_lanes(count: Size) -> u16 { u16((1 << count) - 1) }
+
+fn Twig.of(members: [Placed], all: Leaves) -> Twig {
+  require 1 <= members.size <= lanes
+
+  var twig = Twig { shells: Shells {}, leaves: [0; lanes], used: first_lanes(members.size) }
+  for lane in 0..lanes {
+    leaf = members[if lane < members.size { lane } else { 0 }].leaf
+    twig.shells.set(lane, all.shells[leaf / page_leaves][leaf % page_leaves])
+    twig.leaves[lane] = leaf
+  }
+
+  twig
+}
+
+// What a branch knows of one child, and where the child starts on the curve.
+data Summary { corners: Bounds, normals: Bounds, code: Int }
+
+simd fn Twig.summary(self, code: Int) -> Summary {
+  var corners = Boxes {}, normals = Boxes {}
+  for lane in 0..lanes {
+    corners.set(lane, @shells.corner_bounds(lane))
+    normals.set(lane, @shells.normal_bounds(lane))
+  }
+
+  Summary { corners: corners.bounds(), normals: normals.bounds(), code }
+}
+
+fn Branch.of(children: [Summary], first_child: Size) -> Branch {
+  require 1 <= children.size <= lanes
+
+  var branch = Branch {
+    corners: Boxes {},
+    normals: Boxes {},
+    first_child,
+    used: first_lanes(children.size),
+  }
+
+  for lane in 0..lanes {
+    child = children[if lane < children.size { lane } else { 0 }]
+    branch.corners.set(lane, child.corners)
+    branch.normals.set(lane, child.normals)
+  }
+
+  branch
+}
