@@ -24,6 +24,9 @@ pub data Shell {
   spread: u16,      // The ball's radius.
 }
 
+// The length of its second longest side, in the mesh's units.
+pub fn Shell.width(self) -> F64 { 2.0 * F64(widened(min(@radii[1], @radii[2]))) / F64(shrink) }
+
 inline fn widened(half: u16) -> F32 { F32.from_bits(u32(half) << 16) }
 
 inline fn rounded_up(length: F32) -> u16 { u16.wrap(length.bits() >> 16) +% 1 }

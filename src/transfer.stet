@@ -1,12 +1,15 @@
 // Carries the original's detail to each vertex of the simplified mesh.
 import parallel
 import ./detail { Detail }
+import ./bounds { Curve }
 import ./fill
 import ./original { Original }
-import ./search { Query, Surface }
+import ./packet { lanes }
+import ./search { Hit, Query, Surface }
 import ./simplified { Simplified }
 import ./skin { BoneLimit, Skin }
 import ./triangle { Cone, Position, Triangle, Vector }
+import ./sweep { Sweep }
 import ./tree { Tree }
 
 pub type Distance = F64 where it > 0.0, "has to be above 0"
@@ -43,9 +46,7 @@ pub fn run(from: Original, to: Simplified, limits: Limits) -> List<Finished> {
   allowed = Tree.of(from.positions, from.allowed)
   excluded = Tree.of(from.positions, from.excluded)
   surfaces = Surfaces.new(from.positions, allowed, excluded, limits)
-  matches = parallel.filled_by(to.vertices.size, at => {
-    surfaces.match_for(from, to.position(at), to.vertices[at].normal)
-  })
+  matches = surfaces.match_all(from, to)
 
   known = parallel.map(to.sites, site => closest_detail(site.vertices, matches))
   if known.all(detail => detail is none) { fail NothingMatched { reach: surfaces.reach } }
@@ -68,9 +69,34 @@ fn Surfaces.new(positions: [Position], allowed: Tree, excluded: Tree, limits: Li
   }
 }
 
-fn Surfaces.match_for(self, from: Original, point: Position, normal: Vector?) -> Match {
-  cone = Cone { normal: normal else return :doubtful(:no_normal), min_cosine: @min_cosine }
-  hit = @allowed.closest(Query { point, cone }, @reach) else return :doubtful(@doubt_at(point))
+fn Surfaces.match_all(self, from: Original, to: Simplified) -> List<Match> {
+  curve = Curve.through(@allowed.tree.bounds)
+  var order = List.filled_by(to.vertices.size, at => (curve.code(to.position(at).to_f64()), at))
+  order.retain(((_, at)) => to.vertices[at].normal is not none)
+  parallel.sort_by_int(edit order, ((code, _)) => code)
+  found = parallel.map(order.chunks(1024).list(), run => {
+    var sweep = Sweep.new(@allowed, @reach), matches = List<Match>()
+    for group in run.chunks(lanes) {
+      queries = group.map(((_, at)) => Query {
+        point: to.position(at),
+        cone: to.vertices[at].normal.map(normal => Cone { normal, min_cosine: @min_cosine }),
+      })
+
+      hits = sweep.closest(queries)
+      for at, query in queries { matches.push(@match_for(from, query, hits[at])) }
+    }
+
+    matches
+  })
+
+  var matches = List<Match>.filled(to.vertices.size, :doubtful(:no_normal))
+  for at, one in take found.flatten() { matches[order[at].1] = one }
+  matches
+}
+
+fn Surfaces.match_for(self, from: Original, query: Query, closest: Hit?) -> Match {
+  cone = query.cone else return :doubtful(:no_normal)
+  hit = closest else return :doubtful(@doubt_at(query.point))
 
   // This asks the corners that are about to be blended, and not the search's copy of them.
   if not Triangle.at(from.positions, hit.corners).faces(cone) {

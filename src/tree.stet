@@ -39,6 +39,7 @@ pub type Tree {
   pub readonly twigs: List<Twig>,
   pub readonly branches: List<Branch>,  // The root is last.
   pub readonly bounds: Bounds,
+  pub readonly leaf_width: F64,  // A typical one.
 }
 
 pub inline fn Tree.page(self, leaf: Leaf) -> read Page { @pages[leaf / page_leaves] }
@@ -47,6 +48,7 @@ pub fn Tree.new(positions: [Position], take from: Leaves) -> Tree {
   var all = from
   all.gather_strays(positions)
   order = along_curve(all)
+  leaf_width = typical_width(all)
   var starts = cuts(order.size, at => order[at].code)
   twigs = parallel.filled_by(starts.size - 1, at => Twig.of(order[starts[at]..starts[at + 1]], all))
 
@@ -68,7 +70,7 @@ pub fn Tree.new(positions: [Position], take from: Leaves) -> Tree {
     branches.append(parents)
   }
 
-  Tree { bounds: all.bounds, pages: take all.pages, twigs, branches }
+  Tree { bounds: all.bounds, pages: take all.pages, twigs, branches, leaf_width }
 }
 
 // The same for triangles that are all at hand.
@@ -77,6 +79,11 @@ pub fn Tree.of(positions: [Position], triangles: [Corners]) -> Tree {
   parts = parallel.map(triangles.chunks(1 << 15).list(), part => Leaves.of(positions, part))
   for part in take parts { all.append(part) }
   Tree.new(positions, all)
+}
+
+fn typical_width(all: Leaves) -> F64 {
+  widths = all.shells.map(shells => shells[shells.size / 2].width()).sorted()
+  widths.get(widths.size / 2) else 0.0
 }
 
 data Placed { code: Int, leaf: Leaf }

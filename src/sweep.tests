@@ -1,0 +1,63 @@
+import random
+import vectors { vec3 }
+import ./plain/transfer { Soup }
+import ./tree { Tree }
+import ./triangle { Cone, Corners, Position }
+
+// A bumpy sheet in strips, whose vertices are numbered `gap` apart.
+fn sheet(edit rng: random.Rng, side: Size, gap: Size, unit: F64) -> Soup {
+  var positions = List.filled(side * side * gap, Position.zero()), triangles = List<Corners>()
+  for at in 0..side * side {
+    (x, y) = (F64(at % side), F64(at / side))
+    positions[at * gap] =
+      (vec3(x, y, 2.0 * (0.3 * (x + y)).sin() + 0.1 * rng.normal()) * unit).to_f32()
+    if at % side == 0 or at < side { continue }
+    (a, b, c, d) = (at - side - 1, at - side, at, at - 1)
+    triangles.push([u32(a * gap), u32(b * gap), u32(c * gap)])
+    triangles.push([u32(a * gap), u32(c * gap), u32(d * gap)])
+  }
+
+  Soup { positions, triangles }
+}
+
+fn compare_with_plain(edit rng: random.Rng, soup: Soup, unit: F64) {
+  tree = Tree.of(soup.positions, soup.triangles)
+  reach = unit * (rng.choice([0.3, 2.0, 50.0, F64.infinity()]) else panic("there are choices"))
+  var sweep = Sweep.new(Surface { tree, positions: soup.positions }, reach)
+  for _ in 0..3 {
+    height = unit * (rng.choice([0.0, 0.2, 0.2, 3.0, 40.0]) else panic("there are choices"))
+    queries = List.filled_by(rng.between(1, lanes), _ => {
+      corner = soup.positions[soup.triangles[rng.below(soup.triangles.size)][0]].to_f64()
+      normal = vec3(rng.normal(), rng.normal(), 1.0 + rng.normal()).normalize_or_zero()
+      Query {
+        point: (corner + vec3(rng.normal(), rng.normal(), rng.normal()) * height).to_f32(),
+        cone: if rng.chance(0.2) { none } else { Cone { normal, min_cosine: rng.float() } },
+      }
+    })
+
+    hits = sweep.closest(queries)
+    for at, query in queries {
+      expected = soup.closest(query.point.to_f64(), query.cone, reach)
+      expect hits[at]?.corners == expected?.corners and hits[at]?.spot == expected?.spot
+    }
+  }
+}
+
+test "a sweep finds just what testing every triangle finds" (seed: u32) {
+  var rng = random.new(seed)
+  unit = rng.choice([1.0, 1.0, 1e-42, 1e-30, 1e30]) else panic("there are choices")
+  soup = sheet(edit rng, rng.between(2, 18), 1, unit)
+  compare_with_plain(edit rng, soup, unit)
+}
+
+test "so it does in a tree of several levels, and where a page's vertices are far apart" {
+  var rng = random.new(each(1, 2, 3))
+  soup = sheet(edit rng, 56, each(1, 40), 1.0)
+  compare_with_plain(edit rng, soup, 1.0)
+}
+
+test "it finds nothing in an empty tree" {
+  tree = Tree.of([], [])
+  var sweep = Sweep.new(Surface { tree, positions: [] }, 1.0)
+  expect sweep.closest([Query { point: Position.zero(), cone: none }])[0] is none
+}
