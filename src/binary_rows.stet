@@ -49,6 +49,28 @@ pub fn decode_even(declared: Element, bytes: [u8]) -> Element? {
   block
 }
 
+// Decodes just the rows that are numbered in `wanted`, which is in order, of the `rows` in `bytes`.
+pub fn pick(declared: Element, bytes: [u8], rows: Size, wanted: [Size]) -> Element {
+  var kept = List<u8>()
+  if declared.columns.all(column => column.length_kind is none) {
+    stride = bytes.size / rows
+    kept.reserve_exact(wanted.size * stride)
+    for number in wanted { kept.extend(bytes.chunk(number, stride)) }
+  } else {
+    var start = 0, end = 0, row = 0
+    for number in wanted {
+      for _ in row..=number {
+        (start, end) = (end, row_end(declared, bytes, end) else fail declared.cut_short())
+      }
+
+      kept.extend(bytes[start..end])
+      row = number + 1
+    }
+  }
+
+  decode(declared, kept)
+}
+
 // The first `width` bytes of each row.
 fn every_row(bytes: [u8], stride: Size, rows: Size, width: Size) -> List<u8> {
   var out = List.filled(rows * width, u8(0))

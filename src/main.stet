@@ -5,13 +5,13 @@ import system
 import ./inspect { Inspection }
 import ./original { Original }
 import ./output
-import ./ply { Invalid, Ply }
+import ./ply { Invalid }
 import ./ply_reader
 import ./ply_writer
 import ./simplified { Simplified }
 import ./skin { BoneLimit }
 import ./source { Source }
-import ./transfer { Degrees, Distance, Limits }
+import ./transfer { Degrees, Distance, Limits, NothingMatched }
 
 // Carries colors and bone weights from a detailed PLY mesh to a simplified one.
 data Options {
@@ -39,25 +39,22 @@ fn invalid(file: cli.File, problem: Invalid) -> Failure {
   Failure { exit_code: bad_input, message: "{file.text()}: {problem.message}" }
 }
 
-fn read_ply(file: cli.File) -> Ply {
-  {
-    from = Source.open(file.path())
-    whole = ply_reader.read_whole(from)
-    from.fail_if_changed()
-    whole
-  } catch e {
+fn unreadable(problem: io.Error) -> Failure {
+  Failure { exit_code: bad_input, message: "{problem}" }
+}
+
+fn read_with<T: Owned>(file: cli.File, read: fn(take Source) -> T fails Invalid | io.Error) -> T {
+  read(Source.open(file.path())) catch e {
     match e {
       Invalid(problem) => fail invalid(file, problem)
-      io.Error(problem) => fail Failure { exit_code: bad_input, message: "{problem}" }
+      io.Error(problem) => fail unreadable(problem)
     }
   }
 }
 
 // Two names for a file that doesn't exist yet only show as the same if they're spelled alike.
 fn refuse_same(first: cli.File, second: cli.File) {
-  is_same = io.is_same_file(first.path(), second.path()) catch e {
-    fail Failure { exit_code: bad_input, message: "{e}" }
-  }
+  is_same = io.is_same_file(first.path(), second.path()) catch e { fail unreadable(e) }
 
   if is_same or first.text() == second.text() {
     fail Failure { exit_code: bad_input, message: "{first.text()} would overwrite {second.text()}" }
@@ -76,12 +73,11 @@ fn run(options: Options) -> Text {
   refuse_same(options.report, options.original)
   refuse_same(options.report, options.simplified)
 
-  original_file = read_ply(options.original)
-  from = Original.from_ply(original_file, options.exclude.map(material => Int(material))) catch e {
-    fail invalid(options.original, e)
-  }
+  materials = options.exclude.map(material => Int(material))
+  from = read_with(options.original, bytes => Original.read(bytes, materials))
+  has_colors = from.stored.layout.has_colors()
 
-  var file = read_ply(options.simplified)
+  var file = read_with(options.simplified, bytes => ply_reader.read_whole(bytes))
   to = Simplified.from_ply(file) catch e { fail invalid(options.simplified, e) }
 
   limits = Limits {
@@ -91,16 +87,19 @@ fn run(options: Options) -> Text {
   }
 
   finished = transfer.run(from, to, limits) catch e {
-    fail Failure {
-      exit_code: no_match,
-      message: "no vertex is within {F32(e.reach)} of a compatible surface. "
-        + "Do the meshes have the same pose, scale and winding?",
+    match e {
+      io.Error(problem) => fail unreadable(problem)
+      NothingMatched(nothing) => fail Failure {
+        exit_code: no_match,
+        message: "no vertex is within {F32(nothing.reach)} of a compatible surface. "
+          + "Do the meshes have the same pose, scale and winding?",
+      }
     }
   }
 
   inspection = Inspection.of(to, finished)
   edit vertices = file.element("vertex") catch _ { panic("the vertices have been read") }
-  output.add_detail(edit vertices, finished, inspection.flags, limits.bones, from.has_colors())
+  output.add_detail(edit vertices, finished, inspection.flags, limits.bones, has_colors)
 
   // The report comes first, so that a new mesh never stands beside an old list.
   save(options.report, inspection.csv(to, finished))

@@ -1,5 +1,4 @@
-// The shape of a mesh, from a PLY file.
-import parallel
+// The shape of a mesh, from the rows of a PLY file.
 import vectors { vec3 }
 import ./ply { Column, Element, Invalid, Ply }
 import ./triangle { Corners, Position, Triangle }
@@ -8,62 +7,134 @@ pub data Mesh { positions: List<Position>, triangles: List<Corners> }
 
 pub inline fn Mesh.triangle(self, corners: Corners) -> Triangle { Triangle.at(@positions, corners) }
 
-// Also returns the face that each triangle came from, since a quad makes two.
-pub fn Mesh.from_ply(file: Ply) -> (Mesh, List<Size>) {
+pub fn Mesh.from_ply(file: Ply) -> Mesh {
   faces = file.element("face")
-  indices = faces.columns.first_where(column => column.name is "vertex_indices" | "vertex_index")
+  indices = faces.columns[indices_column(faces)]
+  positions = vertex_vectors(file.element("vertex"), ["x", "y", "z"])
+  found = Triangles.of(indices, positions) catch e { fail e.invalid("face", 0) }
+  Mesh { triangles: take found.corners, positions }
+}
+
+// A problem in a block of rows, whose place in the file isn't known yet.
+pub data BadRow { row: Size, problem: Text }
+
+pub fn BadRow.invalid(self, noun: Str, first_row: Size) -> Invalid {
+  Invalid { message: "{noun} {first_row + @row}{@problem}" }
+}
+
+pub fn indices_column(faces: Element) -> Size {
+  at = faces.columns.find_where(column => column.name is "vertex_indices" | "vertex_index")
     else fail Invalid { message: "there's no face property vertex_indices" }
+  indices = faces.columns[at]
   if indices.length_kind is none or indices.kind.is_float() {
     fail Invalid { message: "face property {indices.name} isn't a list of integers" }
   }
 
-  positions = vertex_vectors(file.element("vertex"), ["x", "y", "z"])
-  var mesh = Mesh { positions, triangles: [] }, triangle_faces = List<Size>()
-  for face in 0..faces.rows {
-    (start, end) = indices.span(face)
-    if end - start is not 3 | 4 {
-      fail Invalid { message: "face {face} has {end - start} corners, and not 3 or 4" }
-    }
+  at
+}
 
-    var corners = [u32(0); 4]
-    for at in start..end { corners[at - start] = mesh.vertex_number(indices, at, face) }
-    if end - start == 3 {
-      mesh.triangles.push([corners[0], corners[1], corners[2]])
-    } else {
-      mesh.triangles.extend(mesh.split_quad(corners))
-    }
-
-    triangle_faces.grow_to(mesh.triangles.size, face)
-  }
-
-  (mesh, triangle_faces)
+pub fn vector_columns(vertices: Element, names: [Str; 3]) -> [Size; 3] {
+  [vertices.place_of(names[0]), vertices.place_of(names[1]), vertices.place_of(names[2])]
 }
 
 // Reads three properties as one vector for each vertex.
 pub fn vertex_vectors(vertices: Element, names: [Str; 3]) -> List<Position> {
-  x = vertices.required(names[0])
-  y = vertices.required(names[1])
-  z = vertices.required(names[2])
-  found = parallel.filled_by(vertices.rows, at => vec3(x.item(at), y.item(at), z.item(at)).to_f32())
-  if found.find_where(vector => not vector.is_finite()) is some(at) {
-    fail Invalid { message: "vertex {at}: {names.join(", ")} have to be finite 32-bit floats" }
+  columns = vector_columns(vertices, names)
+  vectors_in(vertices, columns) catch e { fail e.invalid("vertex", 0) }
+}
+
+pub simd fn vectors_in(block: Element, columns: [Size; 3]) -> List<Position> {
+  (x, y, z) = (block.columns[columns[0]], block.columns[columns[1]], block.columns[columns[2]])
+  var found = List.filled(block.rows, Position.zero()), is_finite = true
+  if x.kind is :float32 and y.kind is :float32 and z.kind is :float32 {
+    for at, edit vector in found { vector = vec3(x.float32(at), y.float32(at), z.float32(at)) }
+    for column in [x, y, z] {
+      var highest: u32 = 0
+      for at in 0..block.rows {
+        highest = max(highest, column.bytes.load_le32(4 * at) & 0x7fff_ffff)
+      }
+
+      is_finite = is_finite and F32.from_bits(highest).is_finite()
+    }
+  } else {
+    for at, edit vector in found { vector = vec3(x.item(at), y.item(at), z.item(at)).to_f32() }
+    is_finite = found.all(vector => vector.is_finite())
+  }
+
+  if not is_finite and found.find_where(vector => not vector.is_finite()) is some(row) {
+    fail BadRow { row, problem: ": {x.name}, {y.name}, {z.name} have to be finite 32-bit floats" }
   }
 
   found
 }
 
-inline fn Mesh.vertex_number(self, indices: Column, at: Size, face: Size) -> u32 {
-  number = indices.item(at).to_int() else panic("an integer is finite")
-  if not (0 <= number < @positions.size) {
-    fail Invalid { message: "face {face} uses vertex {number}, which doesn't exist" }
+// `faces` says which face each triangle came from, since a quad makes two. It's none if they all
+// were triangles.
+pub data Triangles { corners: List<Corners>, faces: List<Size>? }
+
+pub inline fn Triangles.face_of(self, triangle: Size) -> Size {
+  if @faces is some(faces) { faces[triangle] } else { triangle }
+}
+
+pub fn Triangles.of(indices: Column, positions: [Position]) -> Triangles {
+  if is_plain(indices, positions.size) {
+    bytes = indices.bytes[..]
+    corners = List<Corners>.filled_by(bytes.size / 12, at => {
+      [bytes.load_le32(12 * at), bytes.load_le32(12 * at + 4), bytes.load_le32(12 * at + 8)]
+    })
+
+    return Triangles { corners, faces: none }
+  }
+
+  numbers = indices.numbers()
+  var triangles = List<Corners>(), faces = List<Size>()
+  for face in 0..indices.ends.size {
+    (start, end) = indices.span(face)
+    if end - start is not 3 | 4 {
+      fail BadRow { row: face, problem: " has {end - start} corners, and not 3 or 4" }
+    }
+
+    var corners = [u32(0); 4]
+    for at in start..end {
+      corners[at - start] = vertex_number(numbers[at], positions.size, face)
+    }
+
+    if end - start == 3 {
+      triangles.push([corners[0], corners[1], corners[2]])
+    } else {
+      triangles.extend(split_quad(positions, corners))
+      faces.push(face)
+    }
+
+    faces.push(face)
+  }
+
+  Triangles { corners: triangles, faces }
+}
+
+// Whether the faces are all triangles, with 32-bit numbers of vertices that exist.
+simd fn is_plain(indices: Column, vertex_count: Size) -> Bool {
+  if indices.kind.size != 4 { return false }
+
+  var misplaced = 0, highest: u32 = 0
+  for face, end in indices.ends { misplaced |= end ^ (3 * face + 3) }
+  for at in 0..indices.bytes.size / 4 { highest = max(highest, indices.bytes.load_le32(4 * at)) }
+  misplaced == 0 and highest < min(vertex_count, 1 << 31)
+}
+
+inline fn vertex_number(item: F64, vertex_count: Size, face: Size) -> u32 {
+  number = item.to_int() else panic("an integer is finite")
+  if not (0 <= number < vertex_count) {
+    fail BadRow { row: face, problem: " uses vertex {number}, which doesn't exist" }
   }
 
   u32(number)
 }
 
 // The wrong diagonal of a concave quad lies outside it, and makes a triangle that faces backward.
-fn Mesh.split_quad(self, corners: [u32; 4]) -> [Corners; 2] {
+inline fn split_quad(positions: [Position], corners: [u32; 4]) -> [Corners; 2] {
   [a, b, c, d] = corners
-  is_folded = @triangle([a, b, c]).normal().dot(@triangle([a, c, d]).normal()) < 0.0
+  first = Triangle.at(positions, [a, b, c]).normal()
+  is_folded = first.dot(Triangle.at(positions, [a, c, d]).normal()) < 0.0
   if is_folded { [[a, b, d], [b, c, d]] } else { [[a, b, c], [a, c, d]] }
 }

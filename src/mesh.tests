@@ -3,15 +3,16 @@ import ./samples
 const square = "0 0 0, 1 0 0, 1 1 0, 0 1 0"
 
 test "triangles and quads are read" {
-  (mesh, faces) = Mesh.from_ply(samples.file("x y z", square, "0 1 2 3 0, 3 2 1 0"))
+  file = samples.file("x y z", square, "0 1 2 3 0, 3 2 1 0")
+  mesh = Mesh.from_ply(file)
   expect mesh.positions[2] == vec3(1.0, 1.0, 0.0)
   expect mesh.triangles == [[0, 1, 2], [0, 2, 3], [3, 2, 1]]
-  expect faces == [0, 0, 1]
+  expect Triangles.of(file.element("face").columns[0], mesh.positions).faces == [0, 0, 1]
 }
 
 test "both halves of a concave quad face its way, whichever corner comes first" {
   face = each("0 1 2 3 0", "1 2 3 0 0", "2 3 0 1 0", "3 0 1 2 0")
-  (mesh, _) = Mesh.from_ply(samples.file("x y z", "0 0 0, 4 0 0, 1 1 0, 0 4 0", face))
+  mesh = Mesh.from_ply(samples.file("x y z", "0 0 0, 4 0 0, 1 1 0, 0 4 0", face))
   expect mesh.triangles.all(corners => mesh.triangle(corners).normal().z > 0.0)
 }
 

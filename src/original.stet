@@ -1,162 +1,207 @@
-// The detailed character: which of its triangles may be used, and the detail at their corners.
-//
-// Only a few of its vertices are ever blended, so their detail stays in the file's columns.
-import parallel
-import vectors { vec4 }
-import ./detail { Detail }
-import ./mesh { Mesh }
-import ./ply { Column, Element, Invalid, Ply }
-import ./search { Hit }
+// The detailed character. Its shape is held in memory for the search, but its colors and weights
+// are only checked. Those of the few vertices that get blended are read again afterward.
+import ./leaves { Leaves }
+import ./mesh { BadRow, Triangles }
+import ./palette { Flaw, Layout, Palette }
+import ./ply { Element, Invalid }
+import ./ply_reader { Reader, Span }
+import ./row_set { RowSet }
+import ./source { Source }
+import ./tree { Tree }
 import ./triangle { Corners, Position }
 
-pub const channel_names: [Str; 4] = ["red", "green", "blue", "alpha"]
+pub data Shape { positions: List<Position>, allowed: Tree, excluded: Tree }
 
-// Whether a property's name is `prefix` and a number, as bone0 is.
-pub fn is_numbered(name: Str, prefix: Str) -> Bool {
-  name.strip_prefix(prefix)?.parse_digits(10) is not none
-}
+// Where the vertices' detail is in the file.
+pub type Stored { reader: Reader, element: Size, spans: List<Span>, pub readonly layout: Layout }
 
-data Slot { bone: read Column, weight: read Column }
+pub data Original { shape: Shape, stored: Stored }
 
-pub type Original {
-  pub readonly positions: List<Position>,
-  pub readonly allowed: List<Corners>,
-  pub readonly excluded: List<Corners>,
-  channels: List<read Column>,  // There are none, three or four.
-  slots: List<Slot>,
-}
-
-pub fn Original.from_ply(file: Ply, excluded_materials: [Int]) -> Original {
-  (shape, triangle_faces) = Mesh.from_ply(file)
-  Mesh { positions, triangles } = take shape
-  is_excluded = excluded_faces(file.element("face"), excluded_materials)
-  var allowed = List<Corners>(), excluded = List<Corners>()
-  for at, corners in triangles {
-    if is_excluded[triangle_faces[at]] { excluded.push(corners) } else { allowed.push(corners) }
+pub fn Original.read(take from: Source, excluded_materials: [Int]) -> Original {
+  var reader = Reader.new(from)
+  (vertices, faces) = scan_mesh(edit reader, excluded_materials) catch Invalid(problem) {
+    reader.finish()  // A file that isn't valid PLY is refused for that, wherever the fault is.
+    fail problem
   }
 
-  if allowed.is_empty() {
+  reader.finish()
+  check_materials(reader.header.element("face"), excluded_materials, faces.has_material)
+  if faces.allowed.is_empty() {
     fail Invalid { message: "there are no faces left to transfer from" }
   }
 
-  vertices = file.element("vertex")
-  original = Original {
-    positions,
-    allowed,
-    excluded,
-    channels: color_channels(vertices),
-    slots: bone_slots(vertices),
+  element = reader.header.place_of("vertex")
+  layout = Layout.of(reader.header.elements[element])
+  if faces.first_flawed is some(vertex) {
+    fail Invalid { message: "vertex {vertex} has {vertices.flaws[vertex].description}" }
   }
 
-  original.check_used_vertices()
-  original
+  Vertices { positions, spans, .. } = take vertices
+  allowed = Tree.new(positions, take faces.allowed)
+  excluded = Tree.new(positions, take faces.excluded)
+  Original {
+    shape: Shape { positions, allowed, excluded },
+    stored: Stored { reader, element, spans, layout },
+  }
+}
+
+// Reads the detail of `members`, which are corners of allowed triangles.
+pub fn Stored.palette(self, take members: RowSet) -> Palette {
+  rows = @reader.pick(@element, @spans, members, (edit block) => {
+    if @layout.flaws(block)?.any(flaw => flaw is not :sound) == true { return false }
+    for at, edit column in block.columns {
+      if not @layout.uses(at) { (column.bytes, column.ends) = ([], []) }
+    }
+
+    true
+  })
+
+  Palette { layout: @layout, members, rows }
+}
+
+fn scan_mesh(edit reader: Reader, excluded_materials: [Int]) -> (Vertices, Faces) {
+  indices = mesh.indices_column(reader.header.element("face"))
+  vertices = scan_vertices(edit reader)
+  if vertices.problem is some(problem) { fail problem }
+  faces = scan_faces(edit reader, indices, vertices, excluded_materials)
+  if faces.problem is some(problem) { fail problem }
+  (vertices, faces)
+}
+
+data Vertices {
+  positions: List<Position> = [],
+  flaws: List<Flaw> = [],  // This stops after the last block that has any.
+  spans: List<Span> = [],
+  problem: Invalid? = none,
+}
+
+type VertexBlock = (List<Position>, List<Flaw>?)
+type Digest<T> = good(T) | bad(BadRow)
+
+fn scan_vertices(edit reader: Reader) -> Vertices {
+  element = reader.header.place_of("vertex")
+  axes = mesh.vector_columns(reader.header.elements[element], ["x", "y", "z"])
+
+  // It's reported later.
+  layout: Layout? = Layout.of(reader.header.elements[element]) catch _ { none }
+  var empty = Vertices {}
+  empty.positions.reserve_exact(reader.most_rows(element))
+  reader.scan(
+    element,
+    empty,
+    block => {
+      positions = mesh.vectors_in(block, axes) catch e { return Digest<VertexBlock>.bad(e) }
+      Digest.good((positions, layout?.flaws(block)))
+    },
+    (edit all, span, take digest) => match take digest {
+      :bad(row) => all.problem = all.problem else row.invalid("vertex", span.first_row)
+      :good((positions, found_flaws)) => {
+        all.positions.extend(positions)
+        all.spans.push(span)
+        if found_flaws is some(flaws) {
+          all.flaws.grow_to(span.first_row, :sound)
+          all.flaws.extend(flaws)
+        }
+      }
+    },
+  )
+}
+
+data Faces {
+  allowed: Leaves = Leaves {},
+  excluded: Leaves = Leaves {},
+  has_material: List<Bool>,  // One for each of the materials to exclude.
+
+  // A vertex that only excluded faces use, such as a prop's, doesn't need any weights.
+  first_flawed: u32? = none,
+  problem: Invalid? = none,
+}
+
+fn scan_faces(
+  edit reader: Reader,
+  indices: Size,
+  vertices: Vertices,
+  excluded_materials: [Int],
+) -> Faces {
+  element = reader.header.place_of("face")
+  material: Size? = reader.header.elements[element].place_of("material_index") catch _ { none }
+  reader.scan(
+    element,
+    Faces { has_material: excluded_materials.map(_ => false) },
+    block => {
+      triangles = Triangles.of(block.columns[indices], vertices.positions) catch e {
+        return Digest<Faces>.bad(e)
+      }
+
+      materials = if material is some(at) and not excluded_materials.is_empty() {
+        block.columns[at].numbers()
+      } else {
+        []
+      }
+
+      Digest.good(Faces.of(triangles, materials, vertices, excluded_materials))
+    },
+    (edit all, span, take digest) => match take digest {
+      :bad(row) => all.problem = all.problem else row.invalid("face", span.first_row)
+      :good(faces) => all.append(faces)
+    },
+  )
+}
+
+fn Faces.of(
+  take triangles: Triangles,
+  materials: [F64],
+  vertices: Vertices,
+  excluded_materials: [Int],
+) -> Faces {
+  has_material = excluded_materials.map(wanted => materials.has(F64(wanted)))
+  var allowed = List<Corners>(), excluded = List<Corners>()
+  if has_material.has(true) {
+    for at, corners in triangles.corners {
+      material = materials[triangles.face_of(at)]
+      is_excluded = excluded_materials.any(wanted => F64(wanted) == material)
+      if is_excluded { excluded.push(corners) } else { allowed.push(corners) }
+    }
+  } else {
+    allowed = take triangles.corners
+  }
+
+  Faces {
+    allowed: Leaves.of(vertices.positions, allowed),
+    excluded: Leaves.of(vertices.positions, excluded),
+    has_material,
+    first_flawed: first_flawed(allowed, vertices.flaws),
+  }
+}
+
+fn first_flawed(triangles: [Corners], flaws: [Flaw]) -> u32? {
+  if flaws.is_empty() { return none }
+
+  var first: u32? = none
+  for corners in triangles {
+    for corner in corners {
+      if corner < flaws.size and flaws[corner] is not :sound {
+        first = min(first else corner, corner)
+      }
+    }
+  }
+
+  first
+}
+
+fn Faces.append(edit self, take more: Faces) {
+  for at, is_found in more.has_material { @has_material[at] = @has_material[at] or is_found }
+  if more.first_flawed is some(vertex) { @first_flawed = min(@first_flawed else vertex, vertex) }
+  @allowed.append(take more.allowed)
+  @excluded.append(take more.excluded)
 }
 
 // A material that matches nothing is probably a typo, which would let the wrong surface through.
-fn excluded_faces(faces: Element, excluded_materials: [Int]) -> List<Bool> {
-  if excluded_materials.is_empty() { return List.filled(faces.rows, false) }
+fn check_materials(faces: Element, excluded_materials: [Int], has_material: [Bool]) {
+  if excluded_materials.is_empty() { return }
 
-  column = faces.required("material_index")
-  materials = List.filled_by(faces.rows, face => column.item(face))
-  for wanted in excluded_materials {
-    if not materials.has(F64(wanted)) { fail Invalid { message: "no face has material {wanted}" } }
+  _ = faces.required("material_index")
+  if has_material.find(false) is some(at) {
+    fail Invalid { message: "no face has material {excluded_materials[at]}" }
   }
-
-  materials.map(material => excluded_materials.any(wanted => F64(wanted) == material))
-}
-
-fn color_channels(vertices: Element) -> List<read Column> {
-  var channels = List<read Column>()
-  if vertices.columns.any(column => channel_names.has(column.name)) {
-    for name in channel_names[..3] { channels.push(vertices.required(name)) }
-    if vertices.scalar("alpha") is some(alpha) { channels.push(alpha) }
-  }
-
-  channels
-}
-
-fn bone_slots(vertices: Element) -> List<Slot> {
-  bones = vertices.columns.count(column => is_numbered(column.name, "bone"))
-  weights = vertices.columns.count(column => is_numbered(column.name, "weight"))
-  var slots = List<Slot>()
-  for at in 0..max(max(bones, weights), 1) {
-    slots.push(Slot {
-      bone: vertices.required("bone{at}"),
-      weight: vertices.required("weight{at}"),
-    })
-  }
-
-  slots
-}
-
-// A vertex that only excluded faces use, such as a prop's, doesn't need any weights.
-fn Original.check_used_vertices(self) {
-  var is_used = List.filled(@positions.size, false)
-  for corners in @allowed {
-    for corner in corners { is_used[corner] = true }
-  }
-
-  _ = parallel.filled_by(is_used.size, vertex => {
-    if is_used[vertex] and @problem_at(vertex) is some(problem) {
-      fail Invalid { message: "vertex {vertex} has {problem}" }
-    }
-  })
-}
-
-fn Original.problem_at(self, vertex: Size) -> Str? {
-  if not @channels.all(column => 0.0 <= channel_at(column, vertex) <= 255.0) {
-    return "a color that's out of range"
-  }
-
-  for slot in @slots {
-    weight = slot.weight.item(vertex)
-    if not (0.0 <= weight <= F64(F32.max_value())) { return "a negative or unusable weight" }
-    if weight > 0.0 and slot.bone_at(vertex) is none { return "a bone that isn't from 0 to 65535" }
-  }
-
-  if @total_weight(vertex) > 0.0 { none } else { "no bone weights" }
-}
-
-// Scales a color channel so that its full value is 255.
-inline fn channel_at(column: Column, vertex: Size) -> F64 {
-  match column.kind {
-    :float32 | :float64 => column.item(vertex) * 255.0
-    :uint16 => column.item(vertex) / 257.0
-    :int8 | :uint8 | :int16 | :int32 | :uint32 => column.item(vertex)
-  }
-}
-
-inline fn Slot.bone_at(self, vertex: Size) -> u16? {
-  number = @bone.item(vertex)
-  if number != number.floor() { return none }
-  u16(try number.to_int(0, 65_535))
-}
-
-fn Original.total_weight(self, vertex: Size) -> F64 {
-  var total = 0.0
-  for slot in @slots { total += slot.weight.item(vertex) }
-  total
-}
-
-pub fn Original.has_colors(self) -> Bool { not @channels.is_empty() }
-
-// Blends the three corners of an allowed triangle.
-pub fn Original.detail_at(self, hit: Hit) -> Detail {
-  var detail = Detail {}
-  for at, share in [hit.spot.a_share(), hit.spot.b_share, hit.spot.c_share] {
-    vertex = hit.corners[at]
-    var color = [255.0; 4]
-    for channel, column in @channels { color[channel] = channel_at(column, vertex) }
-    detail.color += vec4(color[0], color[1], color[2], color[3]) * share
-
-    total = @total_weight(vertex)
-    for slot in @slots {
-      weight = slot.weight.item(vertex)
-      if weight == 0.0 { continue }
-      bone = slot.bone_at(vertex) else panic("an allowed triangle's bones were checked")
-      detail.add_bone(bone, weight / total * share)
-    }
-  }
-
-  detail
 }

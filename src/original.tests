@@ -1,4 +1,6 @@
+import ./detail { Detail }
 import ./samples
+import ./search { Hit }
 import ./triangle { Spot }
 
 // The weights are on three different scales. The last vertex is a prop's, and has none.
@@ -15,30 +17,42 @@ const middle = Hit {
   spot: Spot { b_share: 0.25, c_share: 0.25, distance_squared: 0.0 },
 }
 
+fn original_of(text: Str, excluded: [Int]) -> Original {
+  Original.read(Source.of(text.bytes), excluded)
+}
+
+fn detail_in_middle(text: Str, excluded: [Int]) -> Detail {
+  original_of(text, excluded).stored.palette(RowSet.of_bits([0b111])).detail_at(middle)
+}
+
 test "the corners are blended, whatever scale each one's weights are on" {
-  file = samples.parse(sample())
-  detail = Original.from_ply(file, [7]).detail_at(middle)
+  detail = detail_in_middle(sample(), [7])
   expect detail.rounded_color() == [100, 25, 10, 255]
   expect detail.influences.map(each => (each.bone, each.share)) == [(4, 0.7), (5, 0.05), (6, 0.25)]
 }
 
+fn triangles_in(tree: Tree) -> List<Corners> {
+  var found = tree.pages.flat_map(page => List.filled_by(16, lane => page.corners(0, lane)))
+  found.dedup()
+  found
+}
+
 test "faces are excluded by their material" {
-  file = samples.parse(sample())
-  original = Original.from_ply(file, [7])
-  expect original.allowed == [[0, 1, 2]] and original.excluded == [[0, 1, 3]]
+  original = original_of(sample(), [7])
+  shape = original.shape
+  expect triangles_in(shape.allowed) == [[0, 1, 2]] and triangles_in(shape.excluded) == [[0, 1, 3]]
 }
 
 test "colors may be floats or 16 bits, and alpha is carried" {
   (kind, full, fifth) = each(("float", "1", "0.2"), ("ushort", "65535", "13107"))
   vertex = "0 0 0 {full} 0 {fifth} {fifth} 0 1"
   text = samples.text("x y z red green blue alpha bone0 weight0", "{vertex},".repeat(3), "0 1 2 0")
-  file = samples.parse(text.replace("property uchar", "property {kind}"))
-  expect Original.from_ply(file, []).detail_at(middle).rounded_color() == [255, 0, 51, 51]
+  detail = detail_in_middle(text.replace("property uchar", "property {kind}"), [])
+  expect detail.rounded_color() == [255, 0, 51, 51]
 }
 
 fn problem_with(part: Str, by: Str, excluded: [Int]) -> Text {
-  file = samples.parse(sample().replace(part, by))
-  _ = Original.from_ply(file, excluded) catch e { return e.message }
+  _ = original_of(sample().replace(part, by), excluded) catch Invalid(e) { return e.message }
   "none"
 }
 
@@ -59,8 +73,8 @@ test problem_with {
 }
 
 test "a bone that's stored as a float has to be whole" {
-  file = samples.parse(sample().replace("int bone", "float bone").replace("5 51", "5.5 51"))
-  expect Original.from_ply(file, [7]) fails Invalid {
+  text = sample().replace("int bone", "float bone").replace("5 51", "5.5 51")
+  expect original_of(text, [7]) fails Invalid {
     message: "vertex 1 has a bone that isn't from 0 to 65535",
   }
 }

@@ -1,5 +1,5 @@
 // Adds the transferred detail to the simplified mesh's file.
-import ./original { channel_names, is_numbered }
+import ./palette { channel_names, is_numbered }
 import ./ply { Column, Element }
 import ./skin { BoneLimit, Weight }
 import ./transfer { Finished }

@@ -70,6 +70,24 @@ pub data Column {
 
 pub inline fn Column.item(self, at: Size) -> F64 { @kind.load(@bytes, at * @kind.size) }
 
+pub inline fn Column.float32(self, at: Size) -> F32 { F32.from_bits(@bytes.load_le32(4 * at)) }
+
+// All the items.
+pub simd fn Column.numbers(self) -> List<F64> {
+  match @kind {
+    :uint8 => numbers_of(:uint8, @bytes)
+    :uint16 => numbers_of(:uint16, @bytes)
+    :int32 => numbers_of(:int32, @bytes)
+    :float32 => numbers_of(:float32, @bytes)
+    :int8 | :int16 | :uint32 | :float64 => numbers_of(@kind, @bytes)
+  }
+}
+
+// Where `kind` is a literal, the loop doesn't have to test it.
+inline fn numbers_of(kind: Kind, bytes: [u8]) -> List<F64> {
+  List.filled_by(bytes.size / kind.size, at => kind.load(bytes, at * kind.size))
+}
+
 // The row's first item, and the one after its last.
 pub inline fn Column.span(self, row: Size) -> (Size, Size) {
   if @length_kind is none { return (row, row + 1) }
@@ -83,6 +101,13 @@ pub fn Element.emptied(self) -> Element {
   columns =
     @columns.map(each => Column { name: each.name, kind: each.kind, length_kind: each.length_kind })
   Element { name: @name, rows: 0, columns }
+}
+
+// Makes room for `rows` more, apart from their lists.
+pub fn Element.reserve(edit self, rows: Size) {
+  for edit column in @columns {
+    if column.length_kind is none { column.bytes.reserve_exact(rows * column.kind.size) }
+  }
 }
 
 // Adds the rows of `more`, which has the same columns.
@@ -115,13 +140,21 @@ pub fn Element.required(self, name: Str) -> read Column {
   @scalar(name) else fail Invalid { message: "there's no {@name} property {name}" }
 }
 
+// Where a required property is among the columns.
+pub fn Element.place_of(self, name: Str) -> Size {
+  _ = @required(name)
+  @columns.find_where(column => column.name == name) else panic("it was just found")
+}
+
 pub data Ply {
   format: Format,
   comments: List<List<u8>> = [],  // Whole lines, which can name a texture, for instance.
   elements: List<Element> = [],
 }
 
-pub fn Ply.element(self, name: Str) -> edit Element fails Invalid {
-  @elements.first_where(element => element.name == name)
+pub fn Ply.place_of(self, name: Str) -> Size {
+  @elements.find_where(element => element.name == name)
     else fail Invalid { message: "there's no {name} element" }
 }
+
+pub fn Ply.element(self, name: Str) -> edit Element fails Invalid { @elements[@place_of(name)] }

@@ -7,6 +7,7 @@ import cores
 import ./binary_rows
 import ./ply { Element, Invalid, Ply }
 import ./ply_header
+import ./row_set { RowSet }
 import ./source { Source }
 import ./text_rows { Lines }
 
@@ -17,28 +18,26 @@ data Cursor { at: Size, line_count: Size, row: Size = 0 }
 pub data Span { start: Size, end: Size, first_row: Size, rows: Size }
 
 pub type Reader {
-  source: read Source,
+  source: Source,
   pub readonly header: Ply,  // Its columns are empty.
   starts: List<Cursor>,      // Where each element starts, as far as that's known.
 }
 
-pub fn Reader.new(from: Source) -> Reader {
+pub fn Reader.new(take from: Source) -> Reader {
   header = ply_header.read(from)
   start = Cursor { at: header.size, line_count: header.line_count }
   Reader { source: from, header: header.file, starts: [start] }
 }
 
-pub fn read_whole(from: Source) -> Ply {
+pub fn read_whole(take from: Source) -> Ply {
   var reader = Reader.new(from)
   var file = copy reader.header
   for number, edit element in file.elements {
     if element.columns.is_empty() { continue }
-    element = reader.scan(
-      number,
-      element.emptied(),
-      block => block,
-      (edit whole, _, take block) => whole.extend(block),
-    )
+    var empty = element.emptied()
+    empty.reserve(reader.most_rows(number))
+    element =
+      reader.scan(number, empty, block => block, (edit whole, _, take block) => whole.extend(block))
   }
 
   reader.finish()
@@ -57,6 +56,51 @@ pub fn Reader.finish(edit self) {
 
     at += rest.size
   }
+
+  @source.fail_if_changed()
+}
+
+// How many rows to make room for. A header may declare far more than its file can hold.
+pub fn Reader.most_rows(self, element: Size) -> Size {
+  declared = @header.elements[element]
+  min(declared.rows, @source.size / max(declared.columns.size, 1))
+}
+
+// Reads some rows of an element again, from the spans that a scan gave. `prepare` may empty columns
+// that aren't needed, and returns false if the rows can't be the ones that were scanned.
+pub fn Reader.pick(
+  self,
+  element: Size,
+  spans: [Span],
+  wanted: RowSet,
+  prepare: concurrent fn(edit Element) -> Bool,
+) -> Element {
+  declared = @header.elements[element]
+  var empty = declared.emptied()
+  empty.reserve(wanted.size())
+  picked = cores.fold(
+    spans,
+    :in_order,
+    empty,
+    span => {
+      rows = wanted.between(span.first_row, span.first_row + span.rows)
+      if rows.is_empty() { return declared.emptied() }
+      bytes = @source.read(span.start, span.end)
+      var block = match @header.format {
+        :ascii => text_rows.pick(declared, bytes, rows)
+        :binary => binary_rows.pick(declared, bytes, span.rows, rows)
+      } catch _ {
+        fail @source.changed()
+      }
+
+      if block.rows != rows.size or not prepare(edit block) { fail @source.changed() }
+      block
+    },
+    (edit all, take block) => all.extend(block),
+  )
+
+  @source.fail_if_changed()
+  picked
 }
 
 // Calls `digest` on blocks of an element's rows, on any core, and passes its results to `add` in

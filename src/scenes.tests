@@ -75,6 +75,17 @@ fn add_column(edit element: Element, name: Str, kind: Kind, number_at: fn(Int) -
   element.columns.push(column)
 }
 
+// A list, so that the rows aren't all the same size.
+fn add_tags(edit rng: Rng, edit element: Element) {
+  var column = Column { name: "tags", kind: :int8, length_kind: :uint8 }
+  for _ in 0..element.rows {
+    column.bytes.append(rng.bytes(rng.below(3)))
+    column.ends.push(column.bytes.size)
+  }
+
+  element.columns.push(column)
+}
+
 fn Sheets.vertices(self, edit rng: Rng, unit: F64) -> Element {
   var vertices = Element { name: "vertex", rows: @points.size }
   kind = pick(edit rng, [Kind.float32, :float32, :float64])
@@ -118,6 +129,7 @@ fn original(edit rng: Rng, side: Size, unit: F64) -> List<u8> {
   sheets.add(edit rng, 3, vec3(0.1, 0.1, 0.06), 0.3, prop_material)
 
   var vertices = sheets.vertices(edit rng, unit)
+  if rng.chance(0.2) { add_tags(edit rng, edit vertices) }
   (color_kind, full) = pick(edit rng, [(Kind.uint8, 255.0), (:uint16, 65535.0), (:float32, 1.0)])
   for name in ["red", "green", "blue", "alpha"][..pick(edit rng, [0, 3, 4])] {
     add_column(edit vertices, name, color_kind, _ => full * rng.float())
@@ -167,6 +179,7 @@ fn simplified(edit rng: Rng, side: Size, unit: F64) -> List<u8> {
     )
   }
 
+  if rng.chance(0.2) { add_tags(edit rng, edit vertices) }
   for name in ["s", "red", "weight0"][..rng.below(4)] {
     add_column(edit vertices, name, :float32, _ => rng.float())
   }

@@ -19,7 +19,7 @@ pub fn Simplified.position(self, vertex: Size) -> Position {
 }
 
 pub fn Simplified.from_ply(file: Ply) -> Simplified {
-  (shape, _) = Mesh.from_ply(file)
+  shape = Mesh.from_ply(file)
   var simplified = welded(shape)
   rows = file.element("vertex")
   if rows.columns.any(column => column.name is "nx" | "ny" | "nz") {

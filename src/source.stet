@@ -31,11 +31,16 @@ pub fn Source.read(self, start: Size, end: Size) -> List<u8> {
   count = min(end, @size) - start
   match @storage {
     :memory(bytes) => copy bytes[start..start + count]
-    :disk(file, _) => file.read_exact(start, count) else fail file.error(:changed)
+    :disk(file, _) => file.read_exact(start, count) else fail @changed()
   }
 }
 
 // Pieces that were read before and after a change wouldn't belong together.
 pub fn Source.fail_if_changed(self) {
-  if @storage is :disk(file, opened) and file.stat() != opened { fail file.error(:changed) }
+  if @storage is :disk(file, opened) and file.stat() != opened { fail @changed() }
+}
+
+pub fn Source.changed(self) -> io.Error {
+  :disk(file, _) = @storage else panic("bytes in memory don't change")
+  file.error(:changed)
 }

@@ -46,6 +46,20 @@ pub fn decode(declared: Element, edit lines: Lines, limit: Size) -> Element {
   block
 }
 
+// Decodes just the rows that are numbered in `wanted`, which is in order.
+pub fn pick(declared: Element, bytes: [u8], wanted: [Size]) -> Element {
+  var lines = Lines { rest: bytes }, kept = List<u8>(), row = 0
+  for number in wanted {
+    for _ in row..number { _ = lines.next() }
+    kept.extend(lines.next() else break)
+    kept.push('\n')
+    row = number + 1
+  }
+
+  var kept_lines = Lines { rest: kept }
+  decode(declared, edit kept_lines, wanted.size)
+}
+
 fn put_word(lines: Lines, next_word: [u8]?, kind: Kind, edit bytes: List<u8>) {
   word = next_word else fail lines.error("there are too few numbers")
   if kind is :float32 and (word.to_f32() else word.to_inf_or_nan().map(x => F32(x))) is some(x) {

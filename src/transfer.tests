@@ -1,7 +1,11 @@
 import random
 import vectors { vec3 }
 import ./plain/geometry as plain
+import ./ply { Invalid }
 import ./samples
+import ./scenes
+import ./source { Source }
+import ./triangle { Vector }
 
 const detail_names = "x y z red green blue bone0 weight0"
 
@@ -16,12 +20,12 @@ const sheets = samples.text(
 )
 
 fn onto(vertices: Str, faces: Str, distance: Distance?, bones: BoneLimit = 4) -> List<Text> {
-  file = samples.parse(sheets)
   to = Simplified.from_ply(samples.file("x y z nx ny nz", vertices, faces))
-  run(Original.from_ply(file, [5]), to, Limits { bones, distance, degrees: 60.0 }).map(vertex => {
-    weights = vertex.skin.weights.map(each => "{each.bone}:{each.amount}").join(" ")
-    "{vertex.origin} red {vertex.color[0]} {weights}"
-  })
+  run(Original.read(Source.of(sheets.bytes), [5]), to, Limits { bones, distance, degrees: 60.0 })
+    .map(vertex => {
+      weights = vertex.skin.weights.map(each => "{each.bone}:{each.amount}").join(" ")
+      "{vertex.origin} red {vertex.color[0]} {weights}"
+    })
 }
 
 test "a vertex passes over nearer sheets that face away or are excluded" {
@@ -106,11 +110,11 @@ test "direct transfers match a plain search, and nothing else gets in" (
     best
   })
 
-  file = samples.file(detail_names, corner_rows, face_rows)
+  file = samples.text(detail_names, corner_rows, face_rows)
   to = Simplified.from_ply(samples.file("x y z nx ny nz", query_rows, strip))
   limits = Limits { bones, distance: 1.0, degrees }
   matched_bones = closest.filter_map(best => best?.1)
-  for at, vertex in run(Original.from_ply(file, [2]), to, limits) {
+  for at, vertex in run(Original.read(Source.of(file.bytes), [2]), to, limits) {
     expect vertex.skin.weights.all(weight => matched_bones.has(weight.bone))
     if closest[at] is some((distance, bone)) {
       expect vertex.origin is :direct(found) and found.is_near(distance, 1e-6)
@@ -120,4 +124,33 @@ test "direct transfers match a plain search, and nothing else gets in" (
       expect vertex.origin is not :direct(_)
     }
   }
+}
+
+type Outcome = finished(List<Finished>) | refused(Text) | nothing_matched
+
+fn outcome(scene: scenes.Scene, block_size: source.BlockSize) -> Outcome {
+  from = Original.read(Source.of(scene.original, block_size), [
+    scenes.prop_material,
+  ]) catch Invalid(e) {
+    return :refused(e.message)
+  }
+
+  to = Simplified.from_ply(samples.parse(scene.simplified))
+  finished = run(from, to, Limits {
+    bones: 4,
+    distance: none,
+    degrees: 60.0,
+  }) catch NothingMatched(_) {
+    return :nothing_matched
+  }
+
+  :finished(finished)
+}
+
+// main.tests compares the result from one block with the plain version's.
+test "it makes no difference where the original is cut into blocks" (seed: u32) {
+  var rng = random.new(seed)
+  var scene = scenes.generate(edit rng, rng.between(2, 14))
+  if rng.chance(0.4) { scenes.damage(edit rng, edit scene.original) }
+  expect outcome(scene, 1 + rng.below(1 << rng.between(5, 13))) == outcome(scene, 1 << 20)
 }
