@@ -1,88 +1,151 @@
 // Fills the sites that got no direct transfer from their neighbors.
 import parallel
 import ./detail { Detail }
+import ./leaves { Leaves }
 import ./search { Query, Surface }
-import ./simplified { Site }
+import ./simplified { Simplified }
 import ./tree { Tree }
+import ./triangle { Corners }
 
 const smoothing_passes = 32
 
 // Far more than a console keeps. Without a limit, every bone around a hole would reach all of it.
 const max_influences = 16
 
-pub data Filled {
+pub type Filled {
+  places: List<u32>,  // Where each gap is in the lists below.
   details: List<Detail>,
-  is_detached: List<Bool>,  // No path of edges leads from the site to one that was known.
+  is_detached: List<Bool>,
 }
 
-// `known` has an entry for each site, and those that aren't none are kept as they are.
-pub fn from_neighbors(sites: [Site], take known: List<Detail?>) -> Filled {
-  require known.size == sites.size
-  require known.any(detail => detail is not none)
+pub fn Filled.detail(self, gap: u32) -> read Detail { @details[@places[gap]] }
 
-  var details = known, gaps = List<Size>(), anchors = List<Size>()
-  for at, detail in details {
-    if detail is none { gaps.push(at) } else { anchors.push(at) }
-  }
+// No path of edges leads from the gap to a site that was known.
+pub fn Filled.is_detached_at(self, gap: u32) -> Bool { @is_detached[@places[gap]] }
 
-  spread_inward(sites, anchors, edit details)
-  is_detached = details.map(detail => detail is none)
-  if is_detached.has(true) { copy_closest(sites, anchors, edit details) }
+// Nearer neighbors count for more.
+data Link { neighbor: u32, closeness: F64 }
+
+// The gaps and the known sites around them, numbered afresh with the gaps first.
+data Holes {
+  sites: List<u32>,
+  gap_count: Size,
+  places: List<u32>,  // The inverse of `sites`.
+  links: List<Link>,
+  starts: List<Size>,  // Where each gap's links start, and where the last one's end.
+}
+
+const nowhere = u32.max_value()
+
+// `is_gap` is true of the sites to fill, which aren't all of them. `known` gives any other's
+// detail.
+pub fn from_neighbors(mesh: Simplified, is_gap: [Bool], known: pure fn(u32) -> Detail) -> Filled {
+  require is_gap.size == mesh.size()
+
+  holes = Holes.of(mesh, is_gap)
+  var details =
+    parallel.map(holes.sites, site => if is_gap[site] { Detail {} } else { known(site) })
+  is_detached = holes.spread_inward(edit details).map(is_reached => not is_reached)
+
+  // A loose piece, such as a button, has no neighbors but the known sites that are near it in
+  // space.
+  loose = List.filled_by(holes.gap_count, gap => gap).filter(gap => is_detached[gap])
+  closest = closest_known(mesh, is_gap, loose.map(gap => holes.sites[gap]))
+  for at, detail in take parallel.map(closest, site => known(site)) { details[loose[at]] = detail }
 
   // Each ring only saw the one outside it, which leaves a crease where two sides meet.
-  gaps.retain(at => not sites[at].neighbors.is_empty())
-  for _ in 0..smoothing_passes { average_at(gaps, sites, edit details) }
-
-  var filled = List<Detail>()
-  for detail in take details { filled.push(detail else panic("every site has been filled")) }
-  Filled { details: filled, is_detached }
+  holes.smooth(edit details)
+  Filled { places: take holes.places, details, is_detached }
 }
 
-// Fills one ring of sites at a time, starting next to the anchors.
-fn spread_inward(sites: [Site], anchors: [Size], edit details: [Detail?]) {
-  var is_reached = details.map(detail => detail is not none), ring = copy anchors
+fn Holes.of(mesh: Simplified, is_gap: [Bool]) -> Holes {
+  var sites = List<u32>(), places = List.filled(mesh.size(), nowhere)
+  for site, is_one in is_gap {
+    if is_one {
+      places[site] = u32(sites.size)
+      sites.push(u32(site))
+    }
+  }
+
+  gap_count = sites.size
+  var links = List<Link>(), starts = List<Size>()
+  for edge in mesh.edges_from(is_gap) {
+    if places[edge.to] == nowhere {
+      places[edge.to] = u32(sites.size)
+      sites.push(edge.to)
+    }
+
+    // No two sites are in one place, so no distance is 0.
+    distance = (mesh.positions[edge.to].to_f64() - mesh.positions[edge.from].to_f64()).length()
+    starts.grow_to(places[edge.from] + 1, links.size)
+    links.push(Link { neighbor: places[edge.to], closeness: 1.0 / distance })
+  }
+
+  starts.grow_to(gap_count + 1, links.size)
+  Holes { sites, gap_count, places, links, starts }
+}
+
+inline fn Holes.links_of(self, gap: Size) -> [Link] { @links[@starts[gap]..@starts[gap + 1]] }
+
+// Fills one ring of gaps at a time, starting next to the known sites. Returns which it reached.
+fn Holes.spread_inward(self, edit details: [Detail]) -> List<Bool> {
+  var is_reached =
+    List.filled_by(@gap_count, gap => { @links_of(gap).any(link => link.neighbor >= @gap_count) })
+
+  var ring = List.filled_by(@gap_count, gap => gap).filter(gap => is_reached[gap])
   while not ring.is_empty() {
-    var next = List<Size>()
-    for at in ring {
-      for neighbor in sites[at].neighbors {
-        if not replace(edit is_reached[neighbor], true) { next.push(neighbor) }
+    // All the averages are worked out before any is stored, so their order makes no difference.
+    averages = parallel.map(ring, gap => average(@links_of(gap), details))
+    for at, detail in take averages { details[ring[at]] = detail }
+
+    var next = List<Int>()
+    for gap in ring {
+      for Link { neighbor, .. } in @links_of(gap) {
+        if neighbor < @gap_count and not replace(edit is_reached[neighbor], true) {
+          next.push(neighbor)
+        }
       }
     }
 
-    average_at(next, sites, edit details)
     ring = next
   }
+
+  is_reached
 }
 
-// A loose piece, such as a button, has no neighbors but the anchors that are near it in space.
-fn copy_closest(sites: [Site], anchors: [Size], edit details: [Detail?]) {
-  points = anchors.map(at => [u32(at); 3])
-  positions = sites.map(site => site.position)
-  tree = Tree.of(positions, points)
-  surface = Surface { tree, positions }
-  copies = parallel.filled_by(sites.size, at => {
-    if details[at] is not none { return none }
-    surface.closest(Query { point: sites[at].position, cone: none }, F64.infinity())
-  })
+fn closest_known(mesh: Simplified, is_gap: [Bool], loose: [u32]) -> List<u32> {
+  if loose.is_empty() { return [] }
 
-  for at, found in copies {
-    if found is some(hit) { details[at] = details[hit.corners[0]] }
+  var points = List<Corners>()
+  for vertex in mesh.order {
+    if mesh.sites[vertex] == vertex and not is_gap[vertex] { points.push([vertex; 3]) }
+  }
+
+  tree = Tree.new(mesh.positions, Leaves.of_neighbors(mesh.positions, points))
+  surface = Surface { tree, positions: mesh.positions }
+  parallel.map(loose, site => {
+    hit = surface.closest(Query { point: mesh.positions[site], cone: none }, F64.infinity())
+    hit?.corners[0] else panic("some site is known")
+  })
+}
+
+fn Holes.smooth(self, edit details: List<Detail>) {
+  var next = copy details
+  for _ in 0..smoothing_passes {
+    next[..@gap_count].parallel_each((gap, edit detail) => {
+      if not @links_of(gap).is_empty() { detail = average(@links_of(gap), details) }
+    })
+
+    swap(edit details, edit next)
   }
 }
 
-// Works out all the averages before it stores any, so the order of the sites makes no difference.
-fn average_at(targets: [Size], sites: [Site], edit details: [Detail?]) {
-  averages = parallel.map(targets, at => average_around(sites[at], sites, details))
-  for at, average in take averages { details[targets[at]] = average }
-}
-
-// Nearer neighbors count for more. No two sites are in one place, so no distance is 0.
-fn average_around(site: Site, sites: [Site], details: [Detail?]) -> Detail {
+// A neighbor that has no bones hasn't been filled yet.
+fn average(links: [Link], details: [Detail]) -> Detail {
   var sum = Detail {}, total = 0.0
-  for neighbor in site.neighbors {
-    detail = details[neighbor] else continue
-    closeness = 1.0 / (sites[neighbor].position.to_f64() - site.position.to_f64()).length()
-    sum.add(detail, closeness)
+  for Link { neighbor, closeness } in links {
+    if details[neighbor].influences.is_empty() { continue }
+    sum.add(details[neighbor], closeness)
     total += closeness
   }
 

@@ -1,5 +1,6 @@
 // Decides which vertices someone should look at, and groups them into places.
-import ./simplified { Simplified, Site }
+import parallel
+import ./simplified { Simplified }
 import ./transfer { Finished }
 
 // The bits of a vertex's flags.
@@ -33,14 +34,17 @@ pub fn Inspection.of(shape: Simplified, finished: [Finished]) -> Inspection {
     }
   }
 
-  can_open = shape.sites.map(site => can_open_at(site, finished))
+  can_open = parallel.filled_by(shape.size(), at => {
+    shape.leads_twins(at) and can_open_at(shape, u32(at), finished)
+  })
+
   flags =
-    List.filled_by(finished.size, at => flags_for(finished[at], can_open[shape.vertices[at].site]))
-  places = number_places(shape.sites, flags)
+    parallel.filled_by(finished.size, at => flags_for(finished[at], can_open[shape.sites[at]]))
+  places = number_places(shape, flags)
   var rows = List<Row>()
   for vertex, bits in flags {
     if bits != 0 {
-      rows.push(Row { place: places[shape.vertices[vertex].site], vertex })
+      rows.push(Row { place: places[shape.sites[vertex]], vertex })
     }
   }
 
@@ -61,36 +65,64 @@ fn flags_for(vertex: Finished, can_open: Bool) -> u8 {
 
 // Vertices in one place with different weights come apart when the character moves. That's right
 // for lips and wrong for a hard edge, and only a person can tell which it is.
-fn can_open_at(site: Site, finished: [Finished]) -> Bool {
-  first = finished[site.vertices[0]].skin.weights
-  site.vertices.any(twin => not finished[twin].skin.weights.all(weight => first.has(weight)))
+fn can_open_at(shape: Simplified, site: u32, finished: [Finished]) -> Bool {
+  first = finished[site].skin.weights
+  shape.twins(site).any(twin => not finished[twin].skin.weights.all(weight => first.has(weight)))
 }
 
-// A place is a patch of flagged sites that edges join. Returns each site's place, or 0 for none.
-fn number_places(sites: [Site], flags: [u8]) -> List<Size> {
-  var is_waiting = sites.map(site => site.vertices.any(vertex => flags[vertex] != 0))
-  var patches = List<List<Size>>()
-  for start in 0..sites.size {
-    if not replace(edit is_waiting[start], false) { continue }
-    var patch: List<Size> = [start], done = 0
-    while done < patch.size {
-      for neighbor in sites[patch[done]].neighbors {
-        if replace(edit is_waiting[neighbor], false) { patch.push(neighbor) }
-      }
-
-      done += 1
-    }
-
-    patches.push(patch)
+// A place is a patch of flagged sites that edges join. Returns each flagged site's place.
+fn number_places(shape: Simplified, flags: [u8]) -> List<u32> {
+  var is_flagged = List.filled(shape.size(), false), flagged = List<u32>()
+  for vertex, bits in flags {
+    site = shape.sites[vertex]
+    if bits != 0 and not replace(edit is_flagged[site], true) { flagged.push(site) }
   }
 
-  patches.sort_by_int(patch => -patch.size)
-  var places = List<Size>.filled(sites.size, 0)
-  for at, patch in patches {
-    for site in patch { places[site] = at + 1 }
-  }
+  leaders = join_patches(shape, is_flagged, flagged)
+  var sizes = List.filled(shape.size(), u32(0))
+  for site in flagged { sizes[leaders[site]] += 1 }
 
+  var patches =
+    flagged.filter(site => leaders[site] == site).sorted_by(site => (-Int(sizes[site]), site))
+  var places = sizes  // It's only reused for its memory.
+  for at, leader in patches { places[leader] = u32(at + 1) }
+  for site in flagged { places[site] = places[leaders[site]] }
   places
+}
+
+// Gives each flagged site the lowest site of its patch.
+fn join_patches(shape: Simplified, is_flagged: [Bool], flagged: [u32]) -> List<u32> {
+  joining = parallel.filter(shape.triangles, ([a, b, c]) => {
+    Int(is_flagged[shape.sites[a]])
+        + Int(is_flagged[shape.sites[b]])
+        + Int(is_flagged[shape.sites[c]])
+      >= 2
+  })
+
+  var leaders = List.filled(shape.size(), u32(0))
+  for site in flagged { leaders[site] = site }
+  for [a, b, c] in joining {
+    for (from, to) in [(a, b), (b, c), (c, a)] {
+      if not (is_flagged[shape.sites[from]] and is_flagged[shape.sites[to]]) { continue }
+      first = leader_of(shape.sites[from], edit leaders)
+      second = leader_of(shape.sites[to], edit leaders)
+      leaders[max(first, second)] = min(first, second)
+    }
+  }
+
+  for site in flagged { leaders[site] = leader_of(site, edit leaders) }
+  leaders
+}
+
+// Follows the chain of leaders to its end, and halves it on the way.
+inline fn leader_of(site: u32, edit leaders: [u32]) -> u32 {
+  var at = site
+  while leaders[at] != at {
+    leaders[at] = leaders[leaders[at]]
+    at = leaders[at]
+  }
+
+  at
 }
 
 pub fn Inspection.place_count(self) -> Size { @rows.last()?.place else 0 }
@@ -98,9 +130,14 @@ pub fn Inspection.place_count(self) -> Size { @rows.last()?.place else 0 }
 pub fn Inspection.count_with(self, bit: u8) -> Int { @flags.count(bits => (bits & bit) != 0) }
 
 pub fn Inspection.csv(self, shape: Simplified, finished: [Finished]) -> Text {
-  var out = "place,vertex,x,y,z,origin,doubt,lost_percent,seam\n"
-  for Row { place, vertex } in @rows {
-    position = shape.position(vertex)
+  parts = parallel.map(@rows.chunks(1024).list(), rows => @csv_rows(rows, shape, finished))
+  "place,vertex,x,y,z,origin,doubt,lost_percent,seam\n" + parts.join("")
+}
+
+fn Inspection.csv_rows(self, rows: [Row], shape: Simplified, finished: [Finished]) -> Text {
+  var out = ""
+  for Row { place, vertex } in rows {
+    position = shape.positions[vertex]
     origin = match finished[vertex].origin {
       :direct(_) => "direct,"
       :filled(doubt) => "filled,{doubt.name}"

@@ -89,6 +89,19 @@ pub fn Leaves.of(positions: [Position], triangles: [Corners]) -> Leaves {
   leaves
 }
 
+// The same for triangles whose order is known to keep neighbors together, so that none is a stray.
+pub fn Leaves.of_neighbors(positions: [Position], triangles: [Corners]) -> Leaves {
+  parts = parallel.map(triangles.chunks(page_triangles).list(), page => {
+    var leaves = Leaves {}
+    leaves.add_page(positions, page, true)
+    leaves
+  })
+
+  var all = Leaves {}
+  for part in take parts { all.append(part) }
+  all
+}
+
 pub fn Leaves.append(edit self, take more: Leaves) {
   @bounds = @bounds.joined(more.bounds)
   @pages.append(take more.pages)
@@ -108,13 +121,7 @@ pub fn Leaves.gather_strays(edit self, positions: [Position]) {
   })
 
   parallel.sort_by_int(edit coded, ((code, _)) => code)
-  sorted = parallel.map(coded.chunks(page_triangles).list(), page => {
-    var leaves = Leaves {}
-    leaves.add_page(positions, page.map(((_, corners)) => corners), true)
-    leaves
-  })
-
-  for more in take sorted { @append(more) }
+  @append(Leaves.of_neighbors(positions, parallel.map(coded, ((_, corners)) => corners)))
 }
 
 fn Leaves.add_page(edit self, positions: [Position], triangles: [Corners], is_sorted: Bool) {

@@ -1,6 +1,5 @@
 // Finds each new vertex's closest compatible point on the original, or why it has none.
 import parallel
-import ./bounds { Curve }
 import ./original { Shape }
 import ./packet { lanes }
 import ./search { Hit, Query, Surface }
@@ -20,7 +19,7 @@ data Surfaces { allowed: Surface, excluded: Surface, reach: F64, min_cosine: F64
 
 // This takes the shape so that its memory is free for what comes next.
 pub fn match_all(take from: Shape, to: Simplified, reach: F64, degrees: F64) -> List<Match> {
-  claim result.size == to.vertices.size
+  claim result.size == to.size()
 
   surfaces = Surfaces {
     allowed: Surface { tree: from.allowed, positions: from.positions },
@@ -29,27 +28,33 @@ pub fn match_all(take from: Shape, to: Simplified, reach: F64, degrees: F64) -> 
     min_cosine: degrees.to_radians().cos(),
   }
 
-  curve = Curve.through(from.allowed.bounds)
-  var order = parallel.filled_by(to.vertices.size, at => (curve.code(to.position(at).to_f64()), at))
-  order.retain(((_, at)) => to.vertices[at].normal is not none)
-  parallel.sort_by_int(edit order, ((code, _)) => code)
-  found = parallel.map(order.chunks(run_size).list(), run => surfaces.match_run(to, run))
-
-  var matches = List<Match>.filled(to.vertices.size, :doubtful(:no_normal))
-  for at, (_, vertex) in order { matches[vertex] = found[at / run_size][at % run_size] }
-  matches
+  found = parallel.map(to.order.chunks(run_size).list(), run => surfaces.match_run(to, run))
+  var places = List.filled(to.size(), u32(0))
+  for at, vertex in to.order { places[vertex] = u32(at) }
+  parallel.filled_by(
+    to.size(),
+    vertex => found[places[vertex] / run_size][places[vertex] % run_size],
+  )
 }
 
-fn Surfaces.match_run(self, to: Simplified, run: [(Int, Int)]) -> List<Match> {
-  var sweep = Sweep.new(@allowed, @reach), matches = List<Match>()
-  for group in run.chunks(lanes) {
-    queries = group.map(((_, at)) => Query {
-      point: to.position(at),
-      cone: to.vertices[at].normal.map(normal => Cone { normal, min_cosine: @min_cosine }),
+fn Surfaces.match_run(self, to: Simplified, run: [u32]) -> List<Match> {
+  var matches = List<Match>.filled(run.size, :doubtful(:no_normal))
+  var queries = List<Query>(), places = List<Size>()
+  for at, vertex in run {
+    normal = to.normal(vertex) else continue
+    queries.push(Query {
+      point: to.positions[vertex],
+      cone: Cone { normal, min_cosine: @min_cosine },
     })
 
-    hits = sweep.closest(queries)
-    for at, query in queries { matches.push(@match_for(query, hits[at])) }
+    places.push(at)
+  }
+
+  var sweep = Sweep.new(@allowed, @reach)
+  for first in 0..queries.size by lanes {
+    group = queries[first..].first_items(lanes)
+    hits = sweep.closest(group)
+    for at, query in group { matches[places[first + at]] = @match_for(query, hits[at]) }
   }
 
   matches
@@ -75,8 +80,8 @@ fn Surfaces.doubt_at(self, point: Position) -> Doubt {
   }
 
   // An allowed surface that's much farther than the excluded one can't take the blame.
-  reach = min(@reach, 1.01 * prop.spot.distance_squared.sqrt())
+  reach = min(@reach, 1.01 * prop.distance())
   turned = @allowed.closest(query, reach) else return :excluded
-  distance = turned.spot.distance_squared.sqrt()
+  distance = turned.distance()
   if prop.spot.distance_squared <= distance * distance { :excluded } else { :faces_away }
 }

@@ -12,6 +12,8 @@ import ./triangle { Cone, Corners, Position, Spot, Triangle, Vector }
 
 pub data Hit { corners: Corners, spot: Spot }
 
+pub inline fn Hit.distance(self) -> F64 { @spot.distance_squared.sqrt() }
+
 // A tree, and the positions that its triangles' corners refer to.
 pub data Surface { tree: read Tree, positions: [Position] }
 

@@ -1,5 +1,6 @@
 import random
 import vectors { vec3 }
+import ./leaves { Leaves }
 import ./plain/transfer as plain_transfer
 import ./plain/geometry as plain
 
@@ -43,7 +44,7 @@ fn Soup.plain_distance(self, corners: Corners, point: Vector, facing: (Vector, F
 fn compare_with_plain_search(seed: Int, count: Size, unit: F64, center: Vector) {
   var rng = random.new(seed)
   soup = random_soup(edit rng, count, unit, center)
-  tree = Tree.of(soup.positions, soup.triangles)
+  tree = Tree.new(soup.positions, Leaves.of(soup.positions, soup.triangles))
   surface = Surface { tree, positions: soup.positions }
   every_triangle = plain_transfer.Soup { positions: soup.positions, triangles: soup.triangles }
   for _ in 0..12 {
@@ -98,7 +99,7 @@ fn closest_among(
   cone: Cone?,
   reach: F64,
 ) -> Hit? {
-  tree = Tree.of(positions, triangles)
+  tree = Tree.new(positions, Leaves.of(positions, triangles))
   Surface { tree, positions }.closest(Query { point: point.to_f32(), cone }, reach)
 }
 

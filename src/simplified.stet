@@ -1,93 +1,196 @@
 // The simplified mesh: which way each vertex faces, and what its neighbors are.
+//
+// The vertices at one position make a site. A texture seam or a hard edge has several, which belong
+// together though no face joins them. A site goes by the number of its first vertex.
+import parallel
+import ./bounds { Bounds, Curve }
 import ./mesh { Mesh }
 import ./ply { Ply }
-import ./triangle { Position, Vector }
+import ./triangle { Corners, Position, Triangle, Vector }
 
-// The vertices at one position. A texture seam or a hard edge has several, which belong together
-// though no face joins them.
-pub data Site { position: Position, vertices: List<Size> = [], neighbors: List<Size> = [] }
-
-pub data Vertex {
-  site: Size,
-  normal: Vector?,  // Its length is 1. A vertex in no face, for instance, may have none.
-}
-
-pub data Simplified { vertices: List<Vertex>, sites: List<Site> }
-
-pub fn Simplified.position(self, vertex: Size) -> Position {
-  @sites[@vertices[vertex].site].position
+pub type Simplified {
+  pub readonly positions: List<Position>,
+  pub readonly triangles: List<Corners>,
+  pub readonly sites: List<u32>,  // One for each vertex.
+  pub readonly order: List<u32>,  // All the vertices, with those that are near each other together.
+  next_twins: List<u32>,          // The next vertex of the same site, or 0 after its last.
+  given_normals: List<Position>,  // There are none if the file has none.
+  face_normals: List<Vector>,     // There are none if the file's will all do.
 }
 
 pub fn Simplified.from_ply(file: Ply) -> Simplified {
-  shape = Mesh.from_ply(file)
-  var simplified = welded(shape)
+  Mesh { positions, triangles } = Mesh.from_ply(file)
   rows = file.element("vertex")
-  if rows.columns.any(column => column.name is "nx" | "ny" | "nz") {
-    for at, normal in mesh.vertex_vectors(rows, ["nx", "ny", "nz"]) {
-      simplified.vertices[at].normal = normal.to_f64().normalize()
-    }
-  }
-
-  if simplified.vertices.any(vertex => vertex.normal is none) { simplified.add_normals(shape) }
-  simplified
+  has_normals = rows.columns.any(column => column.name is "nx" | "ny" | "nz")
+  given_normals = if has_normals { mesh.vertex_vectors(rows, ["nx", "ny", "nz"]) } else { [] }
+  Simplified.of(positions, triangles, given_normals)
 }
 
-fn welded(shape: Mesh) -> Simplified {
-  var vertices = List<Vertex>(), sites = List<Site>(), site_at = Map<[u32; 3], Size>()
-  for vertex, position in shape.positions {
-    Position { x, y, z } = position + 0.0  // This turns -0 into 0.
-    key = [x.bits(), y.bits(), z.bits()]
-    site = site_at.get_or_insert(key, sites.size)
-    if site == sites.size { sites.push(Site { position }) }
-    sites[site].vertices.push(vertex)
-    vertices.push(Vertex { site, normal: none })
+pub fn Simplified.of(
+  take positions: List<Position>,
+  take triangles: List<Corners>,
+  take given_normals: List<Position>,
+) -> Simplified {
+  placed = along_curve(positions)
+  (sites, next_twins) = weld(positions, placed)
+  needs_faces = given_normals.is_empty() or given_normals.has(Position.zero())
+  face_normals = if needs_faces {
+    face_normal_sums(positions, triangles, sites, given_normals)
+  } else {
+    []
   }
 
-  for [first, second, third] in shape.triangles {
-    (a, b, c) = (vertices[first].site, vertices[second].site, vertices[third].site)
-    sites[a].neighbors.extend([b, c])
-    sites[b].neighbors.extend([a, c])
-    sites[c].neighbors.extend([a, b])
-  }
+  order = placed.map(each => each.vertex)
+  Simplified { positions, triangles, sites, order, next_twins, given_normals, face_normals }
+}
 
-  sites.parallel_each((at, edit site) => {
-    site.neighbors.sort()
-    site.neighbors.dedup()
-    site.neighbors.retain(neighbor => neighbor != at)
+pub fn Simplified.size(self) -> Size { @positions.size }
+
+// The vertices of a site, in order.
+pub data Twins { next_twins: [u32], vertex: u32? }
+
+pub Twins is Iterator {
+  fn next(edit self) -> u32? {
+    vertex = try @vertex
+    @vertex = if @next_twins[vertex] == 0 { none } else { @next_twins[vertex] }
+    vertex
+  }
+}
+
+pub inline fn Simplified.twins(self, site: u32) -> Twins {
+  Twins { next_twins: @next_twins, vertex: site }
+}
+
+// Whether a vertex is the first of several at its site.
+pub inline fn Simplified.leads_twins(self, vertex: Size) -> Bool {
+  @next_twins[vertex] != 0 and @sites[vertex] == vertex
+}
+
+data Placed { code: Int, vertex: u32 }
+
+fn along_curve(positions: [Position]) -> List<Placed> {
+  box = parallel.reduce(
+    positions,
+    bounds.empty,
+    (box, at) => box.joined(Bounds.at(at)),
+    (a, b) => a.joined(b),
+  )
+  curve = Curve.through(box)
+  var placed = parallel.filled_by(positions.size, at => {
+    Placed { code: curve.code(positions[at].to_f64()), vertex: u32(at) }
   })
 
-  Simplified { vertices, sites }
+  parallel.sort_by_int(edit placed, each => each.code)
+  placed
+}
+
+// Vertices at one position have one code, so they only have to be looked for among those that do.
+fn weld(positions: [Position], placed: [Placed]) -> (List<u32>, List<u32>) {
+  var sites = List.filled_by(positions.size, at => u32(at))
+  var next_twins = List.filled(positions.size, u32(0)), cell = List<([u32; 3], u32)>(), start = 0
+  while start < placed.size {
+    var end = start + 1
+    while end < placed.size and placed[end].code == placed[start].code { end += 1 }
+    if end - start > 1 {
+      cell.clear()
+      for each in placed[start..end] {
+        cell.push((position_key(positions[each.vertex]), each.vertex))
+      }
+
+      cell.sort()
+      for at in 1..cell.size {
+        if cell[at].0 != cell[at - 1].0 { continue }
+        sites[cell[at].1] = sites[cell[at - 1].1]
+        next_twins[cell[at - 1].1] = cell[at].1
+      }
+    }
+
+    start = end
+  }
+
+  (sites, next_twins)
+}
+
+inline fn position_key(position: Position) -> [u32; 3] {
+  Position { x, y, z } = position + 0.0  // This turns -0 into 0.
+  [x.bits(), y.bits(), z.bits()]
+}
+
+// A site, and one that an edge joins it to.
+pub data Edge { from: u32, to: u32 }
+
+// Each edge that leads from a wanted site to another site, once, in order.
+pub fn Simplified.edges_from(self, is_wanted: [Bool]) -> List<Edge> {
+  var edges = parallel
+    .map(@triangles.chunks(1 << 14).list(), triangles => {
+      var found = List<Edge>()
+      for [first, second, third] in triangles {
+        (a, b, c) = (@sites[first], @sites[second], @sites[third])
+        if not (is_wanted[a] | is_wanted[b] | is_wanted[c]) { continue }
+        for (from, to) in [(a, b), (a, c), (b, a), (b, c), (c, a), (c, b)] {
+          if is_wanted[from] and to != from { found.push(Edge { from, to }) }
+        }
+      }
+
+      found
+    })
+    .flatten()
+
+  parallel.sort_by_int(edit edges, edge => Int(edge.from) * @size() + edge.to)
+  edges.dedup()
+  edges
 }
 
 // Faces that cancel out to less than this leave only rounding noise.
 const min_normal_length = 1e-9
 
-// Works out the normals that the file doesn't give. The vertices at a site share their faces, so
-// that both sides of a seam agree, unless they face apart, as the two sides of a cape do.
-fn Simplified.add_normals(edit self, shape: Mesh) {
-  sums = face_normal_sums(shape)
-  for at, edit vertex in @vertices {
-    if vertex.normal is not none or sums[at].length() < min_normal_length { continue }
-    var sum = Vector.zero()
-    for twin in @sites[vertex.site].vertices {
-      if sums[twin].dot(sums[at]) > 0.0 { sum += sums[twin] }
-    }
+// Its length is 1. A vertex in no face, for instance, may have none.
+//
+// If the file doesn't give it, it's worked out. The vertices at a site share their faces, so that
+// both sides of a seam agree, unless they face apart, as the two sides of a cape do.
+pub fn Simplified.normal(self, vertex: Size) -> Vector? {
+  if @given_normals.get(vertex)?.to_f64().normalize() is some(given) { return given }
 
-    vertex.normal = sum.normalize()
+  own = @face_normals[vertex]
+  if own.length() < min_normal_length { return none }
+  var sum = Vector.zero()
+  for twin in @twins(@sites[vertex]) {
+    if @face_normals[twin].dot(own) > 0.0 { sum += @face_normals[twin] }
   }
+
+  sum.normalize()
 }
 
-// Each face counts by its angle at the vertex, so it doesn't matter how a surface was cut up.
-fn face_normal_sums(shape: Mesh) -> List<Vector> {
-  var sums = List.filled(shape.positions.size, Vector.zero())
-  for [a, b, c] in shape.triangles {
-    for corners in [[a, b, c], [b, c, a], [c, a, b]] {
-      turned = shape.triangle(corners)
-      normal = turned.normal()
-      angle = normal.length().atan2((turned.b - turned.a).dot(turned.c - turned.a))
-      sums[corners[0]] += normal.normalize_or_zero() * angle
-    }
+// Each face counts by its angle at the vertex, so it doesn't matter how a surface was cut up. Only
+// the sites that lack a normal get sums.
+fn face_normal_sums(
+  positions: [Position],
+  triangles: [Corners],
+  sites: [u32],
+  given_normals: [Position],
+) -> List<Vector> {
+  var is_needed = List.filled(positions.size, given_normals.is_empty())
+  for vertex, normal in given_normals {
+    if normal == Position.zero() { is_needed[sites[vertex]] = true }
   }
+
+  // Each part goes through all the triangles, so that a vertex adds up its faces in their order.
+  var sums = List.filled(positions.size, Vector.zero())
+  sums.parallel_chunks(max(positions.size.ceil_div(8), 1024), (first, edit part) => {
+    for [a, b, c] in triangles {
+      if min(a, min(b, c)) >= first + part.size or max(a, max(b, c)) < first { continue }
+      for corners in [[a, b, c], [b, c, a], [c, a, b]] {
+        if not (first <= corners[0] < first + part.size and is_needed[sites[corners[0]]]) {
+          continue
+        }
+
+        turned = Triangle.at(positions, corners)
+        normal = turned.normal()
+        angle = normal.length().atan2((turned.b - turned.a).dot(turned.c - turned.a))
+        part[corners[0] - first] += normal.normalize_or_zero() * angle
+      }
+    }
+  })
 
   sums
 }

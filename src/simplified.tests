@@ -2,7 +2,8 @@ import vectors { vec3 }
 import ./samples
 
 fn normals_of(names: Str, vertices: Str, faces: Str) -> List<Vector?> {
-  Simplified.from_ply(samples.file(names, vertices, faces)).vertices.map(vertex => vertex.normal)
+  simplified = Simplified.from_ply(samples.file(names, vertices, faces))
+  List.filled_by(simplified.size(), vertex => simplified.normal(vertex))
 }
 
 const up = vec3(0.0, 0.0, 1.0)
@@ -13,8 +14,13 @@ const roof_faces = "0 1 2 0, 3 4 5 0"
 
 test "vertices at one position share a site and its neighbors" {
   simplified = Simplified.from_ply(samples.file("x y z", roof, roof_faces))
-  expect simplified.sites.map(site => site.vertices) == [[0, 3], [1, 5], [2], [4]]
-  expect simplified.sites.map(site => site.neighbors) == [[1, 2, 3], [0, 2, 3], [0, 1], [0, 1]]
+  sites: [u32] = [0, 1, 2, 4]
+  expect simplified.sites == [0, 1, 2, 0, 4, 1]
+  expect sites.map(site => simplified.twins(site).list()) == [[0, 3], [1, 5], [2], [4]]
+
+  edges = simplified.edges_from([true; 6])
+  neighbors = sites.map(site => edges.filter(edge => edge.from == site).map(edge => edge.to))
+  expect neighbors == [[1, 2, 4], [0, 2, 4], [0, 1], [0, 1]]
 }
 
 test "both sides of a seam get one normal" {

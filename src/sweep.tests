@@ -1,5 +1,6 @@
 import random
 import vectors { vec3 }
+import ./leaves { Leaves }
 import ./plain/transfer { Soup }
 import ./tree { Tree }
 import ./triangle { Cone, Corners, Position }
@@ -21,7 +22,7 @@ fn sheet(edit rng: random.Rng, side: Size, gap: Size, unit: F64) -> Soup {
 }
 
 fn compare_with_plain(edit rng: random.Rng, soup: Soup, unit: F64) {
-  tree = Tree.of(soup.positions, soup.triangles)
+  tree = Tree.new(soup.positions, Leaves.of(soup.positions, soup.triangles))
   reach = unit * (rng.choice([0.3, 2.0, 50.0, F64.infinity()]) else panic("there are choices"))
   var sweep = Sweep.new(Surface { tree, positions: soup.positions }, reach)
   for _ in 0..3 {
@@ -57,7 +58,7 @@ test "so it does in a tree of several levels, and where a page's vertices are fa
 }
 
 test "it finds nothing in an empty tree" {
-  tree = Tree.of([], [])
+  tree = Tree.new([], Leaves.of([], []))
   var sweep = Sweep.new(Surface { tree, positions: [] }, 1.0)
   expect sweep.closest([Query { point: Position.zero(), cone: none }])[0] is none
 }

@@ -5,8 +5,8 @@ import ./detail { Detail }
 import ./fill
 import ./matching { Doubt, Match }
 import ./original { Original }
-import ./palette { Palette }
 import ./row_set { RowSet }
+import ./search { Hit }
 import ./simplified { Simplified }
 import ./skin { BoneLimit, Skin }
 
@@ -31,7 +31,7 @@ pub data Finished {
 pub data NothingMatched { reach: F64 }
 
 pub fn run(take from: Original, to: Simplified, limits: Limits) -> List<Finished> {
-  claim if succeeds { result.size == to.vertices.size }
+  claim if succeeds { result.size == to.size() }
   claim if succeeds {
     every vertex in result { vertex.skin.weights.size <= limits.bones }
   }
@@ -41,14 +41,21 @@ pub fn run(take from: Original, to: Simplified, limits: Limits) -> List<Finished
   vertex_count = shape.positions.size
   matches = matching.match_all(shape, to, reach, limits.degrees)
   palette = stored.palette(corners_of(matches, vertex_count))
+  if not matches.any(own => own is :found(_)) { fail NothingMatched { reach } }
 
-  known = parallel.map(to.sites, site => closest_detail(site.vertices, matches, palette))
-  if known.all(detail => detail is none) { fail NothingMatched { reach } }
+  is_gap = parallel.filled_by(
+    to.size(),
+    at => to.sites[at] == at and closest_hit(to, u32(at), matches) is none,
+  )
+  filled = fill.from_neighbors(to, is_gap, site => {
+    palette.detail_at(closest_hit(to, site, matches) else panic("it isn't a gap"))
+  })
 
-  filled = fill.from_neighbors(to.sites, known)
-  parallel.filled_by(to.vertices.size, at => {
-    site = to.vertices[at].site
-    finish(matches[at], palette, filled.details[site], filled.is_detached[site], limits.bones)
+  parallel.filled_by(to.size(), at => {
+    site = to.sites[at]
+    hit = if matches[at] is :found(own) { some(own) } else { closest_hit(to, site, matches) }
+    detail = if hit is some(direct) { palette.detail_at(direct) } else { copy filled.detail(site) }
+    finish(matches[at], detail, hit is none and filled.is_detached_at(site), limits.bones)
   })
 }
 
@@ -63,31 +70,27 @@ fn corners_of(matches: [Match], vertex_count: Size) -> RowSet {
 }
 
 // A site's best direct transfer stands for it when other vertices are filled.
-fn closest_detail(vertices: [Size], matches: [Match], palette: Palette) -> Detail? {
-  closest = try vertices.min_by(at => {
-    if matches[at] is :found(hit) { hit.spot.distance_squared.sqrt() } else { F64.infinity() }
-  })
+fn closest_hit(to: Simplified, site: u32, matches: [Match]) -> Hit? {
+  var closest: Hit? = none
+  for twin in to.twins(site) {
+    :found(hit) = matches[twin] else continue
+    if closest is some(known) and known.distance() <= hit.distance() { continue }
+    closest = hit
+  }
 
-  if matches[closest] is :found(hit) { palette.detail_at(hit) } else { none }
+  closest
 }
 
-fn finish(
-  own: Match,
-  palette: Palette,
-  at_site: Detail,
-  is_detached: Bool,
-  limit: BoneLimit,
-) -> Finished {
+fn finish(own: Match, detail: Detail, is_detached: Bool, limit: BoneLimit) -> Finished {
   claim result.skin.weights.size <= limit
 
   // A vertex that was filled in never passes for a direct transfer.
   claim (result.origin is :direct(_)) == (own is :found(_))
 
   match own {
-    :found(hit) =>
-      Finished.of(:direct(hit.spot.distance_squared.sqrt()), palette.detail_at(hit), limit)
-    :doubtful(doubt) if is_detached => Finished.of(:detached(doubt), at_site, limit)
-    :doubtful(doubt) => Finished.of(:filled(doubt), at_site, limit)
+    :found(hit) => Finished.of(:direct(hit.distance()), detail, limit)
+    :doubtful(doubt) if is_detached => Finished.of(:detached(doubt), detail, limit)
+    :doubtful(doubt) => Finished.of(:filled(doubt), detail, limit)
   }
 }
 

@@ -5,7 +5,7 @@ import ./bounds { Bounds, Curve }
 import ./leaves { Leaves, Page, page_leaves }
 import ./packet { Lane, Positions, lanes }
 import ./shell { Shells, shrink }
-import ./triangle { Corners, Position }
+import ./triangle { Position }
 
 // A leaf's page times `page_leaves`, plus its place in that page.
 pub type Leaf = u32
@@ -71,14 +71,6 @@ pub fn Tree.new(positions: [Position], take from: Leaves) -> Tree {
   }
 
   Tree { bounds: all.bounds, pages: take all.pages, twigs, branches, leaf_width }
-}
-
-// The same for triangles that are all at hand.
-pub fn Tree.of(positions: [Position], triangles: [Corners]) -> Tree {
-  var all = Leaves {}
-  parts = parallel.map(triangles.chunks(1 << 15).list(), part => Leaves.of(positions, part))
-  for part in take parts { all.append(part) }
-  Tree.new(positions, all)
 }
 
 fn typical_width(all: Leaves) -> F64 {
