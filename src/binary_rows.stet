@@ -1,5 +1,5 @@
-// Decodes the rows of a binary PLY file.
-import ./ply { Element }
+// Decodes and encodes the rows of a binary PLY file.
+import ./ply { Element, Kind }
 
 // Where the row that starts at `start` ends, or none if that's past the end of `bytes`.
 pub inline fn row_end(declared: Element, bytes: [u8], start: Size) -> Size? {
@@ -74,25 +74,36 @@ pub fn pick(declared: Element, bytes: [u8], rows: Size, wanted: [Size]) -> Eleme
 // The first `width` bytes of each row.
 fn every_row(bytes: [u8], stride: Size, rows: Size, width: Size) -> List<u8> {
   var out = List.filled(rows * width, u8(0))
-  match width {
-    1 => copy_rows(bytes, stride, rows, 1, edit out)
-    2 => copy_rows(bytes, stride, rows, 2, edit out)
-    4 => copy_rows(bytes, stride, rows, 4, edit out)
-    8 => copy_rows(bytes, stride, rows, 8, edit out)
-    12 => copy_rows(bytes, stride, rows, 12, edit out)
-    16 => copy_rows(bytes, stride, rows, 16, edit out)
-    else => copy_rows(bytes, stride, rows, width, edit out)
-  }
-
+  copy_rows(bytes, stride, edit out, width, rows, width)
   out
 }
 
+// Copies `width` bytes for each row. Each side has its own step from one row to the next.
+fn copy_rows(from: [u8], from_step: Size, edit to: [u8], to_step: Size, rows: Size, width: Size) {
+  match width {
+    1 => copy_each(from, from_step, edit to, to_step, rows, 1)
+    2 => copy_each(from, from_step, edit to, to_step, rows, 2)
+    4 => copy_each(from, from_step, edit to, to_step, rows, 4)
+    8 => copy_each(from, from_step, edit to, to_step, rows, 8)
+    12 => copy_each(from, from_step, edit to, to_step, rows, 12)
+    16 => copy_each(from, from_step, edit to, to_step, rows, 16)
+    else => copy_each(from, from_step, edit to, to_step, rows, width)
+  }
+}
+
 // Where `width` is a literal, each copy becomes a move or two.
-inline fn copy_rows(bytes: [u8], stride: Size, rows: Size, width: Size, edit out: [u8]) {
-  var from = 0
+inline fn copy_each(
+  from: [u8],
+  from_step: Size,
+  edit to: [u8],
+  to_step: Size,
+  rows: Size,
+  width: Size,
+) {
   for row in 0..rows {
-    out[row * width..row * width + width].copy_from(bytes[from..from + width])
-    from += stride
+    to[row * to_step..row * to_step + width].copy_from(
+      from[row * from_step..row * from_step + width]
+    )
   }
 }
 
@@ -115,4 +126,54 @@ fn decode_ragged(declared: Element, bytes: [u8]) -> Element {
   }
 
   block
+}
+
+pub fn encode(block: Element) -> List<u8> { encode_even(block) else encode_ragged(block) }
+
+// Returns none unless each list is as long in every row as in the first.
+fn encode_even(block: Element) -> List<u8>? {
+  if block.rows == 0 { return none }
+
+  var stride = 0
+  for column in block.columns {
+    length = column.span(0).1
+    var misplaced = 0
+    for row, end in column.ends { misplaced |= end ^ ((row + 1) * length) }
+    if misplaced != 0 { return none }
+    stride += (column.length_kind?.size else 0) + length * column.kind.size
+  }
+
+  var out = List.filled(block.rows * stride, u8(0)), offset = 0
+  for column in block.columns {
+    length = column.span(0).1
+    if column.length_kind is some(kind) {
+      var length_bytes = List<u8>()
+      put_length(kind, length, edit length_bytes)
+      copy_rows(length_bytes, 0, edit out[offset..], stride, block.rows, kind.size)
+      offset += kind.size
+    }
+
+    width = length * column.kind.size
+    copy_rows(column.bytes, width, edit out[offset..], stride, block.rows, width)
+    offset += width
+  }
+
+  out
+}
+
+fn encode_ragged(block: Element) -> List<u8> {
+  var out = List<u8>()
+  for row in 0..block.rows {
+    for column in block.columns {
+      (start, end) = column.span(row)
+      if column.length_kind is some(kind) { put_length(kind, end - start, edit out) }
+      out.extend(column.bytes[start * column.kind.size..end * column.kind.size])
+    }
+  }
+
+  out
+}
+
+fn put_length(kind: Kind, length: Size, edit out: List<u8>) {
+  if not kind.put_int(length, edit out) { panic("a list's length was read as this kind") }
 }

@@ -7,7 +7,6 @@ import ./original { Original }
 import ./output
 import ./ply { Invalid }
 import ./ply_reader
-import ./ply_writer
 import ./simplified { Simplified }
 import ./skin { BoneLimit }
 import ./source { Source }
@@ -61,7 +60,15 @@ fn refuse_same(first: cli.File, second: cli.File) {
   }
 }
 
-fn save(file: cli.File, bytes: [u8]) {
+fn save(file: cli.File, pieces: [List<u8>]) {
+  io.save_with(file.path(), add => for piece in pieces { add(piece) }) catch e {
+    // A device can only be written whole.
+    if e.reason is :invalid { return save_whole(file, pieces.flatten()) }
+    fail Failure { exit_code: not_saved, message: "{e}" }
+  }
+}
+
+fn save_whole(file: cli.File, bytes: [u8]) {
   io.save(file.path(), bytes) catch e { fail Failure { exit_code: not_saved, message: "{e}" } }
 }
 
@@ -77,7 +84,7 @@ fn run(options: Options) -> Text {
   from = read_with(options.original, bytes => Original.read(bytes, materials))
   has_colors = from.stored.layout.has_colors()
 
-  var file = read_with(options.simplified, bytes => ply_reader.read_whole(bytes))
+  file = read_with(options.simplified, bytes => ply_reader.read_whole(bytes))
   to = Simplified.from_ply(file) catch e { fail invalid(options.simplified, e) }
 
   limits = Limits {
@@ -98,13 +105,12 @@ fn run(options: Options) -> Text {
   }
 
   inspection = Inspection.of(to, finished)
-  edit vertices = file.element("vertex") catch _ { panic("the vertices have been read") }
-  output.add_detail(edit vertices, finished, inspection.flags, limits.bones, has_colors)
+  pieces = output.encode(file, finished, inspection.flags, limits.bones, has_colors)
 
   // The report comes first, so that a new mesh never stands beside an old list.
-  save(options.report, inspection.csv(to, finished))
+  save_whole(options.report, inspection.csv(to, finished))
   refuse_same(options.out, options.report)
-  save(options.out, ply_writer.encode(file))
+  save(options.out, pieces)
 
   filled = inspection.count_with(inspect.filled_bit)
   places = inspection.place_count().with_noun("place", "places")

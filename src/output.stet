@@ -1,6 +1,8 @@
 // Adds the transferred detail to the simplified mesh's file.
+import parallel
 import ./palette { channel_names, is_numbered }
-import ./ply { Column, Element }
+import ./ply { Column, Element, Ply }
+import ./ply_writer
 import ./skin { BoneLimit, Weight }
 import ./transfer { Finished }
 
@@ -9,9 +11,49 @@ const flags_name = "inspect"
 // What a vertex with fewer bones than the limit has in its other slots.
 const unused = Weight { bone: 0, amount: 0 }
 
+// Some rows of one element.
+data Block { element: Size, start: Size, end: Size }
+
+// The finished mesh's file, in pieces of at most `block_rows` rows.
+pub fn encode(
+  file: Ply,
+  finished: [Finished],
+  flags: [u8],
+  slots: BoneLimit,
+  has_colors: Bool,
+  block_rows: Size = 4096,
+) -> List<List<u8>> {
+  require block_rows > 0
+  proved require every vertex in finished { vertex.skin.weights.size <= slots }
+
+  var declared = Ply { format: file.format, comments: file.comments }, blocks = List<Block>()
+  for number, element in file.elements {
+    var columns = element.emptied()
+    if element.name == "vertex" { add_detail(edit columns, [], [], slots, has_colors) }
+    declared.elements.push(Element { ..columns, rows: element.rows })
+    if element.columns.is_empty() { continue }
+    for start in 0..element.rows by block_rows {
+      blocks.push(Block { element: number, start, end: min(start + block_rows, element.rows) })
+    }
+  }
+
+  var pieces = parallel.map(blocks, span => {
+    Block { element, start, end } = span
+    var block = file.elements[element].part(start, end)
+    if block.name == "vertex" {
+      add_detail(edit block, finished[start..end], flags[start..end], slots, has_colors)
+    }
+
+    ply_writer.rows(block, file.format)
+  })
+
+  pieces.insert(0, ply_writer.header(declared))
+  pieces
+}
+
 // Replaces any colors, weights and flags that the vertices had, and keeps their other properties.
 // If the original has no colors, the vertices keep theirs.
-pub fn add_detail(
+fn add_detail(
   edit vertices: Element,
   finished: [Finished],
   flags: [u8],
@@ -32,15 +74,15 @@ pub fn add_detail(
   }
 
   for slot in 0..slots {
-    var bones = Column { name: "bone{slot}", kind: :uint16 }
-    var weights = Column { name: "weight{slot}", kind: :uint8 }
-    for vertex in finished {
+    var bones = List.filled(2 * finished.size, u8(0)), amounts = List.filled(finished.size, u8(0))
+    for at, vertex in finished {
       weight = vertex.skin.weights.get(slot) else unused
-      bones.bytes.put_le16(weight.bone)
-      weights.bytes.push(weight.amount)
+      bones.store_le16(2 * at, weight.bone)
+      amounts[at] = weight.amount
     }
 
-    vertices.columns.append([bones, weights])
+    vertices.columns.push(Column { name: "bone{slot}", kind: :uint16, bytes: bones })
+    vertices.columns.push(Column { name: "weight{slot}", kind: :uint8, bytes: amounts })
   }
 
   vertices.columns.push(Column { name: flags_name, kind: :uint8, bytes: flags })

@@ -1,4 +1,6 @@
+import random
 import ./samples
+import ./scenes
 import ./skin { Pull, Skin }
 
 // The properties of a vertex that had stale detail, after it's given two bones.
@@ -18,4 +20,20 @@ test "stale detail is replaced, and spare slots are zeros" {
 
 test "a vertex keeps its color if the original has none" {
   expect properties_with(1, false) == "x=1 red=2 s=0.5 boneless=6 bone0=300 weight0=255 inspect=1"
+}
+
+test "it makes no difference where the output is cut into blocks" (seed: u32) {
+  var rng = random.new(seed)
+  file = samples.parse(scenes.generate(edit rng, 4).simplified)
+  count = file.element("vertex").rows
+  finished = List.filled_by(count, at => Finished {
+    origin: :direct(0.0),
+    color: [u8.wrap(at); 4],
+    skin: Skin.of([Pull { bone: u16(at), strength: 1 }], 2),
+    lost_share: 0.0,
+  })
+
+  flags = rng.bytes(count)
+  expect encode(file, finished, flags, 2, true, rng.between(1, 40)).flatten()
+    == encode(file, finished, flags, 2, true).flatten()
 }

@@ -103,6 +103,24 @@ pub fn Element.emptied(self) -> Element {
   Element { name: @name, rows: 0, columns }
 }
 
+// A copy of the rows from `start` up to `end`.
+pub fn Element.part(self, start: Size, end: Size) -> Element {
+  var part = @emptied()
+  part.rows = end - start
+  if start == end { return part }
+
+  for at, edit column in part.columns {
+    whole = @columns[at]
+    (first, last) = (whole.span(start).0, whole.span(end - 1).1)
+    column.bytes = copy whole.bytes[first * column.kind.size..last * column.kind.size]
+    if column.length_kind is not none {
+      column.ends = whole.ends[start..end].map(each => each - first)
+    }
+  }
+
+  part
+}
+
 // Makes room for `rows` more, apart from their lists.
 pub fn Element.reserve(edit self, rows: Size) {
   for edit column in @columns {

@@ -1,20 +1,10 @@
-// Writes a PLY file, with every number exactly as it's held.
-import ./ply { Column, Element, Ply }
+// Writes a PLY file, with every number exactly as it's held. Its rows are encoded a block at a
+// time.
+import ./binary_rows
+import ./ply { Column, Element, Format, Ply }
 
-pub fn encode(file: Ply) -> List<u8> {
-  var out = header(file)
-  for element in file.elements {
-    if element.columns.is_empty() { continue }
-    match file.format {
-      :ascii => put_text_rows(element, edit out)
-      :binary => put_binary_rows(element, edit out)
-    }
-  }
-
-  out
-}
-
-fn header(file: Ply) -> List<u8> {
+// Only the names, kinds and counts in `file` are used.
+pub fn header(file: Ply) -> List<u8> {
   var out = concat(["ply\nformat {file.format.keyword} 1.0\n"])
   for comment in file.comments { out.append(concat([comment, "\n"])) }
   for element in file.elements {
@@ -29,9 +19,18 @@ fn header(file: Ply) -> List<u8> {
   out
 }
 
-fn put_text_rows(element: Element, edit out: List<u8>) {
-  for row in 0..element.rows {
-    for column in element.columns {
+pub fn rows(block: Element, format: Format) -> List<u8> {
+  if block.columns.is_empty() { return [] }
+  match format {
+    :ascii => text_rows(block)
+    :binary => binary_rows.encode(block)
+  }
+}
+
+fn text_rows(block: Element) -> List<u8> {
+  var out = List<u8>()
+  for row in 0..block.rows {
+    for column in block.columns {
       (start, end) = column.span(row)
       if column.length_kind is not none { put_integer(end - start, edit out) }
       for at in start..end { put_item(column, at, edit out) }
@@ -39,6 +38,8 @@ fn put_text_rows(element: Element, edit out: List<u8>) {
 
     out[out.size - 1] = '\n'  // This replaces the space after the last number.
   }
+
+  out
 }
 
 fn put_item(column: Column, at: Size, edit out: List<u8>) {
@@ -54,17 +55,4 @@ fn put_item(column: Column, at: Size, edit out: List<u8>) {
 fn put_integer(number: Int, edit out: List<u8>) {
   out.extend_number(number, 10)
   out.push(' ')
-}
-
-fn put_binary_rows(element: Element, edit out: List<u8>) {
-  for row in 0..element.rows {
-    for column in element.columns {
-      (start, end) = column.span(row)
-      if column.length_kind is some(kind) and not kind.put_int(end - start, edit out) {
-        panic("a list's length was read as this kind")
-      }
-
-      out.extend(column.bytes[start * column.kind.size..end * column.kind.size])
-    }
-  }
 }

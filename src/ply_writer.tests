@@ -1,5 +1,17 @@
-import ./ply { Format, Kind }
+import ./plain/writer as plain
+import ./ply { Kind }
 import ./samples
+
+// Cuts each element in two, as the program cuts it into blocks.
+fn encode(file: Ply) -> List<u8> {
+  var out = header(file)
+  for element in file.elements {
+    out.append(rows(element.part(0, element.rows / 2), file.format))
+    out.append(rows(element.part(element.rows / 2, element.rows), file.format))
+  }
+
+  out
+}
 
 test "a text file is written as it was read" {
   text = """
@@ -41,6 +53,7 @@ test "what's written reads back bit for bit" (format: Format, kind: Kind, rows: 
   fixed = Element { name: "fixed", rows: rows.size, columns: [single] }
   ragged = Element { name: "ragged", rows: rows.size, columns: [several, single] }
   file = Ply { format, elements: [fixed, ragged] }
+  expect encode(file) == plain.encode(file)
   expect samples.parse(encode(file)) == file
 }
 
