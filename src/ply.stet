@@ -42,20 +42,34 @@ pub inline fn Kind.load_length(self, bytes: [u8], at: Size) -> Size {
   length else fail Invalid { message: "a list's length is negative" }
 }
 
+// The least and the greatest integer of this kind. A float has none.
+pub fn Kind.range(self) -> (Int, Int) {
+  match self {
+    :int8 | :int16 | :int32 => (-(1 << (8 * @size - 1)), (1 << (8 * @size - 1)) - 1)
+    :uint8 | :uint16 | :uint32 => (0, (1 << (8 * @size)) - 1)
+    :float32 | :float64 => (1, 0)
+  }
+}
+
 // Appends `number` in little-endian order. Returns false if this kind has no such integer.
 pub fn Kind.put_int(self, number: Int, edit bytes: List<u8>) -> Bool {
-  fits = match self {
-    :int8 => i8.of(number) is not none
-    :uint8 => u8.of(number) is not none
-    :int16 => i16.of(number) is not none
-    :uint16 => u16.of(number) is not none
-    :int32 => i32.of(number) is not none
-    :uint32 => u32.of(number) is not none
-    :float32 | :float64 => false
-  }
-
+  (least, most) = @range()
+  fits = least <= number <= most
   if fits { bytes.extend(u64.wrap(number).le_bytes()[..@size]) }
   fits
+}
+
+// Reads a word of a text file. The low `size` bytes of the result are the item.
+pub fn Kind.parse(self, word: [u8]) -> u64? {
+  match self {
+    :float32 => u64((try (word.to_f32() else word.to_inf_or_nan().map(x => F32(x)))).bits())
+    :float64 => (try (word.to_float() else word.to_inf_or_nan())).bits()
+    else => {
+      number = try word.to_int()
+      (least, most) = @range()
+      if least <= number <= most { u64.wrap(number) } else { none }
+    }
+  }
 }
 
 pub data Column {
@@ -119,6 +133,15 @@ pub fn Element.part(self, start: Size, end: Size) -> Element {
   }
 
   part
+}
+
+// Drops any items that come after the last of its `rows`.
+pub fn Element.drop_partial_rows(edit self) {
+  for edit column in @columns {
+    column.ends.truncate(@rows)
+    items = if @rows == 0 { 0 } else { column.span(@rows - 1).1 }
+    column.bytes.truncate(items * column.kind.size)
+  }
 }
 
 // Makes room for `rows` more, apart from their lists.
