@@ -19,6 +19,19 @@ pub inline fn highest(a: Position, b: Position) -> Position {
   vec3(greater(a.x, b.x), greater(a.y, b.y), greater(a.z, b.z))
 }
 
+// These two are fused, so they're quicker than a vector's own and round differently.
+pub inline fn dot(a: Position, b: Position) -> F32 { a.x.mul_add(b.x, a.y.mul_add(b.y, a.z * b.z)) }
+
+pub inline fn cross(a: Position, b: Position) -> Position {
+  vec3(
+    a.y.mul_add(b.z, -(a.z * b.y)),
+    a.z.mul_add(b.x, -(a.x * b.z)),
+    a.x.mul_add(b.y, -(a.y * b.x)),
+  )
+}
+
+pub inline fn squared(a: Position) -> F32 { dot(a, a) }
+
 pub data Bounds { low: Position, high: Position }
 
 // Every point is infinitely far from these.

@@ -76,7 +76,8 @@ fn Holes.of(mesh: Simplified, is_gap: [Bool]) -> Holes {
     }
 
     // No two sites are in one place, so no distance is 0.
-    distance = (mesh.positions[edge.to].to_f64() - mesh.positions[edge.from].to_f64()).length()
+    distance =
+      (mesh.positions.at(edge.to).to_f64() - mesh.positions.at(edge.from).to_f64()).length()
     starts.grow_to(places[edge.from] + 1, links.size)
     links.push(Link { neighbor: places[edge.to], closeness: 1.0 / distance })
   }
@@ -124,7 +125,7 @@ fn closest_known(mesh: Simplified, is_gap: [Bool], loose: [u32]) -> List<u32> {
   tree = Tree.new(mesh.positions, Leaves.of_neighbors(mesh.positions, points))
   surface = Surface { tree, positions: mesh.positions }
   parallel.map(loose, site => {
-    hit = surface.closest(Query { point: mesh.positions[site], cone: none }, F64.infinity())
+    hit = surface.closest(Query { point: mesh.positions.at(site), cone: none }, F64.infinity())
     hit?.corners[0] else panic("some site is known")
   })
 }

@@ -1,7 +1,8 @@
 import vectors { vec3, vec4 }
+import ./points { Points }
 
 fn along_x(xs: [F32], take triangles: List<Corners>) -> Simplified {
-  Simplified.of(xs.map(x => vec3(x, 0.0, 0.0)), triangles, [])
+  Simplified.of(Points.of(xs.map(x => vec3(x, 0.0, 0.0))), triangles, Points.empty())
 }
 
 // Sites along the x axis. Each is joined to the next, unless the chain breaks before that one.

@@ -137,7 +137,7 @@ pub fn Inspection.csv(self, shape: Simplified, finished: [Finished]) -> Text {
 fn Inspection.csv_rows(self, rows: [Row], shape: Simplified, finished: [Finished]) -> Text {
   var out = ""
   for Row { place, vertex } in rows {
-    position = shape.positions[vertex]
+    position = shape.positions.at(vertex)
     origin = match finished[vertex].origin {
       :direct(_) => "direct,"
       :filled(doubt) => "filled,{doubt.name}"

@@ -3,8 +3,9 @@
 // Triangles that are together in a file are nearly always together in space, so they're taken as
 // they come. Only the strays, for which that isn't so, have to be sorted.
 import parallel
-import ./bounds { Bounds, Curve }
+import ./bounds { Bounds, Curve, greater, squared }
 import ./packet { Lane, Packet, lanes }
+import ./points { Points }
 import ./shell { Fit, Shell }
 import ./triangle { Corners, Position, Triangle }
 
@@ -47,13 +48,11 @@ pub inline fn Page.corners(self, leaf: Size, lane: Lane) -> Corners {
 
 inline fn Page.vertex(self, low: u16, high: u16) -> u32 { @base + (u32(low) | (u32(high) << 16)) }
 
-pub inline fn Page.load(self, leaf: Size, positions: [Position], edit into: Packet) {
-  if @high.is_empty() {
-    near = positions[@base..]
-    for lane, [a, b, c] in @low[leaf] { into.set(lane, near, [a, b, c]) }
-  } else {
-    for lane in 0..lanes { into.set(lane, positions, @corners(leaf, lane)) }
-  }
+pub inline fn Page.packet(self, leaf: Size, positions: Points) -> Packet {
+  low = @low[leaf]
+  if @high.is_empty() { return positions.packet_near(@base, low) }
+  high = @high[leaf]
+  positions.packet((lane, k) => @vertex(low[lane][k], high[lane][k]))
 }
 
 pub inline fn Page.prefetch_leaf(self, leaf: Size) {
@@ -64,7 +63,7 @@ pub inline fn Page.prefetch_leaf(self, leaf: Size) {
 }
 
 // Vertices with nearby numbers share cache lines, so a few of them bring in the rest.
-pub inline fn Page.prefetch_corners(self, leaf: Size, positions: [Position]) {
+pub inline fn Page.prefetch_corners(self, leaf: Size, positions: Points) {
   if @high.is_empty() {
     for lane in 0..lanes by 5 {
       for corner in @low[leaf][lane] { positions.prefetch(Int(@base) + corner) }
@@ -83,23 +82,43 @@ pub data Leaves {
   bounds: Bounds = bounds.empty,
 }
 
-pub fn Leaves.of(positions: [Position], triangles: [Corners]) -> Leaves {
+pub fn Leaves.of(positions: Points, triangles: [Corners]) -> Leaves {
   var leaves = Leaves {}
   for page in triangles.chunks(page_triangles) { leaves.add_page(positions, page, false) }
   leaves
 }
 
 // The same for triangles whose order is known to keep neighbors together, so that none is a stray.
-pub fn Leaves.of_neighbors(positions: [Position], triangles: [Corners]) -> Leaves {
-  parts = parallel.map(triangles.chunks(page_triangles).list(), page => {
+pub fn Leaves.of_neighbors(positions: Points, triangles: [Corners]) -> Leaves {
+  parts = parallel.map(triangles.chunks(page_triangles).list(), run => {
     var leaves = Leaves {}
-    leaves.add_page(positions, page, true)
+    spaced = spaced_at_jumps(positions, run) else copy run
+    for page in spaced.chunks(page_triangles) { leaves.add_page(positions, page, true) }
     leaves
   })
 
   var all = Leaves {}
   for part in take parts { all.append(part) }
   all
+}
+
+// Repeats triangles so that a new leaf starts wherever the next one is far off, since a leaf that
+// spanned the jump would be in the way of everything between. Returns none if that's too often.
+fn spaced_at_jumps(positions: Points, triangles: [Corners]) -> List<Corners>? {
+  var spaced = List<Corners>(), last = Position.zero()
+  for corners in triangles {
+    (a, b, c) = (positions.at(corners[0]), positions.at(corners[1]), positions.at(corners[2]))
+    size = greater(squared(b - a), squared(c - a))
+    if squared(a - last) > 64.0 * size and spaced.last() is some(repeated) {
+      spaced.grow_to(spaced.size.round_up(lanes), repeated)
+      if spaced.size > 2 * page_triangles { return none }
+    }
+
+    spaced.push(corners)
+    last = a
+  }
+
+  spaced
 }
 
 pub fn Leaves.append(edit self, take more: Leaves) {
@@ -112,11 +131,11 @@ pub fn Leaves.append(edit self, take more: Leaves) {
 pub fn Leaves.is_empty(self) -> Bool { @pages.is_empty() and @strays.is_empty() }
 
 // Makes leaves of the strays, in the order of a curve through their centers.
-pub fn Leaves.gather_strays(edit self, positions: [Position]) {
+pub fn Leaves.gather_strays(edit self, positions: Points) {
   curve = Curve.through(@bounds)
   strays = @strays.take().flatten()
   var coded = parallel.map(strays, corners => {
-    Triangle { a, b, c } = Triangle.at(positions, corners)
+    Triangle { a, b, c } = positions.triangle(corners)
     (curve.code((a + b + c) / 3.0), corners)
   })
 
@@ -124,7 +143,7 @@ pub fn Leaves.gather_strays(edit self, positions: [Position]) {
   @append(Leaves.of_neighbors(positions, parallel.map(coded, ((_, corners)) => corners)))
 }
 
-fn Leaves.add_page(edit self, positions: [Position], triangles: [Corners], is_sorted: Bool) {
+fn Leaves.add_page(edit self, positions: Points, triangles: [Corners], is_sorted: Bool) {
   // A triangle that's there twice changes no answer, so the last one fills its leaf.
   if triangles.size % lanes != 0 {
     var whole = copy triangles
@@ -157,12 +176,15 @@ fn Leaves.add_page(edit self, positions: [Position], triangles: [Corners], is_so
   }
 }
 
-// Puts each leaf in one lane of all the packets.
-fn load_across(positions: [Position], group: [Corners], edit packets: [Packet; lanes]) {
-  require group.size <= lanes * lanes
+// Puts each leaf in one lane of all the packets. Spare lanes get the last leaf again.
+simd fn load_across(positions: Points, group: [Corners], edit packets: [Packet; lanes]) {
+  if group.size < lanes * lanes {
+    var whole = copy group
+    while whole.size < lanes * lanes { whole.extend(group.last_items(lanes)) }
+    return load_across(positions, whole, edit packets)
+  }
 
-  for lane in 0..group.size / lanes {
-    leaf = group[lane * lanes..lane * lanes + lanes]
-    for at in 0..lanes { packets[at].set(lane, positions, leaf[at]) }
+  for at in 0..lanes {
+    packets[at] = positions.packet((lane, k) => group[lane * lanes + at][k])
   }
 }

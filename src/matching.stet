@@ -4,8 +4,8 @@ import ./original { Shape }
 import ./packet { lanes }
 import ./search { Hit, Query, Surface }
 import ./simplified { Simplified }
-import ./sweep { Sweep }
-import ./triangle { Cone, Position, Triangle }
+import ./sweep { Aim, Sweep }
+import ./triangle { Cone, Position }
 
 // Why a vertex has no direct transfer.
 pub type Doubt = no_normal | too_far | faces_away | excluded
@@ -39,33 +39,28 @@ pub fn match_all(take from: Shape, to: Simplified, reach: F64, degrees: F64) -> 
 
 fn Surfaces.match_run(self, to: Simplified, run: [u32]) -> List<Match> {
   var matches = List<Match>.filled(run.size, :doubtful(:no_normal))
-  var queries = List<Query>(), places = List<Size>()
+  var aims = List<Aim>(), places = List<Size>()
   for at, vertex in run {
-    normal = to.normal(vertex) else continue
-    queries.push(Query {
-      point: to.positions[vertex],
-      cone: Cone { normal, min_cosine: @min_cosine },
-    })
-
+    aims.push(Aim { point: to.positions.at(vertex), normal: to.normal(vertex) else continue })
     places.push(at)
   }
 
-  var sweep = Sweep.new(@allowed, @reach)
-  for first in 0..queries.size by lanes {
-    group = queries[first..].first_items(lanes)
+  var sweep = Sweep.new(@allowed, @reach, @min_cosine)
+  for first in 0..aims.size by lanes {
+    group = aims[first..].first_items(lanes)
     hits = sweep.closest(group)
-    for at, query in group { matches[places[first + at]] = @match_for(query, hits[at]) }
+    for at, aim in group { matches[places[first + at]] = @match_for(aim, hits[at]) }
   }
 
   matches
 }
 
-fn Surfaces.match_for(self, query: Query, closest: Hit?) -> Match {
-  cone = query.cone else return :doubtful(:no_normal)
-  hit = closest else return :doubtful(@doubt_at(query.point))
+fn Surfaces.match_for(self, aim: Aim, closest: Hit?) -> Match {
+  hit = closest else return :doubtful(@doubt_at(aim.point))
+  cone = Cone { normal: aim.normal, min_cosine: @min_cosine }
 
   // This asks the corners that are about to be blended, and not the search's copy of them.
-  if not Triangle.at(@allowed.positions, hit.corners).faces(cone) {
+  if not @allowed.positions.triangle(hit.corners).faces(cone) {
     panic("the search returned a triangle that faces away")
   }
 

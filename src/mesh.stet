@@ -1,11 +1,12 @@
 // The shape of a mesh, from the rows of a PLY file.
 import vectors { vec3 }
 import ./ply { Column, Element, Invalid, Ply }
-import ./triangle { Corners, Position, Triangle }
+import ./points { Points }
+import ./triangle { Corners, Triangle }
 
-pub data Mesh { positions: List<Position>, triangles: List<Corners> }
+pub data Mesh { positions: Points, triangles: List<Corners> }
 
-pub inline fn Mesh.triangle(self, corners: Corners) -> Triangle { Triangle.at(@positions, corners) }
+pub inline fn Mesh.triangle(self, corners: Corners) -> Triangle { @positions.triangle(corners) }
 
 pub fn Mesh.from_ply(file: Ply) -> Mesh {
   faces = file.element("face")
@@ -38,35 +39,30 @@ pub fn vector_columns(vertices: Element, names: [Str; 3]) -> [Size; 3] {
 }
 
 // Reads three properties as one vector for each vertex.
-pub fn vertex_vectors(vertices: Element, names: [Str; 3]) -> List<Position> {
+pub fn vertex_vectors(vertices: Element, names: [Str; 3]) -> Points {
   columns = vector_columns(vertices, names)
   vectors_in(vertices, columns) catch e { fail e.invalid("vertex", 0) }
 }
 
-pub simd fn vectors_in(block: Element, columns: [Size; 3]) -> List<Position> {
+pub simd fn vectors_in(block: Element, columns: [Size; 3]) -> Points {
   (x, y, z) = (block.columns[columns[0]], block.columns[columns[1]], block.columns[columns[2]])
-  var found = List.filled(block.rows, Position.zero()), is_finite = true
-  if x.kind is :float32 and y.kind is :float32 and z.kind is :float32 {
-    for at, edit vector in found { vector = vec3(x.float32(at), y.float32(at), z.float32(at)) }
-    for column in [x, y, z] {
-      var highest: u32 = 0
-      for at in 0..block.rows {
-        highest = max(highest, column.bytes.load_le32(4 * at) & 0x7fff_ffff)
-      }
-
-      is_finite = is_finite and F32.from_bits(highest).is_finite()
-    }
+  found = if x.kind is :float32 and y.kind is :float32 and z.kind is :float32 {
+    size = 4 * block.rows
+    (xs, ys, zs) = (x.bytes[..size], y.bytes[..size], z.bytes[..size])
+    Points.made_by(block.rows, at => vec3(float32(xs, at), float32(ys, at), float32(zs, at)))
   } else {
-    for at, edit vector in found { vector = vec3(x.item(at), y.item(at), z.item(at)).to_f32() }
-    is_finite = found.all(vector => vector.is_finite())
+    (xs, ys, zs) = (x.numbers(), y.numbers(), z.numbers())
+    Points.made_by(block.rows, at => vec3(xs[at], ys[at], zs[at]).to_f32())
   }
 
-  if not is_finite and found.find_where(vector => not vector.is_finite()) is some(row) {
+  if found.first_not_finite() is some(row) {
     fail BadRow { row, problem: ": {x.name}, {y.name}, {z.name} have to be finite 32-bit floats" }
   }
 
   found
 }
+
+inline fn float32(bytes: [u8], at: Size) -> F32 { F32.from_bits(bytes.load_le32(4 * at)) }
 
 // `faces` says which face each triangle came from, since a quad makes two. It's none if they all
 // were triangles.
@@ -76,8 +72,8 @@ pub inline fn Triangles.face_of(self, triangle: Size) -> Size {
   if @faces is some(faces) { faces[triangle] } else { triangle }
 }
 
-pub fn Triangles.of(indices: Column, positions: [Position]) -> Triangles {
-  if is_plain(indices, positions.size) {
+pub fn Triangles.of(indices: Column, positions: Points) -> Triangles {
+  if is_plain(indices, positions.size()) {
     bytes = indices.bytes[..]
     corners = List<Corners>.filled_by(bytes.size / 12, at => {
       [bytes.load_le32(12 * at), bytes.load_le32(12 * at + 4), bytes.load_le32(12 * at + 8)]
@@ -96,7 +92,7 @@ pub fn Triangles.of(indices: Column, positions: [Position]) -> Triangles {
 
     var corners = [u32(0); 4]
     for at in start..end {
-      corners[at - start] = vertex_number(numbers[at], positions.size, face)
+      corners[at - start] = vertex_number(numbers[at], positions.size(), face)
     }
 
     if end - start == 3 {
@@ -132,9 +128,9 @@ inline fn vertex_number(item: F64, vertex_count: Size, face: Size) -> u32 {
 }
 
 // The wrong diagonal of a concave quad lies outside it, and makes a triangle that faces backward.
-inline fn split_quad(positions: [Position], corners: [u32; 4]) -> [Corners; 2] {
+inline fn split_quad(positions: Points, corners: [u32; 4]) -> [Corners; 2] {
   [a, b, c, d] = corners
-  first = Triangle.at(positions, [a, b, c]).normal()
-  is_folded = first.dot(Triangle.at(positions, [a, c, d]).normal()) < 0.0
+  first = positions.triangle([a, b, c]).normal()
+  is_folded = first.dot(positions.triangle([a, c, d]).normal()) < 0.0
   if is_folded { [[a, b, d], [b, c, d]] } else { [[a, b, c], [a, c, d]] }
 }

@@ -5,7 +5,7 @@ const square = "0 0 0, 1 0 0, 1 1 0, 0 1 0"
 test "triangles and quads are read" {
   file = samples.file("x y z", square, "0 1 2 3 0, 3 2 1 0")
   mesh = Mesh.from_ply(file)
-  expect mesh.positions[2] == vec3(1.0, 1.0, 0.0)
+  expect mesh.positions.at(2) == vec3(1.0, 1.0, 0.0)
   expect mesh.triangles == [[0, 1, 2], [0, 2, 3], [3, 2, 1]]
   expect Triangles.of(file.element("face").columns[0], mesh.positions).faces == [0, 0, 1]
 }

@@ -5,12 +5,13 @@ import ./mesh { BadRow, Triangles }
 import ./palette { Flaw, Layout, Palette }
 import ./ply { Element, Invalid }
 import ./ply_reader { Reader, Span }
+import ./points { Points }
 import ./row_set { RowSet }
 import ./source { Source }
 import ./tree { Tree }
-import ./triangle { Corners, Position }
+import ./triangle { Corners }
 
-pub data Shape { positions: List<Position>, allowed: Tree, excluded: Tree }
+pub data Shape { positions: Points, allowed: Tree, excluded: Tree }
 
 // Where the vertices' detail is in the file.
 pub type Stored { reader: Reader, element: Size, spans: List<Span>, pub readonly layout: Layout }
@@ -69,13 +70,13 @@ fn scan_mesh(edit reader: Reader, excluded_materials: [Int]) -> (Vertices, Faces
 }
 
 data Vertices {
-  positions: List<Position> = [],
+  positions: Points = Points.empty(),
   flaws: List<Flaw> = [],  // This stops after the last block that has any.
   spans: List<Span> = [],
   problem: Invalid? = none,
 }
 
-type VertexBlock = (List<Position>, List<Flaw>?)
+type VertexBlock = (Points, List<Flaw>?)
 type Digest<T> = good(T) | bad(BadRow)
 
 fn scan_vertices(edit reader: Reader) -> Vertices {
@@ -85,7 +86,7 @@ fn scan_vertices(edit reader: Reader) -> Vertices {
   // It's reported later.
   layout: Layout? = Layout.of(reader.header.elements[element]) catch _ { none }
   var empty = Vertices {}
-  empty.positions.reserve_exact(reader.most_rows(element))
+  empty.positions.reserve(reader.most_rows(element))
   reader.scan(
     element,
     empty,

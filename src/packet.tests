@@ -1,23 +1,35 @@
 import random
+import ./points { Points }
 
-fn random_position(edit rng: random.Rng) -> Position {
-  (vec3(rng.normal(), rng.normal(), rng.normal())).to_f32()
+fn random_position(edit rng: random.Rng, unit: F64) -> Position {
+  (vec3(rng.normal(), rng.normal(), rng.normal()) * unit).to_f32()
 }
 
-test "each lane gives what its triangle gives alone" (seed: u32) {
+// With only six vertices, many of the triangles are lines or points.
+test "no lane's triangle is closer than its least distance" (seed: u32) {
   var rng = random.new(seed)
-  positions = List.filled_by(6, _ => random_position(edit rng))
+  unit = rng.choice([1.0, 1.0, 1e-42, 1e-30, 1e30, 5e37]) else panic("there are choices")
+  var positions = List.filled_by(6, _ => random_position(edit rng, unit))
+  positions[5] = positions[3] * 0.3 + positions[4] * 0.7
+  points = Points.of(positions)
   triangles = List.filled_by(lanes, _ => [u32(rng.below(6)), u32(rng.below(6)), u32(rng.below(6))])
-  point = random_position(edit rng).to_f64()
-  cone = Cone { normal: vec3(0.0, 0.6, 0.8), min_cosine: 0.25 }
-
-  var packet = Packet {}
-  for lane, corners in triangles { packet.set(lane, positions, corners) }
-  for lane, [a, b, c] in triangles {
-    alone = Triangle.of(positions[a], positions[b], positions[c])
-    expected = alone.closest_to(point).distance_squared
-    expect packet.distances_squared(point, none)[lane] == expected
-    expect packet.distances_squared(point, cone)[lane]
-      == if alone.faces(cone) { expected } else { F64.infinity() }
+  packet = points.packet((lane, k) => triangles[lane][k])
+  for point in [
+    random_position(edit rng, unit),
+    positions[0],
+    positions[0] * 0.5 + positions[1] * 0.5,
+  ] {
+    for lane, least in packet.least_distances(point * shrink) {
+      exact = points.triangle(triangles[lane]).closest_to(point.to_f64()).distance_squared.sqrt()
+      expect 0.0 <= F64(least) <= exact * F64(shrink) + 1e-44
+    }
   }
+}
+
+test "it's nearly exact over a triangle, beside an edge and beyond a corner" {
+  points = Points.of([vec3(0.0, 0.0, 0.0), vec3(4.0, 0.0, 0.0), vec3(0.0, 4.0, 0.0)])
+  packet = points.packet((_, k) => u32(k))
+  point: Position = vec3(each(-2.0, 1.0, 2.5, 7.0), each(-1.0, 0.5, 3.0), each(-2.0, 0.5))
+  exact = points.triangle([0, 1, 2]).closest_to(point.to_f64()).distance_squared.sqrt()
+  expect F64(packet.least_distances(point * shrink)[0] / shrink).is_near(exact, 1e-4)
 }

@@ -84,8 +84,6 @@ pub data Column {
 
 pub inline fn Column.item(self, at: Size) -> F64 { @kind.load(@bytes, at * @kind.size) }
 
-pub inline fn Column.float32(self, at: Size) -> F32 { F32.from_bits(@bytes.load_le32(4 * at)) }
-
 // All the items.
 pub simd fn Column.numbers(self) -> List<F64> {
   match @kind {

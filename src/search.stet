@@ -3,25 +3,40 @@
 // The tree's F32s only rule triangles out. Those that are left are measured exactly, so the answer
 // doesn't depend on the shape of the tree.
 import masks
-import ./bounds { Bounds }
+import ./bounds { Bounds, lesser, squared }
 import ./leaves { page_leaves }
-import ./packet { Lane, Packet, Row, lanes }
-import ./shell { shrink }
+import ./packet { Lane, Row, lanes, least_in, shrink }
+import ./points { Points }
+import ./shell
 import ./tree { Branch, Leaf, Tree, Twig }
-import ./triangle { Cone, Corners, Position, Spot, Triangle, Vector }
+import ./triangle { Cone, Corners, Position, Spot, Vector }
 
 pub data Hit { corners: Corners, spot: Spot }
 
 pub inline fn Hit.distance(self) -> F64 { @spot.distance_squared.sqrt() }
 
 // A tree, and the positions that its triangles' corners refer to.
-pub data Surface { tree: read Tree, positions: [Position] }
+pub data Surface { tree: read Tree, positions: read Points }
 
 // If there's a cone, only triangles that face it count.
 pub data Query { point: Position, cone: Cone? }
 
-// The closest triangle so far. Until one is found, the distance is the most that's allowed.
-pub data Best { distance_squared: F64, corners: Corners? = none }
+// The closest triangle so far. Until there is one, the distance is the most that's allowed.
+pub data Best { hit: Hit? = none, distance_squared: F64 }
+
+// A tie goes to the lowest vertex numbers.
+pub inline fn Best.offer(edit self, hit: Hit) {
+  distance_squared = hit.spot.distance_squared
+  if distance_squared > @distance_squared { return }
+  if distance_squared == @distance_squared and @hit is some(known) and known.corners < hit.corners {
+    return
+  }
+
+  self = Best { hit, distance_squared }
+}
+
+// Any better triangle is within this, in the tree's units.
+pub inline fn Best.radius(self) -> F32 { tree_radius(@distance_squared.sqrt()) }
 
 // A query as the tree sees it. Distances from it are in units of a search radius.
 pub data Probe {
@@ -38,17 +53,18 @@ pub inline fn Probe.of(query: Query) -> Probe {
   }
 }
 
-// A distance in the tree's units, with room for all of the tree's rounding. It's kept to a range
+// A distance in the tree's units, with room for a few roundings. It's kept to a range
 // whose reciprocals are ordinary F32s, and whose top is farther than any two positions can be.
-pub inline fn tree_radius(distance: F64) -> F64 {
-  min(distance * F64(shrink) * 1.0005 + 1e-37, 8e37)
+inline fn tree_radius(distance: F64) -> F32 {
+  radius = distance * F64(shrink) * 1.00001 + 1e-37
+  F32(if radius < 8e37 { radius } else { 8e37 })
 }
 
 // The square of the least distance to each leaf times `scale`, or infinity if it faces away.
 pub inline fn leaf_distances(twig: Twig, probe: Probe, scale: F32) -> Row {
   var distances: Row = [0.0; lanes]
   for lane in 0..lanes {
-    distance = (twig.shells.gap_to(lane, probe.point) * scale).length_squared()
+    distance = squared(twig.shells.gap_to(lane, probe.point) * (scale * shell.skew))
     may_face = twig.shells.may_face(lane, probe.normal, probe.rim)
     distances[lane] = if may_face { distance } else { F32.infinity() }
   }
@@ -59,8 +75,8 @@ pub inline fn leaf_distances(twig: Twig, probe: Probe, scale: F32) -> Row {
 inline fn child_distances(branch: Branch, probe: Probe, scale: F32) -> Row {
   var distances: Row = [0.0; lanes]
   for lane in 0..lanes {
-    distance = (branch.corners.get(lane).gap_to(Bounds.at(probe.point)) * scale).length_squared()
-    turn = branch.normals.get(lane).gap_to(Bounds.at(probe.normal)).length_squared()
+    distance = squared(branch.corners.get(lane).gap_to(Bounds.at(probe.point)) * scale)
+    turn = squared(branch.normals.get(lane).gap_to(Bounds.at(probe.normal)))
     distances[lane] = if turn <= probe.rim * probe.rim { distance } else { F32.infinity() }
   }
 
@@ -71,48 +87,35 @@ pub inline fn lanes_within(distances: Row, limit: F32) -> u64 {
   masks.bitmask_x16(lane => distances[lane] <= limit)
 }
 
-// Measures a leaf's triangles. A tie goes to the lowest vertex numbers.
-pub simd fn Surface.visit(self, leaf: Leaf, query: Query, edit best: Best) {
-  page = @tree.page(leaf)
-  var packet = Packet {}
-  page.load(leaf % page_leaves, @positions, edit packet)
-  distances = packet.distances_squared(query.point.to_f64(), query.cone)
+// The least distance to each of a leaf's triangles, in the tree's units.
+pub simd fn Surface.triangle_distances(self, leaf: Leaf, point: Position) -> Row {
+  @tree.page(leaf).packet(leaf % page_leaves, @positions).least_distances(point)
+}
 
-  var least = distances[0]
-  for distance in distances {
-    least = if distance < least { distance } else { least }
-  }
+// Measures exactly those of a leaf's triangles that may beat `best`, starting with the likeliest.
+inline fn Surface.settle(self, leaf: Leaf, distances: Row, query: Query, edit best: Best) {
+  var left = lanes_within(distances, best.radius())
+  if left == 0 { return }
 
-  if least > best.distance_squared or least == F64.infinity() { return }
-
-  var tied: u64 = masks.bitmask_x16(lane => distances[lane] == least)
-  while tied != 0 {
-    corners = page.corners(leaf % page_leaves, masks.first_set_bit(tied))
-    tied = masks.clear_first_set_bit(tied)
-    if least == best.distance_squared and best.corners is some(known) and known < corners {
-      continue
-    }
-
-    best = Best { distance_squared: least, corners }
+  var lane = masks.first_set_bit(lanes_within(distances, least_in(distances)))
+  while left != 0 {
+    @measure(@tree.page(leaf).corners(leaf % page_leaves, lane), query, edit best)
+    left &= lanes_within(distances, best.radius()) & ~(u64(1) << lane)
+    lane = masks.first_set_bit(left)
   }
 }
 
-pub inline fn Surface.hit(self, query: Query, best: Best) -> Hit? {
-  corners = try best.corners
-  Hit { corners, spot: Triangle.at(@positions, corners).closest_to(query.point.to_f64()) }
+inline fn Surface.measure(self, corners: Corners, query: Query, edit best: Best) {
+  triangle = @positions.triangle(corners)
+  if query.cone is some(cone) and not triangle.faces(cone) { return }
+  best.offer(Hit { corners, spot: triangle.closest_to(query.point.to_f64()) })
 }
 
 // The closest triangle within `reach`.
-pub fn Surface.closest(self, query: Query, reach: F64) -> Hit? {
-  var best = Best { distance_squared: reach * reach }
-  @improve(query, edit best, false)
-  @hit(query, best)
-}
+pub fn Surface.closest(self, query: Query, reach: F64) -> Hit? { @search(query, reach, false) }
 
 pub fn Surface.has_any_within(self, point: Position, reach: F64) -> Bool {
-  var best = Best { distance_squared: reach * reach }
-  @improve(Query { point, cone: none }, edit best, true)
-  best.corners is not none
+  @search(Query { point, cone: none }, reach, true) is not none
 }
 
 // A leaf, twig or branch that's still to be searched, and its least distance in the tree's units.
@@ -121,15 +124,15 @@ data Pending { distance_squared: F64, number: u32, is_leaf: Bool }
 // Each level leaves at most fifteen waiting, and has an eighth as many members as the one below.
 const max_pending = 16 * 12
 
-// Looks for something closer than `best`, nearest branch first. With `stops_early`, the first will
-// do.
-pub simd fn Surface.improve(self, query: Query, edit best: Best, stops_early: Bool) {
-  if @tree.branches.is_empty() { return }
+// Goes down the nearest branch first. With `stops_early`, any triangle within `reach` will do.
+simd fn Surface.search(self, query: Query, reach: F64, stops_early: Bool) -> Hit? {
+  if @tree.branches.is_empty() { return none }
 
   probe = Probe.of(query)
   farthest =
     (@tree.bounds.low.to_f64() - query.point.to_f64()).length() + @tree.bounds.size().length()
-  var radius = tree_radius(min(best.distance_squared.sqrt(), farthest)), scale = F32(1.0 / radius)
+  var best = Best { distance_squared: reach * reach }
+  var radius = F64(lesser(best.radius(), tree_radius(farthest))), scale = F32(1.0 / radius)
   var pending = [Pending { distance_squared: 0.0, number: 0, is_leaf: false }; max_pending]
   var count = 1
   pending[0].number = u32(@tree.twigs.size + @tree.branches.size - 1)
@@ -139,11 +142,10 @@ pub simd fn Surface.improve(self, query: Query, edit best: Best, stops_early: Bo
     if distance_squared > radius * radius { continue }
 
     if is_leaf {
-      @visit(number, query, edit best)
-      if best.corners is none { continue }
-      if stops_early { return }
-      radius = tree_radius(best.distance_squared.sqrt())
-      scale = F32(1.0 / radius)
+      @settle(number, @triangle_distances(number, probe.point), query, edit best)
+      if best.hit is none { continue }
+      if stops_early { break }
+      (radius, scale) = (F64(best.radius()), 1.0 / best.radius())
     } else if number < @tree.twigs.size {
       twig = @tree.twigs[number]
       distances = leaf_distances(twig, probe, scale)
@@ -172,6 +174,8 @@ pub simd fn Surface.improve(self, query: Query, edit best: Best, stops_early: Bo
       )
     }
   }
+
+  best.hit
 }
 
 // A square that has nearly vanished may have been rounded up by a large share of itself.

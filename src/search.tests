@@ -3,6 +3,7 @@ import vectors { vec3 }
 import ./leaves { Leaves }
 import ./plain/transfer as plain_transfer
 import ./plain/geometry as plain
+import ./triangle { Triangle }
 
 data Soup { positions: List<Position> = [], triangles: List<Corners> = [] }
 
@@ -44,8 +45,9 @@ fn Soup.plain_distance(self, corners: Corners, point: Vector, facing: (Vector, F
 fn compare_with_plain_search(seed: Int, count: Size, unit: F64, center: Vector) {
   var rng = random.new(seed)
   soup = random_soup(edit rng, count, unit, center)
-  tree = Tree.new(soup.positions, Leaves.of(soup.positions, soup.triangles))
-  surface = Surface { tree, positions: soup.positions }
+  points = Points.of(soup.positions)
+  tree = Tree.new(points, Leaves.of(points, soup.triangles))
+  surface = Surface { tree, positions: points }
   every_triangle = plain_transfer.Soup { positions: soup.positions, triangles: soup.triangles }
   for _ in 0..12 {
     point = (center + random_vector(edit rng) * unit).to_f32().to_f64()
@@ -99,8 +101,9 @@ fn closest_among(
   cone: Cone?,
   reach: F64,
 ) -> Hit? {
-  tree = Tree.new(positions, Leaves.of(positions, triangles))
-  Surface { tree, positions }.closest(Query { point: point.to_f32(), cone }, reach)
+  points = Points.of(positions)
+  tree = Tree.new(points, Leaves.of(points, triangles))
+  Surface { tree, positions: points }.closest(Query { point: point.to_f32(), cone }, reach)
 }
 
 test "a triangle at exactly the reach is found" {

@@ -3,12 +3,9 @@
 //
 // Shells are in F32s. Each is a little too large, so that rounding can't hide a triangle.
 import vectors { vec3 }
-import ./bounds { Bounds, greater, highest, lesser, lowest }
-import ./packet { Lane, Packet, Positions, Row, lanes }
+import ./bounds { Bounds, cross, dot, greater, highest, lesser, lowest, squared }
+import ./packet { Lane, Packet, Positions, Row, lanes, shrink }
 import ./triangle { Position }
-
-// Shells hold lengths times this, so that no difference between two positions overflows.
-pub const shrink: F32 = 0.0625
 
 // Covers a few roundings of an F32, as a share of its size.
 const rounding: F32 = 1e-6
@@ -36,7 +33,7 @@ inline fn axis(x: i16, y: i16, z: i16) -> Position {
 }
 
 inline fn turned(offset: Position, normal: Position, along: Position) -> Position {
-  vec3(offset.dot(normal), offset.dot(along), offset.dot(normal.cross(along)))
+  vec3(dot(offset, normal), dot(offset, along), dot(offset, cross(normal, along)))
 }
 
 // A share of a box's whole size, for each of its axes.
@@ -87,22 +84,31 @@ inline fn Shells.radii_in(self, lane: Lane) -> Position {
   vec3(widened(@radii[0][lane]), widened(@radii[1][lane]), widened(@radii[2][lane]))
 }
 
-// How far a point is outside a shell, along each of its axes. Those are only at right angles to
-// within a ten-thousandth, so the length can be that much too long.
+// A shell's axes are only at right angles to within a ten-thousandth. A length that's measured
+// along them is sure not to be too long once it's multiplied by this.
+pub const skew: F32 = 0.9995
+
+// How far a point is outside a shell, along each of its axes.
 pub inline fn Shells.gap_to(self, lane: Lane, point: Position) -> Position {
   offset = turned(point - @center.get(lane), @normal_in(lane), @along_in(lane))
   highest(offset.abs() - @radii_in(lane), Position.zero())
 }
 
+// The same, but to the far one of its two broad sides. It's about as far as a triangle can be.
+pub inline fn Shells.gap_across(self, lane: Lane, point: Position) -> Position {
+  height = dot(point - @center.get(lane), @normal_in(lane)).abs()
+  Position { ..@gap_to(lane, point), x: height + @radii_in(lane).x }
+}
+
 // Whether some triangle's unit normal may be within `rim` of `normal`.
 pub inline fn Shells.may_face(self, lane: Lane, normal: Position, rim: F32) -> Bool {
   limit = rim + widened(@spread[lane])
-  (normal - @normal_in(lane)).length_squared() <= limit * limit
+  squared(normal - @normal_in(lane)) <= limit * limit
 }
 
 pub inline fn Shells.corner_bounds(self, lane: Lane) -> Bounds {
   (normal, along, radii) = (@normal_in(lane), @along_in(lane), @radii_in(lane))
-  reach = normal.abs() * radii.x + along.abs() * radii.y + normal.cross(along).abs() * radii.z
+  reach = normal.abs() * radii.x + along.abs() * radii.y + cross(normal, along).abs() * radii.z
   center = @center.get(lane)
   Bounds.around(center, reach + margin(radii, 1e-3) + center.abs() * rounding)
 }
@@ -147,67 +153,79 @@ pub simd fn Fit.of(triangles: [Packet; lanes]) -> Fit {
 
 // Chooses the axes, and finds how far the normals spread.
 inline fn Fit.aim(edit self, triangles: [Packet; lanes], scale: Row) {
-  var normals = [Positions {}; lanes], sum = Positions {}, edges: Row = [0.0; lanes]
-  var least_cosine: Row = [1.0; lanes]  // This is squared, and keeps its sign.
-  for at, packet in triangles {
+  var sum = Positions {}, edges: Row = [0.0; lanes]
+  for packet in triangles {
     for lane in 0..lanes {
-      ab = (packet.b.get(lane) - packet.a.get(lane)) * scale[lane]
-      ac = (packet.c.get(lane) - packet.a.get(lane)) * scale[lane]
-      normal = ab.cross(ac)
-      normals[at].set(lane, normal)
-      sum.set(lane, sum.get(lane) + normal)
-      edges[lane] += greater(ab.length_squared(), ac.length_squared())
-
-      // F32s can't tell which way a sliver faces.
-      is_clear = normal.length_squared() > 1e-6 * ab.length_squared() * ac.length_squared() + 1e-20
-      least_cosine[lane] = if is_clear { least_cosine[lane] } else { -1.0 }
+      (ab, ac) = scaled_edges(packet, lane, scale[lane])
+      sum.set(lane, sum.get(lane) + cross(ab, ac))
+      edges[lane] += greater(squared(ab), squared(ac))
     }
   }
 
-  var middle = Positions {}
+  var normal = Positions {}, along = Positions {}
+  for lane in 0..lanes { @is_scattered[lane] = edges[lane] * F32(lanes) < 1.0 }
+
   for lane in 0..lanes {
-    normal = unit_or(sum.get(lane), vec3(0.0, 0.0, 1.0))
-    middle.set(lane, normal)
+    up = if is_usable(sum.get(lane), 1e-20) { unit(sum.get(lane)) } else { vec3(F32(0), 0.0, 1.0) }
+    normal.set(lane, up)
 
     // Most files list triangles in strips, so the first and last are the leaf's two ends.
     run = (triangles[lanes - 1].a.get(lane) - triangles[0].a.get(lane)) * scale[lane]
-    spare = if normal.x.abs() < 0.7 { vec3(F32(1), 0.0, 0.0) } else { vec3(F32(0), 1.0, 0.0) }
-    side = normal.cross(run)
-    along =
-      unit_or((if is_usable(side, 1e-4) { side } else { normal.cross(spare) }).cross(normal), spare)
-    for k in 0..3 {
-      @shells.normal[k][lane] = to_axis(normal.component(k))
-      @shells.along[k][lane] = to_axis(along.component(k))
-    }
+    spare = if up.x.abs() < 0.7 { vec3(F32(1), 0.0, 0.0) } else { vec3(F32(0), 1.0, 0.0) }
+    side = if is_usable(cross(up, run), 1e-4) { cross(up, run) } else { cross(up, spare) }
+    along.set(lane, unit(cross(side, up)))
   }
 
-  for normal in normals {
-    for lane in 0..lanes {
-      dot = normal.get(lane).dot(middle.get(lane))
-      cosine = dot * dot.abs() / normal.get(lane).length_squared()
-      least_cosine[lane] = lesser(cosine, least_cosine[lane])
-    }
-  }
-
-  for lane in 0..lanes {
-    cosine = least_cosine[lane].abs().sqrt() * if least_cosine[lane] < 0.0 { F32(-1) } else { 1.0 }
-    @shells.spread[lane] = rounded_up((2.0 - 2.0 * cosine + 4.0 * rounding).sqrt() + 1e-3)
-  }
-
-  for lane in 0..lanes { @is_scattered[lane] = edges[lane] * F32(lanes) < 1.0 }
+  @shells.normal = [to_axis(normal.x), to_axis(normal.y), to_axis(normal.z)]
+  @shells.along = [to_axis(along.x), to_axis(along.y), to_axis(along.z)]
+  @shells.spread = spread_around(normal, triangles, scale)
 }
 
-inline fn unit_or(vector: Position, spare: Position) -> Position {
-  if is_usable(vector, 1e-20) { vector * (1.0 / vector.length_squared().sqrt()) } else { spare }
+inline fn scaled_edges(packet: Packet, lane: Lane, scale: F32) -> (Position, Position) {
+  a = packet.a.get(lane)
+  ((packet.b.get(lane) - a) * scale, (packet.c.get(lane) - a) * scale)
 }
+
+inline fn unit(vector: Position) -> Position { vector * (1.0 / squared(vector).sqrt()) }
 
 // This is false of a vector that's too short, and of one that has overflowed.
 inline fn is_usable(vector: Position, least_squared: F32) -> Bool {
-  (vector.length_squared() > least_squared) & (vector.length_squared() < 1e6)
+  (squared(vector) > least_squared) & (squared(vector) < 1e6)
 }
 
-inline fn to_axis(component: F32) -> i16 {
-  i16((component * axis_unit).round_half_even().to_int_clamped(-32_767, 32_767))
+inline fn to_axis(components: Row) -> [i16; lanes] {
+  // Adding this rounds a small number to an integer, which is left in the low bits.
+  rounder: F32 = 12_582_912.0
+  var found = [i16(0); lanes]
+  for lane in 0..lanes {
+    found[lane] = i16.wrap((components[lane] * axis_unit + rounder).bits())
+  }
+
+  found
+}
+
+inline fn spread_around(middle: Positions, triangles: [Packet; lanes], scale: Row) -> [u16; lanes] {
+  var least: Row = [1.0; lanes]  // This is a cosine, which is squared but keeps its sign.
+  for packet in triangles {
+    for lane in 0..lanes {
+      (ab, ac) = scaled_edges(packet, lane, scale[lane])
+      normal = cross(ab, ac)
+      height = dot(normal, middle.get(lane))
+      cosine = height * height.abs() / squared(normal)
+
+      // F32s can't tell which way a sliver faces.
+      is_clear = squared(normal) > 1e-6 * squared(ab) * squared(ac) + 1e-20
+      least[lane] = lesser(if is_clear { cosine } else { -1.0 }, least[lane])
+    }
+  }
+
+  var spread = [u16(0); lanes]
+  for lane in 0..lanes {
+    cosine = least[lane].abs().sqrt() * if least[lane] < 0.0 { F32(-1) } else { 1.0 }
+    spread[lane] = rounded_up((2.0 - 2.0 * cosine + 4.0 * rounding).sqrt() + 1e-3)
+  }
+
+  spread
 }
 
 // Finds each box's center and radii, along the axes as they were rounded.
@@ -233,7 +251,7 @@ inline fn Fit.measure(edit self, triangles: [Packet; lanes]) {
   for lane in 0..lanes {
     (n, u) = (normal.get(lane), along.get(lane))
     wanted = (low.get(lane) + high.get(lane)) * 0.5
-    center = origin.get(lane) + (n * wanted.x + u * wanted.y + n.cross(u) * wanted.z)
+    center = origin.get(lane) + (n * wanted.x + u * wanted.y + cross(n, u) * wanted.z)
     @shells.center.set(lane, center)
 
     // The center has been rounded, so the radii are measured from where it really is.

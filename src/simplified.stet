@@ -6,15 +6,16 @@ import parallel
 import ./bounds { Bounds, Curve }
 import ./mesh { Mesh }
 import ./ply { Ply }
-import ./triangle { Corners, Position, Triangle, Vector }
+import ./points { Points }
+import ./triangle { Corners, Position, Vector }
 
 pub type Simplified {
-  pub readonly positions: List<Position>,
+  pub readonly positions: Points,
   pub readonly triangles: List<Corners>,
   pub readonly sites: List<u32>,  // One for each vertex.
   pub readonly order: List<u32>,  // All the vertices, with those that are near each other together.
   next_twins: List<u32>,          // The next vertex of the same site, or 0 after its last.
-  given_normals: List<Position>,  // There are none if the file has none.
+  given_normals: Points,          // There are none if the file has none.
   face_normals: List<Vector>,     // There are none if the file's will all do.
 }
 
@@ -22,20 +23,25 @@ pub fn Simplified.from_ply(file: Ply) -> Simplified {
   Mesh { positions, triangles } = Mesh.from_ply(file)
   rows = file.element("vertex")
   has_normals = rows.columns.any(column => column.name is "nx" | "ny" | "nz")
-  given_normals = if has_normals { mesh.vertex_vectors(rows, ["nx", "ny", "nz"]) } else { [] }
+  given_normals = if has_normals {
+    mesh.vertex_vectors(rows, ["nx", "ny", "nz"])
+  } else {
+    Points.empty()
+  }
+
   Simplified.of(positions, triangles, given_normals)
 }
 
 pub fn Simplified.of(
-  take positions: List<Position>,
+  take positions: Points,
   take triangles: List<Corners>,
-  take given_normals: List<Position>,
+  take given_normals: Points,
 ) -> Simplified {
   placed = along_curve(positions)
   (sites, next_twins) = weld(positions, placed)
-  needs_faces = given_normals.is_empty() or given_normals.has(Position.zero())
-  face_normals = if needs_faces {
-    face_normal_sums(positions, triangles, sites, given_normals)
+  is_needed = sites_without_normals(sites, given_normals)
+  face_normals = if is_needed.has(true) {
+    face_normal_sums(positions, triangles, sites, is_needed)
   } else {
     []
   }
@@ -44,7 +50,7 @@ pub fn Simplified.of(
   Simplified { positions, triangles, sites, order, next_twins, given_normals, face_normals }
 }
 
-pub fn Simplified.size(self) -> Size { @positions.size }
+pub fn Simplified.size(self) -> Size { @positions.size() }
 
 // The vertices of a site, in order.
 pub data Twins { next_twins: [u32], vertex: u32? }
@@ -68,16 +74,12 @@ pub inline fn Simplified.leads_twins(self, vertex: Size) -> Bool {
 
 data Placed { code: Int, vertex: u32 }
 
-fn along_curve(positions: [Position]) -> List<Placed> {
-  box = parallel.reduce(
-    positions,
-    bounds.empty,
-    (box, at) => box.joined(Bounds.at(at)),
-    (a, b) => a.joined(b),
-  )
+fn along_curve(positions: Points) -> List<Placed> {
+  var box = bounds.empty
+  for at in 0..positions.size() { box = box.joined(Bounds.at(positions.at(at))) }
   curve = Curve.through(box)
-  var placed = parallel.filled_by(positions.size, at => {
-    Placed { code: curve.code(positions[at].to_f64()), vertex: u32(at) }
+  var placed = parallel.filled_by(positions.size(), at => {
+    Placed { code: curve.code(positions.at(at).to_f64()), vertex: u32(at) }
   })
 
   parallel.sort_by_int(edit placed, each => each.code)
@@ -85,16 +87,16 @@ fn along_curve(positions: [Position]) -> List<Placed> {
 }
 
 // Vertices at one position have one code, so they only have to be looked for among those that do.
-fn weld(positions: [Position], placed: [Placed]) -> (List<u32>, List<u32>) {
-  var sites = List.filled_by(positions.size, at => u32(at))
-  var next_twins = List.filled(positions.size, u32(0)), cell = List<([u32; 3], u32)>(), start = 0
+fn weld(positions: Points, placed: [Placed]) -> (List<u32>, List<u32>) {
+  var sites = List.filled_by(positions.size(), at => u32(at))
+  var next_twins = List.filled(positions.size(), u32(0)), cell = List<([u32; 3], u32)>(), start = 0
   while start < placed.size {
     var end = start + 1
     while end < placed.size and placed[end].code == placed[start].code { end += 1 }
     if end - start > 1 {
       cell.clear()
       for each in placed[start..end] {
-        cell.push((position_key(positions[each.vertex]), each.vertex))
+        cell.push((position_key(positions.at(each.vertex)), each.vertex))
       }
 
       cell.sort()
@@ -149,7 +151,10 @@ const min_normal_length = 1e-9
 // If the file doesn't give it, it's worked out. The vertices at a site share their faces, so that
 // both sides of a seam agree, unless they face apart, as the two sides of a cape do.
 pub fn Simplified.normal(self, vertex: Size) -> Vector? {
-  if @given_normals.get(vertex)?.to_f64().normalize() is some(given) { return given }
+  if vertex < @given_normals.size()
+      and @given_normals.at(vertex).to_f64().normalize() is some(given) {
+    return given
+  }
 
   own = @face_normals[vertex]
   if own.length() < min_normal_length { return none }
@@ -161,22 +166,26 @@ pub fn Simplified.normal(self, vertex: Size) -> Vector? {
   sum.normalize()
 }
 
+fn sites_without_normals(sites: [u32], given_normals: Points) -> List<Bool> {
+  var is_needed = List.filled(sites.size, given_normals.size() == 0)
+  for vertex in 0..given_normals.size() {
+    if given_normals.at(vertex) == Position.zero() { is_needed[sites[vertex]] = true }
+  }
+
+  is_needed
+}
+
 // Each face counts by its angle at the vertex, so it doesn't matter how a surface was cut up. Only
 // the sites that lack a normal get sums.
 fn face_normal_sums(
-  positions: [Position],
+  positions: Points,
   triangles: [Corners],
   sites: [u32],
-  given_normals: [Position],
+  is_needed: [Bool],
 ) -> List<Vector> {
-  var is_needed = List.filled(positions.size, given_normals.is_empty())
-  for vertex, normal in given_normals {
-    if normal == Position.zero() { is_needed[sites[vertex]] = true }
-  }
-
   // Each part goes through all the triangles, so that a vertex adds up its faces in their order.
-  var sums = List.filled(positions.size, Vector.zero())
-  sums.parallel_chunks(max(positions.size.ceil_div(8), 1024), (first, edit part) => {
+  var sums = List.filled(positions.size(), Vector.zero())
+  sums.parallel_chunks(max(positions.size().ceil_div(8), 1024), (first, edit part) => {
     for [a, b, c] in triangles {
       if min(a, min(b, c)) >= first + part.size or max(a, max(b, c)) < first { continue }
       for corners in [[a, b, c], [b, c, a], [c, a, b]] {
@@ -184,7 +193,7 @@ fn face_normal_sums(
           continue
         }
 
-        turned = Triangle.at(positions, corners)
+        turned = positions.triangle(corners)
         normal = turned.normal()
         angle = normal.length().atan2((turned.b - turned.a).dot(turned.c - turned.a))
         part[corners[0] - first] += normal.normalize_or_zero() * angle

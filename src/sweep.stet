@@ -3,15 +3,21 @@
 // A point is usually about as far from the surface as the points before it. So one walk of the tree
 // finds the leaves within that radius of them all, and each step after it asks for the memory that
 // the next will need. A point that has nothing so close gets a search of its own.
+import hint
 import masks
-import ./bounds { Bounds }
+import vectors { vec3 }
+import ./bounds { Bounds, squared }
 import ./leaves { page_leaves }
-import ./packet { Lane, Positions, Row, lanes }
+import ./packet { Packet, Positions, Row, lanes, least_in }
 import ./search { Best, Hit, Probe, Query, Surface }
 import ./tree { Leaf }
+import ./triangle { Cone, Corners, Position, Spot, Vector }
 
 // With more pairs of a point and a twig than this, searching one point at a time is quicker.
 const max_pairs = 256
+
+// A point, and the way that it faces. The normal's length is 1.
+pub data Aim { point: Position, normal: Vector }
 
 // A twig, and a bit for each query that's near it.
 data Near { twig: u32, queries: u16 }
@@ -19,11 +25,16 @@ data Near { twig: u32, queries: u16 }
 // The distances from one query to a twig's leaves.
 data Pair { distances: Row, twig: u32, query: u8 }
 
-data Visit { leaf: Leaf, query: u8, distance: F32 }
+// A leaf that may have a query's answer.
+data Visit { leaf: Leaf, query: u8 }
+
+// A triangle that may be a query's answer.
+data Candidate { corners: Corners, query: u8 }
 
 pub type Sweep {
   surface: Surface,
   reach: F64,
+  min_cosine: F64,
   radius: F64? = none,
 
   // These are only kept for their memory.
@@ -31,24 +42,32 @@ pub type Sweep {
   near: List<Near> = [],
   pairs: List<Pair> = [],
   visits: List<Visit> = [],
+  distances: List<Row> = [],  // For each visit, the least distance to each of its triangles.
+  candidates: List<Candidate> = [],
 }
 
-pub fn Sweep.new(surface: Surface, reach: F64) -> Sweep { Sweep { surface, reach } }
+pub fn Sweep.new(surface: Surface, reach: F64, min_cosine: F64) -> Sweep {
+  Sweep { surface, reach, min_cosine }
+}
 
-// Gives what `Surface.closest` would for each query.
-pub fn Sweep.closest(edit self, queries: [Query]) -> [Hit?; lanes] {
-  require 1 <= queries.size <= lanes
+inline fn Sweep.query(self, aim: Aim) -> Query {
+  Query { point: aim.point, cone: Cone { normal: aim.normal, min_cosine: @min_cosine } }
+}
 
-  radius = @radius else @first_radius(queries[0])
+// Gives what `Surface.closest` would for each of them.
+pub fn Sweep.closest(edit self, aims: [Aim]) -> [Hit?; lanes] {
+  require 1 <= aims.size <= lanes
+
+  radius = @radius else @first_radius(aims[0])
   var best = [Best { distance_squared: radius * radius }; lanes]
-  is_done = @search_within(queries, radius, edit best) and radius == @reach
+  is_done = @search_within(aims, edit best) and radius == @reach
 
   var hits: [Hit?; lanes] = [none; lanes]
-  for at, query in queries {
-    hits[at] = if best[at].corners is none and not is_done {
-      @surface.closest(query, @reach)
+  for at, aim in aims {
+    hits[at] = if best[at].hit is none and not is_done {
+      @surface.closest(@query(aim), @reach)
     } else {
-      @surface.hit(query, best[at])
+      best[at].hit
     }
   }
 
@@ -56,8 +75,8 @@ pub fn Sweep.closest(edit self, queries: [Query]) -> [Hit?; lanes] {
   hits
 }
 
-fn Sweep.first_radius(self, query: Query) -> F64 {
-  distance = @surface.closest(query, @reach)?.spot.distance_squared.sqrt() else 0.0
+fn Sweep.first_radius(self, aim: Aim) -> F64 {
+  distance = @surface.closest(@query(aim), @reach)?.distance() else 0.0
   min(2.0 * distance + @surface.tree.leaf_width, @reach)
 }
 
@@ -76,44 +95,46 @@ fn Sweep.adapt(edit self, hits: [Hit?; lanes]) {
   @radius = min(high + 1.5 * (high - low) + @surface.tree.leaf_width, @reach)
 }
 
-// Finds each query's closest triangle within `radius`. Returns false if it found none because
-// there was too much to look at.
-simd fn Sweep.search_within(
-  edit self,
-  queries: [Query],
-  radius: F64,
-  edit best: [Best; lanes],
-) -> Bool {
-  var probes = [Probe.of(queries[0]); lanes]
-  for at, query in queries { probes[at] = Probe.of(query) }
-  unit = search.tree_radius(radius)
-  scale = F32(1.0 / unit)
-  if not @find_twigs(probes, u16((1 << queries.size) - 1), scale) { return false }
+// Finds each one's closest triangle within the radius that `best` all start with. Returns false if
+// it found none because there was too much to look at.
+simd fn Sweep.search_within(edit self, aims: [Aim], edit best: [Best; lanes]) -> Bool {
+  var probes = [Probe.of(@query(aims[0])); lanes]
+  for at, aim in aims { probes[at] = Probe.of(@query(aim)) }
+  scale = 1.0 / best[0].radius()
+  if not @find_twigs(probes, u16((1 << aims.size) - 1), scale) { return false }
 
-  // The nearest leaf nearly always has the answer, which then rules out most of the others.
+  // The nearest triangle of the nearest leaf is often the answer, and rules out most of the others.
   @plan_nearest(probes, scale)
-  @prefetch_visits()
-  for visit in @visits {
-    @surface.visit(visit.leaf, queries[visit.query], edit best[visit.query])
+  @distances.clear()
+  @visit_planned(probes)
+  @candidates.clear()
+  for at, edit distances in @distances {
+    lane = masks.first_set_bit(search.lanes_within(distances, least_in(distances)))
+    distances[lane] = F32.infinity()
+    @candidates.push(@candidate(@visits[at], lane))
   }
 
-  var limits: Row = [0.0; lanes]
-  for at in 0..queries.size { limits[at] = limit_for(best[at], unit) }
+  @measure_candidates(aims, edit best)
+
+  var radii: Row = [0.0; lanes], limits: Row = [0.0; lanes]
+  for at in 0..lanes { radii[at] = best[at].radius() }
+  for at in 0..lanes {
+    limits[at] = (radii[at] * scale) * (radii[at] * scale) + 1e-37
+  }
+
   @plan_rest(limits)
-  @prefetch_visits()
-  for Visit { leaf, query, distance } in @visits {
-    if distance > limits[query] { continue }
-    @surface.visit(leaf, queries[query], edit best[query])
-    limits[query] = limit_for(best[query], unit)
+  @visit_planned(probes)
+  @candidates.clear()
+  for at, visit in @visits {
+    var left = search.lanes_within(@distances[at], radii[visit.query])
+    while left != 0 {
+      @candidates.push(@candidate(visit, masks.first_set_bit(left)))
+      left = masks.clear_first_set_bit(left)
+    }
   }
 
+  @measure_candidates(aims, edit best)
   true
-}
-
-// A leaf that's farther than this can't improve on `best`.
-inline fn limit_for(best: Best, unit: F64) -> F32 {
-  share = search.tree_radius(best.distance_squared.sqrt()) / unit
-  F32(share * share + 1e-37)
 }
 
 inline fn Sweep.find_twigs(edit self, probes: [Probe; lanes], asked: u16, scale: F32) -> Bool {
@@ -154,16 +175,18 @@ inline fn Sweep.find_twigs(edit self, probes: [Probe; lanes], asked: u16, scale:
 }
 
 inline fn is_near(first: Bounds, second: Bounds, scale: F32) -> Bool {
-  (first.gap_to(second) * scale).length_squared() <= 1.0
+  squared(first.gap_to(second) * scale) <= 1.0
 }
 
-// Measures each query against its twigs' leaves, and plans a visit to the nearest.
+// Measures each query against its twigs' leaves, and plans a visit to the one whose far side is
+// nearest. That passes over a thick leaf, which may have nothing close though the query is in it.
 inline fn Sweep.plan_nearest(edit self, probes: [Probe; lanes], scale: F32) {
   // A key sorts as its distance does, and its low bits say which pair and lane it's from.
   place_bits: u32 = max_pairs * lanes - 1
   var keys = [[u32.max_value(); lanes]; lanes]
   @pairs.clear()
   for Near { twig, queries } in @near {
+    shells = @surface.tree.twigs[twig].shells
     var left: u64 = queries
     while left != 0 {
       query = masks.first_set_bit(left)
@@ -171,8 +194,10 @@ inline fn Sweep.plan_nearest(edit self, probes: [Probe; lanes], scale: F32) {
       distances = search.leaf_distances(@surface.tree.twigs[twig], probes[query], scale)
       first = u32(@pairs.size * lanes)
       for lane in 0..lanes {
-        key = (distances[lane].bits() & ~place_bits) | first | u32(lane)
-        keys[query][lane] = min(keys[query][lane], key)
+        across = squared(shells.gap_across(lane, probes[query].point) * scale)
+        key = (across.bits() & ~place_bits) | first | u32(lane)
+        keys[query][lane] =
+          min(keys[query][lane], if distances[lane] <= 1.0 { key } else { u32.max_value() })
       }
 
       @pairs.push(Pair { distances, twig, query: u8(query) })
@@ -183,41 +208,92 @@ inline fn Sweep.plan_nearest(edit self, probes: [Probe; lanes], scale: F32) {
   for row in keys {
     var key = u32.max_value()
     for lane in 0..lanes { key = min(key, row[lane]) }
-    if (key & ~place_bits) > F32(1).bits() { continue }
+    if key == u32.max_value() { continue }
     edit pair = @pairs[(key & place_bits) / lanes]
-    distance = replace(edit pair.distances[key % lanes], F32.infinity())
+    pair.distances[key % lanes] = F32.infinity()
     @visits.push(Visit {
       leaf: @surface.tree.twigs[pair.twig].leaves[key % lanes],
       query: pair.query,
-      distance,
     })
   }
 }
 
 inline fn Sweep.plan_rest(edit self, limits: Row) {
-  @visits.clear()
   for pair in @pairs {
     twig = @surface.tree.twigs[pair.twig]
     var left = search.lanes_within(pair.distances, limits[pair.query]) & twig.used
     while left != 0 {
       lane = masks.first_set_bit(left)
       left = masks.clear_first_set_bit(left)
-      @visits.push(Visit {
-        leaf: twig.leaves[lane],
-        query: pair.query,
-        distance: pair.distances[lane],
-      })
+      @visits.push(Visit { leaf: twig.leaves[lane], query: pair.query })
     }
   }
 }
 
-inline fn Sweep.prefetch_visits(self) {
-  tree = @surface.tree
-  for visit in @visits {
+// Makes the visits that haven't been made. Each step is done for them all before the next, so that
+// the memory that it asked for has time to come.
+simd fn Sweep.visit_planned(edit self, probes: [Probe; lanes]) {
+  hint.no_inline()
+  (tree, positions) = (@surface.tree, @surface.positions)
+  visits = @visits[@distances.size..]
+  for visit in visits {
     tree.page(visit.leaf).prefetch_leaf(visit.leaf % page_leaves)
   }
 
-  for visit in @visits {
-    tree.page(visit.leaf).prefetch_corners(visit.leaf % page_leaves, @surface.positions)
+  for visit in visits {
+    tree.page(visit.leaf).prefetch_corners(visit.leaf % page_leaves, positions)
+  }
+
+  for Visit { leaf, query } in visits {
+    @distances.push(@surface.triangle_distances(leaf, probes[query].point))
+  }
+}
+
+inline fn Sweep.candidate(self, visit: Visit, lane: Int) -> Candidate {
+  Candidate {
+    corners: @surface.tree.page(visit.leaf).corners(visit.leaf % page_leaves, lane),
+    query: visit.query,
+  }
+}
+
+// Measures the candidates exactly, with one in each lane.
+simd fn Sweep.measure_candidates(edit self, aims: [Aim], edit best: [Best; lanes]) {
+  hint.no_inline()
+  count = @candidates.size
+  @candidates.grow_to(count.round_up(lanes), @candidates.last() else return)
+  for first in 0..count by lanes {
+    group = @candidates[first..first + lanes]
+    packet = @surface.positions.packet((lane, k) => group[lane].corners[k])
+    var points = Positions {}, x = [0.0; lanes], y = [0.0; lanes], z = [0.0; lanes]
+    for lane in 0..lanes {
+      Aim { point, normal } = aims[group[lane].query]
+      points.set(lane, point)
+      (x[lane], y[lane], z[lane]) = (normal.x, normal.y, normal.z)
+    }
+
+    var b_shares = [0.0; lanes], c_shares = [0.0; lanes], distances = [0.0; lanes]
+    for lane in 0..lanes {
+      spot = packet.triangle(lane).closest_to(points.get(lane).to_f64())
+      (b_shares[lane], c_shares[lane], distances[lane]) =
+        (spot.b_share, spot.c_share, spot.distance_squared)
+    }
+
+    var facing: u64 = masks.bitmask_x16(lane => {
+      packet.triangle(lane)
+        .faces(Cone { normal: vec3(x[lane], y[lane], z[lane]), min_cosine: @min_cosine })
+    })
+
+    while facing != 0 {
+      lane = masks.first_set_bit(facing)
+      facing = masks.clear_first_set_bit(facing)
+      if lane >= count - first { break }
+      spot = Spot {
+        b_share: b_shares[lane],
+        c_share: c_shares[lane],
+        distance_squared: distances[lane],
+      }
+
+      best[group[lane].query].offer(Hit { corners: group[lane].corners, spot })
+    }
   }
 }

@@ -1,9 +1,8 @@
 import random
-import vectors { vec3 }
 import ./leaves { Leaves }
 import ./plain/transfer { Soup }
+import ./points { Points }
 import ./tree { Tree }
-import ./triangle { Cone, Corners, Position }
 
 // A bumpy sheet in strips, whose vertices are numbered `gap` apart.
 fn sheet(edit rng: random.Rng, side: Size, gap: Size, unit: F64) -> Soup {
@@ -22,23 +21,25 @@ fn sheet(edit rng: random.Rng, side: Size, gap: Size, unit: F64) -> Soup {
 }
 
 fn compare_with_plain(edit rng: random.Rng, soup: Soup, unit: F64) {
-  tree = Tree.new(soup.positions, Leaves.of(soup.positions, soup.triangles))
+  points = Points.of(soup.positions)
+  tree = Tree.new(points, Leaves.of(points, soup.triangles))
   reach = unit * (rng.choice([0.3, 2.0, 50.0, F64.infinity()]) else panic("there are choices"))
-  var sweep = Sweep.new(Surface { tree, positions: soup.positions }, reach)
+  min_cosine = rng.float()
+  var sweep = Sweep.new(Surface { tree, positions: points }, reach, min_cosine)
   for _ in 0..3 {
     height = unit * (rng.choice([0.0, 0.2, 0.2, 3.0, 40.0]) else panic("there are choices"))
-    queries = List.filled_by(rng.between(1, lanes), _ => {
+    aims = List.filled_by(rng.between(1, lanes), _ => {
       corner = soup.positions[soup.triangles[rng.below(soup.triangles.size)][0]].to_f64()
       normal = vec3(rng.normal(), rng.normal(), 1.0 + rng.normal()).normalize_or_zero()
-      Query {
+      Aim {
         point: (corner + vec3(rng.normal(), rng.normal(), rng.normal()) * height).to_f32(),
-        cone: if rng.chance(0.2) { none } else { Cone { normal, min_cosine: rng.float() } },
+        normal,
       }
     })
 
-    hits = sweep.closest(queries)
-    for at, query in queries {
-      expected = soup.closest(query.point.to_f64(), query.cone, reach)
+    hits = sweep.closest(aims)
+    for at, aim in aims {
+      expected = soup.closest(aim.point.to_f64(), Cone { normal: aim.normal, min_cosine }, reach)
       expect hits[at]?.corners == expected?.corners and hits[at]?.spot == expected?.spot
     }
   }
@@ -58,7 +59,8 @@ test "so it does in a tree of several levels, and where a page's vertices are fa
 }
 
 test "it finds nothing in an empty tree" {
-  tree = Tree.new([], Leaves.of([], []))
-  var sweep = Sweep.new(Surface { tree, positions: [] }, 1.0)
-  expect sweep.closest([Query { point: Position.zero(), cone: none }])[0] is none
+  points = Points.of([])
+  tree = Tree.new(points, Leaves.of(points, []))
+  var sweep = Sweep.new(Surface { tree, positions: points }, 1.0, 0.5)
+  expect sweep.closest([Aim { point: Position.zero(), normal: vec3(0.0, 0.0, 1.0) }])[0] is none
 }

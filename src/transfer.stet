@@ -38,7 +38,7 @@ pub fn run(take from: Original, to: Simplified, limits: Limits) -> List<Finished
 
   Original { shape, stored } = take from
   reach = limits.distance else (default_reach * shape.allowed.bounds.size().length())
-  vertex_count = shape.positions.size
+  vertex_count = shape.positions.size()
   matches = matching.match_all(shape, to, reach, limits.degrees)
   palette = stored.palette(corners_of(matches, vertex_count))
   if not matches.any(own => own is :found(_)) { fail NothingMatched { reach } }

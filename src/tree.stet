@@ -1,11 +1,12 @@
 // A tree over the leaves. A twig holds up to sixteen leaves' shells, and a branch holds two boxes
 // for each of up to sixteen children: one around its triangles, and one around their unit normals.
 import parallel
+import vectors { vec3 }
 import ./bounds { Bounds, Curve }
 import ./leaves { Leaves, Page, page_leaves }
-import ./packet { Lane, Positions, lanes }
-import ./shell { Shells, shrink }
-import ./triangle { Position }
+import ./packet { Lane, Positions, greatest_in, lanes, least_in, shrink }
+import ./points { Points }
+import ./shell { Shells }
 
 // A leaf's page times `page_leaves`, plus its place in that page.
 pub type Leaf = u32
@@ -20,15 +21,22 @@ pub inline fn Boxes.get(self, lane: Lane) -> Bounds {
   Bounds { low: @low.get(lane), high: @high.get(lane) }
 }
 
-inline fn Boxes.set(edit self, lane: Lane, box: Bounds) {
-  @low.set(lane, box.low)
-  @high.set(lane, box.high)
+inline fn Boxes.of(box_in: fn(Lane) -> Bounds) -> Boxes {
+  var low = Positions {}, high = Positions {}
+  for lane in 0..lanes {
+    box = box_in(lane)
+    low.set(lane, box.low)
+    high.set(lane, box.high)
+  }
+
+  Boxes { low, high }
 }
 
 inline fn Boxes.bounds(self) -> Bounds {
-  var all = bounds.empty
-  for lane in 0..lanes { all = all.joined(@get(lane)) }
-  all
+  Bounds {
+    low: vec3(least_in(@low.x), least_in(@low.y), least_in(@low.z)),
+    high: vec3(greatest_in(@high.x), greatest_in(@high.y), greatest_in(@high.z)),
+  }
 }
 
 // Twigs are numbered first, and then branches. A branch's children have consecutive numbers.
@@ -44,7 +52,7 @@ pub type Tree {
 
 pub inline fn Tree.page(self, leaf: Leaf) -> read Page { @pages[leaf / page_leaves] }
 
-pub fn Tree.new(positions: [Position], take from: Leaves) -> Tree {
+pub fn Tree.new(positions: Points, take from: Leaves) -> Tree {
   var all = from
   all.gather_strays(positions)
   order = along_curve(all)
@@ -138,30 +146,18 @@ fn Twig.of(members: [Placed], all: Leaves) -> Twig {
 data Summary { corners: Bounds, normals: Bounds, code: Int }
 
 simd fn Twig.summary(self, code: Int) -> Summary {
-  var corners = Boxes {}, normals = Boxes {}
-  for lane in 0..lanes {
-    corners.set(lane, @shells.corner_bounds(lane))
-    normals.set(lane, @shells.normal_bounds(lane))
-  }
-
+  corners = Boxes.of(lane => @shells.corner_bounds(lane))
+  normals = Boxes.of(lane => @shells.normal_bounds(lane))
   Summary { corners: corners.bounds(), normals: normals.bounds(), code }
 }
 
 fn Branch.of(children: [Summary], first_child: Size) -> Branch {
   require 1 <= children.size <= lanes
 
-  var branch = Branch {
-    corners: Boxes {},
-    normals: Boxes {},
+  Branch {
+    corners: Boxes.of(lane => (children.get(lane) else children[0]).corners),
+    normals: Boxes.of(lane => (children.get(lane) else children[0]).normals),
     first_child,
     used: first_lanes(children.size),
   }
-
-  for lane in 0..lanes {
-    child = children[if lane < children.size { lane } else { 0 }]
-    branch.corners.set(lane, child.corners)
-    branch.normals.set(lane, child.normals)
-  }
-
-  branch
 }

@@ -1,0 +1,90 @@
+// A list of positions, from which sixteen can be loaded into lanes quickly.
+import hint
+import vectors { vec3 }
+import ./packet { Lane, Packet, Positions, lanes }
+import ./triangle { Corners, Position, Triangle }
+
+// There's one spare number at the end, so that any position can be loaded as a vector of four.
+pub type Points { coordinates: List<F32> }
+
+pub fn Points.empty() -> Points { Points { coordinates: [0.0] } }
+
+pub inline fn Points.made_by(count: Size, position_at: fn(Size) -> Position) -> Points {
+  var coordinates = List.filled(3 * count + 1, F32(0))
+  edit all = coordinates[..3 * count]
+  for at in 0..count {
+    Position { x, y, z } = position_at(at)
+    (all[3 * at], all[3 * at + 1], all[3 * at + 2]) = (x, y, z)
+  }
+
+  Points { coordinates }
+}
+
+pub fn Points.of(positions: [Position]) -> Points {
+  Points.made_by(positions.size, at => positions[at])
+}
+
+pub fn Points.reserve(edit self, more: Size) { @coordinates.reserve_exact(3 * more) }
+
+pub fn Points.extend(edit self, more: Points) {
+  @coordinates.pop()
+  @coordinates.extend(more.coordinates)
+}
+
+pub inline fn Points.size(self) -> Size { @coordinates.size / 3 }
+
+pub inline fn Points.at(self, number: Size) -> Position {
+  found = @coordinates[3 * number..3 * number + 3]
+  vec3(found[0], found[1], found[2])
+}
+
+pub inline fn Points.triangle(self, corners: Corners) -> Triangle {
+  Triangle.of(@at(corners[0]), @at(corners[1]), @at(corners[2]))
+}
+
+pub inline fn Points.prefetch(self, number: Size) { @coordinates.prefetch(3 * number) }
+
+pub simd fn Points.first_not_finite(self) -> Size? {
+  if @coordinates.count(each => not (each.abs() <= F32.max_value())) == 0 { return none }
+  (try @coordinates.find_where(each => not each.is_finite())) / 3
+}
+
+// `vertex_in` gives a corner of a lane's triangle.
+pub inline fn Points.packet(self, vertex_in: fn(Lane, Int) -> u32) -> Packet {
+  packet_from(@coordinates, vertex_in)
+}
+
+// The same for corners that are counted from `base`. Away from the end, none needs a bounds check.
+pub inline fn Points.packet_near(self, base: Size, corners: [[u16; 3]; lanes]) -> Packet {
+  from = @coordinates[3 * base..]
+  if from.size <= 3 << 16 { return packet_at_end(from, corners) }
+  packet_from(from[..(3 << 16) + 1], (lane, k) => corners[lane][k])
+}
+
+simd fn packet_at_end(coordinates: [F32], corners: [[u16; 3]; lanes]) -> Packet {
+  hint.no_inline()
+  packet_from(coordinates, (lane, k) => corners[lane][k])
+}
+
+inline fn packet_from(coordinates: [F32], vertex_in: fn(Lane, Int) -> u32) -> Packet {
+  Packet {
+    a: load(coordinates, lane => vertex_in(lane, 0)),
+    b: load(coordinates, lane => vertex_in(lane, 1)),
+    c: load(coordinates, lane => vertex_in(lane, 2)),
+  }
+}
+
+// Written this way, it's one load for each position and a few shuffles.
+inline fn load(coordinates: [F32], vertex_in: fn(Lane) -> u32) -> Positions {
+  var fours = [F32(0); 4 * lanes], found = Positions {}
+  for lane in 0..lanes {
+    first = 3 * Int(vertex_in(lane))
+    four = coordinates[first..first + 4]
+    for k in 0..4 { fours[4 * lane + k] = four[k] }
+  }
+
+  for lane in 0..lanes { found.x[lane] = fours[4 * lane] }
+  for lane in 0..lanes { found.y[lane] = fours[4 * lane + 1] }
+  for lane in 0..lanes { found.z[lane] = fours[4 * lane + 2] }
+  found
+}
