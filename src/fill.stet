@@ -1,6 +1,7 @@
 // Fills the sites that got no direct transfer from their neighbors.
 import parallel
-import ./detail { Detail }
+import vectors { Vec4 }
+import ./detail { Detail, Influence, Mixer }
 import ./leaves { Leaves }
 import ./search { Query, Surface }
 import ./simplified { Simplified }
@@ -33,32 +34,53 @@ data Holes {
   places: List<u32>,  // The inverse of `sites`.
   links: List<Link>,
   starts: List<Size>,  // Where each gap's links start, and where the last one's end.
+  bone_count: Size,
 }
 
 const nowhere = u32.max_value()
 
-// `is_gap` is true of the sites to fill, which aren't all of them. `known` gives any other's
-// detail.
-pub fn from_neighbors(mesh: Simplified, is_gap: [Bool], known: pure fn(u32) -> Detail) -> Filled {
+// `is_gap` is true of the sites to fill, which aren't all of them. `known` gives the details of
+// others, whose bones are below `bone_count`.
+pub fn from_neighbors(
+  mesh: Simplified,
+  is_gap: [Bool],
+  bone_count: Size,
+  known: pure fn([u32]) -> List<Detail>,
+) -> Filled {
   require is_gap.size == mesh.size()
 
-  holes = Holes.of(mesh, is_gap)
-  var details =
-    parallel.map(holes.sites, site => if is_gap[site] { Detail {} } else { known(site) })
+  holes = Holes.of(mesh, is_gap, bone_count)
+  var details = List.filled(holes.gap_count, Detail {})
+  details.append(in_batches(holes.sites[holes.gap_count..], known))
   is_detached = holes.spread_inward(edit details).map(is_reached => not is_reached)
 
   // A loose piece, such as a button, has no neighbors but the known sites that are near it in
   // space.
   loose = List.filled_by(holes.gap_count, gap => gap).filter(gap => is_detached[gap])
   closest = closest_known(mesh, is_gap, loose.map(gap => holes.sites[gap]))
-  for at, detail in take parallel.map(closest, site => known(site)) { details[loose[at]] = detail }
+  for at, detail in take in_batches(closest, known) { details[loose[at]] = detail }
 
   // Each ring only saw the one outside it, which leaves a crease where two sides meet.
   holes.smooth(edit details)
   Filled { places: take holes.places, details, is_detached }
 }
 
-fn Holes.of(mesh: Simplified, is_gap: [Bool]) -> Holes {
+// How many sites one core takes at a time.
+const batch_size = 128
+
+inline fn in_batches<T: Plain>(
+  sites: [T],
+  details_of: pure fn([T]) -> List<Detail>,
+) -> List<Detail> {
+  var details = List<Detail>()
+  for batch in take parallel.map(sites.chunks(batch_size).list(), details_of) {
+    details.append(batch)
+  }
+
+  details
+}
+
+fn Holes.of(mesh: Simplified, is_gap: [Bool], bone_count: Size) -> Holes {
   var sites = List<u32>(), places = List.filled(mesh.size(), nowhere)
   for site, is_one in is_gap {
     if is_one {
@@ -83,7 +105,7 @@ fn Holes.of(mesh: Simplified, is_gap: [Bool]) -> Holes {
   }
 
   starts.grow_to(gap_count + 1, links.size)
-  Holes { sites, gap_count, places, links, starts }
+  Holes { sites, gap_count, places, links, starts, bone_count }
 }
 
 inline fn Holes.links_of(self, gap: Size) -> [Link] { @links[@starts[gap]..@starts[gap + 1]] }
@@ -96,7 +118,12 @@ fn Holes.spread_inward(self, edit details: [Detail]) -> List<Bool> {
   var ring = List.filled_by(@gap_count, gap => gap).filter(gap => is_reached[gap])
   while not ring.is_empty() {
     // All the averages are worked out before any is stored, so their order makes no difference.
-    averages = parallel.map(ring, gap => average(@links_of(gap), details))
+    averages = in_batches(ring, gaps => {
+      var mixer = Mixer.new(@bone_count), found = List.filled(gaps.size, Detail {})
+      for at, gap in gaps { average(@links_of(gap), details, edit mixer, edit found[at]) }
+      found
+    })
+
     for at, detail in take averages { details[ring[at]] = detail }
 
     var next = List<Int>()
@@ -133,8 +160,12 @@ fn closest_known(mesh: Simplified, is_gap: [Bool], loose: [u32]) -> List<u32> {
 fn Holes.smooth(self, edit details: List<Detail>) {
   var next = copy details
   for _ in 0..smoothing_passes {
-    next[..@gap_count].parallel_each((gap, edit detail) => {
-      if not @links_of(gap).is_empty() { detail = average(@links_of(gap), details) }
+    next[..@gap_count].parallel_chunks(batch_size, (first, edit batch) => {
+      var mixer = Mixer.new(@bone_count)
+      for at, edit detail in batch {
+        links = @links_of(first + at)
+        if not links.is_empty() { average(links, details, edit mixer, edit detail) }
+      }
     })
 
     swap(edit details, edit next)
@@ -142,15 +173,21 @@ fn Holes.smooth(self, edit details: List<Detail>) {
 }
 
 // A neighbor that has no bones hasn't been filled yet.
-fn average(links: [Link], details: [Detail]) -> Detail {
-  var sum = Detail {}, total = 0.0
+fn average(links: [Link], details: [Detail], edit mixer: Mixer, edit mean: Detail) {
+  var color = Vec4<F64>.zero(), total = 0.0
   for Link { neighbor, closeness } in links {
-    if details[neighbor].influences.is_empty() { continue }
-    sum.add(details[neighbor], closeness)
+    influences = details[neighbor].influences[..]
+    if influences.is_empty() { continue }
+    mixer.add(influences.size, at => Influence {
+      ..influences[at],
+      share: influences[at].share * closeness,
+    })
+
+    color += details[neighbor].color * closeness
     total += closeness
   }
 
-  sum.color /= total
-  sum.keep_strongest(max_influences)
-  sum
+  mean.color = color / total
+  mixer.empty_into(edit mean)
+  mean.keep_strongest(max_influences)
 }

@@ -1,5 +1,6 @@
 import vectors { vec3, vec4 }
 import ./points { Points }
+import ./skin { Pull }
 
 fn along_x(xs: [F32], take triangles: List<Corners>) -> Simplified {
   Simplified.of(Points.of(xs.map(x => vec3(x, 0.0, 0.0))), triangles, Points.empty())
@@ -20,7 +21,12 @@ data Sites { details: List<Detail>, is_detached: List<Bool> }
 
 fn fill_gaps(mesh: Simplified, known: [Detail?]) -> Sites {
   is_gap = known.map(detail => detail is none)
-  filled = from_neighbors(mesh, is_gap, site => known[site] else panic("it isn't a gap"))
+  filled = from_neighbors(
+    mesh,
+    is_gap,
+    256,
+    sites => sites.map(site => known[site] else panic("it isn't a gap")),
+  )
   Sites {
     details: List.filled_by(known.size, at => known[at] else copy filled.detail(u32(at))),
     is_detached: List.filled_by(known.size, at => is_gap[at] and filled.is_detached_at(u32(at))),
@@ -28,9 +34,7 @@ fn fill_gaps(mesh: Simplified, known: [Detail?]) -> Sites {
 }
 
 fn solid(red: F64, bone: u16) -> Detail {
-  var detail = Detail { color: vec4(red, 0.0, 0.0, 255.0) }
-  detail.add_bone(bone, 1.0)
-  detail
+  Detail { color: vec4(red, 0.0, 0.0, 255.0), influences: [Influence { bone, share: 1.0 }] }
 }
 
 fn reds(filled: Sites) -> List<u8> { filled.details.map(detail => detail.rounded_color()[0]) }
@@ -39,7 +43,8 @@ test "a hole fades from one side to the other, by distance" {
   sites = chain([0.0, 1.0, 2.0, 4.0, 5.0], [])
   filled = fill_gaps(sites, [solid(0.0, 1), none, none, none, solid(250.0, 2)])
   expect reds(filled) == [0, 50, 100, 200, 250]
-  expect filled.details[1].skin(4).weights.map(each => (each.bone, each.amount))
+  var pulls = List<Pull>()
+  expect filled.details[1].skin(4, edit pulls).weights().map(each => (each.bone, each.amount))
     == [(1, 204), (2, 51)]
   expect not filled.is_detached.has(true)
 }

@@ -57,7 +57,7 @@ pub fn Stored.palette(self, take members: RowSet) -> Palette {
     true
   })
 
-  Palette { layout: @layout, members, rows }
+  Palette.new(@layout, members, rows)
 }
 
 fn scan_mesh(edit reader: Reader, excluded_materials: [Int]) -> (Vertices, Faces) {

@@ -22,7 +22,7 @@ fn original_of(text: Str, excluded: [Int]) -> Original {
 }
 
 fn detail_in_middle(text: Str, excluded: [Int]) -> Detail {
-  original_of(text, excluded).stored.palette(RowSet.of_bits([0b111])).detail_at(middle)
+  original_of(text, excluded).stored.palette(RowSet.of_bits([0b111])).details([middle])[0]
 }
 
 test "the corners are blended, whatever scale each one's weights are on" {

@@ -3,13 +3,10 @@ import parallel
 import ./palette { channel_names, is_numbered }
 import ./ply { Column, Element, Ply }
 import ./ply_writer
-import ./skin { BoneLimit, Weight }
+import ./skin { BoneLimit, unused }
 import ./transfer { Finished }
 
 const flags_name = "inspect"
-
-// What a vertex with fewer bones than the limit has in its other slots.
-const unused = Weight { bone: 0, amount: 0 }
 
 // Some rows of one element.
 data Block { element: Size, start: Size, end: Size }
@@ -24,7 +21,7 @@ pub fn encode(
   block_rows: Size = 4096,
 ) -> List<List<u8>> {
   require block_rows > 0
-  proved require every vertex in finished { vertex.skin.weights.size <= slots }
+  proved require every vertex in finished { vertex.skin.count <= slots }
 
   var declared = Ply { format: file.format, comments: file.comments }, blocks = List<Block>()
   for number, element in file.elements {
@@ -63,7 +60,7 @@ fn add_detail(
   require finished.size == vertices.rows, flags.size == vertices.rows
 
   // A weight that had no slot would be missing from the 255.
-  proved require every vertex in finished { vertex.skin.weights.size <= slots }
+  proved require every vertex in finished { vertex.skin.count <= slots }
 
   vertices.columns.retain(column => not is_replaced(column.name, has_colors))
   if has_colors {
@@ -76,7 +73,7 @@ fn add_detail(
   for slot in 0..slots {
     var bones = List.filled(2 * finished.size, u8(0)), amounts = List.filled(finished.size, u8(0))
     for at, vertex in finished {
-      weight = vertex.skin.weights.get(slot) else unused
+      weight = vertex.skin.weights().get(slot) else unused
       bones.store_le16(2 * at, weight.bone)
       amounts[at] = weight.amount
     }

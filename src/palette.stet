@@ -1,7 +1,8 @@
 // The colors and bone weights of the original's vertices: which columns have them, whether they can
 // be used, and how a triangle's three are blended.
-import vectors { vec4 }
-import ./detail { Detail }
+import parallel
+import vectors { Vec4, vec4 }
+import ./detail { Detail, Influence, Mixer }
 import ./ply { Column, Element, Kind }
 import ./row_set { RowSet }
 import ./search { Hit }
@@ -66,7 +67,8 @@ simd fn Layout.is_plainly_sound(self, block: Element) -> Bool {
   for channel in @channels {
     column = block.columns[channel]
     if column.kind is :uint8 | :uint16 { continue }
-    if column.numbers().count(item => not is_channel(column.kind, item)) > 0 { return false }
+    scaled = scaled_channels(column.kind, column.numbers())
+    if scaled.count(item => not is_channel(item)) > 0 { return false }
   }
 
   var weighted = List.filled(block.rows, u32(0))
@@ -110,7 +112,7 @@ inline fn mark_weighted(weights: Column, edit weighted: [u32]) -> Bool {
 fn Layout.flaw_at(self, block: Element, row: Size) -> Flaw {
   for channel in @channels {
     column = block.columns[channel]
-    if not is_channel(column.kind, column.item(row)) { return :bad_color }
+    if not is_channel(scaled_channel(column.kind, column.item(row))) { return :bad_color }
   }
 
   var has_weight = false
@@ -124,9 +126,7 @@ fn Layout.flaw_at(self, block: Element, row: Size) -> Flaw {
   if has_weight { :sound } else { :no_weights }
 }
 
-inline fn is_channel(kind: Kind, item: F64) -> Bool {
-  (0.0 <= scaled_channel(kind, item)) & (scaled_channel(kind, item) <= 255.0)
-}
+inline fn is_channel(scaled: F64) -> Bool { (0.0 <= scaled) & (scaled <= 255.0) }
 
 inline fn is_weight(item: F64) -> Bool { (0.0 <= item) & (item <= F64(F32.max_value())) }
 
@@ -141,29 +141,146 @@ inline fn scaled_channel(kind: Kind, item: F64) -> F64 {
   }
 }
 
-// The vertices that are to be blended. `rows` has one for each of `members`, and they're all sound.
-pub data Palette { layout: Layout, members: RowSet, rows: Element }
+inline fn scaled_channels(kind: Kind, take items: List<F64>) -> List<F64> {
+  var scaled = items
+  if kind.is_float() {
+    for edit item in scaled { item = scaled_channel(:float64, item) }
+  } else if kind is :uint16 {
+    for edit item in scaled { item = scaled_channel(:uint16, item) }
+  }
 
-// Blends the three corners of a triangle.
-pub fn Palette.detail_at(self, hit: Hit) -> Detail {
-  var detail = Detail {}
-  columns = @rows.columns[..]
-  for at, share in [hit.spot.a_share(), hit.spot.b_share, hit.spot.c_share] {
-    row = @members.count_below(hit.corners[at])
-    var color = [255.0; 4], total = 0.0
-    for channel, column in @layout.channels {
-      color[channel] = scaled_channel(columns[column].kind, columns[column].item(row))
+  scaled
+}
+
+// The vertices that are to be blended.
+pub type Palette {
+  layout: Layout,
+  members: RowSet,
+  rows: Element,
+  pub readonly bone_count: Size,  // Every bone is below this.
+}
+
+// `rows` has one for each of `members`, and they're all sound.
+pub fn Palette.new(take layout: Layout, take members: RowSet, take rows: Element) -> Palette {
+  highest = parallel.map(layout.slots, slot => highest_bone(rows.columns[slot.bone])).max() else 0
+  Palette { layout, members, rows, bone_count: highest + 1 }
+}
+
+simd fn highest_bone(bones: Column) -> Int {
+  var highest: u16 = 0
+  match bones.kind {
+    :uint8 => return 255
+    :uint16 => for at in 0..bones.bytes.size / 2 {
+      highest = max(highest, bones.bytes.load_le16(2 * at))
     }
-
-    detail.color += vec4(color[0], color[1], color[2], color[3]) * share
-    for slot in @layout.slots { total += columns[slot.weight].item(row) }
-    for slot in @layout.slots {
-      weight = columns[slot.weight].item(row)
-      if weight == 0.0 { continue }
-      bone = columns[slot.bone].item(row).to_int(0, 65_535) else panic("the bones were checked")
-      detail.add_bone(u16(bone), weight / total * share)
+    :int32 | :uint32 => for at in 0..bones.bytes.size / 4 {
+      number = bones.bytes.load_le32(4 * at)
+      highest = max(highest, if number <= 65_535 { u16(number) } else { 0 })
+    }
+    else => for at in 0..bones.bytes.size / bones.kind.size {
+      highest = max(highest, as_bone(bones.item(at)))
     }
   }
 
-  detail
+  highest
+}
+
+// Only a slot with no weight can have a number that isn't a bone.
+inline fn as_bone(item: F64) -> u16 { u16(item.to_int(0, 65_535) else 0) }
+
+// Blends the three corners of each hit's triangle, and passes the results to `use` in order.
+//
+// The arithmetic is done a column at a time for all the corners. Only the mixing goes hit by hit.
+pub inline fn Palette.blend(self, hits: [Hit], use: fn(Size, Detail)) {
+  if hits.is_empty() { return }
+
+  corners = @corners_of(hits)
+  var detail = Detail {}, mixer = Mixer.new(@bone_count)
+  each = 3 * @layout.slots.size
+  for at in 0..hits.size {
+    influences = corners.influences.chunk(at, each)
+    mixer.add(each, k => influences[k])
+    mixer.empty_into(edit detail)
+    detail.color = corners.colors[at]
+    use(at, detail)
+  }
+}
+
+pub fn Palette.details(self, hits: [Hit]) -> List<Detail> {
+  var details = List<Detail>()
+  @blend(hits, (_, detail) => details.push(detail))
+  details
+}
+
+// Each hit has one color, and an influence for each slot of each corner.
+data Gathered { colors: List<Vec4<F64>>, influences: List<Influence> }
+
+simd fn Palette.corners_of(self, hits: [Hit]) -> Gathered {
+  var rows = List.filled(3 * hits.size, u32(0)), shares = List.filled(rows.size, 0.0)
+  for at, hit in hits {
+    for k in 0..3 { rows[3 * at + k] = u32(@members.count_below(hit.corners[k])) }
+    shares.chunk(at, 3).copy_from([hit.spot.a_share(), hit.spot.b_share, hit.spot.c_share])
+  }
+
+  Gathered { colors: @colors_at(rows, shares), influences: @influences_at(rows, shares) }
+}
+
+inline fn Palette.colors_at(self, rows: [u32], shares: [F64]) -> List<Vec4<F64>> {
+  var channels = List<List<F64>>()
+  for place in @layout.channels {
+    column = @rows.columns[place]
+    channels.push(scaled_channels(column.kind, column.numbers_at(rows)))
+  }
+
+  while channels.size < 4 { channels.push(List.filled(rows.size, 255.0)) }
+  (red, green, blue, alpha) = (
+    channels[0][..rows.size],
+    channels[1][..rows.size],
+    channels[2][..rows.size],
+    channels[3][..rows.size],
+  )
+  List.filled_by(rows.size / 3, hit => {
+    var color = Vec4<F64>.zero()
+    for k in 0..3 {
+      at = 3 * hit + k
+      color += vec4(red[at], green[at], blue[at], alpha[at]) * shares[at]
+    }
+
+    color
+  })
+}
+
+inline fn Palette.influences_at(self, rows: [u32], shares: [F64]) -> List<Influence> {
+  var weights = @layout.slots.map(slot => @rows.columns[slot.weight].numbers_at(rows))
+  var totals = List.filled(rows.size, 0.0)
+  for slot in weights {
+    for at in 0..rows.size { totals[at] += slot[at] }
+  }
+
+  for edit slot in weights {
+    for at in 0..rows.size { slot[at] = slot[at] / totals[at] * shares[at] }
+  }
+
+  stride = @layout.slots.size
+  var influences = List.filled(rows.size * stride, Influence { bone: 0, share: 0.0 })
+  for number, slot in @layout.slots {
+    (bones, slot_shares) = (@rows.columns[slot.bone], weights[number][..rows.size])
+    edit out = influences[number..]
+    match bones.kind {
+      :uint8 => for at, row in rows {
+        out[at * stride] = Influence { bone: bones.bytes[row], share: slot_shares[at] }
+      }
+      :uint16 => for at, row in rows {
+        out[at * stride] = Influence {
+          bone: bones.bytes.load_le16(2 * Int(row)),
+          share: slot_shares[at],
+        }
+      }
+      else => for at, bone in bones.numbers_at(rows) {
+        out[at * stride] = Influence { bone: as_bone(bone), share: slot_shares[at] }
+      }
+    }
+  }
+
+  influences
 }

@@ -85,19 +85,22 @@ pub data Column {
 pub inline fn Column.item(self, at: Size) -> F64 { @kind.load(@bytes, at * @kind.size) }
 
 // All the items.
-pub simd fn Column.numbers(self) -> List<F64> {
-  match @kind {
-    :uint8 => numbers_of(:uint8, @bytes)
-    :uint16 => numbers_of(:uint16, @bytes)
-    :int32 => numbers_of(:int32, @bytes)
-    :float32 => numbers_of(:float32, @bytes)
-    :int8 | :int16 | :uint32 | :float64 => numbers_of(@kind, @bytes)
-  }
+pub simd fn Column.numbers(self) -> List<F64> { @numbers_by(@bytes.size / @kind.size, at => at) }
+
+// The items at some places.
+pub fn Column.numbers_at(self, places: [u32]) -> List<F64> {
+  @numbers_by(places.size, at => places[at])
 }
 
-// Where `kind` is a literal, the loop doesn't have to test it.
-inline fn numbers_of(kind: Kind, bytes: [u8]) -> List<F64> {
-  List.filled_by(bytes.size / kind.size, at => kind.load(bytes, at * kind.size))
+// Each of the usual kinds gets a loop of its own, which doesn't have to test the kind.
+inline fn Column.numbers_by(self, count: Size, place_of: fn(Size) -> Size) -> List<F64> {
+  match @kind {
+    :uint8 => List.filled_by(count, at => Kind.uint8.load(@bytes, place_of(at)))
+    :uint16 => List.filled_by(count, at => Kind.uint16.load(@bytes, 2 * place_of(at)))
+    :int32 => List.filled_by(count, at => Kind.int32.load(@bytes, 4 * place_of(at)))
+    :float32 => List.filled_by(count, at => Kind.float32.load(@bytes, 4 * place_of(at)))
+    :int8 | :int16 | :uint32 | :float64 => List.filled_by(count, at => @item(place_of(at)))
+  }
 }
 
 // The row's first item, and the one after its last.

@@ -4,7 +4,7 @@ fn pulls_of(strengths: [Strength]) -> List<Pull> {
 }
 
 fn weights_of(strengths: [Strength], limit: BoneLimit) -> Text {
-  Skin.of(pulls_of(strengths), limit).weights.map(each => "{each.bone}:{each.amount}").join(" ")
+  Skin.of(pulls_of(strengths), limit).weights().map(each => "{each.bone}:{each.amount}").join(" ")
 }
 
 test weights_of {
@@ -31,7 +31,7 @@ test "the strongest bones are kept, each within 1 of its exact share" (
   })
 
   total = kept.sum(pull => pull.strength)
-  weights = Skin.of(pulls, limit).weights
+  weights = Skin.of(pulls, limit).weights()
   expect weights.all(weight => kept.any(pull => pull.bone == weight.bone))
   expect Set.of(weights.map(weight => weight.bone)).size == weights.size
   expect weights.map(weight => weight.amount).reversed().is_sorted()

@@ -2,13 +2,14 @@
 import parallel
 import ./detail { Detail }
 import ./detail { Detail }
-import ./fill
+import ./fill { Filled }
 import ./matching { Doubt, Match }
 import ./original { Original }
+import ./palette { Palette }
 import ./row_set { RowSet }
 import ./search { Hit }
 import ./simplified { Simplified }
-import ./skin { BoneLimit, Skin }
+import ./skin { BoneLimit, Pull, Skin }
 
 pub type Distance = F64 where it > 0.0, "has to be above 0"
 pub type Degrees = F64 where 0.0 < it <= 90.0, "has to be above 0, and at most 90"
@@ -33,7 +34,7 @@ pub data NothingMatched { reach: F64 }
 pub fn run(take from: Original, to: Simplified, limits: Limits) -> List<Finished> {
   claim if succeeds { result.size == to.size() }
   claim if succeeds {
-    every vertex in result { vertex.skin.weights.size <= limits.bones }
+    every vertex in result { vertex.skin.count <= limits.bones }
   }
 
   Original { shape, stored } = take from
@@ -47,15 +48,54 @@ pub fn run(take from: Original, to: Simplified, limits: Limits) -> List<Finished
     to.size(),
     at => to.sites[at] == at and closest_hit(to, u32(at), matches) is none,
   )
-  filled = fill.from_neighbors(to, is_gap, site => {
-    palette.detail_at(closest_hit(to, site, matches) else panic("it isn't a gap"))
+  filled = fill.from_neighbors(to, is_gap, palette.bone_count, sites => {
+    palette.details(sites.map(site => closest_hit(to, site, matches) else panic("it isn't a gap")))
   })
 
-  parallel.filled_by(to.size(), at => {
-    site = to.sites[at]
-    hit = if matches[at] is :found(own) { some(own) } else { closest_hit(to, site, matches) }
-    detail = if hit is some(direct) { palette.detail_at(direct) } else { copy filled.detail(site) }
-    finish(matches[at], detail, hit is none and filled.is_detached_at(site), limits.bones)
+  blank = Finished {
+    origin: :detached(:no_normal),
+    color: [0; 4],
+    skin: Skin.of([Pull { bone: 0, strength: 1 }], 1),
+    lost_share: 0.0,
+  }
+
+  var finished = parallel.filled_by(to.size(), _ => blank)
+  finished.parallel_chunks(batch_size, (first, edit batch) => {
+    finish_batch(first, edit batch, to, matches, palette, filled, limits.bones)
+  })
+
+  finished
+}
+
+// How many vertices one core takes at a time.
+const batch_size = 128
+
+fn finish_batch(
+  first: Size,
+  edit batch: [Finished],
+  to: Simplified,
+  matches: [Match],
+  palette: Palette,
+  filled: Filled,
+  limit: BoneLimit,
+) {
+  var hits = List<Hit>(), places = List<Size>(), pulls = List<Pull>()
+  hits.reserve_exact(batch.size)
+  places.reserve_exact(batch.size)
+  for at, edit vertex in batch {
+    (own, site) = (matches[first + at], to.sites[first + at])
+    if (if own is :found(hit) { some(hit) } else { closest_hit(to, site, matches) })
+        is some(source) {
+      hits.push(source)
+      places.push(at)
+    } else {
+      vertex = finish(own, filled.detail(site), filled.is_detached_at(site), limit, edit pulls)
+    }
+  }
+
+  palette.blend(hits, (number, detail) => {
+    at = places[number]
+    batch[at] = finish(matches[first + at], detail, false, limit, edit pulls)
   })
 }
 
@@ -81,20 +121,24 @@ fn closest_hit(to: Simplified, site: u32, matches: [Match]) -> Hit? {
   closest
 }
 
-fn finish(own: Match, detail: Detail, is_detached: Bool, limit: BoneLimit) -> Finished {
-  claim result.skin.weights.size <= limit
+fn finish(
+  own: Match,
+  detail: Detail,
+  is_detached: Bool,
+  limit: BoneLimit,
+  edit pulls: List<Pull>,
+) -> Finished {
+  claim result.skin.count <= limit
 
   // A vertex that was filled in never passes for a direct transfer.
   claim (result.origin is :direct(_)) == (own is :found(_))
 
-  match own {
-    :found(hit) => Finished.of(:direct(hit.distance()), detail, limit)
-    :doubtful(doubt) if is_detached => Finished.of(:detached(doubt), detail, limit)
-    :doubtful(doubt) => Finished.of(:filled(doubt), detail, limit)
+  origin: Origin = match own {
+    :found(hit) => :direct(hit.distance())
+    :doubtful(doubt) if is_detached => :detached(doubt)
+    :doubtful(doubt) => :filled(doubt)
   }
-}
 
-fn Finished.of(origin: Origin, detail: Detail, limit: BoneLimit) -> Finished {
-  skin = detail.skin(limit)
+  skin = detail.skin(limit, edit pulls)
   Finished { origin, color: detail.rounded_color(), lost_share: detail.share_lost_in(skin), skin }
 }

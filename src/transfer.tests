@@ -23,7 +23,7 @@ fn onto(vertices: Str, faces: Str, distance: Distance?, bones: BoneLimit = 4) ->
   to = Simplified.from_ply(samples.file("x y z nx ny nz", vertices, faces))
   run(Original.read(Source.of(sheets.bytes), [5]), to, Limits { bones, distance, degrees: 60.0 })
     .map(vertex => {
-      weights = vertex.skin.weights.map(each => "{each.bone}:{each.amount}").join(" ")
+      weights = vertex.skin.weights().map(each => "{each.bone}:{each.amount}").join(" ")
       "{vertex.origin} red {vertex.color[0]} {weights}"
     })
 }
@@ -53,6 +53,11 @@ test "a doubtful vertex copies its twin, so the seam between them can't open" {
 
 test "a loose vertex takes after a direct one, and not the excluded sheet that it lies on" {
   expect onto("1 1 0 0 0 1, 1 1 2 0 0 1", "", 0.5)[1] == "detached(excluded) red 50 1:191 2:64"
+}
+
+test "a whole batch of vertices may have nothing to blend" {
+  finished = onto("1 1 0 0 0 1," + "1 1 9 0 0 1,".repeat(2 * batch_size), "", 0.5)
+  expect finished[1..].all(vertex => vertex == "detached(too_far) red 50 1:191 2:64")
 }
 
 test "the default distance is 2% of the diagonal of what isn't excluded" {
@@ -115,10 +120,10 @@ test "direct transfers match a plain search, and nothing else gets in" (
   limits = Limits { bones, distance: 1.0, degrees }
   matched_bones = closest.filter_map(best => best?.1)
   for at, vertex in run(Original.read(Source.of(file.bytes), [2]), to, limits) {
-    expect vertex.skin.weights.all(weight => matched_bones.has(weight.bone))
+    expect vertex.skin.weights().all(weight => matched_bones.has(weight.bone))
     if closest[at] is some((distance, bone)) {
       expect vertex.origin is :direct(found) and found.is_near(distance, 1e-6)
-      expect vertex.skin.weights.map(weight => Int(weight.bone)) == [bone]
+      expect vertex.skin.weights().map(weight => Int(weight.bone)) == [bone]
       expect vertex.color[0] == bone
     } else {
       expect vertex.origin is not :direct(_)
