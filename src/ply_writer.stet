@@ -1,6 +1,7 @@
 // Writes a PLY file, with every number exactly as it's held. Its rows are encoded a block at a
 // time.
 import ./binary_rows
+import ./numerals { Figures }
 import ./ply { Column, Element, Format, Ply }
 
 // Only the names, kinds and counts in `file` are used.
@@ -27,32 +28,50 @@ pub fn rows(block: Element, format: Format) -> List<u8> {
   }
 }
 
-fn text_rows(block: Element) -> List<u8> {
-  var out = List<u8>()
+simd fn text_rows(block: Element) -> List<u8> {
+  figures = block.columns.map(column => if column.kind is :float32 {
+    numerals.figures_of(column.bytes)
+  } else {
+    []
+  })
+
+  var out = List<u8>(), size = 0
+  out.reserve(block.columns.sum(column => column.bytes.size) * 3 + 4096)
   for row in 0..block.rows {
-    for column in block.columns {
+    for number, column in block.columns {
+      if column.length_kind is none {
+        size += put_item(column, figures[number], row, edit room_at(edit out, size))
+        continue
+      }
+
       (start, end) = column.span(row)
-      if column.length_kind is not none { put_integer(end - start, edit out) }
-      for at in start..end { put_item(column, at, edit out) }
+      size += numerals.put_integer(end - start, edit room_at(edit out, size))
+      for at in start..end {
+        size += put_item(column, figures[number], at, edit room_at(edit out, size))
+      }
     }
 
-    out[out.size - 1] = '\n'  // This replaces the space after the last number.
+    out[size - 1] = '\n'  // This replaces the space after the last number.
   }
 
-  out
+  copy out[..size]
 }
 
-fn put_item(column: Column, at: Size, edit out: List<u8>) {
-  item = column.item(at)
+inline fn room_at(edit out: List<u8>, at: Size) -> edit [u8] {
+  if at + numerals.room > out.size { out.grow_by(4096, 0) }
+  out[at..at + numerals.room]
+}
+
+inline fn put_item(column: Column, figures: [Figures], at: Size, edit out: [u8]) -> Size {
   match column.kind {
-    _ if item.bits() == 1 << 63 => out.extend("-0 ")  // Interpolation would drop the sign.
-    :float32 => out.extend("{F32(item)} ")
-    :float64 => out.extend("{item} ")
-    else => put_integer(item.to_int() else panic("an integer is finite"), edit out)
+    :uint8 => numerals.put_byte(column.bytes[at], edit out)
+    :uint16 => numerals.put_integer(column.bytes.load_le16(2 * at), edit out)
+    :int32 => numerals.put_integer(i32.wrap(column.bytes.load_le32(4 * at)), edit out)
+    :float32 =>
+      numerals.put_float32(F32.from_bits(column.bytes.load_le32(4 * at)), figures[at], edit out)
+    :float64 => numerals.put_float64(column.item(at), edit out)
+    :int8 | :int16 | :uint32 => {
+      numerals.put_integer(column.item(at).to_int() else panic("an integer is finite"), edit out)
+    }
   }
-}
-
-fn put_integer(number: Int, edit out: List<u8>) {
-  out.extend_number(number, 10)
-  out.push(' ')
 }
