@@ -1,115 +1,146 @@
 // Reads plain decimal numbers, sixteen at a time.
 //
-// A number is given as the last 8, 16 or 24 bytes of ASCII up to its end, so its last digit is the
-// top byte of the last word, and the blank before it is somewhere below. All the bytes of a word
-// are worked on at once. A "flag" is the top bit of a byte.
+// A number is given as the last few pieces of ASCII up to its end, with four bytes in a piece. Its
+// last digit is the top byte of piece 0, and the blank before it is somewhere below. All the bytes
+// of a piece are worked on at once, and a "flag" is the top bit of a byte.
+import masks
 
 pub const group_size = 16
-pub type Words = [u64; group_size]
 
-const ones: u64 = 0x0101_0101_0101_0101
-const flags: u64 = 0x80 * ones
+// One piece for each lane.
+pub type Pieces = [u32; group_size]
+
+const ones: u32 = 0x0101_0101
+const flags: u32 = 0x80 * ones
 
 // Flags the bytes that are at least `least`.
-inline fn at_least(word: u64, least: u64) -> u64 { (word +% (0x80 - least) * ones) & flags }
+inline fn at_least(piece: u32, least: u32) -> u32 { (piece +% (0x80 - least) * ones) & flags }
 
-inline fn equal_to(word: u64, byte: u64) -> u64 { ~at_least(word ^ (byte * ones), 1) & flags }
-
-// Also flags every byte below one that's flagged.
-inline fn and_below(flagged: u64) -> u64 {
-  two = flagged | (flagged >> 8)
-  four = two | (two >> 16)
-  four | (four >> 32)
-}
+inline fn equal_to(piece: u32, byte: u32) -> u32 { ~at_least(piece ^ (byte * ones), 1) & flags }
 
 // Sets the seven low bits of each flagged byte.
-inline fn low_bits(flagged: u64) -> u64 { flagged -% (flagged >> 7) }
+inline fn low_bits(flagged: u32) -> u32 { flagged -% (flagged >> 7) }
 
-// The number that eight bytes from 0 to 9 make. The lowest byte is its first digit.
-inline fn value_of(digits: u64) -> u64 {
-  pairs = ((digits *% 10) +% (digits >> 8)) & 0x00ff_00ff_00ff_00ff
-  fours = ((pairs *% 100) +% (pairs >> 16)) & 0x0000_ffff_0000_ffff
-  (fours & 0xffff) * 10_000 + (fours >> 32)
+// The number that four bytes from 0 to 9 make. The lowest byte is its first digit.
+inline fn value_of(digits: u32) -> u32 {
+  pairs = ((digits *% (1 + (10 << 8))) >> 8) & 0x00ff_00ff
+  (pairs *% (1 + (100 << 16))) >> 16
 }
 
-pub const not_read = 1 << 40
+// Numbers whose bytes have been told apart.
+pub data Split<n> {
+  digits: [Pieces; n],  // Any other byte is 0.
+  others: [Pieces; n],  // Flags each byte of the number that isn't a digit or a leading minus.
+  minus: Pieces,
+  outside: Pieces,  // It's 0 if the number is too long for its pieces.
+  faults: Pieces,   // It isn't 0 if the number's last byte isn't a digit.
+}
 
-// Reads an integer of up to seven characters, or gives `not_read`.
-pub inline fn integer(word: u64) -> Int {
-  outside = and_below(~at_least(word, 0x21) & flags)
-  minus = equal_to(word, '-') & (outside <<% 8) & ~outside
-  digits = (word ^ ('0' * ones)) & ~low_bits(outside | minus)
-  size = Int(value_of(digits))
-  is_read = (at_least(digits, 10) == 0) & (outside != 0) & ((outside | minus) != flags)
-  if not is_read { not_read } else if minus != 0 { -size } else { size }
+pub inline fn Split.of<n>(pieces: [Pieces; n]) -> Split<n> {
+  var outside = [[u32(0); group_size]; n], digits = copy outside, others = copy outside
+  for k in 0..n {
+    for lane in 0..group_size {
+      blanks = ~at_least(pieces[k][lane], 0x21) & flags
+      two = blanks | (blanks >> 8)
+      has_ended = k > 0 and outside[max(k - 1, 0)][lane] != 0
+      outside[k][lane] = if has_ended { flags } else { two | (two >> 16) }
+    }
+  }
+
+  var minus = [u32(0); group_size], faults = copy minus
+  for k in 0..n {
+    for lane in 0..group_size {
+      inside = (pieces[k][lane] ^ ('0' * ones)) & ~low_bits(outside[k][lane])
+      below = if k + 1 < n { outside[k + 1][lane] >> 24 } else { 0 }
+      sign = equal_to(inside, '-' ^ '0') & ((outside[k][lane] <<% 8) | below)
+      not_digits = at_least(inside, 10)
+      digits[k][lane] = inside & ~low_bits(not_digits)
+      others[k][lane] = not_digits ^ sign
+      minus[lane] |= sign
+      if k == 0 { faults[lane] = not_digits >> 31 }
+    }
+  }
+
+  Split { digits, others, minus, outside: outside[n - 1], faults }
+}
+
+pub inline fn Split.too_long<n>(self) -> u16 { masks.bitmask_x16(lane => @outside[lane] == 0) }
+
+pub const not_read = i32.min_value()
+
+// Reads integers of up to nine digits, and gives `not_read` for anything else.
+pub inline fn Split.integers<n>(self) -> [i32; group_size] {
+  var sizes = [u32(0); group_size], faults = copy @faults
+  for k in reverse 0..n {
+    for lane in 0..group_size {
+      value = value_of(@digits[k][lane])
+      sizes[lane] = sizes[lane] *% 10_000 +% value
+      faults[lane] |= @others[k][lane]
+      if k >= 2 {
+        faults[lane] |= u32(value > if k == 2 { 9 } else { 0 })
+      }
+    }
+  }
+
+  var numbers = [i32(0); group_size]
+  for lane in 0..group_size {
+    number = i32.wrap(if @minus[lane] != 0 { 0 -% sizes[lane] } else { sizes[lane] })
+    numbers[lane] = if (faults[lane] == 0) & (@outside[lane] != 0) { number } else { not_read }
+  }
+
+  numbers
 }
 
 // A decimal number is `whole` divided by `scale`, which is an exact power of ten. `whole` is exact
 // below 2^53, and otherwise has been rounded twice. It's a NaN if the number wasn't read.
 pub data Decimals { whole: [F64; group_size], scale: [F64; group_size] }
 
-// Every value of eight digits is small enough for this, which has an instruction on more
-// processors.
-inline fn to_float(value: u64) -> F64 { F64.from_bits(value | (0x433 << 52)) - F64(1 << 52) }
+const piece_scales = [1.0, 1e4, 1e8, 1e12, 1e16, 1e20]
 
-// Reads numbers that have no exponent, and end with a digit. `words[0]` has each one's last bytes.
-pub inline fn Decimals.of<n>(words: [Words; n]) -> Decimals {
-  var outside: [Words; n] = [[0; group_size]; n], digits = copy outside, dots = copy outside
-  var faults: Words = [0; group_size], minus = copy faults, beyond = copy faults
+// Reads numbers that have no exponent, and end with a digit. `pieces` are the ones that were split.
+pub inline fn Split.decimals<n>(self, pieces: [Pieces; n]) -> Decimals {
+  var faults = copy @faults, dot = [u32(0); group_size], before = [[u32(0); group_size]; n]
+  var scale = [1.0; group_size]
   for k in 0..n {
     for lane in 0..group_size {
-      blanks = and_below(~at_least(words[k][lane], 0x21) & flags) | beyond[lane]
-      outside[k][lane] = blanks
-      beyond[lane] = if blanks != 0 { flags } else { 0 }
+      here = @others[k][lane]
+      mask = if dot[lane] != 0 { u32.max_value() } else { min(here -% 1, here) }
+      faults[lane] |= (here & mask) | ((pieces[k][lane] ^ ('.' * ones)) & low_bits(here))
+      before[k][lane] = @digits[k][lane] & mask
+      dot[lane] |= here
     }
-  }
 
-  for k in 0..n {
     for lane in 0..group_size {
-      inside = (words[k][lane] ^ ('0' * ones)) & ~low_bits(outside[k][lane])
-      below = if k + 1 < n { outside[k + 1][lane] >> 56 } else { 0 }
-      sign = equal_to(inside, '-' ^ '0') & ((outside[k][lane] <<% 8) | below)
-      others = at_least(inside, 10)
-      dots[k][lane] = equal_to(inside, '.' ^ '0')
-      digits[k][lane] = inside & ~low_bits(others)
-      minus[lane] |= sign
-      faults[lane] |= others ^ (sign | dots[k][lane])
-      if k == 0 { faults[lane] |= others >> 63 }
+      scale[lane] = if @others[k][lane] != 0 { piece_scales[k] } else { scale[lane] }
     }
   }
 
   // The digits before the dot move up a byte, into its place.
-  var found = Decimals { whole: [0.0; group_size], scale: [1.0; group_size] }
-  var dot: Words = [0; group_size], before: [Words; n] = [[0; group_size]; n]
-  for k in 0..n {
+  var whole = [0.0; group_size], eight = [u32(0); group_size]
+  for k in reverse 0..n {
     for lane in 0..group_size {
-      here = dots[k][lane]
-      faults[lane] |= (here & (here -% 1)) | if dot[lane] != 0 { here } else { 0 }
-      before[k][lane] = digits[k][lane]
-        & if dot[lane] != 0 { ~u64(0) } else if here != 0 { here -% 1 } else { 0 }
-      found.scale[lane] = if here != 0 { word_scales[k] } else { found.scale[lane] }
-      dot[lane] |= here
+      carried = if k + 1 < n { before[k + 1][lane] >> 24 } else { 0 }
+      value = value_of((@digits[k][lane] ^ before[k][lane]) | (before[k][lane] <<% 8) | carried)
+      eight[lane] = if k % 2 == 1 { value *% 10_000 } else { eight[lane] +% value }
+    }
+
+    if k % 2 == 1 { continue }
+    for lane in 0..group_size {
+      whole[lane] = whole[lane].mul_add(1e8, F64(i32.wrap(eight[lane])))
     }
   }
 
-  for k in 0..n {
-    for lane in 0..group_size {
-      carried = if k + 1 < n { before[k + 1][lane] >> 56 } else { 0 }
-      moved = (digits[k][lane] ^ before[k][lane]) | (before[k][lane] <<% 8) | carried
-      found.whole[lane] += to_float(value_of(moved)) * word_scales[k]
-    }
-  }
-
+  var factors = [F32(0); group_size], powers = [i32(0); group_size]
   for lane in 0..group_size {
-    found.scale[lane] *= to_float(value_of(if dot[lane] != 0 { dot[lane] >> 7 } else { 1 << 56 }))
-    signed = found.whole[lane] * if minus[lane] != 0 { -1.0 } else { 1.0 }
-    found.whole[lane] = if (faults[lane] == 0) & (beyond[lane] != 0) { signed } else { F64.nan() }
+    sign: F32 = if @minus[lane] != 0 { -1.0 } else { 1.0 }
+    factors[lane] = if (faults[lane] == 0) & (@outside[lane] != 0) { sign } else { F32.nan() }
   }
 
-  found
+  for lane in 0..group_size { powers[lane] = max(i32.wrap(value_of(dot[lane] >> 7)), 1) }
+  for lane in 0..group_size { whole[lane] *= F64(factors[lane]) }
+  for lane in 0..group_size { scale[lane] *= F64(powers[lane]) }
+  Decimals { whole, scale }
 }
-
-const word_scales = [1.0, 1e8, 1e16]
 
 // The nearest F64, or a NaN if it takes more than one division to tell.
 pub inline fn Decimals.float64(self, lane: Int) -> F64 {

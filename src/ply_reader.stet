@@ -87,7 +87,7 @@ pub fn Reader.pick(
       if rows.is_empty() { return declared.emptied() }
       bytes = @source.read(span.start, span.end)
       var block = match @header.format {
-        :ascii => text_rows.pick(declared, bytes, rows)
+        :ascii => text_rows.pick(declared, bytes, span.rows, rows)
         :binary => binary_rows.pick(declared, bytes, span.rows, rows)
       } catch _ {
         fail @source.changed()

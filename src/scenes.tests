@@ -118,7 +118,9 @@ fn Sheets.encode(take self, edit rng: Rng, take vertices: Element) -> List<u8> {
   add_column(edit notes, "mood", :int16, at => F64(3 - at))
   var elements: List<Element> = [vertices, faces, notes]
   if rng.chance(0.3) { rng.shuffle(edit elements) }
-  writer.encode(Ply { format: if rng.chance(0.5) { :ascii } else { :binary }, elements })
+  if rng.chance(0.5) { return writer.encode(Ply { format: :binary, elements }) }
+  text = writer.encode(Ply { format: :ascii, elements })
+  text.replace("\n", pick(edit rng, ["\n", "\n", " \r\n", "\n \n"]))
 }
 
 fn original(edit rng: Rng, side: Size, unit: F64) -> List<u8> {

@@ -1,42 +1,52 @@
 // The quick way to decode text: find where all the words in a batch of lines end, and then read
 // them a column at a time. It only takes lines that all have the same number of words.
-import hint
 import masks
-import ./decimals { Decimals, Words, group_size }
+import ./decimals { Decimals, Pieces, Split, group_size }
 import ./ply { Element, Kind }
 
 // A batch, and where its words end, fit in the fastest cache.
-pub const max_size = 20 * 1024
+pub const max_size = 24 * 1024
 
-// A word is read by its last bytes, so this many have to come before the batch, ending with a
-// newline.
-pub const margin = 24
+// A word is read by its last bytes, so the text has this many blanks before it.
+const margin = 32
+
+// A place in the text, not counting its margin.
+type Place = u16 where it <= max_size + 64
+
+type Padded = [u8; margin + max_size + 64]
 
 pub type Batch {
-  // Where each word ends, as far as `word_count`. The rest is room for a block or a group to
-  // overrun.
-  ends: List<u16> = [],
+  text: Padded = [' '; margin + max_size + 64],
+
+  // Where each word ends, as far as `word_count`. The rest is room to write too many.
+  ends: List<Place> = [],
   word_count: Size = 0,
   line_count: Size = 0,
-  length_bytes: List<u8> = [],
+
+  // How many pieces each column's words have needed so far.
+  piece_counts: List<Int> = [],
+
+  // These are only kept for their memory.
+  picked: List<Place> = [],
+  missed: List<u16> = [],  // For each group of words, a bit for each that its lane couldn't read.
 }
 
 pub fn Batch.new() -> Batch { Batch {} }
 
-// Adds the lines in `text`, after its margin, to `block`, and returns their number. If it returns
-// none, the lines are unusual or invalid, or there are more than `limit`, and it has added nothing.
+// Adds the lines in `text` to `block`, and returns their number. If it returns none, the lines are
+// unusual or invalid, or there are more than `limit`, and it has added nothing.
 pub fn Batch.decode(edit self, text: [u8], edit block: Element, limit: Size) -> Size? {
-  require margin < text.size <= margin + max_size, text[text.size - 1] == '\n'
+  require 0 < text.size <= max_size, text[text.size - 1] == '\n'
 
-  if not @find_words(text[margin..]) { return none }
+  if not @find_words(text) { return none }
   rows = @line_count
   stride = @word_count / rows
   if rows > limit or stride == 0 or rows * stride != @word_count { return none }
   for row in 1..=rows {
-    if not ends_line(text, margin + @ends[row * stride - 1]) { return none }
+    if not @ends_line(@ends[row * stride - 1]) { return none }
   }
 
-  if not @add_columns(text, edit block, stride) {
+  if not @add_columns(edit block, stride) {
     block.drop_partial_rows()
     return none
   }
@@ -45,17 +55,17 @@ pub fn Batch.decode(edit self, text: [u8], edit block: Element, limit: Size) -> 
   rows
 }
 
-inline fn ends_line(text: [u8], word_end: Size) -> Bool {
-  var at = word_end
-  while text[at] != '\n' {
-    if text[at] > ' ' { return false }
+inline fn Batch.ends_line(self, word_end: Place) -> Bool {
+  var at = margin + Int(word_end)
+  while @text[at] != '\n' {
+    if @text[at] > ' ' { return false }
     at += 1
   }
 
   true
 }
 
-// Returns false if there's a byte that's neither printable ASCII nor a usual blank.
+// Also copies the text. Returns false if a byte is neither printable ASCII nor a usual blank.
 simd fn Batch.find_words(edit self, text: [u8]) -> Bool {
   require text.size <= max_size
 
@@ -64,10 +74,13 @@ simd fn Batch.find_words(edit self, text: [u8]) -> Bool {
   last[..text.size % 64].copy_from(text[text.size - text.size % 64..])
   for at in 0..text.size by 64 {
     chunk = if at + 64 <= text.size { text[at..at + 64] } else { last[..] }
-    blanks = masks.bitmask_x64(k => chunk[k] <= ' ')
-    line_count += masks.bitmask_x64(k => chunk[k] == '\n').count_ones()
+    var bytes = [u8(0); 64]
+    for k in 0..64 { bytes[k] = chunk[k] }
+    for k in 0..64 { @text[margin + at + k] = bytes[k] }
+    blanks = masks.bitmask_x64(k => bytes[k] <= ' ')
+    line_count += masks.bitmask_x64(k => bytes[k] == '\n').count_ones()
     for k in 0..64 {
-      byte = chunk[k]
+      byte = bytes[k]
       odd[k] |= u8((byte -% 32 >= 96) & (byte != '\n') & (byte != '\r') & (byte != '\t'))
     }
 
@@ -88,45 +101,51 @@ simd fn Batch.find_words(edit self, text: [u8]) -> Bool {
   not odd.has(1)
 }
 
-inline fn next_end(edit word_ends: u64, chunk_start: Size) -> u16 {
-  end = u16(chunk_start + masks.first_set_bit(word_ends))
+inline fn next_end(edit word_ends: u64, chunk_start: Size) -> Place {
+  end = Place(chunk_start + masks.first_set_bit(word_ends))
   word_ends = masks.clear_first_set_bit(word_ends)
   end
 }
 
-fn Batch.add_columns(edit self, text: [u8], edit block: Element, stride: Size) -> Bool {
-  var first = 0, picked = List<u16>()
-  for edit column in block.columns {
+fn Batch.add_columns(edit self, edit block: Element, stride: Size) -> Bool {
+  var first = 0
+  @piece_counts.grow_to(block.columns.size, 1)
+  for number, edit column in block.columns {
     var length = 1
     if column.length_kind is some(kind) {
       if first == stride { return false }
-      @length_bytes.clear()
-      @pick(first, 1, stride, edit picked)
-      if not read_words(text, edit picked, kind, edit @length_bytes) { return false }
-      if @length_bytes[kind.size..] != @length_bytes[..@length_bytes.size - kind.size] {
-        return false
-      }
-
-      length = kind.load_length(@length_bytes, 0) catch _ { return false }
+      length = @common_length(first, stride, kind) else return false
       items = column.ends.last() else 0
-      for row in 1..=@line_count { column.ends.push(items + row * length) }
+      column.ends.append(List.filled_by(@line_count, row => items + (row + 1) * length))
       first += 1
     }
 
     if length > stride - first { return false }
-    @pick(first, length, stride, edit picked)
-    if not read_words(text, edit picked, column.kind, edit column.bytes) { return false }
+    @pick(first, length, stride)
+    var piece_count = @piece_counts[number]
+    if not @read_picked(column.kind, edit piece_count, edit column.bytes) { return false }
+    @piece_counts[number] = piece_count
     first += length
   }
 
   first == stride
 }
 
+// The length of a list, if it's the same in every row.
+fn Batch.common_length(edit self, first: Size, stride: Size, kind: Kind) -> Size? {
+  var piece_count = 1, lengths = List<u8>()
+  @pick(first, 1, stride)
+  if not @read_picked(kind, edit piece_count, edit lengths) { return none }
+  if lengths[kind.size..] != lengths[..lengths.size - kind.size] { return none }
+  kind.load_length(lengths, 0) catch _ { return none }
+}
+
 // Lists the ends of `count` words in each row, starting `first` words into it.
-fn Batch.pick(self, first: Size, count: Size, stride: Size, edit picked: List<u16>) {
-  picked.truncate(@line_count * count)
-  picked.grow_to(@line_count * count, 0)
+fn Batch.pick(edit self, first: Size, count: Size, stride: Size) {
+  @picked.truncate(@line_count * count)
+  @picked.grow_to(@line_count * count, 0)
   ends = @ends[first..]
+  edit picked = @picked[..]
   match count {
     1 => for row, edit end in picked { end = ends[row * stride] }
     3 => for row in 0..@line_count {
@@ -138,73 +157,122 @@ fn Batch.pick(self, first: Size, count: Size, stride: Size, edit picked: List<u1
   }
 }
 
-// Appends the words that end at `ends` to `bytes`. Returns false if one isn't valid.
-fn read_words(text: [u8], edit ends: List<u16>, kind: Kind, edit bytes: List<u8>) -> Bool {
-  (start, count) = (bytes.size, ends.size)
-  ends.grow_to(count.round_up(group_size), ends.last() else return true)
-  bytes.grow_by(ends.size * kind.size, 0)
-  is_valid = if kind.is_float() {
-    read_floats(text, ends, kind, edit bytes[start..])
-  } else {
-    read_integers(text, ends, kind, edit bytes[start..])
+// Appends the picked words to `bytes`. Returns false if one isn't valid.
+//
+// Short words are quicker to read, so `piece_count` only goes up once several have been too long.
+fn Batch.read_picked(edit self, kind: Kind, edit piece_count: Int, edit bytes: List<u8>) -> Bool {
+  (start, count) = (bytes.size, @picked.size)
+  groups = count.ceil_div(group_size)
+  @picked.grow_to(groups * group_size, @picked.last() else return true)
+  @missed.grow_to(groups, 0)
+  bytes.grow_by(groups * group_size * kind.size, 0)
+
+  var done = 0
+  while done < groups {
+    words = Words { text: @text, ends: @picked[done * group_size..], kind }
+    edit out = bytes[start + done * group_size * kind.size..]
+    edit missed = @missed[done..groups]
+    done += match (kind.is_float(), piece_count) {
+      (false, 1) => read_integers<1>(words, false, edit out, edit missed)
+      (false, 2) => read_integers<2>(words, false, edit out, edit missed)
+      (false, _) => read_integers<3>(words, true, edit out, edit missed)
+      (true, 1..=3) => read_floats<3>(words, false, edit out, edit missed)
+      (true, 4) => read_floats<4>(words, false, edit out, edit missed)
+      (true, _) => read_floats<6>(words, true, edit out, edit missed)
+    }
+
+    if done < groups {
+      piece_count = max(piece_count + 1, if kind.is_float() { 4 } else { 2 })
+    }
   }
 
+  is_valid = @read_missed(groups, kind, edit bytes[start..])
   bytes.truncate(start + count * kind.size)
   is_valid
 }
 
-// The last `n` times eight bytes of each word in a group.
-inline fn load_words<n>(text: [u8], ends: [u16]) -> [Words; n] {
-  var words: [Words; n] = [[0; group_size]; n]
-  for lane in 0..group_size {
-    window = text[ends[lane]..Int(ends[lane]) + margin]
-    for k in 0..n { words[k][lane] = window.load_le64(margin - 8 - 8 * k) }
+// Reads the words that the lanes couldn't, one at a time.
+fn Batch.read_missed(self, groups: Size, kind: Kind, edit out: [u8]) -> Bool {
+  for group, bits in @missed[..groups] {
+    var left: u64 = bits
+    while left != 0 {
+      word = group * group_size + masks.first_set_bit(left)
+      left = masks.clear_first_set_bit(left)
+      end = margin + Int(@picked[word])
+      var start = end
+      while @text[start - 1] > ' ' { start -= 1 }
+      item = kind.parse(@text[start..end]) else return false
+      out.chunk(word, kind.size).copy_from(item.le_bytes()[..kind.size])
+    }
   }
 
-  words
+  true
 }
 
-simd fn read_integers(text: [u8], ends: [u16], kind: Kind, edit out: [u8]) -> Bool {
-  (least, most) = kind.range()
-  for first in 0..ends.size by group_size {
-    group = ends[first..first + group_size]
-    words = load_words<1>(text, group)
-    var numbers = [0; group_size]
-    for lane in 0..group_size { numbers[lane] = decimals.integer(words[0][lane]) }
+// Whole groups of words, all of one kind.
+data Words { text: read Padded, ends: [Place], kind: Kind }
 
-    edit to = out[first * kind.size..(first + group_size) * kind.size]
-    match kind.size {
+// The last `n` pieces of each word in a group. They're loaded four at a time and then shuffled.
+inline fn load_pieces<n>(text: Padded, ends: [Place]) -> [Pieces; n] {
+  var pieces = [[u32(0); group_size]; n]
+  for skipped in 0..n by 4 {
+    var fours = [u32(0); 4 * group_size]
+    for lane in 0..group_size {
+      start = margin + Int(ends[lane]) - 16 - 4 * skipped
+      for k in 0..4 { fours[4 * lane + k] = text.load_le32(start + 4 * k) }
+    }
+
+    for k in 0..4 {
+      if skipped + k >= n { continue }
+      for lane in 0..group_size { pieces[skipped + k][lane] = fours[4 * lane + 3 - k] }
+    }
+  }
+
+  pieces
+}
+
+// With more words in a group than this that are too long, it's worth reading more pieces.
+const max_too_long = 1
+
+// Returns how many groups it read. Unless `is_widest`, it stops at one whose words are too long.
+simd fn read_integers<n>(
+  words: Words,
+  is_widest: Bool,
+  edit out: [u8],
+  edit missed: [u16],
+) -> Size {
+  least = i32(max(words.kind.range().0, decimals.not_read + 1))
+  most = i32(min(words.kind.range().1, i32.max_value()))
+  size = words.kind.size
+  for group in 0..missed.size {
+    split = Split.of(load_pieces<n>(words.text, words.ends.chunk(group, group_size)))
+    numbers = split.integers()
+    edit to = out.chunk(group, group_size * size)
+    match size {
       1 => for lane in 0..group_size { to[lane] = u8.wrap(numbers[lane]) }
       2 => for lane in 0..group_size { to.store_le16(2 * lane, u16.wrap(numbers[lane])) }
       else => for lane in 0..group_size { to.store_le32(4 * lane, u32.wrap(numbers[lane])) }
     }
 
-    missed = masks.bitmask_x16(lane => (numbers[lane] < least) | (numbers[lane] > most))
-    if missed != 0 and not read_missed(text, group, missed, kind, edit to) { return false }
+    missed[group] = masks.bitmask_x16(lane => (numbers[lane] < least) | (numbers[lane] > most))
+    if not is_widest and split.too_long().count_ones() > max_too_long { return group }
   }
 
-  true
+  missed.size
 }
 
-simd fn read_floats(text: [u8], ends: [u16], kind: Kind, edit out: [u8]) -> Bool {
-  var is_long = false
-  for first in 0..ends.size by group_size {
-    group = ends[first..first + group_size]
-    edit to = out[first * kind.size..(first + group_size) * kind.size]
-    var missed = u16.max_value()
-    if not is_long {
-      missed = store_floats(Decimals.of(load_words<2>(text, group)), kind, edit to)
-      is_long = missed.count_ones() > group_size / 2
-    }
-
-    if is_long {
-      missed = store_floats(Decimals.of(load_words<3>(text, group)), kind, edit to)
-    }
-
-    if missed != 0 and not read_missed(text, group, missed, kind, edit to) { return false }
+// The same for floats.
+simd fn read_floats<n>(words: Words, is_widest: Bool, edit out: [u8], edit missed: [u16]) -> Size {
+  size = words.kind.size
+  for group in 0..missed.size {
+    pieces = load_pieces<n>(words.text, words.ends.chunk(group, group_size))
+    split = Split.of(pieces)
+    missed[group] =
+      store_floats(split.decimals(pieces), words.kind, edit out.chunk(group, group_size * size))
+    if not is_widest and split.too_long().count_ones() > max_too_long { return group }
   }
 
-  true
+  missed.size
 }
 
 // Returns a bit for each number that wasn't read.
@@ -222,20 +290,4 @@ inline fn store_floats(found: Decimals, kind: Kind, edit to: [u8]) -> u16 {
   edit bytes = to[..8 * group_size]
   for lane in 0..group_size { bytes.store_le64(8 * lane, numbers[lane].bits()) }
   masks.bitmask_x16(lane => numbers[lane].is_nan())
-}
-
-// Reads the words that the lanes couldn't, one at a time.
-fn read_missed(text: [u8], ends: [u16], missed: u16, kind: Kind, edit to: [u8]) -> Bool {
-  hint.no_inline()
-  var left: u64 = missed
-  while left != 0 {
-    lane = masks.first_set_bit(left)
-    left = masks.clear_first_set_bit(left)
-    var start = margin + ends[lane]
-    while start > margin and text[start - 1] > ' ' { start -= 1 }
-    bits = kind.parse(text[start..margin + ends[lane]]) else return false
-    for at in 0..kind.size { to[lane * kind.size + at] = bits.le_bytes()[at] }
-  }
-
-  true
 }

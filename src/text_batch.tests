@@ -1,8 +1,6 @@
 import random
 import ./ply { Column }
 
-const blanks = " ".repeat(margin - 1) + "\n"
-
 fn single(kind: Kind) -> Element {
   Element { name: "e", rows: 0, columns: [Column { name: "c", kind }] }
 }
@@ -10,7 +8,7 @@ fn single(kind: Kind) -> Element {
 // Compares a batch with reading each word by itself.
 fn check_words(kind: Kind, words: [Text]) {
   var block = single(kind), batch = Batch.new()
-  rows = batch.decode((blanks + words.join("\n") + "\n").bytes, edit block, words.size)
+  rows = batch.decode((words.join("\n") + "\n").bytes, edit block, words.size)
   items = words.filter_map(word => kind.parse(word.bytes))
   if items.size < words.size {
     expect rows is none and block == single(kind)
@@ -25,7 +23,7 @@ test "odd words are read as they would be alone" {
   words =
     "0 -0 +0 - . -. 5. .5 -.5 1.2.3 1..2 --1 1- 1-2 0-.5 1e5 1e-7 1e99 nan -inf 0x1 1,5 1/2 1:2 "
       + "127 128 -128 -129 255 256 32767 32768 65535 65536 9999999 10000000 -999999 -1000000 "
-      + "2147483647 2147483648 4294967295 4294967296 00000000000000000000000001 "
+      + "999999999 -999999999 1000000000 02000000000 1.5- 1.-5 -1.-5 1.5e 1e.5 2147483647 2147483648 4294967295 4294967296 00000000000000000000000001 "
       + "1.2345678.1234567 1.2345678901234567.1 -1234567-1234567 "
       // These are on or beside a tie between two floats.
       + "16777217 16777217.000000001 16777216.999999999 16777219 9007199254740993 "
@@ -33,6 +31,7 @@ test "odd words are read as they would be alone" {
   for word in words.words() {
     check_words(kind, [word])
     check_words(kind, List.filled(17, "1") + [word, "2"])
+    check_words(kind, List.filled(3, word))
     check_words(kind, List.filled(17, "1.00000000000000000") + [word])
   }
 }
@@ -62,7 +61,7 @@ fn rows_in(lines: Str, limit: Size) -> Size? {
   var block = single(:uint8), batch = Batch.new()
   block.columns.push(list)
   before = copy block
-  rows = batch.decode((blanks + lines).bytes, edit block, limit)
+  rows = batch.decode(lines.bytes, edit block, limit)
   expect rows is not none or block == before
   rows
 }

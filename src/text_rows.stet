@@ -1,6 +1,7 @@
 // Decodes the rows of a text PLY file.
+import masks
 import ./ply { Element, Invalid, Kind }
-import ./text_batch { Batch, margin, max_size }
+import ./text_batch { Batch, max_size }
 
 // The text that's still to be read, and the number of the last line that was.
 pub data Lines { rest: [u8], number: Size = 0 }
@@ -24,30 +25,21 @@ pub fn Lines.error(self, problem: Str) -> Invalid {
 // Decodes rows with the columns of `declared`, until there are `limit` or the lines run out.
 pub fn decode(declared: Element, edit lines: Lines, limit: Size) -> Element {
   var block = declared.emptied(), batch = Batch.new()
-  all = lines.rest
+  line_size = lines.rest.find_or_end('\n') + 1
+  block.reserve(
+    min(limit, lines.rest.size / max(line_size - line_size / 4, 2 * block.columns.size)) + 16
+  )
   while block.rows < limit and not lines.rest.is_empty() {
-    at = all.size - lines.rest.size
-    size = if at < margin {
-      0
-    } else {
-      (lines.rest.first_items(max_size).find_last('\n') else -1) + 1
-    }
-
-    if size > 0
-        and batch.decode(all[at - margin..at + size], edit block, limit - block.rows)
-          is some(rows) {
-      lines = Lines { rest: all[at + size..], number: lines.number + rows }
+    size = (lines.rest.first_items(max_size).find_last('\n') else -1) + 1
+    if size > 0 and batch.decode(lines.rest[..size], edit block, limit - block.rows) is some(rows) {
+      lines = Lines { rest: lines.rest[size..], number: lines.number + rows }
       continue
     }
 
     // This always takes at least one line, which may be too long for a batch.
-    while block.rows < limit
-        and all.size - lines.rest.size < at + max(size, 1)
-        and lines.next() is some(line) {
+    left = lines.rest.size - max(size, 1)
+    while block.rows < limit and lines.rest.size > left and lines.next() is some(line) {
       add_row(line, lines, edit block)
-      if block.rows == 1 {
-        block.reserve(min(limit, all.size / (line.size + 1) * 9 / 8))
-      }
     }
   }
 
@@ -78,16 +70,45 @@ inline fn parse_word(lines: Lines, next_word: [u8]?, kind: Kind) -> [u8; 8] {
   bits.le_bytes()
 }
 
-// Decodes just the rows that are numbered in `wanted`, which is in order.
-pub fn pick(declared: Element, bytes: [u8], wanted: [Size]) -> Element {
-  var lines = Lines { rest: bytes }, kept = List<u8>(), row = 0
-  for number in wanted {
-    for _ in row..number { _ = lines.next() }
-    kept.extend(lines.next() else break)
-    kept.push('\n')
-    row = number + 1
+// Decodes just the rows that are numbered in `wanted`, which is in order, of the `rows` in `bytes`.
+pub fn pick(declared: Element, bytes: [u8], rows: Size, wanted: [Size]) -> Element {
+  var starts = line_starts(bytes), kept = List<u8>()
+
+  // A blank line becomes part of the one before it.
+  if starts.size != rows + 1 {
+    starts.retain(start => start == bytes.size or not bytes[start..].cut('\n').0.trim().is_empty())
   }
 
-  var kept_lines = Lines { rest: kept }
-  decode(declared, edit kept_lines, wanted.size)
+  if starts.size != rows + 1 { fail declared.cut_short() }
+  kept.reserve(wanted.size * (bytes.size / rows + 8))
+  for row in wanted { kept.extend(bytes[starts[row]..starts[row + 1]]) }
+  var lines = Lines { rest: kept }
+  decode(declared, edit lines, wanted.size)
+}
+
+// Where each line starts, and then where the last one ends.
+simd fn line_starts(bytes: [u8]) -> List<Size> {
+  var starts = List<Size>.filled(64, 0), count = 1
+  for at in 0..bytes.size - 63 by 64 {
+    var chunk = [u8(0); 64]
+    for k in 0..64 { chunk[k] = bytes[at + k] }
+    var newlines = masks.bitmask_x64(k => chunk[k] == '\n')
+    if count + 64 > starts.size { starts.grow_by(1024, 0) }
+
+    // Lines are long, so most chunks have one or none.
+    loop {
+      starts[count] = at + masks.first_set_bit(newlines) + 1
+      count += Int(newlines != 0)
+      newlines = masks.clear_first_set_bit(newlines)
+      if newlines == 0 { break }
+    }
+  }
+
+  starts.truncate(count)
+  for at in bytes.size.round_down(64)..bytes.size {
+    if bytes[at] == '\n' { starts.push(at + 1) }
+  }
+
+  if starts.last() != bytes.size { starts.push(bytes.size) }
+  starts
 }
