@@ -42,7 +42,10 @@ pub fn decode_even(declared: Element, bytes: [u8]) -> Element? {
       offset += kind.size
     }
 
-    column.bytes = every_row(bytes[offset..], stride, rows, length * column.kind.size)
+    if column.need is :items | :signs {
+      column.bytes = every_row(bytes[offset..], stride, rows, length * column.kind.size)
+    }
+
     offset += length * column.kind.size
   }
 

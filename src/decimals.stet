@@ -104,9 +104,8 @@ pub inline fn Split.decimals<n>(self, pieces: [Pieces; n]) -> Decimals {
   for k in 0..n {
     for lane in 0..group_size {
       here = @others[k][lane]
-      mask = if dot[lane] != 0 { u32.max_value() } else { min(here -% 1, here) }
-      faults[lane] |= (here & mask) | ((pieces[k][lane] ^ ('.' * ones)) & low_bits(here))
-      before[k][lane] = @digits[k][lane] & mask
+      faults[lane] |= dot_faults(pieces[k][lane], here, dot[lane])
+      before[k][lane] = @digits[k][lane] & before_dot(here, dot[lane])
       dot[lane] |= here
     }
 
@@ -130,16 +129,52 @@ pub inline fn Split.decimals<n>(self, pieces: [Pieces; n]) -> Decimals {
     }
   }
 
-  var factors = [F32(0); group_size], powers = [i32(0); group_size]
+  factors = @factors(faults)
+  var powers = [i32(0); group_size]
+  for lane in 0..group_size { powers[lane] = max(i32.wrap(value_of(dot[lane] >> 7)), 1) }
+  for lane in 0..group_size { whole[lane] *= F64(factors[lane]) }
+  for lane in 0..group_size { scale[lane] *= F64(powers[lane]) }
+  Decimals { whole, scale }
+}
+
+// Reads the same numbers as `decimals`, but only as far as 1, 0 or -1.
+pub inline fn Split.signs<n>(self, pieces: [Pieces; n]) -> [F32; group_size] {
+  var faults = copy @faults, dot = [u32(0); group_size], any_digits = copy dot
+  for k in 0..n {
+    for lane in 0..group_size {
+      faults[lane] |= dot_faults(pieces[k][lane], @others[k][lane], dot[lane])
+      dot[lane] |= @others[k][lane]
+      any_digits[lane] |= @digits[k][lane]
+    }
+  }
+
+  var signs = @factors(faults)
+  for lane in 0..group_size {
+    signs[lane] *= if any_digits[lane] != 0 { F32(1) } else { 0.0 }
+  }
+
+  signs
+}
+
+// The bits of a piece that come before the dot. `later` is any dot that a later piece had.
+inline fn before_dot(others: u32, later: u32) -> u32 {
+  if later != 0 { u32.max_value() } else { min(others -% 1, others) }
+}
+
+// It isn't 0 if a byte that's flagged in `others` isn't a dot, or comes before one.
+inline fn dot_faults(piece: u32, others: u32, later: u32) -> u32 {
+  (others & before_dot(others, later)) | ((piece ^ ('.' * ones)) & low_bits(others))
+}
+
+// Each number's sign, or a NaN if it can't be read.
+inline fn Split.factors<n>(self, faults: Pieces) -> [F32; group_size] {
+  var factors = [F32(0); group_size]
   for lane in 0..group_size {
     sign: F32 = if @minus[lane] != 0 { -1.0 } else { 1.0 }
     factors[lane] = if (faults[lane] == 0) & (@outside[lane] != 0) { sign } else { F32.nan() }
   }
 
-  for lane in 0..group_size { powers[lane] = max(i32.wrap(value_of(dot[lane] >> 7)), 1) }
-  for lane in 0..group_size { whole[lane] *= F64(factors[lane]) }
-  for lane in 0..group_size { scale[lane] *= F64(powers[lane]) }
-  Decimals { whole, scale }
+  factors
 }
 
 // The nearest F64, or a NaN if it takes more than one division to tell.

@@ -37,6 +37,7 @@ pub fn Original.read(take from: Source, excluded_materials: [Int]) -> Original {
     fail Invalid { message: "vertex {vertex} has {vertices.flaws[vertex].description}" }
   }
 
+  reader.set_needs(element, column => if layout.uses(column) { :items } else { :nothing })
   Vertices { positions, spans, .. } = take vertices
   allowed = Tree.new(positions, take faces.allowed)
   excluded = Tree.new(positions, take faces.excluded)
@@ -48,15 +49,12 @@ pub fn Original.read(take from: Source, excluded_materials: [Int]) -> Original {
 
 // Reads the detail of `members`, which are corners of allowed triangles.
 pub fn Stored.palette(self, take members: RowSet) -> Palette {
-  rows = @reader.pick(@element, @spans, members, (edit block) => {
-    if @layout.flaws(block)?.any(flaw => flaw is not :sound) == true { return false }
-    for at, edit column in block.columns {
-      if not @layout.uses(at) { (column.bytes, column.ends) = ([], []) }
-    }
-
-    true
-  })
-
+  rows = @reader.pick(
+    @element,
+    @spans,
+    members,
+    block => @layout.flaws(block)?.any(flaw => flaw is not :sound) != true,
+  )
   Palette.new(@layout, members, rows)
 }
 
@@ -85,6 +83,11 @@ fn scan_vertices(edit reader: Reader) -> Vertices {
 
   // It's reported later.
   layout: Layout? = Layout.of(reader.header.elements[element]) catch _ { none }
+  declared = copy reader.header.elements[element]
+  reader.set_needs(element, column => {
+    if axes.has(column) { :items } else { layout?.need_to_check(declared, column) else :validity }
+  })
+
   var empty = Vertices {}
   empty.positions.reserve(reader.most_rows(element))
   reader.scan(
@@ -126,6 +129,12 @@ fn scan_faces(
 ) -> Faces {
   element = reader.header.place_of("face")
   material: Size? = reader.header.elements[element].place_of("material_index") catch _ { none }
+  reader.set_needs(element, column => if column == indices or column == material {
+    :items
+  } else {
+    :validity
+  })
+
   reader.scan(
     element,
     Faces { has_material: excluded_materials.map(_ => false) },

@@ -3,7 +3,7 @@
 import parallel
 import vectors { Vec4, vec4 }
 import ./detail { Detail, Influence, Mixer }
-import ./ply { Column, Element, Kind }
+import ./ply { Column, Element, Kind, Need }
 import ./row_set { RowSet }
 import ./search { Hit }
 
@@ -47,6 +47,15 @@ pub fn Layout.uses(self, column: Size) -> Bool {
   @channels.has(column) or @slots.any(slot => slot.bone == column or slot.weight == column)
 }
 
+// How much of a column `flaws` looks at.
+pub fn Layout.need_to_check(self, vertices: Element, column: Size) -> Need {
+  if @slots.any(slot => slot.weight == column) { return :signs }
+  if @uses(column) and not is_always_usable(vertices.columns[column]) { :items } else { :validity }
+}
+
+// Whether any item of its kind would do as a color or as a bone.
+fn is_always_usable(column: Column) -> Bool { column.kind is :uint8 | :uint16 }
+
 // Why a vertex can't be blended.
 pub table Flaw | description: Str {
   sound        | "nothing wrong"
@@ -66,7 +75,7 @@ pub fn Layout.flaws(self, block: Element) -> List<Flaw>? {
 simd fn Layout.is_plainly_sound(self, block: Element) -> Bool {
   for channel in @channels {
     column = block.columns[channel]
-    if column.kind is :uint8 | :uint16 { continue }
+    if is_always_usable(column) { continue }
     scaled = scaled_channels(column.kind, column.numbers())
     if scaled.count(item => not is_channel(item)) > 0 { return false }
   }
@@ -75,7 +84,7 @@ simd fn Layout.is_plainly_sound(self, block: Element) -> Bool {
   for slot in @slots {
     (bones, weights) = (block.columns[slot.bone], block.columns[slot.weight])
     if not mark_weighted(weights, edit weighted) { return false }
-    if bones.kind is :uint8 | :uint16 { continue }
+    if is_always_usable(bones) { continue }
 
     var bad = 0
     (numbers, amounts) = (bones.numbers(), weights.numbers())
@@ -112,6 +121,7 @@ inline fn mark_weighted(weights: Column, edit weighted: [u32]) -> Bool {
 fn Layout.flaw_at(self, block: Element, row: Size) -> Flaw {
   for channel in @channels {
     column = block.columns[channel]
+    if is_always_usable(column) { continue }
     if not is_channel(scaled_channel(column.kind, column.item(row))) { return :bad_color }
   }
 
@@ -119,7 +129,11 @@ fn Layout.flaw_at(self, block: Element, row: Size) -> Flaw {
   for slot in @slots {
     weight = block.columns[slot.weight].item(row)
     if not is_weight(weight) { return :bad_weight }
-    if weight > 0.0 and not is_bone(block.columns[slot.bone].item(row)) { return :bad_bone }
+    bones = block.columns[slot.bone]
+    if weight > 0.0 and not is_always_usable(bones) and not is_bone(bones.item(row)) {
+      return :bad_bone
+    }
+
     has_weight = has_weight or weight > 0.0
   }
 

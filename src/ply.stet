@@ -72,6 +72,13 @@ pub fn Kind.parse(self, word: [u8]) -> u64? {
   }
 }
 
+// How much of a column a reader has to decode. It may decode more.
+pub type Need =
+  | items
+  | signs     // An item from 1e-30 to 1e30 may be given as 1, and its negative as -1.
+  | validity  // The items only have to be checked.
+  | nothing   // They've been checked already.
+
 pub data Column {
   name: Text,
   kind: Kind,
@@ -80,6 +87,8 @@ pub data Column {
   // Only a list property has these: the kind of its lengths, and how many items each row ends at.
   length_kind: Kind? = none,
   ends: List<Size> = [],
+
+  need: Need = :items,
 }
 
 pub inline fn Column.item(self, at: Size) -> F64 { @kind.load(@bytes, at * @kind.size) }
@@ -113,8 +122,13 @@ pub data Element { name: Text, rows: Size, columns: List<Column> = [] }
 
 // The same element with no rows.
 pub fn Element.emptied(self) -> Element {
-  columns =
-    @columns.map(each => Column { name: each.name, kind: each.kind, length_kind: each.length_kind })
+  columns = @columns.map(each => Column {
+    name: each.name,
+    kind: each.kind,
+    length_kind: each.length_kind,
+    need: each.need,
+  })
+
   Element { name: @name, rows: 0, columns }
 }
 
@@ -148,7 +162,9 @@ pub fn Element.drop_partial_rows(edit self) {
 // Makes room for `rows` more, apart from their lists.
 pub fn Element.reserve(edit self, rows: Size) {
   for edit column in @columns {
-    if column.length_kind is none { column.bytes.reserve_exact(rows * column.kind.size) }
+    if column.length_kind is none and column.need is not :nothing {
+      column.bytes.reserve_exact(rows * column.kind.size)
+    }
   }
 }
 

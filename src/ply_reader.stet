@@ -5,7 +5,7 @@
 // and starts the next wave there.
 import cores
 import ./binary_rows
-import ./ply { Element, Invalid, Ply }
+import ./ply { Element, Invalid, Need, Ply }
 import ./ply_header
 import ./row_set { RowSet }
 import ./source { Source }
@@ -60,20 +60,25 @@ pub fn Reader.finish(edit self) {
   @source.fail_if_changed()
 }
 
+// Says how much of each of an element's columns is needed from now on.
+pub fn Reader.set_needs(edit self, element: Size, need_of: fn(Size) -> Need) {
+  for at, edit column in @header.elements[element].columns { column.need = need_of(at) }
+}
+
 // How many rows to make room for. A header may declare far more than its file can hold.
 pub fn Reader.most_rows(self, element: Size) -> Size {
   declared = @header.elements[element]
   min(declared.rows, @source.size / max(declared.columns.size, 1))
 }
 
-// Reads some rows of an element again, from the spans that a scan gave. `prepare` may empty columns
-// that aren't needed, and returns false if the rows can't be the ones that were scanned.
+// Reads some rows of an element again, from the spans that a scan gave. Columns of which nothing is
+// needed come back empty. `is_as_before` is false if the rows can't be the ones that were scanned.
 pub fn Reader.pick(
   self,
   element: Size,
   spans: [Span],
   wanted: RowSet,
-  prepare: concurrent fn(edit Element) -> Bool,
+  is_as_before: concurrent fn(Element) -> Bool,
 ) -> Element {
   declared = @header.elements[element]
   var empty = declared.emptied()
@@ -93,7 +98,11 @@ pub fn Reader.pick(
         fail @source.changed()
       }
 
-      if block.rows != rows.size or not prepare(edit block) { fail @source.changed() }
+      if block.rows != rows.size or not is_as_before(block) { fail @source.changed() }
+      for edit column in block.columns {
+        if column.need is :nothing { (column.bytes, column.ends) = ([], []) }
+      }
+
       block
     },
     (edit all, take block) => all.extend(block),

@@ -1,8 +1,8 @@
 // The quick way to decode text: find where all the words in a batch of lines end, and then read
 // them a column at a time. It only takes lines that all have the same number of words.
 import masks
-import ./decimals { Decimals, Pieces, Split, group_size }
-import ./ply { Element, Kind }
+import ./decimals { Pieces, Split, group_size }
+import ./ply { Element, Kind, Need }
 
 // A batch, and where its words end, fit in the fastest cache.
 pub const max_size = 24 * 1024
@@ -121,9 +121,12 @@ fn Batch.add_columns(edit self, edit block: Element, stride: Size) -> Bool {
     }
 
     if length > stride - first { return false }
-    @pick(first, length, stride)
+    @pick(first, if column.need is :nothing { 0 } else { length }, stride)
     var piece_count = @piece_counts[number]
-    if not @read_picked(column.kind, edit piece_count, edit column.bytes) { return false }
+    if not @read_picked(column.kind, column.need, edit piece_count, edit column.bytes) {
+      return false
+    }
+
     @piece_counts[number] = piece_count
     first += length
   }
@@ -135,7 +138,7 @@ fn Batch.add_columns(edit self, edit block: Element, stride: Size) -> Bool {
 fn Batch.common_length(edit self, first: Size, stride: Size, kind: Kind) -> Size? {
   var piece_count = 1, lengths = List<u8>()
   @pick(first, 1, stride)
-  if not @read_picked(kind, edit piece_count, edit lengths) { return none }
+  if not @read_picked(kind, :items, edit piece_count, edit lengths) { return none }
   if lengths[kind.size..] != lengths[..lengths.size - kind.size] { return none }
   kind.load_length(lengths, 0) catch _ { return none }
 }
@@ -147,6 +150,7 @@ fn Batch.pick(edit self, first: Size, count: Size, stride: Size) {
   ends = @ends[first..]
   edit picked = @picked[..]
   match count {
+    0 => {}
     1 => for row, edit end in picked { end = ends[row * stride] }
     3 => for row in 0..@line_count {
       picked.chunk(row, 3).copy_from(ends[row * stride..row * stride + 3])
@@ -160,7 +164,13 @@ fn Batch.pick(edit self, first: Size, count: Size, stride: Size) {
 // Appends the picked words to `bytes`. Returns false if one isn't valid.
 //
 // Short words are quicker to read, so `piece_count` only goes up once several have been too long.
-fn Batch.read_picked(edit self, kind: Kind, edit piece_count: Int, edit bytes: List<u8>) -> Bool {
+fn Batch.read_picked(
+  edit self,
+  kind: Kind,
+  need: Need,
+  edit piece_count: Int,
+  edit bytes: List<u8>,
+) -> Bool {
   (start, count) = (bytes.size, @picked.size)
   groups = count.ceil_div(group_size)
   @picked.grow_to(groups * group_size, @picked.last() else return true)
@@ -169,7 +179,7 @@ fn Batch.read_picked(edit self, kind: Kind, edit piece_count: Int, edit bytes: L
 
   var done = 0
   while done < groups {
-    words = Words { text: @text, ends: @picked[done * group_size..], kind }
+    words = Words { text: @text, ends: @picked[done * group_size..], kind, need }
     edit out = bytes[start + done * group_size * kind.size..]
     edit missed = @missed[done..groups]
     done += match (kind.is_float(), piece_count) {
@@ -210,7 +220,7 @@ fn Batch.read_missed(self, groups: Size, kind: Kind, edit out: [u8]) -> Bool {
 }
 
 // Whole groups of words, all of one kind.
-data Words { text: read Padded, ends: [Place], kind: Kind }
+data Words { text: read Padded, ends: [Place], kind: Kind, need: Need }
 
 // The last `n` pieces of each word in a group. They're loaded four at a time and then shuffled.
 inline fn load_pieces<n>(text: Padded, ends: [Place]) -> [Pieces; n] {
@@ -267,8 +277,15 @@ simd fn read_floats<n>(words: Words, is_widest: Bool, edit out: [u8], edit misse
   for group in 0..missed.size {
     pieces = load_pieces<n>(words.text, words.ends.chunk(group, group_size))
     split = Split.of(pieces)
-    missed[group] =
-      store_floats(split.decimals(pieces), words.kind, edit out.chunk(group, group_size * size))
+    edit to = out.chunk(group, group_size * size)
+    missed[group] = if words.need is :items {
+      found = split.decimals(pieces)
+      store_floats(words.kind, lane => found.float32(lane), lane => found.float64(lane), edit to)
+    } else {
+      signs = split.signs(pieces)
+      store_floats(words.kind, lane => signs[lane], lane => F64(signs[lane]), edit to)
+    }
+
     if not is_widest and split.too_long().count_ones() > max_too_long { return group }
   }
 
@@ -276,17 +293,22 @@ simd fn read_floats<n>(words: Words, is_widest: Bool, edit out: [u8], edit misse
 }
 
 // Returns a bit for each number that wasn't read.
-inline fn store_floats(found: Decimals, kind: Kind, edit to: [u8]) -> u16 {
+inline fn store_floats(
+  kind: Kind,
+  narrow: fn(Int) -> F32,
+  wide: fn(Int) -> F64,
+  edit to: [u8],
+) -> u16 {
   if kind is :float32 {
     var numbers = [F32(0); group_size]
-    for lane in 0..group_size { numbers[lane] = found.float32(lane) }
+    for lane in 0..group_size { numbers[lane] = narrow(lane) }
     edit bytes = to[..4 * group_size]
     for lane in 0..group_size { bytes.store_le32(4 * lane, numbers[lane].bits()) }
     return masks.bitmask_x16(lane => numbers[lane].is_nan())
   }
 
   var numbers = [0.0; group_size]
-  for lane in 0..group_size { numbers[lane] = found.float64(lane) }
+  for lane in 0..group_size { numbers[lane] = wide(lane) }
   edit bytes = to[..8 * group_size]
   for lane in 0..group_size { bytes.store_le64(8 * lane, numbers[lane].bits()) }
   masks.bitmask_x16(lane => numbers[lane].is_nan())

@@ -16,6 +16,14 @@ fn check_words(kind: Kind, words: [Text]) {
     expect rows == words.size
     expect block.columns[0].bytes == items.flat_map(bits => copy bits.le_bytes()[..kind.size])
   }
+
+  var rough = single(kind)
+  rough.columns[0].need = :signs
+  expect batch.decode((words.join("\n") + "\n").bytes, edit rough, words.size) == rows
+  for at in 0..rough.rows {
+    (exact, sign) = (block.columns[0].item(at), rough.columns[0].item(at))
+    expect sign.bits() == exact.bits() or (sign == exact.sign() and 1e-30 <= exact.abs() <= 1e30)
+  }
 }
 
 test "odd words are read as they would be alone" {
