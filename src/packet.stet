@@ -51,24 +51,40 @@ pub const shrink: F32 = 0.0625
 // Along any direction, a triangle is at least as far away as its nearest corner. So the direction
 // to the closest point only has to be guessed, and no slip or rounding in the guess does any harm.
 pub inline fn Packet.least_distances(self, point: Position) -> Row {
+  @seen_from(point).least_distances()
+}
+
+// Each lane's triangle is moved so that the point is at the origin, and scaled down by `size` so
+// that no coordinate is above 1.
+pub data View { triangles: Packet = Packet {}, size: Row = [0.0; lanes] }
+
+pub inline fn Packet.seen_from(self, point: Position) -> View {
+  var a = Positions {}, b = Positions {}, c = Positions {}, size: Row = [0.0; lanes]
+  for lane in 0..lanes {
+    (first, second, third) =
+      (@a.get(lane) * shrink - point, @b.get(lane) * shrink - point, @c.get(lane) * shrink - point)
+    sizes = highest(highest(first.abs(), second.abs()), third.abs())
+    size[lane] = greater(greater(sizes.x, sizes.y), greater(sizes.z, 1e-37))
+    scale = 1.0 / size[lane]
+    a.set(lane, first * scale)
+    b.set(lane, second * scale)
+    c.set(lane, third * scale)
+  }
+
+  View { triangles: Packet { a, b, c }, size }
+}
+
+pub inline fn View.least_distances(self) -> Row {
   var distances: Row = [0.0; lanes]
   for lane in 0..lanes {
-    (a, b, c) =
-      (@a.get(lane) * shrink - point, @b.get(lane) * shrink - point, @c.get(lane) * shrink - point)
-    sizes = highest(highest(a.abs(), b.abs()), c.abs())
-    size = greater(greater(sizes.x, sizes.y), greater(sizes.z, 1e-37))
-    scale = 1.0 / size
-    distances[lane] = greater(least_distance(a * scale, b * scale, c * scale) - 2e-6, 0.0) * size
+    (a, b, c) = (@triangles.a.get(lane), @triangles.b.get(lane), @triangles.c.get(lane))
+    toward = toward_closest(a, b, c)
+    nearest = lesser(lesser(dot(toward, a), dot(toward, b)), dot(toward, c))
+    distances[lane] =
+      greater(nearest / greater(dot(toward, toward), 1e-30).sqrt() - 2e-6, 0.0) * @size[lane]
   }
 
   distances
-}
-
-// The point is at the origin, and no coordinate is above 1.
-inline fn least_distance(a: Position, b: Position, c: Position) -> F32 {
-  toward = toward_closest(a, b, c)
-  nearest = lesser(lesser(dot(toward, a), dot(toward, b)), dot(toward, c))
-  nearest / greater(dot(toward, toward), 1e-30).sqrt()
 }
 
 inline fn toward_closest(a: Position, b: Position, c: Position) -> Position {

@@ -2,10 +2,11 @@
 //
 // The tree's F32s only rule triangles out. Those that are left are measured exactly, so the answer
 // doesn't depend on the shape of the tree.
+import hint
 import masks
 import ./bounds { Bounds, lesser, squared }
 import ./leaves { page_leaves }
-import ./packet { Lane, Row, lanes, least_in, shrink }
+import ./packet { Row, lanes, least_in, shrink }
 import ./points { Points }
 import ./shell
 import ./tree { Branch, Leaf, Tree, Twig }
@@ -87,28 +88,14 @@ pub inline fn lanes_within(distances: Row, limit: F32) -> u64 {
   masks.bitmask_x16(lane => distances[lane] <= limit)
 }
 
-// The least distance to each of a leaf's triangles, in the tree's units.
-pub simd fn Surface.triangle_distances(self, leaf: Leaf, point: Position) -> Row {
-  @tree.page(leaf).packet(leaf % page_leaves, @positions).least_distances(point)
+pub inline fn nearest_lane(distances: Row) -> Int {
+  masks.first_set_bit(lanes_within(distances, least_in(distances)))
 }
 
-// Measures exactly those of a leaf's triangles that may beat `best`, starting with the likeliest.
-inline fn Surface.settle(self, leaf: Leaf, distances: Row, query: Query, edit best: Best) {
-  var left = lanes_within(distances, best.radius())
-  if left == 0 { return }
-
-  var lane = masks.first_set_bit(lanes_within(distances, least_in(distances)))
-  while left != 0 {
-    @measure(@tree.page(leaf).corners(leaf % page_leaves, lane), query, edit best)
-    left &= lanes_within(distances, best.radius()) & ~(u64(1) << lane)
-    lane = masks.first_set_bit(left)
-  }
-}
-
-inline fn Surface.measure(self, corners: Corners, query: Query, edit best: Best) {
-  triangle = @positions.triangle(corners)
-  if query.cone is some(cone) and not triangle.faces(cone) { return }
-  best.offer(Hit { corners, spot: triangle.closest_to(query.point.to_f64()) })
+// What a scaled square has to be within. One that has nearly vanished may have been rounded up a
+// lot.
+pub inline fn scaled_limit(radius: F32, scale: F32) -> F32 {
+  (radius * scale) * (radius * scale) + 1e-37
 }
 
 // The closest triangle within `reach`.
@@ -118,90 +105,76 @@ pub fn Surface.has_any_within(self, point: Position, reach: F64) -> Bool {
   @search(Query { point, cone: none }, reach, true) is not none
 }
 
-// A leaf, twig or branch that's still to be searched, and its least distance in the tree's units.
-data Pending { distance_squared: F64, number: u32, is_leaf: Bool }
+// One query's way through the tree. With `stops_early`, any triangle within reach will do.
+data Descent { query: Query, probe: Probe, stops_early: Bool, best: Best, radius: F32 }
 
-// Each level leaves at most fifteen waiting, and has an eighth as many members as the one below.
-const max_pending = 16 * 12
-
-// Goes down the nearest branch first. With `stops_early`, any triangle within `reach` will do.
-simd fn Surface.search(self, query: Query, reach: F64, stops_early: Bool) -> Hit? {
+fn Surface.search(self, query: Query, reach: F64, stops_early: Bool) -> Hit? {
   if @tree.branches.is_empty() { return none }
 
-  probe = Probe.of(query)
+  best = Best { distance_squared: reach * reach }
   farthest =
     (@tree.bounds.low.to_f64() - query.point.to_f64()).length() + @tree.bounds.size().length()
-  var best = Best { distance_squared: reach * reach }
-  var radius = F64(lesser(best.radius(), tree_radius(farthest))), scale = F32(1.0 / radius)
-  var pending = [Pending { distance_squared: 0.0, number: 0, is_leaf: false }; max_pending]
-  var count = 1
-  pending[0].number = u32(@tree.twigs.size + @tree.branches.size - 1)
-  while count > 0 {
-    count -= 1
-    Pending { distance_squared, number, is_leaf } = pending[count]
-    if distance_squared > radius * radius { continue }
+  radius = lesser(best.radius(), tree_radius(farthest))
+  var descent = Descent { query, probe: Probe.of(query), stops_early, best, radius }
+  @descend(@tree.twigs.size + @tree.branches.size - 1, edit descent)
+  descent.best.hit
+}
 
-    if is_leaf {
-      @settle(number, @triangle_distances(number, probe.point), query, edit best)
-      if best.hit is none { continue }
-      if stops_early { break }
-      (radius, scale) = (F64(best.radius()), 1.0 / best.radius())
-    } else if number < @tree.twigs.size {
-      twig = @tree.twigs[number]
-      distances = leaf_distances(twig, probe, scale)
-      push_near(
-        edit pending,
-        edit count,
-        lanes_within(distances, 1.0) & twig.used,
-        lane => Pending {
-          distance_squared: unscaled(distances[lane], radius),
-          number: twig.leaves[lane],
-          is_leaf: true,
-        },
-      )
+// Takes the children of a twig or a branch nearest first, since that usually rules out the others.
+simd fn Surface.descend(self, node: Size, edit descent: Descent) {
+  scale = 1.0 / descent.radius
+  is_twig = node < @tree.twigs.size
+  var distances: Row = [0.0; lanes]
+  if is_twig {
+    distances = leaf_distances(@tree.twigs[node], descent.probe, scale)
+  } else {
+    distances = child_distances(@tree.branches[node - @tree.twigs.size], descent.probe, scale)
+  }
+
+  used = if is_twig { @tree.twigs[node].used } else { @tree.branches[node - @tree.twigs.size].used }
+  var left = lanes_within(distances, 1.0) & used
+  while left != 0 and not (descent.stops_early and descent.best.hit is not none) {
+    nearest = nearest_lane(only(distances, left))
+    if is_twig {
+      @visit(@tree.twigs[node].leaves[nearest], edit descent)
     } else {
-      branch = @tree.branches[number - @tree.twigs.size]
-      distances = child_distances(branch, probe, scale)
-      push_near(
-        edit pending,
-        edit count,
-        lanes_within(distances, 1.0) & branch.used,
-        lane => Pending {
-          distance_squared: unscaled(distances[lane], radius),
-          number: u32(branch.first_child + lane),
-          is_leaf: false,
-        },
-      )
+      @descend(@tree.branches[node - @tree.twigs.size].first_child + nearest, edit descent)
     }
+
+    left &= lanes_within(distances, scaled_limit(descent.radius, scale)) & ~(u64(1) << nearest)
+  }
+}
+
+// Measures exactly those of a leaf's triangles that may be the best, starting with the likeliest.
+simd fn Surface.visit(self, leaf: Leaf, edit descent: Descent) {
+  hint.no_inline()
+  page = @tree.page(leaf)
+  packet = page.packet(leaf % page_leaves, @positions)
+  var left: u64 = 0xffff
+  if descent.query.cone is some(cone) {
+    left = masks.bitmask_x16(lane => packet.triangle(lane).faces(cone))
   }
 
-  best.hit
-}
+  if left == 0 { return }
 
-// A square that has nearly vanished may have been rounded up by a large share of itself.
-inline fn unscaled(distance_squared: F32, radius: F64) -> F64 {
-  (F64(distance_squared) - 1e-37) * (radius * radius)
-}
-
-// The nearest goes on top, since what it finds usually rules out the others.
-inline fn push_near(
-  edit pending: [Pending],
-  edit count: Int,
-  near: u64,
-  child_in: fn(Lane) -> Pending,
-) {
-  var left = near
-  first = count
+  distances = packet.least_distances(descent.probe.point)
+  left &= lanes_within(distances, descent.radius)
   while left != 0 {
-    child = child_in(masks.first_set_bit(left))
-    left = masks.clear_first_set_bit(left)
-    var at = count
-    while at > first and pending[at - 1].distance_squared < child.distance_squared {
-      pending[at] = pending[at - 1]
-      at -= 1
-    }
-
-    pending[at] = child
-    count += 1
+    lane = nearest_lane(only(distances, left))
+    corners = page.corners(leaf % page_leaves, lane)
+    spot = @positions.triangle(corners).closest_to(descent.query.point.to_f64())
+    descent.best.offer(Hit { corners, spot })
+    descent.radius = lesser(descent.radius, descent.best.radius())
+    left &= lanes_within(distances, descent.radius) & ~(u64(1) << lane)
   }
+}
+
+// Makes the distance infinite in each lane that has no bit in `kept`.
+inline fn only(distances: Row, kept: u64) -> Row {
+  var found: Row = [0.0; lanes]
+  for lane in 0..lanes {
+    found[lane] = if ((u32.wrap(kept) >> lane) & 1) != 0 { distances[lane] } else { F32.infinity() }
+  }
+
+  found
 }

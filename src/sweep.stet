@@ -8,7 +8,7 @@ import masks
 import vectors { vec3 }
 import ./bounds { Bounds, squared }
 import ./leaves { page_leaves }
-import ./packet { Packet, Positions, Row, lanes, least_in }
+import ./packet { Packet, Positions, Row, View, lanes }
 import ./search { Best, Hit, Probe, Query, Surface }
 import ./tree { Leaf }
 import ./triangle { Cone, Corners, Position, Spot, Vector }
@@ -42,6 +42,7 @@ pub type Sweep {
   near: List<Near> = [],
   pairs: List<Pair> = [],
   visits: List<Visit> = [],
+  views: List<View> = [],
   distances: List<Row> = [],  // For each visit, the least distance to each of its triangles.
   candidates: List<Candidate> = [],
 }
@@ -109,7 +110,7 @@ simd fn Sweep.search_within(edit self, aims: [Aim], edit best: [Best; lanes]) ->
   @visit_planned(probes)
   @candidates.clear()
   for at, edit distances in @distances {
-    lane = masks.first_set_bit(search.lanes_within(distances, least_in(distances)))
+    lane = search.nearest_lane(distances)
     distances[lane] = F32.infinity()
     @candidates.push(@candidate(@visits[at], lane))
   }
@@ -118,9 +119,7 @@ simd fn Sweep.search_within(edit self, aims: [Aim], edit best: [Best; lanes]) ->
 
   var radii: Row = [0.0; lanes], limits: Row = [0.0; lanes]
   for at in 0..lanes { radii[at] = best[at].radius() }
-  for at in 0..lanes {
-    limits[at] = (radii[at] * scale) * (radii[at] * scale) + 1e-37
-  }
+  for at in 0..lanes { limits[at] = search.scaled_limit(radii[at], scale) }
 
   @plan_rest(limits)
   @visit_planned(probes)
@@ -244,9 +243,14 @@ simd fn Sweep.visit_planned(edit self, probes: [Probe; lanes]) {
     tree.page(visit.leaf).prefetch_corners(visit.leaf % page_leaves, positions)
   }
 
-  for Visit { leaf, query } in visits {
-    @distances.push(@surface.triangle_distances(leaf, probes[query].point))
+  // In one loop, each visit's steps would wait for one another for too long.
+  @views.grow_to(visits.size, View {})
+  for at, Visit { leaf, query } in visits {
+    @views[at] =
+      tree.page(leaf).packet(leaf % page_leaves, positions).seen_from(probes[query].point)
   }
+
+  for view in @views[..visits.size] { @distances.push(view.least_distances()) }
 }
 
 inline fn Sweep.candidate(self, visit: Visit, lane: Int) -> Candidate {
