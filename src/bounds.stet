@@ -1,4 +1,4 @@
-// Boxes along the axes, and an order that keeps neighbors in them together.
+// Boxes along the axes, and the quick F32 arithmetic that the search's tree is made with.
 import vectors { vec3 }
 import ./triangle { Position, Vector }
 
@@ -55,28 +55,4 @@ pub fn Bounds.size(self) -> Vector { @high.to_f64() - @low.to_f64() }
 // How far apart two boxes are along each axis.
 pub inline fn Bounds.gap_to(self, other: Bounds) -> Position {
   highest(highest(@low - other.high, other.low - @high), Position.zero())
-}
-
-// A Morton curve through a box.
-pub data Curve { origin: Vector, cells_per_unit: F64 }
-
-const cells = 1 << 16
-
-pub fn Curve.through(box: Bounds) -> Curve {
-  Curve { origin: box.low.to_f64(), cells_per_unit: F64(cells) / box.size().max_abs_component() }
-}
-
-// How far along the curve a point is. One outside the box counts as on its side.
-pub inline fn Curve.code(self, point: Vector) -> Int {
-  cell = (point - @origin) * @cells_per_unit
-  Int(spread_bits(cell.x) | (spread_bits(cell.y) << 1) | (spread_bits(cell.z) << 2))
-}
-
-// Puts two zeros between the bits of a cell's number.
-inline fn spread_bits(cell: F64) -> u64 {
-  var bits = u64(cell.to_int_clamped(0, cells - 1))
-  bits = (bits | (bits << 16)) & 0x0000_ff00_00ff
-  bits = (bits | (bits << 8)) & 0x00f0_0f00_f00f
-  bits = (bits | (bits << 4)) & 0x0c30_c30c_30c3
-  (bits | (bits << 2)) & 0x2492_4924_9249
 }

@@ -6,7 +6,6 @@ import ./leaves { Leaves }
 import ./search { Query, Surface }
 import ./simplified { Simplified }
 import ./tree { Tree }
-import ./triangle { Corners }
 
 const smoothing_passes = 32
 
@@ -144,12 +143,13 @@ fn Holes.spread_inward(self, edit details: [Detail]) -> List<Bool> {
 fn closest_known(mesh: Simplified, is_gap: [Bool], loose: [u32]) -> List<u32> {
   if loose.is_empty() { return [] }
 
-  var points = List<Corners>()
+  var known = List<u32>()
   for vertex in mesh.order {
-    if mesh.sites[vertex] == vertex and not is_gap[vertex] { points.push([vertex; 3]) }
+    if mesh.sites[vertex] == vertex and not is_gap[vertex] { known.push(vertex) }
   }
 
-  tree = Tree.new(mesh.positions, Leaves.of_neighbors(mesh.positions, points))
+  tree =
+    Tree.new(mesh.positions, Leaves.of_neighbors(mesh.positions, known.size, at => [known[at]; 3]))
   surface = Surface { tree, positions: mesh.positions }
   parallel.map(loose, site => {
     hit = surface.closest(Query { point: mesh.positions.at(site), cone: none }, F64.infinity())

@@ -1,6 +1,7 @@
 import vectors { vec3, vec4 }
 import ./points { Points }
 import ./skin { Pull }
+import ./triangle { Corners }
 
 fn along_x(xs: [F32], take triangles: List<Corners>) -> Simplified {
   Simplified.of(Points.of(xs.map(x => vec3(x, 0.0, 0.0))), triangles, Points.empty())

@@ -3,7 +3,8 @@
 // Triangles that are together in a file are nearly always together in space, so they're taken as
 // they come. Only the strays, for which that isn't so, have to be sorted.
 import parallel
-import ./bounds { Bounds, Curve, greater, squared }
+import ./bounds { Bounds, greater, squared }
+import ./curve { Curve }
 import ./packet { Lane, Packet, lanes }
 import ./points { Points }
 import ./shell { Fit, Shell }
@@ -89,11 +90,19 @@ pub fn Leaves.of(positions: Points, triangles: [Corners]) -> Leaves {
 }
 
 // The same for triangles whose order is known to keep neighbors together, so that none is a stray.
-pub fn Leaves.of_neighbors(positions: Points, triangles: [Corners]) -> Leaves {
-  parts = parallel.map(triangles.chunks(page_triangles).list(), run => {
+pub inline fn Leaves.of_neighbors(
+  positions: Points,
+  count: Size,
+  corners_at: pure fn(Size) -> Corners,
+) -> Leaves {
+  parts = parallel.filled_by(count.ceil_div(page_triangles), number => {
+    first = number * page_triangles
+    run = List.filled_by(min(count - first, page_triangles), at => corners_at(first + at))
     var leaves = Leaves {}
-    spaced = spaced_at_jumps(positions, run) else copy run
-    for page in spaced.chunks(page_triangles) { leaves.add_page(positions, page, true) }
+    for page in (spaced_at_jumps(positions, run) else run).chunks(page_triangles) {
+      leaves.add_page(positions, page, true)
+    }
+
     leaves
   })
 
@@ -132,15 +141,19 @@ pub fn Leaves.is_empty(self) -> Bool { @pages.is_empty() and @strays.is_empty() 
 
 // Makes leaves of the strays, in the order of a curve through their centers.
 pub fn Leaves.gather_strays(edit self, positions: Points) {
-  curve = Curve.through(@bounds)
-  strays = @strays.take().flatten()
-  var coded = parallel.map(strays, corners => {
-    Triangle { a, b, c } = positions.triangle(corners)
-    (curve.code((a + b + c) / 3.0), corners)
+  var strays = List<Corners>()
+  strays.reserve_exact(@strays.sum(run => run.size))
+  for run in take @strays.take() { strays.extend(run) }
+
+  path = Curve.through(@bounds, strays.size)
+  var keys = parallel.filled_by(strays.size, at => {
+    for corner in strays.get(at + 8) else strays[at] { positions.prefetch(corner) }
+    Triangle { a, b, c } = positions.triangle(strays[at])
+    path.key((a + b + c) * (1.0 / 3.0), at)
   })
 
-  parallel.sort_by_int(edit coded, ((code, _)) => code)
-  @append(Leaves.of_neighbors(positions, parallel.map(coded, ((_, corners)) => corners)))
+  curve.sort(edit keys)
+  @append(Leaves.of_neighbors(positions, keys.size, at => strays[path.number(keys[at])]))
 }
 
 fn Leaves.add_page(edit self, positions: Points, triangles: [Corners], is_sorted: Bool) {

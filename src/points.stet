@@ -1,6 +1,7 @@
 // A list of positions, from which sixteen can be loaded into lanes quickly.
 import hint
 import vectors { vec3 }
+import ./bounds { Bounds }
 import ./packet { Lane, Packet, Positions, lanes }
 import ./triangle { Corners, Position, Triangle }
 
@@ -43,6 +44,12 @@ pub inline fn Points.triangle(self, corners: Corners) -> Triangle {
 }
 
 pub inline fn Points.prefetch(self, number: Size) { @coordinates.prefetch(3 * number) }
+
+pub fn Points.bounds(self) -> Bounds {
+  var box = bounds.empty
+  for number in 0..@size() { box = box.joined(Bounds.at(@at(number))) }
+  box
+}
 
 pub simd fn Points.first_not_finite(self) -> Size? {
   if @coordinates.count(each => not (each.abs() <= F32.max_value())) == 0 { return none }

@@ -3,7 +3,7 @@
 // The vertices at one position make a site. A texture seam or a hard edge has several, which belong
 // together though no face joins them. A site goes by the number of its first vertex.
 import parallel
-import ./bounds { Bounds, Curve }
+import ./curve { Curve, Key }
 import ./mesh { Mesh }
 import ./ply { Ply }
 import ./points { Points }
@@ -37,8 +37,10 @@ pub fn Simplified.of(
   take triangles: List<Corners>,
   take given_normals: Points,
 ) -> Simplified {
-  placed = along_curve(positions)
-  (sites, next_twins) = weld(positions, placed)
+  path = Curve.through(positions.bounds(), positions.size())
+  var keys = parallel.filled_by(positions.size(), at => path.key(positions.at(at).to_f64(), at))
+  curve.sort(edit keys)
+  (sites, next_twins) = weld(positions, keys, path)
   is_needed = sites_without_normals(sites, given_normals)
   face_normals = if is_needed.has(true) {
     face_normal_sums(positions, triangles, sites, is_needed)
@@ -46,7 +48,7 @@ pub fn Simplified.of(
     []
   }
 
-  order = placed.map(each => each.vertex)
+  order = keys.map(key => u32(path.number(key)))
   Simplified { positions, triangles, sites, order, next_twins, given_normals, face_normals }
 }
 
@@ -72,31 +74,19 @@ pub inline fn Simplified.leads_twins(self, vertex: Size) -> Bool {
   @next_twins[vertex] != 0 and @sites[vertex] == vertex
 }
 
-data Placed { code: Int, vertex: u32 }
-
-fn along_curve(positions: Points) -> List<Placed> {
-  var box = bounds.empty
-  for at in 0..positions.size() { box = box.joined(Bounds.at(positions.at(at))) }
-  curve = Curve.through(box)
-  var placed = parallel.filled_by(positions.size(), at => {
-    Placed { code: curve.code(positions.at(at).to_f64()), vertex: u32(at) }
-  })
-
-  parallel.sort_by_int(edit placed, each => each.code)
-  placed
-}
-
-// Vertices at one position have one code, so they only have to be looked for among those that do.
-fn weld(positions: Points, placed: [Placed]) -> (List<u32>, List<u32>) {
+// Vertices at one position have one place on the curve, so they only have to be looked for among
+// those that do.
+fn weld(positions: Points, keys: [Key], path: Curve) -> (List<u32>, List<u32>) {
   var sites = List.filled_by(positions.size(), at => u32(at))
   var next_twins = List.filled(positions.size(), u32(0)), cell = List<([u32; 3], u32)>(), start = 0
-  while start < placed.size {
+  while start < keys.size {
     var end = start + 1
-    while end < placed.size and placed[end].code == placed[start].code { end += 1 }
+    while end < keys.size and path.place(keys[end]) == path.place(keys[start]) { end += 1 }
     if end - start > 1 {
       cell.clear()
-      for each in placed[start..end] {
-        cell.push((position_key(positions.at(each.vertex)), each.vertex))
+      for key in keys[start..end] {
+        vertex = path.number(key)
+        cell.push((position_key(positions.at(vertex)), u32(vertex)))
       }
 
       cell.sort()

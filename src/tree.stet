@@ -2,11 +2,12 @@
 // for each of up to sixteen children: one around its triangles, and one around their unit normals.
 import parallel
 import vectors { vec3 }
-import ./bounds { Bounds, Curve }
+import ./bounds { Bounds }
+import ./curve { Curve, Key }
 import ./leaves { Leaves, Page, page_leaves }
 import ./packet { Lane, Positions, greatest_in, lanes, least_in, shrink }
 import ./points { Points }
-import ./shell { Shells }
+import ./shell { Shell, Shells }
 
 // A leaf's page times `page_leaves`, plus its place in that page.
 pub type Leaf = u32
@@ -55,67 +56,74 @@ pub inline fn Tree.page(self, leaf: Leaf) -> read Page { @pages[leaf / page_leav
 pub fn Tree.new(positions: Points, take from: Leaves) -> Tree {
   var all = from
   all.gather_strays(positions)
-  order = along_curve(all)
-  leaf_width = typical_width(all)
-  var starts = cuts(order.size, at => order[at].code)
-  twigs = parallel.filled_by(starts.size - 1, at => Twig.of(order[starts[at]..starts[at + 1]], all))
+  box = Bounds { low: all.bounds.low * shrink, high: all.bounds.high * shrink }
+  path = Curve.through(box, all.pages.size * page_leaves)
+  keys = sorted_keys(all, path)
+  var starts = cuts(keys.size, at => keys[at])
+  twigs = parallel.filled_by(starts.size - 1, at => {
+    for key in keys[starts[at + 1]..].first_items(lanes) {
+      all.shells[path.number(key) / page_leaves].prefetch(path.number(key) % page_leaves)
+    }
 
-  var level = parallel.filled_by(twigs.size, at => twigs[at].summary(order[starts[at]].code))
+    Twig.of(keys[starts[at]..starts[at + 1]], path, all)
+  })
+
+  var level = parallel.filled_by(twigs.size, at => twigs[at].summary(keys[starts[at]]))
   var branches = List<Branch>(), first_child = 0
   while level.size > 1 or (level.size == 1 and branches.is_empty()) {
-    starts = cuts(level.size, at => level[at].code)
+    starts = cuts(level.size, at => level[at].key)
     parents = parallel.filled_by(starts.size - 1, at => {
       Branch.of(level[starts[at]..starts[at + 1]], first_child + starts[at])
     })
 
     first_child += level.size
-    level = List.filled_by(parents.size, at => Summary {
+    level = parallel.filled_by(parents.size, at => Summary {
       corners: parents[at].corners.bounds(),
       normals: parents[at].normals.bounds(),
-      code: level[starts[at]].code,
+      key: level[starts[at]].key,
     })
 
     branches.append(parents)
   }
 
-  Tree { bounds: all.bounds, pages: take all.pages, twigs, branches, leaf_width }
+  Tree {
+    bounds: all.bounds,
+    pages: take all.pages,
+    twigs,
+    branches,
+    leaf_width: typical_width(all.shells),
+  }
 }
 
-fn typical_width(all: Leaves) -> F64 {
-  widths = all.shells.map(shells => shells[shells.size / 2].width()).sorted()
+fn typical_width(pages: [List<Shell>]) -> F64 {
+  widths = pages.map(shells => shells[shells.size / 2].width()).sorted()
   widths.get(widths.size / 2) else 0.0
 }
 
-data Placed { code: Int, leaf: Leaf }
-
-fn along_curve(all: Leaves) -> List<Placed> {
-  curve = Curve.through(Bounds { low: all.bounds.low * shrink, high: all.bounds.high * shrink })
+fn sorted_keys(all: Leaves, path: Curve) -> List<Key> {
   var starts: List<Int> = [0]
   for shells in all.shells { starts.push(starts[starts.size - 1] + shells.size) }
 
-  var order = List.filled(starts[starts.size - 1], Placed { code: 0, leaf: 0 })
-  parallel.parts(edit order, starts, (page, edit part) => {
+  var keys = List<Key>.filled(starts[starts.size - 1], 0)
+  parallel.parts(edit keys, starts, (page, edit part) => {
     for at, shell in all.shells[page] {
-      part[at] = Placed {
-        code: curve.code(shell.center.to_f64()),
-        leaf: Leaf(page * page_leaves + at),
-      }
+      part[at] = path.key(shell.center.to_f64(), page * page_leaves + at)
     }
   })
 
-  parallel.sort_by_int(edit order, placed => placed.code)
-  order
+  curve.sort(edit keys)
+  keys
 }
 
 // Where groups of up to sixteen items start, and where the last one ends. A group that's at least
 // half full ends at the curve's longest jump, since one that spanned the jump would have a large
 // box.
-inline fn cuts(count: Size, code_at: fn(Size) -> Int) -> List<Size> {
+inline fn cuts(count: Size, key_at: fn(Size) -> Key) -> List<Size> {
   var starts: List<Size> = [0], start = 0
   while count - start > lanes {
     var end = start, longest = 0
     for at in start + lanes / 2..=start + lanes {
-      jump = (code_at(at - 1) ^ code_at(at)).bit_width()
+      jump = (key_at(at - 1) ^ key_at(at)).bit_width()
       if jump >= longest { (end, longest) = (at, jump) }
     }
 
@@ -129,12 +137,12 @@ inline fn cuts(count: Size, code_at: fn(Size) -> Int) -> List<Size> {
 
 inline fn first_lanes(count: Size) -> u16 { u16((1 << count) - 1) }
 
-fn Twig.of(members: [Placed], all: Leaves) -> Twig {
+fn Twig.of(members: [Key], path: Curve, all: Leaves) -> Twig {
   require 1 <= members.size <= lanes
 
   var twig = Twig { shells: Shells {}, leaves: [0; lanes], used: first_lanes(members.size) }
   for lane in 0..lanes {
-    leaf = members[if lane < members.size { lane } else { 0 }].leaf
+    leaf = Leaf(path.number(members[if lane < members.size { lane } else { 0 }]))
     twig.shells.set(lane, all.shells[leaf / page_leaves][leaf % page_leaves])
     twig.leaves[lane] = leaf
   }
@@ -143,15 +151,15 @@ fn Twig.of(members: [Placed], all: Leaves) -> Twig {
 }
 
 // What a branch knows of one child, and where the child starts on the curve.
-data Summary { corners: Bounds, normals: Bounds, code: Int }
+data Summary { corners: Bounds, normals: Bounds, key: Key }
 
-simd fn Twig.summary(self, code: Int) -> Summary {
+simd fn Twig.summary(self, key: Key) -> Summary {
   corners = Boxes.of(lane => @shells.corner_bounds(lane))
   normals = Boxes.of(lane => @shells.normal_bounds(lane))
-  Summary { corners: corners.bounds(), normals: normals.bounds(), code }
+  Summary { corners: corners.bounds(), normals: normals.bounds(), key }
 }
 
-fn Branch.of(children: [Summary], first_child: Size) -> Branch {
+simd fn Branch.of(children: [Summary], first_child: Size) -> Branch {
   require 1 <= children.size <= lanes
 
   Branch {
