@@ -29,27 +29,59 @@ pub fn decode_even(declared: Element, bytes: [u8]) -> Element? {
   stride = try (row_end(declared, bytes, 0) catch _ { none })
   if bytes.size % stride != 0 { return none }
 
-  var block = declared.emptied(), offset = 0
+  var block = declared.emptied(), offset = 0, fields = List<Field>()
   rows = bytes.size / stride
   block.rows = rows
-  for edit column in block.columns {
+  for number, edit column in block.columns {
     var length = 1
     if column.length_kind is some(kind) {
-      lengths = every_row(bytes[offset..], stride, rows, kind.size)
-      if lengths[kind.size..] != lengths[..lengths.size - kind.size] { return none }
-      length = kind.load_length(lengths, 0) catch _ { return none }
+      if not is_same_in_every_row(bytes[offset..], stride, rows, kind) { return none }
+      length = kind.load_length(bytes, offset) catch _ { return none }
       column.ends = List.filled_by(rows, row => (row + 1) * length)
       offset += kind.size
     }
 
+    width = length * column.kind.size
     if column.need is :items | :signs {
-      column.bytes = every_row(bytes[offset..], stride, rows, length * column.kind.size)
+      column.bytes = List.filled(rows * width, 0)
+      fields.push(Field { column: number, offset, width })
     }
 
-    offset += length * column.kind.size
+    offset += width
+  }
+
+  tile = tile_size.ceil_div(stride)
+  for first in 0..rows by tile {
+    for Field { column, offset: at, width } in fields {
+      edit out = block.columns[column].bytes[first * width..]
+      copy_rows(
+        bytes[first * stride + at..],
+        stride,
+        edit out,
+        width,
+        min(tile, rows - first),
+        width,
+      )
+    }
   }
 
   block
+}
+
+// Where a column's items are in each row.
+data Field { column: Size, offset: Size, width: Size }
+
+// All the columns are copied for this many bytes of rows, while those are in the fastest cache.
+const tile_size = 16 * 1024
+
+fn is_same_in_every_row(bytes: [u8], stride: Size, rows: Size, kind: Kind) -> Bool {
+  var differences: u8 = 0
+  for at in 0..kind.size {
+    first = bytes[at]
+    for row in 0..rows { differences |= bytes[row * stride + at] ^ first }
+  }
+
+  differences == 0
 }
 
 // Decodes just the rows that are numbered in `wanted`, which is in order, of the `rows` in `bytes`.
@@ -74,13 +106,6 @@ pub fn pick(declared: Element, bytes: [u8], rows: Size, wanted: [Size]) -> Eleme
   decode(declared, kept)
 }
 
-// The first `width` bytes of each row.
-fn every_row(bytes: [u8], stride: Size, rows: Size, width: Size) -> List<u8> {
-  var out = List.filled(rows * width, u8(0))
-  copy_rows(bytes, stride, edit out, width, rows, width)
-  out
-}
-
 // Copies `width` bytes for each row. Each side has its own step from one row to the next.
 fn copy_rows(from: [u8], from_step: Size, edit to: [u8], to_step: Size, rows: Size, width: Size) {
   match width {
@@ -103,6 +128,8 @@ inline fn copy_each(
   rows: Size,
   width: Size,
 ) {
+  require (rows - 1) * from_step + width <= from.size, (rows - 1) * to_step + width <= to.size
+
   for row in 0..rows {
     to[row * to_step..row * to_step + width].copy_from(
       from[row * from_step..row * from_step + width]

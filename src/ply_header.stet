@@ -7,9 +7,9 @@ import ./text_rows { Lines }
 pub data Header { file: Ply, size: Size, line_count: Size }
 
 pub fn read(from: Source) -> Header {
-  var wanted = min(from.block_size, 4096)
+  var wanted = min(from.block_size, 4096), bytes = List<u8>()
   loop {
-    bytes = from.read(0, wanted)
+    from.read(0, wanted, edit bytes)
     is_all = bytes.size == from.size
     whole_lines = if is_all {
       bytes[..]

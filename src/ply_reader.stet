@@ -47,9 +47,9 @@ pub fn read_whole(take from: Source) -> Ply {
 // Checks every element that hasn't been scanned, and that nothing comes after them.
 pub fn Reader.finish(edit self) {
   @skip_to(@header.elements.size)
-  var at = @starts[@header.elements.size].at
+  var at = @starts[@header.elements.size].at, rest = List<u8>()
   while at < @source.size {
-    rest = @source.read(at, at + @source.block_size)
+    @source.read(at, at + @source.block_size, edit rest)
     if not rest.trim().is_empty() {
       fail Invalid { message: "there's more data than the header declares" }
     }
@@ -83,14 +83,13 @@ pub fn Reader.pick(
   declared = @header.elements[element]
   var empty = declared.emptied()
   empty.reserve(wanted.size())
-  picked = cores.fold(
+  picked = fold_blocks(
     spans,
-    :in_order,
     empty,
-    span => {
+    (span, edit bytes) => {
       rows = wanted.between(span.first_row, span.first_row + span.rows)
       if rows.is_empty() { return declared.emptied() }
-      bytes = @source.read(span.start, span.end)
+      @source.read(span.start, span.end, edit bytes)
       var block = match @header.format {
         :ascii => text_rows.pick(declared, bytes, span.rows, rows)
         :binary => binary_rows.pick(declared, bytes, span.rows, rows)
@@ -158,12 +157,11 @@ fn Reader.scan_from_start<S: Owned, R: Copy + Owned>(
     }
 
     progress.has_missed = false
-    progress = cores.fold(
+    progress = fold_blocks(
       wave,
-      :in_order,
       progress,
-      guess => {
-        (decoded, block) = try @decode(declared, guess, cursor)
+      (guess, edit bytes) => {
+        (decoded, block) = try @decode(declared, guess, cursor, edit bytes)
         some((decoded, digest(block)))
       },
       (edit so_far, take found) => {
@@ -179,6 +177,26 @@ fn Reader.scan_from_start<S: Owned, R: Copy + Owned>(
 
   if @starts.size == element + 1 { @starts.push(Cursor { ..progress.cursor, row: 0 }) }
   take progress.total
+}
+
+// Folds in order, on all cores. A core takes several blocks at a time, and reads them into one
+// buffer.
+fn fold_blocks<T, S: Owned, R: Copy + Owned, E: Copy>(
+  blocks: [T],
+  take initial: S,
+  work: concurrent fn(T, edit List<u8>) -> R fails E,
+  add: concurrent fn(edit S, take R),
+) -> S {
+  cores.fold(
+    blocks.chunks((blocks.size / 32).clamp(1, 8)).list(),
+    :in_order,
+    initial,
+    run => {
+      var bytes = List<u8>()
+      run.map(block => work(block, edit bytes))
+    },
+    (edit total, take results) => for found in take results { add(edit total, found) },
+  )
 }
 
 // Moves past a block, unless it runs into the next element.
@@ -232,9 +250,9 @@ fn Reader.walk_rows(self, declared: Element, cursor: Cursor) -> List<Guess> {
 
 // Steps over at least one row and at most `limit`. Returns where they end, and their number.
 fn Reader.walk_block(self, declared: Element, start: Size, limit: Size) -> (Size, Size) {
-  var wanted = min(@source.block_size, min(limit, @source.block_size) * 256)
+  var wanted = min(@source.block_size, min(limit, @source.block_size) * 256), bytes = List<u8>()
   loop {
-    bytes = @source.read(start, start + wanted)
+    @source.read(start, start + wanted, edit bytes)
     var at = 0, rows = 0
     while rows < limit and binary_rows.row_end(declared, bytes, at) is some(end) {
       (at, rows) = (end, rows + 1)
@@ -247,9 +265,15 @@ fn Reader.walk_block(self, declared: Element, start: Size, limit: Size) -> (Size
 }
 
 // Returns none if the guess is wrong. Only a block that's sure can say that the file is invalid.
-fn Reader.decode(self, declared: Element, guess: Guess, cursor: Cursor) -> (Decoded, Element)? {
+fn Reader.decode(
+  self,
+  declared: Element,
+  guess: Guess,
+  cursor: Cursor,
+  edit bytes: List<u8>,
+) -> (Decoded, Element)? {
   if @header.format is :binary {
-    bytes = @source.read(guess.start, guess.end)
+    @source.read(guess.start, guess.end, edit bytes)
     block = if guess.is_sure {
       binary_rows.decode(declared, bytes)
     } else {
@@ -259,29 +283,27 @@ fn Reader.decode(self, declared: Element, guess: Guess, cursor: Cursor) -> (Deco
     return (Decoded { size: bytes.size, line_count: 0, rows: block.rows }, block)
   }
 
-  (bytes, skipped) = @read_lines(guess)
-  var lines = Lines { rest: bytes[skipped..], number: cursor.line_count }
+  (start, end) = @read_lines(guess, edit bytes)
+  var lines = Lines { rest: bytes[start..end], number: cursor.line_count }
   block = text_rows.decode(declared, edit lines, declared.rows - cursor.row) catch e {
     if guess.is_sure { fail e }
     return none
   }
 
-  size = bytes.size - skipped - lines.rest.size
+  size = end - start - lines.rest.size
   (Decoded { size, line_count: lines.number - cursor.line_count, rows: block.rows }, block)
 }
 
-// Reads the lines that start in a guess. They come after the returned number of other bytes.
-fn Reader.read_lines(self, guess: Guess) -> (List<u8>, Size) {
+// Reads the lines that start in a guess, and returns where they are in `bytes`.
+fn Reader.read_lines(self, guess: Guess, edit bytes: List<u8>) -> (Size, Size) {
   from = guess.start - 1  // A line starts at the guess's first byte if this one ends a line.
-  var bytes = @source.read(from, guess.end + @source.block_size.ceil_div(512))
-  var last = min(guess.end - 1 - from, bytes.size)
-  first = bytes[..last].find('\n') else return ([], 0)
+  var extra = @source.block_size.ceil_div(512)
   loop {
-    last += bytes[last..].find_or_end('\n')
-    if last < bytes.size or from + last == @source.size { break }
-    bytes.append(@source.read(from + last, from + 2 * last))
+    @source.read(from, guess.end + extra, edit bytes)
+    last = min(guess.end - 1 - from, bytes.size)
+    first = bytes[..last].find('\n') else return (0, 0)
+    if bytes[last..].find('\n') is some(after) { return (first + 1, last + after + 1) }
+    if from + bytes.size == @source.size { return (first + 1, bytes.size) }
+    extra *= 8
   }
-
-  bytes.truncate(last + 1)
-  (bytes, first + 1)
 }

@@ -24,14 +24,17 @@ pub fn Source.open(path: Path) -> Source {
   Source { size: opened.size, block_size: default_block_size, storage: :disk(file, opened) }
 }
 
-// The bytes from `start` up to `end`, or up to the end of the file if that's sooner.
-pub fn Source.read(self, start: Size, end: Size) -> List<u8> {
+// Replaces `bytes` with those from `start` up to `end`, or up to the end of the file if that's
+// sooner. Using one list for many blocks saves clearing a new one for each.
+pub fn Source.read(self, start: Size, end: Size, edit bytes: List<u8>) {
   require start <= end, start <= @size
 
   count = min(end, @size) - start
+  bytes.truncate(count)
+  bytes.grow_to(count, 0)
   match @storage {
-    :memory(bytes) => copy bytes[start..start + count]
-    :disk(file, _) => file.read_exact(start, count) else fail @changed()
+    :memory(all) => bytes.copy_from(all[start..start + count])
+    :disk(file, _) => if file.read_at(start, edit bytes) < count { fail @changed() }
   }
 }
 
