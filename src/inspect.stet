@@ -92,12 +92,11 @@ fn number_places(shape: Simplified, flags: [u8]) -> List<u32> {
 
 // Gives each flagged site the lowest site of its patch.
 fn join_patches(shape: Simplified, is_flagged: [Bool], flagged: [u32]) -> List<u32> {
-  joining = parallel.filter(shape.triangles, ([a, b, c]) => {
-    Int(is_flagged[shape.sites[a]])
-        + Int(is_flagged[shape.sites[b]])
-        + Int(is_flagged[shape.sites[c]])
-      >= 2
-  })
+  joining = parallel
+    .map(shape.triangles, run => run.filter(corners => {
+      corners.count(corner => is_flagged[shape.sites[corner]]) >= 2
+    }))
+    .flatten()
 
   var leaders = List.filled(shape.size(), u32(0))
   for site in flagged { leaders[site] = site }

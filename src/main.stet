@@ -1,10 +1,11 @@
 // The command: reads the two meshes, and saves the finished one and the list to inspect.
 import cli
 import io
+import parallel
 import system
 import ./inspect { Inspection }
 import ./original { Original }
-import ./output
+import ./output { Output }
 import ./ply { Invalid }
 import ./ply_reader
 import ./simplified { Simplified }
@@ -60,16 +61,28 @@ fn refuse_same(first: cli.File, second: cli.File) {
   }
 }
 
-fn save(file: cli.File, pieces: [List<u8>]) {
-  io.save_with(file.path(), add => for piece in pieces { add(piece) }) catch e {
-    // A device can only be written whole.
-    if e.reason is :invalid { return save_whole(file, pieces.flatten()) }
-    fail Failure { exit_code: not_saved, message: "{e}" }
-  }
+fn not_written(problem: io.Error) -> Failure {
+  Failure { exit_code: not_saved, message: "{problem}" }
 }
 
-fn save_whole(file: cli.File, bytes: [u8]) {
-  io.save(file.path(), bytes) catch e { fail Failure { exit_code: not_saved, message: "{e}" } }
+fn save(file: cli.File, bytes: [u8]) {
+  io.save(file.path(), bytes) catch e { fail not_written(e) }
+}
+
+// How many pieces of the mesh are encoded at once. The disk works on one batch during the next.
+const batch_size = 16
+
+fn save_mesh(file: cli.File, mesh: Output) {
+  io.save_with(file.path(), add => {
+    for batch in mesh.piece_numbers().chunks(batch_size) {
+      for piece in parallel.map(batch, number => mesh.piece(number)) { add(piece) }
+    }
+  }) catch e {
+    if e.reason is not :invalid { fail not_written(e) }
+
+    // A device can only be written whole.
+    save(file, mesh.piece_numbers().flat_map(number => mesh.piece(number)))
+  }
 }
 
 // Returns a line that sums up the result.
@@ -105,12 +118,11 @@ fn run(options: Options) -> Text {
   }
 
   inspection = Inspection.of(to, finished)
-  pieces = output.encode(file, finished, inspection.flags, limits.bones, has_colors)
 
   // The report comes first, so that a new mesh never stands beside an old list.
-  save_whole(options.report, inspection.csv(to, finished))
+  save(options.report, inspection.csv(to, finished))
   refuse_same(options.out, options.report)
-  save(options.out, pieces)
+  save_mesh(options.out, Output.new(file, finished, inspection.flags, limits.bones, has_colors))
 
   filled = inspection.count_with(inspect.filled_bit)
   places = inspection.place_count().with_noun("place", "places")

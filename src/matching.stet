@@ -18,9 +18,7 @@ const run_size = 512
 data Surfaces { allowed: Surface, excluded: Surface, reach: F64, min_cosine: F64 }
 
 // This takes the shape so that its memory is free for what comes next.
-pub fn match_all(take from: Shape, to: Simplified, reach: F64, degrees: F64) -> List<Match> {
-  claim result.size == to.size()
-
+fn match_runs(take from: Shape, to: Simplified, reach: F64, degrees: F64) -> List<List<Match>> {
   surfaces = Surfaces {
     allowed: Surface { tree: from.allowed, positions: from.positions },
     excluded: Surface { tree: from.excluded, positions: from.positions },
@@ -28,7 +26,13 @@ pub fn match_all(take from: Shape, to: Simplified, reach: F64, degrees: F64) -> 
     min_cosine: degrees.to_radians().cos(),
   }
 
-  found = parallel.map(to.order.chunks(run_size).list(), run => surfaces.match_run(to, run))
+  parallel.map(to.order.chunks(run_size).list(), run => surfaces.match_run(to, run))
+}
+
+pub fn match_all(take from: Shape, to: Simplified, reach: F64, degrees: F64) -> List<Match> {
+  claim result.size == to.size()
+
+  found = match_runs(from, to, reach, degrees)
   var places = List.filled(to.size(), u32(0))
   for at, vertex in to.order { places[vertex] = u32(at) }
   parallel.filled_by(

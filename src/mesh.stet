@@ -1,19 +1,25 @@
 // The shape of a mesh, from the rows of a PLY file.
+import parallel
 import vectors { vec3 }
-import ./ply { Column, Element, Invalid, Ply }
+import ./ply { Blocks, Column, Element, Invalid }
 import ./points { Points }
-import ./triangle { Corners, Triangle }
+import ./triangle { Corners }
 
-pub data Mesh { positions: Points, triangles: List<Corners> }
+// The triangles are in runs, one for each block of faces.
+pub data Mesh { positions: Points, triangles: List<List<Corners>> }
 
-pub inline fn Mesh.triangle(self, corners: Corners) -> Triangle { @positions.triangle(corners) }
+pub fn Mesh.from_ply(file: Blocks) -> Mesh {
+  indices = indices_column(file.header.element("face"))
+  positions = vertex_vectors(file, ["x", "y", "z"])
+  triangles = parallel.map(file.of("face"), block => {
+    found = Triangles.of(block.rows.columns[indices], positions) catch e {
+      fail e.invalid("face", block.first_row)
+    }
 
-pub fn Mesh.from_ply(file: Ply) -> Mesh {
-  faces = file.element("face")
-  indices = faces.columns[indices_column(faces)]
-  positions = vertex_vectors(file.element("vertex"), ["x", "y", "z"])
-  found = Triangles.of(indices, positions) catch e { fail e.invalid("face", 0) }
-  Mesh { triangles: take found.corners, positions }
+    take found.corners
+  })
+
+  Mesh { positions, triangles }
 }
 
 // A problem in a block of rows, whose place in the file isn't known yet.
@@ -39,9 +45,17 @@ pub fn vector_columns(vertices: Element, names: [Str; 3]) -> [Size; 3] {
 }
 
 // Reads three properties as one vector for each vertex.
-pub fn vertex_vectors(vertices: Element, names: [Str; 3]) -> Points {
+pub fn vertex_vectors(file: Blocks, names: [Str; 3]) -> Points {
+  vertices = file.header.element("vertex")
   columns = vector_columns(vertices, names)
-  vectors_in(vertices, columns) catch e { fail e.invalid("vertex", 0) }
+  parts = parallel.map(file.of("vertex"), block => {
+    vectors_in(block.rows, columns) catch e { fail e.invalid("vertex", block.first_row) }
+  })
+
+  var all = Points.empty()
+  all.reserve(vertices.rows)
+  for part in parts { all.extend(part) }
+  all
 }
 
 pub simd fn vectors_in(block: Element, columns: [Size; 3]) -> Points {

@@ -6,18 +6,18 @@ test "triangles and quads are read" {
   file = samples.file("x y z", square, "0 1 2 3 0, 3 2 1 0")
   mesh = Mesh.from_ply(file)
   expect mesh.positions.at(2) == vec3(1.0, 1.0, 0.0)
-  expect mesh.triangles == [[0, 1, 2], [0, 2, 3], [3, 2, 1]]
-  expect Triangles.of(file.element("face").columns[0], mesh.positions).faces == [0, 0, 1]
+  expect mesh.triangles.flatten() == [[0, 1, 2], [0, 2, 3], [3, 2, 1]]
+  expect Triangles.of(file.of("face")[0].rows.columns[0], mesh.positions).faces == [0, 0, 1]
 }
 
 test "both halves of a concave quad face its way, whichever corner comes first" {
   face = each("0 1 2 3 0", "1 2 3 0 0", "2 3 0 1 0", "3 0 1 2 0")
   mesh = Mesh.from_ply(samples.file("x y z", "0 0 0, 4 0 0, 1 1 0, 0 4 0", face))
-  expect mesh.triangles.all(corners => mesh.triangle(corners).normal().z > 0.0)
+  expect mesh.triangles.flatten().all(corners => mesh.positions.triangle(corners).normal().z > 0.0)
 }
 
 fn problem_after_replacing(part: Str, by: Str) -> Text {
-  file = samples.parse(samples.text("x y z", square, "0 1 2 0").replace(part, by))
+  file = samples.blocks(samples.text("x y z", square, "0 1 2 0").replace(part, by))
   _ = Mesh.from_ply(file) catch e { return e.message }
   "none"
 }

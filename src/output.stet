@@ -1,51 +1,65 @@
 // Adds the transferred detail to the simplified mesh's file.
-import parallel
 import ./palette { channel_names, is_numbered }
-import ./ply { Column, Element, Ply }
+import ./ply { Block, Blocks, Column, Element, Ply }
 import ./ply_writer
 import ./skin { BoneLimit, unused }
 import ./transfer { Finished }
 
 const flags_name = "inspect"
 
-// Some rows of one element.
-data Block { element: Size, start: Size, end: Size }
-
-// The finished mesh's file, in pieces of at most `block_rows` rows.
-pub fn encode(
-  file: Ply,
+// The finished mesh's file, which is encoded a piece at a time. The header is piece 0.
+pub type Output {
+  header: read Ply,
+  blocks: List<read Block>,
   finished: [Finished],
   flags: [u8],
   slots: BoneLimit,
   has_colors: Bool,
-  block_rows: Size = 4096,
-) -> List<List<u8>> {
-  require block_rows > 0
+}
+  claim every vertex in @finished { vertex.skin.count <= @slots }
+
+pub fn Output.new(
+  file: Blocks,
+  finished: [Finished],
+  flags: [u8],
+  slots: BoneLimit,
+  has_colors: Bool,
+) -> Output {
   proved require every vertex in finished { vertex.skin.count <= slots }
 
-  var declared = Ply { format: file.format, comments: file.comments }, blocks = List<Block>()
-  for number, element in file.elements {
-    var columns = element.emptied()
-    if element.name == "vertex" { add_detail(edit columns, [], [], slots, has_colors) }
-    declared.elements.push(Element { ..columns, rows: element.rows })
-    if element.columns.is_empty() { continue }
-    for start in 0..element.rows by block_rows {
-      blocks.push(Block { element: number, start, end: min(start + block_rows, element.rows) })
-    }
+  var blocks = List<read Block>()
+  for element in file.elements {
+    for block in element { blocks.push(block) }
   }
 
-  var pieces = parallel.map(blocks, span => {
-    Block { element, start, end } = span
-    var block = file.elements[element].part(start, end)
-    if block.name == "vertex" {
-      add_detail(edit block, finished[start..end], flags[start..end], slots, has_colors)
-    }
+  Output { header: file.header, blocks, finished, flags, slots, has_colors }
+}
 
-    ply_writer.rows(block, file.format)
-  })
+pub fn Output.piece_numbers(self) -> List<Int> {
+  List.filled_by(@blocks.size + 1, number => number)
+}
 
-  pieces.insert(0, ply_writer.header(declared))
-  pieces
+pub fn Output.piece(self, number: Size) -> List<u8> {
+  if number == 0 { return @encode_header() }
+
+  block = @blocks[number - 1]
+  if block.rows.name != "vertex" { return ply_writer.rows(block.rows, @header.format) }
+  var vertices = copy block.rows
+  (start, end) = (block.first_row, block.first_row + vertices.rows)
+  add_detail(edit vertices, @finished[start..end], @flags[start..end], @slots, @has_colors)
+  ply_writer.rows(vertices, @header.format)
+}
+
+fn Output.encode_header(self) -> List<u8> {
+  var header = copy @header
+  for edit element in header.elements {
+    if element.name != "vertex" { continue }
+    var columns = element.emptied()
+    add_detail(edit columns, [], [], @slots, @has_colors)
+    element.columns = take columns.columns
+  }
+
+  ply_writer.header(header)
 }
 
 // Replaces any colors, weights and flags that the vertices had, and keeps their other properties.

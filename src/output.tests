@@ -5,7 +5,8 @@ import ./skin { Pull, Skin }
 
 // The properties of a vertex that had stale detail, after it's given two bones.
 fn properties_with(slots: BoneLimit, has_colors: Bool) -> Text {
-  var file = samples.file("x red s bone7 weight7 inspect boneless", "1 2 0.5 3 4 5 6", "")
+  var file =
+    samples.parse(samples.text("x red s bone7 weight7 inspect boneless", "1 2 0.5 3 4 5 6", ""))
   skin = Skin.of([Pull { bone: 300, strength: 4 }, Pull { bone: 2, strength: 1 }], slots)
   vertex = Finished { origin: :filled(:too_far), color: [10, 20, 30, 40], skin, lost_share: 0.0 }
   add_detail(edit file.element("vertex"), [vertex], [1], slots, has_colors)
@@ -24,8 +25,8 @@ test "a vertex keeps its color if the original has none" {
 
 test "it makes no difference where the output is cut into blocks" (seed: u32) {
   var rng = random.new(seed)
-  file = samples.parse(scenes.generate(edit rng, 4).simplified)
-  count = file.element("vertex").rows
+  bytes = scenes.generate(edit rng, 4).simplified
+  count = samples.parse(bytes).element("vertex").rows
   finished = List.filled_by(count, at => Finished {
     origin: :direct(0.0),
     color: [u8.wrap(at); 4],
@@ -34,6 +35,11 @@ test "it makes no difference where the output is cut into blocks" (seed: u32) {
   })
 
   flags = rng.bytes(count)
-  expect encode(file, finished, flags, 2, true, rng.between(1, 40)).flatten()
-    == encode(file, finished, flags, 2, true).flatten()
+  encoded = [rng.between(1, 900), 1 << 20].map(block_size => {
+    file = samples.blocks(bytes, block_size)
+    output = Output.new(file, finished, flags, 2, true)
+    output.piece_numbers().flat_map(number => output.piece(number))
+  })
+
+  expect encoded[0] == encoded[1]
 }

@@ -132,24 +132,6 @@ pub fn Element.emptied(self) -> Element {
   Element { name: @name, rows: 0, columns }
 }
 
-// A copy of the rows from `start` up to `end`.
-pub fn Element.part(self, start: Size, end: Size) -> Element {
-  var part = @emptied()
-  part.rows = end - start
-  if start == end { return part }
-
-  for at, edit column in part.columns {
-    whole = @columns[at]
-    (first, last) = (whole.span(start).0, whole.span(end - 1).1)
-    column.bytes = copy whole.bytes[first * column.kind.size..last * column.kind.size]
-    if column.length_kind is not none {
-      column.ends = whole.ends[start..end].map(each => each - first)
-    }
-  }
-
-  part
-}
-
 // Drops any items that come after the last of its `rows`.
 pub fn Element.drop_partial_rows(edit self) {
   for edit column in @columns {
@@ -216,3 +198,13 @@ pub fn Ply.place_of(self, name: Str) -> Size {
 }
 
 pub fn Ply.element(self, name: Str) -> edit Element fails Invalid { @elements[@place_of(name)] }
+
+// A whole file, in the blocks that it was read in.
+pub data Blocks {
+  header: Ply,  // Its columns are empty.
+  elements: List<List<Block>>,
+}
+
+pub data Block { first_row: Size, rows: Element }
+
+pub fn Blocks.of(self, name: Str) -> [Block] { @elements[@header.place_of(name)] }

@@ -5,7 +5,7 @@
 // and starts the next wave there.
 import cores
 import ./binary_rows
-import ./ply { Element, Invalid, Need, Ply }
+import ./ply { Block, Blocks, Element, Invalid, Need, Ply }
 import ./ply_header
 import ./row_set { RowSet }
 import ./source { Source }
@@ -29,19 +29,19 @@ pub fn Reader.new(take from: Source) -> Reader {
   Reader { source: from, header: header.file, starts: [start] }
 }
 
-pub fn read_whole(take from: Source) -> Ply {
+pub fn read_whole(take from: Source) -> Blocks {
   var reader = Reader.new(from)
-  var file = copy reader.header
-  for number, edit element in file.elements {
-    if element.columns.is_empty() { continue }
-    var empty = element.emptied()
-    empty.reserve(reader.most_rows(number))
-    element =
-      reader.scan(number, empty, block => block, (edit whole, _, take block) => whole.extend(block))
-  }
+  elements = List.filled_by(reader.header.elements.size, number => {
+    reader.scan(
+      number,
+      List<Block>(),
+      rows => rows,
+      (edit blocks, span, take rows) => { blocks.push(Block { first_row: span.first_row, rows }) },
+    )
+  })
 
   reader.finish()
-  file
+  Blocks { header: take reader.header, elements }
 }
 
 // Checks every element that hasn't been scanned, and that nothing comes after them.

@@ -1,4 +1,3 @@
-import io
 import random
 import ./plain/reader as plain
 import ./samples { parse }
@@ -102,13 +101,7 @@ type Outcome = decoded(Ply) | refused(Text)
 
 fn compare_with_plain(bytes: [u8], block_size: source.BlockSize) {
   expected: Outcome = :decoded(plain.parse(bytes)) catch e { :refused(e.message) }
-  found: Outcome = :decoded(read_whole(Source.of(bytes, block_size))) catch e {
-    match e {
-      Invalid(problem) => :refused(problem.message)
-      io.Error(_) => panic("it's in memory")
-    }
-  }
-
+  found: Outcome = :decoded(parse(bytes, block_size)) catch e { :refused(e.message) }
   expect found == expected
 }
 

@@ -2,15 +2,9 @@ import ./plain/writer as plain
 import ./ply { Kind }
 import ./samples
 
-// Cuts each element in two, as the program cuts it into blocks.
+// Each element is one block.
 fn encode(file: Ply) -> List<u8> {
-  var out = header(file)
-  for element in file.elements {
-    out.append(rows(element.part(0, element.rows / 2), file.format))
-    out.append(rows(element.part(element.rows / 2, element.rows), file.format))
-  }
-
-  out
+  header(file) + file.elements.flat_map(element => rows(element, file.format))
 }
 
 test "a text file is written as it was read" {

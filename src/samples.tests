@@ -1,8 +1,8 @@
 // Builds small PLY files for the tests.
 import io
-import ./ply { Ply }
+import ./ply { Blocks, Ply }
 import ./ply_reader
-import ./source { Source }
+import ./source { BlockSize, Source }
 
 fn declaration(name: Str) -> Text {
   is_color = name is "red" | "green" | "blue" | "alpha"
@@ -25,8 +25,23 @@ pub fn text(names: Str, vertices: Str, faces: Str) -> Text {
   out + vertex_rows.join("") + face_rows.join("")
 }
 
-pub fn file(names: Str, vertices: Str, faces: Str) -> Ply { parse(text(names, vertices, faces)) }
+pub fn file(names: Str, vertices: Str, faces: Str) -> Blocks {
+  blocks(text(names, vertices, faces))
+}
 
-pub fn parse(bytes: [u8]) -> Ply {
-  ply_reader.read_whole(Source.of(bytes)) catch io.Error(_) { panic("it's in memory") }
+pub fn blocks(bytes: [u8], block_size: BlockSize = 1 << 20) -> Blocks {
+  ply_reader.read_whole(Source.of(bytes, block_size)) catch io.Error(_) { panic("it's in memory") }
+}
+
+// Joins each element's blocks into one.
+pub fn parse(bytes: [u8], block_size: BlockSize = 1 << 20) -> Ply {
+  Blocks { header, elements } = blocks(bytes, block_size)
+  var whole = header
+  for number, edit element in whole.elements {
+    if element.columns.is_empty() { continue }
+    element.rows = 0
+    for block in elements[number] { element.extend(block.rows) }
+  }
+
+  whole
 }

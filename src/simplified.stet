@@ -5,13 +5,14 @@
 import parallel
 import ./curve { Curve, Key }
 import ./mesh { Mesh }
-import ./ply { Ply }
+import ./packet { lanes }
+import ./ply { Blocks }
 import ./points { Points }
 import ./triangle { Corners, Position, Vector }
 
 pub type Simplified {
   pub readonly positions: Points,
-  pub readonly triangles: List<Corners>,
+  pub readonly triangles: List<List<Corners>>,
   pub readonly sites: List<u32>,  // One for each vertex.
   pub readonly order: List<u32>,  // All the vertices, with those that are near each other together.
   next_twins: List<u32>,          // The next vertex of the same site, or 0 after its last.
@@ -19,12 +20,12 @@ pub type Simplified {
   face_normals: List<Vector>,     // There are none if the file's will all do.
 }
 
-pub fn Simplified.from_ply(file: Ply) -> Simplified {
+pub fn Simplified.from_ply(file: Blocks) -> Simplified {
   Mesh { positions, triangles } = Mesh.from_ply(file)
-  rows = file.element("vertex")
-  has_normals = rows.columns.any(column => column.name is "nx" | "ny" | "nz")
+  has_normals =
+    file.header.element("vertex").columns.any(column => column.name is "nx" | "ny" | "nz")
   given_normals = if has_normals {
-    mesh.vertex_vectors(rows, ["nx", "ny", "nz"])
+    mesh.vertex_vectors(file, ["nx", "ny", "nz"])
   } else {
     Points.empty()
   }
@@ -34,7 +35,7 @@ pub fn Simplified.from_ply(file: Ply) -> Simplified {
 
 pub fn Simplified.of(
   take positions: Points,
-  take triangles: List<Corners>,
+  take triangles: List<List<Corners>>,
   take given_normals: Points,
 ) -> Simplified {
   path = Curve.through(positions.bounds(), positions.size())
@@ -114,7 +115,7 @@ pub data Edge { from: u32, to: u32 }
 // Each edge that leads from a wanted site to another site, once, in order.
 pub fn Simplified.edges_from(self, is_wanted: [Bool]) -> List<Edge> {
   var edges = parallel
-    .map(@triangles.chunks(1 << 14).list(), triangles => {
+    .map(@triangles, triangles => {
       var found = List<Edge>()
       for [first, second, third] in triangles {
         (a, b, c) = (@sites[first], @sites[second], @sites[third])
@@ -169,27 +170,45 @@ fn sites_without_normals(sites: [u32], given_normals: Points) -> List<Bool> {
 // the sites that lack a normal get sums.
 fn face_normal_sums(
   positions: Points,
-  triangles: [Corners],
+  runs: [List<Corners>],
   sites: [u32],
   is_needed: [Bool],
 ) -> List<Vector> {
   // Each part goes through all the triangles, so that a vertex adds up its faces in their order.
   var sums = List.filled(positions.size(), Vector.zero())
   sums.parallel_chunks(max(positions.size().ceil_div(8), 1024), (first, edit part) => {
-    for [a, b, c] in triangles {
-      if min(a, min(b, c)) >= first + part.size or max(a, max(b, c)) < first { continue }
-      for corners in [[a, b, c], [b, c, a], [c, a, b]] {
-        if not (first <= corners[0] < first + part.size and is_needed[sites[corners[0]]]) {
-          continue
+    var wedges = List<Corners>()
+    for triangles in runs {
+      wedges.clear()
+      for [a, b, c] in triangles {
+        for corners in [[a, b, c], [b, c, a], [c, a, b]] {
+          if first <= corners[0] < first + part.size and is_needed[sites[corners[0]]] {
+            wedges.push(corners)
+          }
         }
-
-        turned = positions.triangle(corners)
-        normal = turned.normal()
-        angle = normal.length().atan2((turned.b - turned.a).dot(turned.c - turned.a))
-        part[corners[0] - first] += normal.normalize_or_zero() * angle
       }
+
+      add_wedges(positions, wedges, first, edit part)
     }
   })
 
   sums
+}
+
+// Adds each triangle to the sum of its first corner. `sums` start at vertex `first`.
+simd fn add_wedges(positions: Points, wedges: [Corners], first: Size, edit sums: [Vector]) {
+  for group in wedges.chunks(lanes) {
+    packet = positions.packet((lane, k) => group[min(lane, group.size - 1)][k])
+    var sines = [0.0; lanes], cosines = [0.0; lanes], angles = [0.0; lanes]
+    for lane in 0..lanes {
+      turned = packet.triangle(lane)
+      (sines[lane], cosines[lane]) =
+        (turned.normal().length(), (turned.b - turned.a).dot(turned.c - turned.a))
+    }
+
+    for lane in 0..lanes { angles[lane] = sines[lane].atan2(cosines[lane]) }
+    for lane, corners in group {
+      sums[corners[0] - first] += packet.triangle(lane).normal().normalize_or_zero() * angles[lane]
+    }
+  }
 }

@@ -140,7 +140,7 @@ fn outcome(scene: scenes.Scene, block_size: source.BlockSize) -> Outcome {
     return :refused(e.message)
   }
 
-  to = Simplified.from_ply(samples.parse(scene.simplified))
+  to = Simplified.from_ply(samples.blocks(scene.simplified, block_size))
   finished = run(from, to, Limits {
     bones: 4,
     distance: none,
@@ -153,7 +153,7 @@ fn outcome(scene: scenes.Scene, block_size: source.BlockSize) -> Outcome {
 }
 
 // main.tests compares the result from one block with the plain version's.
-test "it makes no difference where the original is cut into blocks" (seed: u32) {
+test "it makes no difference where the meshes are cut into blocks" (seed: u32) {
   var rng = random.new(seed)
   var scene = scenes.generate(edit rng, rng.between(2, 14))
   if rng.chance(0.4) { scenes.damage(edit rng, edit scene.original) }
