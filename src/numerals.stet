@@ -1,6 +1,5 @@
 // Writes numbers as interpolation does, but straight into a buffer. Each function writes a space
 // after its number, returns the size of both, and may leave rubbish in the rest of its room.
-import hint
 
 // Enough for any F64.
 pub const room = 32
@@ -17,7 +16,6 @@ inline fn digits_of(first_four: u64, last_four: u64) -> u64 {
 }
 
 fn put_text(text: Str, edit out: [u8]) -> Size {
-  hint.no_inline()
   out[..text.size].copy_from(text.bytes)
   out[text.size] = ' '
   text.size + 1

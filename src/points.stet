@@ -1,5 +1,4 @@
 // A list of positions, from which sixteen can be loaded into lanes quickly.
-import hint
 import vectors { vec3 }
 import ./bounds { Bounds }
 import ./packet { Lane, Packet, Positions, lanes }
@@ -69,7 +68,6 @@ pub inline fn Points.packet_near(self, base: Size, corners: [[u16; 3]; lanes]) -
 }
 
 simd fn packet_at_end(coordinates: [F32], corners: [[u16; 3]; lanes]) -> Packet {
-  hint.no_inline()
   packet_from(coordinates, (lane, k) => corners[lane][k])
 }
 

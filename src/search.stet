@@ -2,7 +2,6 @@
 //
 // The tree's F32s only rule triangles out. Those that are left are measured exactly, so the answer
 // doesn't depend on the shape of the tree.
-import hint
 import masks
 import ./bounds { Bounds, lesser, squared }
 import ./leaves { page_leaves }
@@ -147,7 +146,6 @@ simd fn Surface.descend(self, node: Size, edit descent: Descent) {
 
 // Measures exactly those of a leaf's triangles that may be the best, starting with the likeliest.
 simd fn Surface.visit(self, leaf: Leaf, edit descent: Descent) {
-  hint.no_inline()
   page = @tree.page(leaf)
   packet = page.packet(leaf % page_leaves, @positions)
   var left: u64 = 0xffff

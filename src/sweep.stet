@@ -3,7 +3,6 @@
 // A point is usually about as far from the surface as the points before it. So one walk of the tree
 // finds the leaves within that radius of them all, and each step after it asks for the memory that
 // the next will need. A point that has nothing so close gets a search of its own.
-import hint
 import masks
 import vectors { vec3 }
 import ./bounds { Bounds, squared }
@@ -232,7 +231,6 @@ inline fn Sweep.plan_rest(edit self, limits: Row) {
 // Makes the visits that haven't been made. Each step is done for them all before the next, so that
 // the memory that it asked for has time to come.
 simd fn Sweep.visit_planned(edit self, probes: [Probe; lanes]) {
-  hint.no_inline()
   (tree, positions) = (@surface.tree, @surface.positions)
   visits = @visits[@distances.size..]
   for visit in visits {
@@ -262,7 +260,6 @@ inline fn Sweep.candidate(self, visit: Visit, lane: Int) -> Candidate {
 
 // Measures the candidates exactly, with one in each lane.
 simd fn Sweep.measure_candidates(edit self, aims: [Aim], edit best: [Best; lanes]) {
-  hint.no_inline()
   count = @candidates.size
   @candidates.grow_to(count.round_up(lanes), @candidates.last() else return)
   for first in 0..count by lanes {
