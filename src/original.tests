@@ -1,3 +1,6 @@
+import io
+import sim
+import system
 import ./detail { Detail }
 import ./samples
 import ./search { Hit }
@@ -76,5 +79,28 @@ test "a bone that's stored as a float has to be whole" {
   text = sample().replace("int bone", "float bone").replace("5 51", "5.5 51")
   expect original_of(text, [7]) fails Invalid {
     message: "vertex 1 has a bone that isn't from 0 to 65535",
+  }
+}
+
+test "a large file that changes between its two readings is refused" {
+  with Fs, Disk, FileInfo, FileControl = system.FakeDisk.new() {
+    path: Path = "original.ply"
+    padding = "\n".repeat(1 << 19)
+    io.save(path, "{sample()}{padding}".bytes)
+    original = Original.read(Source.open(path), [7])
+    expect original.stored.palette(RowSet.of_bits([0b111])).details([middle])
+      == [detail_in_middle(sample(), [7])]
+
+    // It's the same size, and still valid.
+    sim.sleep(1s)
+    file = io.open_to_write(path)
+    file.write_at(0, "{sample().replace("200", "100")}".bytes)
+    file.close()
+    _ = original.stored.palette(RowSet.of_bits([0b111])) catch e {
+      expect e.reason is :changed
+      return
+    }
+
+    panic("the old shape was given the new colors")
   }
 }

@@ -31,7 +31,8 @@ test "odd words are read as they would be alone" {
   words =
     "0 -0 +0 - . -. 5. .5 -.5 1.2.3 1..2 --1 1- 1-2 0-.5 1e5 1e-7 1e99 nan -inf 0x1 1,5 1/2 1:2 "
       + "127 128 -128 -129 255 256 32767 32768 65535 65536 9999999 10000000 -999999 -1000000 "
-      + "999999999 -999999999 1000000000 02000000000 1.5- 1.-5 -1.-5 1.5e 1e.5 2147483647 2147483648 4294967295 4294967296 00000000000000000000000001 "
+      + "999999999 -999999999 1000000000 02000000000 1.5- 1.-5 -1.-5 1.5e 1e.5 "
+      + "2147483647 2147483648 4294967295 4294967296 00000000000000000000000001 "
       + "1.2345678.1234567 1.2345678901234567.1 -1234567-1234567 "
       // These are on or beside a tie between two floats.
       + "16777217 16777217.000000001 16777216.999999999 16777219 9007199254740993 "

@@ -1,7 +1,6 @@
 // Carries the original's detail to each vertex of the simplified mesh.
 import parallel
 import ./detail { Detail }
-import ./detail { Detail }
 import ./fill { Filled }
 import ./matching { Doubt, Match }
 import ./original { Original }
