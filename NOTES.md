@@ -19,6 +19,8 @@
 ## Other rules
 - A triangle faces the way that its winding says. The original's own normals are ignored, and a
   triangle with no area is never a source.
+- Of triangles that are exactly as close, the one with the lowest vertex numbers is the source.
+  Likewise, a loose vertex follows the lowest numbered of the nearest vertices that matched.
 - A missing or zero normal on the simplified mesh is worked out from its faces. Vertices in one spot
   share their faces for that, unless they face apart.
 - The default distance is measured on the faces that aren't excluded.
@@ -36,5 +38,7 @@
   position or normal that isn't finite, and a vertex of an allowed face with no weight, a negative
   weight, or a bone or color that's out of range.
 - Positions are searched as 32-bit floats, even if the file has doubles. They're written unchanged.
+- An input of over 512 KB is read in pieces, and the original's vertices twice. If its size or time
+  changes while it's being read, the program exits with 2 and saves nothing.
 - Each output is replaced whole, the report first. If the mesh then can't be saved, the new report
   stands beside the old mesh.

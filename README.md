@@ -26,8 +26,21 @@ that sticks out of the elbow:
 It exits with 0 if both files were written, even if there are places to inspect. It exits with 1 if
 no vertex matched, 2 for a bad option or input, and 3 if an output couldn't be saved.
 
-On four cores, 2 million triangles and 100,000 new vertices take about 0.3 s and 330 MB, with the
-files read and written. The search tests eight boxes or triangles at a time, with AVX2 or AVX-512.
+## Speed
+
+This is a character of 9 million triangles and 400,000 new vertices, on four cores with AVX-512,
+from reading the two meshes to saving both outputs:
+
+| Files | Time | Memory |
+|-|-|-|
+| Binary | 0.4 s | 220 MB |
+| Text | 0.7 s | 225 MB |
+| Binary, with the vertices and faces in a random order | 1.2 s | 365 MB |
+
+Only the original's shape is held in memory. The colors and weights that get blended are read from
+the file again after the search. An input that's a pipe can't be read twice, so it's held whole.
+
+`python3 slow/time.py tmp/character tmp/mesh-transfer` makes that character, and times the program.
 
 ## The meshes
 
@@ -62,7 +75,8 @@ where neighbors share a `place`, and the largest place is first. Vertices are co
 - A doubtful vertex is never recorded as a direct transfer. Just those that aren't direct are flagged
   as filled in, and every flagged vertex has a row for the report.
 
-Deciding which vertices are doubtful, and writing the results to the two files, are only tested.
+Deciding which vertices are doubtful, keeping each verdict with its vertex, and writing the results
+to the two files are only tested.
 
 **Checked on every run:** each direct transfer's triangle faces the vertex's way. The program stops
 if one doesn't. The test of facing is the search's own, and is compared with a plain one in the tests.
@@ -72,3 +86,5 @@ if one doesn't. The test of facing is the search's own, and is compared with a p
 - Nothing comes from an excluded surface, directly or through a fill.
 - Blending and filling, and that the strongest bones are kept, each within 1 of its exact share.
 - Reading and writing PLY, that the mesh's other data is kept, and that no input is overwritten.
+- On generated and damaged meshes, both outputs and the refusals are just those of the slow, plain
+  version in src/plain. The two share only the PLY types and the geometry of one triangle.
