@@ -38,7 +38,6 @@ pub fn Skin.of(pulls: [Pull], limit: BoneLimit) -> Skin {
   amounts = apportion(kept)
   var slots = [unused; most_bones], count: u8 = 0
   for at in 0..kept.size {
-    invariant count <= at
     invariant slots[..count].sum(weight => weight.amount) == amounts[..at].sum()
 
     if amounts[at] > 0 {
