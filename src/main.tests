@@ -123,11 +123,12 @@ test "whatever fails, the mesh is the old one or the new one" with scenarios {
 
 fn compare_with_plain(scene: Scene, bones: BoneLimit, degrees: Degrees) {
   limits = plain_transfer.Limits { bones, distance: none, degrees }
-  expected = plain.run(scene.original, scene.simplified, [scenes.prop_material], limits)
+  expected = plain.run(scene.original, scene.simplified, scenes.prop_materials, limits)
   with_tool(() => {
     write_file("arm.ply", scene.original)
     write_file("simple.ply", scene.simplified)
-    result = run_command("{command} --exclude 7 --max-bones {bones} --max-angle {degrees}")
+    exclusions = scenes.prop_materials.map(material => "--exclude {material}").join(" ")
+    result = run_command("{command} {exclusions} --max-bones {bones} --max-angle {degrees}")
     match expected {
       :written(mesh, report) => {
         expect result.exit_code == 0

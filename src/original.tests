@@ -1,4 +1,5 @@
 import io
+import random
 import sim
 import system
 import ./detail { Detail }
@@ -35,15 +36,48 @@ test "the corners are blended, whatever scale each one's weights are on" {
 }
 
 fn triangles_in(tree: Tree) -> List<Corners> {
-  var found = tree.pages.flat_map(page => List.filled_by(16, lane => page.corners(0, lane)))
-  found.dedup()
-  found
+  var found = Set<Corners>()
+  for twig in tree.twigs {
+    for leaf in twig.leaves {
+      for lane in 0..16 {
+        found.add(tree.page(leaf).corners(leaf % leaves.page_leaves, lane))
+      }
+    }
+  }
+
+  found.keys().sorted()
 }
 
 test "faces are excluded by their material" {
   original = original_of(sample(), [7])
   shape = original.shape
   expect triangles_in(shape.allowed) == [[0, 1, 2]] and triangles_in(shape.excluded) == [[0, 1, 3]]
+}
+
+// The faces come in runs of one material, so a block may have any of the excluded ones, or none.
+// Scattered vertices make most of the triangles strays, which take another way into the tree.
+test "each tree has just its own faces, however the file is cut into blocks" (seed: u32) {
+  var rng = random.new(seed)
+  spread = rng.choice([0.0, 500.0]) else panic("there are choices")
+  var materials: List<Int> = [0], vertex_rows = "", face_rows = ""
+  for _ in 0..rng.between(1, 8) { materials.grow_by(rng.between(1, 40), rng.below(5)) }
+  to_exclude = Set.of(materials).keys().filter(material => material != 0 and rng.chance(0.7))
+
+  var allowed = List<Corners>(), excluded = List<Corners>()
+  for at, material in materials {
+    (x, a) = (spread * rng.float(), u32(4 * at))
+    vertex_rows.add("{x} 0 0 0 1, {x + 1.0} 0 0 0 1, {x + 1.0} 1 0 0 1, {x} 1 0 0 1,")
+    edit side = if to_exclude.has(material) { excluded } else { allowed }
+    side.push([a, a + 1, a + 2])
+    is_quad = rng.chance(0.2)
+    if is_quad { side.push([a, a + 2, a + 3]) }
+    face_rows.add("{a} {a + 1} {a + 2} {if is_quad { "{a + 3}" } else { "" }} {material},")
+  }
+
+  file = samples.text("x y z bone0 weight0", vertex_rows, face_rows)
+  original = Original.read(Source.of(file.bytes, 1 << rng.between(3, 12)), to_exclude)
+  expect triangles_in(original.shape.allowed) == allowed
+  expect triangles_in(original.shape.excluded) == excluded
 }
 
 test "colors may be floats or 16 bits, and alpha is carried" {

@@ -5,12 +5,13 @@ import ./plain/writer
 import ./ply { Column, Element, Kind, Ply }
 import ./triangle { Vector }
 
-pub const prop_material = 7
+pub const prop_materials: [Int] = [7, 5]
 
 pub data Scene { original: List<u8>, simplified: List<u8> }
 
-// The original is two wavy sheets, back to back, and a prop. The simplified mesh lies near them.
-// It has seams, loose pieces, and patches that are too far away or face the wrong way.
+// The original is two wavy sheets, back to back, with one prop listed before them and one after.
+// The simplified mesh lies near them. It has seams, loose pieces, and patches that are too far away
+// or face the wrong way.
 pub fn generate(edit rng: Rng, side: Size) -> Scene {
   unit = pick(edit rng, [1.0, 1.0, 250.0, 1e-20, 1e20])
   original = original(edit rng, side, unit)
@@ -125,10 +126,11 @@ fn Sheets.encode(take self, edit rng: Rng, take vertices: Element) -> List<u8> {
 
 fn original(edit rng: Rng, side: Size, unit: F64) -> List<u8> {
   var sheets = Sheets {}
+  sheets.add(edit rng, 2, vec3(0.3, 0.0, 0.004), 0.4, prop_materials[1])
   sheets.add(edit rng, side, vec3(0.0, 0.0, 0.0), 1.0, 0)
   sheets.add(edit rng, side, vec3(1.0, 0.0, -0.01), -1.0, 1)
   body = sheets.points.size
-  sheets.add(edit rng, 3, vec3(0.1, 0.1, 0.06), 0.3, prop_material)
+  sheets.add(edit rng, 3, vec3(0.1, 0.1, 0.06), 0.3, prop_materials[0])
 
   var vertices = sheets.vertices(edit rng, unit)
   if rng.chance(0.2) { add_tags(edit rng, edit vertices) }
@@ -137,7 +139,7 @@ fn original(edit rng: Rng, side: Size, unit: F64) -> List<u8> {
     add_column(edit vertices, name, color_kind, _ => full * rng.float())
   }
 
-  // The prop has no weights, and a slot that's unused may name any bone.
+  // The last prop has no weights, and a slot that's unused may name any bone.
   bone_kind = pick(edit rng, [Kind.uint8, :uint16, :int32, :float32])
   weight_kind = pick(edit rng, [Kind.float32, :float32, :float64, :uint8])
   bones = pick(edit rng, [3, 12, 200])

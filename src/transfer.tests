@@ -69,6 +69,23 @@ test "it fails if there's nothing to fill from" {
   expect onto(each("1 1 9 0 0 1", ""), "", 0.5) fails NothingMatched { .. }
 }
 
+// A small block has one prop or the other, and never both.
+test "nothing comes from a prop at either end of the file, however it's cut into blocks" {
+  file = samples.text(
+    detail_names,
+    "0 0 1 0 0 0 8 1, 4 0 1 0 0 0 8 1, 0 4 1 0 0 0 8 1,"
+      + "0 0 0 0 0 0 1 1, 4 0 0 0 0 0 1 1, 0 4 0 0 0 0 1 1,"
+      + "0 0 2 0 0 0 9 1, 4 0 2 0 0 0 9 1, 0 4 2 0 0 0 9 1",
+    "0 1 2 5," + "3 4 5 0,".repeat(40) + "6 7 8 6",
+  )
+
+  from = Original.read(Source.of(file.bytes, each(1, 64, 1 << 20)), [5, 6])
+  to = Simplified.from_ply(samples.file("x y z nx ny nz", "1 1 1 0 0 1, 1 1 2 0 0 1", ""))
+  finished = run(from, to, Limits { bones: 4, distance: 3.0, degrees: 60.0 })
+  expect finished.map(vertex => vertex.origin) == [:direct(1.0), :direct(2.0)]
+  expect finished.all(vertex => vertex.skin.weights().map(weight => weight.bone) == [1])
+}
+
 fn random_point(edit rng: random.Rng) -> Vector {
   vec3(rng.normal(), rng.normal(), rng.normal()).to_f32().to_f64()
 }
@@ -134,9 +151,10 @@ test "direct transfers match a plain search, and nothing else gets in" (
 type Outcome = finished(List<Finished>) | refused(Text) | nothing_matched
 
 fn outcome(scene: scenes.Scene, block_size: source.BlockSize) -> Outcome {
-  from = Original.read(Source.of(scene.original, block_size), [
-    scenes.prop_material,
-  ]) catch Invalid(e) {
+  from = Original.read(
+    Source.of(scene.original, block_size),
+    scenes.prop_materials,
+  ) catch Invalid(e) {
     return :refused(e.message)
   }
 

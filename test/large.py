@@ -2,8 +2,8 @@
 """Runs the built program, $PROGRAM, on 2 million triangles and 100,000 vertices, in binary.
 
 The original is a ring with two shells around it. One faces inward and one is excluded, and both
-are closer to the simplified mesh than the ring is. The ring's detail is a formula of position,
-which says what each vertex should get.
+are closer to the simplified mesh than the ring is. The excluded one has two materials, one at each
+end of the file. The ring's detail is a formula of position, which says what each vertex should get.
 """
 import csv
 import math
@@ -72,6 +72,10 @@ def save_original():
         vertices += [pack(*point(u, v, radius), 0, 0, 255, SHELL_BONE, 1, *[0] * 10)
                      for u, v in grid(400, 200)]
 
+    # The armor's second half gets material 4, and moves to the front.
+    half = 400 * 200
+    faces = [face[:-1] + bytes([4]) for face in faces[-half:]] + faces[:-half]
+
     properties = ["uchar red", "uchar green", "uchar blue"]
     properties += [each for k in range(6) for each in (f"ushort bone{k}", f"float weight{k}")]
     save("original.ply", properties, vertices, faces)
@@ -90,7 +94,7 @@ save("simplified.ply", [], vertices, faces)
 
 start = time.monotonic()
 subprocess.run([os.environ["PROGRAM"], "original.ply", "simplified.ply", "--exclude", "3",
-                "--out", "out.ply", "--report", "list.csv"], check=True)
+                "--exclude", "4", "--out", "out.ply", "--report", "list.csv"], check=True)
 print(f"took {time.monotonic() - start:.2f} s")
 
 with open("out.ply", "rb") as file:
