@@ -202,27 +202,36 @@ simd fn highest_bone(bones: Column) -> Int {
 // Only a slot with no weight can have a number that isn't a bone.
 inline fn as_bone(item: F64) -> u16 { u16(item.to_int(0, 65_535) else 0) }
 
-// Blends the three corners of each hit's triangle, and passes the results to `use` in order.
+// Blends the three corners of each of some hits' triangles.
 //
 // The arithmetic is done a column at a time for all the corners. Only the mixing goes hit by hit.
-pub inline fn Palette.blend(self, hits: [Hit], use: fn(Size, Detail)) {
-  if hits.is_empty() { return }
+pub type Blender { pub readonly hits: [Hit], corners: Gathered, per_hit: Size, mixer: Mixer }
 
-  corners = @corners_of(hits)
-  var detail = Detail {}, mixer = Mixer.new(@bone_count)
-  each = 3 * @layout.slots.size
-  for at in 0..hits.size {
-    influences = corners.influences.chunk(at, each)
-    mixer.add(each, k => influences[k])
-    mixer.empty_into(edit detail)
-    detail.color = corners.colors[at]
-    use(at, detail)
+pub fn Palette.blender(self, hits: [Hit]) -> Blender {
+  claim identical(result.hits, hits)
+
+  corners = if hits.is_empty() {
+    Gathered { colors: [], influences: [] }
+  } else {
+    @corners_of(hits)
   }
+
+  Blender { hits, corners, per_hit: 3 * @layout.slots.size, mixer: Mixer.new(@bone_count) }
+}
+
+// Replaces `detail` with the blend at `hits[number]`.
+pub inline fn Blender.blend(edit self, number: Size, edit detail: Detail) {
+  claim identical(@hits, old @hits)
+
+  influences = @corners.influences.chunk(number, @per_hit)
+  @mixer.add(influences.size, at => influences[at])
+  @mixer.empty_into(edit detail)
+  detail.color = @corners.colors[number]
 }
 
 pub fn Palette.details(self, hits: [Hit]) -> List<Detail> {
-  var details = List<Detail>()
-  @blend(hits, (_, detail) => details.push(detail))
+  var blender = @blender(hits), details = List.filled(hits.size, Detail {})
+  for number, edit detail in details { blender.blend(number, edit detail) }
   details
 }
 

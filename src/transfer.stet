@@ -4,7 +4,7 @@ import ./detail { Detail }
 import ./fill { Filled }
 import ./matching { Doubt, Match }
 import ./original { Original }
-import ./palette { Palette }
+import ./palette { Blender, Palette }
 import ./row_set { RowSet }
 import ./search { Hit }
 import ./simplified { Simplified }
@@ -30,6 +30,15 @@ pub data Finished {
 // Not one vertex is within `reach` of a compatible surface, so there's nothing to fill from.
 pub data NothingMatched { reach: F64 }
 
+// A vertex says what became of its match. So one that was filled in never passes for a direct
+// transfer.
+spec fn reports(vertex: Finished, own: Match) -> Bool {
+  match vertex.origin {
+    :direct(distance) => own is :found(hit) and identical(distance, hit.distance())
+    :filled(doubt) | :detached(doubt) => own is :doubtful(reason) and doubt == reason
+  }
+}
+
 pub fn run(take from: Original, to: Simplified, limits: Limits) -> List<Finished> {
   claim if succeeds { result.size == to.size() }
   claim if succeeds {
@@ -43,14 +52,20 @@ pub fn run(take from: Original, to: Simplified, limits: Limits) -> List<Finished
   palette = stored.palette(corners_of(matches, vertex_count))
   if not matches.any(own => own is :found(_)) { fail NothingMatched { reach } }
 
-  is_gap = parallel.filled_by(
-    to.size(),
-    at => to.sites[at] == at and closest_hit(to, u32(at), matches) is none,
-  )
-  filled = fill.from_neighbors(to, is_gap, palette.bone_count, sites => {
-    palette.details(sites.map(site => closest_hit(to, site, matches) else panic("it isn't a gap")))
-  })
+  finish_all(to, matches, palette, limits.bones)
+}
 
+fn finish_all(
+  to: Simplified,
+  matches: [Match],
+  palette: Palette,
+  limit: BoneLimit,
+) -> List<Finished> {
+  require matches.size == to.size()
+  claim result.size == matches.size
+  claim every at, vertex in result { reports(vertex, matches[at]) and vertex.skin.count <= limit }
+
+  filled = fill_gaps(to, matches, palette)
   blank = Finished {
     origin: :detached(:no_normal),
     color: [0; 4],
@@ -60,10 +75,20 @@ pub fn run(take from: Original, to: Simplified, limits: Limits) -> List<Finished
 
   var finished = parallel.filled_by(to.size(), _ => blank)
   finished.parallel_chunks(batch_size, (first, edit batch) => {
-    finish_batch(first, edit batch, to, matches, palette, filled, limits.bones)
+    finish_batch(first, edit batch, to, matches, palette, filled, limit)
   })
 
   finished
+}
+
+fn fill_gaps(to: Simplified, matches: [Match], palette: Palette) -> Filled {
+  is_gap = parallel.filled_by(
+    to.size(),
+    at => to.sites[at] == at and closest_hit(to, u32(at), matches) is none,
+  )
+  fill.from_neighbors(to, is_gap, palette.bone_count, sites => {
+    palette.details(sites.map(site => closest_hit(to, site, matches) else panic("it isn't a gap")))
+  })
 }
 
 // How many vertices one core takes at a time.
@@ -78,24 +103,82 @@ fn finish_batch(
   filled: Filled,
   limit: BoneLimit,
 ) {
-  var hits = List<Hit>(), places = List<Size>(), pulls = List<Pull>()
-  hits.reserve_exact(batch.size)
-  places.reserve_exact(batch.size)
-  for at, edit vertex in batch {
+  require first + batch.size <= matches.size
+  claim every at, vertex in batch {
+    reports(vertex, matches[first + at]) and vertex.skin.count <= limit
+  }
+
+  (hits, numbers) = sources(to, matches, first, batch.size)
+  var blender = palette.blender(hits), detail = Detail {}, pulls = List<Pull>()
+  for at in 0..batch.size {
+    invariant identical(blender.hits, hits)
+    invariant every done in 0..at {
+      reports(batch[done], matches[first + done]) and batch[done].skin.count <= limit
+    }
+
     (own, site) = (matches[first + at], to.sites[first + at])
-    if (if own is :found(hit) { some(hit) } else { closest_hit(to, site, matches) })
-        is some(source) {
-      hits.push(source)
-      places.push(at)
+    if numbers[at] is some(number) {
+      blend_for(own, edit blender, number, edit detail)
+      batch[at] = finish(own, detail, false, limit, edit pulls)
     } else {
-      vertex = finish(own, filled.detail(site), filled.is_detached_at(site), limit, edit pulls)
+      batch[at] = finish_gap(own, filled, site, limit, edit pulls)
+    }
+  }
+}
+
+// The hits that `count` vertices are blended from, and where each vertex's is among them. A
+// doubtful vertex borrows a twin's, if there is one.
+fn sources(to: Simplified, matches: [Match], first: Size, count: Size) -> (List<Hit>, List<Size?>) {
+  require first + count <= matches.size
+  claim result.1.size == count
+  claim every at in 0..count {
+    if matches[first + at] is :found(hit) {
+      result.1[at] is some(number) and number < result.0.size and identical(result.0[number], hit)
     }
   }
 
-  palette.blend(hits, (number, detail) => {
-    at = places[number]
-    batch[at] = finish(matches[first + at], detail, false, limit, edit pulls)
-  })
+  var hits = List<Hit>(), numbers = List<Size?>.filled(count, none)
+  hits.reserve_exact(count)
+  for at in 0..count {
+    invariant every done in 0..at {
+      if matches[first + done] is :found(hit) {
+        numbers[done] is some(number) and number < hits.size and identical(hits[number], hit)
+      }
+    }
+
+    source = if matches[first + at] is :found(hit) {
+      hit
+    } else {
+      closest_hit(to, to.sites[first + at], matches) else continue
+    }
+
+    numbers[at] = hits.size
+    hits.push(source)
+  }
+
+  (hits, numbers)
+}
+
+inline fn blend_for(own: Match, edit blender: Blender, number: Size, edit detail: Detail) {
+  // A direct transfer is blended at its own hit, and not at another vertex's.
+  proved require if own is :found(hit) {
+    number < blender.hits.size and identical(blender.hits[number], hit)
+  }
+
+  blender.blend(number, edit detail)
+}
+
+inline fn finish_gap(
+  own: Match,
+  filled: Filled,
+  site: u32,
+  limit: BoneLimit,
+  edit pulls: List<Pull>,
+) -> Finished {
+  // What was filled in is never given to a vertex that counts as direct.
+  proved require own is :doubtful(_)
+
+  finish(own, filled.detail(site), filled.is_detached_at(site), limit, edit pulls)
 }
 
 fn corners_of(matches: [Match], vertex_count: Size) -> RowSet {
@@ -128,9 +211,7 @@ fn finish(
   edit pulls: List<Pull>,
 ) -> Finished {
   claim result.skin.count <= limit
-
-  // A vertex that was filled in never passes for a direct transfer.
-  claim (result.origin is :direct(_)) == (own is :found(_))
+  claim reports(result, own)
 
   origin: Origin = match own {
     :found(hit) => :direct(hit.distance())
