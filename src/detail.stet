@@ -4,10 +4,16 @@ import ./skin { BoneLimit, Pull, Skin, Strength }
 
 pub data Influence { bone: u16, share: F64 }
 
-pub data Detail {
-  color: Vec4<F64> = Vec4.zero(),    // Red, green, blue and alpha, from 0 to 255.
-  influences: List<Influence> = [],  // One for each bone. Once it's blended, their shares total 1.
+pub type Detail {
+  pub color: Vec4<F64> = Vec4.zero(),             // Red, green, blue and alpha, from 0 to 255.
+  pub readonly influences: List<Influence> = [],  // Once it's blended, their shares total 1.
 }
+  // No bone is named twice.
+  claim every later in 0..@influences.size {
+    every at in 0..later { @influences[at].bone != @influences[later].bone }
+  }
+
+pub fn Detail.empty() -> Detail { Detail {} }
 
 // Adds up bones' shares. It's emptied into a detail after each blend, and used for the next.
 pub type Mixer {
@@ -15,6 +21,11 @@ pub type Mixer {
   bones: List<u16>,   // Those that have a share come first, in the order that they got it.
   count: Size = 0,
 }
+  claim @count <= @bones.size
+  claim every bone in @bones[..@count] { bone < @shares.size and @shares[bone] > 0.0 }
+  claim every later in 0..@count {
+    every at in 0..later { @bones[at] != @bones[later] }
+  }
 
 // It takes the bones below `bone_count`.
 pub fn Mixer.new(bone_count: Size) -> Mixer {
@@ -26,6 +37,12 @@ pub fn Mixer.new(bone_count: Size) -> Mixer {
 pub inline fn Mixer.add(edit self, count: Size, influence_at: fn(Size) -> Influence) {
   var known = @count
   for at in 0..count {
+    invariant 0 <= known <= @bones.size
+    invariant every bone in @bones[..known] { bone < @shares.size and @shares[bone] > 0.0 }
+    invariant every later in 0..known {
+      every k in 0..later { @bones[k] != @bones[later] }
+    }
+
     Influence { bone, share } = influence_at(at)
     before = @shares[bone]
     @shares[bone] = before + if share > 0.0 { share } else { 0.0 }
@@ -77,6 +94,9 @@ const whole = 1 << 30
 // `pulls` is only passed for its memory.
 pub fn Detail.skin(self, limit: BoneLimit, edit pulls: List<Pull>) -> Skin {
   claim result.count <= limit
+  claim every weight in result.weights() {
+    any each in @influences { each.bone == weight.bone }
+  }
 
   pulls.clear()
   for Influence { bone, share } in @influences {

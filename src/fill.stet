@@ -49,7 +49,7 @@ pub fn from_neighbors(
   require is_gap.size == mesh.size()
 
   holes = Holes.of(mesh, is_gap, bone_count)
-  var details = List.filled(holes.gap_count, Detail {})
+  var details = List.filled(holes.gap_count, Detail.empty())
   details.append(in_batches(holes.sites[holes.gap_count..], known))
   is_detached = holes.spread_inward(edit details).map(is_reached => not is_reached)
 
@@ -118,7 +118,7 @@ fn Holes.spread_inward(self, edit details: [Detail]) -> List<Bool> {
   while not ring.is_empty() {
     // All the averages are worked out before any is stored, so their order makes no difference.
     averages = in_batches(ring, gaps => {
-      var mixer = Mixer.new(@bone_count), found = List.filled(gaps.size, Detail {})
+      var mixer = Mixer.new(@bone_count), found = List.filled(gaps.size, Detail.empty())
       for at, gap in gaps { average(@links_of(gap), details, edit mixer, edit found[at]) }
       found
     })

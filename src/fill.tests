@@ -35,7 +35,11 @@ fn fill_gaps(mesh: Simplified, known: [Detail?]) -> Sites {
 }
 
 fn solid(red: F64, bone: u16) -> Detail {
-  Detail { color: vec4(red, 0.0, 0.0, 255.0), influences: [Influence { bone, share: 1.0 }] }
+  var mixer = Mixer.new(256), detail = Detail.empty()
+  mixer.add(1, _ => Influence { bone, share: 1.0 })
+  mixer.empty_into(edit detail)
+  detail.color = vec4(red, 0.0, 0.0, 255.0)
+  detail
 }
 
 fn reds(filled: Sites) -> List<u8> { filled.details.map(detail => detail.rounded_color()[0]) }

@@ -230,7 +230,7 @@ pub inline fn Blender.blend(edit self, number: Size, edit detail: Detail) {
 }
 
 pub fn Palette.details(self, hits: [Hit]) -> List<Detail> {
-  var blender = @blender(hits), details = List.filled(hits.size, Detail {})
+  var blender = @blender(hits), details = List.filled(hits.size, Detail.empty())
   for number, edit detail in details { blender.blend(number, edit detail) }
   details
 }

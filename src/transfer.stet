@@ -109,7 +109,7 @@ fn finish_batch(
   }
 
   (hits, numbers) = sources(to, matches, first, batch.size)
-  var blender = palette.blender(hits), detail = Detail {}, pulls = List<Pull>()
+  var blender = palette.blender(hits), detail = Detail.empty(), pulls = List<Pull>()
   for at in 0..batch.size {
     invariant identical(blender.hits, hits)
     invariant every done in 0..at {
