@@ -41,7 +41,25 @@ inline fn halves(triangles: [Corners], base: u32, shift: Int) -> Halves {
   found
 }
 
+// A lane of one of its leaves has the triangle with these corners.
+pub spec fn Page.stores(self, leaf: Int, lane: Lane, corners: Corners) -> Bool {
+  0 <= leaf < @low.size and (@high.size == 0 or leaf < @high.size) and every k in 0..3 {
+    corners[k]
+      == @base
+        + @low[leaf][lane][k]
+        + if @high.size == 0 { 0 } else { 65_536 * @high[leaf][lane][k] }
+  }
+}
+
+pub spec fn Page.holds(self, corners: Corners) -> Bool {
+  any leaf in 0..@low.size {
+    any lane in 0..lanes { @stores(leaf, lane, corners) }
+  }
+}
+
 pub inline fn Page.corners(self, leaf: Size, lane: Lane) -> Corners {
+  claim @stores(leaf, lane, result)
+
   low = @low[leaf][lane]
   high: [u16; 3] = if @high.is_empty() { [0; 3] } else { @high[leaf][lane] }
   [@vertex(low[0], high[0]), @vertex(low[1], high[1]), @vertex(low[2], high[2])]
@@ -50,6 +68,14 @@ pub inline fn Page.corners(self, leaf: Size, lane: Lane) -> Corners {
 inline fn Page.vertex(self, low: u16, high: u16) -> u32 { @base + (u32(low) | (u32(high) << 16)) }
 
 pub inline fn Page.packet(self, leaf: Size, positions: Points) -> Packet {
+  claim every lane in 0..lanes {
+    every corners: Corners {
+      if @stores(leaf, lane, corners) {
+        identical(result.triangle(lane), positions.placed(corners))
+      }
+    }
+  }
+
   low = @low[leaf]
   if @high.is_empty() { return positions.packet_near(@base, low) }
   high = @high[leaf]

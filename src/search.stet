@@ -5,11 +5,11 @@
 import masks
 import ./bounds { Bounds, lesser, squared }
 import ./leaves { page_leaves }
-import ./packet { Row, lanes, least_in, shrink }
+import ./packet { Lane, Row, lanes, least_in, shrink }
 import ./points { Points }
 import ./shell
 import ./tree { Branch, Leaf, Tree, Twig }
-import ./triangle { Cone, Corners, Position, Spot, Vector }
+import ./triangle { Cone, Corners, Position, Spot, Triangle, Vector }
 
 pub data Hit { corners: Corners, spot: Spot }
 
@@ -21,13 +21,35 @@ pub data Surface { tree: read Tree, positions: read Points }
 // If there's a cone, only triangles that face it count.
 pub data Query { point: Position, cone: Cone? }
 
+pub spec fn Query.accepts(self, triangle: Triangle) -> Bool {
+  if @cone is some(cone) { triangle.faces(cone) }
+}
+
+// The hit is on one of the surface's own triangles, which faces the query's way. Its spot is that
+// triangle's closest point.
+pub spec fn Surface.answers(self, query: Query, hit: Hit) -> Bool {
+  triangle = @positions.placed(hit.corners)
+  @tree.holds(hit.corners)
+    and query.accepts(triangle)
+    and identical(hit.spot, triangle.closest_to(query.point.to_f64()))
+}
+
+// Either nothing has changed, or `after` has an answer that's at least as close.
+pub spec fn Surface.improves(self, query: Query, before: Best, after: Best) -> Bool {
+  identical(after, before)
+    or (after.hit is some(hit)
+      and @answers(query, hit)
+      and identical(after.distance_squared, hit.spot.distance_squared)
+      and after.distance_squared <= before.distance_squared)
+}
+
 // The closest triangle so far. Until there is one, the distance is the most that's allowed.
 pub data Best { hit: Hit? = none, distance_squared: F64 }
 
 // A tie goes to the lowest vertex numbers.
 pub inline fn Best.offer(edit self, hit: Hit) {
   distance_squared = hit.spot.distance_squared
-  if distance_squared > @distance_squared { return }
+  if not (distance_squared <= @distance_squared) { return }
   if distance_squared == @distance_squared and @hit is some(known) and known.corners < hit.corners {
     return
   }
@@ -98,7 +120,13 @@ pub inline fn scaled_limit(radius: F32, scale: F32) -> F32 {
 }
 
 // The closest triangle within `reach`.
-pub fn Surface.closest(self, query: Query, reach: F64) -> Hit? { @search(query, reach, false) }
+pub fn Surface.closest(self, query: Query, reach: F64) -> Hit? {
+  claim if result is some(hit) {
+    @answers(query, hit) and hit.spot.distance_squared <= reach * reach
+  }
+
+  @search(query, reach, false)
+}
 
 pub fn Surface.has_any_within(self, point: Position, reach: F64) -> Bool {
   @search(Query { point, cone: none }, reach, true) is not none
@@ -107,7 +135,17 @@ pub fn Surface.has_any_within(self, point: Position, reach: F64) -> Bool {
 // One query's way through the tree. With `stops_early`, any triangle within reach will do.
 data Descent { query: Query, probe: Probe, stops_early: Bool, best: Best, radius: F32 }
 
+// Nothing has changed but the best so far and the radius.
+spec fn Surface.follows(self, before: Descent, after: Descent) -> Bool {
+  identical(after, Descent { ..before, best: after.best, radius: after.radius })
+    and @improves(before.query, before.best, after.best)
+}
+
 fn Surface.search(self, query: Query, reach: F64, stops_early: Bool) -> Hit? {
+  claim if result is some(hit) {
+    @answers(query, hit) and hit.spot.distance_squared <= reach * reach
+  }
+
   if @tree.branches.is_empty() { return none }
 
   best = Best { distance_squared: reach * reach }
@@ -121,6 +159,8 @@ fn Surface.search(self, query: Query, reach: F64, stops_early: Bool) -> Hit? {
 
 // Takes the children of a twig or a branch nearest first, since that usually rules out the others.
 simd fn Surface.descend(self, node: Size, edit descent: Descent) {
+  claim @follows(old descent, descent)
+
   scale = 1.0 / descent.radius
   is_twig = node < @tree.twigs.size
   var distances: Row = [0.0; lanes]
@@ -133,7 +173,9 @@ simd fn Surface.descend(self, node: Size, edit descent: Descent) {
   used = if is_twig { @tree.twigs[node].used } else { @tree.branches[node - @tree.twigs.size].used }
   var left = lanes_within(distances, 1.0) & used
   while left != 0 and not (descent.stops_early and descent.best.hit is not none) {
-    nearest = nearest_lane(only(distances, left))
+    invariant @follows(old descent, descent)
+
+    nearest = nearest_of(left, distances)
     if is_twig {
       @visit(@tree.twigs[node].leaves[nearest], edit descent)
     } else {
@@ -146,6 +188,8 @@ simd fn Surface.descend(self, node: Size, edit descent: Descent) {
 
 // Measures exactly those of a leaf's triangles that may be the best, starting with the likeliest.
 simd fn Surface.visit(self, leaf: Leaf, edit descent: Descent) {
+  claim @follows(old descent, descent)
+
   page = @tree.page(leaf)
   packet = page.packet(leaf % page_leaves, @positions)
   var left: u64 = 0xffff
@@ -158,7 +202,12 @@ simd fn Surface.visit(self, leaf: Leaf, edit descent: Descent) {
   distances = packet.least_distances(descent.probe.point)
   left &= lanes_within(distances, descent.radius)
   while left != 0 {
-    lane = nearest_lane(only(distances, left))
+    invariant @follows(old descent, descent)
+    invariant every lane in 0..lanes {
+      if has_bit(left, lane) { descent.query.accepts(packet.triangle(lane)) }
+    }
+
+    lane = nearest_of(left, distances)
     corners = page.corners(leaf % page_leaves, lane)
     spot = @positions.triangle(corners).closest_to(descent.query.point.to_f64())
     descent.best.offer(Hit { corners, spot })
@@ -167,12 +216,14 @@ simd fn Surface.visit(self, leaf: Leaf, edit descent: Descent) {
   }
 }
 
-// Makes the distance infinite in each lane that has no bit in `kept`.
-inline fn only(distances: Row, kept: u64) -> Row {
-  var found: Row = [0.0; lanes]
+// The nearest of the lanes that have a bit in `among`.
+inline fn nearest_of(among: u64, distances: Row) -> Lane {
+  claim has_bit(among, result)
+
+  var row: Row = [0.0; lanes]
   for lane in 0..lanes {
-    found[lane] = if ((u32.wrap(kept) >> lane) & 1) != 0 { distances[lane] } else { F32.infinity() }
+    row[lane] = if ((u32.wrap(among) >> lane) & 1) != 0 { distances[lane] } else { F32.infinity() }
   }
 
-  found
+  masks.first_set_bit(among & lanes_within(row, least_in(row)))
 }

@@ -18,6 +18,10 @@ const max_pairs = 256
 // A point, and the way that it faces. The normal's length is 1.
 pub data Aim { point: Position, normal: Vector }
 
+pub inline fn Aim.query(self, min_cosine: F64) -> Query {
+  Query { point: @point, cone: Cone { normal: @normal, min_cosine } }
+}
+
 // A twig, and a bit for each query that's near it.
 data Near { twig: u32, queries: u16 }
 
@@ -31,9 +35,9 @@ data Visit { leaf: Leaf, query: u8 }
 data Candidate { corners: Corners, query: u8 }
 
 pub type Sweep {
-  surface: Surface,
-  reach: F64,
-  min_cosine: F64,
+  pub readonly surface: Surface,
+  pub readonly reach: F64,
+  pub readonly min_cosine: F64,
   radius: F64? = none,
 
   // These are only kept for their memory.
@@ -50,17 +54,40 @@ pub fn Sweep.new(surface: Surface, reach: F64, min_cosine: F64) -> Sweep {
   Sweep { surface, reach, min_cosine }
 }
 
-inline fn Sweep.query(self, aim: Aim) -> Query {
-  Query { point: aim.point, cone: Cone { normal: aim.normal, min_cosine: @min_cosine } }
+inline fn Sweep.query(self, aim: Aim) -> Query { aim.query(@min_cosine) }
+
+// It searches the same surface, with the same limits.
+pub spec fn Sweep.is_like(self, other: Sweep) -> Bool {
+  identical(@surface, other.surface)
+    and identical(@reach, other.reach)
+    and identical(@min_cosine, other.min_cosine)
+}
+
+spec fn Sweep.improves(self, aims: [Aim], before: [Best; lanes], after: [Best; lanes]) -> Bool {
+  aims.size <= lanes and every at, aim in aims {
+    @surface.improves(aim.query(@min_cosine), before[at], after[at])
+  }
+}
+
+spec fn Sweep.has_own_candidates(self) -> Bool {
+  every each in @candidates { @surface.tree.holds(each.corners) }
 }
 
 // Gives what `Surface.closest` would for each of them.
 pub fn Sweep.closest(edit self, aims: [Aim]) -> [Hit?; lanes] {
   require 1 <= aims.size <= lanes
+  claim @is_like(old self)
+  claim every at, aim in aims {
+    if result[at] is some(hit) {
+      @surface.answers(aim.query(@min_cosine), hit) and hit.spot.distance_squared <= @reach * @reach
+    }
+  }
 
   radius = @radius else @first_radius(aims[0])
-  var best = [Best { distance_squared: radius * radius }; lanes]
-  is_done = @search_within(aims, edit best) and radius == @reach
+  is_whole = not (radius * radius < @reach * @reach)
+  var best =
+    [Best { distance_squared: if is_whole { @reach * @reach } else { radius * radius } }; lanes]
+  is_done = @search_within(aims, edit best) and is_whole
 
   var hits: [Hit?; lanes] = [none; lanes]
   for at, aim in aims {
@@ -98,6 +125,9 @@ fn Sweep.adapt(edit self, hits: [Hit?; lanes]) {
 // Finds each one's closest triangle within the radius that `best` all start with. Returns false if
 // it found none because there was too much to look at.
 simd fn Sweep.search_within(edit self, aims: [Aim], edit best: [Best; lanes]) -> Bool {
+  proved require aims.size <= lanes
+  claim @is_like(old self) and @improves(aims, old best, best)
+
   var probes = [Probe.of(@query(aims[0])); lanes]
   for at, aim in aims { probes[at] = Probe.of(@query(aim)) }
   scale = 1.0 / best[0].radius()
@@ -252,6 +282,8 @@ simd fn Sweep.visit_planned(edit self, probes: [Probe; lanes]) {
 }
 
 inline fn Sweep.candidate(self, visit: Visit, lane: Int) -> Candidate {
+  claim @surface.tree.holds(result.corners)
+
   Candidate {
     corners: @surface.tree.page(visit.leaf).corners(visit.leaf % page_leaves, lane),
     query: visit.query,
@@ -260,13 +292,25 @@ inline fn Sweep.candidate(self, visit: Visit, lane: Int) -> Candidate {
 
 // Measures the candidates exactly, with one in each lane.
 simd fn Sweep.measure_candidates(edit self, aims: [Aim], edit best: [Best; lanes]) {
+  proved require aims.size <= lanes and @has_own_candidates()
+  claim @is_like(old self) and @improves(aims, old best, best)
+
   count = @candidates.size
   @candidates.grow_to(count.round_up(lanes), @candidates.last() else return)
   for first in 0..count by lanes {
+    invariant @improves(aims, old best, best)
+
     group = @candidates[first..first + lanes]
     packet = @surface.positions.packet((lane, k) => group[lane].corners[k])
     var points = Positions {}, x = [0.0; lanes], y = [0.0; lanes], z = [0.0; lanes]
     for lane in 0..lanes {
+      invariant every done in 0..lane {
+        group[done].query < aims.size and identical(aims[group[done].query], Aim {
+          point: points.get(done),
+          normal: vec3(x[done], y[done], z[done]),
+        })
+      }
+
       Aim { point, normal } = aims[group[lane].query]
       points.set(lane, point)
       (x[lane], y[lane], z[lane]) = (normal.x, normal.y, normal.z)
@@ -274,6 +318,17 @@ simd fn Sweep.measure_candidates(edit self, aims: [Aim], edit best: [Best; lanes
 
     var b_shares = [0.0; lanes], c_shares = [0.0; lanes], distances = [0.0; lanes]
     for lane in 0..lanes {
+      invariant every done in 0..lane {
+        identical(
+          Spot {
+            b_share: b_shares[done],
+            c_share: c_shares[done],
+            distance_squared: distances[done],
+          },
+          packet.triangle(done).closest_to(points.get(done).to_f64()),
+        )
+      }
+
       spot = packet.triangle(lane).closest_to(points.get(lane).to_f64())
       (b_shares[lane], c_shares[lane], distances[lane]) =
         (spot.b_share, spot.c_share, spot.distance_squared)
@@ -285,6 +340,13 @@ simd fn Sweep.measure_candidates(edit self, aims: [Aim], edit best: [Best; lanes
     })
 
     while facing != 0 {
+      invariant @improves(aims, old best, best)
+      invariant every lane in 0..64 {
+        if has_bit(facing, lane) {
+          lane < lanes and @query(aims[group[lane].query]).accepts(packet.triangle(lane))
+        }
+      }
+
       lane = masks.first_set_bit(facing)
       facing = masks.clear_first_set_bit(facing)
       if lane >= count - first { break }

@@ -8,6 +8,7 @@ import ./leaves { Leaves, Page, page_leaves }
 import ./packet { Lane, Positions, greatest_in, lanes, least_in, shrink }
 import ./points { Points }
 import ./shell { Shell, Shells }
+import ./triangle { Corners }
 
 // A leaf's page times `page_leaves`, plus its place in that page.
 pub type Leaf = u32
@@ -49,6 +50,10 @@ pub type Tree {
   pub readonly branches: List<Branch>,  // The root is last.
   pub readonly bounds: Bounds,
   pub readonly leaf_width: F64,  // A typical one.
+}
+
+pub spec fn Tree.holds(self, corners: Corners) -> Bool {
+  any page in @pages { page.holds(corners) }
 }
 
 pub inline fn Tree.page(self, leaf: Leaf) -> read Page { @pages[leaf / page_leaves] }
