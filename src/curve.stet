@@ -11,8 +11,14 @@ pub type Curve { origin: Vector, cells_per_unit: F64, number_mask: u64 }
 
 const cells = 1 << 16
 
+pub spec fn Curve.has_room_for(self, number: Size) -> Bool {
+  u64(number) & @number_mask == u64(number)
+}
+
 // A curve for numbering things from 0 to `count`.
 pub fn Curve.through(box: Bounds, count: Size) -> Curve {
+  claim every number in 0..=count { result.has_room_for(number) }
+
   Curve {
     origin: box.low.to_f64(),
     cells_per_unit: F64(cells) / box.size().max_abs_component(),
@@ -22,6 +28,8 @@ pub fn Curve.through(box: Bounds, count: Size) -> Curve {
 
 // A point that's outside the box counts as on its side.
 pub inline fn Curve.key(self, point: Vector, number: Size) -> Key {
+  claim if @has_room_for(number) { @number(result) == number }
+
   cell = (point - @origin) * @cells_per_unit
   place = spread_bits(cell.x) | (spread_bits(cell.y) << 1) | (spread_bits(cell.z) << 2)
   @place(place <<% 16) | u64(number)
@@ -42,11 +50,15 @@ inline fn spread_bits(cell: F64) -> u64 {
 
 // Splits the keys into ranges, at pivots from a sample, and sorts each on its own core.
 pub fn sort(edit keys: [Key], splits: Int = 3, least_to_split: Size = 1 << 14) {
+  claim is_permutation(keys, old keys)
+
   if splits == 0 or keys.size < max(least_to_split, 1) { return numbers.sort_u64s(edit keys) }
 
   pivot = List.filled_by(63, at => keys[at * keys.size / 63]).sorted()[31]
   var below = 0
   for at in 0..keys.size {
+    invariant is_permutation(keys, old keys)
+
     key = keys[at]
     keys[at] = keys[below]
     keys[below] = key

@@ -5,7 +5,7 @@ import ./packet { lanes }
 import ./search { Hit, Query, Surface }
 import ./simplified { Simplified }
 import ./sweep { Aim, Sweep }
-import ./triangle { Cone, Position }
+import ./triangle { Position }
 
 // Why a vertex has no direct transfer.
 pub type Doubt = no_normal | too_far | faces_away | excluded
@@ -15,26 +15,76 @@ pub type Match = found(Hit) | doubtful(Doubt)
 // How many vertices one core takes at a time.
 const run_size = 512
 
-data Surfaces { allowed: Surface, excluded: Surface, reach: F64, min_cosine: F64 }
+data Surfaces { allowed: Surface, excluded: Surface, reach: F64, degrees: F64 }
+
+pub fn cosine(degrees: F64) -> F64 { degrees.to_radians().cos() }
+
+pub fn aim_of(to: Simplified, vertex: Size) -> Aim? {
+  Aim { point: to.positions.at(vertex), normal: try to.normal(vertex) }
+}
+
+// A vertex is only found on an allowed triangle that faces its own normal's way, and at the point
+// of it that's closest to its own position, which is within reach.
+pub spec fn is_verdict_on(
+  to: Simplified,
+  vertex: Size,
+  own: Match,
+  allowed: Surface,
+  reach: F64,
+  degrees: F64,
+) -> Bool {
+  match own {
+    :found(hit) => aim_of(to, vertex) is some(aim)
+      and allowed.answers(aim.query(cosine(degrees)), hit)
+      and hit.spot.distance_squared <= reach * reach
+    :doubtful(doubt) => (doubt is :no_normal) == (aim_of(to, vertex) is none)
+  }
+}
 
 // This takes the shape so that its memory is free for what comes next.
 fn match_runs(take from: Shape, to: Simplified, reach: F64, degrees: F64) -> List<List<Match>> {
-  surfaces = Surfaces {
-    allowed: Surface { tree: from.allowed, positions: from.positions },
-    excluded: Surface { tree: from.excluded, positions: from.positions },
-    reach,
-    min_cosine: degrees.to_radians().cos(),
+  claim result.size == to.order.size.ceil_div(run_size)
+  claim every at, vertex in to.order {
+    at % run_size < result[at / run_size].size
+      and is_verdict_on(
+        to,
+        vertex,
+        result[at / run_size][at % run_size],
+        from.surface(),
+        reach,
+        degrees,
+      )
   }
 
-  parallel.map(to.order.chunks(run_size).list(), run => surfaces.match_run(to, run))
+  surfaces = Surfaces {
+    allowed: from.surface(),
+    excluded: Surface { tree: from.excluded, positions: from.positions },
+    reach,
+    degrees,
+  }
+
+  parallel.filled_by(
+    to.order.size.ceil_div(run_size),
+    number => surfaces.match_run(to, to.order[number * run_size..].first_items(run_size)),
+  )
 }
 
 pub fn match_all(take from: Shape, to: Simplified, reach: F64, degrees: F64) -> List<Match> {
   claim result.size == to.size()
+  claim every vertex, own in result {
+    is_verdict_on(to, vertex, own, from.surface(), reach, degrees)
+  }
 
   found = match_runs(from, to, reach, degrees)
   var places = List.filled(to.size(), u32(0))
-  for at, vertex in to.order { places[vertex] = u32(at) }
+  for at, vertex in to.order {
+    invariant every done in to.order[..at] {
+      done < places.size and places[done] < at and to.order[places[done]] == done
+    }
+
+    places[vertex] = u32(at)
+  }
+
   parallel.filled_by(
     to.size(),
     vertex => found[places[vertex] / run_size][places[vertex] % run_size],
@@ -42,37 +92,70 @@ pub fn match_all(take from: Shape, to: Simplified, reach: F64, degrees: F64) -> 
 }
 
 fn Surfaces.match_run(self, to: Simplified, run: [u32]) -> List<Match> {
-  var matches = List<Match>.filled(run.size, :doubtful(:no_normal))
-  var aims = List<Aim>(), places = List<Size>()
-  for at, vertex in run {
-    aims.push(Aim { point: to.positions.at(vertex), normal: to.normal(vertex) else continue })
-    places.push(at)
+  claim result.size == run.size
+  claim every at, vertex in run {
+    is_verdict_on(to, vertex, result[at], @allowed, @reach, @degrees)
   }
 
-  var sweep = Sweep.new(@allowed, @reach, @min_cosine)
+  var matches = List<Match>.filled(run.size, :doubtful(:no_normal))
+  (aims, places) = aims_of(to, run)
+  var sweep = Sweep.new(@allowed, @reach, cosine(@degrees))
+  spec start = sweep
   for first in 0..aims.size by lanes {
+    invariant sweep.is_like(start)
+    invariant matches.size == run.size
+    invariant every k, vertex in run {
+      if aim_of(to, vertex) is none { matches[k] is :doubtful(:no_normal) }
+    }
+
+    invariant every k in 0..min(first, aims.size) {
+      is_verdict_on(to, run[places[k]], matches[places[k]], @allowed, @reach, @degrees)
+    }
+
     group = aims[first..].first_items(lanes)
     hits = sweep.closest(group)
-    for at, aim in group { matches[places[first + at]] = @match_for(aim, hits[at]) }
+    for at, aim in group {
+      invariant every k, vertex in run {
+        if aim_of(to, vertex) is none { matches[k] is :doubtful(:no_normal) }
+      }
+
+      invariant every k in 0..first + at {
+        is_verdict_on(to, run[places[k]], matches[places[k]], @allowed, @reach, @degrees)
+      }
+
+      matches[places[first + at]] = if hits[at] is some(hit) {
+        :found(hit)
+      } else {
+        :doubtful(@doubt_at(aim.point))
+      }
+    }
   }
 
   matches
 }
 
-fn Surfaces.match_for(self, aim: Aim, closest: Hit?) -> Match {
-  hit = closest else return :doubtful(@doubt_at(aim.point))
-  cone = Cone { normal: aim.normal, min_cosine: @min_cosine }
-
-  // This asks the corners that are about to be blended, and not the search's copy of them.
-  if not @allowed.positions.triangle(hit.corners).faces(cone) {
-    panic("the search returned a triangle that faces away")
+// The aims of those vertices that have a normal, and where each of them is in the run.
+fn aims_of(to: Simplified, run: [u32]) -> (List<Aim>, List<Size>) {
+  claim result.0.size == result.1.size
+  claim every k, at in result.1 {
+    at < run.size and identical(aim_of(to, run[at]), some(result.0[k]))
   }
 
-  :found(hit)
+  claim every at, vertex in run { aim_of(to, vertex) is none or result.1.has(at) }
+
+  var aims = List<Aim>(), places = List<Size>()
+  for at, vertex in run {
+    aims.push(aim_of(to, vertex) else continue)
+    places.push(at)
+  }
+
+  (aims, places)
 }
 
 // Blames the closest surface within reach, if there is one.
 fn Surfaces.doubt_at(self, point: Position) -> Doubt {
+  claim result is not :no_normal
+
   query = Query { point, cone: none }
   prop = @excluded.closest(query, @reach) else {
     return if @allowed.has_any_within(point, @reach) { :faces_away } else { :too_far }

@@ -7,11 +7,15 @@ import ./ply { Element, Invalid }
 import ./ply_reader { Reader, Span }
 import ./points { Points }
 import ./row_set { RowSet }
+import ./search { Surface }
 import ./source { Source }
 import ./tree { Tree }
 import ./triangle { Corners }
 
 pub data Shape { positions: Points, allowed: Tree, excluded: Tree }
+
+// What may be transferred from.
+pub fn Shape.surface(self) -> Surface { Surface { tree: @allowed, positions: @positions } }
 
 // Where the vertices' detail is in the file.
 pub type Stored { reader: Reader, element: Size, spans: List<Span>, pub readonly layout: Layout }

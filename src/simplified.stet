@@ -19,6 +19,9 @@ pub type Simplified {
   given_normals: Points,          // There are none if the file has none.
   face_normals: List<Vector>,     // There are none if the file's will all do.
 }
+  claim every vertex in 0..@positions.size() {
+    any listed in @order { listed == vertex }
+  }
 
 pub fn Simplified.from_ply(file: Blocks) -> Simplified {
   Mesh { positions, triangles } = Mesh.from_ply(file)

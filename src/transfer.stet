@@ -3,7 +3,7 @@ import parallel
 import ./detail { Detail }
 import ./fill { Filled }
 import ./matching { Doubt, Match }
-import ./original { Original }
+import ./original { Original, Shape }
 import ./palette { Blender, Palette }
 import ./row_set { RowSet }
 import ./search { Hit }
@@ -17,6 +17,10 @@ pub data Limits { bones: BoneLimit, distance: Distance?, degrees: Degrees }
 
 // The distance limit if none is given, as a share of the original's diagonal.
 const default_reach = 0.02
+
+fn Limits.reach(self, shape: Shape) -> F64 {
+  @distance else (default_reach * shape.allowed.bounds.size().length())
+}
 
 pub type Origin = direct(distance: F64) | filled(Doubt) | detached(Doubt)
 
@@ -45,8 +49,25 @@ pub fn run(take from: Original, to: Simplified, limits: Limits) -> List<Finished
     every vertex in result { vertex.skin.count <= limits.bones }
   }
 
+  // Each vertex reports a verdict on that very vertex.
+  claim if succeeds {
+    every at, vertex in result {
+      any own: Match {
+        reports(vertex, own)
+          and matching.is_verdict_on(
+            to,
+            at,
+            own,
+            from.shape.surface(),
+            limits.reach(from.shape),
+            limits.degrees,
+          )
+      }
+    }
+  }
+
   Original { shape, stored } = take from
-  reach = limits.distance else (default_reach * shape.allowed.bounds.size().length())
+  reach = limits.reach(shape)
   vertex_count = shape.positions.size()
   matches = matching.match_all(shape, to, reach, limits.degrees)
   palette = stored.palette(corners_of(matches, vertex_count))

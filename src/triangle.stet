@@ -35,6 +35,8 @@ pub inline fn Triangle.normal(self) -> Vector { (@b - @a).cross(@c - @a) }
 
 // However wide the cone is, this is false of a triangle that's edge-on, faces away or has no area.
 pub inline fn Triangle.faces(self, cone: Cone) -> Bool {
+  claim if result { (@b - @a).cross(@c - @a).dot(cone.normal) > 0.0 }
+
   normal = @normal()
   along = normal.dot(cone.normal)
   (along > 0.0) & (along * along >= cone.min_cosine * cone.min_cosine * normal.length_squared())
