@@ -20,17 +20,43 @@ type Halves = [[u16; 3]; lanes]
 pub type Page { base: u32, low: List<Halves>, high: List<Halves> }
 
 fn Page.of(triangles: [Corners], kept: [Size]) -> Page {
+  claim every corners: Corners {
+    if result.holds(corners) { triangles.has(corners) }
+  }
+
   var base = u32.max_value(), top: u32 = 0
-  for [a, b, c] in triangles {
+  for at, [a, b, c] in triangles {
+    invariant every done in 0..at {
+      every k in 0..3 { base <= triangles[done][k] <= top }
+    }
+
     (base, top) = (min(base, min(a, min(b, c))), max(top, max(a, max(b, c))))
   }
 
   low = kept.map(first => halves(triangles[first..first + lanes], base, 0))
-  if top - base <= 0xffff { return Page { base, low, high: [] } }
-  Page { base, low, high: kept.map(first => halves(triangles[first..first + lanes], base, 16)) }
+  high = if top - base <= 0xffff {
+    []
+  } else {
+    kept.map(first => halves(triangles[first..first + lanes], base, 16))
+  }
+
+  page = Page { base, low, high }
+  prove every leaf, first in kept {
+    every lane in 0..lanes {
+      first + lane < triangles.size and page.stores(leaf, lane, triangles[first + lane])
+    }
+  }
+
+  page
 }
 
 inline fn halves(triangles: [Corners], base: u32, shift: Int) -> Halves {
+  claim every lane in 0..lanes {
+    every k in 0..3 {
+      lane < triangles.size and result[lane][k] == u16.wrap((triangles[lane][k] -% base) >> shift)
+    }
+  }
+
   var found: Halves = [[0; 3]; lanes]
   for lane in 0..lanes {
     for k in 0..3 {
@@ -109,9 +135,26 @@ pub data Leaves {
   bounds: Bounds = bounds.empty,
 }
 
-pub fn Leaves.of(positions: Points, triangles: [Corners]) -> Leaves {
+pub spec fn Leaves.holds(self, corners: Corners) -> Bool {
+  (any page in @pages { page.holds(corners) }) or any run in @strays { run.has(corners) }
+}
+
+pub spec fn Leaves.holds_only(self, triangles: [Corners]) -> Bool {
+  every corners: Corners {
+    if @holds(corners) { triangles.has(corners) }
+  }
+}
+
+pub fn Leaves.of(positions: Points, triangles: [Corners], is_sorted: Bool = false) -> Leaves {
+  claim result.holds_only(triangles)
+
   var leaves = Leaves {}
-  for page in triangles.chunks(page_triangles) { leaves.add_page(positions, page, false) }
+  for first in 0..triangles.size by page_triangles {
+    invariant leaves.holds_only(triangles)
+
+    leaves.add_page(positions, triangles[first..].first_items(page_triangles), is_sorted)
+  }
+
   leaves
 }
 
@@ -121,25 +164,55 @@ pub inline fn Leaves.of_neighbors(
   count: Size,
   corners_at: pure fn(Size) -> Corners,
 ) -> Leaves {
+  claim every corners: Corners {
+    if result.holds(corners) {
+      any at in 0..count { corners_at(at) == corners }
+    }
+  }
+
   parts = parallel.filled_by(count.ceil_div(page_triangles), number => {
     first = number * page_triangles
     run = List.filled_by(min(count - first, page_triangles), at => corners_at(first + at))
-    var leaves = Leaves {}
-    for page in (spaced_at_jumps(positions, run) else run).chunks(page_triangles) {
-      leaves.add_page(positions, page, true)
-    }
-
-    leaves
+    Leaves.of_run(positions, run)
   })
 
+  Leaves.joined(parts)
+}
+
+fn Leaves.of_run(positions: Points, run: [Corners]) -> Leaves {
+  claim result.holds_only(run)
+
+  Leaves.of(positions, spaced_at_jumps(positions, run) else run, is_sorted: true)
+}
+
+fn Leaves.joined(take parts: List<Leaves>) -> Leaves {
+  claim every corners: Corners {
+    if result.holds(corners) {
+      any part in parts { part.holds(corners) }
+    }
+  }
+
   var all = Leaves {}
-  for part in take parts { all.append(part) }
+  for part in take parts {
+    invariant every corners: Corners {
+      if all.holds(corners) {
+        any each in old parts { each.holds(corners) }
+      }
+    }
+
+    all.append(part)
+  }
+
   all
 }
 
 // Repeats triangles so that a new leaf starts wherever the next one is far off, since a leaf that
 // spanned the jump would be in the way of everything between. Returns none if that's too often.
 fn spaced_at_jumps(positions: Points, triangles: [Corners]) -> List<Corners>? {
+  claim if result is some(spaced) {
+    every corners in spaced { triangles.has(corners) }
+  }
+
   var spaced = List<Corners>(), last = Position.zero()
   for corners in triangles {
     (a, b, c) = (positions.at(corners[0]), positions.at(corners[1]), positions.at(corners[2]))
@@ -157,6 +230,10 @@ fn spaced_at_jumps(positions: Points, triangles: [Corners]) -> List<Corners>? {
 }
 
 pub fn Leaves.append(edit self, take more: Leaves) {
+  claim every corners: Corners {
+    @holds(corners) == ((old self).holds(corners) or more.holds(corners))
+  }
+
   @bounds = @bounds.joined(more.bounds)
   @pages.append(take more.pages)
   @shells.append(take more.shells)
@@ -167,9 +244,17 @@ pub fn Leaves.is_empty(self) -> Bool { @pages.is_empty() and @strays.is_empty() 
 
 // Makes leaves of the strays, in the order of a curve through their centers.
 pub fn Leaves.gather_strays(edit self, positions: Points) {
+  claim every corners: Corners {
+    if @holds(corners) { (old self).holds(corners) }
+  }
+
   var strays = List<Corners>()
   strays.reserve_exact(@strays.sum(run => run.size))
-  for run in take @strays.take() { strays.extend(run) }
+  for run in take @strays.take() {
+    invariant every corners in strays { (old self).holds(corners) }
+
+    strays.extend(run)
+  }
 
   path = Curve.through(@bounds, strays.size)
   var keys = parallel.filled_by(strays.size, at => {
@@ -183,6 +268,10 @@ pub fn Leaves.gather_strays(edit self, positions: Points) {
 }
 
 fn Leaves.add_page(edit self, positions: Points, triangles: [Corners], is_sorted: Bool) {
+  claim every corners: Corners {
+    if @holds(corners) { (old self).holds(corners) or triangles.has(corners) }
+  }
+
   // A triangle that's there twice changes no answer, so the last one fills its leaf.
   if triangles.size % lanes != 0 {
     var whole = copy triangles

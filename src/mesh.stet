@@ -82,7 +82,14 @@ inline fn float32(bytes: [u8], at: Size) -> F32 { F32.from_bits(bytes.load_le32(
 // were triangles.
 pub data Triangles { corners: List<Corners>, faces: List<Size>? }
 
+// What `face_of` gives, for claims.
+pub spec fn Triangles.face_at(self, triangle: Int) -> Int {
+  if @faces is some(faces) and 0 <= triangle < faces.size { faces[triangle] } else { triangle }
+}
+
 pub inline fn Triangles.face_of(self, triangle: Size) -> Size {
+  claim result == @face_at(triangle)
+
   if @faces is some(faces) { faces[triangle] } else { triangle }
 }
 

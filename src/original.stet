@@ -162,16 +162,41 @@ fn scan_faces(
   )
 }
 
+// One of a block's faces has this triangle, and none of the materials to exclude.
+spec fn is_allowed(
+  corners: Corners,
+  triangles: Triangles,
+  materials: [F64],
+  excluded_materials: [Int],
+) -> Bool {
+  any at, each in triangles.corners {
+    each == corners and not has_one_of(triangles.face_at(at), materials, excluded_materials)
+  }
+}
+
+spec fn has_one_of(face: Int, materials: [F64], wanted: [Int]) -> Bool {
+  0 <= face < materials.size and any material in wanted { F64(material) == materials[face] }
+}
+
+// `materials` has one for each face, or none if no face is to be excluded.
 fn Faces.of(
   take triangles: Triangles,
   materials: [F64],
   vertices: Vertices,
   excluded_materials: [Int],
 ) -> Faces {
+  claim every corners: Corners {
+    if result.allowed.holds(corners) {
+      is_allowed(corners, triangles, materials, excluded_materials)
+    }
+  }
+
   has_material = excluded_materials.map(wanted => materials.has(F64(wanted)))
   var allowed = List<Corners>(), excluded = List<Corners>()
   if has_material.has(true) {
     for at, corners in triangles.corners {
+      invariant every kept in allowed { is_allowed(kept, triangles, materials, excluded_materials) }
+
       material = materials[triangles.face_of(at)]
       is_excluded = excluded_materials.any(wanted => F64(wanted) == material)
       if is_excluded { excluded.push(corners) } else { allowed.push(corners) }
@@ -204,6 +229,10 @@ fn first_flawed(triangles: [Corners], flaws: [Flaw]) -> u32? {
 }
 
 fn Faces.append(edit self, take more: Faces) {
+  claim every corners: Corners {
+    @allowed.holds(corners) == ((old @allowed).holds(corners) or more.allowed.holds(corners))
+  }
+
   for at, is_found in more.has_material { @has_material[at] = @has_material[at] or is_found }
   if more.first_flawed is some(vertex) { @first_flawed = min(@first_flawed else vertex, vertex) }
   @allowed.append(take more.allowed)

@@ -59,6 +59,10 @@ pub spec fn Tree.holds(self, corners: Corners) -> Bool {
 pub inline fn Tree.page(self, leaf: Leaf) -> read Page { @pages[leaf / page_leaves] }
 
 pub fn Tree.new(positions: Points, take from: Leaves) -> Tree {
+  claim every corners: Corners {
+    if result.holds(corners) { from.holds(corners) }
+  }
+
   var all = from
   all.gather_strays(positions)
   box = Bounds { low: all.bounds.low * shrink, high: all.bounds.high * shrink }
