@@ -1,8 +1,8 @@
 // Adds the transferred detail to the simplified mesh's file.
 import ./palette { channel_names, is_numbered }
-import ./ply { Block, Blocks, Column, Element, Ply }
+import ./ply { Block, Blocks, Column, Element, Kind, Ply }
 import ./ply_writer
-import ./skin { BoneLimit, unused }
+import ./skin { BoneLimit, Skin, unused }
 import ./transfer { Finished }
 
 const flags_name = "inspect"
@@ -40,14 +40,39 @@ pub fn Output.piece_numbers(self) -> List<Int> {
 }
 
 pub fn Output.piece(self, number: Size) -> List<u8> {
+  claim if 1 <= number <= @blocks.size {
+    result == ply_writer.rows(
+      if @blocks[number - 1].rows.name == "vertex" {
+        @vertices(@blocks[number - 1])
+      } else {
+        @blocks[number - 1].rows
+      },
+      @header.format,
+    )
+  }
+
   if number == 0 { return @encode_header() }
 
   block = @blocks[number - 1]
   if block.rows.name != "vertex" { return ply_writer.rows(block.rows, @header.format) }
+  ply_writer.rows(@vertices(block), @header.format)
+}
+
+// A block of vertices, as it's written.
+fn Output.vertices(self, block: Block) -> Element {
+  spec end = block.first_row + block.rows.rows
+  claim end <= @finished.size and end <= @flags.size
+  claim ends_with_detail(
+    result,
+    @finished[block.first_row..end],
+    @flags[block.first_row..end],
+    @slots,
+  )
+
   var vertices = copy block.rows
-  (start, end) = (block.first_row, block.first_row + vertices.rows)
-  add_detail(edit vertices, @finished[start..end], @flags[start..end], @slots, @has_colors)
-  ply_writer.rows(vertices, @header.format)
+  (start, stop) = (block.first_row, block.first_row + vertices.rows)
+  add_detail(edit vertices, @finished[start..stop], @flags[start..stop], @slots, @has_colors)
+  vertices
 }
 
 fn Output.encode_header(self) -> List<u8> {
@@ -60,6 +85,56 @@ fn Output.encode_header(self) -> List<u8> {
   }
 
   ply_writer.header(header)
+}
+
+// A row of two columns has what a skin has in one slot, or zeros if it has nothing there.
+spec fn is_in_slot(bones: [u8], amounts: [u8], row: Int, skin: Skin, slot: Int) -> Bool {
+  0 <= row < amounts.size
+    and bones.size == 2 * amounts.size
+    and if 0 <= slot < skin.count {
+      bones.load_le16(2 * row) == skin.weights()[slot].bone
+        and amounts[row] == skin.weights()[slot].amount
+    } else {
+      bones.load_le16(2 * row) == 0 and amounts[row] == 0
+    }
+}
+
+spec fn is_property(column: Column, name: [u8], kind: Kind) -> Bool {
+  column.name.bytes == name
+    and column.kind == kind
+    and column.length_kind is none
+    and column.ends.size == 0
+}
+
+spec fn are_slot(bones: Column, amounts: Column, finished: [Finished], slot: Int) -> Bool {
+  is_property(bones, "bone".bytes + signed_decimal(slot), :uint16)
+    and is_property(amounts, "weight".bytes + signed_decimal(slot), :uint8)
+    and amounts.bytes.size == finished.size
+    and every row, vertex in finished {
+      is_in_slot(bones.bytes, amounts.bytes, row, vertex.skin, slot)
+    }
+}
+
+// The last properties are a bone and a weight for each slot, and then the flags. Each row has its
+// own vertex's, and its weights total 255.
+spec fn ends_with_detail(
+  vertices: Element,
+  finished: [Finished],
+  flags: [u8],
+  slots: BoneLimit,
+) -> Bool {
+  columns = vertices.columns
+  first = columns.size - 2 * slots - 1
+  first >= 0
+    and (every slot in 0..slots {
+      are_slot(columns[first + 2 * slot], columns[first + 2 * slot + 1], finished, slot)
+    })
+    and (every row in 0..finished.size {
+      range_list(0, slots).sum(slot => Int(columns[first + 2 * slot + 1].bytes.get(row) else 0))
+        == 255
+    })
+    and is_property(columns[columns.size - 1], "inspect".bytes, :uint8)
+    and columns[columns.size - 1].bytes == flags
 }
 
 // Replaces any colors, weights and flags that the vertices had, and keeps their other properties.
@@ -75,28 +150,62 @@ fn add_detail(
 
   // A weight that had no slot would be missing from the 255.
   proved require every vertex in finished { vertex.skin.count <= slots }
+  claim ends_with_detail(vertices, finished, flags, slots)
+
+  // The other properties come first, unchanged.
+  claim vertices.rows == old vertices.rows
+  claim (old vertices.columns)
+    .filter(column => not is_replaced(column.name, has_colors))
+    .is_prefix_of(vertices.columns)
 
   vertices.columns.retain(column => not is_replaced(column.name, has_colors))
+  spec kept = vertices.columns
   if has_colors {
     for channel, name in channel_names {
+      invariant vertices.columns.size == kept.size + channel
+        and vertices.columns[..kept.size] == kept
+
       bytes = finished.map(vertex => vertex.color[channel])
       vertices.columns.push(Column { name, kind: :uint8, bytes })
     }
   }
 
+  spec first = vertices.columns.size
   for slot in 0..slots {
-    var bones = List.filled(2 * finished.size, u8(0)), amounts = List.filled(finished.size, u8(0))
-    for at, vertex in finished {
-      weight = vertex.skin.weights().get(slot) else unused
-      bones.store_le16(2 * at, weight.bone)
-      amounts[at] = weight.amount
+    invariant vertices.columns.size == first + 2 * slot and vertices.columns[..kept.size] == kept
+    invariant every done in 0..slot {
+      are_slot(
+        vertices.columns[first + 2 * done],
+        vertices.columns[first + 2 * done + 1],
+        finished,
+        done,
+      )
     }
 
-    vertices.columns.push(Column { name: "bone{slot}", kind: :uint16, bytes: bones })
-    vertices.columns.push(Column { name: "weight{slot}", kind: :uint8, bytes: amounts })
+    (bones, amounts) = slot_columns(finished, slot)
+    vertices.columns.push(bones)
+    vertices.columns.push(amounts)
   }
 
   vertices.columns.push(Column { name: flags_name, kind: :uint8, bytes: flags })
+}
+
+fn slot_columns(finished: [Finished], slot: Size) -> (Column, Column) {
+  claim are_slot(result.0, result.1, finished, slot)
+
+  var bones = List.filled(2 * finished.size, u8(0)), amounts = List.filled(finished.size, u8(0))
+  for at, vertex in finished {
+    invariant every done in 0..at { is_in_slot(bones, amounts, done, finished[done].skin, slot) }
+
+    weight = vertex.skin.weights().get(slot) else unused
+    bones.store_le16(2 * at, weight.bone)
+    amounts[at] = weight.amount
+  }
+
+  (
+    Column { name: "bone{slot}", kind: :uint16, bytes: bones },
+    Column { name: "weight{slot}", kind: :uint8, bytes: amounts },
+  )
 }
 
 fn is_replaced(name: Str, has_colors: Bool) -> Bool {
