@@ -1,5 +1,5 @@
 // Decodes and encodes the rows of a binary PLY file.
-import ./ply { Element, Kind }
+import ./ply { Column, Element, Kind }
 
 // Where the row that starts at `start` ends, or none if that's past the end of `bytes`.
 pub inline fn row_end(declared: Element, bytes: [u8], start: Size) -> Size? {
@@ -106,8 +106,32 @@ pub fn pick(declared: Element, bytes: [u8], rows: Size, wanted: [Size]) -> Eleme
   decode(declared, kept)
 }
 
+spec fn is_copied(
+  from: [u8],
+  from_step: Int,
+  to: [u8],
+  to_step: Int,
+  rows: Int,
+  width: Int,
+) -> Bool {
+  every row in 0..rows {
+    every k in 0..width { to.get(row * to_step + k) == from.get(row * from_step + k) }
+  }
+}
+
+spec fn keeps_rest(before: [u8], after: [u8], step: Int, rows: Int, width: Int) -> Bool {
+  every row in 0..rows {
+    every k in width..step { after.get(row * step + k) == before.get(row * step + k) }
+  }
+}
+
 // Copies `width` bytes for each row. Each side has its own step from one row to the next.
 fn copy_rows(from: [u8], from_step: Size, edit to: [u8], to_step: Size, rows: Size, width: Size) {
+  claim if width <= to_step {
+    is_copied(from, from_step, to, to_step, rows, width)
+      and keeps_rest(old to, to, to_step, rows, width)
+  }
+
   match width {
     1 => copy_each(from, from_step, edit to, to_step, rows, 1)
     2 => copy_each(from, from_step, edit to, to_step, rows, 2)
@@ -129,8 +153,17 @@ inline fn copy_each(
   width: Size,
 ) {
   require (rows - 1) * from_step + width <= from.size, (rows - 1) * to_step + width <= to.size
+  claim if width <= to_step {
+    is_copied(from, from_step, to, to_step, rows, width)
+      and keeps_rest(old to, to, to_step, rows, width)
+  }
 
   for row in 0..rows {
+    invariant if width <= to_step {
+      is_copied(from, from_step, to, to_step, row, width)
+        and keeps_rest(old to, to, to_step, rows, width)
+    }
+
     to[row * to_step..row * to_step + width].copy_from(
       from[row * from_step..row * from_step + width]
     )
@@ -158,14 +191,61 @@ fn decode_ragged(declared: Element, bytes: [u8]) -> Element {
   block
 }
 
-pub fn encode(block: Element) -> List<u8> { encode_even(block) else encode_ragged(block) }
+// It has rows, and no lists.
+pub spec fn is_flat(block: Element) -> Bool {
+  block.rows > 0
+    and every column in block.columns { column.length_kind is none and column.ends.size == 0 }
+}
+
+spec fn row_size(columns: [Column]) -> Int { columns.sum(column => column.kind.size) }
+
+// Each row of `bytes` has that row's item of a column at `offset`.
+spec fn has_column(
+  bytes: [u8],
+  rows: Int,
+  stride: Int,
+  offset: Int,
+  items: [u8],
+  width: Int,
+) -> Bool {
+  every row in 0..rows {
+    every k in 0..width {
+      bytes.get(row * stride + offset + k) == items.get(row * width + k)
+    }
+  }
+}
+
+// `bytes` are a flat block's rows, each with its items in the order of the columns.
+pub spec fn lays_out(bytes: [u8], block: Element) -> Bool {
+  stride = row_size(block.columns)
+  bytes.size == block.rows * stride and every number, column in block.columns {
+    has_column(
+      bytes,
+      block.rows,
+      stride,
+      row_size(block.columns[..number]),
+      column.bytes,
+      column.kind.size,
+    )
+  }
+}
+
+pub fn encode(block: Element) -> List<u8> {
+  claim if is_flat(block) { lays_out(result, block) }
+
+  encode_even(block) else encode_ragged(block)
+}
 
 // Returns none unless each list is as long in every row as in the first.
 fn encode_even(block: Element) -> List<u8>? {
+  claim if is_flat(block) { result is some(bytes) and lays_out(bytes, block) }
+
   if block.rows == 0 { return none }
 
   var stride = 0
-  for column in block.columns {
+  for number, column in block.columns {
+    invariant if is_flat(block) { stride == row_size(block.columns[..number]) }
+
     length = column.span(0).1
     var misplaced = 0
     for row, end in column.ends { misplaced |= end ^ ((row + 1) * length) }
@@ -174,7 +254,23 @@ fn encode_even(block: Element) -> List<u8>? {
   }
 
   var out = List.filled(block.rows * stride, u8(0)), offset = 0
-  for column in block.columns {
+  for number, column in block.columns {
+    invariant out.size == block.rows * stride
+    invariant if is_flat(block) { offset == row_size(block.columns[..number]) }
+    invariant if is_flat(block) {
+      every done in 0..number {
+        row_size(block.columns[..done]) + block.columns[done].kind.size <= offset
+          and has_column(
+            out,
+            block.rows,
+            stride,
+            row_size(block.columns[..done]),
+            block.columns[done].bytes,
+            block.columns[done].kind.size,
+          )
+      }
+    }
+
     length = column.span(0).1
     if column.length_kind is some(kind) {
       var length_bytes = List<u8>()
@@ -184,11 +280,30 @@ fn encode_even(block: Element) -> List<u8>? {
     }
 
     width = length * column.kind.size
-    copy_rows(column.bytes, width, edit out[offset..], stride, block.rows, width)
+    prove if is_flat(block) { offset + width <= stride }
+    put_column(column.bytes, width, edit out, offset, stride, block.rows)
     offset += width
   }
 
   out
+}
+
+inline fn put_column(
+  items: [u8],
+  width: Size,
+  edit out: [u8],
+  offset: Size,
+  stride: Size,
+  rows: Size,
+) {
+  claim if offset + width <= stride { has_column(out, rows, stride, offset, items, width) }
+  claim if offset + width <= stride {
+    every row in 0..rows {
+      every k in 0..offset { out.get(row * stride + k) == (old out).get(row * stride + k) }
+    }
+  }
+
+  copy_rows(items, width, edit out[offset..], stride, rows, width)
 }
 
 fn encode_ragged(block: Element) -> List<u8> {

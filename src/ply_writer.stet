@@ -21,6 +21,8 @@ pub fn header(file: Ply) -> List<u8> {
 }
 
 pub fn rows(block: Element, format: Format) -> List<u8> {
+  claim if format is :binary and binary_rows.is_flat(block) { binary_rows.lays_out(result, block) }
+
   if block.columns.is_empty() { return [] }
   match format {
     :ascii => text_rows(block)
