@@ -1,7 +1,7 @@
 // Decides which vertices someone should look at, and groups them into places.
 import parallel
 import ./simplified { Simplified }
-import ./transfer { Finished }
+import ./transfer { Finished, Origin }
 
 // The bits of a vertex's flags.
 pub const filled_bit = 1
@@ -33,6 +33,9 @@ pub fn Inspection.of(shape: Simplified, finished: [Finished]) -> Inspection {
       any row in result.rows { row.vertex == at }
     }
   }
+
+  // No other vertex is.
+  claim every row in result.rows { row.vertex < finished.size and result.flags[row.vertex] != 0 }
 
   can_open = parallel.filled_by(shape.size(), at => {
     shape.leads_twins(at) and can_open_at(shape, u32(at), finished)
@@ -129,24 +132,47 @@ pub fn Inspection.place_count(self) -> Size { @rows.last()?.place else 0 }
 pub fn Inspection.count_with(self, bit: u8) -> Int { @flags.count(bits => (bits & bit) != 0) }
 
 pub fn Inspection.csv(self, shape: Simplified, finished: [Finished]) -> Text {
-  parts = parallel.map(@rows.chunks(1024).list(), rows => @csv_rows(rows, shape, finished))
-  "place,vertex,x,y,z,origin,doubt,lost_percent,seam\n" + parts.join("")
+  // After the names of the columns, each row has a line.
+  claim result.bytes
+    == column_names.bytes + @rows.flat_map(row => @line(row, shape, finished).bytes)
+
+  column_names + parallel.map(@rows, row => @line(row, shape, finished)).join("")
 }
 
-fn Inspection.csv_rows(self, rows: [Row], shape: Simplified, finished: [Finished]) -> Text {
-  var out = ""
-  for Row { place, vertex } in rows {
-    position = shape.positions.at(vertex)
-    origin = match finished[vertex].origin {
-      :direct(_) => "direct,"
-      :filled(doubt) => "filled,{doubt.name}"
-      :detached(doubt) => "detached,{doubt.name}"
-    }
+const column_names = "place,vertex,x,y,z,origin,doubt,lost_percent,seam\n"
 
-    lost = (100.0 * finished[vertex].lost_share).to_fixed(1)
-    seam = if (@flags[vertex] & seam_bit) != 0 { "yes" } else { "no" }
-    out.add("{place},{vertex},{position.x},{position.y},{position.z},{origin},{lost},{seam}\n")
+spec fn origin_fields(origin: Origin) -> [u8] {
+  match origin {
+    :direct(_) => ",direct,,".bytes
+    :filled(doubt) => ",filled,".bytes + doubt.name.bytes + ",".bytes
+    :detached(doubt) => ",detached,".bytes + doubt.name.bytes + ",".bytes
+  }
+}
+
+fn Inspection.line(self, row: Row, shape: Simplified, finished: [Finished]) -> Text {
+  // It names the row's vertex, and says whether that vertex was filled in, and why.
+  claim (
+    signed_decimal(row.place) + ",".bytes + signed_decimal(row.vertex) + ",".bytes
+  ).is_prefix_of(result.bytes)
+  claim any at in 0..result.size {
+    appears_at(result.bytes, origin_fields(finished[row.vertex].origin), at)
   }
 
+  claim result.ends_with("\n")
+
+  Row { place, vertex } = row
+  position = shape.positions.at(vertex)
+  origin = match finished[vertex].origin {
+    :direct(_) => "direct,"
+    :filled(doubt) => "filled,{doubt.name}"
+    :detached(doubt) => "detached,{doubt.name}"
+  }
+
+  lost = (100.0 * finished[vertex].lost_share).to_fixed(1)
+  seam = if (@flags[vertex] & seam_bit) != 0 { "yes" } else { "no" }
+  var out = "{place},{vertex},{position.x},{position.y},{position.z}"
+  spec at = out.size
+  out.add(",{origin},{lost},{seam}\n")
+  prove appears_at(out.bytes, origin_fields(finished[vertex].origin), at)
   out
 }
