@@ -31,6 +31,11 @@ Options is cli.Cli {
 
 data Failure { exit_code: u8, message: Text }
 
+// Only these two functions write, and only `run` calls them.
+claim never uses files except [files.read, save, save_mesh]
+claim never uses save except [run]
+claim never uses save_mesh except [run]
+
 const no_match = 1
 const bad_input = 2
 const not_saved = 3
@@ -54,6 +59,8 @@ fn read_with<T: Owned>(file: cli.File, read: fn(take Source) -> T fails Invalid 
 
 // Two names for a file that doesn't exist yet only show as the same if they're spelled alike.
 fn refuse_same(first: cli.File, second: cli.File) {
+  claim if succeeds { io.is_same_file(first.path(), second.path()) returned false }
+
   is_same = io.is_same_file(first.path(), second.path()) catch e { fail unreadable(e) }
 
   if is_same or first.text() == second.text() {
@@ -66,6 +73,10 @@ fn not_written(problem: io.Error) -> Failure {
 }
 
 fn save(file: cli.File, bytes: [u8]) {
+  claim before io.save(path, saved) { identical(path, file.path()) and saved == bytes }
+  claim never uses files except [io.save]
+  claim if succeeds { io.save returned _ }
+
   io.save(file.path(), bytes) catch e { fail not_written(e) }
 }
 
@@ -73,6 +84,10 @@ fn save(file: cli.File, bytes: [u8]) {
 const batch_size = 16
 
 fn save_mesh(file: cli.File, mesh: Output) {
+  claim before io.save_with(path) { identical(path, file.path()) }
+  claim before save(named, _) { identical(named, file) }
+  claim never uses files except [io.save_with, save]
+
   io.save_with(file.path(), add => {
     for batch in mesh.piece_numbers().chunks(batch_size) {
       for piece in parallel.map(batch, number => mesh.piece(number)) { add(piece) }
@@ -87,6 +102,32 @@ fn save_mesh(file: cli.File, mesh: Output) {
 
 // Returns a line that sums up the result.
 fn run(options: Options) -> Text {
+  // A file is only written once it's known to be neither input.
+  claim before save(file, _) {
+    refuse_same(file, options.original) returned _
+      and refuse_same(file, options.simplified) returned _
+  }
+
+  claim before save_mesh(file, _) {
+    refuse_same(file, options.original) returned _
+      and refuse_same(file, options.simplified) returned _
+  }
+
+  // The mesh has the transfer's results and their flags, and the report on them has been saved.
+  claim before save_mesh(_, mesh) {
+    any transfer.run(_, to, _) returned finished {
+      any Inspection.of(_, inspected) returned inspection {
+        identical(inspected, finished)
+          and identical(mesh.finished, finished)
+          and mesh.flags == inspection.flags
+          and mesh.slots == options.max_bones
+          and any save(file, report) returned _ {
+            identical(file, options.report) and report == inspection.csv(to, finished).bytes
+          }
+      }
+    }
+  }
+
   refuse_same(options.out, options.original)
   refuse_same(options.out, options.simplified)
   refuse_same(options.out, options.report)

@@ -11,9 +11,9 @@ const flags_name = "inspect"
 pub type Output {
   header: read Ply,
   blocks: List<read Block>,
-  finished: [Finished],
-  flags: [u8],
-  slots: BoneLimit,
+  pub readonly finished: [Finished],
+  pub readonly flags: [u8],
+  pub readonly slots: BoneLimit,
   has_colors: Bool,
 }
   claim every vertex in @finished { vertex.skin.count <= @slots }
