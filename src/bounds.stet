@@ -50,6 +50,10 @@ pub inline fn Bounds.joined(self, other: Bounds) -> Bounds {
   Bounds { low: lowest(@low, other.low), high: highest(@high, other.high) }
 }
 
+pub spec fn Bounds.has(self, point: Position) -> Bool {
+  @low.x <= point.x <= @high.x and @low.y <= point.y <= @high.y and @low.z <= point.z <= @high.z
+}
+
 pub fn Bounds.size(self) -> Vector { @high.to_f64() - @low.to_f64() }
 
 // How far apart two boxes are along each axis.

@@ -7,6 +7,7 @@ import ./bounds { Bounds, lesser, squared }
 import ./leaves { page_leaves }
 import ./packet { Lane, Row, lanes, least_in, shrink }
 import ./points { Points }
+import ./pruning { Target, is_closest }
 import ./shell
 import ./tree { Branch, Leaf, Tree, Twig }
 import ./triangle { Cone, Corners, Position, Spot, Triangle, Vector }
@@ -40,7 +41,9 @@ pub spec fn Surface.improves(self, query: Query, before: Best, after: Best) -> B
     or (after.hit is some(hit)
       and @answers(query, hit)
       and identical(after.distance_squared, hit.spot.distance_squared)
-      and after.distance_squared <= before.distance_squared)
+      and after.distance_squared <= before.distance_squared
+      and (after.distance_squared < before.distance_squared
+        or if before.hit is some(known) { not (known.corners < hit.corners) }))
 }
 
 // The closest triangle so far. Until there is one, the distance is the most that's allowed.
@@ -94,7 +97,7 @@ pub inline fn leaf_distances(twig: Twig, probe: Probe, scale: F32) -> Row {
   distances
 }
 
-inline fn child_distances(branch: Branch, probe: Probe, scale: F32) -> Row {
+pub inline fn child_distances(branch: Branch, probe: Probe, scale: F32) -> Row {
   var distances: Row = [0.0; lanes]
   for lane in 0..lanes {
     distance = squared(branch.corners.get(lane).gap_to(Bounds.at(probe.point)) * scale)
@@ -105,7 +108,15 @@ inline fn child_distances(branch: Branch, probe: Probe, scale: F32) -> Row {
   distances
 }
 
+pub inline fn is_near(first: Bounds, second: Bounds, scale: F32) -> Bool {
+  squared(first.gap_to(second) * scale) <= 1.0
+}
+
 pub inline fn lanes_within(distances: Row, limit: F32) -> u64 {
+  claim every lane in 0..64 {
+    has_bit(result, lane) == (lane < lanes and distances[lane] <= limit)
+  }
+
   masks.bitmask_x16(lane => distances[lane] <= limit)
 }
 
@@ -125,6 +136,8 @@ pub fn Surface.closest(self, query: Query, reach: F64) -> Hit? {
     @answers(query, hit) and hit.spot.distance_squared <= reach * reach
   }
 
+  claim is_closest(self, query, reach, result)
+
   @search(query, reach, false)
 }
 
@@ -141,25 +154,43 @@ spec fn Surface.follows(self, before: Descent, after: Descent) -> Bool {
     and @improves(before.query, before.best, after.best)
 }
 
+// Its radius takes in every triangle that would be better than its best.
+spec fn Surface.is_open(self, descent: Descent) -> Bool {
+  identical(descent.probe, Probe.of(descent.query)) and every corners: Corners {
+    target = Target { surface: self, query: descent.query, corners }
+    if target.beats(descent.best) { target.is_within(descent.radius) }
+  }
+}
+
 fn Surface.search(self, query: Query, reach: F64, stops_early: Bool) -> Hit? {
   claim if result is some(hit) {
     @answers(query, hit) and hit.spot.distance_squared <= reach * reach
   }
 
+  claim stops_early or is_closest(self, query, reach, result)
+
   if @tree.branches.is_empty() { return none }
 
   best = Best { distance_squared: reach * reach }
-  farthest =
-    (@tree.bounds.low.to_f64() - query.point.to_f64()).length() + @tree.bounds.size().length()
-  radius = lesser(best.radius(), tree_radius(farthest))
+  radius = lesser(best.radius(), @widest_radius(query.point))
   var descent = Descent { query, probe: Probe.of(query), stops_early, best, radius }
   @descend(@tree.twigs.size + @tree.branches.size - 1, edit descent)
   descent.best.hit
 }
 
+// Every triangle is within this of the point.
+pub inline fn Surface.widest_radius(self, point: Position) -> F32 {
+  tree_radius((@tree.bounds.low.to_f64() - point.to_f64()).length() + @tree.bounds.size().length())
+}
+
 // Takes the children of a twig or a branch nearest first, since that usually rules out the others.
 simd fn Surface.descend(self, node: Size, edit descent: Descent) {
-  claim @follows(old descent, descent)
+  proved require @is_open(descent)
+  claim @follows(old descent, descent) and @is_open(descent)
+  claim descent.stops_early or every corners: Corners {
+    target = Target { surface: self, query: descent.query, corners }
+    if target.is_below(node) { not target.beats(descent.best) }
+  }
 
   scale = 1.0 / descent.radius
   is_twig = node < @tree.twigs.size
@@ -173,7 +204,15 @@ simd fn Surface.descend(self, node: Size, edit descent: Descent) {
   used = if is_twig { @tree.twigs[node].used } else { @tree.branches[node - @tree.twigs.size].used }
   var left = lanes_within(distances, 1.0) & used
   while left != 0 and not (descent.stops_early and descent.best.hit is not none) {
-    invariant @follows(old descent, descent)
+    invariant @follows(old descent, descent) and @is_open(descent)
+    invariant descent.stops_early or every corners: Corners {
+      target = Target { surface: self, query: (old descent).query, corners }
+      every lane in 0..lanes {
+        if target.beats(descent.best) and target.is_below_child(node, lane) {
+          has_bit(left, lane) and target.passes(distances[lane], (old descent).radius)
+        }
+      }
+    }
 
     nearest = nearest_of(left, distances)
     if is_twig {
@@ -188,7 +227,12 @@ simd fn Surface.descend(self, node: Size, edit descent: Descent) {
 
 // Measures exactly those of a leaf's triangles that may be the best, starting with the likeliest.
 simd fn Surface.visit(self, leaf: Leaf, edit descent: Descent) {
-  claim @follows(old descent, descent)
+  proved require @is_open(descent)
+  claim @follows(old descent, descent) and @is_open(descent)
+  claim every corners: Corners {
+    target = Target { surface: self, query: descent.query, corners }
+    if target.passes_leaf(leaf) { not target.beats(descent.best) }
+  }
 
   page = @tree.page(leaf)
   packet = page.packet(leaf % page_leaves, @positions)
@@ -202,7 +246,16 @@ simd fn Surface.visit(self, leaf: Leaf, edit descent: Descent) {
   distances = packet.least_distances(descent.probe.point)
   left &= lanes_within(distances, descent.radius)
   while left != 0 {
-    invariant @follows(old descent, descent)
+    invariant @follows(old descent, descent) and @is_open(descent)
+    invariant every corners: Corners {
+      target = Target { surface: self, query: (old descent).query, corners }
+      every lane in 0..lanes {
+        if target.beats(descent.best) and target.passes_lane(leaf, lane, distances[lane]) {
+          has_bit(left, lane)
+        }
+      }
+    }
+
     invariant every lane in 0..lanes {
       if has_bit(left, lane) { descent.query.accepts(packet.triangle(lane)) }
     }

@@ -3,12 +3,15 @@
 // A point is usually about as far from the surface as the points before it. So one walk of the tree
 // finds the leaves within that radius of them all, and each step after it asks for the memory that
 // the next will need. A point that has nothing so close gets a search of its own.
+part proofs/sweep
+
 import masks
 import vectors { vec3 }
 import ./bounds { Bounds, squared }
 import ./leaves { page_leaves }
-import ./packet { Packet, Positions, Row, View, lanes }
-import ./search { Best, Hit, Probe, Query, Surface }
+import ./packet { Lane, Packet, Positions, Row, View, lanes }
+import ./pruning { Target, is_best, is_closest }
+import ./search { Best, Hit, Probe, Query, Surface, is_near }
 import ./tree { Leaf }
 import ./triangle { Cone, Corners, Position, Spot, Vector }
 
@@ -83,6 +86,10 @@ pub fn Sweep.closest(edit self, aims: [Aim]) -> [Hit?; lanes] {
     }
   }
 
+  claim every at, aim in aims {
+    is_closest(@surface, aim.query(@min_cosine), @reach, result[at])
+  }
+
   radius = @radius else @first_radius(aims[0])
   is_whole = not (radius * radius < @reach * @reach)
   var best =
@@ -125,67 +132,210 @@ fn Sweep.adapt(edit self, hits: [Hit?; lanes]) {
 // Finds each one's closest triangle within the radius that `best` all start with. Returns false if
 // it found none because there was too much to look at.
 simd fn Sweep.search_within(edit self, aims: [Aim], edit best: [Best; lanes]) -> Bool {
-  proved require aims.size <= lanes
+  proved require aims.size <= lanes and every each in best { identical(each, best[0]) }
   claim @is_like(old self) and @improves(aims, old best, best)
-
-  var probes = [Probe.of(@query(aims[0])); lanes]
-  for at, aim in aims { probes[at] = Probe.of(@query(aim)) }
-  scale = 1.0 / best[0].radius()
-  if not @find_twigs(probes, u16((1 << aims.size) - 1), scale) { return false }
-
-  // The nearest triangle of the nearest leaf is often the answer, and rules out most of the others.
-  @plan_nearest(probes, scale)
-  @distances.clear()
-  @visit_planned(probes)
-  @candidates.clear()
-  for at, edit distances in @distances {
-    lane = search.nearest_lane(distances)
-    distances[lane] = F32.infinity()
-    @candidates.push(@candidate(@visits[at], lane))
+  claim if result {
+    every at, aim in aims { is_best(@surface, aim.query(@min_cosine), best[at]) }
+  } else {
+    identical(best, old best)
   }
 
-  @measure_candidates(aims, edit best)
+  var probes = [Probe.of(@query(aims[0])); lanes]
+  for at, aim in aims {
+    invariant every done in 0..at { identical(probes[done], Probe.of(@query(aims[done]))) }
 
-  var radii: Row = [0.0; lanes], limits: Row = [0.0; lanes]
-  for at in 0..lanes { radii[at] = best[at].radius() }
-  for at in 0..lanes { limits[at] = search.scaled_limit(radii[at], scale) }
+    probes[at] = Probe.of(@query(aim))
+  }
 
-  @plan_rest(limits)
+  radius = best[0].radius()
+  prove every at in 0..aims.size { has_bit(u64(u16((1 << aims.size) - 1)), at) }
+  if not @find_twigs(probes, u16((1 << aims.size) - 1), radius) { return false }
+  prove every goal: Goal {
+    if @is_left(goal, aims, best) {
+      goal.is_of(@surface, probes) and goal.target.is_within(radius) and goal.is_in_near(@near)
+    }
+  }
+
+  // The nearest triangle of the nearest leaf is often the answer, and rules out most of the others.
+  @plan_nearest(probes, radius)
+  @distances.clear()
   @visit_planned(probes)
+  @pick_nearest()
+  @measure_candidates(aims, edit best)
+  prove every goal: Goal {
+    if @is_left(goal, aims, best) {
+      goal.is_of(@surface, probes)
+        and (goal.is_in_pairs(@pairs, radius) or goal.is_in_rows(@visits, @distances))
+    }
+  }
+
+  var radii: Row = [0.0; lanes]
+  for at in 0..lanes {
+    invariant every done in 0..at { identical(radii[done], best[done].radius()) }
+
+    radii[at] = best[at].radius()
+  }
+
+  prove every goal: Goal {
+    if @is_left(goal, aims, best) { goal.target.is_within(radii[goal.query]) }
+  }
+
+  @plan_rest(radii, radius)
+  @visit_planned(probes)
+  prove every goal: Goal {
+    if @is_left(goal, aims, best) { goal.is_in_rows(@visits, @distances) }
+  }
+
+  @pick_rest(radii)
+  @measure_candidates(aims, edit best)
+  prove every goal: Goal { not @is_left(goal, aims, best) }
+  prove every at, aim in aims {
+    every corners: Corners {
+      not @is_left(
+        Goal {
+          target: Target { surface: @surface, query: aim.query(@min_cosine), corners },
+          query: at,
+        },
+        aims,
+        best,
+      )
+    }
+  }
+
+  true
+}
+
+// The candidates become each visit's nearest triangle, which is taken out of its row.
+inline fn Sweep.pick_nearest(edit self) {
+  claim @has_own_candidates() and @distances.size == old @distances.size
+  claim every goal: Goal {
+    if identical(goal.target.surface, @surface) and goal.is_in_rows(@visits, old @distances) {
+      goal.is_in_rows(@visits, @distances) or goal.is_in_candidates(@candidates)
+    }
+  }
+
+  @candidates.clear()
+  for at in 0..@distances.size {
+    invariant @has_own_candidates()
+    invariant every goal: Goal {
+      if identical(goal.target.surface, @surface) and goal.is_in_rows(@visits, old @distances) {
+        goal.is_in_rows(@visits, @distances) or goal.is_in_candidates(@candidates)
+      }
+    }
+
+    lane = search.nearest_lane(@distances[at])
+    @distances[at][lane] = F32.infinity()
+    @candidates.push(@candidate(@visits[at], lane))
+  }
+}
+
+// The candidates become all the visits' triangles that may be within their queries' radii.
+inline fn Sweep.pick_rest(edit self, radii: Row) {
+  claim @has_own_candidates()
+  claim every goal: Goal {
+    if identical(goal.target.surface, @surface)
+        and goal.target.is_within(radii[goal.query])
+        and goal.is_in_rows(@visits, @distances) {
+      goal.is_in_candidates(@candidates)
+    }
+  }
+
   @candidates.clear()
   for at, visit in @visits {
+    invariant @has_own_candidates()
+    invariant every goal: Goal {
+      if identical(goal.target.surface, @surface)
+          and goal.target.is_within(radii[goal.query])
+          and goal.is_in_rows(@visits[..at], @distances) {
+        goal.is_in_candidates(@candidates)
+      }
+    }
+
     var left = search.lanes_within(@distances[at], radii[visit.query])
     while left != 0 {
+      invariant @has_own_candidates()
+      invariant every goal: Goal {
+        if identical(goal.target.surface, @surface)
+            and goal.target.is_within(radii[goal.query])
+            and not goal.is_in_candidates(@candidates) {
+          not goal.is_in_rows(@visits[..at], @distances) and every lane in 0..lanes {
+            if goal.is_in_lane(visit, @distances[at], lane) { has_bit(left, lane) }
+          }
+        }
+      }
+
       @candidates.push(@candidate(visit, masks.first_set_bit(left)))
       left = masks.clear_first_set_bit(left)
     }
   }
-
-  @measure_candidates(aims, edit best)
-  true
 }
 
-inline fn Sweep.find_twigs(edit self, probes: [Probe; lanes], asked: u16, scale: F32) -> Bool {
-  tree = @surface.tree
-  var points = Positions {}, around = bounds.empty
-  for lane, probe in probes {
-    points.set(lane, probe.point)
-    around = around.joined(Bounds.at(probe.point))
+// The probes' points, and a box around them.
+inline fn spread_of(probes: [Probe; lanes]) -> (Positions, Bounds) {
+  claim every lane, probe in probes { identical(result.0.get(lane), probe.point) }
+  claim every probe in probes {
+    if Bounds.at(probe.point).has(probe.point) { result.1.has(probe.point) }
   }
 
+  var points = Positions {}, around = bounds.empty
+  for lane, probe in probes {
+    invariant around.low == around.low and around.high == around.high
+    invariant every done in 0..lane { identical(points.get(done), probes[done].point) }
+    invariant every done in 0..lane {
+      if Bounds.at(probes[done].point).has(probes[done].point) { around.has(probes[done].point) }
+    }
+
+    points.set(lane, probe.point)
+    around = Bounds.at(probe.point).joined(around)
+  }
+
+  (points, around)
+}
+
+inline fn Sweep.find_twigs(edit self, probes: [Probe; lanes], asked: u16, radius: F32) -> Bool {
+  claim if result {
+    every goal: Goal {
+      if goal.is_sought(@surface, probes, asked, radius) { goal.is_in_near(@near) }
+    }
+  }
+
+  (tree, scale) = (@surface.tree, 1.0 / radius)
+  (points, around) = spread_of(probes)
   var pair_count = 0
   @near.clear()
   @branches.clear()
   if not tree.branches.is_empty() { @branches.push(tree.branches.size - 1) }
   while @branches.pop() is some(number) {
+    invariant every goal: Goal {
+      if goal.is_sought(@surface, probes, asked, radius) {
+        goal.is_in_near(@near) or goal.is_in_branches(@branches)
+      }
+    }
+
     branch = tree.branches[number]
     var children: u64 =
       branch.used & masks.bitmask_x16(lane => is_near(branch.corners.get(lane), around, scale))
+    proof children_are_near(@surface, probes, asked, radius, around, number)
     while children != 0 {
+      invariant every goal: Goal {
+        if goal.is_sought(@surface, probes, asked, radius) {
+          goal.is_in_near(@near) or goal.is_in_branches(@branches) or any lane in 0..lanes {
+            has_bit(children, lane) and goal.target.is_below_child(tree.twigs.size + number, lane)
+          }
+        }
+      }
+
       child = masks.first_set_bit(children)
       children = masks.clear_first_set_bit(children)
       box = branch.corners.get(child)
       queries = asked & masks.bitmask_x16(lane => is_near(box, Bounds.at(points.get(lane)), scale))
+      prove every goal: Goal {
+        if goal.is_sought(@surface, probes, asked, radius)
+            and goal.target.is_below_child(tree.twigs.size + number, child) {
+          has_bit(u64(queries), goal.query)
+        }
+      }
+
       if queries == 0 { continue }
       if branch.first_child >= tree.twigs.size {
         @branches.push(branch.first_child + child - tree.twigs.size)
@@ -202,21 +352,41 @@ inline fn Sweep.find_twigs(edit self, probes: [Probe; lanes], asked: u16, scale:
   true
 }
 
-inline fn is_near(first: Bounds, second: Bounds, scale: F32) -> Bool {
-  squared(first.gap_to(second) * scale) <= 1.0
-}
-
 // Measures each query against its twigs' leaves, and plans a visit to the one whose far side is
 // nearest. That passes over a thick leaf, which may have nothing close though the query is in it.
-inline fn Sweep.plan_nearest(edit self, probes: [Probe; lanes], scale: F32) {
+inline fn Sweep.plan_nearest(edit self, probes: [Probe; lanes], radius: F32) {
+  claim every goal: Goal {
+    if goal.is_of(@surface, probes) and goal.target.is_within(radius) and goal.is_in_near(@near) {
+      goal.is_in_pairs(@pairs, radius) or goal.is_in_visits(@visits)
+    }
+  }
+
+  scale = 1.0 / radius
+
   // A key sorts as its distance does, and its low bits say which pair and lane it's from.
   place_bits: u32 = max_pairs * lanes - 1
   var keys = [[u32.max_value(); lanes]; lanes]
   @pairs.clear()
-  for Near { twig, queries } in @near {
+  for at, Near { twig, queries } in @near {
+    invariant every goal: Goal {
+      if goal.is_of(@surface, probes)
+          and goal.target.is_within(radius)
+          and goal.is_in_near(@near[..at]) {
+        goal.is_in_pairs(@pairs, radius)
+      }
+    }
+
     shells = @surface.tree.twigs[twig].shells
     var left: u64 = queries
     while left != 0 {
+      invariant every goal: Goal {
+        if goal.is_of(@surface, probes)
+            and goal.target.is_within(radius)
+            and goal.is_in_near(@near[..at + 1]) {
+          goal.is_in_pairs(@pairs, radius) or (has_bit(left, goal.query) and goal.is_in_twig(twig))
+        }
+      }
+
       query = masks.first_set_bit(left)
       left = masks.clear_first_set_bit(left)
       distances = search.leaf_distances(@surface.tree.twigs[twig], probes[query], scale)
@@ -234,6 +404,12 @@ inline fn Sweep.plan_nearest(edit self, probes: [Probe; lanes], scale: F32) {
 
   @visits.clear()
   for row in keys {
+    invariant every goal: Goal {
+      if goal.is_of(@surface, probes) and goal.target.is_within(radius) and goal.is_in_near(@near) {
+        goal.is_in_pairs(@pairs, radius) or goal.is_in_visits(@visits)
+      }
+    }
+
     var key = u32.max_value()
     for lane in 0..lanes { key = min(key, row[lane]) }
     if key == u32.max_value() { continue }
@@ -246,11 +422,49 @@ inline fn Sweep.plan_nearest(edit self, probes: [Probe; lanes], scale: F32) {
   }
 }
 
-inline fn Sweep.plan_rest(edit self, limits: Row) {
-  for pair in @pairs {
+inline fn Sweep.plan_rest(edit self, radii: Row, radius: F32) {
+  claim (old @visits).is_prefix_of(@visits)
+  claim every goal: Goal {
+    if identical(goal.target.surface, @surface)
+        and goal.target.is_within(radii[goal.query])
+        and goal.is_in_pairs(@pairs, radius) {
+      goal.is_in_visits(@visits[old @visits.size..])
+    }
+  }
+
+  var limits: Row = [0.0; lanes]
+  for at in 0..lanes {
+    invariant every done in 0..at {
+      identical(limits[done], search.scaled_limit(radii[done], 1.0 / radius))
+    }
+
+    limits[at] = search.scaled_limit(radii[at], 1.0 / radius)
+  }
+
+  for at, pair in @pairs {
+    invariant (old @visits).is_prefix_of(@visits)
+    invariant every goal: Goal {
+      if identical(goal.target.surface, @surface)
+          and goal.target.is_within(radii[goal.query])
+          and goal.is_in_pairs(@pairs[..at], radius) {
+        goal.is_in_visits(@visits[old @visits.size..])
+      }
+    }
+
     twig = @surface.tree.twigs[pair.twig]
     var left = search.lanes_within(pair.distances, limits[pair.query]) & twig.used
     while left != 0 {
+      invariant (old @visits).is_prefix_of(@visits)
+      invariant every goal: Goal {
+        if identical(goal.target.surface, @surface)
+            and goal.target.is_within(radii[goal.query])
+            and not goal.is_in_visits(@visits[old @visits.size..]) {
+          not goal.is_in_pairs(@pairs[..at], radius) and every lane in 0..lanes {
+            if goal.is_in_pair(pair, lane, radius) { has_bit(left, lane) }
+          }
+        }
+      }
+
       lane = masks.first_set_bit(left)
       left = masks.clear_first_set_bit(left)
       @visits.push(Visit { leaf: twig.leaves[lane], query: pair.query })
@@ -261,6 +475,15 @@ inline fn Sweep.plan_rest(edit self, limits: Row) {
 // Makes the visits that haven't been made. Each step is done for them all before the next, so that
 // the memory that it asked for has time to come.
 simd fn Sweep.visit_planned(edit self, probes: [Probe; lanes]) {
+  claim old @distances.size <= @distances.size == @visits.size
+  claim every goal: Goal {
+    if goal.is_of(@surface, probes)
+        and (goal.is_in_rows(@visits, old @distances)
+          or goal.is_in_visits(@visits[old @distances.size..])) {
+      goal.is_in_rows(@visits, @distances)
+    }
+  }
+
   (tree, positions) = (@surface.tree, @surface.positions)
   visits = @visits[@distances.size..]
   for visit in visits {
@@ -274,11 +497,27 @@ simd fn Sweep.visit_planned(edit self, probes: [Probe; lanes]) {
   // In one loop, each visit's steps would wait for one another for too long.
   @views.grow_to(visits.size, View {})
   for at, Visit { leaf, query } in visits {
+    invariant every done in 0..at {
+      visits[done].query < lanes
+        and if pruning.least_distances(@surface, visits[done].leaf, probes[visits[done].query])
+            is some(row) {
+              identical(@views[done].least_distances(), row)
+            }
+    }
+
     @views[at] =
       tree.page(leaf).packet(leaf % page_leaves, positions).seen_from(probes[query].point)
   }
 
-  for view in @views[..visits.size] { @distances.push(view.least_distances()) }
+  spec made = @distances
+  for at, view in @views[..visits.size] {
+    invariant @distances.size == made.size + at and identical(@distances[..made.size], made[..])
+    invariant every done in 0..at {
+      identical(@distances[made.size + done], @views[done].least_distances())
+    }
+
+    @distances.push(view.least_distances())
+  }
 }
 
 inline fn Sweep.candidate(self, visit: Visit, lane: Int) -> Candidate {
@@ -295,68 +534,102 @@ simd fn Sweep.measure_candidates(edit self, aims: [Aim], edit best: [Best; lanes
   proved require aims.size <= lanes and @has_own_candidates()
   claim @is_like(old self) and @improves(aims, old best, best)
 
+  claim every each in old @candidates { @is_measured(each, aims, best) }
+
   count = @candidates.size
   @candidates.grow_to(count.round_up(lanes), @candidates.last() else return)
   for first in 0..count by lanes {
     invariant @improves(aims, old best, best)
+    invariant every done in 0..min(first, count) { @is_measured(@candidates[done], aims, best) }
 
     group = @candidates[first..first + lanes]
-    packet = @surface.positions.packet((lane, k) => group[lane].corners[k])
-    var points = Positions {}, x = [0.0; lanes], y = [0.0; lanes], z = [0.0; lanes]
-    for lane in 0..lanes {
-      invariant every done in 0..lane {
-        group[done].query < aims.size and identical(aims[group[done].query], Aim {
-          point: points.get(done),
-          normal: vec3(x[done], y[done], z[done]),
-        })
-      }
-
-      Aim { point, normal } = aims[group[lane].query]
-      points.set(lane, point)
-      (x[lane], y[lane], z[lane]) = (normal.x, normal.y, normal.z)
-    }
-
-    var b_shares = [0.0; lanes], c_shares = [0.0; lanes], distances = [0.0; lanes]
-    for lane in 0..lanes {
-      invariant every done in 0..lane {
-        identical(
-          Spot {
-            b_share: b_shares[done],
-            c_share: c_shares[done],
-            distance_squared: distances[done],
-          },
-          packet.triangle(done).closest_to(points.get(done).to_f64()),
-        )
-      }
-
-      spot = packet.triangle(lane).closest_to(points.get(lane).to_f64())
-      (b_shares[lane], c_shares[lane], distances[lane]) =
-        (spot.b_share, spot.c_share, spot.distance_squared)
-    }
-
-    var facing: u64 = masks.bitmask_x16(lane => {
-      packet.triangle(lane)
-        .faces(Cone { normal: vec3(x[lane], y[lane], z[lane]), min_cosine: @min_cosine })
-    })
-
+    measured = @measure(group, aims)
+    var facing = measured.facing
     while facing != 0 {
       invariant @improves(aims, old best, best)
+      invariant every done in 0..first { @is_measured(@candidates[done], aims, best) }
       invariant every lane in 0..64 {
-        if has_bit(facing, lane) {
-          lane < lanes and @query(aims[group[lane].query]).accepts(packet.triangle(lane))
-        }
+        if has_bit(facing, lane) { lane < lanes and has_bit(measured.facing, lane) }
+      }
+
+      invariant every lane in 0..lanes {
+        has_bit(facing, lane) or @is_measured(group[lane], aims, best)
       }
 
       lane = masks.first_set_bit(facing)
       facing = masks.clear_first_set_bit(facing)
       if lane >= count - first { break }
-      spot = Spot {
-        b_share: b_shares[lane],
-        c_share: c_shares[lane],
-        distance_squared: distances[lane],
-      }
-
-      best[group[lane].query].offer(Hit { corners: group[lane].corners, spot })
+      Candidate { corners, query } = group[lane]
+      spec before = best
+      hit = Hit { corners, spot: measured.spot(lane) }
+      prove @surface.answers(aims[query].query(@min_cosine), hit)
+      best[query].offer(hit)
+      prove @surface.improves(aims[query].query(@min_cosine), before[query], best[query])
+      prove @is_measured(group[lane], aims, best)
+      prove @improves(aims, before, best)
     }
   }
+}
+
+// Each lane's closest point, and a bit for each lane whose triangle faces its query's way.
+data Measured {
+  b_shares: [F64; lanes],
+  c_shares: [F64; lanes],
+  distances: [F64; lanes],
+  facing: u64,
+}
+
+inline fn Measured.spot(self, lane: Lane) -> Spot {
+  Spot { b_share: @b_shares[lane], c_share: @c_shares[lane], distance_squared: @distances[lane] }
+}
+
+inline fn Sweep.measure(self, group: [Candidate], aims: [Aim]) -> Measured {
+  require group.size == lanes
+  claim every lane in lanes..64 { not has_bit(result.facing, lane) }
+  claim every lane, each in group {
+    triangle = @surface.positions.placed(each.corners)
+    each.query < aims.size
+      and identical(result.spot(lane), triangle.closest_to(aims[each.query].point.to_f64()))
+      and has_bit(result.facing, lane) == aims[each.query].query(@min_cosine).accepts(triangle)
+  }
+
+  packet = @surface.positions.packet((lane, k) => group[lane].corners[k])
+  var points = Positions {}, x = [0.0; lanes], y = [0.0; lanes], z = [0.0; lanes]
+  for lane in 0..lanes {
+    invariant every done in 0..lane {
+      group[done].query < aims.size and identical(aims[group[done].query], Aim {
+        point: points.get(done),
+        normal: vec3(x[done], y[done], z[done]),
+      })
+    }
+
+    Aim { point, normal } = aims[group[lane].query]
+    points.set(lane, point)
+    (x[lane], y[lane], z[lane]) = (normal.x, normal.y, normal.z)
+  }
+
+  var b_shares = [0.0; lanes], c_shares = [0.0; lanes], distances = [0.0; lanes]
+  for lane in 0..lanes {
+    invariant every done in 0..lane {
+      identical(
+        Spot {
+          b_share: b_shares[done],
+          c_share: c_shares[done],
+          distance_squared: distances[done],
+        },
+        packet.triangle(done).closest_to(points.get(done).to_f64()),
+      )
+    }
+
+    spot = packet.triangle(lane).closest_to(points.get(lane).to_f64())
+    (b_shares[lane], c_shares[lane], distances[lane]) =
+      (spot.b_share, spot.c_share, spot.distance_squared)
+  }
+
+  facing = masks.bitmask_x16(lane => {
+    packet.triangle(lane)
+      .faces(Cone { normal: vec3(x[lane], y[lane], z[lane]), min_cosine: @min_cosine })
+  })
+
+  Measured { b_shares, c_shares, distances, facing }
 }
