@@ -2,6 +2,7 @@
 import parallel
 import ./original { Shape }
 import ./packet { lanes }
+import ./pruning { is_closest }
 import ./search { Hit, Query, Surface }
 import ./simplified { Simplified }
 import ./sweep { Aim, Sweep }
@@ -23,8 +24,8 @@ pub fn aim_of(to: Simplified, vertex: Size) -> Aim? {
   Aim { point: to.positions.at(vertex), normal: try to.normal(vertex) }
 }
 
-// A vertex is only found on an allowed triangle that faces its own normal's way, and at the point
-// of it that's closest to its own position, which is within reach.
+// A vertex is found on the closest allowed triangle that faces its normal's way and is within
+// reach. It's only doubtful if there's none, or it has no normal.
 pub spec fn is_verdict_on(
   to: Simplified,
   vertex: Size,
@@ -33,11 +34,13 @@ pub spec fn is_verdict_on(
   reach: F64,
   degrees: F64,
 ) -> Bool {
+  aim = aim_of(to, vertex) else return own is :doubtful(:no_normal)
+  query = aim.query(cosine(degrees))
   match own {
-    :found(hit) => aim_of(to, vertex) is some(aim)
-      and allowed.answers(aim.query(cosine(degrees)), hit)
+    :found(hit) => allowed.answers(query, hit)
       and hit.spot.distance_squared <= reach * reach
-    :doubtful(doubt) => (doubt is :no_normal) == (aim_of(to, vertex) is none)
+      and is_closest(allowed, query, reach, hit)
+    :doubtful(doubt) => doubt is not :no_normal and is_closest(allowed, query, reach, none)
   }
 }
 
