@@ -30,7 +30,7 @@
 - Colors, weights and flags that the simplified mesh already has are replaced.
 - The bone limit keeps the strongest bones. A tie goes to the lower number.
 - Vertices at exactly the same position count as joined. A doubtful one copies the closest direct
-  transfer among them, if there is one.
+  transfer among them, if there is one, and the lowest numbered if several are as close.
 - A hole is filled from its rim inward and then smoothed 32 times, with nearer neighbors counting for
   more. In a hole that's dozens of edges wide, the fade is mostly near the middle.
 - `doubt` names the closest surface within the distance limit, and is `too_far` if there's none.

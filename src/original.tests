@@ -88,6 +88,20 @@ test "colors may be floats or 16 bits, and alpha is carried" {
   expect detail.rounded_color() == [255, 0, 51, 51]
 }
 
+test "the highest bone that each kind can name is carried" {
+  (kind, bone) = each(
+    ("uchar", 255),
+    ("short", 32_767),
+    ("ushort", 65_535),
+    ("int", 65_535),
+    ("uint", 65_535),
+    ("float", 65_535),
+  )
+  text = samples.text("x y z bone0 weight0", "0 0 0 {bone} 1,".repeat(3), "0 1 2 0")
+  detail = detail_in_middle(text.replace("int bone", "{kind} bone"), [])
+  expect detail.influences.map(each => Int(each.bone)) == [bone]
+}
+
 fn problem_with(part: Str, by: Str, excluded: [Int]) -> Text {
   _ = original_of(sample().replace(part, by), excluded) catch Invalid(e) { return e.message }
   "none"

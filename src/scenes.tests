@@ -119,8 +119,12 @@ fn Sheets.encode(take self, edit rng: Rng, take vertices: Element) -> List<u8> {
   add_column(edit notes, "mood", :int16, at => F64(3 - at))
   var elements: List<Element> = [vertices, faces, notes]
   if rng.chance(0.3) { rng.shuffle(edit elements) }
-  if rng.chance(0.5) { return writer.encode(Ply { format: :binary, elements }) }
-  text = writer.encode(Ply { format: :ascii, elements })
+  comments = List.filled(rng.below(3), copy "comment TextureFile hero.png".bytes)
+  if rng.chance(0.5) {
+    return writer.encode(Ply { format: :binary, comments, elements })
+  }
+
+  text = writer.encode(Ply { format: :ascii, comments, elements })
   text.replace("\n", pick(edit rng, ["\n", "\n", " \r\n", "\n \n"]))
 }
 
@@ -143,8 +147,9 @@ fn original(edit rng: Rng, side: Size, unit: F64) -> List<u8> {
   bone_kind = pick(edit rng, [Kind.uint8, :uint16, :int32, :float32])
   weight_kind = pick(edit rng, [Kind.float32, :float32, :float64, :uint8])
   bones = pick(edit rng, [3, 12, 200])
+  lowest = pick(edit rng, [0, (if bone_kind is :uint8 { 256 } else { 65_536 }) - bones])
   for slot in 0..pick(edit rng, [1, 4, 6, 10]) {
-    add_column(edit vertices, "bone{slot}", bone_kind, _ => F64(rng.below(bones)))
+    add_column(edit vertices, "bone{slot}", bone_kind, _ => F64(lowest + rng.below(bones)))
     add_column(edit vertices, "weight{slot}", weight_kind, at => {
       if at >= body or (slot > 0 and rng.chance(0.4)) { 0.0 } else { 1.0 + 200.0 * rng.float() }
     })

@@ -43,3 +43,17 @@ test "a vertex has no normal if its faces cancel, have no area or are missing" {
   faces = each("0 1 2 0, 2 1 0 0", "0 1 1 0", "")
   expect normals_of("x y z", "0 0 0, 1 0.3 0, 0.1 1 0.7", faces) == [none, none, none]
 }
+
+// The sums are shared among the cores by vertex, and each core goes through every block of faces.
+test "a large mesh's normals don't depend on how its faces are cut into blocks" {
+  var vertices = "", faces = ""
+  for at in 0..2500 { vertices.add("{at / 2} {at % 2} {at * at % 7},") }
+  for at in 0..2498 by 2 { faces.add("{at} {at + 2} {at + 3} {at + 1} 0,") }
+
+  file = samples.text("x y z", vertices, faces)
+  whole = Simplified.from_ply(samples.blocks(file))
+  cut = Simplified.from_ply(samples.blocks(file, 256))
+  for vertex in 0..whole.size() {
+    expect whole.normal(vertex) is not none and cut.normal(vertex) == whole.normal(vertex)
+  }
+}

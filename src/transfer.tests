@@ -51,6 +51,12 @@ test "a doubtful vertex copies its twin, so the seam between them can't open" {
   expect finished[1..] == ["filled(faces_away) red 50 1:191 2:64", "direct(0) red 50 1:191 2:64"]
 }
 
+test "of two twins that are as close, it copies the first" {
+  (up, down) = ("1 1 0.5 0 0 1", "1 1 0.5 0 0 -1")
+  expect onto("{up}, {down}, 1 1 0.5 1 0 0", "", 0.5)[2].ends_with(" 1:191 2:64")
+  expect onto("{down}, {up}, 1 1 0.5 1 0 0", "", 0.5)[2].ends_with(" 8:255")
+}
+
 test "a loose vertex takes after a direct one, and not the excluded sheet that it lies on" {
   expect onto("1 1 0 0 0 1, 1 1 2 0 0 1", "", 0.5)[1] == "detached(excluded) red 50 1:191 2:64"
 }
