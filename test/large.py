@@ -1,11 +1,12 @@
 #!/usr/bin/env python3
-"""Runs the built program, $PROGRAM, on 2 million triangles and 100,000 vertices, in binary.
+"""Runs the built program, $PROGRAM, on 2 million triangles and 100,000 vertices.
 
 The original is a ring with two shells around it. One faces inward and one is excluded, and both
 are closer to the simplified mesh than the ring is. The excluded one has two materials, one at each
 end of the file. The ring's detail is a formula of position, which says what each vertex should get.
 """
 import csv
+import filecmp
 import math
 import os
 import struct
@@ -49,8 +50,8 @@ def grid_faces(rows, columns, first, material, is_reversed=False):
                 yield struct.pack("<B3iB", 3, *(corners[::-1] if is_reversed else corners), material)
 
 
-def save(name, properties, vertices, faces):
-    header = ["ply", "format binary_little_endian 1.0", f"element vertex {len(vertices)}"]
+def save(name, properties, vertices, faces, encoding="binary_little_endian"):
+    header = ["ply", f"format {encoding} 1.0", f"element vertex {len(vertices)}"]
     header += [f"property {each}" for each in ["float x", "float y", "float z"] + properties]
     header += [f"element face {len(faces)}", "property list uchar int vertex_indices"]
     header += ["property uchar material_index", "end_header\n"]
@@ -85,6 +86,11 @@ def is_on_bump(u, v):
     return math.hypot(u - 0.3, (v - 0.25) / 2) < 0.03
 
 
+def transfer(simplified, out, report):
+    subprocess.run([os.environ["PROGRAM"], "original.ply", simplified, "--exclude", "3",
+                    "--exclude", "4", "--out", out, "--report", report], check=True)
+
+
 save_original()
 places = grid(500, 200)
 vertices = [struct.pack("<3f", *point(u, v, BUMP if is_on_bump(u, v) else SIMPLIFIED))
@@ -93,8 +99,7 @@ faces = list(grid_faces(500, 200, 0, 0))
 save("simplified.ply", [], vertices, faces)
 
 start = time.monotonic()
-subprocess.run([os.environ["PROGRAM"], "original.ply", "simplified.ply", "--exclude", "3",
-                "--exclude", "4", "--out", "out.ply", "--report", "list.csv"], check=True)
+transfer("simplified.ply", "out.ply", "list.csv")
 print(f"took {time.monotonic() - start:.2f} s")
 
 with open("out.ply", "rb") as file:
@@ -122,7 +127,27 @@ for at, (position, *row, flags) in enumerate(layout.iter_unpack(body[:end])):
         assert all(abs(weights.get(b, 0) - 255 * share / total) <= 2 for b, share in kept), at
 
 with open("list.csv") as file:
-    assert sorted(int(row["vertex"]) for row in csv.DictReader(file)) == flagged
+    report = list(csv.DictReader(file))
+assert sorted(int(row["vertex"]) for row in report) == flagged
+for row in report:
+    at = int(row["vertex"])
+    assert (row["origin"] != "direct") == is_on_bump(*places[at]), at
+
+# The same mesh as text gets the same numbers. It's more than the 16 blocks that are saved at once.
+face_lines = ["%d %d %d %d %d" % struct.unpack("<B3iB", face) for face in faces]
+vertex_lines = ["%r %r %r" % struct.unpack("<3f", vertex) for vertex in vertices]
+save("simplified.txt.ply", [], *([f"{line}\n".encode() for line in lines]
+                                 for lines in (vertex_lines, face_lines)), "ascii")
+assert os.path.getsize("simplified.txt.ply") > 17 << 19
+transfer("simplified.txt.ply", "out.txt.ply", "list.txt.csv")
+assert filecmp.cmp("list.txt.csv", "list.csv", shallow=False)
+
+with open("out.txt.ply") as file:
+    lines = file.read().split("end_header\n", 1)[1].splitlines()
+assert lines[len(places):] == face_lines
+for line, wanted in zip(lines, layout.iter_unpack(body[:end])):
+    words = line.split()
+    assert (struct.pack("<3f", *map(float, words[:3])), *map(int, words[3:])) == wanted, line
 
 # Almost nothing is compatible here, and nothing is out of reach. This takes a few seconds if the
 # search skips whole branches that face the wrong way, and many minutes if it doesn't.
