@@ -159,11 +159,6 @@ inline fn copy_each(
   }
 
   for row in 0..rows {
-    invariant if width <= to_step {
-      is_copied(from, from_step, to, to_step, row, width)
-        and keeps_rest(old to, to, to_step, rows, width)
-    }
-
     to[row * to_step..row * to_step + width].copy_from(
       from[row * from_step..row * from_step + width]
     )
@@ -255,7 +250,6 @@ fn encode_even(block: Element) -> List<u8>? {
 
   var out = List.filled(block.rows * stride, u8(0)), offset = 0
   for number, column in block.columns {
-    invariant out.size == block.rows * stride
     invariant if is_flat(block) { offset == row_size(block.columns[..number]) }
     invariant if is_flat(block) {
       every done in 0..number {
@@ -280,7 +274,6 @@ fn encode_even(block: Element) -> List<u8>? {
     }
 
     width = length * column.kind.size
-    prove if is_flat(block) { offset + width <= stride }
     put_column(column.bytes, width, edit out, offset, stride, block.rows)
     offset += width
   }

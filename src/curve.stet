@@ -11,6 +11,7 @@ pub type Curve { origin: Vector, cells_per_unit: F64, number_mask: u64 }
 
 const cells = 1 << 16
 
+// A key can hold this number.
 pub spec fn Curve.has_room_for(self, number: Size) -> Bool {
   u64(number) & @number_mask == u64(number)
 }

@@ -40,14 +40,7 @@ fn Page.of(triangles: [Corners], kept: [Size]) -> Page {
     kept.map(first => halves(triangles[first..first + lanes], base, 16))
   }
 
-  page = Page { base, low, high }
-  prove every leaf, first in kept {
-    every lane in 0..lanes {
-      first + lane < triangles.size and page.stores(leaf, lane, triangles[first + lane])
-    }
-  }
-
-  page
+  Page { base, low, high }
 }
 
 inline fn halves(triangles: [Corners], base: u32, shift: Int) -> Halves {
@@ -145,13 +138,12 @@ pub spec fn Leaves.holds_only(self, triangles: [Corners]) -> Bool {
   }
 }
 
+// With `is_sorted`, no triangle is taken for a stray.
 pub fn Leaves.of(positions: Points, triangles: [Corners], is_sorted: Bool = false) -> Leaves {
   claim result.holds_only(triangles)
 
   var leaves = Leaves {}
   for first in 0..triangles.size by page_triangles {
-    invariant leaves.holds_only(triangles)
-
     leaves.add_page(positions, triangles[first..].first_items(page_triangles), is_sorted)
   }
 
@@ -193,15 +185,7 @@ fn Leaves.joined(take parts: List<Leaves>) -> Leaves {
   }
 
   var all = Leaves {}
-  for part in take parts {
-    invariant every corners: Corners {
-      if all.holds(corners) {
-        any each in old parts { each.holds(corners) }
-      }
-    }
-
-    all.append(part)
-  }
+  for part in take parts { all.append(part) }
 
   all
 }

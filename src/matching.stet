@@ -103,25 +103,14 @@ fn Surfaces.match_run(self, to: Simplified, run: [u32]) -> List<Match> {
   var matches = List<Match>.filled(run.size, :doubtful(:no_normal))
   (aims, places) = aims_of(to, run)
   var sweep = Sweep.new(@allowed, @reach, cosine(@degrees))
-  spec start = sweep
   for first in 0..aims.size by lanes {
-    invariant sweep.is_like(start)
-    invariant matches.size == run.size
     invariant every k, vertex in run {
       if aim_of(to, vertex) is none { matches[k] is :doubtful(:no_normal) }
-    }
-
-    invariant every k in 0..min(first, aims.size) {
-      is_verdict_on(to, run[places[k]], matches[places[k]], @allowed, @reach, @degrees)
     }
 
     group = aims[first..].first_items(lanes)
     hits = sweep.closest(group)
     for at, aim in group {
-      invariant every k, vertex in run {
-        if aim_of(to, vertex) is none { matches[k] is :doubtful(:no_normal) }
-      }
-
       invariant every k in 0..first + at {
         is_verdict_on(to, run[places[k]], matches[places[k]], @allowed, @reach, @degrees)
       }

@@ -9,8 +9,8 @@ import ./search { Best, Hit, Probe, Query, Surface }
 import ./tree { Leaf }
 import ./triangle { Corners }
 
-// `found` is the closest triangle within `reach` that faces the query's way, or none if there's
-// none.
+// Of the triangles that the bounds let through, `found` is the closest that's within `reach` and
+// faces the query's way. It's only none if there's no such triangle.
 pub spec fn is_closest(surface: Surface, query: Query, reach: F64, found: Hit?) -> Bool {
   is_best(surface, query, Best {
     hit: found,
@@ -92,6 +92,7 @@ pub spec fn Target.passes_branch(self, node: Int, lane: Lane) -> Bool {
     }
 }
 
+// A sweep tests a child against a box around all of its points, and then against each point.
 pub spec fn are_near(box: Bounds, around: Bounds, radius: F32) -> Bool {
   opaque
   search.is_near(box, around, 1.0 / radius)

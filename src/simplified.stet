@@ -19,6 +19,7 @@ pub type Simplified {
   given_normals: Points,          // There are none if the file has none.
   face_normals: List<Vector>,     // There are none if the file's will all do.
 }
+  // No vertex is left out of the order, so each one is searched for.
   claim every vertex in 0..@positions.size() {
     any listed in @order { listed == vertex }
   }

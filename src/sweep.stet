@@ -148,7 +148,6 @@ simd fn Sweep.search_within(edit self, aims: [Aim], edit best: [Best; lanes]) ->
   }
 
   radius = best[0].radius()
-  prove every at in 0..aims.size { has_bit(u64(u16((1 << aims.size) - 1)), at) }
   if not @find_twigs(probes, u16((1 << aims.size) - 1), radius) { return false }
   prove every goal: Goal {
     if @is_left(goal, aims, best) {
@@ -253,7 +252,6 @@ inline fn Sweep.pick_rest(edit self, radii: Row) {
 
     var left = search.lanes_within(@distances[at], radii[visit.query])
     while left != 0 {
-      invariant @has_own_candidates()
       invariant every goal: Goal {
         if identical(goal.target.surface, @surface)
             and goal.target.is_within(radii[goal.query])
@@ -279,11 +277,8 @@ inline fn spread_of(probes: [Probe; lanes]) -> (Positions, Bounds) {
 
   var points = Positions {}, around = bounds.empty
   for lane, probe in probes {
+    // The box has no NaN, since `joined` keeps its argument's sides unless a point is beyond them.
     invariant around.low == around.low and around.high == around.high
-    invariant every done in 0..lane { identical(points.get(done), probes[done].point) }
-    invariant every done in 0..lane {
-      if Bounds.at(probes[done].point).has(probes[done].point) { around.has(probes[done].point) }
-    }
 
     points.set(lane, probe.point)
     around = Bounds.at(probe.point).joined(around)
@@ -442,7 +437,6 @@ inline fn Sweep.plan_rest(edit self, radii: Row, radius: F32) {
   }
 
   for at, pair in @pairs {
-    invariant (old @visits).is_prefix_of(@visits)
     invariant every goal: Goal {
       if identical(goal.target.surface, @surface)
           and goal.target.is_within(radii[goal.query])
@@ -454,7 +448,6 @@ inline fn Sweep.plan_rest(edit self, radii: Row, radius: F32) {
     twig = @surface.tree.twigs[pair.twig]
     var left = search.lanes_within(pair.distances, limits[pair.query]) & twig.used
     while left != 0 {
-      invariant (old @visits).is_prefix_of(@visits)
       invariant every goal: Goal {
         if identical(goal.target.surface, @surface)
             and goal.target.is_within(radii[goal.query])
@@ -497,14 +490,6 @@ simd fn Sweep.visit_planned(edit self, probes: [Probe; lanes]) {
   // In one loop, each visit's steps would wait for one another for too long.
   @views.grow_to(visits.size, View {})
   for at, Visit { leaf, query } in visits {
-    invariant every done in 0..at {
-      visits[done].query < lanes
-        and if pruning.least_distances(@surface, visits[done].leaf, probes[visits[done].query])
-            is some(row) {
-              identical(@views[done].least_distances(), row)
-            }
-    }
-
     @views[at] =
       tree.page(leaf).packet(leaf % page_leaves, positions).seen_from(probes[query].point)
   }
@@ -533,14 +518,14 @@ inline fn Sweep.candidate(self, visit: Visit, lane: Int) -> Candidate {
 simd fn Sweep.measure_candidates(edit self, aims: [Aim], edit best: [Best; lanes]) {
   proved require aims.size <= lanes and @has_own_candidates()
   claim @is_like(old self) and @improves(aims, old best, best)
-
   claim every each in old @candidates { @is_measured(each, aims, best) }
 
   count = @candidates.size
   @candidates.grow_to(count.round_up(lanes), @candidates.last() else return)
   for first in 0..count by lanes {
+    // No candidate in an earlier group beats its query's best, which only gets better.
     invariant @improves(aims, old best, best)
-    invariant every done in 0..min(first, count) { @is_measured(@candidates[done], aims, best) }
+      and every done in 0..min(first, count) { @is_measured(@candidates[done], aims, best) }
 
     group = @candidates[first..first + lanes]
     measured = @measure(group, aims)
@@ -566,7 +551,6 @@ simd fn Sweep.measure_candidates(edit self, aims: [Aim], edit best: [Best; lanes
       best[query].offer(hit)
       prove @surface.improves(aims[query].query(@min_cosine), before[query], best[query])
       prove @is_measured(group[lane], aims, best)
-      prove @improves(aims, before, best)
     }
   }
 }

@@ -132,7 +132,6 @@ fn finish_batch(
   (hits, numbers) = sources(to, matches, first, batch.size)
   var blender = palette.blender(hits), detail = Detail.empty(), pulls = List<Pull>()
   for at in 0..batch.size {
-    invariant identical(blender.hits, hits)
     invariant every done in 0..at {
       reports(batch[done], matches[first + done]) and batch[done].skin.count <= limit
     }
@@ -161,12 +160,6 @@ fn sources(to: Simplified, matches: [Match], first: Size, count: Size) -> (List<
   var hits = List<Hit>(), numbers = List<Size?>.filled(count, none)
   hits.reserve_exact(count)
   for at in 0..count {
-    invariant every done in 0..at {
-      if matches[first + done] is :found(hit) {
-        numbers[done] is some(number) and number < hits.size and identical(hits[number], hit)
-      }
-    }
-
     source = if matches[first + at] is :found(hit) {
       hit
     } else {

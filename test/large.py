@@ -3,7 +3,7 @@
 
 The original is a ring with two shells around it. One faces inward and one is excluded, and both
 are closer to the simplified mesh than the ring is. The excluded one has two materials, one at each
-end of the file. The ring's detail is a formula of position, which says what each vertex should get.
+end of the file. The ring's detail is a formula of position, which gives each vertex's answer.
 """
 import csv
 import filecmp

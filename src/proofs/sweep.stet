@@ -86,16 +86,6 @@ spec fn Sweep.is_measured(self, candidate: Candidate, aims: [Aim], best: [Best; 
     }.beats(best[candidate.query])
 }
 
-proof fn twig_has(goal: Goal, node: Int) {
-  require node < goal.target.surface.tree.twigs.size, goal.target.is_below(node)
-  claim goal.is_in_twig(node)
-
-  prove any lane in 0..lanes { goal.target.is_below_child(node, lane) }
-  prove every lane in 0..lanes {
-    goal.target.is_below_child(node, lane) == goal.target.passes_twig(node, lane)
-  }
-}
-
 // A child that leads to a goal passes both of the walk's tests.
 proof fn children_are_near(
   surface: Surface,
@@ -136,7 +126,5 @@ proof fn children_are_near(
     every node in 0..goal.target.surface.tree.twigs.size {
       if goal.target.is_below(node) { goal.is_in_twig(node) }
     }
-  } by {
-    twig_has(goal, node)
   }
 }
