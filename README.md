@@ -69,22 +69,42 @@ where neighbors share a `place`, and the largest place is first. Vertices are co
 
 ## What's proved, and what isn't
 
-**Proved,** for the results in memory:
-- Each vertex's weights total exactly 255, and name no more bones than the limit.
-- Rounding the weights brings in no bone that wasn't in the blend.
-- A doubtful vertex is never recorded as a direct transfer. Just those that aren't direct are flagged
-  as filled in, and every flagged vertex has a row for the report.
+Each item says what's proved, and then where that proof stops. The proofs cover runs that finish, and
+don't rule out a crash. No rule relies on a check at run time.
 
-Deciding which vertices are doubtful, keeping each verdict with its vertex, and writing the results
-to the two files are only tested.
+- **Weights.** Each vertex's weights total exactly 255, on no more bones than the limit, with no bone
+  twice and the strongest first. The limit keeps as many of the blend's strongest bones as it
+  allows, and each gets within 1 of its exact share, which can round to 0. Blending, filling and
+  turning a blend's shares into whole numbers to compare are only tested.
+- **Facing and distance.** A direct transfer's triangle is in the tree of allowed triangles, faces
+  that vertex's way and is within the distance limit. The test of facing never passes a triangle
+  that's edge-on or turned away. The rest of one triangle's geometry, which is its angle and its
+  closest point, is only tested, and so is working out a vertex's normal.
+- **Exclusion.** A block of faces allows no triangle of an excluded face, and joining blocks and
+  building the tree bring in no other triangle. Reading each face's material, and handing those
+  blocks from the reader to the tree, are only tested.
+- **Closest, if the tree's bounds are right.** The search finds the closest compatible triangle of
+  those that the bounds let through, and a vertex that has a normal is only doubtful if there's
+  none. That the tree leads to every allowed triangle, and that rounding never makes a bound rule one
+  out, are only tested. src/pruning.stet says exactly what's assumed.
+- **Verdicts.** Whether a vertex counts as direct is decided by the search for that very vertex, and
+  no vertex is left without a verdict. That its color and weights are the blend on that triangle,
+  and which reason a doubtful one is given, are only tested.
+- **Flags and the report.** Just the vertices that aren't direct are flagged as filled in. The report
+  has a line for every flagged vertex and for no other, which names it and gives its origin. The
+  other three flags, the places and the rest of each line are only tested.
+- **The finished mesh.** Each block of vertices is written from columns that hold those vertices'
+  weights and flags, so a row's weights total 255, and that keep its other properties. In a binary
+  file whose vertices have no list property, each row's bytes are proved to be those columns'. Text,
+  rows with lists, colors, the header, and numbering and joining the blocks are only tested.
+- **Saving.** Nothing is written to a file until the system has said that it's neither input. The
+  mesh is only saved after the report on the same results.
 
-**Checked on every run:** each direct transfer's triangle faces the vertex's way. The program stops
-if one doesn't. The test of facing is the search's own, and is compared with a plain one in the tests.
-
-**Only tested:**
+**Also tested:**
 - Closest distances match a plain search, to within a millionth of the mesh's size.
-- Nothing comes from an excluded surface, directly or through a fill.
-- Blending and filling, and that the strongest bones are kept, each within 1 of its exact share.
-- Reading and writing PLY, that the mesh's other data is kept, and that no input is overwritten.
+- Nothing comes from an excluded surface, directly or through a fill, wherever it is in the file.
+- Reading PLY and the options, and that a failed save leaves the old mesh or the new one.
 - On generated and damaged meshes, both outputs and the refusals are just those of the slow, plain
   version in src/plain. The two share only the PLY types and the geometry of one triangle.
+- The built program's files for 100,000 vertices, in binary and as text, are read back and compared
+  with a formula.
