@@ -92,6 +92,20 @@ test "nothing comes from a prop at either end of the file, however it's cut into
   expect finished.all(vertex => vertex.skin.weights().map(weight => weight.bone) == [1])
 }
 
+// Its corners are in line as they're written, but not quite once they're rounded.
+test "a triangle with no area, in a sheet that faces away, isn't a source" {
+  file = samples.text(
+    "x y z bone0 weight0",
+    "0 0 0 1 1, 4 0 0 1 1, 0 4 0 1 1," + "0.1 0.3 1 8 1, 0.2 0.6 1 8 1, 0.7 2.1 1 8 1, 2 0 1 8 1",
+    "0 1 2 0, 3 4 6 0, 4 5 6 0, {each("3 5 4", "3 4 5")} 0",
+  )
+
+  to = Simplified.from_ply(samples.file("x y z nx ny nz", "0.2 0.6 1 0 0 1", ""))
+  limits = Limits { bones: 4, distance: 3.0, degrees: 60.0 }
+  vertex = run(Original.read(Source.of(file.bytes), []), to, limits)[0]
+  expect vertex.skin.weights().map(weight => weight.bone) == [1]
+}
+
 fn random_point(edit rng: random.Rng) -> Vector {
   vec3(rng.normal(), rng.normal(), rng.normal()).to_f32().to_f64()
 }
