@@ -1,5 +1,6 @@
 import random
 import vectors { vec3 }
+import ./capes { Cape }
 import ./plain/geometry as plain
 import ./ply { Invalid }
 import ./samples
@@ -104,6 +105,26 @@ test "a triangle with no area, in a sheet that faces away, isn't a source" {
   limits = Limits { bones: 4, distance: 3.0, degrees: 60.0 }
   vertex = run(Original.read(Source.of(file.bytes), []), to, limits)[0]
   expect vertex.skin.weights().map(weight => weight.bone) == [1]
+}
+
+// The new vertices face the front, but each is right on a vertex of the back.
+test "nothing comes from the back of a cape, however it's turned and cut" (seed: u32) {
+  var rng = random.new(seed)
+  cape = Cape.any(edit rng)
+  (front, back) = (cape.cut(edit rng), cape.back().cut(edit rng))
+  file = samples.text(
+    "x y z bone0 weight0",
+    front.vertex_rows("1 1") + back.vertex_rows("2 1"),
+    front.face_rows() + back.face_rows(front.points.size),
+  )
+
+  rows = back.vertex_rows("{cape.up.x} {cape.up.y} {cape.up.z}")
+  to = Simplified.from_ply(samples.file("x y z nx ny nz", rows, ""))
+  limits = Limits { bones: 4, distance: none, degrees: F64(rng.between(1, 90)) }
+  for vertex in run(Original.read(Source.of(file.bytes), []), to, limits) {
+    expect vertex.origin is :direct(_)
+    expect vertex.skin.weights().map(weight => weight.bone) == [1]
+  }
 }
 
 fn random_point(edit rng: random.Rng) -> Vector {

@@ -1,0 +1,80 @@
+// Flat sheets that are turned any way, and cut into faces as exporters do. Which way one faces is
+// known without looking at its faces, so tests can check that the cut and the rounding don't
+// matter.
+import random { Rng }
+import vectors { vec3 }
+import ./triangle { Vector }
+
+// A square whose sides are `along` and `across`. Its front faces `up`, whose length is 1.
+pub data Cape { corner: Vector, along: Vector, across: Vector, up: Vector }
+
+fn any_vector(edit rng: Rng) -> Vector { vec3(rng.normal(), rng.normal(), rng.normal()) }
+
+pub fn Cape.any(edit rng: Rng) -> Cape {
+  size = rng.choice([1.0, 1.0, 250.0, 1e-20, 1e20]) else panic("there are choices")
+  up = any_vector(edit rng).normalize_or_zero()
+  along = up.cross(any_vector(edit rng)).normalize_or_zero() * size
+  corner = any_vector(edit rng) * (size * 10.0 * rng.float())
+  Cape { corner, along, across: up.cross(along), up }
+}
+
+// The other side of the cloth.
+pub fn Cape.back(self) -> Cape {
+  corner = @corner - @up * (0.004 * @along.length())
+  Cape { corner, along: @across, across: @along, up: -@up }
+}
+
+pub data Sheet { points: List<Vector> = [], faces: List<List<Int>> = [] }
+
+const side = 4
+
+pub fn Cape.cut(self, edit rng: Rng) -> Sheet {
+  var sheet = Sheet {}
+  for i in 0..=side {
+    for j in 0..=side {
+      sheet.points.push(@corner + (@along * F64(i) + @across * F64(j)) / F64(side))
+    }
+  }
+
+  for i in 0..side {
+    for j in 0..side {
+      first = i * (side + 1) + j
+      cell = turned(edit rng, [first, first + side + 1, first + side + 2, first + 1])
+      if rng.chance(0.3) {
+        sheet.faces.push(cell)
+      } else {
+        sheet.add_triangle(edit rng, cell[0], cell[1], cell[2])
+        sheet.add_triangle(edit rng, cell[0], cell[2], cell[3])
+      }
+    }
+  }
+
+  sheet
+}
+
+// The same face, starting at any corner.
+fn turned(edit rng: Rng, face: [Int]) -> List<Int> {
+  start = rng.below(face.size)
+  face[start..] + face[..start]
+}
+
+// It may get a vertex partway along a side, with a triangle that has no area to close the crack.
+fn Sheet.add_triangle(edit self, edit rng: Rng, a: Int, b: Int, c: Int) {
+  if rng.chance(0.5) { return @faces.push([a, b, c]) }
+
+  middle = @points.size
+  @points.push(@points[a].mix(@points[b], 0.1 + 0.8 * rng.float()))
+  for face in [[a, middle, c], [middle, b, c], [a, b, middle]] {
+    @faces.push(turned(edit rng, face))
+  }
+}
+
+// The rows for `samples.text`. Each vertex has `more` after its position.
+pub fn Sheet.vertex_rows(self, more: Str = "") -> Text {
+  @points.map(point => "{point.x} {point.y} {point.z} {more},").join("")
+}
+
+// `first` is the number of its first vertex.
+pub fn Sheet.face_rows(self, first: Int = 0) -> Text {
+  @faces.map(face => "{face.map(corner => "{first + corner}").join(" ")} 0,").join("")
+}
