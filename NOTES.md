@@ -17,8 +17,10 @@
 6. My simplified mesh keeps its shape and its other data, and my input files are never overwritten.
 
 ## Other rules
-- A triangle faces the way that its winding says. The original's own normals are ignored, and a
-  triangle with no area is never a source.
+- A triangle faces the way that its winding says. The original's own normals are ignored.
+- A triangle with no area is never a source, and doesn't count toward `doubt` or the default
+  distance. It has none if its height is within both a millionth of its distance from the origin
+  and a hundredth of its length.
 - Of triangles that are exactly as close, the one with the lowest vertex numbers is the source.
   Likewise, a loose vertex follows the lowest numbered of the nearest vertices that matched.
 - A missing or zero normal on the simplified mesh is worked out from its faces. Vertices in one spot

@@ -1,7 +1,9 @@
 // The detailed character. Its shape is held in memory for the search, but its colors and weights
 // are only checked. Those of the few vertices that get blended are read again afterward.
+import masks
 import ./leaves { Leaves }
 import ./mesh { BadRow, Triangles }
+import ./packet { lanes }
 import ./palette { Flaw, Layout, Palette }
 import ./ply { Element, Invalid }
 import ./ply_reader { Reader, Span }
@@ -188,6 +190,7 @@ fn Faces.of(
   claim every corners: Corners {
     if result.allowed.holds(corners) {
       is_allowed(corners, triangles, materials, excluded_materials)
+        and vertices.positions.placed(corners).has_area()
     }
   }
 
@@ -206,11 +209,49 @@ fn Faces.of(
   }
 
   Faces {
-    allowed: Leaves.of(vertices.positions, allowed),
-    excluded: Leaves.of(vertices.positions, excluded),
-    has_material,
     first_flawed: first_flawed(allowed, vertices.flaws),
+    allowed: Leaves.of(vertices.positions, with_area(vertices.positions, allowed)),
+    excluded: Leaves.of(vertices.positions, with_area(vertices.positions, excluded)),
+    has_material,
   }
+}
+
+// Leaves out the triangles that have no area. They face no way, so every search that came near one
+// would have to look at it.
+simd fn with_area(positions: Points, triangles: [Corners]) -> List<Corners> {
+  claim every corners: Corners {
+    result.has(corners) == (triangles.has(corners) and positions.placed(corners).has_area())
+  }
+
+  var kept = List<Corners>(), done = 0
+  kept.reserve_exact(triangles.size)
+  while done < triangles.size {
+    invariant 0 <= done <= triangles.size
+    invariant every corners: Corners {
+      kept.has(corners) == (triangles[..done].has(corners) and positions.placed(corners).has_area())
+    }
+
+    group = triangles[done..].first_items(lanes)
+    if all_have_area(positions, group) {
+      kept.extend(group)
+    } else {
+      kept.append(group.filter(corners => positions.triangle(corners).has_area()))
+    }
+
+    done += group.size
+  }
+
+  kept
+}
+
+inline fn all_have_area(positions: Points, group: [Corners]) -> Bool {
+  require 1 <= group.size <= lanes
+  claim if result {
+    every corners in group { positions.placed(corners).has_area() }
+  }
+
+  packet = positions.packet((lane, k) => group[min(lane, group.size - 1)][k])
+  masks.bitmask_x16(lane => packet.triangle(lane).has_area()) == 0xffff
 }
 
 fn first_flawed(triangles: [Corners], flaws: [Flaw]) -> u32? {

@@ -80,10 +80,14 @@ test "each tree has just its own faces, however the file is cut into blocks" (se
   expect triangles_in(original.shape.excluded) == excluded
 }
 
+// One triangle, whose corners all have the same detail.
+fn triangle_with(names: Str, detail: Str) -> Text {
+  samples.text("x y z {names}", "0 0 0 {detail}, 1 0 0 {detail}, 0 1 0 {detail}", "0 1 2 0")
+}
+
 test "colors may be floats or 16 bits, and alpha is carried" {
   (kind, full, fifth) = each(("float", "1", "0.2"), ("ushort", "65535", "13107"))
-  vertex = "0 0 0 {full} 0 {fifth} {fifth} 0 1"
-  text = samples.text("x y z red green blue alpha bone0 weight0", "{vertex},".repeat(3), "0 1 2 0")
+  text = triangle_with("red green blue alpha bone0 weight0", "{full} 0 {fifth} {fifth} 0 1")
   detail = detail_in_middle(text.replace("property uchar", "property {kind}"), [])
   expect detail.rounded_color() == [255, 0, 51, 51]
 }
@@ -97,7 +101,7 @@ test "the highest bone that each kind can name is carried" {
     ("uint", 65_535),
     ("float", 65_535),
   )
-  text = samples.text("x y z bone0 weight0", "0 0 0 {bone} 1,".repeat(3), "0 1 2 0")
+  text = triangle_with("bone0 weight0", "{bone} 1")
   detail = detail_in_middle(text.replace("int bone", "{kind} bone"), [])
   expect detail.influences.map(each => Int(each.bone)) == [bone]
 }
@@ -111,6 +115,7 @@ test problem_with {
   "ply", "ply", []               => "vertex 3 has no bone weights"
   "ply", "ply", [7, 8]           => "no face has material 8"
   "ply", "ply", [7, 0]           => "there are no faces left to transfer from"
+  "3 0 1 2", "3 0 1 1", [7]      => "there are no faces left to transfer from"
   "material_index", "group", [7] => "there's no face property material_index"
   "green", "lime", [7]           => "there's no vertex property green"
   "uchar red", "float red", [7]  => "vertex 0 has a color that's out of range"

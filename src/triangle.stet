@@ -33,6 +33,21 @@ pub inline fn Triangle.at(positions: [Position], corners: Corners) -> Triangle {
 // Points out of the front. Its length is twice the triangle's area.
 pub inline fn Triangle.normal(self) -> Vector { (@b - @a).cross(@c - @a) }
 
+// Corners that were in line seldom are once they're rounded, and the trace of area that's left can
+// face any way. So a triangle has none if its height is within both a millionth of its distance
+// from the origin, which is what rounding can do, and a hundredth of its length.
+pub inline fn Triangle.has_area(self) -> Bool {
+  length_squared = longest_squared(@b - @a, @c - @b, @a - @c)
+  rounding_squared = 1e-12 * longest_squared(@a, @b, @c)
+  area_squared = @normal().length_squared()
+  (area_squared > length_squared * rounding_squared)
+    | (area_squared > length_squared * length_squared * 1e-4)
+}
+
+inline fn longest_squared(a: Vector, b: Vector, c: Vector) -> F64 {
+  max(a.length_squared(), max(b.length_squared(), c.length_squared()))
+}
+
 // However wide the cone is, this is false of a triangle that's edge-on, faces away or has no area.
 pub inline fn Triangle.faces(self, cone: Cone) -> Bool {
   claim if result { (@b - @a).cross(@c - @a).dot(cone.normal) > 0.0 }

@@ -55,3 +55,18 @@ test "no cone accepts a triangle that faces away, is edge-on or has no area" {
   expect not flat.faces(Cone { normal: vec3(1.0, 0.0, 0.0), min_cosine })
   expect not Triangle { ..flat, c: flat.b }.faces(Cone { normal: vec3(0.0, 0.0, 1.0), min_cosine })
 }
+
+fn has_area_at(x: F64, length: F64, height: F64) -> Bool {
+  Triangle {
+    a: vec3(x, 0.0, 0.0),
+    b: vec3(x + length, 0.0, 0.0),
+    c: vec3(x, height, 0.0),
+  }.has_area()
+}
+
+test "only a sliver that rounding could have made has no area" {
+  expect has_area_at(1.0, 2.0, 1e-5)   // It's part of a spear.
+  expect has_area_at(1e4, 1e-3, 1e-3)  // It's small and far off, but not thin.
+  expect not has_area_at(1.0, 0.01, 5e-7)
+  expect not has_area_at(each(0.0, 1.0), each(0.0, 1.0), 0.0)
+}

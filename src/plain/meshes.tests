@@ -91,8 +91,10 @@ pub fn Original.from_ply(file: Ply, excluded_materials: [Int]) -> Original {
   (shape, triangle_faces) = Mesh.from_ply(file)
   Mesh { positions, triangles } = take shape
   is_excluded = excluded_faces(file.element("face"), excluded_materials)
-  var allowed = List<Corners>(), excluded = List<Corners>()
+  var allowed = List<Corners>(), excluded = List<Corners>(), used = List<Corners>()
   for at, corners in triangles {
+    if not is_excluded[triangle_faces[at]] { used.push(corners) }
+    if not Triangle.at(positions, corners).has_area() { continue }
     if is_excluded[triangle_faces[at]] { excluded.push(corners) } else { allowed.push(corners) }
   }
 
@@ -109,7 +111,7 @@ pub fn Original.from_ply(file: Ply, excluded_materials: [Int]) -> Original {
     slots: bone_slots(vertices),
   }
 
-  original.check_used_vertices()
+  original.check_used_vertices(used)
   original
 }
 
@@ -151,9 +153,9 @@ fn bone_slots(vertices: Element) -> List<Slot> {
 }
 
 // A vertex that only excluded faces use, such as a prop's, doesn't need any weights.
-fn Original.check_used_vertices(self) {
+fn Original.check_used_vertices(self, used: [Corners]) {
   var is_used = List.filled(@positions.size, false)
-  for corners in @allowed {
+  for corners in used {
     for corner in corners { is_used[corner] = true }
   }
 
