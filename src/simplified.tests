@@ -44,6 +44,16 @@ test "a vertex has no normal if its faces cancel, have no area or are missing" {
   expect normals_of("x y z", "0 0 0, 1 0.3 0, 0.1 1 0.7", faces) == [none, none, none]
 }
 
+// Vertex 1 is on the line from vertex 0 to vertex 2, until they're rounded.
+const junction = "0.1 0.3 0.7, 0.2 0.6 0.9, 0.7 2.1 1.9, 2 0 0"
+
+test "a vertex partway along an edge faces the way that its faces do" {
+  faces = each("0 1 3 0, 1 2 3 0, 0 2 1 0", "0 1 2 3 0")
+  normals = normals_of("x y z", junction, faces)
+  wanted = normals[3] else panic("it's a plain corner")
+  expect normals[1] is some(normal) and (normal - wanted).length() < 1e-5
+}
+
 // The sums are shared among the cores by vertex, and each core goes through every block of faces.
 test "a large mesh's normals don't depend on how its faces are cut into blocks" {
   var vertices = "", faces = ""
