@@ -58,15 +58,28 @@ fn turned(edit rng: Rng, face: [Int]) -> List<Int> {
   face[start..] + face[..start]
 }
 
-// It may get a vertex partway along a side, with a triangle that has no area to close the crack.
+// It may get a vertex partway along a side. That either makes it a quad, or cuts it in two, with a
+// triangle that has no area to close the crack.
 fn Sheet.add_triangle(edit self, edit rng: Rng, a: Int, b: Int, c: Int) {
   if rng.chance(0.5) { return @faces.push([a, b, c]) }
 
   middle = @points.size
   @points.push(@points[a].mix(@points[b], 0.1 + 0.8 * rng.float()))
+  if rng.chance(0.5) { return @faces.push(turned(edit rng, [a, middle, b, c])) }
   for face in [[a, middle, c], [middle, b, c], [a, b, middle]] {
     @faces.push(turned(edit rng, face))
   }
+}
+
+// Gives each face vertices of its own, as flat shading does.
+pub fn Sheet.unwelded(self) -> Sheet {
+  var apart = Sheet {}
+  for face in @faces {
+    apart.faces.push(List.filled_by(face.size, at => apart.points.size + at))
+    for corner in face { apart.points.push(@points[corner]) }
+  }
+
+  apart
 }
 
 // The rows for `samples.text`. Each vertex has `more` after its position.

@@ -1,4 +1,6 @@
+import random
 import vectors { vec3 }
+import ./capes { Cape, Sheet }
 import ./samples
 
 fn normals_of(names: Str, vertices: Str, faces: Str) -> List<Vector?> {
@@ -52,6 +54,24 @@ test "a vertex partway along an edge faces the way that its faces do" {
   normals = normals_of("x y z", junction, faces)
   wanted = normals[3] else panic("it's a plain corner")
   expect normals[1] is some(normal) and (normal - wanted).length() < 1e-5
+}
+
+fn normals_on(sheet: Sheet) -> List<Vector?> {
+  normals_of("x y z", sheet.vertex_rows(), sheet.face_rows())
+}
+
+test "a flat sheet's normals all point up, however it's turned and cut" (seed: u32) {
+  var rng = random.new(seed)
+  cape = Cape.any(edit rng)
+  sheet = cape.cut(edit rng)
+  for found in normals_on(sheet) {
+    expect found is some(normal) and (normal - cape.up).length() < 0.01
+  }
+
+  // Here a vertex's only face may have no area.
+  for found in normals_on(sheet.unwelded()) {
+    if found is some(normal) { expect (normal - cape.up).length() < 0.01 }
+  }
 }
 
 // The sums are shared among the cores by vertex, and each core goes through every block of faces.
