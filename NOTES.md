@@ -18,9 +18,11 @@
 
 ## Other rules
 - A triangle faces the way that its winding says. The original's own normals are ignored.
-- A triangle with no area is never a source, and doesn't count toward `doubt` or the default
-  distance. It has none if its height is within both a millionth of its distance from the origin
-  and a hundredth of its length.
+- A triangle with no area is never a source, and doesn't count toward a normal, `doubt` or the
+  default distance. It has none if its height is within both a millionth of its distance from the
+  origin and a hundredth of its length.
+- A quad is cut from its first corner, unless the other diagonal avoids a half that faces backward
+  or has no area.
 - Of triangles that are exactly as close, the one with the lowest vertex numbers is the source.
   Likewise, a loose vertex follows the lowest numbered of the nearest vertices that matched.
 - A missing or zero normal on the simplified mesh is worked out from its faces. Vertices in one spot

@@ -148,10 +148,20 @@ inline fn vertex_number(item: F64, vertex_count: Size, face: Size) -> u32 {
   u32(number)
 }
 
-// The wrong diagonal of a concave quad lies outside it, and makes a triangle that faces backward.
+// It's cut from its first corner, unless the other diagonal gives better halves.
 inline fn split_quad(positions: Points, corners: [u32; 4]) -> [Corners; 2] {
   [a, b, c, d] = corners
-  first = positions.triangle([a, b, c]).normal()
-  is_folded = first.dot(positions.triangle([a, c, d]).normal()) < 0.0
-  if is_folded { [[a, b, d], [b, c, d]] } else { [[a, b, c], [a, c, d]] }
+  (usual, other) = ([[a, b, c], [a, c, d]], [[a, b, d], [b, c, d]])
+  fault = fault_in(positions, usual)
+  if fault is not :sound and Int(fault_in(positions, other)) < Int(fault) { other } else { usual }
+}
+
+// The wrong diagonal cuts a straight corner off as a half with no area. Worse, in a concave quad it
+// lies outside, and makes a half that faces backward.
+type Fault = sound | flat | folded
+
+inline fn fault_in(positions: Points, halves: [Corners; 2]) -> Fault {
+  (first, second) = (positions.triangle(halves[0]), positions.triangle(halves[1]))
+  if not (first.has_area() and second.has_area()) { return :flat }
+  if first.normal().dot(second.normal()) < 0.0 { :folded } else { :sound }
 }

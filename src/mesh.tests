@@ -16,6 +16,12 @@ test "both halves of a concave quad face its way, whichever corner comes first" 
   expect mesh.triangles.flatten().all(corners => mesh.positions.triangle(corners).normal().z > 0.0)
 }
 
+test "a quad with a spike isn't cut so that a half faces backward" {
+  face = each("0 1 2 3 0", "1 2 3 0 0", "2 3 0 1 0", "3 0 1 2 0")
+  mesh = Mesh.from_ply(samples.file("x y z", "0 0 0, 1 -1 0, 2 0 0, 3 0 0", face))
+  expect mesh.triangles.flatten().all(corners => mesh.positions.triangle(corners).normal().z >= 0.0)
+}
+
 fn problem_after_replacing(part: Str, by: Str) -> Text {
   file = samples.blocks(samples.text("x y z", square, "0 1 2 0").replace(part, by))
   _ = Mesh.from_ply(file) catch e { return e.message }

@@ -56,9 +56,24 @@ fn Sheets.add(edit self, edit rng: Rng, side: Size, corner: Vector, size: F64, m
         @faces.push(Face { corners: [a, b, b + 1, a + 1], material })
       } else {
         @faces.push(Face { corners: [a, b, b + 1], material })
-        @faces.push(Face { corners: [a, b + 1, a + 1], material })
+        @add_triangle(edit rng, a, b + 1, a + 1, material)
       }
     }
+  }
+}
+
+// A few get a vertex halfway along a side, and a straight corner or a triangle with no area there.
+fn Sheets.add_triangle(edit self, edit rng: Rng, a: Int, b: Int, c: Int, material: Int) {
+  if rng.chance(0.9) { return @faces.push(Face { corners: [a, b, c], material }) }
+
+  middle = @points.size
+  @points.push(@points[a].mix(@points[b], 0.5))
+  if rng.chance(0.5) {
+    return @faces.push(Face { corners: [a, middle, b, c], material })
+  }
+
+  for corners in [[a, middle, c], [middle, b, c], [a, b, middle]] {
+    @faces.push(Face { corners, material })
   }
 }
 

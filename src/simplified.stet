@@ -212,7 +212,10 @@ simd fn add_wedges(positions: Points, wedges: [Corners], first: Size, edit sums:
 
     for lane in 0..lanes { angles[lane] = sines[lane].atan2(cosines[lane]) }
     for lane, corners in group {
-      sums[corners[0] - first] += packet.triangle(lane).normal().normalize_or_zero() * angles[lane]
+      turned = packet.triangle(lane)
+      if turned.has_area() {
+        sums[corners[0] - first] += turned.normal().normalize_or_zero() * angles[lane]
+      }
     }
   }
 }

@@ -63,11 +63,15 @@ fn Mesh.vertex_number(self, indices: Column, at: Size, face: Size) -> u32 {
   u32(number)
 }
 
-// The wrong diagonal of a concave quad lies outside it, and makes a triangle that faces backward.
+// The wrong diagonal makes a triangle that has no area or, worse, one that faces backward.
 fn Mesh.split_quad(self, corners: [u32; 4]) -> [Corners; 2] {
   [a, b, c, d] = corners
-  is_folded = @triangle([a, b, c]).normal().dot(@triangle([a, c, d]).normal()) < 0.0
-  if is_folded { [[a, b, d], [b, c, d]] } else { [[a, b, c], [a, c, d]] }
+  splits: List<[Corners; 2]> = [[[a, b, c], [a, c, d]], [[a, b, d], [b, c, d]]]
+  splits.sorted_by(halves => {
+    (first, second) = (@triangle(halves[0]), @triangle(halves[1]))
+    is_flat = not first.has_area() or not second.has_area()
+    (not is_flat and first.normal().dot(second.normal()) < 0.0, is_flat)
+  })[0]
 }
 
 pub const channel_names: [Str; 4] = ["red", "green", "blue", "alpha"]
@@ -304,6 +308,7 @@ fn face_normal_sums(shape: Mesh) -> List<Vector> {
   for [a, b, c] in shape.triangles {
     for corners in [[a, b, c], [b, c, a], [c, a, b]] {
       turned = shape.triangle(corners)
+      if not turned.has_area() { continue }
       normal = turned.normal()
       angle = normal.length().atan2((turned.b - turned.a).dot(turned.c - turned.a))
       sums[corners[0]] += normal.normalize_or_zero() * angle
