@@ -46,6 +46,15 @@ test "a vertex has no normal if its faces cancel, have no area or are missing" {
   expect normals_of("x y z", "0 0 0, 1 0.3 0, 0.1 1 0.7", faces) == [none, none, none]
 }
 
+test "a quad that's there once for each side leaves its corners with no normal" {
+  corners = each(
+    "0.1 0.3 0.7, 1.2 0.4 0.9, 1.3 1.7 1.2, 0.2 1.6 1",  // It's flat, until it's rounded.
+    "0 0 0, 1 0 0, 1 1 0.2, 0 1 0",
+  )
+
+  expect normals_of("x y z", corners, "0 1 2 3 0, 3 2 1 0 0") == [none, none, none, none]
+}
+
 // Vertex 1 is on the line from vertex 0 to vertex 2, until they're rounded.
 const junction = "0.1 0.3 0.7, 0.2 0.6 0.9, 0.7 2.1 1.9, 2 0 0"
 
