@@ -28,6 +28,9 @@ pub data Sheet { points: List<Vector> = [], faces: List<List<Int>> = [] }
 
 const side = 4
 
+// Every cut of a cape starts with the same vertices, and there are this many.
+pub const grid_size = (side + 1) * (side + 1)
+
 pub fn Cape.cut(self, edit rng: Rng) -> Sheet {
   var sheet = Sheet {}
   for i in 0..=side {
@@ -80,6 +83,16 @@ pub fn Sheet.unwelded(self) -> Sheet {
   }
 
   apart
+}
+
+// Adds the faces of `other`, wound the other way. The first `common` vertices serve both sides.
+pub fn Sheet.add_back(edit self, edit rng: Rng, other: Sheet, common: Size) {
+  moved = @points.size - common
+  @points.extend(other.points[common..])
+  for face in other.faces {
+    corners = face.map(corner => if corner < common { corner } else { corner + moved })
+    @faces.push(turned(edit rng, corners.reversed()))
+  }
 }
 
 // The rows for `samples.text`. Each vertex has `more` after its position.

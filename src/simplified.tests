@@ -83,6 +83,27 @@ test "a flat sheet's normals all point up, however it's turned and cut" (seed: u
   }
 }
 
+test "a flat sheet's two sides cancel, however each is cut" (seed: u32) {
+  var rng = random.new(seed)
+  cape = Cape.any(edit rng)
+  var sheet = cape.cut(edit rng)
+  back = cape.cut(edit rng)
+  sheet.add_back(edit rng, back, capes.grid_size)
+  expect normals_on(sheet)[..capes.grid_size].all(normal => normal is none)
+}
+
+test "a crumpled sheet's two sides cancel, whichever corner each face starts at" (seed: u32) {
+  var rng = random.new(seed)
+  cape = Cape.any(edit rng)
+  var front = cape.cut(edit rng)
+  depth = 0.2 * rng.float() * cape.along.length()
+  for edit point in front.points { point += cape.up * (depth * rng.normal()) }
+
+  var sheet = copy front
+  sheet.add_back(edit rng, front, front.points.size)
+  expect normals_on(sheet).all(normal => normal is none)
+}
+
 // The sums are shared among the cores by vertex, and each core goes through every block of faces.
 test "a large mesh's normals don't depend on how its faces are cut into blocks" {
   var vertices = "", faces = ""
