@@ -21,12 +21,13 @@
 - A triangle with no area is never a source, and doesn't count toward a normal, `doubt` or the
   default distance. It has none if its height is within both a millionth of its distance from the
   origin and a hundredth of its length.
-- A quad is cut from its first corner, unless the other diagonal avoids a half that faces backward
-  or has no area.
+- The original's quads are cut from their first corner, and the simplified mesh's from their lowest
+  numbered one, unless the other diagonal avoids a half that faces backward or has no area.
 - Of triangles that are exactly as close, the one with the lowest vertex numbers is the source.
   Likewise, a loose vertex follows the lowest numbered of the nearest vertices that matched.
 - A missing or zero normal on the simplified mesh is worked out from its faces. Vertices in one spot
-  share their faces for that, unless they face apart.
+  share their faces for that, unless they face apart. A vertex whose own faces are back to back, to
+  within about a degree, has no normal.
 - The default distance is measured on the faces that aren't excluded.
 - A color channel is from 0 to 1 as a float, to 65535 as a `ushort`, and otherwise to 255. Colors are
   blended as stored, with no gamma conversion, and a missing alpha is 255.

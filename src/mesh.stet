@@ -8,11 +8,13 @@ import ./triangle { Corners }
 // The triangles are in runs, one for each block of faces.
 pub data Mesh { positions: Points, triangles: List<List<Corners>> }
 
+// The two sides of a cape may list a quad from different corners, and have to be cut alike for
+// their normals to cancel.
 pub fn Mesh.from_ply(file: Blocks) -> Mesh {
   indices = indices_column(file.header.element("face"))
   positions = vertex_vectors(file, ["x", "y", "z"])
   triangles = parallel.map(file.of("face"), block => {
-    found = Triangles.of(block.rows.columns[indices], positions) catch e {
+    found = Triangles.of(block.rows.columns[indices], positions, :lowest_vertex) catch e {
       fail e.invalid("face", block.first_row)
     }
 
@@ -93,7 +95,10 @@ pub inline fn Triangles.face_of(self, triangle: Size) -> Size {
   if @faces is some(faces) { faces[triangle] } else { triangle }
 }
 
-pub fn Triangles.of(indices: Column, positions: Points) -> Triangles {
+// Where a quad is usually cut from.
+pub type Cut = first_corner | lowest_vertex
+
+pub fn Triangles.of(indices: Column, positions: Points, cut: Cut) -> Triangles {
   if is_plain(indices, positions.size()) {
     bytes = indices.bytes[..]
     corners = List<Corners>.filled_by(bytes.size / 12, at => {
@@ -119,7 +124,7 @@ pub fn Triangles.of(indices: Column, positions: Points) -> Triangles {
     if end - start == 3 {
       triangles.push([corners[0], corners[1], corners[2]])
     } else {
-      triangles.extend(split_quad(positions, corners))
+      triangles.extend(split_quad(positions, corners, cut))
       faces.push(face)
     }
 
@@ -148,9 +153,15 @@ inline fn vertex_number(item: F64, vertex_count: Size, face: Size) -> u32 {
   u32(number)
 }
 
-// It's cut from its first corner, unless the other diagonal gives better halves.
-inline fn split_quad(positions: Points, corners: [u32; 4]) -> [Corners; 2] {
-  [a, b, c, d] = corners
+// It's cut as asked, unless the other diagonal gives better halves.
+inline fn split_quad(positions: Points, corners: [u32; 4], cut: Cut) -> [Corners; 2] {
+  [p, q, r, s] = corners
+  [a, b, c, d] = if cut is :lowest_vertex and min(q, s) < min(p, r) {
+    [q, r, s, p]
+  } else {
+    corners
+  }
+
   (usual, other) = ([[a, b, c], [a, c, d]], [[a, b, d], [b, c, d]])
   fault = fault_in(positions, usual)
   if fault is not :sound and Int(fault_in(positions, other)) < Int(fault) { other } else { usual }

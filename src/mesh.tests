@@ -7,7 +7,8 @@ test "triangles and quads are read" {
   mesh = Mesh.from_ply(file)
   expect mesh.positions.at(2) == vec3(1.0, 1.0, 0.0)
   expect mesh.triangles.flatten() == [[0, 1, 2], [0, 2, 3], [3, 2, 1]]
-  expect Triangles.of(file.of("face")[0].rows.columns[0], mesh.positions).faces == [0, 0, 1]
+  expect Triangles.of(file.of("face")[0].rows.columns[0], mesh.positions, :first_corner).faces
+    == [0, 0, 1]
 }
 
 test "both halves of a concave quad face its way, whichever corner comes first" {

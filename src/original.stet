@@ -145,7 +145,7 @@ fn scan_faces(
     element,
     Faces { has_material: excluded_materials.map(_ => false) },
     block => {
-      triangles = Triangles.of(block.columns[indices], vertices.positions) catch e {
+      triangles = Triangles.of(block.columns[indices], vertices.positions, :first_corner) catch e {
         return Digest<Faces>.bad(e)
       }
 

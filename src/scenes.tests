@@ -53,7 +53,10 @@ fn Sheets.add(edit self, edit rng: Rng, side: Size, corner: Vector, size: F64, m
       a = first + i * (side + 1) + j
       b = a + side + 1
       if rng.chance(quads) {
-        @faces.push(Face { corners: [a, b, b + 1, a + 1], material })
+        @faces.push(Face {
+          corners: pick(edit rng, [[a, b, b + 1, a + 1], [b, b + 1, a + 1, a]]),
+          material,
+        })
       } else {
         @faces.push(Face { corners: [a, b, b + 1], material })
         @add_triangle(edit rng, a, b + 1, a + 1, material)

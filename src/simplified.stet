@@ -138,9 +138,6 @@ pub fn Simplified.edges_from(self, is_wanted: [Bool]) -> List<Edge> {
   edges
 }
 
-// Faces that cancel out to less than this leave only rounding noise.
-const min_normal_length = 1e-9
-
 // Its length is 1. A vertex in no face, for instance, may have none.
 //
 // If the file doesn't give it, it's worked out. The vertices at a site share their faces, so that
@@ -152,7 +149,7 @@ pub fn Simplified.normal(self, vertex: Size) -> Vector? {
   }
 
   own = @face_normals[vertex]
-  if own.length() < min_normal_length { return none }
+  if own == Vector.zero() { return none }
   var sum = Vector.zero()
   for twin in @twins(@sites[vertex]) {
     if @face_normals[twin].dot(own) > 0.0 { sum += @face_normals[twin] }
@@ -170,8 +167,12 @@ fn sites_without_normals(sites: [u32], given_normals: Points) -> List<Bool> {
   is_needed
 }
 
+// Faces that cancel out to less than this share of their angles are back to back, give or take a
+// degree. What's left of their sum may be only rounding, and points along them.
+const least_uncanceled = 0.01
+
 // Each face counts by its angle at the vertex, so it doesn't matter how a surface was cut up. Only
-// the sites that lack a normal get sums.
+// the sites that lack a normal get sums, and one whose faces cancel is zero.
 fn face_normal_sums(
   positions: Points,
   runs: [List<Corners>],
@@ -181,7 +182,7 @@ fn face_normal_sums(
   // Each part goes through all the triangles, so that a vertex adds up its faces in their order.
   var sums = List.filled(positions.size(), Vector.zero())
   sums.parallel_chunks(max(positions.size().ceil_div(8), 1024), (first, edit part) => {
-    var wedges = List<Corners>()
+    var wedges = List<Corners>(), total_angles = List.filled(part.size, 0.0)
     for triangles in runs {
       wedges.clear()
       for [a, b, c] in triangles {
@@ -192,15 +193,26 @@ fn face_normal_sums(
         }
       }
 
-      add_wedges(positions, wedges, first, edit part)
+      add_wedges(positions, wedges, first, edit part, edit total_angles)
+    }
+
+    for at, edit sum in part {
+      if sum.length() < least_uncanceled * total_angles[at] { sum = Vector.zero() }
     }
   })
 
   sums
 }
 
-// Adds each triangle to the sum of its first corner. `sums` start at vertex `first`.
-simd fn add_wedges(positions: Points, wedges: [Corners], first: Size, edit sums: [Vector]) {
+// Adds each triangle to the sum and the total angle of its first corner. Both start at vertex
+// `first`.
+simd fn add_wedges(
+  positions: Points,
+  wedges: [Corners],
+  first: Size,
+  edit sums: [Vector],
+  edit total_angles: [F64],
+) {
   for group in wedges.chunks(lanes) {
     packet = positions.packet((lane, k) => group[min(lane, group.size - 1)][k])
     var sines = [0.0; lanes], cosines = [0.0; lanes], angles = [0.0; lanes]
@@ -215,6 +227,7 @@ simd fn add_wedges(positions: Points, wedges: [Corners], first: Size, edit sums:
       turned = packet.triangle(lane)
       if turned.has_area() {
         sums[corners[0] - first] += turned.normal().normalize_or_zero() * angles[lane]
+        total_angles[corners[0] - first] += angles[lane]
       }
     }
   }

@@ -55,6 +55,11 @@ test "a quad that's there once for each side leaves its corners with no normal" 
   expect normals_of("x y z", corners, "0 1 2 3 0, 3 2 1 0 0") == [none, none, none, none]
 }
 
+test "the edge of a thin blade keeps its normal" {
+  normals = normals_of("x y z", "0 0 0, 0 1 0, -1 0 0.02, -1 0 -0.02", "0 1 2 0, 1 0 3 0")
+  expect normals[0] == vec3(1.0, 0.0, 0.0)
+}
+
 // Vertex 1 is on the line from vertex 0 to vertex 2, until they're rounded.
 const junction = "0.1 0.3 0.7, 0.2 0.6 0.9, 0.7 2.1 1.9, 2 0 0"
 

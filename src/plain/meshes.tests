@@ -11,7 +11,7 @@ pub data Mesh { positions: List<Position>, triangles: List<Corners> }
 pub fn Mesh.triangle(self, corners: Corners) -> Triangle { Triangle.at(@positions, corners) }
 
 // Also returns the face that each triangle came from, since a quad makes two.
-pub fn Mesh.from_ply(file: Ply) -> (Mesh, List<Size>) {
+pub fn Mesh.from_ply(file: Ply, cuts_at_lowest: Bool) -> (Mesh, List<Size>) {
   faces = file.element("face")
   indices = faces.columns.first_where(column => column.name is "vertex_indices" | "vertex_index")
     else fail Invalid { message: "there's no face property vertex_indices" }
@@ -32,6 +32,10 @@ pub fn Mesh.from_ply(file: Ply) -> (Mesh, List<Size>) {
     if end - start == 3 {
       mesh.triangles.push([corners[0], corners[1], corners[2]])
     } else {
+      if cuts_at_lowest and corners.min() != corners[0] and corners.min() != corners[2] {
+        corners = [corners[1], corners[2], corners[3], corners[0]]
+      }
+
       mesh.triangles.extend(mesh.split_quad(corners))
     }
 
@@ -92,7 +96,7 @@ pub type Original {
 }
 
 pub fn Original.from_ply(file: Ply, excluded_materials: [Int]) -> Original {
-  (shape, triangle_faces) = Mesh.from_ply(file)
+  (shape, triangle_faces) = Mesh.from_ply(file, false)
   Mesh { positions, triangles } = take shape
   is_excluded = excluded_faces(file.element("face"), excluded_materials)
   var allowed = List<Corners>(), excluded = List<Corners>(), used = List<Corners>()
@@ -244,7 +248,7 @@ pub fn Simplified.position(self, vertex: Size) -> Position {
 }
 
 pub fn Simplified.from_ply(file: Ply) -> Simplified {
-  (shape, _) = Mesh.from_ply(file)
+  (shape, _) = Mesh.from_ply(file, true)
   var simplified = welded(shape)
   rows = file.element("vertex")
   if rows.columns.any(column => column.name is "nx" | "ny" | "nz") {
@@ -284,15 +288,12 @@ fn welded(shape: Mesh) -> Simplified {
   Simplified { vertices, sites }
 }
 
-// Faces that cancel out to less than this leave only rounding noise.
-const min_normal_length = 1e-9
-
 // Works out the normals that the file doesn't give. The vertices at a site share their faces, so
 // that both sides of a seam agree, unless they face apart, as the two sides of a cape do.
 fn Simplified.add_normals(edit self, shape: Mesh) {
   sums = face_normal_sums(shape)
   for at, edit vertex in @vertices {
-    if vertex.normal is not none or sums[at].length() < min_normal_length { continue }
+    if vertex.normal is not none or sums[at] == Vector.zero() { continue }
     var sum = Vector.zero()
     for twin in @sites[vertex.site].vertices {
       if sums[twin].dot(sums[at]) > 0.0 { sum += sums[twin] }
@@ -305,6 +306,7 @@ fn Simplified.add_normals(edit self, shape: Mesh) {
 // Each face counts by its angle at the vertex, so it doesn't matter how a surface was cut up.
 fn face_normal_sums(shape: Mesh) -> List<Vector> {
   var sums = List.filled(shape.positions.size, Vector.zero())
+  var angles = List.filled(shape.positions.size, 0.0)
   for [a, b, c] in shape.triangles {
     for corners in [[a, b, c], [b, c, a], [c, a, b]] {
       turned = shape.triangle(corners)
@@ -312,8 +314,14 @@ fn face_normal_sums(shape: Mesh) -> List<Vector> {
       normal = turned.normal()
       angle = normal.length().atan2((turned.b - turned.a).dot(turned.c - turned.a))
       sums[corners[0]] += normal.normalize_or_zero() * angle
+      angles[corners[0]] += angle
     }
   }
 
-  sums
+  // Faces that nearly cancel give no direction.
+  List.filled_by(sums.size, at => if sums[at].length() < 0.01 * angles[at] {
+    Vector.zero()
+  } else {
+    sums[at]
+  })
 }
