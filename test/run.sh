@@ -19,3 +19,8 @@ for link in soft.ply hard.ply; do
 done
 
 cmp arm.ply "$examples/arm.ply"
+
+# A mesh that's sent down a pipe can be read at the other end.
+"$PROGRAM" arm.ply arm_simple.ply -o /dev/stdout --report list.csv --exclude 1 |
+  "$PROGRAM" arm.ply /dev/stdin -o again.ply --report again.csv --exclude 1
+cmp again.ply out.ply
