@@ -36,6 +36,9 @@ claim never uses files except [files.read, save, save_mesh]
 claim never uses save except [run]
 claim never uses save_mesh except [run]
 
+// Apart from the help, only the summary is printed.
+claim never uses Stdout except [cli.read, cli.report, print_summary]
+
 const no_match = 1
 const bad_input = 2
 const not_saved = 3
@@ -170,12 +173,24 @@ fn run(options: Options) -> Text {
   "{finished.size - filled} direct, {filled} filled in, {places} to inspect"
 }
 
+const stdout: Path = "/dev/stdout"
+
+fn print_summary(options: Options, summary: Str) {
+  // It never goes into the mesh or the report.
+  claim before Console.print(_) {
+    io.is_same_file(options.out.path(), stdout) returned false
+      and io.is_same_file(options.report.path(), stdout) returned false
+  }
+
+  Console.print(summary)
+}
+
 fn main() -> u8 {
   options = cli.read<Options>("mesh-transfer") catch e { return cli.report(e) }
   summary = run(options) catch e {
     return io.report(e.exit_code, "mesh-transfer: {system.unquoted_line(e.message)}")
   }
 
-  Console.print(summary)
+  print_summary(options, summary)
   0
 }
