@@ -24,7 +24,8 @@ that sticks out of the elbow:
 | `--exclude M` | Never transfer from faces whose `material_index` is M. It can be repeated | |
 
 It exits with 0 if both files were written, even if there are places to inspect. It exits with 1 if
-no vertex matched, 2 for a bad option or input, and 3 if an output couldn't be saved.
+no vertex matched, 2 for a bad option or input, and 3 if an output couldn't be saved. If an output is
+`/dev/stdout`, the line that sums up goes to standard error.
 
 ## Speed
 

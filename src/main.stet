@@ -175,14 +175,22 @@ fn run(options: Options) -> Text {
 
 const stdout: Path = "/dev/stdout"
 
-fn print_summary(options: Options, summary: Str) {
+fn print_summary(out: cli.File, report: cli.File, summary: Str) {
   // It never goes into the mesh or the report.
   claim before Console.print(_) {
-    io.is_same_file(options.out.path(), stdout) returned false
-      and io.is_same_file(options.report.path(), stdout) returned false
+    io.is_same_file(out.path(), stdout) returned false
+      and io.is_same_file(report.path(), stdout) returned false
   }
 
-  Console.print(summary)
+  if may_be_stdout(out) or may_be_stdout(report) {
+    io.print_error(summary)
+  } else {
+    Console.print(summary)
+  }
+}
+
+inline fn may_be_stdout(file: cli.File) -> Bool {
+  io.is_same_file(file.path(), stdout) catch _ { true }
 }
 
 fn main() -> u8 {
@@ -191,6 +199,6 @@ fn main() -> u8 {
     return io.report(e.exit_code, "mesh-transfer: {system.unquoted_line(e.message)}")
   }
 
-  print_summary(options, summary)
+  print_summary(options.out, options.report, summary)
   0
 }

@@ -10,11 +10,10 @@ for ending in ply txt.ply; do
   simple=simple.$ending
   test "$(wc -c < "$simple")" -gt 524288
 
-  "$PROGRAM" "$original" "$simple" --exclude 7 -o out.ply --report list.csv > summary
-  cat out.ply summary > wanted
+  "$PROGRAM" "$original" "$simple" --exclude 7 -o out.ply --report list.csv
 
   cat "$original" | "$PROGRAM" /dev/stdin "$simple" --exclude 7 -o /dev/stdout --report piped.csv |
-    cmp - wanted
+    cmp - out.ply
   cmp piped.csv list.csv
 
   cat "$simple" | "$PROGRAM" "$original" /dev/stdin --exclude 7 -o piped.ply --report piped.csv

@@ -24,3 +24,8 @@ cmp arm.ply "$examples/arm.ply"
 "$PROGRAM" arm.ply arm_simple.ply -o /dev/stdout --report list.csv --exclude 1 |
   "$PROGRAM" arm.ply /dev/stdin -o again.ply --report again.csv --exclude 1
 cmp again.ply out.ply
+
+# So can the list. The summary goes to standard error instead.
+"$PROGRAM" arm.ply arm_simple.ply -o again.ply --report /dev/stdout --exclude 1 > printed.csv 2> err
+cmp printed.csv list.csv
+test "$(cat err)" = "$summary"
