@@ -1,0 +1,56 @@
+#!/usr/bin/env python3
+"""Runs the built program, $PROGRAM, on large meshes whose points are bunched together.
+
+Each case takes about a second, and minutes if the work grows with the square of the bunch.
+"""
+import math
+import os
+import random
+import struct
+import subprocess
+
+SKINNED = ["float x", "float y", "float z", "float bone0", "float weight0"]
+AIMED = ["float x", "float y", "float z", "float nx", "float ny", "float nz"]
+UP = (0, 0, 1)
+
+
+def sheet(side, rest):
+    """A wavy square. Each vertex has `rest` after its position."""
+    steps = [at / side for at in range(side + 1)]
+    vertices = [(x, y, 0.1 * math.sin(9 * x) * math.sin(7 * y), *rest) for x in steps for y in steps]
+    firsts = [i * (side + 1) + j for i in range(side) for j in range(side)]
+    return vertices, [face for a in firsts
+                      for face in ((a, a + side + 1, a + side + 2), (a, a + side + 2, a + 1))]
+
+
+def save(name, properties, vertices, faces):
+    header = ["ply", "format binary_little_endian 1.0", f"element vertex {len(vertices)}"]
+    header += [f"property {each}" for each in properties]
+    header += [f"element face {len(faces)}", "property list uchar int vertex_indices", "end_header\n"]
+    with open(name, "wb") as file:
+        file.write("\n".join(header).encode())
+        file.writelines(struct.pack(f"<{len(properties)}f", *vertex) for vertex in vertices)
+        file.writelines(struct.pack("<B3i", 3, *face) for face in faces)
+
+
+def check(name, original, simplified, direct):
+    save("original.ply", SKINNED, *original)
+    save("simplified.ply", AIMED, *simplified)
+    command = [os.environ["PROGRAM"], "original.ply", "simplified.ply", "--max-distance", "0.02",
+               "--out", "out.ply", "--report", "list.csv"]
+    try:
+        summary = subprocess.run(command, check=True, stdout=subprocess.PIPE, timeout=15).stdout
+    except subprocess.TimeoutExpired:
+        raise SystemExit(f"{name}: it took over 15 s")
+    assert summary.decode().startswith(f"{direct} direct, {len(simplified[0]) - direct} filled"), name
+
+
+def with_vertices(mesh, more):
+    return mesh[0] + more, mesh[1]
+
+
+small, simple = sheet(40, (1, 1)), sheet(20, UP)
+matched = len(simple[0])
+PILE = 500_000
+
+check("unused vertices at the origin", small, with_vertices(simple, [(0,) * 6] * PILE), matched)
