@@ -54,3 +54,14 @@ matched = len(simple[0])
 PILE = 500_000
 
 check("unused vertices at the origin", small, with_vertices(simple, [(0,) * 6] * PILE), matched)
+check("a pile that faces away", small, with_vertices(simple, [(0, 0, 0, 0, 0, -1)] * PILE), matched)
+
+# The pile is the nearest match for every one of the loose vertices.
+loose = [(-1 - at / PILE, -1, 0, *UP) for at in range(PILE)]
+check("loose vertices that follow a pile", small, with_vertices(simple, [(0, 0, 0, *UP)] * PILE + loose),
+      matched + PILE)
+
+# A prop that's hidden by scaling it to nothing is a pile in both meshes.
+vertices, faces = with_vertices(small, [(0, 0, 0.01, 2, 1)] * 3)
+hidden = vertices, faces + [range(len(vertices) - 3, len(vertices))] * PILE
+check("a prop with no size", hidden, with_vertices(simple, [(0, 0, 0.01, *UP)] * PILE), matched + PILE)
