@@ -86,7 +86,8 @@ fn finish_all(
   claim result.size == matches.size
   claim every at, vertex in result { reports(vertex, matches[at]) and vertex.skin.count <= limit }
 
-  filled = fill_gaps(to, matches, palette)
+  stand_ins = StandIns.of(to, matches)
+  filled = fill_gaps(to, stand_ins, palette)
   blank = Finished {
     origin: :detached(:no_normal),
     color: [0; 4],
@@ -96,19 +97,17 @@ fn finish_all(
 
   var finished = parallel.filled_by(to.size(), _ => blank)
   finished.parallel_chunks(batch_size, (first, edit batch) => {
-    finish_batch(first, edit batch, to, matches, palette, filled, limit)
+    finish_batch(first, edit batch, to, matches, stand_ins, palette, filled, limit)
   })
 
   finished
 }
 
-fn fill_gaps(to: Simplified, matches: [Match], palette: Palette) -> Filled {
-  is_gap = parallel.filled_by(
-    to.size(),
-    at => to.sites[at] == at and closest_hit(to, u32(at), matches) is none,
-  )
+fn fill_gaps(to: Simplified, stand_ins: StandIns, palette: Palette) -> Filled {
+  is_gap =
+    parallel.filled_by(to.size(), at => to.sites[at] == at and stand_ins.hit_at(u32(at)) is none)
   fill.from_neighbors(to, is_gap, palette.bone_count, sites => {
-    palette.details(sites.map(site => closest_hit(to, site, matches) else panic("it isn't a gap")))
+    palette.details(sites.map(site => stand_ins.hit_at(site) else panic("it isn't a gap")))
   })
 }
 
@@ -120,6 +119,7 @@ fn finish_batch(
   edit batch: [Finished],
   to: Simplified,
   matches: [Match],
+  stand_ins: StandIns,
   palette: Palette,
   filled: Filled,
   limit: BoneLimit,
@@ -129,7 +129,7 @@ fn finish_batch(
     reports(vertex, matches[first + at]) and vertex.skin.count <= limit
   }
 
-  (hits, numbers) = sources(to, matches, first, batch.size)
+  (hits, numbers) = sources(to, matches, stand_ins, first, batch.size)
   var blender = palette.blender(hits), detail = Detail.empty(), pulls = List<Pull>()
   for at in 0..batch.size {
     invariant every done in 0..at {
@@ -148,7 +148,13 @@ fn finish_batch(
 
 // The hits that `count` vertices are blended from, and where each vertex's is among them. A
 // doubtful vertex borrows a twin's, if there is one.
-fn sources(to: Simplified, matches: [Match], first: Size, count: Size) -> (List<Hit>, List<Size?>) {
+fn sources(
+  to: Simplified,
+  matches: [Match],
+  stand_ins: StandIns,
+  first: Size,
+  count: Size,
+) -> (List<Hit>, List<Size?>) {
   require first + count <= matches.size
   claim result.1.size == count
   claim every at in 0..count {
@@ -163,7 +169,7 @@ fn sources(to: Simplified, matches: [Match], first: Size, count: Size) -> (List<
     source = if matches[first + at] is :found(hit) {
       hit
     } else {
-      closest_hit(to, to.sites[first + at], matches) else continue
+      stand_ins.hit_at(to.sites[first + at]) else continue
     }
 
     numbers[at] = hits.size
@@ -205,13 +211,32 @@ fn corners_of(matches: [Match], vertex_count: Size) -> RowSet {
   RowSet.of_bits(bits)
 }
 
-// A site's best direct transfer stands for it when other vertices are filled.
-fn closest_hit(to: Simplified, site: u32, matches: [Match]) -> Hit? {
-  var closest: Hit? = none
+// A site's closest direct transfer stands for it when other vertices are filled. It's only looked
+// for once, since a site can have any number of vertices.
+data StandIns {
+  matches: [Match],
+  vertices: List<u32>,  // For each site, that vertex, or a doubtful one if it has no other.
+}
+
+fn StandIns.of(to: Simplified, matches: [Match]) -> StandIns {
+  vertices = parallel.filled_by(to.size(), at => {
+    if to.leads_twins(at) { closest_twin(to, u32(at), matches) } else { u32(at) }
+  })
+
+  StandIns { matches, vertices }
+}
+
+inline fn StandIns.hit_at(self, site: u32) -> Hit? {
+  :found(hit) = @matches[@vertices[site]] else return none
+  hit
+}
+
+fn closest_twin(to: Simplified, site: u32, matches: [Match]) -> u32 {
+  var closest = site
   for twin in to.twins(site) {
     :found(hit) = matches[twin] else continue
-    if closest is some(known) and known.distance() <= hit.distance() { continue }
-    closest = hit
+    if matches[closest] is :found(known) and known.distance() <= hit.distance() { continue }
+    closest = twin
   }
 
   closest
