@@ -65,3 +65,22 @@ check("loose vertices that follow a pile", small, with_vertices(simple, [(0, 0, 
 vertices, faces = with_vertices(small, [(0, 0, 0.01, 2, 1)] * 3)
 hidden = vertices, faces + [range(len(vertices) - 3, len(vertices))] * PILE
 check("a prop with no size", hidden, with_vertices(simple, [(0, 0, 0.01, *UP)] * PILE), matched + PILE)
+
+
+def with_stray(mesh, distance):
+    """Adds a triangle that's far away, beside which all the rest is in one spot."""
+    vertices, faces = mesh
+    corners = [(distance * x, distance * y, distance, *vertices[0][3:]) for x, y in ((1, 1), (2, 1), (1, 2))]
+    return vertices + corners, faces + [range(len(vertices), len(vertices) + 3)]
+
+
+def shuffled(rows, run=1):
+    runs = [rows[at:at + run] for at in range(0, len(rows), run)]
+    random.Random(1).shuffle(runs)
+    return [row for each in runs for row in each]
+
+
+(vertices, faces), dense = sheet(600, (1, 1)), sheet(400, UP)
+matched = len(dense[0])
+check("a stray triangle, with the faces in no order", with_stray((vertices, shuffled(faces)), 1e6), dense,
+      matched)
