@@ -84,3 +84,14 @@ def shuffled(rows, run=1):
 matched = len(dense[0])
 check("a stray triangle, with the faces in no order", with_stray((vertices, shuffled(faces)), 1e6), dense,
       matched)
+check("a stray beyond a stray", with_stray(with_stray((vertices, shuffled(faces)), 1e6), 1e20), dense, matched)
+
+# Each run of sixteen faces is together, so it's only whole leaves that have to be sorted.
+check("a stray triangle, with strips in no order", with_stray((vertices, shuffled(faces, 16)), 1e6),
+      (dense[0] * 8, []), 8 * matched)
+
+# Loose vertices look for the nearest that matched, among the simplified mesh's own.
+points = shuffled(sheet(700, UP)[0])
+loose = [(x, y, z + 0.5, *UP) for x, y, z, *_ in points]
+check("a stray in a simplified mesh that's in no order", small, with_stray((points + loose, []), 1e6),
+      len(points))
