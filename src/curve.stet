@@ -2,7 +2,7 @@
 import parallel
 import sorted/numbers
 import ./bounds { Bounds }
-import ./triangle { Vector }
+import ./triangle { Position, Vector }
 
 // A point's place on the curve is in the high bits, and the number of what's there in the low ones.
 pub type Key = u64
@@ -49,8 +49,57 @@ inline fn spread_bits(cell: F64) -> u64 {
   (bits | (bits << 2)) & 0x2492_4924_9249
 }
 
+// Puts keys in the curve's order. `point_at` gives the point that has a number.
+//
+// Beside one far-off point, all the others may be in a single cell. So a crowd of keys that have
+// one place is sorted again, along a curve of its own. The keys themselves don't change.
+pub fn Curve.sort(self, edit keys: [Key], point_at: fn(Size) -> Position) {
+  claim is_permutation(keys, old keys)
+
+  sort_keys(edit keys)
+  for (start, end) in crowds(keys, key => @place(key)) {
+    invariant is_permutation(keys, old keys)
+
+    sort_crowd(edit keys[start..end], key => point_at(@number(key)))
+  }
+}
+
+// The two ends of the box are in different cells, so each crowd within this one is smaller.
+fn sort_crowd(edit keys: [Key], point_of: fn(Key) -> Position) {
+  claim is_permutation(keys, old keys)
+
+  var box = bounds.empty
+  for key in keys { box = box.joined(Bounds.at(point_of(key))) }
+  if box.low == box.high { return }
+
+  path = Curve.through(box, 0)
+  keys.sort_by_int(key => Int(path.key(point_of(key).to_f64(), 0) >> 1))
+  for (start, end) in crowds(keys, key => path.key(point_of(key).to_f64(), 0)) {
+    invariant is_permutation(keys, old keys)
+
+    sort_crowd(edit keys[start..end], point_of)
+  }
+}
+
+// The order of this many makes little difference to a search.
+const most_in_one_place = 64
+
+// Where each longer run of keys that have one place starts and ends.
+inline fn crowds(keys: [Key], place_of: fn(Key) -> u64) -> List<(Size, Size)> {
+  var found = List<(Size, Size)>(), start = 0
+  while start < keys.size {
+    place = place_of(keys[start])
+    var end = start + 1
+    while end < keys.size and place_of(keys[end]) == place { end += 1 }
+    if end - start > most_in_one_place { found.push((start, end)) }
+    start = end
+  }
+
+  found
+}
+
 // Splits the keys into ranges, at pivots from a sample, and sorts each on its own core.
-pub fn sort(edit keys: [Key], splits: Int = 3, least_to_split: Size = 1 << 14) {
+fn sort_keys(edit keys: [Key], splits: Int = 3, least_to_split: Size = 1 << 14) {
   claim is_permutation(keys, old keys)
 
   if splits == 0 or keys.size < max(least_to_split, 1) { return numbers.sort_u64s(edit keys) }
@@ -69,6 +118,6 @@ pub fn sort(edit keys: [Key], splits: Int = 3, least_to_split: Size = 1 << 14) {
   parallel.parts(
     edit keys,
     [0, below, keys.size],
-    (_, edit part) => sort(edit part, splits - 1, least_to_split),
+    (_, edit part) => sort_keys(edit part, splits - 1, least_to_split),
   )
 }

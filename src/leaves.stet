@@ -8,7 +8,7 @@ import ./curve { Curve }
 import ./packet { Lane, Packet, lanes }
 import ./points { Points }
 import ./shell { Fit, Shell }
-import ./triangle { Corners, Position, Triangle }
+import ./triangle { Corners, Position, Triangle, Vector }
 
 pub const page_leaves = 256
 const page_triangles = page_leaves * lanes
@@ -243,12 +243,15 @@ pub fn Leaves.gather_strays(edit self, positions: Points) {
   path = Curve.through(@bounds, strays.size)
   var keys = parallel.filled_by(strays.size, at => {
     for corner in strays.get(at + 8) else strays[at] { positions.prefetch(corner) }
-    Triangle { a, b, c } = positions.triangle(strays[at])
-    path.key((a + b + c) * (1.0 / 3.0), at)
+    path.key(center_of(positions.triangle(strays[at])), at)
   })
 
-  curve.sort(edit keys)
+  path.sort(edit keys, at => center_of(positions.triangle(strays[at])).to_f32())
   @append(Leaves.of_neighbors(positions, keys.size, at => strays[path.number(keys[at])]))
+}
+
+inline fn center_of(triangle: Triangle) -> Vector {
+  (triangle.a + triangle.b + triangle.c) * (1.0 / 3.0)
 }
 
 fn Leaves.add_page(edit self, positions: Points, triangles: [Corners], is_sorted: Bool) {

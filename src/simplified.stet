@@ -44,7 +44,7 @@ pub fn Simplified.of(
 ) -> Simplified {
   path = Curve.through(positions.bounds(), positions.size())
   var keys = parallel.filled_by(positions.size(), at => path.key(positions.at(at).to_f64(), at))
-  curve.sort(edit keys)
+  path.sort(edit keys, at => positions.at(at))
   (sites, next_twins) = weld(positions, keys, path)
   is_needed = sites_without_normals(sites, given_normals)
   face_normals = if is_needed.has(true) {

@@ -120,7 +120,7 @@ fn sorted_keys(all: Leaves, path: Curve) -> List<Key> {
     }
   })
 
-  curve.sort(edit keys)
+  path.sort(edit keys, leaf => all.shells[leaf / page_leaves][leaf % page_leaves].center)
   keys
 }
 

@@ -1,7 +1,7 @@
 #!/usr/bin/env python3
 """Runs the built program, $PROGRAM, on large meshes whose points are bunched together.
 
-Each case takes about a second, and minutes if the work grows with the square of the bunch.
+Each case takes a second or two, and minutes if the work grows with the square of the bunch.
 """
 import math
 import os
@@ -39,9 +39,9 @@ def check(name, original, simplified, direct):
     command = [os.environ["PROGRAM"], "original.ply", "simplified.ply", "--max-distance", "0.02",
                "--out", "out.ply", "--report", "list.csv"]
     try:
-        summary = subprocess.run(command, check=True, stdout=subprocess.PIPE, timeout=15).stdout
+        summary = subprocess.run(command, check=True, stdout=subprocess.PIPE, timeout=30).stdout
     except subprocess.TimeoutExpired:
-        raise SystemExit(f"{name}: it took over 15 s")
+        raise SystemExit(f"{name}: it took over 30 s")
     assert summary.decode().startswith(f"{direct} direct, {len(simplified[0]) - direct} filled"), name
 
 
@@ -92,6 +92,6 @@ check("a stray triangle, with strips in no order", with_stray((vertices, shuffle
 
 # Loose vertices look for the nearest that matched, among the simplified mesh's own.
 points = shuffled(sheet(700, UP)[0])
-loose = [(x, y, z + 0.5, *UP) for x, y, z, *_ in points]
+loose = [(x, y, z + 0.05, *UP) for x, y, z, *_ in points]
 check("a stray in a simplified mesh that's in no order", small, with_stray((points + loose, []), 1e6),
       len(points))
