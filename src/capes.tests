@@ -85,6 +85,17 @@ pub fn Sheet.unwelded(self) -> Sheet {
   apart
 }
 
+// Rounds the points as C's %g does.
+pub fn Sheet.to_six_digits(self) -> Sheet {
+  points = @points.map(point => vec3(six_digits(point.x), six_digits(point.y), six_digits(point.z)))
+  Sheet { points, faces: @faces }
+}
+
+fn six_digits(number: F64) -> F64 {
+  step = F64(10).pow(number.abs().log10().floor() - 5.0)
+  (number / step).round() * step
+}
+
 // Adds the faces of `other`, wound the other way. The first `common` vertices serve both sides.
 pub fn Sheet.add_back(edit self, edit rng: Rng, other: Sheet, common: Size) {
   moved = @points.size - common

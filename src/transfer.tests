@@ -1,6 +1,6 @@
 import random
 import vectors { vec3 }
-import ./capes { Cape }
+import ./capes { Cape, Sheet }
 import ./plain/geometry as plain
 import ./ply { Invalid }
 import ./samples
@@ -108,10 +108,7 @@ test "a triangle with no area, in a sheet that faces away, isn't a source" {
 }
 
 // The new vertices face the front, but each is right on a vertex of the back.
-test "nothing comes from the back of a cape, however it's turned and cut" (seed: u32) {
-  var rng = random.new(seed)
-  cape = Cape.any(edit rng)
-  (front, back) = (cape.cut(edit rng), cape.back().cut(edit rng))
+fn check_front_only(cape: Cape, front: Sheet, back: Sheet, degrees: Degrees) {
   file = samples.text(
     "x y z bone0 weight0",
     front.vertex_rows("1 1") + back.vertex_rows("2 1"),
@@ -120,11 +117,25 @@ test "nothing comes from the back of a cape, however it's turned and cut" (seed:
 
   rows = back.vertex_rows("{cape.up.x} {cape.up.y} {cape.up.z}")
   to = Simplified.from_ply(samples.file("x y z nx ny nz", rows, ""))
-  limits = Limits { bones: 4, distance: none, degrees: F64(rng.between(1, 90)) }
+  limits = Limits { bones: 4, distance: none, degrees }
   for vertex in run(Original.read(Source.of(file.bytes), []), to, limits) {
     expect vertex.origin is :direct(_)
     expect vertex.skin.weights().map(weight => weight.bone) == [1]
   }
+}
+
+test "nothing comes from the back of a cape, however it's turned and cut" (seed: u32) {
+  var rng = random.new(seed)
+  cape = Cape.any(edit rng)
+  (front, back) = (cape.cut(edit rng), cape.back().cut(edit rng))
+  check_front_only(cape, front, back, F64(rng.between(1, 90)))
+}
+
+test "nothing comes from the back of a cape that was saved with six digits" (seed: u32) {
+  var rng = random.new(seed)
+  cape = Cape.any(edit rng)
+  (front, back) = (cape.cut(edit rng), cape.back().cut(edit rng))
+  check_front_only(cape, front.to_six_digits(), back.to_six_digits(), 60.0)
 }
 
 fn random_point(edit rng: random.Rng) -> Vector {
