@@ -19,8 +19,8 @@
 ## Other rules
 - A triangle faces the way that its winding says. The original's own normals are ignored.
 - A triangle with no area is never a source, and doesn't count toward a normal, `doubt` or the
-  default distance. It has none if its height is within both a millionth of its distance from the
-  origin and a hundredth of its length.
+  default distance. It has none if its height is within both a hundredth of its length and a
+  hundred-thousandth of its distance from the origin.
 - The original's quads are cut from their first corner, and the simplified mesh's from their lowest
   numbered one, unless the other diagonal avoids a half that faces backward or has no area.
 - Of triangles that are exactly as close, the one with the lowest vertex numbers is the source.

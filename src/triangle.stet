@@ -34,11 +34,11 @@ pub inline fn Triangle.at(positions: [Position], corners: Corners) -> Triangle {
 pub inline fn Triangle.normal(self) -> Vector { (@b - @a).cross(@c - @a) }
 
 // Corners that were in line seldom are once they're rounded, and the trace of area that's left can
-// face any way. So a triangle has none if its height is within both a millionth of its distance
-// from the origin, which is what rounding can do, and a hundredth of its length.
+// face any way. So a triangle has none if its height is within both a hundredth of its length
+// and 1e-5 of its distance from the origin, which is what rounding to six digits can do.
 pub inline fn Triangle.has_area(self) -> Bool {
   length_squared = longest_squared(@b - @a, @c - @b, @a - @c)
-  rounding_squared = 1e-12 * longest_squared(@a, @b, @c)
+  rounding_squared = 1e-10 * longest_squared(@a, @b, @c)
   area_squared = @normal().length_squared()
   (area_squared > length_squared * rounding_squared)
     | (area_squared > length_squared * length_squared * 1e-4)

@@ -65,8 +65,8 @@ fn has_area_at(x: F64, length: F64, height: F64) -> Bool {
 }
 
 test "only a sliver that rounding could have made has no area" {
-  expect has_area_at(1.0, 2.0, 1e-5)   // It's part of a spear.
+  expect has_area_at(1.0, 2.0, 1e-4)   // It's part of a spear.
   expect has_area_at(1e4, 1e-3, 1e-3)  // It's small and far off, but not thin.
-  expect not has_area_at(1.0, 0.01, 5e-7)
+  expect not has_area_at(1.0, 0.01, each(5e-7, 9e-6))
   expect not has_area_at(each(0.0, 1.0), each(0.0, 1.0), 0.0)
 }
