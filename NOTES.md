@@ -7,6 +7,19 @@
   A limit on the bones in one draw call would mean splitting the mesh, which the program doesn't do.
 - **What is an "excluded surface"?** It's taken as the original's faces with a material that the
   user names.
+- **How thin may a source be?** A sliver that six digits' rounding could have made is left out (see
+  below). With fewer digits, as with four decimals or very near the origin, one that closes a
+  T-junction can still face the wrong way and be a source, with no flag. Leaving out every sliver
+  would stop that, but would lose real spears and strands of hair.
+- **Should the default distance ignore strays?** One far-off triangle stretches the diagonal, and a
+  vertex that sticks far out is then a direct transfer, with no flag. `--max-distance` avoids it.
+- **Should a text file have to end with a newline?** It needn't, so one that's cut inside its very
+  last number is accepted, with a wrong corner or material on its last face.
+- **Should a wide hole fade evenly?** Across 100 edges, nearly all of the fade is in the middle 20.
+  It's all flagged. An even fade would take many more passes.
+- **Should the simplified mesh keep its alpha if the original has none?** It's replaced with 255.
+- **Should the report wait for the mesh?** If the mesh can't be saved, the exit code is 3, but the
+  old report is gone. Saving both or neither would need a journal beside them.
 
 ## Rules that must always hold
 1. Each vertex's weights total exactly 255.
@@ -24,7 +37,8 @@
 - The original's quads are cut from their first corner, and the simplified mesh's from their lowest
   numbered one, unless the other diagonal avoids a half that faces backward or has no area.
 - Of triangles that are exactly as close, the one with the lowest vertex numbers is the source.
-  Likewise, a loose vertex follows the lowest numbered of the nearest vertices that matched.
+  A loose vertex follows the nearest position that has a match, and its closest direct transfer. Of
+  positions that are as near, it takes the one with the lowest numbered vertex.
 - A missing or zero normal on the simplified mesh is worked out from its faces. Vertices in one spot
   share their faces for that, unless they face apart. A vertex whose own faces are back to back, to
   within about a degree, has no normal.
@@ -42,8 +56,10 @@
 - These are refused: a material to exclude that no face has, a face with more than four corners, a
   position or normal that isn't finite, and a vertex of an allowed face with no weight, a negative
   weight, or a bone or color that's out of range.
-- Positions are searched as 32-bit floats, even if the file has doubles. They're written unchanged.
+- Positions are searched as 32-bit floats, even if the file has doubles, so a mesh that's far from
+  the origin loses detail. They're written unchanged.
+- In the name of a property or an element, a byte that isn't UTF-8 is written as U+FFFD.
 - An input of over 512 KB is read in pieces, and the original's vertices twice. If its size or time
   changes while it's being read, the program exits with 2 and saves nothing.
 - Each output is replaced whole, the report first. If the mesh then can't be saved, the new report
-  stands beside the old mesh.
+  stands beside the old mesh. An output can be a device, such as /dev/stdout, but not a named pipe.

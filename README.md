@@ -51,7 +51,8 @@ scale. Seen from outside, a face's corners go counterclockwise.
 - **The original's** vertices have `x y z`, and any number of pairs `bone0 weight0`, `bone1 weight1`
   and so on. Bones are from 0 to 65535, and weights can be on any scale. Colors are optional:
   `red green blue`, and perhaps `alpha`.
-- **The simplified mesh's** vertices need only `x y z`. Normals (`nx ny nz`) are used if it has them.
+- **The simplified mesh's** vertices need only `x y z`. Normals (`nx ny nz`) are used if it has
+  them.
 - **The finished mesh** is the simplified file, with `red green blue alpha`, a `ushort boneN` and a
   `uchar weightN` for each of `--max-bones` slots, and `uchar inspect`. The strongest bone is first,
   and a spare slot is `0 0`. Texture coordinates and all other properties are kept.
@@ -71,41 +72,49 @@ where neighbors share a `place`, and the largest place is first. Vertices are co
 ## What's proved, and what isn't
 
 Each item says what's proved, and then where that proof stops. The proofs cover runs that finish, and
-don't rule out a crash. No rule relies on a check at run time.
+don't rule out a crash or a needless refusal. No rule relies on a check at run time. That the
+options' angle, distance and materials reach the proved code, and the default distance, are only
+tested.
 
-- **Weights.** Each vertex's weights total exactly 255, on no more bones than the limit, with no bone
-  twice and the strongest first. The limit keeps as many of the blend's strongest bones as it
+- **Weights.** Each vertex's weights total exactly 255, on no more bones than the limit, with no
+  bone twice and the strongest first. The limit keeps as many of the blend's strongest bones as it
   allows, and each gets within 1 of its exact share, which can round to 0. Blending, filling and
   turning a blend's shares into whole numbers to compare are only tested.
 - **Facing and distance.** A direct transfer's triangle is in the tree of allowed triangles, faces
   that vertex's way and is within the distance limit. The test of facing never passes a triangle
-  that's edge-on or turned away. The rest of one triangle's geometry, which is its angle and its
-  closest point, is only tested, and so is working out a vertex's normal.
-- **Exclusion.** A block of faces allows no triangle of an excluded face, and joining blocks and
-  building the tree bring in no other triangle. Reading each face's material, and handing those
+  that's edge-on or turned away, going by its corners as they were rounded. The rest of one
+  triangle's geometry, which is its angle, its closest point and whether it has area, is only
+  tested. So are cutting quads and working out a vertex's normal.
+- **Exclusion.** A block of faces allows no triangle that's excluded or has no area, and joining
+  blocks and building the tree bring in no other. Reading each face's material, and handing those
   blocks from the reader to the tree, are only tested.
 - **Closest, if the tree's bounds are right.** The search finds the closest compatible triangle of
   those that the bounds let through, and a vertex that has a normal is only doubtful if there's
-  none. That the tree leads to every allowed triangle, and that rounding never makes a bound rule one
-  out, are only tested. src/pruning.stet says exactly what's assumed.
+  none. That the tree leads to every allowed triangle, and that rounding never makes a bound rule
+  one out, are only tested. src/pruning.stet says exactly what's assumed.
 - **Verdicts.** Whether a vertex counts as direct is decided by the search for that very vertex, and
   no vertex is left without a verdict. That its color and weights are the blend on that triangle,
   and which reason a doubtful one is given, are only tested.
-- **Flags and the report.** Just the vertices that aren't direct are flagged as filled in. The report
-  has a line for every flagged vertex and for no other, which names it and gives its origin. The
-  other three flags, the places and the rest of each line are only tested.
+- **Flags and the report.** Just the vertices that aren't direct are flagged as filled in. The
+  report has a line for every flagged vertex and for no other, which names it and gives its origin.
+  The other three flags, the places and the rest of each line are only tested.
 - **The finished mesh.** Each block of vertices is written from columns that hold those vertices'
   weights and flags, so a row's weights total 255, and that keep its other properties. In a binary
   file whose vertices have no list property, each row's bytes are proved to be those columns'. Text,
   rows with lists, colors, the header, and numbering and joining the blocks are only tested.
 - **Saving.** Nothing is written to a file until the system has said that it's neither input. The
-  mesh is only saved after the report on the same results.
+  mesh is only saved after the report on the same results. The line that sums up only goes to
+  standard output once the system has said that it's neither output.
 
 **Also tested:**
-- Closest distances match a plain search, to within a millionth of the mesh's size.
+- Closest distances match a plain search of the same 32-bit positions, to within a millionth of the
+  mesh's size.
+- Nothing comes from the back of a thin sheet, and its normals are right, however it's cut into
+  faces.
 - Nothing comes from an excluded surface, directly or through a fill, wherever it is in the file.
 - Reading PLY and the options, and that a failed save leaves the old mesh or the new one.
 - On generated and damaged meshes, both outputs and the refusals are just those of the slow, plain
   version in src/plain. The two share only the PLY types and the geometry of one triangle.
 - The built program's files for 100,000 vertices, in binary and as text, are read back and compared
   with a formula.
+- Half a million vertices in one spot, or a stray far from a large mesh, take seconds at most.
