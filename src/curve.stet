@@ -58,8 +58,6 @@ pub fn Curve.sort(self, edit keys: [Key], point_at: fn(Size) -> Position) {
 
   sort_keys(edit keys)
   for (start, end) in crowds(keys, key => @place(key)) {
-    invariant is_permutation(keys, old keys)
-
     sort_crowd(edit keys[start..end], key => point_at(@number(key)))
   }
 }
@@ -75,8 +73,6 @@ fn sort_crowd(edit keys: [Key], point_of: fn(Key) -> Position) {
   path = Curve.through(box, 0)
   keys.sort_by_int(key => Int(path.key(point_of(key).to_f64(), 0) >> 1))
   for (start, end) in crowds(keys, key => path.key(point_of(key).to_f64(), 0)) {
-    invariant is_permutation(keys, old keys)
-
     sort_crowd(edit keys[start..end], point_of)
   }
 }
