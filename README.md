@@ -69,6 +69,18 @@ where neighbors share a `place`, and the largest place is first. Vertices are co
 | 4 | `lost_percent` is over 10 | The bone limit dropped that much of its weight |
 | 8 | `seam` is `yes` | Another vertex in the same spot has other weights, so the mesh can open there |
 
+## Wrong answers that get no flag
+
+- **Positions with few digits.** If the original's positions have fewer than six significant digits,
+  a triangle that closes a T-junction can be rounded to face the wrong way, and pass on the weights
+  of a thin sheet's far side. Export in binary, or with more digits.
+- **A far-off triangle.** It stretches the original's diagonal, and so the default distance. A vertex
+  that sticks far out then counts as a direct transfer. Exclude that triangle's material, or give
+  `--max-distance`.
+- **A text file that's cut inside its last number.** It can't be told from a whole one, so its last
+  face may get a wrong corner or material. Compare a copy's size or checksum with the exported
+  file's, or export in binary, where a file that's cut anywhere is refused.
+
 ## What's proved, and what isn't
 
 Each item says what's proved, and then where that proof stops. The proofs cover runs that finish, and
