@@ -3,6 +3,7 @@ import random
 import server/scenarios { CommandResult, check_all_or_nothing, read_file, run_command, write_file }
 import ./plain/command as plain
 import ./plain/transfer as plain_transfer
+import ./samples
 import ./scenes { Scene }
 
 const arm: [u8] = embed "../examples/arm.ply"
@@ -110,6 +111,79 @@ test "there's no new mesh if its list can't be saved" with scenarios {
   with_tool(() => {
     expect run_command("arm.ply simple.ply -o out.ply --report nowhere/list.csv").exit_code == 3
     expect read_file("out.ply") is none
+  })
+}
+
+// Runs on other meshes than the arms.
+fn transfer_with(original: [u8], simplified: [u8], options: Str) -> CommandResult {
+  write_file("old.ply", original)
+  write_file("new.ply", simplified)
+  run_command("old.ply new.ply -o out.ply --report list.csv {options}")
+}
+
+const painted_corners = samples.typed(
+  "float x, float y, float z, uchar red, uchar green, uchar blue, ushort bone0, float weight0",
+  "0 0 0 200 0 0 7 1, 4 0 0 0 200 0 7 1, 0 4 0 0 0 200 7 1",
+)
+
+const colored = "float x, float y, float z, uchar red, uchar green, uchar blue"
+
+const masked =
+  samples.typed("{colored}, uchar alpha", "1 1 0 9 9 9 0, 2 1 0 9 9 9 128, 1 2 0 9 9 9 77")
+
+const one_bone = "ushort bone0, uchar weight0, uchar inspect"
+
+fn with_alphas(first: u8, second: u8, third: u8) -> Text {
+  samples.typed(
+    "{colored}, uchar alpha, {one_bone}",
+    "1 1 0 100 50 50 {first} 7 255 0, 2 1 0 50 100 50 {second} 7 255 0,"
+      + "1 2 0 50 50 100 {third} 7 255 0",
+  )
+}
+
+test "the simplified mesh keeps its alpha if the original has none" with scenarios {
+  with_tool(() => {
+    expect transfer_with(painted_corners, masked, "--max-bones 1").stdout.starts_with("3 direct")
+    expect written("out.ply") == with_alphas(0, 128, 77)
+  })
+}
+
+test "an alpha that's kept has its own type, follows blue, and isn't filled in" with scenarios {
+  simplified = samples.typed(
+    "float x, float y, float z, float alpha, float s, float nx, float ny, float nz",
+    "1 1 0 0.25 3 0 0 1, 3 1 0 1.5 4 0 0 1, 2 2 1 0.125 5 0 0 1",
+  )
+
+  with_tool(() => {
+    expect transfer_with(painted_corners, simplified, "--max-bones 1").stdout
+      .contains("1 filled in")
+    expect written("out.ply") == samples.typed(
+      "float x, float y, float z, float s, float nx, float ny, float nz,"
+        + "uchar red, uchar green, uchar blue, float alpha, {one_bone}",
+      "1 1 0 3 0 0 1 100 50 50 0.25 7 255 0, 3 1 0 4 0 0 1 0 150 50 1.5 7 255 0,"
+        + "2 2 1 5 0 0 1 50 100 50 0.125 7 255 1",
+    )
+  })
+}
+
+test "the original's alpha replaces the simplified mesh's" with scenarios {
+  original = samples.typed(
+    "{colored}, uchar alpha, ushort bone0, float weight0",
+    "0 0 0 200 0 0 40 7 1, 4 0 0 0 200 0 80 7 1, 0 4 0 0 0 200 120 7 1",
+  )
+
+  with_tool(() => {
+    expect transfer_with(original, masked, "--max-bones 1").stdout.starts_with("3 direct")
+    expect written("out.ply") == with_alphas(70, 80, 90)
+  })
+}
+
+test "alpha is 255 if neither mesh has one" with scenarios {
+  simplified = samples.typed(colored, "1 1 0 9 9 9, 2 1 0 9 9 9, 1 2 0 9 9 9")
+  with_tool(() => {
+    expect transfer_with(painted_corners, simplified, "--max-bones 1").stdout
+      .starts_with("3 direct")
+    expect written("out.ply") == with_alphas(255, 255, 255)
   })
 }
 

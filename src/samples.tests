@@ -4,6 +4,10 @@ import ./ply { Blocks, Ply }
 import ./ply_reader
 import ./source { BlockSize, Source }
 
+fn items(list: Str) -> List<Str> {
+  list.split(',').filter(item => not item.is_blank()).map(item => item.trim())
+}
+
 fn declaration(name: Str) -> Text {
   is_color = name is "red" | "green" | "blue" | "alpha"
   kind = if is_color { "uchar" } else if name.starts_with("bone") { "int" } else { "float" }
@@ -13,16 +17,25 @@ fn declaration(name: Str) -> Text {
 // `names` are the vertex properties. Rows are separated by commas, and a face is its corners,
 // followed by its material.
 pub fn text(names: Str, vertices: Str, faces: Str) -> Text {
-  vertex_rows = vertices.split(',').filter(row => not row.is_blank()).map(row => "{row.trim()}\n")
-  face_rows = faces.split(',')
-    .filter(row => not row.is_blank())
-    .map(row => "{row.words().count() - 1} {row.trim()}\n")
+  vertex_rows = items(vertices).map(row => "{row}\n")
+  face_rows = items(faces).map(row => "{row.words().count() - 1} {row}\n")
 
   var out = "ply\nformat ascii 1.0\nelement vertex {vertex_rows.size}\n"
   for name in names.words() { out.add(declaration(name)) }
   out.add("element face {face_rows.size}\nproperty list uchar int vertex_indices\n")
   out.add("property uchar material_index\nend_header\n")
   out + vertex_rows.join("") + face_rows.join("")
+}
+
+// As `text`, but each property has its type and a comma, and the faces are triangles with no
+// material.
+pub fn typed(properties: Str, vertices: Str, faces: Str = "0 1 2") -> Text {
+  var out = "ply\nformat ascii 1.0\nelement vertex {items(vertices).size}\n"
+  for property in items(properties) { out.add("property {property}\n") }
+  out.add("element face {items(faces).size}\nproperty list uchar int vertex_indices\nend_header\n")
+  for row in items(vertices) { out.add("{row}\n") }
+  for row in items(faces) { out.add("3 {row}\n") }
+  out
 }
 
 pub fn file(names: Str, vertices: Str, faces: Str) -> Blocks {
