@@ -139,7 +139,7 @@ fn run(options: Options) -> Text {
 
   materials = options.exclude.map(material => Int(material))
   from = read_with(options.original, bytes => Original.read(bytes, materials))
-  has_colors = from.stored.layout.has_colors()
+  colors = from.stored.layout.colors()
 
   file = read_with(options.simplified, bytes => ply_reader.read_whole(bytes))
   to = Simplified.from_ply(file) catch e { fail invalid(options.simplified, e) }
@@ -166,7 +166,7 @@ fn run(options: Options) -> Text {
   // The report comes first, so that a new mesh never stands beside an old list.
   save(options.report, inspection.csv(to, finished))
   refuse_same(options.out, options.report)
-  save_mesh(options.out, Output.new(file, finished, inspection.flags, limits.bones, has_colors))
+  save_mesh(options.out, Output.new(file, finished, inspection.flags, limits.bones, colors))
 
   filled = inspection.count_with(inspect.filled_bit)
   places = inspection.place_count().with_noun("place", "places")

@@ -233,3 +233,28 @@ test "a damaged file gets the plain version's answer or message" (seed: u32) wit
   if rng.chance(0.4) { scenes.damage(edit rng, edit scene.simplified) }
   compare_with_plain(scene, 4, 60.0)
 }
+
+// This doesn't go by the plain version, which could have the same idea of what to replace.
+test "whatever the original doesn't supply comes out as it went in" (seed: u32) with scenarios {
+  var rng = random.new(seed)
+  scene = scenes.generate(edit rng, 2)
+  supplied = samples.parse(scene.original)
+    .element("vertex").columns
+    .map(column => column.name)
+    .filter(name => name is "red" | "green" | "blue" | "alpha")
+
+  with_tool(() => {
+    options = "--exclude 5 --exclude 7 --max-distance 1e30"
+    expect transfer_with(scene.original, scene.simplified, options).exit_code == 0
+    before = samples.parse(scene.simplified)
+    after = samples.parse(scenarios.read_file_bytes("out.ply") else panic("it wasn't written"))
+    expect after.elements.map(each => each.name) == before.elements.map(each => each.name)
+    for at, element in before.elements {
+      for column in element.columns {
+        is_old_detail = column.name is "bone12" | "weight0" | "inspect"
+        if is_old_detail or supplied.has(column.name) { continue }
+        expect after.elements[at].columns.filter(each => each.name == column.name) == [column]
+      }
+    }
+  })
+}

@@ -1,5 +1,5 @@
 // Adds the transferred detail to the simplified mesh's file.
-import ./palette { channel_names, is_numbered }
+import ./palette { Colors, channel_names, is_numbered }
 import ./ply { Block, Blocks, Column, Element, Kind, Ply }
 import ./ply_writer
 import ./skin { BoneLimit, Skin, unused }
@@ -14,7 +14,7 @@ pub type Output {
   pub readonly finished: [Finished],
   pub readonly flags: [u8],
   pub readonly slots: BoneLimit,
-  has_colors: Bool,
+  colors: Colors,
 }
   claim every vertex in @finished { vertex.skin.count <= @slots }
 
@@ -23,7 +23,7 @@ pub fn Output.new(
   finished: [Finished],
   flags: [u8],
   slots: BoneLimit,
-  has_colors: Bool,
+  colors: Colors,
 ) -> Output {
   proved require every vertex in finished { vertex.skin.count <= slots }
 
@@ -32,7 +32,7 @@ pub fn Output.new(
     for block in element { blocks.push(block) }
   }
 
-  Output { header: file.header, blocks, finished, flags, slots, has_colors }
+  Output { header: file.header, blocks, finished, flags, slots, colors }
 }
 
 pub fn Output.piece_numbers(self) -> List<Int> {
@@ -62,6 +62,7 @@ pub fn Output.piece(self, number: Size) -> List<u8> {
 fn Output.vertices(self, block: Block) -> Element {
   spec end = block.first_row + block.rows.rows
   claim end <= @finished.size and end <= @flags.size
+  claim keeps_the_rest(block.rows, result, @colors)
   claim ends_with_detail(
     result,
     @finished[block.first_row..end],
@@ -71,7 +72,7 @@ fn Output.vertices(self, block: Block) -> Element {
 
   var vertices = copy block.rows
   (start, stop) = (block.first_row, block.first_row + vertices.rows)
-  add_detail(edit vertices, @finished[start..stop], @flags[start..stop], @slots, @has_colors)
+  add_detail(edit vertices, @finished[start..stop], @flags[start..stop], @slots, @colors)
   vertices
 }
 
@@ -80,7 +81,7 @@ fn Output.encode_header(self) -> List<u8> {
   for edit element in header.elements {
     if element.name != "vertex" { continue }
     var columns = element.emptied()
-    add_detail(edit columns, [], [], @slots, @has_colors)
+    add_detail(edit columns, [], [], @slots, @colors)
     element.columns = take columns.columns
   }
 
@@ -137,6 +138,38 @@ spec fn ends_with_detail(
     and columns[columns.size - 1].bytes == flags
 }
 
+// The original has this channel.
+spec fn is_supplied(name: [u8], colors: Colors) -> Bool {
+  is_rgb = name == "red".bytes or name == "green".bytes or name == "blue".bytes
+  match colors {
+    :absent => false
+    :rgb => is_rgb
+    :rgba => is_rgb or name == "alpha".bytes
+  }
+}
+
+spec fn is_old_detail(name: [u8]) -> Bool {
+  has_number_after("bone".bytes, name)
+    or has_number_after("weight".bytes, name)
+    or name == "inspect".bytes
+}
+
+spec fn has_number_after(prefix: [u8], name: [u8]) -> Bool {
+  prefix.size < name.size
+    and name[..prefix.size] == prefix
+    and every byte in name[prefix.size..] { '0' <= byte <= '9' }
+}
+
+// Whatever the original doesn't supply has the same name, type and values as before, apart from old
+// bones, weights and flags.
+spec fn keeps_the_rest(before: Element, after: Element, colors: Colors) -> Bool {
+  every column in before.columns {
+    is_supplied(column.name.bytes, colors)
+      or is_old_detail(column.name.bytes)
+      or after.columns.has(column)
+  }
+}
+
 // Replaces any colors, weights and flags that the vertices had, and keeps their other properties.
 // If the original has no colors, the vertices keep theirs.
 fn add_detail(
@@ -144,23 +177,24 @@ fn add_detail(
   finished: [Finished],
   flags: [u8],
   slots: BoneLimit,
-  has_colors: Bool,
+  colors: Colors,
 ) {
   require finished.size == vertices.rows, flags.size == vertices.rows
 
   // A weight that had no slot would be missing from the 255.
   proved require every vertex in finished { vertex.skin.count <= slots }
   claim ends_with_detail(vertices, finished, flags, slots)
+  claim keeps_the_rest(old vertices, vertices, colors)
 
   // The other properties come first, unchanged.
   claim vertices.rows == old vertices.rows
   claim (old vertices.columns)
-    .filter(column => not is_replaced(column.name, has_colors))
+    .filter(column => not is_replaced(column.name, colors))
     .is_prefix_of(vertices.columns)
 
-  vertices.columns.retain(column => not is_replaced(column.name, has_colors))
+  vertices.columns.retain(column => not is_replaced(column.name, colors))
   spec kept = vertices.columns
-  if has_colors {
+  if colors is not :absent {
     for channel, name in channel_names {
       invariant vertices.columns.size == kept.size + channel
         and vertices.columns[..kept.size] == kept
@@ -208,9 +242,9 @@ fn slot_columns(finished: [Finished], slot: Size) -> (Column, Column) {
   )
 }
 
-fn is_replaced(name: Str, has_colors: Bool) -> Bool {
+fn is_replaced(name: Str, colors: Colors) -> Bool {
   is_numbered(name, "bone")
     or is_numbered(name, "weight")
     or name == flags_name
-    or (has_colors and channel_names.has(name))
+    or (colors is not :absent and channel_names.has(name))
 }

@@ -4,23 +4,23 @@ import ./scenes
 import ./skin { Pull, Skin }
 
 // The properties of a vertex that had stale detail, after it's given two bones.
-fn properties_with(slots: BoneLimit, has_colors: Bool) -> Text {
+fn properties_with(slots: BoneLimit, colors: Colors) -> Text {
   var file =
     samples.parse(samples.text("x red s bone7 weight7 inspect boneless", "1 2 0.5 3 4 5 6", ""))
   skin = Skin.of([Pull { bone: 300, strength: 4 }, Pull { bone: 2, strength: 1 }], slots)
   vertex = Finished { origin: :filled(:too_far), color: [10, 20, 30, 40], skin, lost_share: 0.0 }
-  add_detail(edit file.element("vertex"), [vertex], [1], slots, has_colors)
+  add_detail(edit file.element("vertex"), [vertex], [1], slots, colors)
   file.element("vertex").columns.map(column => "{column.name}={column.item(0)}").join(" ")
 }
 
 test "stale detail is replaced, and spare slots are zeros" {
-  expect properties_with(3, true)
+  expect properties_with(3, :rgba)
     == "x=1 s=0.5 boneless=6 red=10 green=20 blue=30 alpha=40 "
       + "bone0=300 weight0=204 bone1=2 weight1=51 bone2=0 weight2=0 inspect=1"
 }
 
 test "a vertex keeps its color if the original has none" {
-  expect properties_with(1, false) == "x=1 red=2 s=0.5 boneless=6 bone0=300 weight0=255 inspect=1"
+  expect properties_with(1, :absent) == "x=1 red=2 s=0.5 boneless=6 bone0=300 weight0=255 inspect=1"
 }
 
 test "it makes no difference where the output is cut into blocks" (seed: u32) {
@@ -37,7 +37,7 @@ test "it makes no difference where the output is cut into blocks" (seed: u32) {
   flags = rng.bytes(count)
   encoded = [rng.between(1, 900), 1 << 20].map(block_size => {
     file = samples.blocks(bytes, block_size)
-    output = Output.new(file, finished, flags, 2, true)
+    output = Output.new(file, finished, flags, 2, :rgba)
     output.piece_numbers().flat_map(number => output.piece(number))
   })
 

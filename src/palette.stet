@@ -9,6 +9,9 @@ import ./search { Hit }
 
 pub const channel_names: [Str; 4] = ["red", "green", "blue", "alpha"]
 
+// Which of those channels the original has.
+pub type Colors = absent | rgb | rgba
+
 // Whether a property's name is `prefix` and a number, as bone0 is.
 pub fn is_numbered(name: Str, prefix: Str) -> Bool {
   name.strip_prefix(prefix)?.parse_digits(10) is not none
@@ -41,7 +44,9 @@ pub fn Layout.of(vertices: Element) -> Layout {
   Layout { channels, slots }
 }
 
-pub fn Layout.has_colors(self) -> Bool { not @channels.is_empty() }
+pub fn Layout.colors(self) -> Colors {
+  if @channels.is_empty() { :absent } else if @channels.size == 3 { :rgb } else { :rgba }
+}
 
 pub fn Layout.uses(self, column: Size) -> Bool {
   @channels.has(column) or @slots.any(slot => slot.bone == column or slot.weight == column)

@@ -105,6 +105,22 @@ fn add_tags(edit rng: Rng, edit element: Element) {
   element.columns.push(column)
 }
 
+// A property of any type, which may be a list, with any values. Text has only one NaN.
+fn add_anything(edit rng: Rng, edit element: Element, name: Str) {
+  length_kind: Kind? = if rng.chance(0.2) { :uint8 } else { none }
+  var column = Column { name, kind: pick(edit rng, Kind.all), length_kind }
+  for _ in 0..element.rows {
+    for _ in 0..if length_kind is none { 1 } else { rng.below(3) } {
+      item = rng.bytes(column.kind.size)
+      if column.kind.load(item, 0).is_nan() { put(edit column, 0.0) } else { column.bytes += item }
+    }
+
+    if length_kind is not none { column.ends.push(column.bytes.size / column.kind.size) }
+  }
+
+  element.columns.push(column)
+}
+
 fn Sheets.vertices(self, edit rng: Rng, unit: F64) -> Element {
   var vertices = Element { name: "vertex", rows: @points.size }
   kind = pick(edit rng, [Kind.float32, :float32, :float64])
@@ -207,8 +223,8 @@ fn simplified(edit rng: Rng, side: Size, unit: F64) -> List<u8> {
   }
 
   if rng.chance(0.2) { add_tags(edit rng, edit vertices) }
-  for name in ["s", "red", "weight0"][..rng.below(4)] {
-    add_column(edit vertices, name, :float32, _ => rng.float())
+  for name in "s red green blue alpha alpha2 bone bone12 weight0 weight_map inspect".words() {
+    if rng.chance(0.5) { add_anything(edit rng, edit vertices, name) }
   }
 
   sheets.encode(edit rng, vertices)
