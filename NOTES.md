@@ -33,9 +33,12 @@ There are none.
   within about a degree, has no normal.
 - The default distance is measured on all the faces that aren't excluded, however far off they are.
 - A color channel is from 0 to 1 as a float, to 65535 as a `ushort`, and otherwise to 255. Colors are
-  blended as stored, with no gamma conversion, and a missing alpha is 255.
-- If the original has no colors, none are written, and the simplified mesh keeps its own.
-- Colors, weights and flags that the simplified mesh already has are replaced.
+  blended as stored, with no gamma conversion.
+- If the original has colors but no alpha, the simplified mesh's `alpha` is kept with its own type
+  and values, on filled vertices too. It's written just after `blue`, and is 255 if neither has one.
+- If the original has no colors, none are written, and the simplified mesh's stay where they are.
+- Weights and flags that the simplified mesh already has are replaced, and so is each color channel
+  that the original has.
 - The bone limit keeps the strongest bones. A tie goes to the lower number.
 - Vertices at exactly the same position count as joined. A doubtful one copies the closest direct
   transfer among them, if there is one, and the lowest numbered if several are as close.

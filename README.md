@@ -55,7 +55,8 @@ scale. Seen from outside, a face's corners go counterclockwise.
   them.
 - **The finished mesh** is the simplified file, with `red green blue alpha`, a `ushort boneN` and a
   `uchar weightN` for each of `--max-bones` slots, and `uchar inspect`. The strongest bone is first,
-  and a spare slot is `0 0`. Texture coordinates and all other properties are kept.
+  and a spare slot is `0 0`. Texture coordinates and all other properties are kept, and so is its
+  own `alpha` if the original has none.
 
 ## What to inspect
 

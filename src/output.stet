@@ -170,8 +170,7 @@ spec fn keeps_the_rest(before: Element, after: Element, colors: Colors) -> Bool 
   }
 }
 
-// Replaces any colors, weights and flags that the vertices had, and keeps their other properties.
-// If the original has no colors, the vertices keep theirs.
+// Replaces any weights and flags that the vertices had, and the channels that the original has.
 fn add_detail(
   edit vertices: Element,
   finished: [Finished],
@@ -189,24 +188,17 @@ fn add_detail(
   // The other properties come first, unchanged.
   claim vertices.rows == old vertices.rows
   claim (old vertices.columns)
-    .filter(column => not is_replaced(column.name, colors))
+    .filter(column => not is_detail(column.name, colors))
     .is_prefix_of(vertices.columns)
 
-  vertices.columns.retain(column => not is_replaced(column.name, colors))
+  channels = color_columns(vertices, finished, colors)
+  vertices.columns.retain(column => not is_detail(column.name, colors))
+  vertices.columns.append(channels)
+
   spec kept = vertices.columns
-  if colors is not :absent {
-    for channel, name in channel_names {
-      invariant vertices.columns.size == kept.size + channel
-        and vertices.columns[..kept.size] == kept
-
-      bytes = finished.map(vertex => vertex.color[channel])
-      vertices.columns.push(Column { name, kind: :uint8, bytes })
-    }
-  }
-
-  spec first = vertices.columns.size
+  spec first = kept.size
   for slot in 0..slots {
-    invariant vertices.columns.size == first + 2 * slot and vertices.columns[..kept.size] == kept
+    invariant vertices.columns.size == first + 2 * slot and vertices.columns[..first] == kept
     invariant every done in 0..slot {
       are_slot(
         vertices.columns[first + 2 * done],
@@ -222,6 +214,20 @@ fn add_detail(
   }
 
   vertices.columns.push(Column { name: flags_name, kind: :uint8, bytes: flags })
+}
+
+// The blend's channels, but with the vertices' own alpha if only they have one.
+fn color_columns(vertices: Element, finished: [Finished], colors: Colors) -> List<Column> {
+  if colors is :absent { return [] }
+
+  own_alpha = vertices.columns.filter(column => colors is :rgb and column.name == "alpha")
+  blended = List.filled_by(if own_alpha.is_empty() { 4 } else { 3 }, channel => Column {
+    name: channel_names[channel],
+    kind: :uint8,
+    bytes: finished.map(vertex => vertex.color[channel]),
+  })
+
+  blended + own_alpha
 }
 
 fn slot_columns(finished: [Finished], slot: Size) -> (Column, Column) {
@@ -242,7 +248,8 @@ fn slot_columns(finished: [Finished], slot: Size) -> (Column, Column) {
   )
 }
 
-fn is_replaced(name: Str, colors: Colors) -> Bool {
+// Whether a property gives up its place to those that are written last.
+fn is_detail(name: Str, colors: Colors) -> Bool {
   is_numbered(name, "bone")
     or is_numbered(name, "weight")
     or name == flags_name

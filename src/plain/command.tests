@@ -21,6 +21,6 @@ pub fn run(original: [u8], simplified: [u8], excluded: [Int], limits: Limits) ->
 
   inspection = Inspection.of(to, finished)
   edit vertices = file.element("vertex") catch _ { panic("the vertices have been read") }
-  outputs.add_detail(edit vertices, finished, inspection.flags, limits.bones, from.has_colors())
+  outputs.add_detail(edit vertices, finished, inspection.flags, limits.bones, from.colors())
   :written(writer.encode(file), inspection.csv(to, finished))
 }

@@ -209,7 +209,8 @@ fn Original.total_weight(self, vertex: Size) -> F64 {
   total
 }
 
-pub fn Original.has_colors(self) -> Bool { not @channels.is_empty() }
+// The names of the color channels that it has.
+pub fn Original.colors(self) -> [Str] { channel_names[..@channels.size] }
 
 // Blends the three corners of an allowed triangle.
 pub fn Original.detail_at(self, hit: Hit) -> Detail {

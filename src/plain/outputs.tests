@@ -1,7 +1,7 @@
 // The plain way to flag vertices, and to make the report and the finished mesh.
 import /src/ply { Column, Element }
 import ./blending { BoneLimit, Weight }
-import ./meshes { Simplified, Site, channel_names, is_numbered }
+import ./meshes { Simplified, Site, is_numbered }
 import ./transfer { Finished }
 
 // The bits of a vertex's flags.
@@ -108,23 +108,30 @@ const flags_name = "inspect"
 // What a vertex with fewer bones than the limit has in its other slots.
 const unused = Weight { bone: 0, amount: 0 }
 
-// Replaces any colors, weights and flags that the vertices had, and keeps their other properties.
-// If the original has no colors, the vertices keep theirs.
+// Replaces any weights and flags that the vertices had, and the `colors` that the original has.
 pub fn add_detail(
   edit vertices: Element,
   finished: [Finished],
   flags: [u8],
   slots: BoneLimit,
-  has_colors: Bool,
+  colors: [Str],
 ) {
   require finished.size == vertices.rows, flags.size == vertices.rows
 
-  vertices.columns.retain(column => not is_replaced(column.name, has_colors))
-  if has_colors {
-    for channel, name in channel_names {
-      bytes = finished.map(vertex => vertex.color[channel])
-      vertices.columns.push(Column { name, kind: :uint8, bytes })
+  vertices.columns.retain(column => not is_replaced(column.name, colors))
+  for channel, name in colors {
+    bytes = finished.map(vertex => vertex.color[channel])
+    vertices.columns.push(Column { name, kind: :uint8, bytes })
+  }
+
+  if colors.has("blue") and not colors.has("alpha") {
+    alpha = if vertices.columns.find_where(column => column.name == "alpha") is some(at) {
+      vertices.columns.remove(at)
+    } else {
+      Column { name: "alpha", kind: :uint8, bytes: List.filled(vertices.rows, 255) }
     }
+
+    vertices.columns.push(alpha)
   }
 
   for slot in 0..slots {
@@ -142,9 +149,6 @@ pub fn add_detail(
   vertices.columns.push(Column { name: flags_name, kind: :uint8, bytes: flags })
 }
 
-fn is_replaced(name: Str, has_colors: Bool) -> Bool {
-  is_numbered(name, "bone")
-    or is_numbered(name, "weight")
-    or name == flags_name
-    or (has_colors and channel_names.has(name))
+fn is_replaced(name: Str, colors: [Str]) -> Bool {
+  is_numbered(name, "bone") or is_numbered(name, "weight") or name == flags_name or colors.has(name)
 }
