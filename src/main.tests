@@ -128,6 +128,8 @@ const painted_corners = samples.typed(
 
 const colored = "float x, float y, float z, uchar red, uchar green, uchar blue"
 
+const aimed = "float x, float y, float z, float nx, float ny, float nz"
+
 const masked =
   samples.typed("{colored}, uchar alpha", "1 1 0 9 9 9 0, 2 1 0 9 9 9 128, 1 2 0 9 9 9 77")
 
@@ -184,6 +186,33 @@ test "alpha is 255 if neither mesh has one" with scenarios {
     expect transfer_with(painted_corners, simplified, "--max-bones 1").stdout
       .starts_with("3 direct")
     expect written("out.ply") == with_alphas(255, 255, 255)
+  })
+}
+
+// A mesh of one vertex, with more `elements` after its faces. Its é and è aren't in UTF-8.
+fn latin1_vertex(properties: Str, row: Str, elements: Str) -> List<u8> {
+  text = samples.typed(properties, row, "").replace("end_header", "{elements}end_header")
+  text.bytes.replace("é", [0xe9]).replace("è", [0xe8])
+}
+
+test "names that aren't UTF-8 are written back, and aren't taken for each other" with scenarios {
+  (properties, values, elements) = each(
+    ("short ép", "5", ""),
+    ("short ép, short èp", "5 6", ""),
+    ("short p", "5", "element é 0\nelement è 0\n"),
+  )
+
+  (own, row) = ("{aimed}, {properties}", "1 1 0 0 0 1 {values}")
+  simplified = latin1_vertex(own, row, elements)
+  finished = latin1_vertex(
+    "{own}, uchar red, uchar green, uchar blue, uchar alpha, {one_bone}",
+    "{row} 100 50 50 255 7 255 0",
+    elements,
+  )
+
+  with_tool(() => {
+    expect transfer_with(painted_corners, simplified, "--max-bones 1").exit_code == 0
+    expect scenarios.read_file_bytes("out.ply") == finished
   })
 }
 
