@@ -1,5 +1,6 @@
+import random
 import ./plain/writer as plain
-import ./ply { Kind }
+import ./ply { Invalid, Kind }
 import ./samples
 
 // Each element is one block.
@@ -25,6 +26,40 @@ test "a text file is written as it was read" {
 
     """
   expect encode(samples.parse(text)) == text.bytes
+}
+
+// Any bytes but white space can be a name. The second is the first, give or take a byte.
+fn similar_names(edit rng: random.Rng) -> (List<u8>, List<u8>) {
+  letters = List.filled_by(256, at => u8(at)).filter(byte => not byte.is_space())
+  first = List.filled_by(rng.between(1, 4), _ => letters[rng.below(letters.size)])
+  var second = first
+  at = rng.below(first.size)
+  match rng.below(4) {
+    0 => {}
+    1 => second[at] = letters[rng.below(letters.size)]
+    2 => second.insert(at, letters[rng.below(letters.size)])
+    else => second = second.upper_ascii()
+  }
+
+  (first, second)
+}
+
+test "names are written byte for byte, and clash only if their bytes are the same" (seed: u32) {
+  var rng = random.new(seed)
+  (first, second) = similar_names(edit rng)
+  for (before, after) in [
+    ("element ", " 0"),
+    ("property int ", ""),
+    ("property list int int ", ""),
+  ] {
+    lines = [first, second].flat_map(name => concat([before, name, after, "\n"]))
+    file = concat(["ply\nformat ascii 1.0\nelement vertex 0\n", lines, "end_header\n"])
+    if first == second {
+      expect samples.parse(file) fails Invalid { .. }
+    } else {
+      expect encode(samples.parse(file)) == file
+    }
+  }
 }
 
 type Row = List<u64> where it.size <= 5
