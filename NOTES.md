@@ -50,7 +50,8 @@ There are none.
   weight, or a bone or color that's out of range.
 - Positions are searched as 32-bit floats, even if the file has doubles, so a mesh that's far from
   the origin loses detail. They're written unchanged.
-- In the name of a property or an element, a byte that isn't UTF-8 is written as U+FFFD.
+- Names of properties and elements are written back byte for byte, and are the same only if their
+  bytes are. A message shows a byte that isn't UTF-8 as U+FFFD.
 - A text file needn't end with a newline.
 - An input of over 512 KB is read in pieces, and the original's vertices twice. If its size or time
   changes while it's being read, the program exits with 2 and saves nothing.

@@ -36,7 +36,7 @@ pub fn indices_column(faces: Element) -> Size {
     else fail Invalid { message: "there's no face property vertex_indices" }
   indices = faces.columns[at]
   if indices.length_kind is none or indices.kind.is_float() {
-    fail Invalid { message: "face property {indices.name} isn't a list of integers" }
+    fail Invalid { message: "face property {indices.name.utf8_lossy()} isn't a list of integers" }
   }
 
   at
@@ -72,7 +72,8 @@ pub simd fn vectors_in(block: Element, columns: [Size; 3]) -> Points {
   }
 
   if found.first_not_finite() is some(row) {
-    fail BadRow { row, problem: ": {x.name}, {y.name}, {z.name} have to be finite 32-bit floats" }
+    names = concat([x.name, ", ", y.name, ", ", z.name]).utf8_lossy()
+    fail BadRow { row, problem: ": {names} have to be finite 32-bit floats" }
   }
 
   found

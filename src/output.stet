@@ -1,5 +1,5 @@
 // Adds the transferred detail to the simplified mesh's file.
-import ./palette { Colors, channel_names, is_numbered }
+import ./palette { Colors, channel_names, is_color, is_numbered }
 import ./ply { Block, Blocks, Column, Element, Kind, Ply }
 import ./ply_writer
 import ./skin { BoneLimit, Skin, unused }
@@ -101,7 +101,7 @@ spec fn is_in_slot(bones: [u8], amounts: [u8], row: Int, skin: Skin, slot: Int) 
 }
 
 spec fn is_property(column: Column, name: [u8], kind: Kind) -> Bool {
-  column.name.bytes == name
+  column.name == name
     and column.kind == kind
     and column.length_kind is none
     and column.ends.size == 0
@@ -164,9 +164,7 @@ spec fn has_number_after(prefix: [u8], name: [u8]) -> Bool {
 // bones, weights and flags.
 spec fn keeps_the_rest(before: Element, after: Element, colors: Colors) -> Bool {
   every column in before.columns {
-    is_supplied(column.name.bytes, colors)
-      or is_old_detail(column.name.bytes)
-      or after.columns.has(column)
+    is_supplied(column.name, colors) or is_old_detail(column.name) or after.columns.has(column)
   }
 }
 
@@ -222,7 +220,7 @@ fn color_columns(vertices: Element, finished: [Finished], colors: Colors) -> Lis
 
   own_alpha = vertices.columns.filter(column => colors is :rgb and column.name == "alpha")
   blended = List.filled_by(if own_alpha.is_empty() { 4 } else { 3 }, channel => Column {
-    name: channel_names[channel],
+    name: channel_names[channel].bytes,
     kind: :uint8,
     bytes: finished.map(vertex => vertex.color[channel]),
   })
@@ -243,15 +241,15 @@ fn slot_columns(finished: [Finished], slot: Size) -> (Column, Column) {
   }
 
   (
-    Column { name: "bone{slot}", kind: :uint16, bytes: bones },
-    Column { name: "weight{slot}", kind: :uint8, bytes: amounts },
+    Column { name: "bone{slot}".bytes, kind: :uint16, bytes: bones },
+    Column { name: "weight{slot}".bytes, kind: :uint8, bytes: amounts },
   )
 }
 
 // Whether a property gives up its place to those that are written last.
-fn is_detail(name: Str, colors: Colors) -> Bool {
+fn is_detail(name: [u8], colors: Colors) -> Bool {
   is_numbered(name, "bone")
     or is_numbered(name, "weight")
     or name == flags_name
-    or (colors is not :absent and channel_names.has(name))
+    or (colors is not :absent and is_color(name))
 }

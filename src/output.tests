@@ -10,7 +10,9 @@ fn properties_with(slots: BoneLimit, colors: Colors) -> Text {
   skin = Skin.of([Pull { bone: 300, strength: 4 }, Pull { bone: 2, strength: 1 }], slots)
   vertex = Finished { origin: :filled(:too_far), color: [10, 20, 30, 40], skin, lost_share: 0.0 }
   add_detail(edit file.element("vertex"), [vertex], [1], slots, colors)
-  file.element("vertex").columns.map(column => "{column.name}={column.item(0)}").join(" ")
+  file.element("vertex").columns
+    .map(column => "{column.name.utf8_lossy()}={column.item(0)}")
+    .join(" ")
 }
 
 test "stale detail is replaced, and spare slots are zeros" {

@@ -9,11 +9,13 @@ import ./search { Hit }
 
 pub const channel_names: [Str; 4] = ["red", "green", "blue", "alpha"]
 
+pub fn is_color(name: [u8]) -> Bool { channel_names.any(channel => name == channel) }
+
 // Which of those channels the original has.
 pub type Colors = absent | rgb | rgba
 
 // Whether a property's name is `prefix` and a number, as bone0 is.
-pub fn is_numbered(name: Str, prefix: Str) -> Bool {
+pub fn is_numbered(name: [u8], prefix: Str) -> Bool {
   name.strip_prefix(prefix)?.parse_digits(10) is not none
 }
 
@@ -27,7 +29,7 @@ pub type Layout {
 
 pub fn Layout.of(vertices: Element) -> Layout {
   var channels = List<Size>(), slots = List<Slot>()
-  if vertices.columns.any(column => channel_names.has(column.name)) {
+  if vertices.columns.any(column => is_color(column.name)) {
     for name in channel_names[..3] { channels.push(vertices.place_of(name)) }
     if vertices.scalar("alpha") is not none { channels.push(vertices.place_of("alpha")) }
   }

@@ -79,8 +79,11 @@ pub type Need =
   | validity  // The items only have to be checked.
   | nothing   // They've been checked already.
 
+// A property's or an element's name, as the file has it. It needn't be UTF-8.
+pub type Name = List<u8>
+
 pub data Column {
-  name: Text,
+  name: Name,
   kind: Kind,
   bytes: List<u8> = [],  // The items of all the rows, in little-endian order.
 
@@ -118,7 +121,7 @@ pub inline fn Column.span(self, row: Size) -> (Size, Size) {
   (if row == 0 { 0 } else { @ends[row - 1] }, @ends[row])
 }
 
-pub data Element { name: Text, rows: Size, columns: List<Column> = [] }
+pub data Element { name: Name, rows: Size, columns: List<Column> = [] }
 
 // The same element with no rows.
 pub fn Element.emptied(self) -> Element {
@@ -163,21 +166,21 @@ pub fn Element.extend(edit self, more: Element) {
 }
 
 pub fn Element.cut_short(self) -> Invalid {
-  Invalid { message: "the file ends before its last {@name}" }
+  Invalid { message: "the file ends before its last {@name.utf8_lossy()}" }
 }
 
 // Finds a property that has one number in each row.
 pub fn Element.scalar(self, name: Str) -> read Column? {
   column = try @columns.first_where(column => column.name == name)
   if column.length_kind is not none {
-    fail Invalid { message: "{@name} property {name} is a list" }
+    fail Invalid { message: "{@name.utf8_lossy()} property {name} is a list" }
   }
 
   column
 }
 
 pub fn Element.required(self, name: Str) -> read Column {
-  @scalar(name) else fail Invalid { message: "there's no {@name} property {name}" }
+  @scalar(name) else fail Invalid { message: "there's no {@name.utf8_lossy()} property {name}" }
 }
 
 // Where a required property is among the columns.

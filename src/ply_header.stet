@@ -39,7 +39,7 @@ fn declarations(edit lines: Lines, is_all: Bool) -> Ply? {
       return none
     }
 
-    words = line.words().map(word => word.utf8_lossy())
+    words = line.words().list()
     match words {
       ["end_header"] => break
       ["comment" | "obj_info", ..] => comments.push(copy line)
@@ -48,7 +48,7 @@ fn declarations(edit lines: Lines, is_all: Bool) -> Ply? {
       ["element", name, count] => {
         rows = count.parse_digits(10) else fail lines.error("the count isn't a whole number")
         if elements.any(each => each.name == name) {
-          fail lines.error("there are two {name} elements")
+          fail lines.error("there are two {name.utf8_lossy()} elements")
         }
 
         elements.push(Element {
@@ -60,7 +60,7 @@ fn declarations(edit lines: Lines, is_all: Bool) -> Ply? {
         column = property(lines, words[1..])
         edit element = elements.last() else fail lines.error("the property has no element")
         if element.columns.any(each => each.name == column.name) {
-          fail lines.error("there are two {column.name} properties")
+          fail lines.error("there are two {column.name.utf8_lossy()} properties")
         }
 
         element.columns.push(column)
@@ -72,7 +72,7 @@ fn declarations(edit lines: Lines, is_all: Bool) -> Ply? {
   Ply { format: format else fail lines.error("the header has no format"), comments, elements }
 }
 
-fn property(lines: Lines, words: [Text]) -> Column {
+fn property(lines: Lines, words: [[u8]]) -> Column {
   match words {
     [kind, name] => Column { name, kind: kind_named(lines, kind) }
     ["list", length, kind, name] => {
@@ -84,7 +84,7 @@ fn property(lines: Lines, words: [Text]) -> Column {
   }
 }
 
-fn kind_named(lines: Lines, word: Str) -> Kind {
+fn kind_named(lines: Lines, word: [u8]) -> Kind {
   Kind.all.first_where(kind => kind.keyword == word or kind.name == word)
-    else fail lines.error("{word} isn't a PLY type")
+    else fail lines.error("{word.utf8_lossy()} isn't a PLY type")
 }

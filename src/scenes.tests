@@ -89,7 +89,7 @@ fn put(edit column: Column, number: F64) {
 }
 
 fn add_column(edit element: Element, name: Str, kind: Kind, number_at: fn(Int) -> F64) {
-  var column = Column { name, kind }
+  var column = Column { name: name.bytes, kind }
   for row in 0..element.rows { put(edit column, number_at(row)) }
   element.columns.push(column)
 }
@@ -108,7 +108,7 @@ fn add_tags(edit rng: Rng, edit element: Element) {
 // A property of any type, which may be a list, with any values. Text has only one NaN.
 fn add_anything(edit rng: Rng, edit element: Element, name: Str) {
   length_kind: Kind? = if rng.chance(0.2) { :uint8 } else { none }
-  var column = Column { name, kind: pick(edit rng, Kind.all), length_kind }
+  var column = Column { name: name.bytes, kind: pick(edit rng, Kind.all), length_kind }
   for _ in 0..element.rows {
     for _ in 0..if length_kind is none { 1 } else { rng.below(3) } {
       item = rng.bytes(column.kind.size)

@@ -16,7 +16,7 @@ pub fn Mesh.from_ply(file: Ply, cuts_at_lowest: Bool) -> (Mesh, List<Size>) {
   indices = faces.columns.first_where(column => column.name is "vertex_indices" | "vertex_index")
     else fail Invalid { message: "there's no face property vertex_indices" }
   if indices.length_kind is none or indices.kind.is_float() {
-    fail Invalid { message: "face property {indices.name} isn't a list of integers" }
+    fail Invalid { message: "face property {indices.name.utf8_lossy()} isn't a list of integers" }
   }
 
   positions = vertex_vectors(file.element("vertex"), ["x", "y", "z"])
@@ -81,7 +81,7 @@ fn Mesh.split_quad(self, corners: [u32; 4]) -> [Corners; 2] {
 pub const channel_names: [Str; 4] = ["red", "green", "blue", "alpha"]
 
 // Whether a property's name is `prefix` and a number, as bone0 is.
-pub fn is_numbered(name: Str, prefix: Str) -> Bool {
+pub fn is_numbered(name: [u8], prefix: Str) -> Bool {
   name.strip_prefix(prefix)?.parse_digits(10) is not none
 }
 
@@ -138,7 +138,7 @@ fn excluded_faces(faces: Element, excluded_materials: [Int]) -> List<Bool> {
 
 fn color_channels(vertices: Element) -> List<read Column> {
   var channels = List<read Column>()
-  if vertices.columns.any(column => channel_names.has(column.name)) {
+  if vertices.columns.any(column => column.name is "red" | "green" | "blue" | "alpha") {
     for name in channel_names[..3] { channels.push(vertices.required(name)) }
     if vertices.scalar("alpha") is some(alpha) { channels.push(alpha) }
   }

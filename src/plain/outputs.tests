@@ -121,7 +121,7 @@ pub fn add_detail(
   vertices.columns.retain(column => not is_replaced(column.name, colors))
   for channel, name in colors {
     bytes = finished.map(vertex => vertex.color[channel])
-    vertices.columns.push(Column { name, kind: :uint8, bytes })
+    vertices.columns.push(Column { name: name.bytes, kind: :uint8, bytes })
   }
 
   if colors.has("blue") and not colors.has("alpha") {
@@ -135,8 +135,8 @@ pub fn add_detail(
   }
 
   for slot in 0..slots {
-    var bones = Column { name: "bone{slot}", kind: :uint16 }
-    var weights = Column { name: "weight{slot}", kind: :uint8 }
+    var bones = Column { name: "bone{slot}".bytes, kind: :uint16 }
+    var weights = Column { name: "weight{slot}".bytes, kind: :uint8 }
     for vertex in finished {
       weight = vertex.skin.weights.get(slot) else unused
       bones.bytes.put_le16(weight.bone)
@@ -149,6 +149,9 @@ pub fn add_detail(
   vertices.columns.push(Column { name: flags_name, kind: :uint8, bytes: flags })
 }
 
-fn is_replaced(name: Str, colors: [Str]) -> Bool {
-  is_numbered(name, "bone") or is_numbered(name, "weight") or name == flags_name or colors.has(name)
+fn is_replaced(name: [u8], colors: [Str]) -> Bool {
+  is_numbered(name, "bone")
+    or is_numbered(name, "weight")
+    or name == flags_name
+    or colors.any(color => name == color)
 }

@@ -40,7 +40,7 @@ fn Input.error(self, problem: Str) -> Invalid {
 }
 
 fn cut_short(element: Element) -> Invalid {
-  Invalid { message: "the file ends before its last {element.name}" }
+  Invalid { message: "the file ends before its last {element.name.utf8_lossy()}" }
 }
 
 fn Input.header(edit self) -> Ply {
@@ -49,7 +49,7 @@ fn Input.header(edit self) -> Ply {
   var format: Format? = none, comments = List<List<u8>>(), elements = List<Element>()
   loop {
     line = @line() else fail Invalid { message: "the header has no end" }
-    words = line.words().map(word => word.utf8_lossy())
+    words = line.words().list()
     match words {
       ["end_header"] => break
       ["comment" | "obj_info", ..] => comments.push(copy line)
@@ -57,7 +57,10 @@ fn Input.header(edit self) -> Ply {
         else fail @error("the format has to be ascii or binary_little_endian")
       ["element", name, count] => {
         rows = count.parse_digits(10) else fail @error("the count isn't a whole number")
-        if elements.any(each => each.name == name) { fail @error("there are two {name} elements") }
+        if elements.any(each => each.name == name) {
+          fail @error("there are two {name.utf8_lossy()} elements")
+        }
+
         elements.push(Element {
           name,
           rows: Size.of(rows) else fail @error("the count is too large"),
@@ -67,7 +70,7 @@ fn Input.header(edit self) -> Ply {
         column = @property(words[1..])
         edit element = elements.last() else fail @error("the property has no element")
         if element.columns.any(each => each.name == column.name) {
-          fail @error("there are two {column.name} properties")
+          fail @error("there are two {column.name.utf8_lossy()} properties")
         }
 
         element.columns.push(column)
@@ -79,7 +82,7 @@ fn Input.header(edit self) -> Ply {
   Ply { format: format else fail @error("the header has no format"), comments, elements }
 }
 
-fn Input.property(self, words: [Text]) -> Column {
+fn Input.property(self, words: [[u8]]) -> Column {
   match words {
     [kind, name] => Column { name, kind: @kind(kind) }
     ["list", length, kind, name] => {
@@ -91,9 +94,9 @@ fn Input.property(self, words: [Text]) -> Column {
   }
 }
 
-fn Input.kind(self, word: Str) -> Kind {
+fn Input.kind(self, word: [u8]) -> Kind {
   Kind.all.first_where(kind => kind.keyword == word or kind.name == word)
-    else fail @error("{word} isn't a PLY type")
+    else fail @error("{word.utf8_lossy()} isn't a PLY type")
 }
 
 fn Input.text_rows(edit self, edit element: Element) {

@@ -18,10 +18,10 @@ fn header(file: Ply) -> List<u8> {
   var out = concat(["ply\nformat {file.format.keyword} 1.0\n"])
   for comment in file.comments { out.append(concat([comment, "\n"])) }
   for element in file.elements {
-    out.extend("element {element.name} {element.rows}\n")
+    out.append(concat(["element ", element.name, " {element.rows}\n"]))
     for column in element.columns {
       list = if column.length_kind is some(kind) { "list {kind.keyword} " } else { "" }
-      out.extend("property {list}{column.kind.keyword} {column.name}\n")
+      out.append(concat(["property {list}{column.kind.keyword} ", column.name, "\n"]))
     }
   }
 
