@@ -116,6 +116,12 @@ fn run(options: Options) -> Text {
       and refuse_same(file, options.simplified) returned _
   }
 
+  // The original is read with every material to exclude, just as it was given.
+  claim before Original.read(_, excluded) {
+    excluded.size == options.exclude.size
+      and every at, material in options.exclude { excluded[at] == material }
+  }
+
   // The mesh has the transfer's results and their flags, and the report on them has been saved.
   claim before save_mesh(_, mesh) {
     any transfer.run(_, to, _) returned finished {
