@@ -257,6 +257,16 @@ test "any number of materials can be excluded" (seed: u32) with scenarios {
   check_first_material_only([0] + drawn)
 }
 
+// The second and third normals are 59.5 and 60.3 degrees from the original's, or 59.999 and 60.001.
+test "the default angle is 60 degrees" with scenarios {
+  (inside, outside) = each((1.7, 1.75), (1.731_98, 1.732_12))
+  simplified = samples.typed(aimed, "1 1 0 0 0 1, 2 1 0 {inside} 0 1, 1 2 0 {outside} 0 1")
+  with_tool(() => {
+    expect transfer_with(painted_corners, simplified, "").stdout.starts_with("2 direct")
+    expect written("list.csv") == "{csv_header}1,2,1,2,0,filled,faces_away,0.0,no\n"
+  })
+}
+
 // The list is saved by itself, just before the mesh.
 test "whatever fails, the mesh is the old one or the new one" with scenarios {
   with_tool(() => {
