@@ -267,6 +267,29 @@ test "the default angle is 60 degrees" with scenarios {
   })
 }
 
+// The first sliver is within only the limit that goes by its distance, and the second within only
+// the one that goes by its length. The third is within both.
+test "a sliver is a source unless it's within both limits" with scenarios {
+  original = samples.typed(
+    "float x, float y, float z, ushort bone0, float weight0",
+    "1000 0 0 1 1, 1000.25 0 0 1 1, 1000 0.00390625 0 1 1,"
+      + "1000 1 0 2 1, 1004 1 0 2 1, 1000 1.015625 0 2 1,"
+      + "1000 3 0 3 1, 1000.5 3 0 3 1, 1000 3.00390625 0 3 1",
+    "0 1 2, 3 4 5, 6 7 8",
+  )
+
+  simplified = samples.typed(aimed, "1000 0 0 0 0 1, 1000 1 0 0 0 1, 1000 3 0 0 0 1", "")
+  with_tool(() => {
+    options = "--max-bones 1 --max-distance 0.5"
+    expect transfer_with(original, simplified, options).stdout.starts_with("2 direct")
+    expect written("out.ply") == samples.typed(
+      "{aimed}, {one_bone}",
+      "1000 0 0 0 0 1 1 255 0, 1000 1 0 0 0 1 2 255 0, 1000 3 0 0 0 1 2 255 3",
+      "",
+    )
+  })
+}
+
 // The list is saved by itself, just before the mesh.
 test "whatever fails, the mesh is the old one or the new one" with scenarios {
   with_tool(() => {

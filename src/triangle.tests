@@ -1,3 +1,4 @@
+import random
 import vectors { vec3 }
 import ./plain/geometry as plain
 
@@ -69,4 +70,37 @@ test "only a sliver that rounding could have made has no area" {
   expect has_area_at(1e4, 1e-3, 1e-3)  // It's small and far off, but not thin.
   expect not has_area_at(1.0, 0.01, each(5e-7, 9e-6))
   expect not has_area_at(each(0.0, 1.0), each(0.0, 1.0), 0.0)
+}
+
+// A triangle 1 long meets the first limit at a height of 0.01, and the second at 1e-5 of its
+// farthest corner's distance.
+test "a triangle has area as soon as it's past either limit" {
+  expect has_area_at(9999.0, 1.0, 0.010_01) and not has_area_at(9999.0, 1.0, 0.009_99)
+  expect has_area_at(9.0, 1.0, 0.000_100_1) and not has_area_at(9.0, 1.0, 0.000_099_9)
+}
+
+fn any_direction(edit rng: random.Rng) -> Vector {
+  vec3(rng.normal(), rng.normal(), rng.normal()).normalize_or_zero()
+}
+
+// The heights go in small steps from below the lower limit to above it.
+test "a sliver has area if the plain one does, wherever it is and however it's turned" (seed: u32) {
+  var rng = random.new(seed)
+  length = F64(10).pow(40.0 * rng.float() - 20.0)
+  a = any_direction(edit rng) * length * F64(10).pow(7.0 * rng.float() - 1.0)
+  along = any_direction(edit rng) * length
+  across = along.cross(any_direction(edit rng)).normalize_or_zero() * length
+  (b, foot) = (a + along, a + along * rng.float())
+
+  var answers = Set<Bool>(), height = 1e-6 * (1.0 + rng.float())
+  while height < 0.1 {
+    var corners = [a, b, foot + across * height]
+    rng.shuffle(edit corners)
+    [p, q, r] = corners
+    expect Triangle { a: p, b: q, c: r }.has_area() == plain.has_area(p, q, r)
+    answers.add(plain.has_area(p, q, r))
+    height *= 1.02
+  }
+
+  expect answers.size == 2
 }

@@ -1,5 +1,6 @@
-// The whole command, written plainly. This folder shares only the PLY types and the geometry of one
-// triangle with the program, and is kept so that tests can compare the two byte for byte.
+// The whole command, written plainly. This folder shares only the PLY types, and one triangle's
+// normal, facing and closest point, with the program. It's kept so that tests can compare the two
+// byte for byte.
 import ./meshes { Original, Simplified }
 import ./outputs { Inspection }
 import ./reader

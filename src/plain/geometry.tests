@@ -26,3 +26,15 @@ pub fn degrees_from(normal: Vec3<F64>, a: Vec3<F64>, b: Vec3<F64>, c: Vec3<F64>)
   up = try (b - a).cross(c - a).normalize()
   up.cross(normal).length().atan2(up.dot(normal)).to_degrees()
 }
+
+// A triangle has none if its height is within both a hundredth of its length and a
+// hundred-thousandth of its distance from the origin.
+pub fn has_area(a: Vec3<F64>, b: Vec3<F64>, c: Vec3<F64>) -> Bool {
+  turns = [(a, b, c), (b, c, a), (c, a, b)]
+  (from, to, apex) = turns.max_by(turn => (turn.1 - turn.0).length()) else panic("there are three")
+
+  // The apex is over the longest side, and never beyond its ends.
+  height = distance_to_segment(apex, from, to)
+  farthest = max(a.length(), max(b.length(), c.length()))
+  not (height <= (to - from).length() / 100.0 and height <= farthest / 100_000.0)
+}

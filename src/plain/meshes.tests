@@ -3,12 +3,15 @@ import vectors { vec3, vec4 }
 import /src/ply { Column, Element, Invalid, Ply }
 import /src/triangle { Corners, Position, Spot, Triangle, Vector }
 import ./blending { Detail }
+import ./geometry
 
 pub data Hit { corners: Corners, spot: Spot }
 
 pub data Mesh { positions: List<Position>, triangles: List<Corners> }
 
 pub fn Mesh.triangle(self, corners: Corners) -> Triangle { Triangle.at(@positions, corners) }
+
+fn has_area(triangle: Triangle) -> Bool { geometry.has_area(triangle.a, triangle.b, triangle.c) }
 
 // Also returns the face that each triangle came from, since a quad makes two.
 pub fn Mesh.from_ply(file: Ply, cuts_at_lowest: Bool) -> (Mesh, List<Size>) {
@@ -73,7 +76,7 @@ fn Mesh.split_quad(self, corners: [u32; 4]) -> [Corners; 2] {
   splits: List<[Corners; 2]> = [[[a, b, c], [a, c, d]], [[a, b, d], [b, c, d]]]
   splits.sorted_by(halves => {
     (first, second) = (@triangle(halves[0]), @triangle(halves[1]))
-    is_flat = not first.has_area() or not second.has_area()
+    is_flat = not has_area(first) or not has_area(second)
     (not is_flat and first.normal().dot(second.normal()) < 0.0, is_flat)
   })[0]
 }
@@ -102,7 +105,7 @@ pub fn Original.from_ply(file: Ply, excluded_materials: [Int]) -> Original {
   var allowed = List<Corners>(), excluded = List<Corners>(), used = List<Corners>()
   for at, corners in triangles {
     if not is_excluded[triangle_faces[at]] { used.push(corners) }
-    if not Triangle.at(positions, corners).has_area() { continue }
+    if not has_area(Triangle.at(positions, corners)) { continue }
     if is_excluded[triangle_faces[at]] { excluded.push(corners) } else { allowed.push(corners) }
   }
 
@@ -311,7 +314,7 @@ fn face_normal_sums(shape: Mesh) -> List<Vector> {
   for [a, b, c] in shape.triangles {
     for corners in [[a, b, c], [b, c, a], [c, a, b]] {
       turned = shape.triangle(corners)
-      if not turned.has_area() { continue }
+      if not has_area(turned) { continue }
       normal = turned.normal()
       angle = normal.length().atan2((turned.b - turned.a).dot(turned.c - turned.a))
       sums[corners[0]] += normal.normalize_or_zero() * angle
