@@ -25,7 +25,20 @@ test "a vertex keeps its color if the original has none" {
   expect properties_with(1, :absent) == "x=1 red=2 s=0.5 boneless=6 bone0=300 weight0=255 inspect=1"
 }
 
-test "it makes no difference where the output is cut into blocks" (seed: u32) {
+test "a vertex's own alpha is kept once, and stays where it is if the original has no colors" {
+  for (colors, names) in [
+    (Colors.absent, "alpha x bone0 weight0 inspect"),
+    (:rgb, "x red green blue alpha bone0 weight0 inspect"),
+  ] {
+    var file = samples.parse(samples.typed("double alpha, float x", "", ""))
+    edit vertices = file.element("vertex")
+    add_detail(edit vertices, [], [], 1, colors)
+    expect vertices.columns.map(column => column.name.utf8_lossy()).join(" ") == names
+    expect vertices.required("alpha").kind is :float64
+  }
+}
+
+test "it makes no difference where the output is cut into blocks" (seed: u32, colors: Colors) {
   var rng = random.new(seed)
   bytes = scenes.generate(edit rng, 4).simplified
   count = samples.parse(bytes).element("vertex").rows
@@ -39,7 +52,7 @@ test "it makes no difference where the output is cut into blocks" (seed: u32) {
   flags = rng.bytes(count)
   encoded = [rng.between(1, 900), 1 << 20].map(block_size => {
     file = samples.blocks(bytes, block_size)
-    output = Output.new(file, finished, flags, 2, :rgba)
+    output = Output.new(file, finished, flags, 2, colors)
     output.piece_numbers().flat_map(number => output.piece(number))
   })
 
