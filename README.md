@@ -86,8 +86,7 @@ where neighbors share a `place`, and the largest place is first. Vertices are co
 
 Each item says what's proved, and then where that proof stops. The proofs cover runs that finish, and
 don't rule out a crash or a needless refusal. No rule relies on a check at run time. That the
-options' angle, distance and materials reach the proved code, and the default distance, are only
-tested.
+options' angle and distance reach the proved code, and their defaults, are only tested.
 
 - **Weights.** Each vertex's weights total exactly 255, on no more bones than the limit, with no
   bone twice and the strongest first. The limit keeps as many of the blend's strongest bones as it
@@ -98,9 +97,10 @@ tested.
   that's edge-on or turned away, going by its corners as they were rounded. The rest of one
   triangle's geometry, which is its angle, its closest point and whether it has area, is only
   tested. So are cutting quads and working out a vertex's normal.
-- **Exclusion.** A block of faces allows no triangle that's excluded or has no area, and joining
-  blocks and building the tree bring in no other. Reading each face's material, and handing those
-  blocks from the reader to the tree, are only tested.
+- **Exclusion.** The original's reader is given just the materials in the options, however many. A
+  block of faces allows no triangle that's excluded or has no area, and joining blocks and building
+  the tree bring in no other. Reading each face's material, handing the list to each block, and
+  handing those blocks to the tree, are only tested.
 - **Closest, if the tree's bounds are right.** The search finds the closest compatible triangle of
   those that the bounds let through, and a vertex that has a normal is only doubtful if there's
   none. That the tree leads to every allowed triangle, and that rounding never makes a bound rule
@@ -112,9 +112,12 @@ tested.
   report has a line for every flagged vertex and for no other, which names it and gives its origin.
   The other three flags, the places and the rest of each line are only tested.
 - **The finished mesh.** Each block of vertices is written from columns that hold those vertices'
-  weights and flags, so a row's weights total 255, and that keep its other properties. In a binary
-  file whose vertices have no list property, each row's bytes are proved to be those columns'. Text,
-  rows with lists, colors, the header, and numbering and joining the blocks are only tested.
+  weights and flags, so a row's weights total 255. Every property that the block had is among them
+  with the same name, type and values, apart from old bones, weights and flags, and the color
+  channels that the original has. In a binary file whose vertices have no list property, each row's
+  bytes are proved to be those columns'. Finding which channels the original has, blended colors,
+  where a kept alpha goes, text, rows with lists, the header, and numbering and joining the blocks
+  are only tested.
 - **Saving.** Nothing is written to a file until the system has said that it's neither input. The
   mesh is only saved after the report on the same results. The line that sums up only goes to
   standard output once the system has said that it's neither output.
@@ -125,9 +128,13 @@ tested.
 - Nothing comes from the back of a thin sheet, and its normals are right, however it's cut into
   faces.
 - Nothing comes from an excluded surface, directly or through a fill, wherever it is in the file.
+- A triangle has no area only within both of the limits in NOTES.md.
+- Whatever the original doesn't supply reads back from the finished file as it went in, in text and
+  binary. Names come back byte for byte, even if they aren't UTF-8.
 - Reading PLY and the options, and that a failed save leaves the old mesh or the new one.
 - On generated and damaged meshes, both outputs and the refusals are just those of the slow, plain
-  version in src/plain. The two share only the PLY types and the geometry of one triangle.
+  version in src/plain. The two share only the PLY types, and one triangle's normal, facing and
+  closest point.
 - The built program's files for 100,000 vertices, in binary and as text, are read back and compared
   with a formula.
 - Half a million vertices in one spot, or a stray far from a large mesh, take seconds at most.
