@@ -129,8 +129,8 @@ options' angle and distance reach the proved code, and their defaults, are only 
   faces.
 - Nothing comes from an excluded surface, directly or through a fill, wherever it is in the file.
 - A triangle has no area only within both of the limits in NOTES.md.
-- Whatever the original doesn't supply reads back from the finished file as it went in, in text and
-  binary. Names come back byte for byte, even if they aren't UTF-8.
+- The properties that are kept read back from the finished file as they went in, in text and binary.
+  Names come back byte for byte, even if they aren't UTF-8.
 - Reading PLY and the options, and that a failed save leaves the old mesh or the new one.
 - On generated and damaged meshes, both outputs and the refusals are just those of the slow, plain
   version in src/plain. The two share only the PLY types, and one triangle's normal, facing and
