@@ -1,18 +1,25 @@
 # Notes
 
 ## Open questions about the spec
-There are none.
+- May the report change a little without `--parts`? If an excluded surface and one that faces away
+  are exactly as close, a rounding can make `doubt` say `faces_away`, where with `--parts` it's
+  always `excluded`. That's been left, since both outputs have to be as before. The mesh is the same
+  either way.
 
 ## Rules that must always hold
 1. Each vertex's weights total exactly 255.
 2. No vertex is moved by more bones than the console allows.
 3. A direct transfer never comes from a surface that faces the other way, or from any material that
    I excluded, however many I list.
-4. A direct transfer comes from the closest compatible point, as a plain search would find it.
+4. A direct transfer comes from the closest compatible point that its vertex may take from, as a
+   plain search would find it.
 5. Every vertex that was filled in is flagged, both in the mesh and in the list to inspect.
 6. Whatever my simplified mesh has that the original doesn't supply comes out with the same name,
    type and values, apart from old bones, weights and flags.
 7. My input files are never overwritten.
+8. With `--parts`, a direct transfer never comes from a part that its vertex may not take from, and
+   is the closest compatible point in those that it may. A pair never lets an excluded face in.
+9. Without `--parts`, a face's part changes nothing in either output, and costs no time.
 
 ## Other rules
 - The files are PLY, with `boneN` and `weightN` as vertex properties.
@@ -25,13 +32,21 @@ There are none.
   distance is its farthest corner's. Any other sliver can be a source, whichever way it faces.
 - The original's quads are cut from their first corner, and the simplified mesh's from their lowest
   numbered one, unless the other diagonal avoids a half that faces backward or has no area.
-- Of triangles that are exactly as close, the one with the lowest vertex numbers is the source.
-  A loose vertex follows the nearest position that has a match, and its closest direct transfer. Of
-  positions that are as near, it takes the one with the lowest numbered vertex.
+- Of triangles that are exactly as close, the one with the lowest vertex numbers is the source. If
+  it's listed in several parts that the vertex may take from, it counts as in the lowest of them.
+- A loose vertex follows the nearest position whose closest direct transfer came from a part that
+  the loose vertex may take from, or the nearest that has a match if there's none. Of positions that
+  are as near, it takes the one with the lowest numbered vertex.
+- A vertex may take from whatever any simplified face with a corner at exactly its position takes
+  from, even a face with no area. If there's no such face, it may take from every part.
+- A part whose faces are all excluded, or have no area, still counts as there. Their values have to
+  be valid parts too.
+- A pair's numbers are decimal digits with no sign or space, and `any` is in lower case.
 - A missing or zero normal on the simplified mesh is worked out from its faces. Vertices in one spot
   share their faces for that, unless they face apart. A vertex whose own faces are back to back, to
   within about a degree, has no normal.
-- The default distance is measured on all the faces that aren't excluded, however far off they are.
+- The default distance is measured on all the faces that aren't excluded, however far off they are,
+  and whatever their parts.
 - A color channel is from 0 to 1 as a float, to 65535 as a `ushort`, and otherwise to 255. Colors are
   blended as stored, with no gamma conversion.
 - If the original has colors but no alpha, the simplified mesh's `alpha` is kept with its own type
@@ -43,11 +58,18 @@ There are none.
 - Vertices at exactly the same position count as joined. A doubtful one copies the closest direct
   transfer among them, if there is one, and the lowest numbered if several are as close.
 - A hole is filled from its rim inward and then smoothed 32 times, with nearer neighbors counting for
-  more. In a hole that's dozens of edges wide, the fade is mostly near the middle.
+  more. In a hole that's dozens of edges wide, the fade is mostly near the middle. A fill crosses
+  the borders between parts.
 - `doubt` names the closest surface within the distance limit, and is `too_far` if there's none.
+  It's `other_part` for one that isn't excluded and that the vertex may not take from, whichever way
+  that faces. With `--parts`, of surfaces that are as close, `excluded` comes first, then
+  `other_part`, then `faces_away`.
 - These are refused: a material to exclude that no face has, a face with more than four corners, a
   position or normal that isn't finite, and a vertex of an allowed face with no weight, a negative
   weight, or a bone or color that's out of range.
+- So are a pair without `--parts`, a pair that names a part that its mesh lacks, and a simplified
+  part with no pair whose number the original lacks. Both meshes' faces need the property that
+  `--parts` names, as one whole number from 0 to 65535.
 - Positions are searched as 32-bit floats, even if the file has doubles, so a mesh that's far from
   the origin loses detail. They're written unchanged.
 - Names of properties and elements are written back byte for byte, and are the same only if their
