@@ -1,0 +1,61 @@
+// The body parts that faces belong to, and which of them a vertex may take from.
+
+pub type Part = u16
+
+// Most have only one or two members, but one may have them all.
+pub type PartSet { pub readonly members: List<Part> }
+  claim @members.is_sorted()
+
+pub fn PartSet.of(take parts: List<Part>) -> PartSet {
+  claim every part: Part { result.members.has(part) == parts.has(part) }
+
+  var members = parts
+  members.dedup()  // Parts usually come in long runs, which leaves little to sort.
+  members.sort()
+  members.dedup()
+  PartSet { members }
+}
+
+pub inline fn PartSet.has(self, part: Part) -> Bool {
+  claim result == @members.has(part)
+
+  @members.get(@members.partition_point(member => member < part)) == part
+}
+
+fn PartSet.meets(self, other: PartSet) -> Bool {
+  claim result == any part in @members { other.members.has(part) }
+
+  if @members.size <= other.members.size {
+    @members.any(part => other.has(part))
+  } else {
+    other.members.any(part => @has(part))
+  }
+}
+
+// The parts that a search is among.
+pub type Choice = all | only(read PartSet) | all_but(read PartSet)
+
+// What `has` gives, for claims.
+pub spec fn Choice.includes(self, part: Part) -> Bool {
+  match self {
+    :all => true
+    :only(set) => set.members.has(part)
+    :all_but(set) => not set.members.has(part)
+  }
+}
+
+pub inline fn Choice.has(self, part: Part) -> Bool {
+  claim result == @includes(part)
+
+  match self {
+    :all => true
+    :only(set) => set.has(part)
+    :all_but(set) => not set.has(part)
+  }
+}
+
+pub inline fn Choice.has_any(self, parts: PartSet) -> Bool {
+  claim result == any part in parts.members { @includes(part) }
+
+  if self is :only(set) { set.meets(parts) } else { parts.members.any(part => @has(part)) }
+}
