@@ -2,6 +2,7 @@
 import parallel
 import vectors { Vec4 }
 import ./detail { Detail, Influence, Mixer }
+import ./facets { Facet }
 import ./leaves { Leaves }
 import ./search { Query, Surface }
 import ./simplified { Simplified }
@@ -148,12 +149,14 @@ fn closest_known(mesh: Simplified, is_gap: [Bool], loose: [u32]) -> List<u32> {
     if mesh.sites[vertex] == vertex and not is_gap[vertex] { known.push(vertex) }
   }
 
-  tree =
-    Tree.new(mesh.positions, Leaves.of_neighbors(mesh.positions, known.size, at => [known[at]; 3]))
+  tree = Tree.new(mesh.positions, Leaves.of_neighbors(mesh.positions, known.size, at => Facet {
+    corners: [known[at]; 3],
+  }))
+
   surface = Surface { tree, positions: mesh.positions }
   parallel.map(loose, site => {
     hit = surface.closest(Query { point: mesh.positions.at(site), cone: none }, F64.infinity())
-    hit?.corners[0] else panic("some site is known")
+    hit?.facet.corners[0] else panic("some site is known")
   })
 }
 

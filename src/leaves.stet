@@ -5,7 +5,9 @@
 import parallel
 import ./bounds { Bounds, greater, squared }
 import ./curve { Curve }
+import ./facets { Facet, Facets }
 import ./packet { Lane, Packet, lanes }
+import ./parts { Part }
 import ./points { Points }
 import ./shell { Fit, Shell }
 import ./triangle { Corners, Position, Triangle, Vector }
@@ -17,13 +19,20 @@ type Halves = [[u16; 3]; lanes]
 
 // Up to `page_leaves` leaves. A corner is stored as its distance from `base`, which usually needs
 // no high half.
-pub type Page { base: u32, low: List<Halves>, high: List<Halves> }
+pub type Page {
+  base: u32,
+  low: List<Halves>,
+  high: List<Halves>,
+  parts: List<[Part; lanes]>,  // There may be none, if they're all 0.
+}
 
-fn Page.of(triangles: [Corners], kept: [Size]) -> Page {
-  claim every corners: Corners {
-    if result.holds(corners) { triangles.has(corners) }
+// Its triangles start at `start`, and `kept` says where each of its leaves does among them.
+fn Page.of(facets: Facets, start: Size, kept: [Size]) -> Page {
+  claim every facet: Facet {
+    if result.holds(facet) { facets.has(facet) }
   }
 
+  triangles = facets.corners[start..].first_items(page_triangles)
   var base = u32.max_value(), top: u32 = 0
   for at, [a, b, c] in triangles {
     invariant every done in 0..at {
@@ -40,7 +49,19 @@ fn Page.of(triangles: [Corners], kept: [Size]) -> Page {
     kept.map(first => halves(triangles[first..first + lanes], base, 16))
   }
 
-  Page { base, low, high }
+  parts = if start < facets.parts.size {
+    kept.map(first => parts_from(facets, start + first))
+  } else {
+    []
+  }
+
+  Page { base, low, high, parts }
+}
+
+inline fn parts_from(facets: Facets, first: Size) -> [Part; lanes] {
+  var found: [Part; lanes] = [0; lanes]
+  for lane in 0..lanes { found[lane] = facets.part(first + lane) }
+  found
 }
 
 inline fn halves(triangles: [Corners], base: u32, shift: Int) -> Halves {
@@ -60,8 +81,17 @@ inline fn halves(triangles: [Corners], base: u32, shift: Int) -> Halves {
   found
 }
 
-// A lane of one of its leaves has the triangle with these corners.
-pub spec fn Page.stores(self, leaf: Int, lane: Lane, corners: Corners) -> Bool {
+// A lane of one of its leaves has this triangle.
+pub spec fn Page.stores(self, leaf: Int, lane: Lane, facet: Facet) -> Bool {
+  @has_corners(leaf, lane, facet.corners)
+    and if @parts.size == 0 {
+      facet.part == 0
+    } else {
+      leaf < @parts.size and facet.part == @parts[leaf][lane]
+    }
+}
+
+spec fn Page.has_corners(self, leaf: Int, lane: Lane, corners: Corners) -> Bool {
   0 <= leaf < @low.size and (@high.size == 0 or leaf < @high.size) and every k in 0..3 {
     corners[k]
       == @base
@@ -70,14 +100,21 @@ pub spec fn Page.stores(self, leaf: Int, lane: Lane, corners: Corners) -> Bool {
   }
 }
 
-pub spec fn Page.holds(self, corners: Corners) -> Bool {
+pub spec fn Page.holds(self, facet: Facet) -> Bool {
   any leaf in 0..@low.size {
-    any lane in 0..lanes { @stores(leaf, lane, corners) }
+    any lane in 0..lanes { @stores(leaf, lane, facet) }
   }
 }
 
-pub inline fn Page.corners(self, leaf: Size, lane: Lane) -> Corners {
+pub inline fn Page.facet(self, leaf: Size, lane: Lane) -> Facet {
   claim @stores(leaf, lane, result)
+
+  part = if @parts.is_empty() { 0 } else { @parts[leaf][lane] }
+  Facet { corners: @corners(leaf, lane), part }
+}
+
+inline fn Page.corners(self, leaf: Size, lane: Lane) -> Corners {
+  claim @has_corners(leaf, lane, result)
 
   low = @low[leaf][lane]
   high: [u16; 3] = if @high.is_empty() { [0; 3] } else { @high[leaf][lane] }
@@ -88,9 +125,9 @@ inline fn Page.vertex(self, low: u16, high: u16) -> u32 { @base + (u32(low) | (u
 
 pub inline fn Page.packet(self, leaf: Size, positions: Points) -> Packet {
   claim every lane in 0..lanes {
-    every corners: Corners {
-      if @stores(leaf, lane, corners) {
-        identical(result.triangle(lane), positions.placed(corners))
+    every facet: Facet {
+      if @stores(leaf, lane, facet) {
+        identical(result.triangle(lane), positions.placed(facet.corners))
       }
     }
   }
@@ -124,27 +161,29 @@ pub inline fn Page.prefetch_corners(self, leaf: Size, positions: Points) {
 pub data Leaves {
   pages: List<Page> = [],
   shells: List<List<Shell>> = [],  // Each page has a list, with one for each of its leaves.
-  strays: List<List<Corners>> = [],
+  strays: List<Facets> = [],
   bounds: Bounds = bounds.empty,
 }
 
-pub spec fn Leaves.holds(self, corners: Corners) -> Bool {
-  (any page in @pages { page.holds(corners) }) or any run in @strays { run.has(corners) }
+pub spec fn Leaves.holds(self, facet: Facet) -> Bool {
+  (any page in @pages { page.holds(facet) }) or any run in @strays { run.has(facet) }
 }
 
-pub spec fn Leaves.holds_only(self, triangles: [Corners]) -> Bool {
-  every corners: Corners {
-    if @holds(corners) { triangles.has(corners) }
+pub spec fn Leaves.holds_only(self, triangles: Facets) -> Bool {
+  every facet: Facet {
+    if @holds(facet) { triangles.has(facet) }
   }
 }
 
 // With `is_sorted`, no triangle is taken for a stray.
-pub fn Leaves.of(positions: Points, triangles: [Corners], is_sorted: Bool = false) -> Leaves {
+pub fn Leaves.of(positions: Points, take triangles: Facets, is_sorted: Bool = false) -> Leaves {
   claim result.holds_only(triangles)
 
-  var leaves = Leaves {}
-  for first in 0..triangles.size by page_triangles {
-    leaves.add_page(positions, triangles[first..].first_items(page_triangles), is_sorted)
+  // A triangle that's there twice changes no answer, so the last one fills its leaf.
+  var leaves = Leaves {}, whole = triangles
+  whole.pad(lanes)
+  for start in 0..whole.size() by page_triangles {
+    leaves.add_page(positions, whole, start, is_sorted)
   }
 
   leaves
@@ -154,33 +193,34 @@ pub fn Leaves.of(positions: Points, triangles: [Corners], is_sorted: Bool = fals
 pub inline fn Leaves.of_neighbors(
   positions: Points,
   count: Size,
-  corners_at: pure fn(Size) -> Corners,
+  facet_at: pure fn(Size) -> Facet,
 ) -> Leaves {
-  claim every corners: Corners {
-    if result.holds(corners) {
-      any at in 0..count { corners_at(at) == corners }
+  claim every facet: Facet {
+    if result.holds(facet) {
+      any at in 0..count { facet_at(at) == facet }
     }
   }
 
   parts = parallel.filled_by(count.ceil_div(page_triangles), number => {
     first = number * page_triangles
-    run = List.filled_by(min(count - first, page_triangles), at => corners_at(first + at))
+    var run = Facets.with_room_for(page_triangles)
+    for at in first..min(first + page_triangles, count) { run.push(facet_at(at)) }
     Leaves.of_run(positions, run)
   })
 
   Leaves.joined(parts)
 }
 
-fn Leaves.of_run(positions: Points, run: [Corners]) -> Leaves {
+fn Leaves.of_run(positions: Points, take run: Facets) -> Leaves {
   claim result.holds_only(run)
 
   Leaves.of(positions, spaced_at_jumps(positions, run) else run, is_sorted: true)
 }
 
 fn Leaves.joined(take parts: List<Leaves>) -> Leaves {
-  claim every corners: Corners {
-    if result.holds(corners) {
-      any part in parts { part.holds(corners) }
+  claim every facet: Facet {
+    if result.holds(facet) {
+      any part in parts { part.holds(facet) }
     }
   }
 
@@ -192,21 +232,24 @@ fn Leaves.joined(take parts: List<Leaves>) -> Leaves {
 
 // Repeats triangles so that a new leaf starts wherever the next one is far off, since a leaf that
 // spanned the jump would be in the way of everything between. Returns none if that's too often.
-fn spaced_at_jumps(positions: Points, triangles: [Corners]) -> List<Corners>? {
+fn spaced_at_jumps(positions: Points, triangles: Facets) -> Facets? {
   claim if result is some(spaced) {
-    every corners in spaced { triangles.has(corners) }
+    every facet: Facet {
+      if spaced.has(facet) { triangles.has(facet) }
+    }
   }
 
-  var spaced = List<Corners>(), last = Position.zero()
-  for corners in triangles {
+  var spaced = Facets.with_room_for(2 * page_triangles), last = Position.zero()
+  for at, corners in triangles.corners {
+    for corner in triangles.corners.get(at + 16) else corners { positions.prefetch(corner) }
     (a, b, c) = (positions.at(corners[0]), positions.at(corners[1]), positions.at(corners[2]))
     size = greater(squared(b - a), squared(c - a))
-    if squared(a - last) > 64.0 * size and spaced.last() is some(repeated) {
-      spaced.grow_to(spaced.size.round_up(lanes), repeated)
-      if spaced.size > 2 * page_triangles { return none }
+    if squared(a - last) > 64.0 * size {
+      spaced.pad(lanes)
+      if spaced.size() > 2 * page_triangles { return none }
     }
 
-    spaced.push(corners)
+    spaced.push(triangles.at(at))
     last = a
   }
 
@@ -214,8 +257,8 @@ fn spaced_at_jumps(positions: Points, triangles: [Corners]) -> List<Corners>? {
 }
 
 pub fn Leaves.append(edit self, take more: Leaves) {
-  claim every corners: Corners {
-    @holds(corners) == ((old self).holds(corners) or more.holds(corners))
+  claim every facet: Facet {
+    @holds(facet) == ((old self).holds(facet) or more.holds(facet))
   }
 
   @bounds = @bounds.joined(more.bounds)
@@ -228,45 +271,41 @@ pub fn Leaves.is_empty(self) -> Bool { @pages.is_empty() and @strays.is_empty() 
 
 // Makes leaves of the strays, in the order of a curve through their centers.
 pub fn Leaves.gather_strays(edit self, positions: Points) {
-  claim every corners: Corners {
-    if @holds(corners) { (old self).holds(corners) }
+  claim every facet: Facet {
+    if @holds(facet) { (old self).holds(facet) }
   }
 
-  var strays = List<Corners>()
-  strays.reserve_exact(@strays.sum(run => run.size))
+  var strays = Facets.with_room_for(@strays.sum(run => run.size()))
   for run in take @strays.take() {
-    invariant every corners in strays { (old self).holds(corners) }
+    invariant every facet: Facet {
+      if strays.has(facet) { (old self).holds(facet) }
+    }
 
-    strays.extend(run)
+    strays.extend(run, 0, run.size())
   }
 
-  path = Curve.through(@bounds, strays.size)
-  var keys = parallel.filled_by(strays.size, at => {
-    for corner in strays.get(at + 8) else strays[at] { positions.prefetch(corner) }
-    path.key(center_of(positions.triangle(strays[at])), at)
+  triangles = strays.corners[..]
+  path = Curve.through(@bounds, triangles.size)
+  var keys = parallel.filled_by(triangles.size, at => {
+    for corner in triangles.get(at + 8) else triangles[at] { positions.prefetch(corner) }
+    path.key(center_of(positions.triangle(triangles[at])), at)
   })
 
-  path.sort(edit keys, at => center_of(positions.triangle(strays[at])).to_f32())
-  @append(Leaves.of_neighbors(positions, keys.size, at => strays[path.number(keys[at])]))
+  path.sort(edit keys, at => center_of(positions.triangle(triangles[at])).to_f32())
+  @append(Leaves.of_neighbors(positions, keys.size, at => strays.at(path.number(keys[at]))))
 }
 
 inline fn center_of(triangle: Triangle) -> Vector {
   (triangle.a + triangle.b + triangle.c) * (1.0 / 3.0)
 }
 
-fn Leaves.add_page(edit self, positions: Points, triangles: [Corners], is_sorted: Bool) {
-  claim every corners: Corners {
-    if @holds(corners) { (old self).holds(corners) or triangles.has(corners) }
+fn Leaves.add_page(edit self, positions: Points, facets: Facets, start: Size, is_sorted: Bool) {
+  claim every facet: Facet {
+    if @holds(facet) { (old self).holds(facet) or facets.has(facet) }
   }
 
-  // A triangle that's there twice changes no answer, so the last one fills its leaf.
-  if triangles.size % lanes != 0 {
-    var whole = copy triangles
-    whole.grow_to(triangles.size.round_up(lanes), triangles[triangles.size - 1])
-    return @add_page(positions, whole, is_sorted)
-  }
-
-  var kept = List<Size>(), shells = List<Shell>(), strays = List<Corners>()
+  triangles = facets.corners[start..].first_items(page_triangles)
+  var kept = List<Size>(), shells = List<Shell>(), strays = Facets.of([])
   var packets = [Packet {}; lanes]
   shells.reserve_exact(triangles.size / lanes)
   for first in 0..triangles.size by lanes * lanes {
@@ -276,7 +315,7 @@ fn Leaves.add_page(edit self, positions: Points, triangles: [Corners], is_sorted
     for lane in 0..group.size / lanes {
       @bounds = @bounds.joined(Bounds { low: fit.low.get(lane), high: fit.high.get(lane) })
       if fit.is_scattered[lane] and not is_sorted {
-        strays.extend(group.chunk(lane, lanes))
+        strays.extend(facets, start + first + lane * lanes, lanes)
       } else {
         kept.push(first + lane * lanes)
         shells.push(fit.shells.get(lane))
@@ -284,9 +323,9 @@ fn Leaves.add_page(edit self, positions: Points, triangles: [Corners], is_sorted
     }
   }
 
-  if not strays.is_empty() { @strays.push(strays) }
+  if strays.size() > 0 { @strays.push(strays) }
   if not kept.is_empty() {
-    @pages.push(Page.of(triangles, kept))
+    @pages.push(Page.of(facets, start, kept))
     @shells.push(shells)
   }
 }

@@ -1,6 +1,7 @@
 // The detailed character. Its shape is held in memory for the search, but its colors and weights
 // are only checked. Those of the few vertices that get blended are read again afterward.
 import masks
+import ./facets { Facet, Facets }
 import ./leaves { Leaves }
 import ./mesh { BadRow, Triangles }
 import ./packet { lanes }
@@ -166,13 +167,13 @@ fn scan_faces(
 
 // One of a block's faces has this triangle, and none of the materials to exclude.
 spec fn is_allowed(
-  corners: Corners,
+  facet: Facet,
   triangles: Triangles,
   materials: [F64],
   excluded_materials: [Int],
 ) -> Bool {
   any at, each in triangles.corners {
-    each == corners and not has_one_of(triangles.face_at(at), materials, excluded_materials)
+    each == facet.corners and not has_one_of(triangles.face_at(at), materials, excluded_materials)
   }
 }
 
@@ -187,29 +188,32 @@ fn Faces.of(
   vertices: Vertices,
   excluded_materials: [Int],
 ) -> Faces {
-  claim every corners: Corners {
-    if result.allowed.holds(corners) {
-      is_allowed(corners, triangles, materials, excluded_materials)
-        and vertices.positions.placed(corners).has_area()
+  claim every facet: Facet {
+    if result.allowed.holds(facet) {
+      is_allowed(facet, triangles, materials, excluded_materials)
+        and vertices.positions.placed(facet.corners).has_area()
     }
   }
 
   has_material = excluded_materials.map(wanted => materials.has(F64(wanted)))
-  var allowed = List<Corners>(), excluded = List<Corners>()
+  var allowed = Facets.of([]), excluded = Facets.of([])
   if has_material.has(true) {
     for at, corners in triangles.corners {
-      invariant every kept in allowed { is_allowed(kept, triangles, materials, excluded_materials) }
+      invariant every kept: Facet {
+        if allowed.has(kept) { is_allowed(kept, triangles, materials, excluded_materials) }
+      }
 
       material = materials[triangles.face_of(at)]
       is_excluded = excluded_materials.any(wanted => F64(wanted) == material)
-      if is_excluded { excluded.push(corners) } else { allowed.push(corners) }
+      facet = Facet { corners }
+      if is_excluded { excluded.push(facet) } else { allowed.push(facet) }
     }
   } else {
-    allowed = take triangles.corners
+    allowed = Facets.of(take triangles.corners)
   }
 
   Faces {
-    first_flawed: first_flawed(allowed, vertices.flaws),
+    first_flawed: first_flawed(allowed.corners, vertices.flaws),
     allowed: Leaves.of(vertices.positions, with_area(vertices.positions, allowed)),
     excluded: Leaves.of(vertices.positions, with_area(vertices.positions, excluded)),
     has_material,
@@ -218,24 +222,27 @@ fn Faces.of(
 
 // Leaves out the triangles that have no area. They face no way, so every search that came near one
 // would have to look at it.
-simd fn with_area(positions: Points, triangles: [Corners]) -> List<Corners> {
-  claim every corners: Corners {
-    result.has(corners) == (triangles.has(corners) and positions.placed(corners).has_area())
+simd fn with_area(positions: Points, triangles: Facets) -> Facets {
+  claim every facet: Facet {
+    result.has(facet) == (triangles.has(facet) and positions.placed(facet.corners).has_area())
   }
 
-  var kept = List<Corners>(), done = 0
-  kept.reserve_exact(triangles.size)
-  while done < triangles.size {
-    invariant 0 <= done <= triangles.size
-    invariant every corners: Corners {
-      kept.has(corners) == (triangles[..done].has(corners) and positions.placed(corners).has_area())
+  var kept = Facets.with_room_for(triangles.size().round_up(lanes)), done = 0
+  while done < triangles.size() {
+    invariant 0 <= done <= triangles.size()
+    invariant every facet: Facet {
+      kept.has(facet)
+        == ((any at in 0..done { triangles.has_at(at, facet) })
+          and positions.placed(facet.corners).has_area())
     }
 
-    group = triangles[done..].first_items(lanes)
+    group = triangles.corners[done..].first_items(lanes)
     if all_have_area(positions, group) {
-      kept.extend(group)
+      kept.extend(triangles, done, group.size)
     } else {
-      kept.append(group.filter(corners => positions.triangle(corners).has_area()))
+      for at, corners in group {
+        if positions.triangle(corners).has_area() { kept.push(triangles.at(done + at)) }
+      }
     }
 
     done += group.size
@@ -270,8 +277,8 @@ fn first_flawed(triangles: [Corners], flaws: [Flaw]) -> u32? {
 }
 
 fn Faces.append(edit self, take more: Faces) {
-  claim every corners: Corners {
-    @allowed.holds(corners) == ((old @allowed).holds(corners) or more.allowed.holds(corners))
+  claim every facet: Facet {
+    @allowed.holds(facet) == ((old @allowed).holds(facet) or more.allowed.holds(facet))
   }
 
   for at, is_found in more.has_material { @has_material[at] = @has_material[at] or is_found }

@@ -17,7 +17,7 @@ fn sample() -> Text {
 }
 
 const middle = Hit {
-  corners: [0, 1, 2],
+  facet: Facet { corners: [0, 1, 2] },
   spot: Spot { b_share: 0.25, c_share: 0.25, distance_squared: 0.0 },
 }
 
@@ -40,7 +40,7 @@ fn triangles_in(tree: Tree) -> List<Corners> {
   for twig in tree.twigs {
     for leaf in twig.leaves {
       for lane in 0..16 {
-        found.add(tree.page(leaf).corners(leaf % leaves.page_leaves, lane))
+        found.add(tree.page(leaf).facet(leaf % leaves.page_leaves, lane).corners)
       }
     }
   }

@@ -248,7 +248,10 @@ data Gathered { colors: List<Vec4<F64>>, influences: List<Influence> }
 simd fn Palette.corners_of(self, hits: [Hit]) -> Gathered {
   var rows = List.filled(3 * hits.size, u32(0)), shares = List.filled(rows.size, 0.0)
   for at, hit in hits {
-    for k in 0..3 { rows[3 * at + k] = u32(@members.count_below(hit.corners[k])) }
+    for k in 0..3 {
+      rows[3 * at + k] = u32(@members.count_below(hit.facet.corners[k]))
+    }
+
     shares.chunk(at, 3).copy_from([hit.spot.a_share(), hit.spot.b_share, hit.spot.c_share])
   }
 

@@ -1,5 +1,6 @@
 // The body parts that faces belong to, and which of them a vertex may take from.
 
+// If the meshes aren't cut into parts, every face's is 0.
 pub type Part = u16
 
 // Most have only one or two members, but one may have them all.

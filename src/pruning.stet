@@ -3,11 +3,11 @@
 // the closest of the triangles for which that's so, and pruning.tests checks that it's so for them
 // all.
 import ./bounds { Bounds }
+import ./facets { Facet }
 import ./leaves { page_leaves }
 import ./packet { Lane, Row, lanes }
 import ./search { Best, Hit, Probe, Query, Surface }
 import ./tree { Leaf }
-import ./triangle { Corners }
 
 // Of the triangles that the bounds let through, `found` is the closest that's within `reach` and
 // faces the query's way. It's only none if there's no such triangle.
@@ -19,25 +19,25 @@ pub spec fn is_closest(surface: Surface, query: Query, reach: F64, found: Hit?) 
 }
 
 pub spec fn is_best(surface: Surface, query: Query, best: Best) -> Bool {
-  every corners: Corners {
-    target = Target { surface, query, corners }
+  every facet: Facet {
+    target = Target { surface, query, facet }
     if target.is_reached() { not target.beats(best) }
   }
 }
 
 // One triangle, as the search for one query sees it.
-pub data Target { surface: Surface, query: Query, corners: Corners }
+pub data Target { surface: Surface, query: Query, facet: Facet }
 
 pub spec fn Target.distance_squared(self) -> F64 {
-  @surface.positions.placed(@corners).closest_to(@query.point.to_f64()).distance_squared
+  @surface.positions.placed(@facet.corners).closest_to(@query.point.to_f64()).distance_squared
 }
 
-// It faces the query's way, and is closer than `best`, or as close with lower vertex numbers.
+// It faces the query's way, and is closer than `best`, or as close and wins the tie.
 pub spec fn Target.beats(self, best: Best) -> Bool {
-  @query.accepts(@surface.positions.placed(@corners))
+  @query.accepts(@surface.positions.placed(@facet.corners))
     and @distance_squared() <= best.distance_squared
     and (@distance_squared() < best.distance_squared
-      or if best.hit is some(hit) { @corners < hit.corners })
+      or if best.hit is some(hit) { @facet < hit.facet })
 }
 
 // A search may have this radius before it has found anything closer.
@@ -123,7 +123,7 @@ pub spec fn Target.passes_leaf(self, leaf: Leaf) -> Bool {
 pub spec fn Target.passes_lane(self, leaf: Leaf, lane: Lane, distance: F32) -> Bool {
   pages = @surface.tree.pages
   leaf / page_leaves < pages.size
-    and pages[leaf / page_leaves].stores(leaf % page_leaves, lane, @corners)
+    and pages[leaf / page_leaves].stores(leaf % page_leaves, lane, @facet)
     and every radius: F32 {
       if @is_within(radius) { distance <= radius }
     }

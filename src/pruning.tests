@@ -2,10 +2,12 @@
 // closest triangle, so these try each bound on every triangle that's inside it.
 import random { Rng }
 import vectors { vec3 }
+import ./facets { Facets }
 import ./leaves { Leaves }
+import ./parts { Part }
 import ./points { Points }
 import ./tree { Tree }
-import ./triangle { Cone, Position, Vector }
+import ./triangle { Cone, Corners, Position, Vector }
 
 data Step { node: Size, lane: Lane }
 
@@ -77,12 +79,14 @@ fn query_for(edit rng: Rng, surface: Surface, corners: Corners, unit: F64) -> Qu
   Query { point, cone: if triangle.faces(cone) { cone } else { none } }
 }
 
-data Soup { positions: List<Position> = [], triangles: List<Corners> = [] }
+data Soup { positions: List<Position> = [], triangles: List<Facet> = [] }
 
 // Strips of sixteen triangles, each turned its own way. They're flat or crumpled, and some are
-// slivers or have no area. A few strips are scattered, so that their triangles are strays.
+// slivers or have no area. A few strips are scattered, so that their triangles are strays. The part
+// changes at every triangle, now and then, or never.
 fn strips(edit rng: Rng, count: Size, unit: F64, center: Vector) -> Soup {
-  var soup = Soup {}
+  var soup = Soup {}, part = Part(rng.below(3))
+  changes = pick(edit rng, [0.0, 0.01, 0.1, 1.0])
   while soup.triangles.size < count {
     (start, along, across) = (any_vector(edit rng), any_vector(edit rng), any_vector(edit rng))
     (length, width) =
@@ -90,7 +94,8 @@ fn strips(edit rng: Rng, count: Size, unit: F64, center: Vector) -> Soup {
     (crumple, scatter) = (pick(edit rng, [0.0, 0.0, 0.3]), pick(edit rng, [0.0, 0.0, 0.0, 1.0]))
     for at in 0..min(lanes, count - soup.triangles.size) {
       first = u32(soup.positions.size)
-      soup.triangles.push([first, first + 1, first + 2])
+      if rng.chance(changes) { part = Part(rng.below(pick(edit rng, [4, 65_536]))) }
+      soup.triangles.push(Facet { corners: [first, first + 1, first + 2], part })
       corner = start + along * (length * F64(at)) + any_vector(edit rng) * scatter
       for edge in [Vector.zero(), along, along * 0.5 + across * width] {
         offset = corner + (edge + any_vector(edit rng) * crumple) * length
@@ -105,19 +110,21 @@ fn strips(edit rng: Rng, count: Size, unit: F64, center: Vector) -> Soup {
 fn check_bounds(edit rng: Rng, count: Size, unit: F64, center: Vector, queries: Size) {
   soup = strips(edit rng, count, unit, center)
   points = Points.of(soup.positions)
-  tree = Tree.new(points, Leaves.of(points, soup.triangles))
+  facets =
+    Facets.of(soup.triangles.map(each => each.corners), soup.triangles.map(each => each.part))
+  tree = Tree.new(points, Leaves.of(points, facets))
   surface = Surface { tree, positions: points }
   ways = ways_below(tree, tree.twigs.size + tree.branches.size - 1, [])
 
-  var reached = Set<Corners>()
+  var reached = Set<Facet>()
   for way in ways {
     leaf = tree.twigs[way.twig.node].leaves[way.twig.lane]
     for lane in 0..lanes {
-      corners = tree.page(leaf).corners(leaf % page_leaves, lane)
-      if not reached.add(corners) { continue }
+      facet = tree.page(leaf).facet(leaf % page_leaves, lane)
+      if not reached.add(facet) { continue }
       for _ in 0..queries {
-        query = query_for(edit rng, surface, corners, unit)
-        (probe, radii) = (Probe.of(query), radii_for(surface, query, corners))
+        query = query_for(edit rng, surface, facet.corners, unit)
+        (probe, radii) = (Probe.of(query), radii_for(surface, query, facet.corners))
         check_way(tree, way, probe, radii)
         expect least_distances(surface, leaf, probe) is some(row)
           and radii.all(radius => row[lane] <= radius)

@@ -4,15 +4,16 @@
 // doesn't depend on the shape of the tree.
 import masks
 import ./bounds { Bounds, lesser, squared }
+import ./facets { Facet }
 import ./leaves { page_leaves }
 import ./packet { Lane, Row, lanes, least_in, shrink }
 import ./points { Points }
 import ./pruning { Target, is_closest }
 import ./shell
 import ./tree { Branch, Leaf, Tree, Twig }
-import ./triangle { Cone, Corners, Position, Spot, Triangle, Vector }
+import ./triangle { Cone, Position, Spot, Triangle, Vector }
 
-pub data Hit { corners: Corners, spot: Spot }
+pub data Hit { facet: Facet, spot: Spot }
 
 pub inline fn Hit.distance(self) -> F64 { @spot.distance_squared.sqrt() }
 
@@ -29,8 +30,8 @@ pub spec fn Query.accepts(self, triangle: Triangle) -> Bool {
 // The hit is on one of the surface's own triangles, which faces the query's way. Its spot is that
 // triangle's closest point.
 pub spec fn Surface.answers(self, query: Query, hit: Hit) -> Bool {
-  triangle = @positions.placed(hit.corners)
-  @tree.holds(hit.corners)
+  triangle = @positions.placed(hit.facet.corners)
+  @tree.holds(hit.facet)
     and query.accepts(triangle)
     and identical(hit.spot, triangle.closest_to(query.point.to_f64()))
 }
@@ -43,17 +44,17 @@ pub spec fn Surface.improves(self, query: Query, before: Best, after: Best) -> B
       and identical(after.distance_squared, hit.spot.distance_squared)
       and after.distance_squared <= before.distance_squared
       and (after.distance_squared < before.distance_squared
-        or if before.hit is some(known) { not (known.corners < hit.corners) }))
+        or if before.hit is some(known) { not (known.facet < hit.facet) }))
 }
 
 // The closest triangle so far. Until there is one, the distance is the most that's allowed.
 pub data Best { hit: Hit? = none, distance_squared: F64 }
 
-// A tie goes to the lowest vertex numbers.
+// A tie goes to the lowest vertex numbers, and then to the lowest part.
 pub inline fn Best.offer(edit self, hit: Hit) {
   distance_squared = hit.spot.distance_squared
   if not (distance_squared <= @distance_squared) { return }
-  if distance_squared == @distance_squared and @hit is some(known) and known.corners < hit.corners {
+  if distance_squared == @distance_squared and @hit is some(known) and known.facet < hit.facet {
     return
   }
 
@@ -156,8 +157,8 @@ spec fn Surface.follows(self, before: Descent, after: Descent) -> Bool {
 
 // Its radius takes in every triangle that would be better than its best.
 spec fn Surface.is_open(self, descent: Descent) -> Bool {
-  identical(descent.probe, Probe.of(descent.query)) and every corners: Corners {
-    target = Target { surface: self, query: descent.query, corners }
+  identical(descent.probe, Probe.of(descent.query)) and every facet: Facet {
+    target = Target { surface: self, query: descent.query, facet }
     if target.beats(descent.best) { target.is_within(descent.radius) }
   }
 }
@@ -187,8 +188,8 @@ pub inline fn Surface.widest_radius(self, point: Position) -> F32 {
 simd fn Surface.descend(self, node: Size, edit descent: Descent) {
   proved require @is_open(descent)
   claim @follows(old descent, descent) and @is_open(descent)
-  claim descent.stops_early or every corners: Corners {
-    target = Target { surface: self, query: descent.query, corners }
+  claim descent.stops_early or every facet: Facet {
+    target = Target { surface: self, query: descent.query, facet }
     if target.is_below(node) { not target.beats(descent.best) }
   }
 
@@ -205,8 +206,8 @@ simd fn Surface.descend(self, node: Size, edit descent: Descent) {
   var left = lanes_within(distances, 1.0) & used
   while left != 0 and not (descent.stops_early and descent.best.hit is not none) {
     invariant @follows(old descent, descent) and @is_open(descent)
-    invariant descent.stops_early or every corners: Corners {
-      target = Target { surface: self, query: (old descent).query, corners }
+    invariant descent.stops_early or every facet: Facet {
+      target = Target { surface: self, query: (old descent).query, facet }
       every lane in 0..lanes {
         if target.beats(descent.best) and target.is_below_child(node, lane) {
           has_bit(left, lane) and target.passes(distances[lane], (old descent).radius)
@@ -229,8 +230,8 @@ simd fn Surface.descend(self, node: Size, edit descent: Descent) {
 simd fn Surface.visit(self, leaf: Leaf, edit descent: Descent) {
   proved require @is_open(descent)
   claim @follows(old descent, descent) and @is_open(descent)
-  claim every corners: Corners {
-    target = Target { surface: self, query: descent.query, corners }
+  claim every facet: Facet {
+    target = Target { surface: self, query: descent.query, facet }
     if target.passes_leaf(leaf) { not target.beats(descent.best) }
   }
 
@@ -247,8 +248,8 @@ simd fn Surface.visit(self, leaf: Leaf, edit descent: Descent) {
   left &= lanes_within(distances, descent.radius)
   while left != 0 {
     invariant @follows(old descent, descent) and @is_open(descent)
-    invariant every corners: Corners {
-      target = Target { surface: self, query: (old descent).query, corners }
+    invariant every facet: Facet {
+      target = Target { surface: self, query: (old descent).query, facet }
       every lane in 0..lanes {
         if target.beats(descent.best) and target.passes_lane(leaf, lane, distances[lane]) {
           has_bit(left, lane)
@@ -261,9 +262,9 @@ simd fn Surface.visit(self, leaf: Leaf, edit descent: Descent) {
     }
 
     lane = nearest_of(left, distances)
-    corners = page.corners(leaf % page_leaves, lane)
-    spot = @positions.triangle(corners).closest_to(descent.query.point.to_f64())
-    descent.best.offer(Hit { corners, spot })
+    facet = page.facet(leaf % page_leaves, lane)
+    spot = @positions.triangle(facet.corners).closest_to(descent.query.point.to_f64())
+    descent.best.offer(Hit { facet, spot })
     descent.radius = lesser(descent.radius, descent.best.radius())
     left &= lanes_within(distances, descent.radius) & ~(u64(1) << lane)
   }

@@ -1,9 +1,10 @@
 import random
 import vectors { vec3 }
+import ./facets { Facets }
 import ./leaves { Leaves }
 import ./plain/transfer as plain_transfer
 import ./plain/geometry as plain
-import ./triangle { Triangle }
+import ./triangle { Corners, Triangle }
 
 data Soup { positions: List<Position> = [], triangles: List<Corners> = [] }
 
@@ -46,7 +47,7 @@ fn compare_with_plain_search(seed: Int, count: Size, unit: F64, center: Vector) 
   var rng = random.new(seed)
   soup = random_soup(edit rng, count, unit, center)
   points = Points.of(soup.positions)
-  tree = Tree.new(points, Leaves.of(points, soup.triangles))
+  tree = Tree.new(points, Leaves.of(points, Facets.of(soup.triangles)))
   surface = Surface { tree, positions: points }
   every_triangle = plain_transfer.Soup { positions: soup.positions, triangles: soup.triangles }
   for _ in 0..12 {
@@ -62,13 +63,13 @@ fn compare_with_plain_search(seed: Int, count: Size, unit: F64, center: Vector) 
 
     cone = facing.map(((_, degrees)) => Cone { normal, min_cosine: degrees.to_radians().cos() })
     found = surface.closest(Query { point: point.to_f32(), cone }, reach)
-    expect found?.corners == every_triangle.closest(point, cone, reach)?.corners
+    expect found?.facet.corners == every_triangle.closest(point, cone, reach)?.corners
     expect surface.has_any_within(point.to_f32(), reach)
       == (every_triangle.closest(point, none, reach) is not none)
     expect (found is not none) == (least.is_finite() and least <= reach)
     if found is some(hit) {
       expect hit.spot.distance_squared.sqrt().is_near(least, 1e-6 * unit)
-      expect soup.plain_distance(hit.corners, point, facing).is_near(least, 1e-6 * unit)
+      expect soup.plain_distance(hit.facet.corners, point, facing).is_near(least, 1e-6 * unit)
     }
   }
 }
@@ -102,7 +103,7 @@ fn closest_among(
   reach: F64,
 ) -> Hit? {
   points = Points.of(positions)
-  tree = Tree.new(points, Leaves.of(points, triangles))
+  tree = Tree.new(points, Leaves.of(points, Facets.of(triangles)))
   Surface { tree, positions: points }.closest(Query { point: point.to_f32(), cone }, reach)
 }
 
@@ -135,4 +136,12 @@ test "a triangle that's just inside a cone, however narrow, is found" (seed: u32
     cone = Cone { normal, min_cosine: (tilt.atan() + 1e-9).cos() }
     expect closest_among(corners, [[0, 1, 2]], a, cone, 1.0) is not none
   }
+}
+
+test "a triangle that's in several parts is found in the lowest" {
+  points = Points.of([vec3(0.0, 0.0, 0.0), vec3(1.0, 0.0, 0.0), vec3(0.0, 1.0, 0.0)])
+  facets = Facets.of(List.filled(3, [0, 1, 2]), [9, 4, 300])
+  tree = Tree.new(points, Leaves.of(points, facets))
+  query = Query { point: Position.zero(), cone: none }
+  expect Surface { tree, positions: points }.closest(query, 1.0)?.facet.part == 4
 }

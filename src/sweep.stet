@@ -8,12 +8,13 @@ part proofs/sweep
 import masks
 import vectors { vec3 }
 import ./bounds { Bounds, squared }
+import ./facets { Facet }
 import ./leaves { page_leaves }
 import ./packet { Lane, Packet, Positions, Row, View, lanes }
 import ./pruning { Target, is_best, is_closest }
 import ./search { Best, Hit, Probe, Query, Surface, is_near }
 import ./tree { Leaf }
-import ./triangle { Cone, Corners, Position, Spot, Vector }
+import ./triangle { Cone, Position, Spot, Vector }
 
 // With more pairs of a point and a twig than this, searching one point at a time is quicker.
 const max_pairs = 256
@@ -35,7 +36,7 @@ data Pair { distances: Row, twig: u32, query: u8 }
 data Visit { leaf: Leaf, query: u8 }
 
 // A triangle that may be a query's answer.
-data Candidate { corners: Corners, query: u8 }
+data Candidate { facet: Facet, query: u8 }
 
 pub type Sweep {
   pub readonly surface: Surface,
@@ -73,7 +74,7 @@ spec fn Sweep.improves(self, aims: [Aim], before: [Best; lanes], after: [Best; l
 }
 
 spec fn Sweep.has_own_candidates(self) -> Bool {
-  every each in @candidates { @surface.tree.holds(each.corners) }
+  every each in @candidates { @surface.tree.holds(each.facet) }
 }
 
 // Gives what `Surface.closest` would for each of them.
@@ -189,10 +190,10 @@ simd fn Sweep.search_within(edit self, aims: [Aim], edit best: [Best; lanes]) ->
   @measure_candidates(aims, edit best)
   prove every goal: Goal { not @is_left(goal, aims, best) }
   prove every at, aim in aims {
-    every corners: Corners {
+    every facet: Facet {
       not @is_left(
         Goal {
-          target: Target { surface: @surface, query: aim.query(@min_cosine), corners },
+          target: Target { surface: @surface, query: aim.query(@min_cosine), facet },
           query: at,
         },
         aims,
@@ -506,10 +507,10 @@ simd fn Sweep.visit_planned(edit self, probes: [Probe; lanes]) {
 }
 
 inline fn Sweep.candidate(self, visit: Visit, lane: Int) -> Candidate {
-  claim @surface.tree.holds(result.corners)
+  claim @surface.tree.holds(result.facet)
 
   Candidate {
-    corners: @surface.tree.page(visit.leaf).corners(visit.leaf % page_leaves, lane),
+    facet: @surface.tree.page(visit.leaf).facet(visit.leaf % page_leaves, lane),
     query: visit.query,
   }
 }
@@ -544,9 +545,9 @@ simd fn Sweep.measure_candidates(edit self, aims: [Aim], edit best: [Best; lanes
       lane = masks.first_set_bit(facing)
       facing = masks.clear_first_set_bit(facing)
       if lane >= count - first { break }
-      Candidate { corners, query } = group[lane]
+      Candidate { facet, query } = group[lane]
       spec before = best
-      hit = Hit { corners, spot: measured.spot(lane) }
+      hit = Hit { facet, spot: measured.spot(lane) }
       prove @surface.answers(aims[query].query(@min_cosine), hit)
       best[query].offer(hit)
       prove @surface.improves(aims[query].query(@min_cosine), before[query], best[query])
@@ -571,13 +572,13 @@ inline fn Sweep.measure(self, group: [Candidate], aims: [Aim]) -> Measured {
   require group.size == lanes
   claim every lane in lanes..64 { not has_bit(result.facing, lane) }
   claim every lane, each in group {
-    triangle = @surface.positions.placed(each.corners)
+    triangle = @surface.positions.placed(each.facet.corners)
     each.query < aims.size
       and identical(result.spot(lane), triangle.closest_to(aims[each.query].point.to_f64()))
       and has_bit(result.facing, lane) == aims[each.query].query(@min_cosine).accepts(triangle)
   }
 
-  packet = @surface.positions.packet((lane, k) => group[lane].corners[k])
+  packet = @surface.positions.packet((lane, k) => group[lane].facet.corners[k])
   var points = Positions {}, x = [0.0; lanes], y = [0.0; lanes], z = [0.0; lanes]
   for lane in 0..lanes {
     invariant every done in 0..lane {

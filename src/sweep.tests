@@ -1,8 +1,10 @@
 import random
+import ./facets { Facets }
 import ./leaves { Leaves }
 import ./plain/transfer { Soup }
 import ./points { Points }
 import ./tree { Tree }
+import ./triangle { Corners }
 
 // A bumpy sheet in strips, whose vertices are numbered `gap` apart.
 fn sheet(edit rng: random.Rng, side: Size, gap: Size, unit: F64) -> Soup {
@@ -22,7 +24,7 @@ fn sheet(edit rng: random.Rng, side: Size, gap: Size, unit: F64) -> Soup {
 
 fn compare_with_plain(edit rng: random.Rng, soup: Soup, unit: F64) {
   points = Points.of(soup.positions)
-  tree = Tree.new(points, Leaves.of(points, soup.triangles))
+  tree = Tree.new(points, Leaves.of(points, Facets.of(soup.triangles)))
   reach = unit * (rng.choice([0.3, 2.0, 50.0, F64.infinity()]) else panic("there are choices"))
   min_cosine = rng.float()
   var sweep = Sweep.new(Surface { tree, positions: points }, reach, min_cosine)
@@ -40,7 +42,7 @@ fn compare_with_plain(edit rng: random.Rng, soup: Soup, unit: F64) {
     hits = sweep.closest(aims)
     for at, aim in aims {
       expected = soup.closest(aim.point.to_f64(), Cone { normal: aim.normal, min_cosine }, reach)
-      expect hits[at]?.corners == expected?.corners and hits[at]?.spot == expected?.spot
+      expect hits[at]?.facet.corners == expected?.corners and hits[at]?.spot == expected?.spot
     }
   }
 }
@@ -60,7 +62,7 @@ test "so it does in a tree of several levels, and where a page's vertices are fa
 
 test "it finds nothing in an empty tree" {
   points = Points.of([])
-  tree = Tree.new(points, Leaves.of(points, []))
+  tree = Tree.new(points, Leaves.of(points, Facets.of([])))
   var sweep = Sweep.new(Surface { tree, positions: points }, 1.0, 0.5)
   expect sweep.closest([Aim { point: Position.zero(), normal: vec3(0.0, 0.0, 1.0) }])[0] is none
 }

@@ -205,7 +205,7 @@ fn corners_of(matches: [Match], vertex_count: Size) -> RowSet {
   var bits = List.filled(vertex_count.ceil_div(64), u64(0))
   for own in matches {
     :found(hit) = own else continue
-    for corner in hit.corners { bits[corner / 64] |= u64(1) << (corner % 64) }
+    for corner in hit.facet.corners { bits[corner / 64] |= u64(1) << (corner % 64) }
   }
 
   RowSet.of_bits(bits)

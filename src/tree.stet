@@ -4,11 +4,11 @@ import parallel
 import vectors { vec3 }
 import ./bounds { Bounds }
 import ./curve { Curve, Key }
+import ./facets { Facet }
 import ./leaves { Leaves, Page, page_leaves }
 import ./packet { Lane, Positions, greatest_in, lanes, least_in, shrink }
 import ./points { Points }
 import ./shell { Shell, Shells }
-import ./triangle { Corners }
 
 // A leaf's page times `page_leaves`, plus its place in that page.
 pub type Leaf = u32
@@ -52,15 +52,15 @@ pub type Tree {
   pub readonly leaf_width: F64,  // A typical one.
 }
 
-pub spec fn Tree.holds(self, corners: Corners) -> Bool {
-  any page in @pages { page.holds(corners) }
+pub spec fn Tree.holds(self, facet: Facet) -> Bool {
+  any page in @pages { page.holds(facet) }
 }
 
 pub inline fn Tree.page(self, leaf: Leaf) -> read Page { @pages[leaf / page_leaves] }
 
 pub fn Tree.new(positions: Points, take from: Leaves) -> Tree {
-  claim every corners: Corners {
-    if result.holds(corners) { from.holds(corners) }
+  claim every facet: Facet {
+    if result.holds(facet) { from.holds(facet) }
   }
 
   var all = from

@@ -51,7 +51,7 @@ spec fn Goal.is_in_rows(self, visits: [Visit], distances: [Row]) -> Bool {
 }
 
 spec fn Goal.is_in_candidates(self, candidates: [Candidate]) -> Bool {
-  any each in candidates { each.query == @query and each.corners == @target.corners }
+  any each in candidates { each.query == @query and each.facet == @target.facet }
 }
 
 // The bounds let it through, and it's still better than its query's best.
@@ -82,7 +82,7 @@ spec fn Sweep.is_measured(self, candidate: Candidate, aims: [Aim], best: [Best; 
     and not Target {
       surface: @surface,
       query: aims[candidate.query].query(@min_cosine),
-      corners: candidate.corners,
+      facet: candidate.facet,
     }.beats(best[candidate.query])
 }
 
