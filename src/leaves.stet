@@ -2,12 +2,13 @@
 //
 // Triangles that are together in a file are nearly always together in space, so they're taken as
 // they come. Only the strays, for which that isn't so, have to be sorted.
+import masks
 import parallel
 import ./bounds { Bounds, greater, squared }
 import ./curve { Curve }
 import ./facets { Facet, Facets }
 import ./packet { Lane, Packet, lanes }
-import ./parts { Part }
+import ./parts { Choice, Part }
 import ./points { Points }
 import ./shell { Fit, Shell }
 import ./triangle { Corners, Position, Triangle, Vector }
@@ -109,8 +110,32 @@ pub spec fn Page.holds(self, facet: Facet) -> Bool {
 pub inline fn Page.facet(self, leaf: Size, lane: Lane) -> Facet {
   claim @stores(leaf, lane, result)
 
-  part = if @parts.is_empty() { 0 } else { @parts[leaf][lane] }
-  Facet { corners: @corners(leaf, lane), part }
+  Facet { corners: @corners(leaf, lane), part: @parts_in(leaf)[lane] }
+}
+
+pub fn Page.has_parts(self) -> Bool { not @parts.is_empty() }
+
+pub inline fn Page.parts_in(self, leaf: Size) -> [Part; lanes] {
+  if @parts.is_empty() { [0; lanes] } else { @parts[leaf] }
+}
+
+// A bit for each of a leaf's triangles that's in a chosen part.
+pub inline fn Page.chosen(self, leaf: Size, choice: Choice) -> u64 {
+  claim every lane in 0..lanes {
+    every facet: Facet {
+      if @stores(leaf, lane, facet) { has_bit(result, lane) == choice.includes(facet.part) }
+    }
+  }
+
+  claim result <= 0xffff
+
+  if choice is :all { return 0xffff }
+  parts = @parts_in(leaf)
+  if parts == [parts[0]; lanes] {
+    return if choice.has(parts[0]) { 0xffff } else { 0 }
+  }
+
+  masks.bitmask_x16(lane => choice.has(parts[lane]))
 }
 
 inline fn Page.corners(self, leaf: Size, lane: Lane) -> Corners {

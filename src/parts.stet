@@ -14,7 +14,7 @@ pub fn PartSet.of(take parts: List<Part>) -> PartSet {
   members.dedup()  // Parts usually come in long runs, which leaves little to sort.
   members.sort()
   members.dedup()
-  PartSet { members }
+  PartSet { members: copy members[..] }  // This lets go of the room that they no longer need.
 }
 
 pub inline fn PartSet.has(self, part: Part) -> Bool {

@@ -1,7 +1,7 @@
-// What the search takes on trust: that the tree leads to each triangle, and that its bounds, which
-// are in F32s, don't rule one out while it could still be the answer. The search is proved to find
-// the closest of the triangles for which that's so, and pruning.tests checks that it's so for them
-// all.
+// What the search takes on trust: that the tree leads to each triangle, that each node on the way
+// lists its part, and that its bounds, which are in F32s, don't rule one out while it could still
+// be the answer. The search is proved to find the closest of the triangles for which that's so, and
+// pruning.tests checks that it's so for them all.
 import ./bounds { Bounds }
 import ./facets { Facet }
 import ./leaves { page_leaves }
@@ -9,8 +9,8 @@ import ./packet { Lane, Row, lanes }
 import ./search { Best, Hit, Probe, Query, Surface }
 import ./tree { Leaf }
 
-// Of the triangles that the bounds let through, `found` is the closest that's within `reach` and
-// faces the query's way. It's only none if there's no such triangle.
+// Of the triangles that the bounds let through, `found` is the closest that's within `reach`, is in
+// a chosen part and faces the query's way. It's only none if there's no such triangle.
 pub spec fn is_closest(surface: Surface, query: Query, reach: F64, found: Hit?) -> Bool {
   is_best(surface, query, Best {
     hit: found,
@@ -32,9 +32,9 @@ pub spec fn Target.distance_squared(self) -> F64 {
   @surface.positions.placed(@facet.corners).closest_to(@query.point.to_f64()).distance_squared
 }
 
-// It faces the query's way, and is closer than `best`, or as close and wins the tie.
+// The query accepts it, and it's closer than `best`, or as close and wins the tie.
 pub spec fn Target.beats(self, best: Best) -> Bool {
-  @query.accepts(@surface.positions.placed(@facet.corners))
+  @query.accepts(@surface.positions.placed(@facet.corners), @facet.part)
     and @distance_squared() <= best.distance_squared
     and (@distance_squared() < best.distance_squared
       or if best.hit is some(hit) { @facet < hit.facet })
@@ -76,6 +76,7 @@ pub spec fn Target.passes_branch(self, node: Int, lane: Lane) -> Bool {
   if not (twigs <= node < twigs + @surface.tree.branches.size) { return false }
   (branch, probe) = (@surface.tree.branches[node - twigs], Probe.of(@query))
   has_bit(u64(branch.used), lane)
+    and @surface.tree.lists(node, @facet.part)
     and (branch.first_child < twigs) == (branch.first_child + lane < twigs)
     and Bounds.at(probe.point).has(probe.point)
     and (every radius: F32 {
@@ -101,11 +102,14 @@ pub spec fn are_near(box: Bounds, around: Bounds, radius: F32) -> Bool {
 pub spec fn Target.passes_twig(self, node: Int, lane: Lane) -> Bool {
   if not (0 <= node < @surface.tree.twigs.size) { return false }
   twig = @surface.tree.twigs[node]
-  has_bit(u64(twig.used), lane) and @passes_leaf(twig.leaves[lane]) and every radius: F32 {
-    if @is_within(radius) {
-      @passes(search.leaf_distances(twig, Probe.of(@query), 1.0 / radius)[lane], radius)
+  has_bit(u64(twig.used), lane)
+    and @surface.tree.lists(node, @facet.part)
+    and @passes_leaf(twig.leaves[lane])
+    and every radius: F32 {
+      if @is_within(radius) {
+        @passes(search.leaf_distances(twig, Probe.of(@query), 1.0 / radius)[lane], radius)
+      }
     }
-  }
 }
 
 // A square that was scaled by the radius `start` is within that, and within each that may follow.

@@ -4,7 +4,7 @@ import random { Rng }
 import vectors { vec3 }
 import ./facets { Facets }
 import ./leaves { Leaves }
-import ./parts { Part }
+import ./parts { Part, PartSet }
 import ./points { Points }
 import ./tree { Tree }
 import ./triangle { Cone, Corners, Position, Vector }
@@ -45,7 +45,9 @@ fn check_square(scaled: F32, start: F32, radii: [F32]) {
   expect radii.all(radius => scaled <= search.scaled_limit(radius, 1.0 / start))
 }
 
-fn check_way(tree: Tree, way: Way, probe: Probe, radii: [F32]) {
+fn check_way(tree: Tree, way: Way, part: Part, probe: Probe, radii: [F32]) {
+  own = PartSet.of([part])
+  expect (way.branches + [way.twig]).all(step => tree.leads_to(step.node, :only(own)))
   for radius in radii {
     scale = 1.0 / radius
     for Step { node, lane } in way.branches {
@@ -125,7 +127,7 @@ fn check_bounds(edit rng: Rng, count: Size, unit: F64, center: Vector, queries: 
       for _ in 0..queries {
         query = query_for(edit rng, surface, facet.corners, unit)
         (probe, radii) = (Probe.of(query), radii_for(surface, query, facet.corners))
-        check_way(tree, way, probe, radii)
+        check_way(tree, way, facet.part, probe, radii)
         expect least_distances(surface, leaf, probe) is some(row)
           and radii.all(radius => row[lane] <= radius)
       }

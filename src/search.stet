@@ -7,6 +7,7 @@ import ./bounds { Bounds, lesser, squared }
 import ./facets { Facet }
 import ./leaves { page_leaves }
 import ./packet { Lane, Row, lanes, least_in, shrink }
+import ./parts { Choice, Part }
 import ./points { Points }
 import ./pruning { Target, is_closest }
 import ./shell
@@ -20,19 +21,19 @@ pub inline fn Hit.distance(self) -> F64 { @spot.distance_squared.sqrt() }
 // A tree, and the positions that its triangles' corners refer to.
 pub data Surface { tree: read Tree, positions: read Points }
 
-// If there's a cone, only triangles that face it count.
-pub data Query { point: Position, cone: Cone? }
+// Only triangles in the chosen parts count, and if there's a cone, only those that face it.
+pub data Query { point: Position, cone: Cone?, choice: Choice = :all }
 
-pub spec fn Query.accepts(self, triangle: Triangle) -> Bool {
-  if @cone is some(cone) { triangle.faces(cone) }
+pub spec fn Query.accepts(self, triangle: Triangle, part: Part) -> Bool {
+  @choice.includes(part) and if @cone is some(cone) { triangle.faces(cone) }
 }
 
-// The hit is on one of the surface's own triangles, which faces the query's way. Its spot is that
-// triangle's closest point.
+// The hit is on one of the surface's own triangles, which is in a chosen part and faces the query's
+// way. Its spot is that triangle's closest point.
 pub spec fn Surface.answers(self, query: Query, hit: Hit) -> Bool {
   triangle = @positions.placed(hit.facet.corners)
   @tree.holds(hit.facet)
-    and query.accepts(triangle)
+    and query.accepts(triangle, hit.facet.part)
     and identical(hit.spot, triangle.closest_to(query.point.to_f64()))
 }
 
@@ -193,6 +194,8 @@ simd fn Surface.descend(self, node: Size, edit descent: Descent) {
     if target.is_below(node) { not target.beats(descent.best) }
   }
 
+  if not @tree.leads_to(node, descent.query.choice) { return }
+
   scale = 1.0 / descent.radius
   is_twig = node < @tree.twigs.size
   var distances: Row = [0.0; lanes]
@@ -236,10 +239,12 @@ simd fn Surface.visit(self, leaf: Leaf, edit descent: Descent) {
   }
 
   page = @tree.page(leaf)
+  var left = page.chosen(leaf % page_leaves, descent.query.choice)
+  if left == 0 { return }
+
   packet = page.packet(leaf % page_leaves, @positions)
-  var left: u64 = 0xffff
   if descent.query.cone is some(cone) {
-    left = masks.bitmask_x16(lane => packet.triangle(lane).faces(cone))
+    left &= masks.bitmask_x16(lane => packet.triangle(lane).faces(cone))
   }
 
   if left == 0 { return }
@@ -258,7 +263,11 @@ simd fn Surface.visit(self, leaf: Leaf, edit descent: Descent) {
     }
 
     invariant every lane in 0..lanes {
-      if has_bit(left, lane) { descent.query.accepts(packet.triangle(lane)) }
+      every facet: Facet {
+        if has_bit(left, lane) and page.stores(leaf % page_leaves, lane, facet) {
+          descent.query.accepts(packet.triangle(lane), facet.part)
+        }
+      }
     }
 
     lane = nearest_of(left, distances)

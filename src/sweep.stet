@@ -11,6 +11,7 @@ import ./bounds { Bounds, squared }
 import ./facets { Facet }
 import ./leaves { page_leaves }
 import ./packet { Lane, Packet, Positions, Row, View, lanes }
+import ./parts { Choice }
 import ./pruning { Target, is_best, is_closest }
 import ./search { Best, Hit, Probe, Query, Surface, is_near }
 import ./tree { Leaf }
@@ -19,11 +20,11 @@ import ./triangle { Cone, Position, Spot, Vector }
 // With more pairs of a point and a twig than this, searching one point at a time is quicker.
 const max_pairs = 256
 
-// A point, and the way that it faces. The normal's length is 1.
-pub data Aim { point: Position, normal: Vector }
+// A point, the way that it faces, and the parts that it may take from. The normal's length is 1.
+pub data Aim { point: Position, normal: Vector, choice: Choice = :all }
 
 pub inline fn Aim.query(self, min_cosine: F64) -> Query {
-  Query { point: @point, cone: Cone { normal: @normal, min_cosine } }
+  Query { point: @point, cone: Cone { normal: @normal, min_cosine }, choice: @choice }
 }
 
 // A twig, and a bit for each query that's near it.
@@ -149,7 +150,7 @@ simd fn Sweep.search_within(edit self, aims: [Aim], edit best: [Best; lanes]) ->
   }
 
   radius = best[0].radius()
-  if not @find_twigs(probes, u16((1 << aims.size) - 1), radius) { return false }
+  if not @find_twigs(aims, probes, radius) { return false }
   prove every goal: Goal {
     if @is_left(goal, aims, best) {
       goal.is_of(@surface, probes) and goal.target.is_within(radius) and goal.is_in_near(@near)
@@ -159,7 +160,7 @@ simd fn Sweep.search_within(edit self, aims: [Aim], edit best: [Best; lanes]) ->
   // The nearest triangle of the nearest leaf is often the answer, and rules out most of the others.
   @plan_nearest(probes, radius)
   @distances.clear()
-  @visit_planned(probes)
+  @visit_planned(aims, probes)
   @pick_nearest()
   @measure_candidates(aims, edit best)
   prove every goal: Goal {
@@ -181,7 +182,7 @@ simd fn Sweep.search_within(edit self, aims: [Aim], edit best: [Best; lanes]) ->
   }
 
   @plan_rest(radii, radius)
-  @visit_planned(probes)
+  @visit_planned(aims, probes)
   prove every goal: Goal {
     if @is_left(goal, aims, best) { goal.is_in_rows(@visits, @distances) }
   }
@@ -288,22 +289,24 @@ inline fn spread_of(probes: [Probe; lanes]) -> (Positions, Bounds) {
   (points, around)
 }
 
-inline fn Sweep.find_twigs(edit self, probes: [Probe; lanes], asked: u16, radius: F32) -> Bool {
+inline fn Sweep.find_twigs(edit self, aims: [Aim], probes: [Probe; lanes], radius: F32) -> Bool {
   claim if result {
     every goal: Goal {
-      if goal.is_sought(@surface, probes, asked, radius) { goal.is_in_near(@near) }
+      if goal.is_sought(@surface, probes, aims, radius) { goal.is_in_near(@near) }
     }
   }
 
   (tree, scale) = (@surface.tree, 1.0 / radius)
   (points, around) = spread_of(probes)
+  asked = u16((1 << aims.size) - 1)
+  is_choosy = aims.any(aim => aim.choice is not :all)
   var pair_count = 0
   @near.clear()
   @branches.clear()
   if not tree.branches.is_empty() { @branches.push(tree.branches.size - 1) }
   while @branches.pop() is some(number) {
     invariant every goal: Goal {
-      if goal.is_sought(@surface, probes, asked, radius) {
+      if goal.is_sought(@surface, probes, aims, radius) {
         goal.is_in_near(@near) or goal.is_in_branches(@branches)
       }
     }
@@ -311,10 +314,10 @@ inline fn Sweep.find_twigs(edit self, probes: [Probe; lanes], asked: u16, radius
     branch = tree.branches[number]
     var children: u64 =
       branch.used & masks.bitmask_x16(lane => is_near(branch.corners.get(lane), around, scale))
-    proof children_are_near(@surface, probes, asked, radius, around, number)
+    proof children_are_near(@surface, probes, aims, radius, around, number)
     while children != 0 {
       invariant every goal: Goal {
-        if goal.is_sought(@surface, probes, asked, radius) {
+        if goal.is_sought(@surface, probes, aims, radius) {
           goal.is_in_near(@near) or goal.is_in_branches(@branches) or any lane in 0..lanes {
             has_bit(children, lane) and goal.target.is_below_child(tree.twigs.size + number, lane)
           }
@@ -324,9 +327,17 @@ inline fn Sweep.find_twigs(edit self, probes: [Probe; lanes], asked: u16, radius
       child = masks.first_set_bit(children)
       children = masks.clear_first_set_bit(children)
       box = branch.corners.get(child)
-      queries = asked & masks.bitmask_x16(lane => is_near(box, Bounds.at(points.get(lane)), scale))
+      var queries =
+        asked & masks.bitmask_x16(lane => is_near(box, Bounds.at(points.get(lane)), scale))
+      if is_choosy {
+        queries &= masks.bitmask_x16(lane => {
+          ((queries >> lane) & 1) != 0
+            and tree.leads_to(branch.first_child + child, aims[lane].choice)
+        })
+      }
+
       prove every goal: Goal {
-        if goal.is_sought(@surface, probes, asked, radius)
+        if goal.is_sought(@surface, probes, aims, radius)
             and goal.target.is_below_child(tree.twigs.size + number, child) {
           has_bit(u64(queries), goal.query)
         }
@@ -468,7 +479,7 @@ inline fn Sweep.plan_rest(edit self, radii: Row, radius: F32) {
 
 // Makes the visits that haven't been made. Each step is done for them all before the next, so that
 // the memory that it asked for has time to come.
-simd fn Sweep.visit_planned(edit self, probes: [Probe; lanes]) {
+simd fn Sweep.visit_planned(edit self, aims: [Aim], probes: [Probe; lanes]) {
   claim old @distances.size <= @distances.size == @visits.size
   claim every goal: Goal {
     if goal.is_of(@surface, probes)
@@ -504,6 +515,15 @@ simd fn Sweep.visit_planned(edit self, probes: [Probe; lanes]) {
 
     @distances.push(view.least_distances())
   }
+
+  if aims.all(aim => aim.choice is :all) { return }
+  for at, Visit { leaf, query } in visits {
+    chosen = tree.page(leaf).chosen(leaf % page_leaves, aims[query].choice)
+    edit row = @distances[@visits.size - visits.size + at]
+    for lane in 0..lanes {
+      if ((chosen >> lane) & 1) == 0 { row[lane] = F32.infinity() }
+    }
+  }
 }
 
 inline fn Sweep.candidate(self, visit: Visit, lane: Int) -> Candidate {
@@ -530,20 +550,20 @@ simd fn Sweep.measure_candidates(edit self, aims: [Aim], edit best: [Best; lanes
 
     group = @candidates[first..first + lanes]
     measured = @measure(group, aims)
-    var facing = measured.facing
-    while facing != 0 {
+    var left = measured.accepted
+    while left != 0 {
       invariant @improves(aims, old best, best)
       invariant every done in 0..first { @is_measured(@candidates[done], aims, best) }
       invariant every lane in 0..64 {
-        if has_bit(facing, lane) { lane < lanes and has_bit(measured.facing, lane) }
+        if has_bit(left, lane) { lane < lanes and has_bit(measured.accepted, lane) }
       }
 
       invariant every lane in 0..lanes {
-        has_bit(facing, lane) or @is_measured(group[lane], aims, best)
+        has_bit(left, lane) or @is_measured(group[lane], aims, best)
       }
 
-      lane = masks.first_set_bit(facing)
-      facing = masks.clear_first_set_bit(facing)
+      lane = masks.first_set_bit(left)
+      left = masks.clear_first_set_bit(left)
       if lane >= count - first { break }
       Candidate { facet, query } = group[lane]
       spec before = best
@@ -556,12 +576,12 @@ simd fn Sweep.measure_candidates(edit self, aims: [Aim], edit best: [Best; lanes
   }
 }
 
-// Each lane's closest point, and a bit for each lane whose triangle faces its query's way.
+// Each lane's closest point, and a bit for each lane whose triangle its query accepts.
 data Measured {
   b_shares: [F64; lanes],
   c_shares: [F64; lanes],
   distances: [F64; lanes],
-  facing: u64,
+  accepted: u64,
 }
 
 inline fn Measured.spot(self, lane: Lane) -> Spot {
@@ -570,12 +590,13 @@ inline fn Measured.spot(self, lane: Lane) -> Spot {
 
 inline fn Sweep.measure(self, group: [Candidate], aims: [Aim]) -> Measured {
   require group.size == lanes
-  claim every lane in lanes..64 { not has_bit(result.facing, lane) }
+  claim every lane in lanes..64 { not has_bit(result.accepted, lane) }
   claim every lane, each in group {
     triangle = @surface.positions.placed(each.facet.corners)
     each.query < aims.size
       and identical(result.spot(lane), triangle.closest_to(aims[each.query].point.to_f64()))
-      and has_bit(result.facing, lane) == aims[each.query].query(@min_cosine).accepts(triangle)
+      and has_bit(result.accepted, lane)
+        == aims[each.query].query(@min_cosine).accepts(triangle, each.facet.part)
   }
 
   packet = @surface.positions.packet((lane, k) => group[lane].facet.corners[k])
@@ -585,10 +606,11 @@ inline fn Sweep.measure(self, group: [Candidate], aims: [Aim]) -> Measured {
       group[done].query < aims.size and identical(aims[group[done].query], Aim {
         point: points.get(done),
         normal: vec3(x[done], y[done], z[done]),
+        choice: aims[group[done].query].choice,
       })
     }
 
-    Aim { point, normal } = aims[group[lane].query]
+    Aim { point, normal, .. } = aims[group[lane].query]
     points.set(lane, point)
     (x[lane], y[lane], z[lane]) = (normal.x, normal.y, normal.z)
   }
@@ -616,5 +638,6 @@ inline fn Sweep.measure(self, group: [Candidate], aims: [Aim]) -> Measured {
       .faces(Cone { normal: vec3(x[lane], y[lane], z[lane]), min_cosine: @min_cosine })
   })
 
-  Measured { b_shares, c_shares, distances, facing }
+  chosen = masks.bitmask_x16(lane => aims[group[lane].query].choice.has(group[lane].facet.part))
+  Measured { b_shares, c_shares, distances, accepted: facing & chosen }
 }

@@ -1,6 +1,7 @@
 import random
 import ./facets { Facets }
 import ./leaves { Leaves }
+import ./parts { Part, PartSet }
 import ./plain/transfer { Soup }
 import ./points { Points }
 import ./tree { Tree }
@@ -65,4 +66,65 @@ test "it finds nothing in an empty tree" {
   tree = Tree.new(points, Leaves.of(points, Facets.of([])))
   var sweep = Sweep.new(Surface { tree, positions: points }, 1.0, 0.5)
   expect sweep.closest([Aim { point: Position.zero(), normal: vec3(0.0, 0.0, 1.0) }])[0] is none
+}
+
+// The parts come in runs of any length up to `longest`, and each point has a choice of its own.
+fn compare_among_parts(edit rng: random.Rng, soup: Soup, longest: Size) {
+  numbers = List.filled_by(rng.between(1, 12), at => Part(at * rng.below(5000)))
+  var parts = List<Part>()
+  while parts.size < soup.triangles.size {
+    parts.grow_by(rng.between(1, longest), numbers[rng.below(numbers.size)])
+  }
+
+  parts.truncate(soup.triangles.size)
+  points = Points.of(soup.positions)
+  tree = Tree.new(points, Leaves.of(points, Facets.of(soup.triangles, parts)))
+  surface = Surface { tree, positions: points }
+  sets = List.filled_by(lanes, _ => PartSet.of(numbers.filter(_ => rng.chance(0.3))))
+  reach = rng.choice([0.5, 3.0, F64.infinity()]) else panic("there are choices")
+  var sweep = Sweep.new(surface, reach, 0.3)
+  for _ in 0..2 {
+    kinds = List.filled_by(rng.between(1, lanes), _ => rng.below(4))
+    var aims = List<Aim>()
+    for at, kind in kinds {
+      corner = soup.positions[rng.below(soup.positions.size)].to_f64()
+      aims.push(Aim {
+        point: (corner + vec3(rng.normal(), rng.normal(), rng.normal()) * 0.3).to_f32(),
+        normal: vec3(rng.normal(), rng.normal(), 2.0).normalize_or_zero(),
+        choice: match kind {
+          0 => :all
+          1 => :all_but(sets[at])
+          else => :only(sets[at])
+        },
+      })
+    }
+
+    hits = sweep.closest(aims)
+    for at, aim in aims {
+      var chosen = Soup { ..soup, triangles: [] }
+      for number, corners in soup.triangles {
+        is_listed = sets[at].members.has(parts[number])
+        if kinds[at] == 0 or is_listed == (kinds[at] > 1) { chosen.triangles.push(corners) }
+      }
+
+      expected = chosen.closest(aim.point.to_f64(), aim.query(0.3).cone, reach)
+      expect hits[at]?.facet.corners == expected?.corners
+      expect hits[at]?.facet.part
+        == expected.map(hit => parts[soup.triangles.find(hit.corners) else 0])
+      expect surface.closest(aim.query(0.3), reach) == hits[at]
+    }
+  }
+}
+
+test "both searches find just what testing every triangle of the chosen parts finds" (seed: u32) {
+  var rng = random.new(seed)
+  var soup = sheet(edit rng, rng.between(2, 16), 1, 1.0)
+  if rng.chance(0.3) { rng.shuffle(edit soup.triangles) }
+  compare_among_parts(edit rng, soup, 1 << rng.below(9))
+}
+
+test "so they do in a tree of several levels and pages" {
+  var rng = random.new(each(1, 2, 3))
+  soup = sheet(edit rng, 72, 1, 1.0)
+  compare_among_parts(edit rng, soup, each(1, 100, 5000))
 }

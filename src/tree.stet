@@ -7,6 +7,7 @@ import ./curve { Curve, Key }
 import ./facets { Facet }
 import ./leaves { Leaves, Page, page_leaves }
 import ./packet { Lane, Positions, greatest_in, lanes, least_in, shrink }
+import ./parts { Choice, Part, PartSet }
 import ./points { Points }
 import ./shell { Shell, Shells }
 
@@ -48,6 +49,7 @@ pub type Tree {
   pub readonly pages: List<Page>,
   pub readonly twigs: List<Twig>,
   pub readonly branches: List<Branch>,  // The root is last.
+  pub readonly parts: List<PartSet>,  // Those below each node, or one set that stands for them all.
   pub readonly bounds: Bounds,
   pub readonly leaf_width: F64,  // A typical one.
 }
@@ -57,6 +59,21 @@ pub spec fn Tree.holds(self, facet: Facet) -> Bool {
 }
 
 pub inline fn Tree.page(self, leaf: Leaf) -> read Page { @pages[leaf / page_leaves] }
+
+// The node's set has this part, which is so for each triangle below it.
+pub spec fn Tree.lists(self, node: Int, part: Part) -> Bool {
+  at = if @parts.size == 1 { 0 } else { node }
+  0 <= at < @parts.size and @parts[at].members.has(part)
+}
+
+// Whether a search among some parts has to look below a node.
+pub inline fn Tree.leads_to(self, node: Size, choice: Choice) -> Bool {
+  claim every part: Part {
+    if @lists(node, part) and choice.includes(part) { result }
+  }
+
+  choice is :all or choice.has_any(@parts[if @parts.size == 1 { 0 } else { node }])
+}
 
 pub fn Tree.new(positions: Points, take from: Leaves) -> Tree {
   claim every facet: Facet {
@@ -96,12 +113,34 @@ pub fn Tree.new(positions: Points, take from: Leaves) -> Tree {
   }
 
   Tree {
+    parts: parts_below(all.pages, twigs, branches),
     bounds: all.bounds,
     pages: take all.pages,
     twigs,
     branches,
     leaf_width: typical_width(all.shells),
   }
+}
+
+fn parts_below(pages: [Page], twigs: [Twig], branches: [Branch]) -> List<PartSet> {
+  if not pages.any(page => page.has_parts()) { return [PartSet.of([0])] }
+
+  var sets = parallel.map(twigs, twig => {
+    var parts = List<Part>()
+    parts.reserve_exact(lanes * lanes)
+    for leaf in twig.leaves {
+      parts.extend(pages[leaf / page_leaves].parts_in(leaf % page_leaves))
+    }
+
+    PartSet.of(parts)
+  })
+
+  for branch in branches {
+    children = sets[branch.first_child..][..branch.used.count_ones()]
+    sets.push(PartSet.of(children.flat_map(child => child.members)))
+  }
+
+  sets
 }
 
 fn typical_width(pages: [List<Shell>]) -> F64 {

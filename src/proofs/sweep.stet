@@ -9,6 +9,11 @@ spec fn Goal.is_of(self, surface: Surface, probes: [Probe; lanes]) -> Bool {
   identical(@target.surface, surface) and identical(Probe.of(@target.query), probes[@query])
 }
 
+// It's for one of these aims, and in a part that that one may take from.
+spec fn Goal.is_for(self, aims: [Aim]) -> Bool {
+  @query < aims.size and aims[@query].choice.includes(@target.facet.part)
+}
+
 spec fn Goal.is_in_branches(self, branches: [Size]) -> Bool {
   any number in branches { @target.is_below(@target.surface.tree.twigs.size + number) }
 }
@@ -68,13 +73,10 @@ spec fn Goal.is_sought(
   self,
   surface: Surface,
   probes: [Probe; lanes],
-  asked: u16,
+  aims: [Aim],
   radius: F32,
 ) -> Bool {
-  @is_of(surface, probes)
-    and has_bit(u64(asked), @query)
-    and @target.is_within(radius)
-    and @target.is_reached()
+  @is_of(surface, probes) and @is_for(aims) and @target.is_within(radius) and @target.is_reached()
 }
 
 spec fn Sweep.is_measured(self, candidate: Candidate, aims: [Aim], best: [Best; lanes]) -> Bool {
@@ -90,7 +92,7 @@ spec fn Sweep.is_measured(self, candidate: Candidate, aims: [Aim], best: [Best; 
 proof fn children_are_near(
   surface: Surface,
   probes: [Probe; lanes],
-  asked: u16,
+  aims: [Aim],
   radius: F32,
   around: Bounds,
   number: Size,
@@ -104,7 +106,7 @@ proof fn children_are_near(
   spec branch = surface.tree.branches[number]
   claim every goal: Goal {
     every lane in 0..lanes {
-      if goal.is_sought(surface, probes, asked, radius)
+      if goal.is_sought(surface, probes, aims, radius)
           and goal.target.is_below_child(twigs + number, lane) {
         has_bit(u64(branch.used), lane)
           and pruning.are_near(branch.corners.get(lane), around, radius)
