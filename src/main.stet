@@ -117,7 +117,7 @@ fn run(options: Options) -> Text {
   }
 
   // The original is read with every material to exclude, just as it was given.
-  claim before Original.read(_, excluded) {
+  claim before Original.read(_, excluded, _) {
     excluded.size == options.exclude.size
       and every at, material in options.exclude { excluded[at] == material }
   }

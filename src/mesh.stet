@@ -1,6 +1,7 @@
 // The shape of a mesh, from the rows of a PLY file.
 import parallel
 import vectors { vec3 }
+import ./parts { Part }
 import ./ply { Blocks, Column, Element, Invalid }
 import ./points { Points }
 import ./triangle { Corners }
@@ -81,6 +82,20 @@ pub simd fn vectors_in(block: Element, columns: [Size; 3]) -> Points {
 
 inline fn float32(bytes: [u8], at: Size) -> F32 { F32.from_bits(bytes.load_le32(4 * at)) }
 
+// Reads a face property as each face's part.
+pub simd fn parts_in(column: Column) -> List<Part> {
+  numbers = column.numbers()
+  parts = numbers.map(number => Part(number.to_int_clamped(0, Part.max_value())))
+  for row, number in numbers {
+    if F64(parts[row]) != number {
+      name = column.name.utf8_lossy()
+      fail BadRow { row, problem: ": {name} has to be a whole number from 0 to 65535" }
+    }
+  }
+
+  parts
+}
+
 // `faces` says which face each triangle came from, since a quad makes two. It's none if they all
 // were triangles.
 pub data Triangles { corners: List<Corners>, faces: List<Size>? }
@@ -94,6 +109,15 @@ pub inline fn Triangles.face_of(self, triangle: Size) -> Size {
   claim result == @face_at(triangle)
 
   if @faces is some(faces) { faces[triangle] } else { triangle }
+}
+
+// Gives each triangle its face's part. If `parts` is empty, so is the result.
+pub fn Triangles.parts_from(self, parts: [Part]) -> List<Part> {
+  if not parts.is_empty() and @faces is some(faces) {
+    faces.map(face => parts[face])
+  } else {
+    parts
+  }
 }
 
 // Where a quad is usually cut from.

@@ -6,7 +6,8 @@ import ./leaves { Leaves }
 import ./mesh { BadRow, Triangles }
 import ./packet { lanes }
 import ./palette { Flaw, Layout, Palette }
-import ./ply { Element, Invalid }
+import ./parts { Part, PartSet }
+import ./ply { Element, Invalid, Name }
 import ./ply_reader { Reader, Span }
 import ./points { Points }
 import ./row_set { RowSet }
@@ -23,11 +24,20 @@ pub fn Shape.surface(self) -> Surface { Surface { tree: @allowed, positions: @po
 // Where the vertices' detail is in the file.
 pub type Stored { reader: Reader, element: Size, spans: List<Span>, pub readonly layout: Layout }
 
-pub data Original { shape: Shape, stored: Stored }
+pub data Original {
+  shape: Shape,
+  stored: Stored,
+  parts: PartSet,  // Those that any face has, even one that's excluded or has no area.
+}
 
-pub fn Original.read(take from: Source, excluded_materials: [Int]) -> Original {
+// `part_name` is the face property that says each face's part.
+pub fn Original.read(
+  take from: Source,
+  excluded_materials: [Int],
+  part_name: Name? = none,
+) -> Original {
   var reader = Reader.new(from)
-  (vertices, faces) = scan_mesh(edit reader, excluded_materials) catch Invalid(problem) {
+  (vertices, faces) = scan_mesh(edit reader, excluded_materials, part_name) catch Invalid(problem) {
     reader.finish()  // A file that isn't valid PLY is refused for that, wherever the fault is.
     fail problem
   }
@@ -51,6 +61,7 @@ pub fn Original.read(take from: Source, excluded_materials: [Int]) -> Original {
   Original {
     shape: Shape { positions, allowed, excluded },
     stored: Stored { reader, element, spans, layout },
+    parts: PartSet.of(take faces.parts),
   }
 }
 
@@ -65,12 +76,17 @@ pub fn Stored.palette(self, take members: RowSet) -> Palette {
   Palette.new(@layout, members, rows)
 }
 
-fn scan_mesh(edit reader: Reader, excluded_materials: [Int]) -> (Vertices, Faces) {
+fn scan_mesh(
+  edit reader: Reader,
+  excluded_materials: [Int],
+  part_name: Name?,
+) -> (Vertices, Faces) {
+  part = part_name.map(name => reader.header.element("face").place_of(name))
   indices = mesh.indices_column(reader.header.element("face"))
   vertices = scan_vertices(edit reader)
   if vertices.problem is some(problem) { fail problem }
-  faces = scan_faces(edit reader, indices, vertices, excluded_materials)
-  if faces.problem is some(problem) { fail problem }
+  faces = scan_faces(edit reader, indices, part, vertices, excluded_materials)
+  if (faces.problem else faces.bad_part) is some(problem) { fail problem }
   (vertices, faces)
 }
 
@@ -122,21 +138,26 @@ data Faces {
   allowed: Leaves = Leaves {},
   excluded: Leaves = Leaves {},
   has_material: List<Bool>,  // One for each of the materials to exclude.
+  parts: List<Part> = [],    // Each block lists those that it has.
 
   // A vertex that only excluded faces use, such as a prop's, doesn't need any weights.
   first_flawed: u32? = none,
   problem: Invalid? = none,
+  bad_part: Invalid? = none,
 }
+
+type FaceDigest = good(Faces) | bad(BadRow) | bad_part(BadRow)
 
 fn scan_faces(
   edit reader: Reader,
   indices: Size,
+  part: Size?,
   vertices: Vertices,
   excluded_materials: [Int],
 ) -> Faces {
   element = reader.header.place_of("face")
   material: Size? = reader.header.elements[element].place_of("material_index") catch _ { none }
-  reader.set_needs(element, column => if column == indices or column == material {
+  reader.set_needs(element, column => if column == indices or column == material or column == part {
     :items
   } else {
     :validity
@@ -147,7 +168,13 @@ fn scan_faces(
     Faces { has_material: excluded_materials.map(_ => false) },
     block => {
       triangles = Triangles.of(block.columns[indices], vertices.positions, :first_corner) catch e {
-        return Digest<Faces>.bad(e)
+        return FaceDigest.bad(e)
+      }
+
+      parts = if part is some(at) {
+        mesh.parts_in(block.columns[at]) catch e { return FaceDigest.bad_part(e) }
+      } else {
+        []
       }
 
       materials = if material is some(at) and not excluded_materials.is_empty() {
@@ -156,24 +183,28 @@ fn scan_faces(
         []
       }
 
-      Digest.good(Faces.of(triangles, materials, vertices, excluded_materials))
+      FaceDigest.good(Faces.of(triangles, parts, materials, vertices, excluded_materials))
     },
     (edit all, span, take digest) => match take digest {
       :bad(row) => all.problem = all.problem else row.invalid("face", span.first_row)
+      :bad_part(row) => all.bad_part = all.bad_part else row.invalid("face", span.first_row)
       :good(faces) => all.append(faces)
     },
   )
 }
 
-// One of a block's faces has this triangle, and none of the materials to exclude.
+// One of a block's faces has this triangle and its part, and none of the materials to exclude.
 spec fn is_allowed(
   facet: Facet,
   triangles: Triangles,
+  parts: [Part],
   materials: [F64],
   excluded_materials: [Int],
 ) -> Bool {
   any at, each in triangles.corners {
-    each == facet.corners and not has_one_of(triangles.face_at(at), materials, excluded_materials)
+    each == facet.corners
+      and facet.part == (parts.get(triangles.face_at(at)) else 0)
+      and not has_one_of(triangles.face_at(at), materials, excluded_materials)
   }
 }
 
@@ -181,16 +212,17 @@ spec fn has_one_of(face: Int, materials: [F64], wanted: [Int]) -> Bool {
   0 <= face < materials.size and any material in wanted { F64(material) == materials[face] }
 }
 
-// `materials` has one for each face, or none if no face is to be excluded.
+// `parts` and `materials` each have one for each face, or none if they aren't wanted.
 fn Faces.of(
   take triangles: Triangles,
+  parts: [Part],
   materials: [F64],
   vertices: Vertices,
   excluded_materials: [Int],
 ) -> Faces {
   claim every facet: Facet {
     if result.allowed.holds(facet) {
-      is_allowed(facet, triangles, materials, excluded_materials)
+      is_allowed(facet, triangles, parts, materials, excluded_materials)
         and vertices.positions.placed(facet.corners).has_area()
     }
   }
@@ -200,16 +232,23 @@ fn Faces.of(
   if has_material.has(true) {
     for at, corners in triangles.corners {
       invariant every kept: Facet {
-        if allowed.has(kept) { is_allowed(kept, triangles, materials, excluded_materials) }
+        if allowed.has(kept) {
+          is_allowed(kept, triangles, parts, materials, excluded_materials)
+        }
       }
 
       material = materials[triangles.face_of(at)]
       is_excluded = excluded_materials.any(wanted => F64(wanted) == material)
-      facet = Facet { corners }
+      facet = Facet {
+        corners,
+        part: if parts.is_empty() { 0 } else { parts[triangles.face_of(at)] },
+      }
+
       if is_excluded { excluded.push(facet) } else { allowed.push(facet) }
     }
   } else {
-    allowed = Facets.of(take triangles.corners)
+    own_parts = triangles.parts_from(parts)
+    allowed = Facets.of(take triangles.corners, own_parts)
   }
 
   Faces {
@@ -217,6 +256,7 @@ fn Faces.of(
     allowed: Leaves.of(vertices.positions, with_area(vertices.positions, allowed)),
     excluded: Leaves.of(vertices.positions, with_area(vertices.positions, excluded)),
     has_material,
+    parts: PartSet.of(parts).members,
   }
 }
 
@@ -283,6 +323,7 @@ fn Faces.append(edit self, take more: Faces) {
 
   for at, is_found in more.has_material { @has_material[at] = @has_material[at] or is_found }
   if more.first_flawed is some(vertex) { @first_flawed = min(@first_flawed else vertex, vertex) }
+  @parts.extend(more.parts)
   @allowed.append(take more.allowed)
   @excluded.append(take more.excluded)
 }

@@ -35,12 +35,14 @@ test "the corners are blended, whatever scale each one's weights are on" {
   expect detail.influences.map(each => (each.bone, each.share)) == [(4, 0.7), (5, 0.05), (6, 0.25)]
 }
 
-fn triangles_in(tree: Tree) -> List<Corners> {
-  var found = Set<Corners>()
+fn triangles_in(tree: Tree) -> List<Corners> { facets_in(tree).map(facet => facet.corners) }
+
+fn facets_in(tree: Tree) -> List<Facet> {
+  var found = Set<Facet>()
   for twig in tree.twigs {
     for leaf in twig.leaves {
       for lane in 0..16 {
-        found.add(tree.page(leaf).facet(leaf % leaves.page_leaves, lane).corners)
+        found.add(tree.page(leaf).facet(leaf % leaves.page_leaves, lane))
       }
     }
   }
@@ -63,21 +65,56 @@ test "each tree has just its own faces, however the file is cut into blocks" (se
   for _ in 0..rng.between(1, 8) { materials.grow_by(rng.between(1, 40), rng.below(5)) }
   to_exclude = Set.of(materials).keys().filter(material => material != 0 and rng.chance(0.7))
 
-  var allowed = List<Corners>(), excluded = List<Corners>()
+  // A face's part is its material, or else every face's is 0.
+  has_parts = rng.chance(0.5)
+  var allowed = List<Facet>(), excluded = List<Facet>()
   for at, material in materials {
     (x, a) = (spread * rng.float(), u32(4 * at))
     vertex_rows.add("{x} 0 0 0 1, {x + 1.0} 0 0 0 1, {x + 1.0} 1 0 0 1, {x} 1 0 0 1,")
     edit side = if to_exclude.has(material) { excluded } else { allowed }
-    side.push([a, a + 1, a + 2])
+    part = if has_parts { Part(material) } else { 0 }
+    side.push(Facet { corners: [a, a + 1, a + 2], part })
     is_quad = rng.chance(0.2)
-    if is_quad { side.push([a, a + 2, a + 3]) }
+    if is_quad { side.push(Facet { corners: [a, a + 2, a + 3], part }) }
     face_rows.add("{a} {a + 1} {a + 2} {if is_quad { "{a + 3}" } else { "" }} {material},")
   }
 
   file = samples.text("x y z bone0 weight0", vertex_rows, face_rows)
-  original = Original.read(Source.of(file.bytes, 1 << rng.between(3, 12)), to_exclude)
-  expect triangles_in(original.shape.allowed) == allowed
-  expect triangles_in(original.shape.excluded) == excluded
+  part_name: Name? = if has_parts { copy "material_index".bytes } else { none }
+  original = Original.read(Source.of(file.bytes, 1 << rng.between(3, 12)), to_exclude, part_name)
+  expect facets_in(original.shape.allowed) == allowed
+  expect facets_in(original.shape.excluded) == excluded
+  if has_parts {
+    expect original.parts.members.map(part => Int(part)) == Set.of(materials).keys().sorted()
+  }
+}
+
+// The second face has no area.
+fn parts_read(property: Str, value: Str) -> Text {
+  file = samples.text("x y z bone0 weight0", "0 0 0 1 1, 1 0 0 1 1, 0 1 0 1 1", "0 1 2 1, 0 1 1 ?")
+    .replace("uchar material_index", property)
+    .replace("?", value)
+  original = Original.read(Source.of(file.bytes), [], copy "limb".bytes) catch Invalid(e) {
+    return e.message
+  }
+
+  "{original.parts.members}"
+}
+
+const not_a_part = "face 1: limb has to be a whole number from 0 to 65535"
+
+test parts_read {
+  "uchar limb", "255"           => "[1, 255]"
+  "uint limb", "65535"          => "[1, 65535]"
+  "float limb", "-0"            => "[0, 1]"
+  "double limb", "4e2"          => "[1, 400]"
+  "int limb", "65536"           => not_a_part
+  "char limb", "-1"             => not_a_part
+  "float limb", "2.5"           => not_a_part
+  "double limb", "2.0000000001" => not_a_part
+  "float limb", "nan"           => not_a_part
+  "float limb", "inf"           => not_a_part
+  "uchar leg", "2"              => "there's no face property limb"
 }
 
 // One triangle, whose corners all have the same detail.

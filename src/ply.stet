@@ -170,21 +170,22 @@ pub fn Element.cut_short(self) -> Invalid {
 }
 
 // Finds a property that has one number in each row.
-pub fn Element.scalar(self, name: Str) -> read Column? {
+pub fn Element.scalar(self, name: [u8]) -> read Column? {
   column = try @columns.first_where(column => column.name == name)
   if column.length_kind is not none {
-    fail Invalid { message: "{@name.utf8_lossy()} property {name} is a list" }
+    fail Invalid { message: "{@name.utf8_lossy()} property {name.utf8_lossy()} is a list" }
   }
 
   column
 }
 
-pub fn Element.required(self, name: Str) -> read Column {
-  @scalar(name) else fail Invalid { message: "there's no {@name.utf8_lossy()} property {name}" }
+pub fn Element.required(self, name: [u8]) -> read Column {
+  @scalar(name)
+    else fail Invalid { message: "there's no {@name.utf8_lossy()} property {name.utf8_lossy()}" }
 }
 
 // Where a required property is among the columns.
-pub fn Element.place_of(self, name: Str) -> Size {
+pub fn Element.place_of(self, name: [u8]) -> Size {
   _ = @required(name)
   @columns.find_where(column => column.name == name) else panic("it was just found")
 }

@@ -66,7 +66,7 @@ pub fn run(take from: Original, to: Simplified, limits: Limits) -> List<Finished
     }
   }
 
-  Original { shape, stored } = take from
+  Original { shape, stored, .. } = take from
   reach = limits.reach(shape)
   vertex_count = shape.positions.size()
   matches = matching.match_all(shape, to, reach, limits.degrees)
