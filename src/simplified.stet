@@ -3,9 +3,12 @@
 // The vertices at one position make a site. A texture seam or a hard edge has several, which belong
 // together though no face joins them. A site goes by the number of its first vertex.
 import parallel
+import ./choices { Choices }
 import ./curve { Curve, Key }
 import ./mesh { Mesh }
 import ./packet { lanes }
+import ./pairs { Pairing }
+import ./parts { Choice }
 import ./ply { Blocks }
 import ./points { Points }
 import ./triangle { Corners, Position, Vector }
@@ -15,16 +18,17 @@ pub type Simplified {
   pub readonly triangles: List<List<Corners>>,
   pub readonly sites: List<u32>,  // One for each vertex.
   pub readonly order: List<u32>,  // All the vertices, with those that are near each other together.
-  next_twins: List<u32>,          // The next vertex of the same site, or 0 after its last.
-  given_normals: Points,          // There are none if the file has none.
-  face_normals: List<Vector>,     // There are none if the file's will all do.
+  pub readonly choices: Choices? = none,  // There are none unless it's cut into parts.
+  next_twins: List<u32>,  // The next vertex of the same site, or 0 after its last.
+  given_normals: Points,  // There are none if the file has none.
+  face_normals: List<Vector>,  // There are none if the file's will all do.
 }
   // No vertex is left out of the order, so each one is searched for.
   claim every vertex in 0..@positions.size() {
     any listed in @order { listed == vertex }
   }
 
-pub fn Simplified.from_ply(file: Blocks) -> Simplified {
+pub fn Simplified.from_ply(file: Blocks, pairing: read Pairing? = none) -> Simplified {
   Mesh { positions, triangles } = Mesh.from_ply(file)
   has_normals =
     file.header.element("vertex").columns.any(column => column.name is "nx" | "ny" | "nz")
@@ -34,7 +38,12 @@ pub fn Simplified.from_ply(file: Blocks) -> Simplified {
     Points.empty()
   }
 
-  Simplified.of(positions, triangles, given_normals)
+  var simplified = Simplified.of(positions, triangles, given_normals)
+  if pairing is some(given) {
+    simplified.choices = Choices.read(file, simplified.sites, given)
+  }
+
+  simplified
 }
 
 pub fn Simplified.of(
@@ -58,6 +67,11 @@ pub fn Simplified.of(
 }
 
 pub fn Simplified.size(self) -> Size { @positions.size() }
+
+// The original's parts that a vertex may take from.
+pub inline fn Simplified.choice(self, vertex: Size) -> Choice {
+  if @choices is some(known) { known.at(@sites[vertex]) } else { :all }
+}
 
 // The vertices of a site, in order.
 pub data Twins { next_twins: [u32], vertex: u32? }
