@@ -2,6 +2,7 @@
 import parallel
 import ./original { Shape }
 import ./packet { lanes }
+import ./parts { Choice }
 import ./pruning { is_closest }
 import ./search { Hit, Query, Surface }
 import ./simplified { Simplified }
@@ -9,23 +10,23 @@ import ./sweep { Aim, Sweep }
 import ./triangle { Position }
 
 // Why a vertex has no direct transfer.
-pub type Doubt = no_normal | too_far | faces_away | excluded
+pub type Doubt = no_normal | too_far | faces_away | excluded | other_part
 
 pub type Match = found(Hit) | doubtful(Doubt)
 
 // How many vertices one core takes at a time.
 const run_size = 512
 
-data Surfaces { allowed: Surface, excluded: Surface, reach: F64, degrees: F64 }
+data Surfaces { allowed: Surface, excluded: Surface, reach: F64, degrees: F64, has_parts: Bool }
 
 pub fn cosine(degrees: F64) -> F64 { degrees.to_radians().cos() }
 
 pub fn aim_of(to: Simplified, vertex: Size) -> Aim? {
-  Aim { point: to.positions.at(vertex), normal: try to.normal(vertex) }
+  Aim { point: to.positions.at(vertex), normal: try to.normal(vertex), choice: to.choice(vertex) }
 }
 
-// A vertex is found on the closest allowed triangle that faces its normal's way and is within
-// reach. It's only doubtful if there's none, or it has no normal.
+// A vertex is found on the closest allowed triangle that's in a part that it may take from, faces
+// its normal's way and is within reach. It's only doubtful if there's none, or it has no normal.
 pub spec fn is_verdict_on(
   to: Simplified,
   vertex: Size,
@@ -64,6 +65,7 @@ fn match_runs(take from: Shape, to: Simplified, reach: F64, degrees: F64) -> Lis
     excluded: Surface { tree: from.excluded, positions: from.positions },
     reach,
     degrees,
+    has_parts: to.choices is not none,
   }
 
   parallel.filled_by(
@@ -118,7 +120,7 @@ fn Surfaces.match_run(self, to: Simplified, run: [u32]) -> List<Match> {
       matches[places[first + at]] = if hits[at] is some(hit) {
         :found(hit)
       } else {
-        :doubtful(@doubt_at(aim.point))
+        :doubtful(@doubt_at(aim.point, aim.choice))
       }
     }
   }
@@ -144,18 +146,34 @@ fn aims_of(to: Simplified, run: [u32]) -> (List<Aim>, List<Size>) {
   (aims, places)
 }
 
-// Blames the closest surface within reach, if there is one.
-fn Surfaces.doubt_at(self, point: Position) -> Doubt {
+// Blames the closest surface within reach, if there is one. Of those that are as close, an excluded
+// one comes first, and one that only faces away comes last.
+fn Surfaces.doubt_at(self, point: Position, choice: Choice) -> Doubt {
   claim result is not :no_normal
 
-  query = Query { point, cone: none }
-  prop = @excluded.closest(query, @reach) else {
+  var barred = @excluded.closest(Query { point, cone: none }, @reach), doubt = Doubt.excluded
+  if choice is :only(own) {
+    others = Query { point, cone: none, choice: :all_but(own) }
+    if @allowed.closest(others, @reach_past(barred)) is some(other)
+        and other.spot.distance_squared < (barred?.spot.distance_squared else F64.infinity()) {
+      (barred, doubt) = (other, :other_part)
+    }
+  }
+
+  limit = barred?.spot.distance_squared else {
     return if @allowed.has_any_within(point, @reach) { :faces_away } else { :too_far }
   }
 
-  // An allowed surface that's much farther than the excluded one can't take the blame.
-  reach = min(@reach, 1.01 * prop.distance())
-  turned = @allowed.closest(query, reach) else return :excluded
+  turned =
+    @allowed.closest(Query { point, cone: none, choice }, @reach_past(barred)) else return doubt
+
+  // Squaring the root can break a tie, but a report without parts has to stay as it has been.
   distance = turned.distance()
-  if prop.spot.distance_squared <= distance * distance { :excluded } else { :faces_away }
+  square = if @has_parts { turned.spot.distance_squared } else { distance * distance }
+  if limit <= square { doubt } else { :faces_away }
+}
+
+// A surface that's much farther than one that's been found can't take the blame.
+fn Surfaces.reach_past(self, found: Hit?) -> F64 {
+  if found is some(hit) { min(@reach, 1.01 * hit.distance()) } else { @reach }
 }

@@ -1,6 +1,7 @@
 import random
 import vectors { vec3 }
 import ./capes { Cape, Sheet }
+import ./pairs { Pairing }
 import ./plain/geometry as plain
 import ./ply { Invalid }
 import ./samples
@@ -74,6 +75,62 @@ test "the default distance is 2% of the diagonal of what isn't excluded" {
 
 test "it fails if there's nothing to fill from" {
   expect onto(each("1 1 9 0 0 1", ""), "", 0.5) fails NothingMatched { .. }
+}
+
+// The original has a triangle on a bone of its own for each of `layers`, which are a height, a part
+// and whether it faces up. Part 7 is excluded. Each new vertex faces up, and is in no face but one
+// of its own part that has no area.
+fn among_parts(
+  layers: [(F64, Int, Bool)],
+  vertices: [(Str, Int)],
+  distance: Distance,
+) -> List<Text> {
+  var corners = "0 0 -99 0 1, 8 0 -99 0 1, 0 8 -99 0 1,", faces = "0 1 2 7,"
+  for at, (z, part, is_up) in layers {
+    (a, rest) = (3 * at + 3, "{z} {at + 1} 1")
+    corners.add("0 0 {rest}, 8 0 {rest}, 0 8 {rest},")
+    faces.add(if is_up { "{a} {a + 1} {a + 2} {part}," } else { "{a} {a + 2} {a + 1} {part}," })
+  }
+
+  var rows = "", points = ""
+  for at, (position, part) in vertices {
+    rows.add("{position} 0 0 1,")
+    points.add("{at} {at} {at} {part},")
+  }
+
+  pairing = Pairing.new("material_index", [])
+  file = samples.text("x y z bone0 weight0", corners, faces)
+  from = Original.read(Source.of(file.bytes), [7], pairing.property)
+  to = Simplified.from_ply(samples.file("x y z nx ny nz", rows, points), pairing)
+  run(from, to, Limits { bones: 1, distance, degrees: 60.0 })
+    .map(vertex => "{vertex.origin} {vertex.skin.weights()[0].bone}")
+}
+
+test "a vertex passes over another part that's nearer" {
+  expect among_parts([(0.0, 1, true), (1.0, 2, true)], [("1 1 1", 1), ("1 1 0", 2)], 2.0)
+    == ["direct(1) 1", "direct(1) 2"]
+}
+
+// Part 3 is only there so that something matches.
+fn doubt_among(layers: [(F64, Int, Bool)], position: Str) -> Text {
+  among_parts(layers + [(50.0, 3, true)], [(position, 1), ("1 1 50", 3)], 3.0)[0].cut(' ').0
+}
+
+// Beside the corner, each square of a distance is 3, whose root doesn't square to 3 again.
+test "doubt goes to the closest surface, and a tie to excluded, other_part and then faces_away" {
+  position = each("1 1 0", "-1 -1 0")
+  own = (1.0, 1, false)
+  other = (1.0, 2, each(true, false))
+  prop = (1.0, 7, true)
+  expect doubt_among([own, other, prop], position) == "detached(excluded)"
+  expect doubt_among([own, prop], position) == "detached(excluded)"
+  expect doubt_among([other, prop], position) == "detached(excluded)"
+  expect doubt_among([own, other], position) == "detached(other_part)"
+  expect doubt_among([other, own], position) == "detached(other_part)"
+  expect doubt_among([(0.999, 2, true), prop], position) == "detached(other_part)"
+  expect doubt_among([(0.999, 1, false), other, prop], position) == "detached(faces_away)"
+  expect doubt_among([own, (3.5, 2, true)], position) == "detached(faces_away)"
+  expect doubt_among([(3.5, 2, true)], position) == "detached(too_far)"
 }
 
 // A small block has one prop or the other, and never both.
