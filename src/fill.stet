@@ -4,6 +4,7 @@ import vectors { Vec4 }
 import ./detail { Detail, Influence, Mixer }
 import ./facets { Facet }
 import ./leaves { Leaves }
+import ./parts { Part }
 import ./search { Query, Surface }
 import ./simplified { Simplified }
 import ./tree { Tree }
@@ -40,11 +41,12 @@ data Holes {
 const nowhere = u32.max_value()
 
 // `is_gap` is true of the sites to fill, which aren't all of them. `known` gives the details of
-// others, whose bones are below `bone_count`.
+// others, whose bones are below `bone_count`, and `source_of` the part that one's came from.
 pub fn from_neighbors(
   mesh: Simplified,
   is_gap: [Bool],
   bone_count: Size,
+  source_of: pure fn(u32) -> Part,
   known: pure fn([u32]) -> List<Detail>,
 ) -> Filled {
   require is_gap.size == mesh.size()
@@ -57,7 +59,7 @@ pub fn from_neighbors(
   // A loose piece, such as a button, has no neighbors but the known sites that are near it in
   // space.
   loose = List.filled_by(holes.gap_count, gap => gap).filter(gap => is_detached[gap])
-  closest = closest_known(mesh, is_gap, loose.map(gap => holes.sites[gap]))
+  closest = closest_known(mesh, is_gap, source_of, loose.map(gap => holes.sites[gap]))
   for at, detail in take in_batches(closest, known) { details[loose[at]] = detail }
 
   // Each ring only saw the one outside it, which leaves a crease where two sides meet.
@@ -141,7 +143,13 @@ fn Holes.spread_inward(self, edit details: [Detail]) -> List<Bool> {
   is_reached
 }
 
-fn closest_known(mesh: Simplified, is_gap: [Bool], loose: [u32]) -> List<u32> {
+// A loose site only follows one whose detail is from a part that it may not take from if it has to.
+fn closest_known(
+  mesh: Simplified,
+  is_gap: [Bool],
+  source_of: pure fn(u32) -> Part,
+  loose: [u32],
+) -> List<u32> {
   if loose.is_empty() { return [] }
 
   var known = List<u32>()
@@ -149,13 +157,17 @@ fn closest_known(mesh: Simplified, is_gap: [Bool], loose: [u32]) -> List<u32> {
     if mesh.sites[vertex] == vertex and not is_gap[vertex] { known.push(vertex) }
   }
 
-  tree = Tree.new(mesh.positions, Leaves.of_neighbors(mesh.positions, known.size, at => Facet {
+  points = Leaves.of_neighbors(mesh.positions, known.size, at => Facet {
     corners: [known[at]; 3],
-  }))
+    part: source_of(known[at]),
+  })
 
+  tree = Tree.new(mesh.positions, points)
   surface = Surface { tree, positions: mesh.positions }
   parallel.map(loose, site => {
-    hit = surface.closest(Query { point: mesh.positions.at(site), cone: none }, F64.infinity())
+    query = Query { point: mesh.positions.at(site), cone: none, choice: mesh.choice(site) }
+    hit = surface.closest(query, F64.infinity())
+      else surface.closest(Query { ..query, choice: :all }, F64.infinity())
     hit?.facet.corners[0] else panic("some site is known")
   })
 }

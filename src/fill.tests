@@ -26,6 +26,7 @@ fn fill_gaps(mesh: Simplified, known: [Detail?]) -> Sites {
     mesh,
     is_gap,
     256,
+    _ => 0,
     sites => sites.map(site => known[site] else panic("it isn't a gap")),
   )
   Sites {

@@ -106,9 +106,13 @@ fn finish_all(
 fn fill_gaps(to: Simplified, stand_ins: StandIns, palette: Palette) -> Filled {
   is_gap =
     parallel.filled_by(to.size(), at => to.sites[at] == at and stand_ins.hit_at(u32(at)) is none)
-  fill.from_neighbors(to, is_gap, palette.bone_count, sites => {
-    palette.details(sites.map(site => stand_ins.hit_at(site) else panic("it isn't a gap")))
-  })
+  fill.from_neighbors(
+    to,
+    is_gap,
+    palette.bone_count,
+    site => stand_ins.known_at(site).facet.part,
+    sites => palette.details(sites.map(site => stand_ins.known_at(site))),
+  )
 }
 
 // How many vertices one core takes at a time.
@@ -230,6 +234,8 @@ inline fn StandIns.hit_at(self, site: u32) -> Hit? {
   :found(hit) = @matches[@vertices[site]] else return none
   hit
 }
+
+inline fn StandIns.known_at(self, site: u32) -> Hit { @hit_at(site) else panic("it isn't a gap") }
 
 fn closest_twin(to: Simplified, site: u32, matches: [Match]) -> u32 {
   var closest = site

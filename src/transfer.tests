@@ -111,6 +111,19 @@ test "a vertex passes over another part that's nearer" {
     == ["direct(1) 1", "direct(1) 2"]
 }
 
+test "a loose vertex follows its own part, and the nearest of any if none of those matched" {
+  layers = [(0.0, 1, true), (4.0, 2, true), (-9.0, 3, true)]
+  vertices = [("1 1 0", 1), ("1 1 4", 2), ("1 1 9", 1), ("1 1 10", 3)]
+  expect among_parts(layers, vertices, 1.0)[2..] == ["detached(too_far) 1", "detached(too_far) 2"]
+}
+
+// The position at 0.75 may take from both parts, and did from the second.
+test "a position counts for the part that its transfer came from, and not those that it's in" {
+  vertices = [("1 1 0", 1), ("1 1 0.75", 1), ("1 1 0.75", 2), ("1 1 9", 1), ("1 1 -9", 2)]
+  expect among_parts([(0.0, 1, true), (1.0, 2, true)], vertices, 1.0)[3..]
+    == ["detached(too_far) 1", "detached(too_far) 2"]
+}
+
 // Part 3 is only there so that something matches.
 fn doubt_among(layers: [(F64, Int, Bool)], position: Str) -> Text {
   among_parts(layers + [(50.0, 3, true)], [(position, 1), ("1 1 50", 3)], 3.0)[0].cut(' ').0
