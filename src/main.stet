@@ -6,6 +6,8 @@ import system
 import ./inspect { Inspection }
 import ./original { Original }
 import ./output { Output }
+import ./pairs { Pair, Pairing }
+import ./parts { PartSet }
 import ./ply { Invalid }
 import ./ply_reader
 import ./simplified { Simplified }
@@ -17,16 +19,22 @@ import ./transfer { Degrees, Distance, Limits, NothingMatched }
 data Options {
   original: cli.File,
   simplified: cli.File,
-  out: cli.File,              // where to write the finished mesh
-  report: cli.File,           // where to write the places to inspect, as CSV
-  max_bones: BoneLimit = 4,   // the most bones that may move one vertex
-  max_distance: Distance?,    // how far to look (default: 2% of the original's diagonal)
+  out: cli.File,  // where to write the finished mesh
+  report: cli.File,  // where to write the places to inspect, as CSV
+  max_bones: BoneLimit = 4,  // the most bones that may move one vertex
+  max_distance: Distance?,  // how far to look (default: 2% of the original's diagonal)
   max_angle: Degrees = 60.0,  // how many degrees a triangle may face away from a vertex
-  exclude: List<u32>,         // never transfer from faces with this material_index
+  exclude: List<u32>,  // never transfer from faces with this material_index
+  parts: Text?,  // the face property that says which body part a face is in
+  pair: List<Text>,  // have the simplified part NEW take from the original's part OLD, or from any
 }
 
 Options is cli.Cli {
-  original as "ORIGINAL", simplified as "SIMPLIFIED", out as "-o --out"
+  original as "ORIGINAL",
+  simplified as "SIMPLIFIED",
+  out as "-o --out",
+  parts as "--parts NAME",
+  pair as "--pair NEW:OLD"
 }
 
 data Failure { exit_code: u8, message: Text }
@@ -69,6 +77,32 @@ fn refuse_same(first: cli.File, second: cli.File) {
   if is_same or first.text() == second.text() {
     fail Failure { exit_code: bad_input, message: "{first.text()} would overwrite {second.text()}" }
   }
+}
+
+fn pairing_of(options: Options) -> Pairing? {
+  given = options.pair.map(text => Pair.parse(text) else fail Failure {
+    exit_code: bad_input,
+    message: "--pair {text} isn't NEW:OLD or NEW:any, with parts from 0 to 65535",
+  })
+
+  if options.parts is some(name) { return Pairing.new(system.raw_name_bytes(name), given) }
+  if not given.is_empty() {
+    fail Failure { exit_code: bad_input, message: "--pair needs --parts" }
+  }
+
+  none
+}
+
+fn check_parts(options: Options, pairing: Pairing, from: PartSet, to: PartSet) {
+  mismatch = pairing.mismatch(from, to) else return
+  (file, message) = match mismatch {
+    :no_simplified_part(part) => (options.simplified, "no face has part {part}, which --pair names")
+    :no_original_part(part) => (options.original, "no face has part {part}, which --pair names")
+    :unpaired(part) =>
+      (options.original, "no face has part {part}, so it needs a --pair {part}:OLD")
+  }
+
+  fail invalid(file, Invalid { message })
 }
 
 fn not_written(problem: io.Error) -> Failure {
@@ -137,6 +171,7 @@ fn run(options: Options) -> Text {
     }
   }
 
+  pairing = pairing_of(options)
   refuse_same(options.out, options.original)
   refuse_same(options.out, options.simplified)
   refuse_same(options.out, options.report)
@@ -144,11 +179,14 @@ fn run(options: Options) -> Text {
   refuse_same(options.report, options.simplified)
 
   materials = options.exclude.map(material => Int(material))
-  from = read_with(options.original, bytes => Original.read(bytes, materials))
+  from = read_with(options.original, bytes => Original.read(bytes, materials, pairing?.property))
   colors = from.stored.layout.colors()
 
   file = read_with(options.simplified, bytes => ply_reader.read_whole(bytes))
-  to = Simplified.from_ply(file) catch e { fail invalid(options.simplified, e) }
+  to = Simplified.from_ply(file, pairing) catch e { fail invalid(options.simplified, e) }
+  if pairing is some(given) and to.choices is some(choices) {
+    check_parts(options, given, from.parts, choices.parts)
+  }
 
   limits = Limits {
     bones: options.max_bones,

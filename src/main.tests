@@ -290,6 +290,218 @@ test "a sliver is a source unless it's within both limits" with scenarios {
   })
 }
 
+const placed = "float x, float y, float z"
+const skinned = "{placed}, ushort bone0, float weight0"
+const two_bones = "ushort bone0, uchar weight0, ushort bone1, uchar weight1, uchar inspect"
+
+// The corners of a level triangle for each pair of a height and a bone.
+fn layers(heights: [(F64, Int)]) -> Text {
+  heights.map(((z, bone)) => "0 0 {z} {bone} 1, 8 0 {z} {bone} 1, 0 8 {z} {bone} 1,").join("")
+}
+
+const three_parts = samples.tagged(
+  skinned,
+  layers([(0.0, 10), (1.0, 20), (2.0, 30)]),
+  "ushort part",
+  "0 1 2 1, 3 4 5 2, 6 7 8 3",
+)
+
+// Each of `rows` is a simplified vertex, a bar, and what the finished mesh adds to it.
+fn check_parts_case(
+  original: Str,
+  properties: Str,
+  added: Str,
+  rows: Str,
+  face_property: Str,
+  faces: Str,
+  options: Str,
+  summary: Str,
+) {
+  own = rows.split(',').map(row => row.cut('|').0).join(",")
+  with_tool(() => {
+    result = transfer_with(original, samples.tagged(properties, own, face_property, faces), options)
+    expect result.exit_code == 0 and result.stdout.contains(summary)
+    expect written("out.ply")
+      == samples.tagged("{properties}, {added}", rows.replace("| ", ""), face_property, faces)
+  })
+}
+
+test "each part takes from its own number, though the other is nearer" with scenarios {
+  original = samples.tagged(
+    "{colored}, ushort bone0, float weight0",
+    "0 0 0 200 0 0 10 1, 8 0 0 40 0 0 11 1, 0 8 0 200 0 0 10 1,"
+      + "0 0 1 0 0 200 20 1, 8 0 1 0 0 40 21 1, 0 8 1 0 0 200 20 1",
+    "uchar part",
+    "0 1 2 1, 3 4 5 2",
+  )
+
+  check_parts_case(
+    original,
+    placed,
+    "uchar red, uchar green, uchar blue, uchar alpha, {two_bones}",
+    "1 1 0.75 | 180 0 0 255 10 223 11 32 0, 2 1 0.75 | 160 0 0 255 10 191 11 64 0,"
+      + "1 2 0.75 | 180 0 0 255 10 223 11 32 0, 1 1 0.25 | 0 0 180 255 20 223 21 32 0,"
+      + "2 1 0.25 | 0 0 160 255 20 191 21 64 0, 1 2 0.25 | 0 0 180 255 20 223 21 32 0",
+    "int part",
+    "0 1 2 1, 3 4 5 2",
+    "--max-bones 2 --max-distance 2 --parts part",
+    "6 direct",
+  )
+}
+
+test "a part that has pairs takes only from those" with scenarios {
+  check_parts_case(
+    three_parts,
+    aimed,
+    one_bone,
+    "1 1 0.25 0 0 1 | 10 255 0, 2 1 0.75 0 0 1 | 20 255 0, 1 2 2 0 0 1 | 20 255 0,"
+      + "3 1 0 0 0 1 | 10 255 0, 4 1 1 0 0 1 | 20 255 0, 3 2 2 0 0 1 | 30 255 0,"
+      + "1 3 2 0 0 1 | 10 255 0, 2 3 2 0 0 1 | 10 255 0, 1 4 2 0 0 1 | 10 255 0",
+    "ushort part",
+    "0 1 2 3, 3 4 5 65535, 6 7 8 1",
+    "--max-bones 1 --max-distance 3 --parts part "
+      + "--pair 3:1 --pair 3:2 --pair 65535:any --pair 65535:1 --pair 3:1",
+    "9 direct",
+  )
+}
+
+test "a vertex may take from what any face at its position does" with scenarios {
+  check_parts_case(
+    three_parts,
+    aimed,
+    one_bone,
+    "1 1 1.75 0 0 1 | 10 255 0, 2 1 1.75 0 0 1 | 20 255 0, 1 2 1.75 0 0 1 | 20 255 0,"
+      + "2 2 0.25 0 0 1 | 20 255 0, 1 2 1.75 0 0 1 | 20 255 0, 3 3 1.75 0 0 1 | 30 255 0,"
+      + "4 1 1.75 0 0 1 | 10 255 0",
+    "float part",
+    "0 1 2 1, 1 3 4 2, 0 6 6 1",
+    "--max-bones 1 --max-distance 3 --parts part",
+    "7 direct",
+  )
+}
+
+test "the report says when the closest surface is another part's" with scenarios {
+  original = samples.tagged(
+    skinned,
+    layers([(0.0, 10), (8.0, 70), (12.0, 20), (16.0, 11), (24.0, 21), (32.0, 71)]),
+    "uchar material_index, uchar group",
+    "0 1 2 0 1, 3 4 5 7 1, 6 7 8 0 2, 9 11 10 0 1, 12 14 13 0 2, 15 16 17 7 2",
+  )
+
+  simplified = samples.tagged(
+    aimed,
+    "1.5 1.5 0 0 0 1, 2.5 1.5 8 0 0 1, 1.5 1.5 10 0 0 1, 2.5 1.5 12 0 0 1, 1.5 1.5 14 0 0 1,"
+      + "2.5 1.5 16 0 0 1, 1.5 1.5 24 0 0 1, 2.5 1.5 32 0 0 1, 1.5 1.5 40 0 0 1",
+    "uchar group",
+    "0 1 2 1, 1 2 3 1, 2 3 4 1, 3 4 5 1, 4 5 6 1, 5 6 7 1, 6 7 8 1",
+  )
+
+  with_tool(() => {
+    expect transfer_with(original, simplified, "--max-distance 3 --parts group --exclude 7").stdout
+      .contains("8 filled in")
+    expect written("list.csv") == csv_header + """
+      1,1,2.5,1.5,8,filled,excluded,0.0,no
+      1,2,1.5,1.5,10,filled,excluded,0.0,no
+      1,3,2.5,1.5,12,filled,other_part,0.0,no
+      1,4,1.5,1.5,14,filled,other_part,0.0,no
+      1,5,2.5,1.5,16,filled,faces_away,0.0,no
+      1,6,1.5,1.5,24,filled,other_part,0.0,no
+      1,7,2.5,1.5,32,filled,excluded,0.0,no
+      1,8,1.5,1.5,40,filled,too_far,0.0,no
+
+      """
+  })
+}
+
+test "a part that's all excluded is there, and is filled in across its borders" with scenarios {
+  original = samples.tagged(
+    skinned,
+    layers([(0.0, 10), (1.0, 20), (0.5, 70)]),
+    "uchar material_index",
+    "0 1 2 1, 3 4 5 2, 6 7 8 7",
+  )
+
+  check_parts_case(
+    original,
+    placed,
+    two_bones,
+    "2 1 0.5 | 10 255 0 0 0, 3 1 0.5 | 10 255 0 0 0, 2 2 0.5 | 10 255 0 0 0,"
+      + "4 3 0.5 | 20 255 0 0 0, 4 4 0.5 | 20 255 0 0 0, 3 4 0.5 | 20 255 0 0 0,"
+      + "2 3 0.5 | 10 170 20 85 1",
+    "uchar material_index",
+    "0 1 2 1, 3 4 5 2, 2 3 6 7",
+    "--max-bones 2 --max-distance 2 --parts material_index --exclude 7 {each("", "--pair 7:7")}",
+    "1 filled in",
+  )
+}
+
+test "a loose piece follows what came from a part that it may take from" with scenarios {
+  check_parts_case(
+    three_parts,
+    placed,
+    one_bone,
+    "1 1 0 | 10 255 0, 2 1 0 | 10 255 0, 1 2 0 | 10 255 0,"
+      + "1 1 1 | 20 255 0, 2 1 1 | 20 255 0, 1 2 1 | 20 255 0,"
+      + "1 1 10 | 10 255 3, 2 1 10 | 10 255 3, 1 2 10 | 10 255 3,"
+      + "1 1 12 | 20 255 3, 2 1 12 | 20 255 3, 1 2 12 | 20 255 3,"
+      + "1 1 -10 | 20 255 3, 2 1 -10 | 20 255 3, 1 2 -10 | 20 255 3",
+    "ushort part",
+    "0 1 2 4, 3 4 5 2, 6 7 8 1, 9 10 11 3, 12 13 14 8",
+    "--max-bones 1 --max-distance 0.5 --parts part --pair 4:1 --pair 8:2",
+    "9 filled in",
+  )
+}
+
+// A square whose first half has the value 1.
+fn halved_square(property: Str, second: Str) -> Text {
+  samples.tagged(placed, "1 1 0, 2 1 0, 1 2 0, 2 2 0", property, "0 1 2 1, 1 3 2 {second}")
+}
+
+test "parts that don't fit are refused by name, and nothing is written" with scenarios {
+  (second, options, message) = each(
+    ("412", "--parts part", "old.ply: no face has part 412, so it needs a --pair 412:OLD"),
+    (
+      "2",
+      "--parts part --pair 2:1 --pair 2:413",
+      "old.ply: no face has part 413, which --pair names",
+    ),
+    ("2", "--parts part --pair 3:any", "new.ply: no face has part 3, which --pair names"),
+    ("2", "--pair 2:1", "--pair needs --parts"),
+    ("2", "--parts part --pair 2", "--pair 2 isn't NEW:OLD or NEW:any, with parts from 0 to 65535"),
+    ("2", "--parts limb", "old.ply: there's no face property limb"),
+    ("2", "--parts vertex_indices", "old.ply: face property vertex_indices is a list"),
+    ("65536", "--parts part", "new.ply: face 1: part has to be a whole number from 0 to 65535"),
+  )
+
+  with_tool(() => {
+    expect transfer_with(three_parts, halved_square("int part", second), options)
+      == refusal(2, message)
+    expect read_file("out.ply") is none and read_file("list.csv") is none
+  })
+}
+
+test "the simplified mesh needs the property too, and not as a list" with scenarios {
+  with_tool(() => {
+    expect transfer_with(three_parts, halved_square("int limb", "2"), "--parts part")
+      == refusal(2, "new.ply: there's no face property part")
+    listed = samples.tagged(placed, "1 1 0, 2 1 0, 1 2 0", "list uchar int part", "0 1 2 1 1")
+    expect transfer_with(three_parts, listed, "--parts part")
+      == refusal(2, "new.ply: face property part is a list")
+  })
+}
+
+test "it exits with 1 if only other parts are in reach" with scenarios {
+  with_tool(() => {
+    options = "--max-distance 0.5 --parts part"
+    expect transfer_with(
+      three_parts,
+      halved_square("int part", "1"),
+      "{options} --pair 1:2",
+    ).exit_code == 1
+    expect transfer_with(three_parts, halved_square("int part", "1"), options).exit_code == 0
+  })
+}
+
 // The list is saved by itself, just before the mesh.
 test "whatever fails, the mesh is the old one or the new one" with scenarios {
   with_tool(() => {

@@ -38,6 +38,12 @@ pub fn typed(properties: Str, vertices: Str, faces: Str = "0 1 2") -> Text {
   out
 }
 
+// As `typed`, but the faces have more properties, whose values follow their corners.
+pub fn tagged(properties: Str, vertices: Str, face_properties: Str, faces: Str) -> Text {
+  more = items(face_properties).map(property => "property {property}\n").join("")
+  typed(properties, vertices, faces).replace("end_header", "{more}end_header")
+}
+
 pub fn file(names: Str, vertices: Str, faces: Str) -> Blocks {
   blocks(text(names, vertices, faces))
 }
