@@ -2,6 +2,7 @@
 import random
 import server/scenarios { CommandResult, check_all_or_nothing, read_file, run_command, write_file }
 import ./plain/command as plain
+import ./plain/parts as plain_parts
 import ./plain/transfer as plain_transfer
 import ./samples
 import ./scenes { Scene }
@@ -510,14 +511,31 @@ test "whatever fails, the mesh is the old one or the new one" with scenarios {
   })
 }
 
-fn compare_with_plain(scene: Scene, bones: BoneLimit, degrees: Degrees) {
-  limits = plain_transfer.Limits { bones, distance: none, degrees }
-  expected = plain.run(scene.original, scene.simplified, scenes.prop_materials, limits)
+fn compare_with_plain(
+  scene: Scene,
+  bones: BoneLimit,
+  degrees: Degrees,
+  part_name: Str? = none,
+  distance: Distance? = none,
+) {
+  limits = plain_transfer.Limits { bones, distance, degrees }
+  pairing = part_name.map(property => plain_parts.Pairing { property, pairs: scene.pairs })
+  expected = plain.run(scene.original, scene.simplified, scenes.prop_materials, limits, pairing)
+
+  var options = "--max-bones {bones} --max-angle {degrees}"
+  if distance is some(reach) { options.add(" --max-distance {reach}") }
+  if part_name is some(name) {
+    options.add(" --parts {name}")
+    for pair in scene.pairs {
+      options.add(" --pair {pair.to}:{pair.from.map(part => "{part}") else "any"}")
+    }
+  }
+
   with_tool(() => {
     write_file("arm.ply", scene.original)
     write_file("simple.ply", scene.simplified)
     exclusions = scenes.prop_materials.map(material => "--exclude {material}").join(" ")
-    result = run_command("{command} {exclusions} --max-bones {bones} --max-angle {degrees}")
+    result = run_command("{command} {exclusions} {options}")
     match expected {
       :written(mesh, report) => {
         expect result.exit_code == 0
@@ -547,6 +565,22 @@ test "a damaged file gets the plain version's answer or message" (seed: u32) wit
   if rng.chance(0.7) { scenes.damage(edit rng, edit scene.original) }
   if rng.chance(0.4) { scenes.damage(edit rng, edit scene.simplified) }
   compare_with_plain(scene, 4, 60.0)
+}
+
+test "with parts, both outputs are the plain version's" (seed: u32, bones: BoneLimit)
+    with scenarios {
+  var rng = random.new(seed)
+  scene = scenes.generate(edit rng, rng.between(2, 14))
+  distance: Distance? = if rng.chance(0.3) { 1e30 } else { none }
+  compare_with_plain(scene, bones, F64(rng.between(15, 90)), scenes.part_name, distance)
+}
+
+test "with parts, a damaged file gets the plain version's answer" (seed: u32) with scenarios {
+  var rng = random.new(seed)
+  var scene = scenes.generate(edit rng, rng.between(2, 6))
+  if rng.chance(0.6) { scenes.damage(edit rng, edit scene.original) }
+  if rng.chance(0.6) { scenes.damage(edit rng, edit scene.simplified) }
+  compare_with_plain(scene, 4, 60.0, scenes.part_name)
 }
 
 // This doesn't go by the plain version, which could have the same idea of what to replace.

@@ -1,21 +1,44 @@
 // Generates pairs of meshes in many layouts, to compare the program with its plain version on.
 import random { Rng }
 import vectors { vec3 }
+import ./plain/parts { Pair }
 import ./plain/writer
 import ./ply { Column, Element, Kind, Ply }
 import ./triangle { Vector }
 
 pub const prop_materials: [Int] = [7, 5]
 
-pub data Scene { original: List<u8>, simplified: List<u8> }
+// The face property that both meshes have their parts in.
+pub const part_name = "limb"
+
+pub data Scene { original: List<u8>, simplified: List<u8>, pairs: List<Pair> }
 
 // The original is two wavy sheets, back to back, with one prop listed before them and one after.
 // The simplified mesh lies near them. It has seams, loose pieces, and patches that are too far away
 // or face the wrong way.
 pub fn generate(edit rng: Rng, side: Size) -> Scene {
   unit = pick(edit rng, [1.0, 1.0, 250.0, 1e-20, 1e20])
-  original = original(edit rng, side, unit)
-  Scene { original, simplified: simplified(edit rng, side / 2 + 2, unit) }
+  numbers =
+    List.filled_by(pick(edit rng, [1, 2, 3, 5, 30]), _ => rng.below(1 << rng.between(3, 16)))
+  (old_file, from) = original(edit rng, side, unit, numbers)
+  (new_file, to) = simplified(edit rng, side / 2 + 2, unit, numbers)
+  Scene { original: old_file, simplified: new_file, pairs: pairs_between(edit rng, from, to) }
+}
+
+// They nearly always fit the parts that the meshes have.
+fn pairs_between(edit rng: Rng, original: [Int], simplified: [Int]) -> List<Pair> {
+  var pairs = List<Pair>()
+  for to in Set.of(simplified) {
+    if original.has(to) and rng.chance(0.6) { continue }
+    for _ in 0..rng.between(1, 3) {
+      pairs.push(Pair { to, from: if rng.chance(0.1) { none } else { pick(edit rng, original) } })
+    }
+  }
+
+  if rng.chance(0.05) { pairs.push(Pair { to: rng.below(8), from: rng.below(8) }) }
+  rng.shuffle(edit pairs)
+  if rng.chance(0.1) { pairs.pop() }
+  pairs
 }
 
 // Changes, drops or repeats a few bytes, in the rows more often than in the header.
@@ -131,7 +154,22 @@ fn Sheets.vertices(self, edit rng: Rng, unit: F64) -> Element {
   vertices
 }
 
-fn Sheets.encode(take self, edit rng: Rng, take vertices: Element) -> List<u8> {
+// The parts are bands, with none, some or all of the faces in a part at random.
+fn Sheets.parts(self, edit rng: Rng, numbers: [Int]) -> List<Int> {
+  strays = pick(edit rng, [0.0, 0.0, 0.1, 1.0])
+  @faces.map(face => {
+    band = (@points[face.corners[0]].y * F64(numbers.size)).to_int_clamped(0, numbers.size - 1)
+    if rng.chance(strays) { pick(edit rng, numbers) } else { numbers[band] }
+  })
+}
+
+// Returns the file, and each face's part, which is one of `numbers`.
+fn Sheets.encode(
+  take self,
+  edit rng: Rng,
+  take vertices: Element,
+  numbers: [Int],
+) -> (List<u8>, List<Int>) {
   if rng.chance(0.3) { rng.shuffle(edit @faces) }
   if rng.chance(0.3) { rng.shuffle(edit vertices.columns) }
   var indices = Column {
@@ -148,6 +186,10 @@ fn Sheets.encode(take self, edit rng: Rng, take vertices: Element) -> List<u8> {
   var faces = Element { name: "face", rows: @faces.size, columns: [indices] }
   kind = pick(edit rng, [Kind.uint8, :int32, :float32])
   add_column(edit faces, "material_index", kind, at => F64(@faces[at].material))
+  face_parts = @parts(edit rng, numbers)
+  part_kind = pick(edit rng, [Kind.uint16, :int32, :uint32, :float32, :float64])
+  add_column(edit faces, part_name, part_kind, at => F64(face_parts[at]))
+  if rng.chance(0.3) { rng.shuffle(edit faces.columns) }
 
   var notes = Element { name: "note", rows: rng.below(40) }
   add_column(edit notes, "mood", :int16, at => F64(3 - at))
@@ -155,14 +197,14 @@ fn Sheets.encode(take self, edit rng: Rng, take vertices: Element) -> List<u8> {
   if rng.chance(0.3) { rng.shuffle(edit elements) }
   comments = List.filled(rng.below(3), copy "comment TextureFile hero.png".bytes)
   if rng.chance(0.5) {
-    return writer.encode(Ply { format: :binary, comments, elements })
+    return (writer.encode(Ply { format: :binary, comments, elements }), face_parts)
   }
 
   text = writer.encode(Ply { format: :ascii, comments, elements })
-  text.replace("\n", pick(edit rng, ["\n", "\n", " \r\n", "\n \n"]))
+  (text.replace("\n", pick(edit rng, ["\n", "\n", " \r\n", "\n \n"])), face_parts)
 }
 
-fn original(edit rng: Rng, side: Size, unit: F64) -> List<u8> {
+fn original(edit rng: Rng, side: Size, unit: F64, numbers: [Int]) -> (List<u8>, List<Int>) {
   var sheets = Sheets {}
   sheets.add(edit rng, 2, vec3(0.3, 0.0, 0.004), 0.4, prop_materials[1])
   sheets.add(edit rng, side, vec3(0.0, 0.0, 0.0), 1.0, 0)
@@ -189,10 +231,10 @@ fn original(edit rng: Rng, side: Size, unit: F64) -> List<u8> {
     })
   }
 
-  sheets.encode(edit rng, vertices)
+  sheets.encode(edit rng, vertices, numbers)
 }
 
-fn simplified(edit rng: Rng, side: Size, unit: F64) -> List<u8> {
+fn simplified(edit rng: Rng, side: Size, unit: F64, numbers: [Int]) -> (List<u8>, List<Int>) {
   var sheets = Sheets {}
   sheets.add(edit rng, side, vec3(0.0, 0.0, 0.004), 1.0, 0)
   front = sheets.points.size
@@ -227,5 +269,5 @@ fn simplified(edit rng: Rng, side: Size, unit: F64) -> List<u8> {
     if rng.chance(0.5) { add_anything(edit rng, edit vertices, name) }
   }
 
-  sheets.encode(edit rng, vertices)
+  sheets.encode(edit rng, vertices, numbers)
 }

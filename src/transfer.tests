@@ -1,7 +1,8 @@
 import random
 import vectors { vec3 }
 import ./capes { Cape, Sheet }
-import ./pairs { Pairing }
+import ./pairs { Pair, Pairing }
+import ./parts { Part }
 import ./plain/geometry as plain
 import ./ply { Invalid }
 import ./samples
@@ -272,15 +273,19 @@ test "direct transfers match a plain search, and nothing else gets in" (
 
 type Outcome = finished(List<Finished>) | refused(Text) | nothing_matched
 
-fn outcome(scene: scenes.Scene, block_size: source.BlockSize) -> Outcome {
+fn outcome(scene: scenes.Scene, block_size: source.BlockSize, has_parts: Bool) -> Outcome {
+  given =
+    scene.pairs.map(pair => Pair { to: Part(pair.to), from: pair.from.map(from => Part(from)) })
+  pairing: Pairing? = if has_parts { Pairing.new(scenes.part_name.bytes, given) } else { none }
   from = Original.read(
     Source.of(scene.original, block_size),
     scenes.prop_materials,
+    pairing?.property,
   ) catch Invalid(e) {
     return :refused(e.message)
   }
 
-  to = Simplified.from_ply(samples.blocks(scene.simplified, block_size))
+  to = Simplified.from_ply(samples.blocks(scene.simplified, block_size), pairing)
   finished = run(from, to, Limits {
     bones: 4,
     distance: none,
@@ -297,5 +302,8 @@ test "it makes no difference where the meshes are cut into blocks" (seed: u32) {
   var rng = random.new(seed)
   var scene = scenes.generate(edit rng, rng.between(2, 14))
   if rng.chance(0.4) { scenes.damage(edit rng, edit scene.original) }
-  expect outcome(scene, 1 + rng.below(1 << rng.between(5, 13))) == outcome(scene, 1 << 20)
+  block_size = 1 + rng.below(1 << rng.between(5, 13))
+  for has_parts in [false, true] {
+    expect outcome(scene, block_size, has_parts) == outcome(scene, 1 << 20, has_parts)
+  }
 }

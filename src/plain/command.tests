@@ -3,6 +3,7 @@
 // byte for byte.
 import ./meshes { Original, Simplified }
 import ./outputs { Inspection }
+import ./parts { Pairing }
 import ./reader
 import ./transfer { Limits }
 import ./writer
@@ -13,12 +14,28 @@ pub type Outcome =
   | bad_simplified(Text)
   | nothing_matched
 
-pub fn run(original: [u8], simplified: [u8], excluded: [Int], limits: Limits) -> Outcome {
+pub fn run(
+  original: [u8],
+  simplified: [u8],
+  excluded: [Int],
+  limits: Limits,
+  pairing: Pairing?,
+) -> Outcome {
+  (property, pairs) = (pairing?.property, pairing?.pairs else [])
   original_file = reader.parse(original) catch e { return :bad_original(e.message) }
-  from = Original.from_ply(original_file, excluded) catch e { return :bad_original(e.message) }
+  from = Original.from_ply(original_file, excluded, property) catch e {
+    return :bad_original(e.message)
+  }
+
   var file = reader.parse(simplified) catch e { return :bad_simplified(e.message) }
-  to = Simplified.from_ply(file) catch e { return :bad_simplified(e.message) }
-  finished = transfer.run(from, to, limits) catch _ { return :nothing_matched }
+  to = Simplified.from_ply(file, property) catch e { return :bad_simplified(e.message) }
+  match parts.missing(pairs, from.face_parts, to.face_parts) {
+    some(:from_original(message)) => return :bad_original(message)
+    some(:from_simplified(message)) => return :bad_simplified(message)
+    none => {}
+  }
+
+  finished = transfer.run(from, to, limits, pairing) catch _ { return :nothing_matched }
 
   inspection = Inspection.of(to, finished)
   edit vertices = file.element("vertex") catch _ { panic("the vertices have been read") }

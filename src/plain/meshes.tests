@@ -4,6 +4,7 @@ import /src/ply { Column, Element, Invalid, Ply }
 import /src/triangle { Corners, Position, Spot, Triangle, Vector }
 import ./blending { Detail }
 import ./geometry
+import ./parts
 
 pub data Hit { corners: Corners, spot: Spot }
 
@@ -94,19 +95,26 @@ pub type Original {
   pub positions: List<Position>,
   pub allowed: List<Corners>,
   pub excluded: List<Corners>,
+  pub allowed_parts: List<Int>,  // One for each allowed triangle.
+  pub face_parts: List<Int>,
   channels: List<read Column>,  // There are none, three or four.
   slots: List<Slot>,
 }
 
-pub fn Original.from_ply(file: Ply, excluded_materials: [Int]) -> Original {
+pub fn Original.from_ply(file: Ply, excluded_materials: [Int], property: Text?) -> Original {
+  faces = file.element("face")
+  if property is some(name) { _ = faces.required(name) }
   (shape, triangle_faces) = Mesh.from_ply(file, false)
+  face_parts = property.map(name => parts.of_faces(faces.required(name), faces.rows)) else []
   Mesh { positions, triangles } = take shape
-  is_excluded = excluded_faces(file.element("face"), excluded_materials)
+  is_excluded = excluded_faces(faces, excluded_materials)
   var allowed = List<Corners>(), excluded = List<Corners>(), used = List<Corners>()
+  var allowed_parts = List<Int>()
   for at, corners in triangles {
     if not is_excluded[triangle_faces[at]] { used.push(corners) }
     if not has_area(Triangle.at(positions, corners)) { continue }
     if is_excluded[triangle_faces[at]] { excluded.push(corners) } else { allowed.push(corners) }
+    allowed_parts.grow_to(allowed.size, face_parts.get(triangle_faces[at]) else 0)
   }
 
   if allowed.is_empty() {
@@ -118,6 +126,8 @@ pub fn Original.from_ply(file: Ply, excluded_materials: [Int]) -> Original {
     positions,
     allowed,
     excluded,
+    allowed_parts,
+    face_parts,
     channels: color_channels(vertices),
     slots: bone_slots(vertices),
   }
@@ -238,21 +248,28 @@ pub fn Original.detail_at(self, hit: Hit) -> Detail {
 
 // The vertices at one position. A texture seam or a hard edge has several, which belong together
 // though no face joins them.
-pub data Site { position: Position, vertices: List<Size> = [], neighbors: List<Size> = [] }
+pub data Site {
+  position: Position,
+  vertices: List<Size> = [],
+  neighbors: List<Size> = [],
+  parts: List<Int> = [],
+}
 
 pub data Vertex {
   site: Size,
   normal: Vector?,  // Its length is 1. A vertex in no face, for instance, may have none.
 }
 
-pub data Simplified { vertices: List<Vertex>, sites: List<Site> }
+pub data Simplified { vertices: List<Vertex>, sites: List<Site>, face_parts: List<Int> = [] }
 
 pub fn Simplified.position(self, vertex: Size) -> Position {
   @sites[@vertices[vertex].site].position
 }
 
-pub fn Simplified.from_ply(file: Ply) -> Simplified {
-  (shape, _) = Mesh.from_ply(file, true)
+pub fn Simplified.from_ply(file: Ply, property: Text?) -> Simplified {
+  faces = file.element("face")
+  if property is some(name) { _ = faces.required(name) }
+  (shape, triangle_faces) = Mesh.from_ply(file, true)
   var simplified = welded(shape)
   rows = file.element("vertex")
   if rows.columns.any(column => column.name is "nx" | "ny" | "nz") {
@@ -262,6 +279,16 @@ pub fn Simplified.from_ply(file: Ply) -> Simplified {
   }
 
   if simplified.vertices.any(vertex => vertex.normal is none) { simplified.add_normals(shape) }
+  if property is some(name) {
+    simplified.face_parts = parts.of_faces(faces.required(name), faces.rows)
+    for at, corners in shape.triangles {
+      part = simplified.face_parts[triangle_faces[at]]
+      for corner in corners {
+        simplified.sites[simplified.vertices[corner].site].parts.push(part)
+      }
+    }
+  }
+
   simplified
 }
 

@@ -2,6 +2,7 @@
 import /src/triangle { Cone, Corners, Position, Triangle, Vector }
 import ./blending { BoneLimit, Detail, Skin }
 import ./meshes { Hit, Original, Simplified, Site }
+import ./parts { Pair, Pairing }
 
 pub type Distance = F64 where it > 0.0, "has to be above 0"
 pub type Degrees = F64 where 0.0 < it <= 90.0, "has to be above 0, and at most 90"
@@ -12,7 +13,7 @@ pub data Limits { bones: BoneLimit, distance: Distance?, degrees: Degrees }
 const default_reach = 0.02
 
 // Why a vertex has no direct transfer.
-pub type Doubt = no_normal | too_far | faces_away | excluded
+pub type Doubt = no_normal | too_far | faces_away | excluded | other_part
 
 pub type Origin = direct(distance: F64) | filled(Doubt) | detached(Doubt)
 
@@ -26,18 +27,24 @@ pub data Finished {
 // Not one vertex is within `reach` of a compatible surface, so there's nothing to fill from.
 pub data NothingMatched { reach: F64 }
 
-type Match = found(distance: F64, Detail) | doubtful(Doubt)
+// A direct transfer, and the part that it came from.
+data Known { detail: Detail, part: Int }
 
-pub fn run(from: Original, to: Simplified, limits: Limits) -> List<Finished> {
-  surfaces = Surfaces.new(from, limits)
+type Match = found(distance: F64, Known) | doubtful(Doubt)
+
+pub fn run(from: Original, to: Simplified, limits: Limits, pairing: Pairing?) -> List<Finished> {
+  surfaces = Surfaces.new(from, limits, pairing is not none)
+  pairs = pairing?.pairs else []
   matches = List.filled_by(to.vertices.size, at => {
-    surfaces.match_for(from, to.position(at).to_f64(), to.vertices[at].normal)
+    surfaces.match_for(from, to.position(at).to_f64(), to.vertices[at].normal, part => {
+      parts.may_take(pairs, to.sites[to.vertices[at].site].parts, part)
+    })
   })
 
   known = to.sites.map(site => closest_detail(site.vertices, matches))
   if known.all(detail => detail is none) { fail NothingMatched { reach: surfaces.reach } }
 
-  filled = from_neighbors(to.sites, known)
+  filled = from_neighbors(to.sites, known, pairs)
   List.filled_by(to.vertices.size, at => {
     site = to.vertices[at].site
     finish(matches[at], filled.details[site], filled.is_detached[site], limits.bones)
@@ -76,49 +83,93 @@ fn diagonal(from: Original) -> F64 {
   (high.to_f64() - low.to_f64()).length()
 }
 
-data Surfaces { allowed: Soup, excluded: Soup, reach: F64, min_cosine: F64 }
+data Surfaces {
+  allowed: List<(Int, Soup)>,  // One for each part, in order.
+  excluded: Soup,
+  reach: F64,
+  min_cosine: F64,
+  has_parts: Bool,
+}
 
-fn Surfaces.new(from: Original, limits: Limits) -> Surfaces {
+fn Surfaces.new(from: Original, limits: Limits, has_parts: Bool) -> Surfaces {
+  allowed = Set.of(from.allowed_parts).keys().sorted().map(part => {
+    var soup = Soup { positions: from.positions, triangles: [] }
+    for at, corners in from.allowed {
+      if from.allowed_parts[at] == part { soup.triangles.push(corners) }
+    }
+
+    (part, soup)
+  })
+
   Surfaces {
-    allowed: Soup { positions: from.positions, triangles: from.allowed },
+    allowed,
     excluded: Soup { positions: from.positions, triangles: from.excluded },
     reach: limits.distance else (default_reach * diagonal(from)),
     min_cosine: limits.degrees.to_radians().cos(),
+    has_parts,
   }
 }
 
-fn Surfaces.match_for(self, from: Original, point: Vector, normal: Vector?) -> Match {
+// The closest allowed triangle in the parts that are wanted, and its part.
+fn Surfaces.closest(self, point: Vector, cone: Cone?, is_wanted: fn(Int) -> Bool) -> (Hit, Int)? {
+  found = @allowed.filter_map(((part, soup)) => {
+    if is_wanted(part) { soup.closest(point, cone, @reach).map(hit => (hit, part)) } else { none }
+  })
+
+  copy found.min_by(((hit, part)) => (hit.spot.distance_squared, hit.corners, part))
+}
+
+fn Surfaces.match_for(
+  self,
+  from: Original,
+  point: Vector,
+  normal: Vector?,
+  may_take: fn(Int) -> Bool,
+) -> Match {
   cone = Cone { normal: normal else return :doubtful(:no_normal), min_cosine: @min_cosine }
-  hit = @allowed.closest(point, cone, @reach) else return :doubtful(@doubt_at(point))
+  (hit, part) = @closest(point, cone, may_take)
+    else return :doubtful(if @has_parts { @doubt_among(point, may_take) } else { @doubt_at(point) })
 
   // This asks the corners that are about to be blended, and not the search's copy of them.
   if not Triangle.at(from.positions, hit.corners).faces(cone) {
     panic("the search returned a triangle that faces away")
   }
 
-  :found(hit.spot.distance_squared.sqrt(), from.detail_at(hit))
+  :found(hit.spot.distance_squared.sqrt(), Known { detail: from.detail_at(hit), part })
 }
 
 // Blames the closest surface within reach, if there is one.
 fn Surfaces.doubt_at(self, point: Vector) -> Doubt {
-  turned = @allowed.closest(point, none, @reach)
+  turned = @closest(point, none, _ => true)?.0
   reach = turned.map(hit => hit.spot.distance_squared.sqrt()) else @reach
   if @excluded.closest(point, none, reach) is not none { return :excluded }
   if turned is none { :too_far } else { :faces_away }
 }
 
+// The same with parts. Of surfaces that are as close, the first that's listed takes the blame.
+fn Surfaces.doubt_among(self, point: Vector, may_take: fn(Int) -> Bool) -> Doubt {
+  suspects: List<(Doubt, Hit?)> = [
+    (:excluded, @excluded.closest(point, none, @reach)),
+    (:other_part, @closest(point, none, part => not may_take(part))?.0),
+    (:faces_away, @closest(point, none, may_take)?.0),
+  ]
+
+  in_reach = suspects.filter_map(((doubt, hit)) => hit.map(it => (doubt, it.spot.distance_squared)))
+  in_reach.sorted_by(suspect => suspect.1).first()?.0 else :too_far
+}
+
 // A site's best direct transfer stands for it when other vertices are filled.
-fn closest_detail(vertices: [Size], matches: [Match]) -> Detail? {
+fn closest_detail(vertices: [Size], matches: [Match]) -> Known? {
   closest = try vertices.min_by(at => {
     if matches[at] is :found(distance, _) { distance } else { F64.infinity() }
   })
 
-  if matches[closest] is :found(_, detail) { detail } else { none }
+  if matches[closest] is :found(_, known) { known } else { none }
 }
 
 fn finish(own: Match, at_site: Detail, is_detached: Bool, limit: BoneLimit) -> Finished {
   match own {
-    :found(distance, detail) => Finished.of(:direct(distance), detail, limit)
+    :found(distance, known) => Finished.of(:direct(distance), known.detail, limit)
     :doubtful(doubt) if is_detached => Finished.of(:detached(doubt), at_site, limit)
     :doubtful(doubt) => Finished.of(:filled(doubt), at_site, limit)
   }
@@ -140,18 +191,18 @@ pub data Filled {
 }
 
 // `known` has an entry for each site, and those that aren't none are kept as they are.
-pub fn from_neighbors(sites: [Site], take known: List<Detail?>) -> Filled {
+fn from_neighbors(sites: [Site], known: [Known?], pairs: [Pair]) -> Filled {
   require known.size == sites.size
   require known.any(detail => detail is not none)
 
-  var details = known, gaps = List<Size>(), anchors = List<Size>()
+  var details = known.map(each => each?.detail), gaps = List<Size>(), anchors = List<Size>()
   for at, detail in details {
     if detail is none { gaps.push(at) } else { anchors.push(at) }
   }
 
   spread_inward(sites, anchors, edit details)
   is_detached = details.map(detail => detail is none)
-  if is_detached.has(true) { copy_closest(sites, anchors, edit details) }
+  if is_detached.has(true) { copy_closest(sites, anchors, known, pairs, edit details) }
 
   // Each ring only saw the one outside it, which leaves a crease where two sides meet.
   gaps.retain(at => not sites[at].neighbors.is_empty())
@@ -179,12 +230,22 @@ fn spread_inward(sites: [Site], anchors: [Size], edit details: [Detail?]) {
 }
 
 // A loose piece, such as a button, has no neighbors but the anchors that are near it in space.
-fn copy_closest(sites: [Site], anchors: [Size], edit details: [Detail?]) {
-  points = anchors.map(at => [u32(at); 3])
-  index = Soup { positions: sites.map(site => site.position), triangles: points }
+fn copy_closest(
+  sites: [Site],
+  anchors: [Size],
+  known: [Known?],
+  pairs: [Pair],
+  edit details: [Detail?],
+) {
+  positions = sites.map(site => site.position)
   copies = List.filled_by(sites.size, at => {
     if details[at] is not none { return none }
-    index.closest(sites[at].position.to_f64(), none, F64.infinity())
+    suitable = anchors.filter(anchor => {
+      known[anchor] is some(source) and parts.may_take(pairs, sites[at].parts, source.part)
+    })
+
+    points = (if suitable.is_empty() { anchors } else { suitable }).map(anchor => [u32(anchor); 3])
+    Soup { positions, triangles: points }.closest(sites[at].position.to_f64(), none, F64.infinity())
   })
 
   for at, found in copies {
