@@ -1,9 +1,10 @@
 """Makes a sculpted character and a simplified one, to time the program on.
 
-    python3 slow/character.py FOLDER [--scale S] [--shuffle] [--no-normals]
+    python3 slow/character.py FOLDER [--scale S] [--shuffle] [--no-normals] [--parts]
 
 FOLDER gets original.ply and simple.ply in binary, and original.txt.ply and simple.txt.ply as text.
 At scale 1 they have about 9 million triangles and 400,000 vertices. Run with `--exclude 7`.
+With --parts, both are cut into 200 bands, which the face property `part` numbers.
 """
 import argparse
 import math
@@ -14,6 +15,7 @@ from math import cos, sin, tau
 
 SKIN, CLOTH, PROP = 0, 1, 7
 ORIGINAL_SPACING, SIMPLE_SPACING = 0.000905, 0.00308  # In meters.
+BANDS = 200
 
 
 def unit(v):
@@ -85,6 +87,13 @@ def oriented(part, faces):
     return faces if isinstance(part, Tube) else ((a, c, b) for a, b, c in faces)
 
 
+def banded(faces, number, columns, rows, top=0):
+    """Adds its band to each face of the part with this number. The faces start at row `top`."""
+    count = len(parts())
+    first, end = BANDS * number // count, BANDS * (number + 1) // count
+    return [(*face, first + (end - first) * (top + at // (2 * columns)) // rows) for at, face in enumerate(faces)]
+
+
 def wrinkle(x, y, z):
     return (0.0008 * sin(90 * x + 40 * y) * sin(110 * y + 70 * z)
             + 0.00012 * sin(900 * x + 500 * z) * sin(800 * y - 300 * z))
@@ -99,11 +108,12 @@ def slots(part, u, v):
     return [n for pull, bone in pulls for n in (bone, pull / total)] + [0, 0] * (6 - len(pulls))
 
 
-def original(scale):
+def original(scale, has_bands):
     vertices, faces = [], []
-    for part in parts():
+    for number, part in enumerate(parts()):
         rows, columns = grid_size(part, ORIGINAL_SPACING / scale ** 0.5)
-        faces += [(3, *face, part.material) for face in oriented(part, grid_faces(len(vertices), rows, columns))]
+        own = [(3, *face, part.material) for face in oriented(part, grid_faces(len(vertices), rows, columns))]
+        faces += banded(own, number, columns, rows) if has_bands else own
         for i in range(rows + 1):
             for j in range(columns + 1):
                 u, v = i / rows, j / columns
@@ -115,10 +125,10 @@ def original(scale):
     return vertices, faces
 
 
-def simplified(scale, has_normals):
+def simplified(scale, has_normals, has_bands):
     """Each part is cut into islands of 48 rows. A few patches stick far out, or face inward."""
     vertices, faces, rng = [], [], random.Random(1)
-    for part in parts():
+    for number, part in enumerate(parts()):
         rows, columns = grid_size(part, SIMPLE_SPACING / scale ** 0.5)
         points = {}
         for i in range(rows + 1):
@@ -136,7 +146,8 @@ def simplified(scale, has_normals):
                 points[i, j] = (*point, *(normal if has_normals else ()), u, v)
         for top in range(0, rows, 48):
             bottom = min(top + 48, rows)
-            faces += [(3, *face) for face in oriented(part, grid_faces(len(vertices), bottom - top, columns))]
+            own = [(3, *face) for face in oriented(part, grid_faces(len(vertices), bottom - top, columns))]
+            faces += banded(own, number, columns, rows, top) if has_bands else own
             vertices += [points[i, j] for i in range(top, bottom + 1) for j in range(columns + 1)]
     return vertices, faces
 
@@ -166,15 +177,17 @@ def save(stem, properties, face_properties, vertices, faces):
                 file.writelines(line % row if form == "ascii" else pack(*row) for row in rows)
 
 
-def make(folder, scale=1.0, shuffle=False, has_normals=True):
+def make(folder, scale=1.0, shuffle=False, has_normals=True, has_bands=False):
     os.makedirs(folder, exist_ok=True)
     order = shuffled if shuffle else lambda *mesh: mesh
     floats = ["x", "y", "z"] + ["nx", "ny", "nz"] * has_normals + ["s", "t"]
-    save(f"{folder}/simple", [f"float {name}" for name in floats], [], *order(*simplified(scale, has_normals)))
+    band = ["uchar part"] * has_bands
+    save(f"{folder}/simple", [f"float {name}" for name in floats], band,
+         *order(*simplified(scale, has_normals, has_bands)))
 
     properties = ["float x", "float y", "float z", "uchar red", "uchar green", "uchar blue", "uchar alpha"]
     properties += [each for k in range(6) for each in (f"ushort bone{k}", f"float weight{k}")]
-    save(f"{folder}/original", properties, ["uchar material_index"], *order(*original(scale)))
+    save(f"{folder}/original", properties, ["uchar material_index"] + band, *order(*original(scale, has_bands)))
 
 
 if __name__ == "__main__":
@@ -183,5 +196,6 @@ if __name__ == "__main__":
     parser.add_argument("--scale", type=float, default=1.0)
     parser.add_argument("--shuffle", action="store_true", help="put the rows in a random order")
     parser.add_argument("--no-normals", action="store_true")
+    parser.add_argument("--parts", action="store_true", help="cut both meshes into 200 parts")
     options = parser.parse_args()
-    make(options.folder, options.scale, options.shuffle, not options.no_normals)
+    make(options.folder, options.scale, options.shuffle, not options.no_normals, options.parts)

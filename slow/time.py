@@ -1,9 +1,10 @@
 #!/usr/bin/env python3
 """Times builds of the program on a character, in turns, and checks that they write the same bytes.
 
-    python3 slow/time.py FOLDER PROGRAM... [--runs N]
+    python3 slow/time.py FOLDER PROGRAM... [--runs N] [--parts]
 
 If FOLDER is missing, character.py makes it first, which takes a minute and 1.2 GB of disk.
+With --parts, it's made in 200 parts, and the programs are told to keep to them.
 """
 import argparse
 import hashlib
@@ -17,10 +18,12 @@ parser = argparse.ArgumentParser()
 parser.add_argument("folder")
 parser.add_argument("programs", nargs="+")
 parser.add_argument("--runs", type=int, default=7)
+parser.add_argument("--parts", action="store_true")
 options = parser.parse_args()
 folder = options.folder
 if not os.path.exists(folder):
-    subprocess.run([sys.executable, os.path.join(os.path.dirname(__file__), "character.py"), folder], check=True)
+    maker = os.path.join(os.path.dirname(__file__), "character.py")
+    subprocess.run([sys.executable, maker, folder] + ["--parts"] * options.parts, check=True)
 
 
 def run(program, suffix):
@@ -28,7 +31,8 @@ def run(program, suffix):
     outputs = [f"{folder}/out.ply", f"{folder}/out.csv"]
     start = time.monotonic()
     child = subprocess.Popen([program, f"{folder}/original{suffix}", f"{folder}/simple{suffix}", "--exclude", "7",
-                              "--out", outputs[0], "--report", outputs[1]], stdout=subprocess.DEVNULL)
+                              "--out", outputs[0], "--report", outputs[1]] + ["--parts", "part"] * options.parts,
+                             stdout=subprocess.DEVNULL)
     _, status, usage = os.wait4(child.pid, 0)
     seconds = time.monotonic() - start
     assert status == 0, program
