@@ -2,7 +2,6 @@
 //
 // Triangles that are together in a file are nearly always together in space, so they're taken as
 // they come. Only the strays, for which that isn't so, have to be sorted.
-import masks
 import parallel
 import ./bounds { Bounds, greater, squared }
 import ./curve { Curve }
@@ -129,13 +128,7 @@ pub inline fn Page.chosen(self, leaf: Size, choice: Choice) -> u64 {
 
   claim result <= 0xffff
 
-  if choice is :all { return 0xffff }
-  parts = @parts_in(leaf)
-  if parts == [parts[0]; lanes] {
-    return if choice.has(parts[0]) { 0xffff } else { 0 }
-  }
-
-  masks.bitmask_x16(lane => choice.has(parts[lane]))
+  if choice is :all { 0xffff } else { choice.bits_for(@parts_in(leaf)) }
 }
 
 inline fn Page.corners(self, leaf: Size, lane: Lane) -> Corners {

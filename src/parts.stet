@@ -1,4 +1,6 @@
 // The body parts that faces belong to, and which of them a vertex may take from.
+import masks
+import ./packet { lanes }
 
 // If the meshes aren't cut into parts, every face's is 0.
 pub type Part = u16
@@ -21,6 +23,17 @@ pub inline fn PartSet.has(self, part: Part) -> Bool {
   claim result == @members.has(part)
 
   @members.get(@members.partition_point(member => member < part)) == part
+}
+
+// A bit for each of the parts that it has.
+inline fn PartSet.bits_for(self, parts: [Part; lanes]) -> u16 {
+  claim every lane, part in parts { has_bit(u64(result), lane) == @members.has(part) }
+
+  if @members.size > 4 * lanes { return masks.bitmask_x16(lane => @has(parts[lane])) }
+
+  var bits: u16 = 0
+  for member in @members { bits |= masks.bitmask_x16(lane => parts[lane] == member) }
+  bits
 }
 
 fn PartSet.meets(self, other: PartSet) -> Bool {
@@ -52,6 +65,16 @@ pub inline fn Choice.has(self, part: Part) -> Bool {
     :all => true
     :only(set) => set.has(part)
     :all_but(set) => not set.has(part)
+  }
+}
+
+pub inline fn Choice.bits_for(self, parts: [Part; lanes]) -> u16 {
+  claim every lane, part in parts { has_bit(u64(result), lane) == @includes(part) }
+
+  match self {
+    :all => 0xffff
+    :only(set) => set.bits_for(parts)
+    :all_but(set) => ~set.bits_for(parts)
   }
 }
 

@@ -1,3 +1,5 @@
+import arrays
+
 // Small numbers, so that two lists often have some in common.
 type Few = List<Small> where it.size <= 8
 type Small = Part where it < 12
@@ -18,4 +20,15 @@ test "a choice has just the parts that it says" (chosen: Few, asked: Few) {
   expect Choice.all.has_any(others) != asked.is_empty()
   expect Choice.only(set).has_any(others) == asked.any(part => chosen.has(part))
   expect Choice.all_but(set).has_any(others) != asked.all(part => chosen.has(part))
+}
+
+// A small set is compared with all the lanes at once, and a large one is searched.
+test "a choice gives each lane's bit, however large its set is" (parts: [u8; lanes], size: u8) {
+  set = PartSet.of(List.filled_by(size / 2, at => Part(2 * at)))
+  row = arrays.map(parts, part => Part(part))
+  for lane, part in row {
+    is_member = part % 2 == 0 and part / 2 < size / 2
+    expect (((Choice.only(set).bits_for(row) >> lane) & 1) == 1) == is_member
+    expect (((Choice.all_but(set).bits_for(row) >> lane) & 1) == 1) != is_member
+  }
 }

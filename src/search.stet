@@ -3,6 +3,7 @@
 // The tree's F32s only rule triangles out. Those that are left are measured exactly, so the answer
 // doesn't depend on the shape of the tree.
 import masks
+import cpu/simd512
 import ./bounds { Bounds, lesser, squared }
 import ./facets { Facet }
 import ./leaves { page_leaves }
@@ -194,6 +195,7 @@ simd fn Surface.descend(self, node: Size, edit descent: Descent) {
     if target.is_below(node) { not target.beats(descent.best) }
   }
 
+  simd512.enable()
   if not @tree.leads_to(node, descent.query.choice) { return }
 
   scale = 1.0 / descent.radius
@@ -238,6 +240,7 @@ simd fn Surface.visit(self, leaf: Leaf, edit descent: Descent) {
     if target.passes_leaf(leaf) { not target.beats(descent.best) }
   }
 
+  simd512.enable()
   page = @tree.page(leaf)
   var left = page.chosen(leaf % page_leaves, descent.query.choice)
   if left == 0 { return }

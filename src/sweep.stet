@@ -7,6 +7,7 @@ part proofs/sweep
 
 import masks
 import vectors { vec3 }
+import cpu/simd512
 import ./bounds { Bounds, squared }
 import ./facets { Facet }
 import ./leaves { page_leaves }
@@ -181,7 +182,7 @@ simd fn Sweep.search_within(edit self, aims: [Aim], edit best: [Best; lanes]) ->
     if @is_left(goal, aims, best) { goal.target.is_within(radii[goal.query]) }
   }
 
-  @plan_rest(radii, radius)
+  @plan_rest(aims, radii, radius)
   @visit_planned(aims, probes)
   prove every goal: Goal {
     if @is_left(goal, aims, best) { goal.is_in_rows(@visits, @distances) }
@@ -429,7 +430,7 @@ inline fn Sweep.plan_nearest(edit self, probes: [Probe; lanes], radius: F32) {
   }
 }
 
-inline fn Sweep.plan_rest(edit self, radii: Row, radius: F32) {
+inline fn Sweep.plan_rest(edit self, aims: [Aim], radii: Row, radius: F32) {
   claim (old @visits).is_prefix_of(@visits)
   claim every goal: Goal {
     if identical(goal.target.surface, @surface)
@@ -472,7 +473,10 @@ inline fn Sweep.plan_rest(edit self, radii: Row, radius: F32) {
 
       lane = masks.first_set_bit(left)
       left = masks.clear_first_set_bit(left)
-      @visits.push(Visit { leaf: twig.leaves[lane], query: pair.query })
+      leaf = twig.leaves[lane]
+      if @surface.tree.page(leaf).chosen(leaf % page_leaves, aims[pair.query].choice) != 0 {
+        @visits.push(Visit { leaf, query: pair.query })
+      }
     }
   }
 }
@@ -541,6 +545,7 @@ simd fn Sweep.measure_candidates(edit self, aims: [Aim], edit best: [Best; lanes
   claim @is_like(old self) and @improves(aims, old best, best)
   claim every each in old @candidates { @is_measured(each, aims, best) }
 
+  simd512.enable()
   count = @candidates.size
   @candidates.grow_to(count.round_up(lanes), @candidates.last() else return)
   for first in 0..count by lanes {
