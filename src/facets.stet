@@ -4,7 +4,17 @@ import ./triangle { Corners }
 
 pub data Facet { corners: Corners, part: Part = 0 }
 
-pub Facet is Ordered
+// Its corners and then its part, as the digits of one number.
+pub spec fn Facet.rank(self) -> Int {
+  ((Int(@corners[0]) * (1 << 32) + @corners[1]) * (1 << 32) + @corners[2]) * (1 << 16) + @part
+}
+
+// Of two that are exactly as close, the one that precedes the other is the source.
+pub inline fn Facet.precedes(self, other: Facet) -> Bool {
+  claim result == (@rank() < other.rank())
+
+  @corners < other.corners or (@corners == other.corners and @part < other.part)
+}
 
 // The parts have a list of their own, so that a mesh that isn't cut into any pays nothing for them.
 pub type Facets {
@@ -23,6 +33,27 @@ pub fn Facets.with_room_for(count: Size) -> Facets {
   var corners = List<Corners>()
   corners.reserve_exact(count)
   Facets.of(corners)
+}
+
+pub inline fn Facets.made_by(count: Size, facet_at: pure fn(Size) -> Facet) -> Facets {
+  claim every facet: Facet {
+    if result.has(facet) {
+      any at in 0..count { facet_at(at) == facet }
+    }
+  }
+
+  var made = Facets.with_room_for(count)
+  for at in 0..count {
+    invariant every facet: Facet {
+      if made.has(facet) {
+        any done in 0..at { facet_at(done) == facet }
+      }
+    }
+
+    made.push(facet_at(at))
+  }
+
+  made
 }
 
 pub inline fn Facets.size(self) -> Size { @corners.size }

@@ -221,8 +221,7 @@ pub inline fn Leaves.of_neighbors(
 
   parts = parallel.filled_by(count.ceil_div(page_triangles), number => {
     first = number * page_triangles
-    var run = Facets.with_room_for(page_triangles)
-    for at in first..min(first + page_triangles, count) { run.push(facet_at(at)) }
+    run = Facets.made_by(min(count - first, page_triangles), at => facet_at(first + at))
     Leaves.of_run(positions, run)
   })
 

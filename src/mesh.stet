@@ -1,6 +1,7 @@
 // The shape of a mesh, from the rows of a PLY file.
 import parallel
 import vectors { vec3 }
+import ./facets { Facet, Facets }
 import ./parts { Part }
 import ./ply { Blocks, Column, Element, Invalid }
 import ./points { Points }
@@ -111,13 +112,28 @@ pub inline fn Triangles.face_of(self, triangle: Size) -> Size {
   if @faces is some(faces) { faces[triangle] } else { triangle }
 }
 
-// Gives each triangle its face's part. If `parts` is empty, so is the result.
-pub fn Triangles.parts_from(self, parts: [Part]) -> List<Part> {
-  if not parts.is_empty() and @faces is some(faces) {
-    faces.map(face => parts[face])
-  } else {
-    parts
+// `parts` has one for each face, or none if they're all 0.
+pub spec fn Triangles.part_at(self, triangle: Int, parts: [Part]) -> Part {
+  parts.get(@face_at(triangle)) else 0
+}
+
+pub inline fn Triangles.part_of(self, triangle: Size, parts: [Part]) -> Part {
+  claim result == @part_at(triangle, parts)
+
+  if parts.is_empty() { 0 } else { parts[@face_of(triangle)] }
+}
+
+pub fn Triangles.into_facets(take self, parts: [Part]) -> Facets {
+  claim every facet: Facet {
+    every at: Int {
+      if result.has_at(at, facet) {
+        at < @corners.size and @corners[at] == facet.corners and facet.part == @part_at(at, parts)
+      }
+    }
   }
+
+  own = List.filled_by(if parts.is_empty() { 0 } else { @corners.size }, at => @part_of(at, parts))
+  Facets.of(take @corners, own)
 }
 
 // Where a quad is usually cut from.

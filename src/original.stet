@@ -203,7 +203,7 @@ spec fn is_allowed(
 ) -> Bool {
   any at, each in triangles.corners {
     each == facet.corners
-      and facet.part == (parts.get(triangles.face_at(at)) else 0)
+      and facet.part == triangles.part_at(at, parts)
       and not has_one_of(triangles.face_at(at), materials, excluded_materials)
   }
 }
@@ -239,16 +239,11 @@ fn Faces.of(
 
       material = materials[triangles.face_of(at)]
       is_excluded = excluded_materials.any(wanted => F64(wanted) == material)
-      facet = Facet {
-        corners,
-        part: if parts.is_empty() { 0 } else { parts[triangles.face_of(at)] },
-      }
-
+      facet = Facet { corners, part: triangles.part_of(at, parts) }
       if is_excluded { excluded.push(facet) } else { allowed.push(facet) }
     }
   } else {
-    own_parts = triangles.parts_from(parts)
-    allowed = Facets.of(take triangles.corners, own_parts)
+    allowed = triangles.into_facets(parts)
   }
 
   Faces {

@@ -47,7 +47,7 @@ fn facets_in(tree: Tree) -> List<Facet> {
     }
   }
 
-  found.keys().sorted()
+  found.keys().sorted_by(facet => (facet.corners, facet.part))
 }
 
 test "faces are excluded by their material" {

@@ -19,10 +19,24 @@ pub type Pairing {
   pub readonly pairs: List<Pair>,
   by_part: Map<Part, List<Pair>>,
 }
-  claim @by_part == @pairs.group_by(pair => pair.to)
+  claim is_index_of(@by_part, @pairs)
+
+spec fn is_index_of(by_part: Map<Part, List<Pair>>, pairs: [Pair]) -> Bool {
+  (every pair in pairs { by_part.get(pair.to) is some(own) and own.has(pair) })
+    and every to, own in by_part {
+      own.size > 0 and every pair in own { pair.to == to and pairs.has(pair) }
+    }
+}
 
 pub fn Pairing.new(take property: Name, take pairs: List<Pair>) -> Pairing {
-  Pairing { property, by_part: pairs.group_by(pair => pair.to), pairs }
+  var by_part = Map<Part, List<Pair>>()
+  for at, pair in pairs {
+    invariant is_index_of(by_part, pairs[..at])
+
+    by_part.get_or_insert(pair.to, []).push(pair)
+  }
+
+  Pairing { property, pairs, by_part }
 }
 
 // A part that has pairs takes only from those, and one that has none from its own number.
@@ -42,15 +56,24 @@ pub fn Pairing.sources(self, own: [Part]) -> PartSet? {
   }
 
   var found = List<Part>()
-  for to in own {
-    if @by_part.get(to) is some(pairs) {
-      for pair in pairs { found.push(try pair.from) }
-    } else {
-      found.push(to)
+  for at, to in own {
+    invariant every from: Part {
+      found.has(from) == any done in own[..at] { takes(@pairs, done, from) }
     }
+
+    found.append(try @sources_of(to))
   }
 
   PartSet.of(found)
+}
+
+fn Pairing.sources_of(self, to: Part) -> List<Part>? {
+  claim every from: Part {
+    (result is none or (result is some(found) and found.has(from))) == takes(@pairs, to, from)
+  }
+
+  own = @by_part.get(to) else return [to]
+  if own.any(pair => pair.from is none) { none } else { own.filter_map(pair => pair.from) }
 }
 
 // A part that's missing is probably a typo, which would leave its vertices to be filled in.

@@ -37,7 +37,7 @@ pub spec fn Target.beats(self, best: Best) -> Bool {
   @query.accepts(@surface.positions.placed(@facet.corners), @facet.part)
     and @distance_squared() <= best.distance_squared
     and (@distance_squared() < best.distance_squared
-      or if best.hit is some(hit) { @facet < hit.facet })
+      or if best.hit is some(hit) { @facet.rank() < hit.facet.rank() })
 }
 
 // A search may have this radius before it has found anything closer.

@@ -46,17 +46,18 @@ pub spec fn Surface.improves(self, query: Query, before: Best, after: Best) -> B
       and identical(after.distance_squared, hit.spot.distance_squared)
       and after.distance_squared <= before.distance_squared
       and (after.distance_squared < before.distance_squared
-        or if before.hit is some(known) { not (known.facet < hit.facet) }))
+        or if before.hit is some(known) { hit.facet.rank() <= known.facet.rank() }))
 }
 
 // The closest triangle so far. Until there is one, the distance is the most that's allowed.
 pub data Best { hit: Hit? = none, distance_squared: F64 }
 
-// A tie goes to the lowest vertex numbers, and then to the lowest part.
 pub inline fn Best.offer(edit self, hit: Hit) {
   distance_squared = hit.spot.distance_squared
   if not (distance_squared <= @distance_squared) { return }
-  if distance_squared == @distance_squared and @hit is some(known) and known.facet < hit.facet {
+  if distance_squared == @distance_squared
+      and @hit is some(known)
+      and known.facet.precedes(hit.facet) {
     return
   }
 
@@ -250,6 +251,14 @@ simd fn Surface.visit(self, leaf: Leaf, edit descent: Descent) {
     left &= masks.bitmask_x16(lane => packet.triangle(lane).faces(cone))
   }
 
+  prove every facet: Facet {
+    every lane in 0..lanes {
+      if page.stores(leaf % page_leaves, lane, facet) {
+        has_bit(left, lane) == descent.query.accepts(@positions.placed(facet.corners), facet.part)
+      }
+    }
+  }
+
   if left == 0 { return }
 
   distances = packet.least_distances(descent.probe.point)
@@ -286,10 +295,20 @@ simd fn Surface.visit(self, leaf: Leaf, edit descent: Descent) {
 inline fn nearest_of(among: u64, distances: Row) -> Lane {
   claim has_bit(among, result)
 
+  row = only_among(among, distances)
+  masks.first_set_bit(among & lanes_within(row, least_in(row)))
+}
+
+// The lanes that have no bit in `among` become infinite.
+pub inline fn only_among(among: u64, distances: Row) -> Row {
+  claim every lane in 0..lanes {
+    if has_bit(among, lane) { identical(result[lane], distances[lane]) }
+  }
+
   var row: Row = [0.0; lanes]
   for lane in 0..lanes {
     row[lane] = if ((u32.wrap(among) >> lane) & 1) != 0 { distances[lane] } else { F32.infinity() }
   }
 
-  masks.first_set_bit(among & lanes_within(row, least_in(row)))
+  row
 }

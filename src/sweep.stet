@@ -12,10 +12,10 @@ import ./bounds { Bounds, squared }
 import ./facets { Facet }
 import ./leaves { page_leaves }
 import ./packet { Lane, Packet, Positions, Row, View, lanes }
-import ./parts { Choice }
+import ./parts { Choice, Part }
 import ./pruning { Target, is_best, is_closest }
 import ./search { Best, Hit, Probe, Query, Surface, is_near }
-import ./tree { Leaf }
+import ./tree { Leaf, Tree }
 import ./triangle { Cone, Position, Spot, Vector }
 
 // With more pairs of a point and a twig than this, searching one point at a time is quicker.
@@ -161,7 +161,8 @@ simd fn Sweep.search_within(edit self, aims: [Aim], edit best: [Best; lanes]) ->
   // The nearest triangle of the nearest leaf is often the answer, and rules out most of the others.
   @plan_nearest(probes, radius)
   @distances.clear()
-  @visit_planned(aims, probes)
+  @visit_planned(probes)
+  @drop_unchosen(aims, 0)
   @pick_nearest()
   @measure_candidates(aims, edit best)
   prove every goal: Goal {
@@ -182,8 +183,10 @@ simd fn Sweep.search_within(edit self, aims: [Aim], edit best: [Best; lanes]) ->
     if @is_left(goal, aims, best) { goal.target.is_within(radii[goal.query]) }
   }
 
+  visited = @distances.size
   @plan_rest(aims, radii, radius)
-  @visit_planned(aims, probes)
+  @visit_planned(probes)
+  @drop_unchosen(aims, visited)
   prove every goal: Goal {
     if @is_left(goal, aims, best) { goal.is_in_rows(@visits, @distances) }
   }
@@ -290,6 +293,21 @@ inline fn spread_of(probes: [Probe; lanes]) -> (Positions, Bounds) {
   (points, around)
 }
 
+// Those of the queries that have to look below a node for the parts that they chose.
+inline fn choosers_of(tree: Tree, node: Size, aims: [Aim], queries: u16) -> u16 {
+  claim every lane in 0..min(aims.size, lanes) {
+    every part: Part {
+      if has_bit(u64(queries), lane)
+          and tree.lists(node, part)
+          and aims[lane].choice.includes(part) {
+        has_bit(u64(result), lane)
+      }
+    }
+  }
+
+  masks.bitmask_x16(lane => ((queries >> lane) & 1) != 0 and tree.leads_to(node, aims[lane].choice))
+}
+
 inline fn Sweep.find_twigs(edit self, aims: [Aim], probes: [Probe; lanes], radius: F32) -> Bool {
   claim if result {
     every goal: Goal {
@@ -331,10 +349,7 @@ inline fn Sweep.find_twigs(edit self, aims: [Aim], probes: [Probe; lanes], radiu
       var queries =
         asked & masks.bitmask_x16(lane => is_near(box, Bounds.at(points.get(lane)), scale))
       if is_choosy {
-        queries &= masks.bitmask_x16(lane => {
-          ((queries >> lane) & 1) != 0
-            and tree.leads_to(branch.first_child + child, aims[lane].choice)
-        })
+        queries = choosers_of(tree, branch.first_child + child, aims, queries)
       }
 
       prove every goal: Goal {
@@ -434,6 +449,7 @@ inline fn Sweep.plan_rest(edit self, aims: [Aim], radii: Row, radius: F32) {
   claim (old @visits).is_prefix_of(@visits)
   claim every goal: Goal {
     if identical(goal.target.surface, @surface)
+        and goal.is_for(aims)
         and goal.target.is_within(radii[goal.query])
         and goal.is_in_pairs(@pairs, radius) {
       goal.is_in_visits(@visits[old @visits.size..])
@@ -452,6 +468,7 @@ inline fn Sweep.plan_rest(edit self, aims: [Aim], radii: Row, radius: F32) {
   for at, pair in @pairs {
     invariant every goal: Goal {
       if identical(goal.target.surface, @surface)
+          and goal.is_for(aims)
           and goal.target.is_within(radii[goal.query])
           and goal.is_in_pairs(@pairs[..at], radius) {
         goal.is_in_visits(@visits[old @visits.size..])
@@ -463,6 +480,7 @@ inline fn Sweep.plan_rest(edit self, aims: [Aim], radii: Row, radius: F32) {
     while left != 0 {
       invariant every goal: Goal {
         if identical(goal.target.surface, @surface)
+            and goal.is_for(aims)
             and goal.target.is_within(radii[goal.query])
             and not goal.is_in_visits(@visits[old @visits.size..]) {
           not goal.is_in_pairs(@pairs[..at], radius) and every lane in 0..lanes {
@@ -473,17 +491,24 @@ inline fn Sweep.plan_rest(edit self, aims: [Aim], radii: Row, radius: F32) {
 
       lane = masks.first_set_bit(left)
       left = masks.clear_first_set_bit(left)
-      leaf = twig.leaves[lane]
-      if @surface.tree.page(leaf).chosen(leaf % page_leaves, aims[pair.query].choice) != 0 {
-        @visits.push(Visit { leaf, query: pair.query })
+      visit = Visit { leaf: twig.leaves[lane], query: pair.query }
+      chosen = @chosen(visit, aims)
+      prove every goal: Goal {
+        if identical(goal.target.surface, @surface)
+            and goal.is_for(aims)
+            and goal.is_in_pair(pair, lane, radius) {
+          chosen != 0 and goal.target.passes_leaf(visit.leaf)
+        }
       }
+
+      if chosen != 0 { @visits.push(visit) }
     }
   }
 }
 
 // Makes the visits that haven't been made. Each step is done for them all before the next, so that
 // the memory that it asked for has time to come.
-simd fn Sweep.visit_planned(edit self, aims: [Aim], probes: [Probe; lanes]) {
+simd fn Sweep.visit_planned(edit self, probes: [Probe; lanes]) {
   claim old @distances.size <= @distances.size == @visits.size
   claim every goal: Goal {
     if goal.is_of(@surface, probes)
@@ -519,15 +544,36 @@ simd fn Sweep.visit_planned(edit self, aims: [Aim], probes: [Probe; lanes]) {
 
     @distances.push(view.least_distances())
   }
+}
 
-  if aims.all(aim => aim.choice is :all) { return }
-  for at, Visit { leaf, query } in visits {
-    chosen = tree.page(leaf).chosen(leaf % page_leaves, aims[query].choice)
-    edit row = @distances[@visits.size - visits.size + at]
-    for lane in 0..lanes {
-      if ((chosen >> lane) & 1) == 0 { row[lane] = F32.infinity() }
+// Takes the triangles of parts that their queries didn't choose out of the rows from `first` on.
+inline fn Sweep.drop_unchosen(edit self, aims: [Aim], first: Size) {
+  claim @distances.size == old @distances.size
+  claim every goal: Goal {
+    if identical(goal.target.surface, @surface)
+        and goal.is_for(aims)
+        and goal.is_in_rows(@visits, old @distances) {
+      goal.is_in_rows(@visits, @distances)
     }
   }
+
+  if aims.all(aim => aim.choice is :all) { return }
+  for at in first..@distances.size {
+    invariant every goal: Goal {
+      if identical(goal.target.surface, @surface)
+          and goal.is_for(aims)
+          and goal.is_in_rows(@visits, old @distances) {
+        goal.is_in_rows(@visits, @distances)
+      }
+    }
+
+    @distances[at] = search.only_among(@chosen(@visits[at], aims), @distances[at])
+  }
+}
+
+// A bit for each of a visit's triangles that's in a part that its query chose.
+inline fn Sweep.chosen(self, visit: Visit, aims: [Aim]) -> u64 {
+  @surface.tree.page(visit.leaf).chosen(visit.leaf % page_leaves, aims[visit.query].choice)
 }
 
 inline fn Sweep.candidate(self, visit: Visit, lane: Int) -> Candidate {

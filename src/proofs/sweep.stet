@@ -115,6 +115,7 @@ proof fn children_are_near(
             Bounds.at(probes[goal.query].point),
             radius,
           )
+          and surface.tree.lists(branch.first_child + lane, goal.target.facet.part)
           and if branch.first_child < twigs {
             goal.is_in_twig(branch.first_child + lane)
           } else {
@@ -127,6 +128,12 @@ proof fn children_are_near(
   prove every goal: Goal {
     every node in 0..goal.target.surface.tree.twigs.size {
       if goal.target.is_below(node) { goal.is_in_twig(node) }
+    }
+  }
+
+  prove every target: Target {
+    every node: Int {
+      if target.is_below(node) { target.surface.tree.lists(node, target.facet.part) }
     }
   }
 }
