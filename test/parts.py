@@ -1,0 +1,87 @@
+#!/usr/bin/env python3
+"""Runs the built program, $PROGRAM, with every part that there can be, and tens of thousands of pairs.
+
+The original is two floors of tiles, one just above the other. Each tile is a part, and is on the
+bone of the same number, so a vertex's bone says which part it took from.
+"""
+import os
+import random
+import struct
+import subprocess
+
+PARTS = 65_536
+FLOOR, ROW, GAP = PARTS // 2, 256, 0.25
+NAME = b"r\xe9gion"  # It isn't UTF-8.
+SKINNED, AIMED = ["x", "y", "z", "bone0", "weight0"], ["x", "y", "z", "nx", "ny", "nz"]
+
+
+def save(name, encoding, properties, kind, faces):
+    """A face is its part and its own three vertices. They're saved in a random order."""
+    faces = random.Random(1).sample(faces, len(faces))
+    header = ["ply", f"format {encoding} 1.0", f"element vertex {3 * len(faces)}"]
+    header += [f"property float {each}" for each in properties]
+    header += [f"element face {len(faces)}", "property list uchar int vertex_indices", f"property {kind} "]
+    rows = [("f" * len(properties), vertex) for _, vertices in faces for vertex in vertices]
+    codes = "Biii" + {"ushort": "H", "double": "d"}[kind]
+    rows += [(codes, (3, 3 * at, 3 * at + 1, 3 * at + 2, part)) for at, (part, _) in enumerate(faces)]
+    with open(name, "wb") as file:
+        file.write("\n".join(header).encode() + NAME + b"\nend_header\n")
+        file.writelines(" ".join(map(str, row)).encode() + b"\n" if encoding == "ascii"
+                        else struct.pack("<" + codes, *row) for codes, row in rows)
+    return faces
+
+
+def tile(part):
+    x, y, z = part % ROW, part % FLOOR // ROW, part // FLOOR * GAP
+    return [(x + dx, y + dy, z, part, 1) for dx, dy in ((0, 0), (1, 0), (0, 1))]
+
+
+def patch(part):
+    """A small triangle that lies on a tile."""
+    x, y, z, *_ = tile(part)[0]
+    return [(x + dx, y + dy, z, 0, 0, 1) for dx, dy in ((0.25, 0.25), (0.5, 0.25), (0.25, 0.5))]
+
+
+def across(part):
+    return (part + FLOOR) % PARTS
+
+
+def check(name, encoding, faces, pairs, bones_for):
+    """`bones_for` gives the bones that a face's corners should get, by direct transfer."""
+    faces = save("new.ply", encoding, AIMED, "double", faces)
+    command = [os.environ["PROGRAM"], "old.ply", "new.ply", "--out", "out.ply", "--report", "list.csv",
+               "--max-bones", "1", "--max-distance", "1000", "--parts", NAME]
+    subprocess.run(command + [f"--pair={to}:{source}" for to, source in pairs], check=True, timeout=60)
+    with open("out.ply", "rb") as file:
+        body = file.read().split(b"end_header\n", 1)[1]
+    count = 3 * len(faces)
+    if encoding == "ascii":
+        found = [tuple(map(int, line.split()[6:])) for line in body.splitlines()[:count]]
+    else:
+        found = list(struct.iter_unpack("<24xHBB", body[:28 * count]))
+    assert found == [(bone, 255, 0) for face in faces for bone in bones_for(*face)], (name, encoding)
+
+
+def under(vertex):
+    x, y, z, *_ = vertex
+    return int(x) + ROW * int(y) + (FLOOR if z else 0)
+
+
+for encoding in "binary_little_endian", "ascii":
+    save("old.ply", encoding, SKINNED, "ushort", [(part, tile(part)) for part in range(PARTS)])
+
+    swapped = [(part, patch(across(part))) for part in range(PARTS)]
+    check("each patch is on the wrong floor", encoding, swapped, [], lambda part, _: [part] * 3)
+
+    pairs = [(part, "any" if part % 2 else across(part)) for part in range(20_000)]
+    check("many parts have a pair", encoding, swapped, pairs,
+          lambda part, _: [across(part) if part < 20_000 else part] * 3)
+
+    mitten = [(7, patch(across(part))) for part in range(20_000)]
+    check("one part has many pairs", encoding, mitten, [(7, part) for part in range(20_000)],
+          lambda _, vertices: [across(under(vertices[0]))] * 3)
+
+    # The spot is on tile 0, which is the only one that it may not take from.
+    fan = [(part, patch(0)[:1] + patch(across(part))[1:]) for part in range(1, PARTS) if part != FLOOR]
+    fan.append((FLOOR, patch(0)))
+    check("nearly all the parts meet in one spot", encoding, fan, [], lambda part, _: [FLOOR, part, part])
