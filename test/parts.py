@@ -85,3 +85,8 @@ for encoding in "binary_little_endian", "ascii":
     fan = [(part, patch(0)[:1] + patch(across(part))[1:]) for part in range(1, PARTS) if part != FLOOR]
     fan.append((FLOOR, patch(0)))
     check("nearly all the parts meet in one spot", encoding, fan, [], lambda part, _: [FLOOR, part, part])
+
+    # Each patch is in two parts, so no two of them have the same choice.
+    bordered = [(7, patch(part)) for part in range(5_000)] + [(across(part), patch(part)) for part in range(5_000)]
+    check("a part with many pairs borders many others", encoding, bordered, [(7, part) for part in range(5_000)],
+          lambda _, vertices: [under(vertices[0])] * 3)
