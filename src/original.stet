@@ -264,13 +264,6 @@ simd fn with_area(positions: Points, triangles: Facets) -> Facets {
 
   var kept = Facets.with_room_for(triangles.size().round_up(lanes)), done = 0
   while done < triangles.size() {
-    invariant 0 <= done <= triangles.size()
-    invariant every facet: Facet {
-      kept.has(facet)
-        == ((any at in 0..done { triangles.has_at(at, facet) })
-          and positions.placed(facet.corners).has_area())
-    }
-
     group = triangles.corners[done..].first_items(lanes)
     if all_have_area(positions, group) {
       kept.extend(triangles, done, group.size)

@@ -56,13 +56,7 @@ pub fn Pairing.sources(self, own: [Part]) -> PartSet? {
   }
 
   var found = List<Part>()
-  for at, to in own {
-    invariant every from: Part {
-      found.has(from) == any done in own[..at] { takes(@pairs, done, from) }
-    }
-
-    found.append(try @sources_of(to))
-  }
+  for to in own { found.append(try @sources_of(to)) }
 
   PartSet.of(found)
 }

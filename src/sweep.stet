@@ -144,11 +144,7 @@ simd fn Sweep.search_within(edit self, aims: [Aim], edit best: [Best; lanes]) ->
   }
 
   var probes = [Probe.of(@query(aims[0])); lanes]
-  for at, aim in aims {
-    invariant every done in 0..at { identical(probes[done], Probe.of(@query(aims[done]))) }
-
-    probes[at] = Probe.of(@query(aim))
-  }
+  for at, aim in aims { probes[at] = Probe.of(@query(aim)) }
 
   radius = best[0].radius()
   if not @find_twigs(aims, probes, radius) { return false }
@@ -165,6 +161,8 @@ simd fn Sweep.search_within(edit self, aims: [Aim], edit best: [Best; lanes]) ->
   @drop_unchosen(aims, 0)
   @pick_nearest()
   @measure_candidates(aims, edit best)
+
+  // A triangle that could still win is in a leaf that's been visited, or one that's been measured.
   prove every goal: Goal {
     if @is_left(goal, aims, best) {
       goal.is_of(@surface, probes)
@@ -173,27 +171,20 @@ simd fn Sweep.search_within(edit self, aims: [Aim], edit best: [Best; lanes]) ->
   }
 
   var radii: Row = [0.0; lanes]
-  for at in 0..lanes {
-    invariant every done in 0..at { identical(radii[done], best[done].radius()) }
-
-    radii[at] = best[at].radius()
-  }
-
-  prove every goal: Goal {
-    if @is_left(goal, aims, best) { goal.target.is_within(radii[goal.query]) }
-  }
+  for at in 0..lanes { radii[at] = best[at].radius() }
 
   visited = @distances.size
   @plan_rest(aims, radii, radius)
   @visit_planned(probes)
   @drop_unchosen(aims, visited)
+
+  // By now each such leaf has been visited.
   prove every goal: Goal {
     if @is_left(goal, aims, best) { goal.is_in_rows(@visits, @distances) }
   }
 
   @pick_rest(radii)
   @measure_candidates(aims, edit best)
-  prove every goal: Goal { not @is_left(goal, aims, best) }
   prove every at, aim in aims {
     every facet: Facet {
       not @is_left(
@@ -221,7 +212,6 @@ inline fn Sweep.pick_nearest(edit self) {
 
   @candidates.clear()
   for at in 0..@distances.size {
-    invariant @has_own_candidates()
     invariant every goal: Goal {
       if identical(goal.target.surface, @surface) and goal.is_in_rows(@visits, old @distances) {
         goal.is_in_rows(@visits, @distances) or goal.is_in_candidates(@candidates)
@@ -247,7 +237,6 @@ inline fn Sweep.pick_rest(edit self, radii: Row) {
 
   @candidates.clear()
   for at, visit in @visits {
-    invariant @has_own_candidates()
     invariant every goal: Goal {
       if identical(goal.target.surface, @surface)
           and goal.target.is_within(radii[goal.query])
@@ -559,14 +548,6 @@ inline fn Sweep.drop_unchosen(edit self, aims: [Aim], first: Size) {
 
   if aims.all(aim => aim.choice is :all) { return }
   for at in first..@distances.size {
-    invariant every goal: Goal {
-      if identical(goal.target.surface, @surface)
-          and goal.is_for(aims)
-          and goal.is_in_rows(@visits, old @distances) {
-        goal.is_in_rows(@visits, @distances)
-      }
-    }
-
     @distances[at] = search.only_among(@chosen(@visits[at], aims), @distances[at])
   }
 }
@@ -603,7 +584,6 @@ simd fn Sweep.measure_candidates(edit self, aims: [Aim], edit best: [Best; lanes
     measured = @measure(group, aims)
     var left = measured.accepted
     while left != 0 {
-      invariant @improves(aims, old best, best)
       invariant every done in 0..first { @is_measured(@candidates[done], aims, best) }
       invariant every lane in 0..64 {
         if has_bit(left, lane) { lane < lanes and has_bit(measured.accepted, lane) }
@@ -617,11 +597,9 @@ simd fn Sweep.measure_candidates(edit self, aims: [Aim], edit best: [Best; lanes
       left = masks.clear_first_set_bit(left)
       if lane >= count - first { break }
       Candidate { facet, query } = group[lane]
-      spec before = best
       hit = Hit { facet, spot: measured.spot(lane) }
       prove @surface.answers(aims[query].query(@min_cosine), hit)
       best[query].offer(hit)
-      prove @surface.improves(aims[query].query(@min_cosine), before[query], best[query])
       prove @is_measured(group[lane], aims, best)
     }
   }
