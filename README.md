@@ -22,10 +22,35 @@ that sticks out of the elbow:
 | `--max-distance D` | How far a vertex may be from its point, in the meshes' units | 2% of the original's diagonal |
 | `--max-angle A` | How far a triangle may be turned from the vertex's normal, up to 90 degrees | 60 |
 | `--exclude M` | Never transfer from faces whose `material_index` is M. It can be repeated | |
+| `--parts NAME` | Keep each body part to its own surface. NAME is the face property that numbers them | |
+| `--pair NEW:OLD` | Have the simplified mesh's part NEW take from the original's part OLD, or from `any`. It can be repeated | |
 
 It exits with 0 if both files were written, even if there are places to inspect. It exits with 1 if
 no vertex matched, 2 for a bad option or input, and 3 if an output couldn't be saved. If an output is
 `/dev/stdout`, the line that sums up goes to standard error.
+
+## Parts
+
+Where two body parts nearly touch, a vertex can take the wrong one's bones, with no flag. To stop
+that, give both meshes a face property that numbers their parts from 0 to 65535. It can have any
+type, and can be `material_index`.
+
+    tmp/mesh-transfer examples/legs.ply examples/legs_simple.ply --parts limb --pair 5:2 \
+      --out tmp/finished.ply --report tmp/inspect.csv
+
+Here part 1 takes from the original's part 1, and part 5 from its part 2. The vertex at `0.08 7 0`
+has strayed over the other leg, but gets bone 1. Without the two options it gets bone 2.
+
+- A simplified part that has pairs takes only from those, and one that has none takes from the
+  original's part of the same number. So `--pair 9:1 --pair 9:2` has a mitten take from two fingers.
+  A pair never lets an excluded face in.
+- A vertex on a border may take from whatever any face with a corner in that spot takes from. One
+  with no such face may take from every part.
+- It exits with 2 if a pair names a part that its mesh doesn't have, or a simplified part has
+  neither a pair nor a part of its number in the original.
+- **A filled vertex can still get another part's bones.** Holes are filled along edges, across
+  borders too. A loose piece follows the nearest vertices that took from a part that it may take
+  from, but if there are none, the nearest of any part. Each such vertex is flagged.
 
 ## Speed
 
@@ -37,11 +62,18 @@ from reading the two meshes to saving both outputs:
 | Binary | 0.4 s | 220 MB |
 | Text | 0.7 s | 225 MB |
 | Binary, with the vertices and faces in a random order | 1.2 s | 365 MB |
+| Binary, cut into 200 parts | 0.5 s | 285 MB |
+| Text, cut into 200 parts | 0.8 s | 290 MB |
 
 Only the original's shape is held in memory. The colors and weights that get blended are read from
 the file again after the search. An input that's a pipe can't be read twice, so it's held whole.
 
 `python3 slow/time.py tmp/character tmp/mesh-transfer` makes that character, and times the program.
+For the one in 200 parts, add `--parts` and name another folder.
+
+Parts cost more the more they're mixed. With each face in one of 200 at random, it takes about twice
+as long as without them, and in one of 65,536, six times. Each different meeting of parts keeps its
+own list of what it may take from, so a part with 30,000 pairs that borders 30,000 others needs 2 GB.
 
 ## The meshes
 
@@ -65,7 +97,7 @@ where neighbors share a `place`, and the largest place is first. Vertices are co
 
 | Flag | In the report | Meaning |
 |-|-|-|
-| 1 | `origin` isn't `direct` | It was filled in. `doubt` says why: `too_far`, `faces_away`, `excluded` or `no_normal` |
+| 1 | `origin` isn't `direct` | It was filled in. `doubt` says why: `too_far`, `faces_away`, `excluded`, `other_part` or `no_normal` |
 | 2 | `origin` is `detached` | It's on a loose piece that matched nowhere, and follows the nearest vertices that did |
 | 4 | `lost_percent` is over 10 | The bone limit dropped that much of its weight |
 | 8 | `seam` is `yes` | Another vertex in the same spot has other weights, so the mesh can open there |
@@ -101,10 +133,17 @@ options' angle and distance reach the proved code, and their defaults, are only 
   block of faces allows no triangle that's excluded or has no area, and joining blocks and building
   the tree bring in no other. Reading each face's material, handing the list to each block, and
   handing those blocks to the tree, are only tested.
+- **Parts.** A direct transfer's triangle is in one of the parts that were worked out for its
+  vertex's position. For any parts that meet, those are just the ones that the pairs, or else their
+  own numbers, allow. A block of faces gives each triangle its face's part, and joining blocks and
+  building the tree change none. Reading the pairs and each face's part, finding which parts meet at
+  each position and storing the answer there, the refusals, and what a loose vertex follows are only
+  tested.
 - **Closest, if the tree's bounds are right.** The search finds the closest compatible triangle of
-  those that the bounds let through, and a vertex that has a normal is only doubtful if there's
-  none. That the tree leads to every allowed triangle, and that rounding never makes a bound rule
-  one out, are only tested. src/pruning.stet says exactly what's assumed.
+  those that are in the vertex's parts and that the bounds let through, and a vertex that has a
+  normal is only doubtful if there's none. That the tree leads to every allowed triangle, that each
+  node lists the parts below it, and that rounding never makes a bound rule one out, are only
+  tested. src/pruning.stet says exactly what's assumed.
 - **Verdicts.** Whether a vertex counts as direct is decided by the search for that very vertex, and
   no vertex is left without a verdict. That its color and weights are the blend on that triangle,
   and which reason a doubtful one is given, are only tested.
@@ -133,8 +172,10 @@ options' angle and distance reach the proved code, and their defaults, are only 
   Names come back byte for byte, even if they aren't UTF-8.
 - Reading PLY and the options, and that a failed save leaves the old mesh or the new one.
 - On generated and damaged meshes, both outputs and the refusals are just those of the slow, plain
-  version in src/plain. The two share only the PLY types, and one triangle's normal, facing and
-  closest point.
+  version in src/plain, with parts and without. The two share only the PLY types, and one triangle's
+  normal, facing and closest point.
 - The built program's files for 100,000 vertices, in binary and as text, are read back and compared
   with a formula.
+- With 65,536 parts and up to 20,000 pairs, each vertex gets the right part's bone, in binary and as
+  text.
 - Half a million vertices in one spot, or a stray far from a large mesh, take seconds at most.

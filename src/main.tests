@@ -291,6 +291,19 @@ test "a sliver is a source unless it's within both limits" with scenarios {
   })
 }
 
+const legs: [u8] = embed "../examples/legs.ply"
+const simple_legs: [u8] = embed "../examples/legs_simple.ply"
+
+test "the corner that strays gets the other leg's bone, unless it keeps to its part"
+    with scenarios {
+  (options, bone) = each(("", 2), ("--parts limb --pair 5:2", 1))
+  with_tool(() => {
+    expect transfer_with(legs, simple_legs, options).stdout
+      == "6 direct, 0 filled in, 0 places to inspect\n"
+    expect written("out.ply").contains("\n0.08 7 0 {bone} 255 ")
+  })
+}
+
 const placed = "float x, float y, float z"
 const skinned = "{placed}, ushort bone0, float weight0"
 const two_bones = "ushort bone0, uchar weight0, ushort bone1, uchar weight1, uchar inspect"
