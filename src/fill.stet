@@ -143,7 +143,8 @@ fn Holes.spread_inward(self, edit details: [Detail]) -> List<Bool> {
   is_reached
 }
 
-// A loose site only follows one whose detail is from a part that it may not take from if it has to.
+// Each loose site follows the nearest whose detail came from a part that it may take from, or the
+// nearest of all if there's none.
 fn closest_known(
   mesh: Simplified,
   is_gap: [Bool],

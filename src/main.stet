@@ -19,14 +19,14 @@ import ./transfer { Degrees, Distance, Limits, NothingMatched }
 data Options {
   original: cli.File,
   simplified: cli.File,
-  out: cli.File,  // where to write the finished mesh
-  report: cli.File,  // where to write the places to inspect, as CSV
-  max_bones: BoneLimit = 4,  // the most bones that may move one vertex
-  max_distance: Distance?,  // how far to look (default: 2% of the original's diagonal)
+  out: cli.File,              // where to write the finished mesh
+  report: cli.File,           // where to write the places to inspect, as CSV
+  max_bones: BoneLimit = 4,   // the most bones that may move one vertex
+  max_distance: Distance?,    // how far to look (default: 2% of the original's diagonal)
   max_angle: Degrees = 60.0,  // how many degrees a triangle may face away from a vertex
-  exclude: List<u32>,  // never transfer from faces with this material_index
-  parts: Text?,  // the face property that says which body part a face is in
-  pair: List<Text>,  // have the simplified part NEW take from the original's part OLD, or from any
+  exclude: List<u32>,         // never transfer from faces with this material_index
+  parts: Text?,               // the face property that says which body part a face is in
+  pair: List<Text>,           // have part NEW take from the original's part OLD, or from any
 }
 
 Options is cli.Cli {

@@ -18,10 +18,12 @@ pub type Simplified {
   pub readonly triangles: List<List<Corners>>,
   pub readonly sites: List<u32>,  // One for each vertex.
   pub readonly order: List<u32>,  // All the vertices, with those that are near each other together.
-  pub readonly choices: Choices? = none,  // There are none unless it's cut into parts.
-  next_twins: List<u32>,  // The next vertex of the same site, or 0 after its last.
-  given_normals: Points,  // There are none if the file has none.
-  face_normals: List<Vector>,  // There are none if the file's will all do.
+  next_twins: List<u32>,          // The next vertex of the same site, or 0 after its last.
+  given_normals: Points,          // There are none if the file has none.
+  face_normals: List<Vector>,     // There are none if the file's will all do.
+
+  // There are none unless it's cut into parts.
+  pub readonly choices: Choices? = none,
 }
   // No vertex is left out of the order, so each one is searched for.
   claim every vertex in 0..@positions.size() {
