@@ -1,5 +1,3 @@
-import arrays
-
 // Small numbers, so that two lists often have some in common.
 type Few = List<Small> where it.size <= 8
 type Small = Part where it < 12
@@ -25,7 +23,8 @@ test "a choice has just the parts that it says" (chosen: Few, asked: Few) {
 // A small set is compared with all the lanes at once, and a large one is searched.
 test "a choice gives each lane's bit, however large its set is" (parts: [u8; lanes], size: u8) {
   set = PartSet.of(List.filled_by(size / 2, at => Part(2 * at)))
-  row = arrays.map(parts, part => Part(part))
+  var row: [Part; lanes] = [0; lanes]
+  for lane, part in parts { row[lane] = part }
   for lane, part in row {
     is_member = part % 2 == 0 and part / 2 < size / 2
     expect (((Choice.only(set).bits_for(row) >> lane) & 1) == 1) == is_member
