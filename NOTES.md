@@ -1,10 +1,12 @@
 # Notes
 
 ## Open questions about the spec
-- May the report change a little without `--parts`? If an excluded surface and one that faces away
-  are exactly as close, a rounding can make `doubt` say `faces_away`, where with `--parts` it's
-  always `excluded`. That's been left, since both outputs have to be as before. The mesh is the same
-  either way.
+- With `--close-seams`, what should happen where a vertex has to take weights from a surface that
+  faces the other way, as on lips, the two sides of a cape or an edge that's sharper than a right
+  angle? It can't count as direct then, by rule 3, and it can't keep its own, by rule 10. So the
+  seam is closed, and that vertex is flagged and listed as `filled`, with `faces_away`. A square
+  edge can be just past a right angle, so some of those are listed too. The other ways are to leave
+  such a seam open, or to make it an exception to rule 3 and not list it.
 
 ## Rules that must always hold
 1. Each vertex's weights total exactly 255.
@@ -12,7 +14,8 @@
 3. A direct transfer never comes from a surface that faces the other way, or from any material that
    I excluded, however many I list.
 4. A direct transfer comes from the closest compatible point that its vertex may take from, as a
-   plain search would find it.
+   plain search would find it. With `--close-seams` its color still does, and its weights are those
+   of the closest direct transfer in its spot.
 5. Every vertex that was filled in is flagged, both in the mesh and in the list to inspect.
 6. Whatever my simplified mesh has that the original doesn't supply comes out with the same name,
    type and values, apart from old bones, weights and flags.
@@ -20,6 +23,9 @@
 8. With `--parts`, a direct transfer never comes from a part that its vertex may not take from, and
    is the closest compatible point in those that it may. A pair never lets an excluded face in.
 9. Without `--parts`, a face's part changes nothing in either output, and costs no time.
+10. With `--close-seams`, vertices in one spot have the same bones and weights, and no color changes.
+    Holes and loose pieces get the same weights as without it.
+11. Without `--close-seams`, each direct transfer keeps its own weights, and the option costs no time.
 
 ## Other rules
 - The files are PLY, with `boneN` and `weightN` as vertex properties.
@@ -57,13 +63,16 @@
 - The bone limit keeps the strongest bones. A tie goes to the lower number.
 - Vertices at exactly the same position count as joined. A doubtful one copies the closest direct
   transfer among them, if there is one, and the lowest numbered if several are as close.
+- With `--close-seams`, every vertex there takes that transfer's weights, `lost_percent` and flag 4.
+  A direct one stays direct, unless its weights change and that transfer's triangle is turned more
+  than 90 degrees from its normal, whatever `--max-angle` is.
 - A hole is filled from its rim inward and then smoothed 32 times, with nearer neighbors counting for
   more. In a hole that's dozens of edges wide, the fade is mostly near the middle. A fill crosses
   the borders between parts.
 - `doubt` names the closest surface within the distance limit, and is `too_far` if there's none.
   It's `other_part` for one that isn't excluded and that the vertex may not take from, whichever way
-  that faces. With `--parts`, of surfaces that are as close, `excluded` comes first, then
-  `other_part`, then `faces_away`.
+  that faces. Of surfaces that are exactly as close, `excluded` comes first, then `other_part`, then
+  `faces_away`. Without `--parts`, an excluded one that's farther by one rounding can come first too.
 - These are refused: a material to exclude that no face has, a face with more than four corners, a
   position or normal that isn't finite, and a vertex of an allowed face with no weight, a negative
   weight, or a bone or color that's out of range.
@@ -71,7 +80,8 @@
   part with no pair whose number the original lacks. Both meshes' faces need the property that
   `--parts` names, as one whole number from 0 to 65535.
 - Positions are searched as 32-bit floats, even if the file has doubles, so a mesh that's far from
-  the origin loses detail. They're written unchanged.
+  the origin loses detail, and doubles that round to the same floats are in one spot. They're written
+  unchanged.
 - Names of properties and elements are written back byte for byte, and are the same only if their
   bytes are. A message shows a byte that isn't UTF-8 as U+FFFD.
 - A text file needn't end with a newline.
