@@ -516,6 +516,37 @@ test "it exits with 1 if only other parts are in reach" with scenarios {
   })
 }
 
+// A red floor on bones 1 and 2, and a blue wall on bone 3 that has material 1.
+const floor_and_wall = samples.text(
+  "x y z red green blue bone0 weight0 bone1 weight1",
+  "0 0 0 200 0 0 1 3 2 2, 8 0 0 200 0 0 1 3 2 2, 8 8 0 200 0 0 1 3 2 2, 0 8 0 200 0 0 1 3 2 2,"
+    + "0 0 0 0 0 200 3 1 0 0, 0 8 0 0 0 200 3 1 0 0, 0 8 8 0 0 200 3 1 0 0, 0 0 8 0 0 200 3 1 0 0",
+  "0 1 2 3 0, 4 5 6 7 1",
+)
+
+// The square of the distance to both is 3, whose root squares to less.
+test "an excluded surface takes the blame from one that's as close and faces away" with scenarios {
+  simplified = samples.typed(aimed, "-1 -1 -1 0 0 -1, 4 1 0 0 0 1, 4 4 0 0 0 1")
+  with_tool(() => {
+    expect transfer_with(floor_and_wall, simplified, "--max-distance 3 --exclude 1").exit_code == 0
+    expect written("list.csv") == "{csv_header}1,0,-1,-1,-1,filled,excluded,0.0,no\n"
+  })
+}
+
+// The square of the distance to the lower triangle is 2, whose root squares to one rounding more.
+// The excluded one is farther by that much, or by two roundings.
+test "without parts, a near tie is blamed as it always was" with scenarios {
+  (height, doubt) = each((2e-8, "excluded"), (3e-8, "faces_away"))
+  original =
+    samples.text("x y z bone0 weight0", layers([(0.0, 1), (height, 2)]), "0 1 2 0, 3 4 5 1")
+
+  simplified = samples.typed(aimed, "-1 -1 0 0 0 -1, 4 1 0 0 0 1, 4 4 0 0 0 1")
+  with_tool(() => {
+    expect transfer_with(original, simplified, "--max-distance 3 --exclude 1").exit_code == 0
+    expect written("list.csv") == "{csv_header}1,0,-1,-1,0,filled,{doubt},0.0,no\n"
+  })
+}
+
 // The list is saved by itself, just before the mesh.
 test "whatever fails, the mesh is the old one or the new one" with scenarios {
   with_tool(() => {

@@ -167,10 +167,12 @@ fn Surfaces.doubt_at(self, point: Position, choice: Choice) -> Doubt {
   turned =
     @allowed.closest(Query { point, cone: none, choice }, @reach_past(barred)) else return doubt
 
-  // Squaring the root can break a tie, but a report without parts has to stay as it has been.
+  if limit <= turned.spot.distance_squared { return doubt }
+
+  // Squaring the root can round up, and a report without parts has to keep the ties that this
+  // makes.
   distance = turned.distance()
-  square = if @has_parts { turned.spot.distance_squared } else { distance * distance }
-  if limit <= square { doubt } else { :faces_away }
+  if not @has_parts and limit <= distance * distance { doubt } else { :faces_away }
 }
 
 // A surface that's much farther than one that's been found can't take the blame.

@@ -138,9 +138,14 @@ fn Surfaces.match_for(
   :found(hit.spot.distance_squared.sqrt(), Known { detail: from.detail_at(hit), part })
 }
 
-// Blames the closest surface within reach, if there is one.
+// Blames the closest surface within reach, if there is one. A tie goes to an excluded one.
 fn Surfaces.doubt_at(self, point: Vector) -> Doubt {
   turned = @closest(point, none, _ => true)?.0
+  if @excluded.closest(point, none, @reach) is some(prop)
+      and turned?.spot.distance_squared == prop.spot.distance_squared {
+    return :excluded
+  }
+
   reach = turned.map(hit => hit.spot.distance_squared.sqrt()) else @reach
   if @excluded.closest(point, none, reach) is not none { return :excluded }
   if turned is none { :too_far } else { :faces_away }
