@@ -27,6 +27,7 @@ data Options {
   exclude: List<u32>,         // never transfer from faces with this material_index
   parts: Text?,               // the face property that says which body part a face is in
   pair: List<Text>,           // have part NEW take from the original's part OLD, or from any
+  close_seams: Bool,          // give vertices at the same position the same bones and weights
 }
 
 Options is cli.Cli {
@@ -158,7 +159,7 @@ fn run(options: Options) -> Text {
 
   // The mesh has the transfer's results and their flags, and the report on them has been saved.
   claim before save_mesh(_, mesh) {
-    any transfer.run(_, to, _) returned finished {
+    any transfer.run(_, to, _, _) returned finished {
       any Inspection.of(_, inspected) returned inspection {
         identical(inspected, finished)
           and identical(mesh.finished, finished)
@@ -194,7 +195,7 @@ fn run(options: Options) -> Text {
     degrees: options.max_angle,
   }
 
-  finished = transfer.run(from, to, limits) catch e {
+  finished = transfer.run(from, to, limits, options.close_seams) catch e {
     match e {
       io.Error(problem) => fail unreadable(problem)
       NothingMatched(nothing) => fail Failure {

@@ -547,6 +547,116 @@ test "without parts, a near tie is blamed as it always was" with scenarios {
   })
 }
 
+// Two triangles with a hard edge between them. The first faces the wall, and the second the floor,
+// which is closer to the edge.
+const hard_edge = "2 2 1 3 0 1, 2 6 1 3 0 1, 1 4 4 3 0 1, 2 2 1 1 0 3, 5 4 0 1 0 3, 2 6 1 1 0 3"
+
+// The colors and weights of the floor and the wall.
+const red = "200 0 0 255"
+const blue = "0 0 200 255"
+const on_floor = "1 153 2 102"
+const on_wall = "3 255 0 0"
+
+// `added` is what the finished mesh adds to each vertex.
+fn check_closed(vertices: Str, face_property: Str, faces: Str, options: Str, added: [Text]) {
+  rows = vertices.split(',').list()
+  with_tool(() => {
+    expect transfer_with(
+      floor_and_wall,
+      samples.tagged(aimed, vertices, face_property, faces),
+      "--max-bones 2 --max-distance 3 --close-seams {options}",
+    ).exit_code == 0
+    expect written("out.ply") == samples.tagged(
+      "{aimed}, uchar red, uchar green, uchar blue, uchar alpha, {two_bones}",
+      List.filled_by(rows.size, at => "{rows[at]} {added[at]}").join(","),
+      face_property,
+      faces,
+    )
+  })
+}
+
+test "a seam stays open and is listed, unless it's asked to be closed" with scenarios {
+  simplified = samples.typed(aimed, hard_edge, "0 1 2, 3 4 5")
+  with_tool(() => {
+    expect transfer_with(floor_and_wall, simplified, "--max-distance 3").exit_code == 0
+    expect written("list.csv") == csv_header + """
+      1,0,2,2,1,direct,,0.0,yes
+      1,1,2,6,1,direct,,0.0,yes
+      1,3,2,2,1,direct,,0.0,yes
+      1,5,2,6,1,direct,,0.0,yes
+
+      """
+
+    expect transfer_with(floor_and_wall, simplified, "--max-distance 3 --close-seams").stdout
+      == "6 direct, 0 filled in, 0 places to inspect\n"
+    expect written("list.csv") == csv_header
+  })
+}
+
+test "a closed seam has its closest transfer's weights, and each side's own color" with scenarios {
+  (face_property, faces, options) = each(
+    ("", "0 1 2, 3 4 5", ""),
+    ("uchar material_index", "0 1 2 1, 3 4 5 0", "--parts material_index"),
+  )
+
+  check_closed(hard_edge, face_property, faces, options, [
+    "{blue} {on_floor} 0",
+    "{blue} {on_floor} 0",
+    "{blue} {on_wall} 0",
+    "{red} {on_floor} 0",
+    "{red} {on_floor} 0",
+    "{red} {on_floor} 0",
+  ])
+}
+
+test "of transfers that are as close, a seam takes the lowest numbered vertex's" with scenarios {
+  vertices = "2 2 2 3 0 1, 2 6 2 1 0 3, 1 4 5 3 0 1, 2 2 2 1 0 3, 5 4 1 1 0 3, 2 6 2 3 0 1"
+  check_closed(vertices, "", "0 5 2, 3 4 1", "", [
+    "{blue} {on_wall} 0",
+    "{red} {on_floor} 0",
+    "{blue} {on_wall} 0",
+    "{red} {on_wall} 0",
+    "{red} {on_floor} 0",
+    "{blue} {on_floor} 0",
+  ])
+}
+
+test "vertices that are only near aren't a seam, and a filled one stays flagged" with scenarios {
+  vertices = hard_edge.replace("2 6 1 3 0 1", "2 6.001 1 3 0 1") + ", 2 2 1 0 1 0"
+  check_closed(vertices, "", "0 1 2, 3 4 5", "", [
+    "{blue} {on_floor} 0",
+    "{blue} {on_wall} 0",
+    "{blue} {on_wall} 0",
+    "{red} {on_floor} 0",
+    "{red} {on_floor} 0",
+    "{red} {on_floor} 0",
+    "{red} {on_floor} 1",
+  ])
+}
+
+// Vertex 0 gains the floor's loss, and vertex 5 is rid of it.
+test "what the bone limit dropped goes with the weights" with scenarios {
+  vertices = "2 2 1 3 0 1, 1 6 2 3 0 1, 1 4 4 3 0 1, 2 2 1 1 0 3, 5 4 0 1 0 3, 1 6 2 1 0 3"
+  simplified = samples.typed(aimed, vertices, "0 1 2, 3 4 5")
+  with_tool(() => {
+    options = "--max-distance 3 --close-seams --max-bones 1"
+    expect transfer_with(floor_and_wall, simplified, options).exit_code == 0
+    expect written("list.csv") == csv_header + """
+      1,0,2,2,1,direct,,40.0,no
+      1,3,2,2,1,direct,,40.0,no
+      1,4,5,4,0,direct,,40.0,no
+
+      """
+  })
+}
+
+test "the help gives --close-seams, which takes no value" with scenarios {
+  with_tool(() => {
+    expect run_command("--help").stdout.contains("\n  --close-seams  ")
+    expect run_command("--close-seams {command}").exit_code == 0
+  })
+}
+
 // The list is saved by itself, just before the mesh.
 test "whatever fails, the mesh is the old one or the new one" with scenarios {
   with_tool(() => {

@@ -6,6 +6,7 @@ import ./matching { Doubt, Match }
 import ./original { Original, Shape }
 import ./palette { Blender, Palette }
 import ./row_set { RowSet }
+import ./seams
 import ./search { Hit }
 import ./simplified { Simplified }
 import ./skin { BoneLimit, Pull, Skin }
@@ -43,7 +44,12 @@ spec fn reports(vertex: Finished, own: Match) -> Bool {
   }
 }
 
-pub fn run(take from: Original, to: Simplified, limits: Limits) -> List<Finished> {
+pub fn run(
+  take from: Original,
+  to: Simplified,
+  limits: Limits,
+  closes_seams: Bool = false,
+) -> List<Finished> {
   claim if succeeds { result.size == to.size() }
   claim if succeeds {
     every vertex in result { vertex.skin.count <= limits.bones }
@@ -73,12 +79,15 @@ pub fn run(take from: Original, to: Simplified, limits: Limits) -> List<Finished
   palette = stored.palette(corners_of(matches, vertex_count))
   if not matches.any(own => own is :found(_)) { fail NothingMatched { reach } }
 
-  finish_all(to, matches, palette, limits.bones)
+  stand_ins = StandIns.of(to, matches)
+  finished = finish_all(to, matches, stand_ins, palette, limits.bones)
+  if closes_seams { seams.close(to, finished, stand_ins.vertices) } else { finished }
 }
 
 fn finish_all(
   to: Simplified,
   matches: [Match],
+  stand_ins: StandIns,
   palette: Palette,
   limit: BoneLimit,
 ) -> List<Finished> {
@@ -86,7 +95,6 @@ fn finish_all(
   claim result.size == matches.size
   claim every at, vertex in result { reports(vertex, matches[at]) and vertex.skin.count <= limit }
 
-  stand_ins = StandIns.of(to, matches)
   filled = fill_gaps(to, stand_ins, palette)
   blank = Finished {
     origin: :detached(:no_normal),
@@ -215,8 +223,8 @@ fn corners_of(matches: [Match], vertex_count: Size) -> RowSet {
   RowSet.of_bits(bits)
 }
 
-// A site's closest direct transfer stands for it when other vertices are filled. It's only looked
-// for once, since a site can have any number of vertices.
+// A site's closest direct transfer stands for it when other vertices are filled, and when its seam
+// is closed. It's only looked for once, since a site can have any number of vertices.
 data StandIns {
   matches: [Match],
   vertices: List<u32>,  // For each site, that vertex, or a doubtful one if it has no other.
