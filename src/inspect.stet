@@ -69,8 +69,7 @@ fn flags_for(vertex: Finished, can_open: Bool) -> u8 {
 // Vertices in one place with different weights come apart when the character moves. That's right
 // for lips and wrong for a hard edge, and only a person can tell which it is.
 fn can_open_at(shape: Simplified, site: u32, finished: [Finished]) -> Bool {
-  first = finished[site].skin.weights()
-  shape.twins(site).any(twin => not finished[twin].skin.weights().all(weight => first.has(weight)))
+  shape.twins(site).any(twin => not finished[twin].skin.moves_like(finished[site].skin))
 }
 
 // A place is a patch of flagged sites that edges join. Returns each flagged site's place.

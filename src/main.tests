@@ -650,6 +650,41 @@ test "what the bone limit dropped goes with the weights" with scenarios {
   })
 }
 
+// The second vertex matches the wall, and takes the floor's weights.
+test "weights from a surface that's turned past a right angle are flagged as filled in"
+    with scenarios {
+  (normal, flags) = each(("1 0 0.001", 0), ("1 0 0", 0), ("1 0 -0.001", 1), ("1 0 -1", 1))
+  check_closed("2 2 1 0 0 1, 2 2 1 {normal}", "", "", each("", "--max-angle 50"), [
+    "{red} {on_floor} 0",
+    "{blue} {on_floor} {flags}",
+  ])
+}
+
+// The two vertices' normals are 100 degrees apart, or 80.
+test "it's the surface's side that counts, and not the other vertex's normal" with scenarios {
+  (first, second, flags) = each(("-0.36 0 1", "1 0 0.18", 0), ("0.36 0 1", "1 0 -0.18", 1))
+  check_closed("2 2 1 {first}, 2 2 1 {second}", "", "", "", [
+    "{red} {on_floor} 0",
+    "{blue} {on_floor} {flags}",
+  ])
+}
+
+test "a sheet's two sides are closed, and the one whose weights change is listed" with scenarios {
+  (back_bone, flags, listed) = each((2, 1, "1,0,1,1,0.75,filled,faces_away,0.0,no\n"), (1, 0, ""))
+  original = samples.typed(skinned, layers([(1.0, 1), (0.0, back_bone)]), "0 1 2, 3 5 4")
+  simplified = samples.typed(aimed, "1 1 0.75 0 0 -1, 1 1 0.75 0 0 1", "")
+  with_tool(() => {
+    options = "--max-bones 1 --max-distance 1 --close-seams"
+    expect transfer_with(original, simplified, options).exit_code == 0
+    expect written("list.csv") == csv_header + listed
+    expect written("out.ply") == samples.typed(
+      "{aimed}, {one_bone}",
+      "1 1 0.75 0 0 -1 1 255 {flags}, 1 1 0.75 0 0 1 1 255 0",
+      "",
+    )
+  })
+}
+
 test "the help gives --close-seams, which takes no value" with scenarios {
   with_tool(() => {
     expect run_command("--help").stdout.contains("\n  --close-seams  ")

@@ -32,6 +32,11 @@ pub type Skin { slots: [Weight; most_bones], pub readonly count: u8 } where coun
 
 pub inline fn Skin.weights(self) -> [Weight] { @slots[..@count] }
 
+// Whether both have the same weights. Bones that have the same amount can be in either order.
+pub inline fn Skin.moves_like(self, other: Skin) -> Bool {
+  @weights().all(weight => other.weights().has(weight))
+}
+
 pub spec fn name_each_bone_once(pulls: [Pull]) -> Bool {
   every later in 0..pulls.size {
     every at in 0..later { pulls[at].bone != pulls[later].bone }

@@ -5,6 +5,7 @@ import ./fill { Filled }
 import ./matching { Doubt, Match }
 import ./original { Original, Shape }
 import ./palette { Blender, Palette }
+import ./points { Points }
 import ./row_set { RowSet }
 import ./seams
 import ./search { Hit }
@@ -75,13 +76,17 @@ pub fn run(
   Original { shape, stored, .. } = take from
   reach = limits.reach(shape)
   vertex_count = shape.positions.size()
+
+  // The search frees the shape, and only closing seams needs any of it afterward.
+  seam_corners: Points? = if closes_seams { copy shape.positions } else { none }
   matches = matching.match_all(shape, to, reach, limits.degrees)
   palette = stored.palette(corners_of(matches, vertex_count))
   if not matches.any(own => own is :found(_)) { fail NothingMatched { reach } }
 
   stand_ins = StandIns.of(to, matches)
   finished = finish_all(to, matches, stand_ins, palette, limits.bones)
-  if closes_seams { seams.close(to, finished, stand_ins.vertices) } else { finished }
+  corners = seam_corners else return finished
+  seams.close(to, finished, stand_ins.vertices, matches, corners)
 }
 
 fn finish_all(
