@@ -706,13 +706,17 @@ fn compare_with_plain(
   degrees: Degrees,
   part_name: Str? = none,
   distance: Distance? = none,
+  closes_seams: Bool = false,
 ) {
   limits = plain_transfer.Limits { bones, distance, degrees }
   pairing = part_name.map(property => plain_parts.Pairing { property, pairs: scene.pairs })
-  expected = plain.run(scene.original, scene.simplified, scenes.prop_materials, limits, pairing)
+  expected = plain.run(
+    scene.original, scene.simplified, scenes.prop_materials, limits, pairing, closes_seams,
+  )
 
   var options = "--max-bones {bones} --max-angle {degrees}"
   if distance is some(reach) { options.add(" --max-distance {reach}") }
+  if closes_seams { options.add(" --close-seams") }
   if part_name is some(name) {
     options.add(" --parts {name}")
     for pair in scene.pairs {
@@ -770,6 +774,16 @@ test "with parts, a damaged file gets the plain version's answer" (seed: u32) wi
   if rng.chance(0.6) { scenes.damage(edit rng, edit scene.original) }
   if rng.chance(0.6) { scenes.damage(edit rng, edit scene.simplified) }
   compare_with_plain(scene, 4, 60.0, scenes.part_name)
+}
+
+// With no limit on the distance, both sides of a seam usually match, and often on different sheets.
+test "with seams closed, both outputs are the plain version's" (seed: u32, bones: BoneLimit)
+    with scenarios {
+  var rng = random.new(seed)
+  scene = scenes.generate(edit rng, rng.between(2, 14))
+  part_name: Str? = if rng.chance(0.4) { scenes.part_name } else { none }
+  distance: Distance? = if rng.chance(0.5) { 1e30 } else { none }
+  compare_with_plain(scene, bones, F64(rng.between(15, 90)), part_name, distance, true)
 }
 
 // This doesn't go by the plain version, which could have the same idea of what to replace.

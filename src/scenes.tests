@@ -244,6 +244,7 @@ fn simplified(edit rng: Rng, side: Size, unit: F64, numbers: [Int]) -> (List<u8>
     if (point.x - 0.7).hypot(point.y - 0.6) < 0.25 { point.z += 0.3 }
   }
 
+  first_twin = sheets.points.size
   for edit face in sheets.faces {
     if rng.chance(0.1) {
       sheets.points.push(sheets.points[face.corners[0]])
@@ -256,12 +257,11 @@ fn simplified(edit rng: Rng, side: Size, unit: F64, numbers: [Int]) -> (List<u8>
     lengths = List.filled_by(vertices.rows, _ => if rng.chance(0.1) { 0.0 } else { 1.0 })
     add_column(edit vertices, "nx", :float32, at => lengths[at] * 0.4 * rng.normal())
     add_column(edit vertices, "ny", :float32, at => lengths[at] * 0.4 * rng.normal())
-    add_column(
-      edit vertices,
-      "nz",
-      :float32,
-      at => lengths[at] * if at < front { 1.0 } else { -1.0 },
-    )
+
+    // A twin faces any way, as it does across a hard edge.
+    add_column(edit vertices, "nz", :float32, at => {
+      lengths[at] * if at < front { 1.0 } else if at < first_twin { -1.0 } else { rng.normal() }
+    })
   }
 
   if rng.chance(0.2) { add_tags(edit rng, edit vertices) }

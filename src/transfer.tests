@@ -271,6 +271,44 @@ test "direct transfers match a plain search, and nothing else gets in" (
   }
 }
 
+// Each triangle has a bone to itself again. The vertices are in a dozen spots and face every way.
+test "closing seams leaves no crack, no other color and no unflagged bone from the other side" (
+  seed: u32,
+) {
+  var rng = random.new(seed)
+  triangles = List.filled_by(30, _ => List.filled_by(3, _ => random_point(edit rng)))
+  spots = List.filled_by(12, _ => random_point(edit rng))
+  var queries = List.filled_by(40, _ => (spots[rng.below(spots.size)], random_point(edit rng)))
+  fronts = triangles.map(corners => (corners[1] - corners[0]).cross(corners[2] - corners[0]))
+  queries[0] = (triangles[0][0], fronts[0])  // At least this one matches.
+
+  var corner_rows = "", face_rows = "", query_rows = "", strip = ""
+  for at, corners in triangles {
+    for p in corners { corner_rows.add("{p.x} {p.y} {p.z} {at} 0 0 {at} 1,") }
+    face_rows.add("{3 * at} {3 * at + 1} {3 * at + 2} 0,")
+  }
+
+  for (p, n) in queries { query_rows.add("{p.x} {p.y} {p.z} {n.x} {n.y} {n.z},") }
+  for at in 0..6 { strip.add("{at} {at + 1} {at + 2} 0,") }
+
+  file = samples.text(detail_names, corner_rows, face_rows)
+  to = Simplified.from_ply(samples.file("x y z nx ny nz", query_rows, strip))
+  limits = Limits { bones: 4, distance: 0.7, degrees: 60.0 }
+  open = run(Original.read(Source.of(file.bytes), []), to, limits)
+  closed = run(Original.read(Source.of(file.bytes), []), to, limits, closes_seams: true)
+  for at, (point, normal) in queries {
+    expect closed[at].color == open[at].color
+    if open[at].origin is not :direct(_) { expect closed[at] == open[at] }
+    if closed[at].origin is :direct(_) {
+      expect closed[at].skin.weights().all(weight => fronts[weight.bone].dot(normal) >= 0.0)
+    }
+
+    twins = List.filled_by(queries.size, other => other).filter(other => queries[other].0 == point)
+    expect twins.all(twin => closed[twin].skin == closed[at].skin)
+    expect twins.any(twin => open[twin] == closed[twin])
+  }
+}
+
 type Outcome = finished(List<Finished>) | refused(Text) | nothing_matched
 
 fn outcome(scene: scenes.Scene, block_size: source.BlockSize, has_parts: Bool) -> Outcome {

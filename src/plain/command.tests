@@ -20,6 +20,7 @@ pub fn run(
   excluded: [Int],
   limits: Limits,
   pairing: Pairing?,
+  closes_seams: Bool,
 ) -> Outcome {
   (property, pairs) = (pairing?.property, pairing?.pairs else [])
   original_file = reader.parse(original) catch e { return :bad_original(e.message) }
@@ -35,7 +36,9 @@ pub fn run(
     none => {}
   }
 
-  finished = transfer.run(from, to, limits, pairing) catch _ { return :nothing_matched }
+  finished = transfer.run(from, to, limits, pairing, closes_seams) catch _ {
+    return :nothing_matched
+  }
 
   inspection = Inspection.of(to, finished)
   edit vertices = file.element("vertex") catch _ { panic("the vertices have been read") }

@@ -27,12 +27,18 @@ pub data Finished {
 // Not one vertex is within `reach` of a compatible surface, so there's nothing to fill from.
 pub data NothingMatched { reach: F64 }
 
-// A direct transfer, and the part that it came from.
-data Known { detail: Detail, part: Int }
+// A direct transfer, and the part and the triangle that it came from.
+data Known { detail: Detail, part: Int, triangle: Triangle }
 
 type Match = found(distance: F64, Known) | doubtful(Doubt)
 
-pub fn run(from: Original, to: Simplified, limits: Limits, pairing: Pairing?) -> List<Finished> {
+pub fn run(
+  from: Original,
+  to: Simplified,
+  limits: Limits,
+  pairing: Pairing?,
+  closes_seams: Bool,
+) -> List<Finished> {
   surfaces = Surfaces.new(from, limits, pairing is not none)
   pairs = pairing?.pairs else []
   matches = List.filled_by(to.vertices.size, at => {
@@ -47,8 +53,24 @@ pub fn run(from: Original, to: Simplified, limits: Limits, pairing: Pairing?) ->
   filled = from_neighbors(to.sites, known, pairs)
   List.filled_by(to.vertices.size, at => {
     site = to.vertices[at].site
-    finish(matches[at], filled.details[site], filled.is_detached[site], limits.bones)
+    own = finish(matches[at], filled.details[site], filled.is_detached[site], limits.bones)
+    if not closes_seams { return own }
+    closest = known[site] else return own
+    with_weights_of(closest, own, to.vertices[at].normal, limits.bones)
   })
+}
+
+// A vertex keeps its color. It's no longer direct if it gets other weights from the other side.
+fn with_weights_of(source: Known, own: Finished, normal: Vector?, limit: BoneLimit) -> Finished {
+  var closed = Finished { ..Finished.of(own.origin, source.detail, limit), color: own.color }
+  if own.origin is :direct(_)
+      and normal is some(facing)
+      and source.triangle.normal().dot(facing) < 0.0
+      and Set.of(closed.skin.weights) != Set.of(own.skin.weights) {
+    closed.origin = :filled(:faces_away)
+  }
+
+  closed
 }
 
 pub data Soup { positions: List<Position>, triangles: List<Corners> }
@@ -131,11 +153,10 @@ fn Surfaces.match_for(
     else return :doubtful(if @has_parts { @doubt_among(point, may_take) } else { @doubt_at(point) })
 
   // This asks the corners that are about to be blended, and not the search's copy of them.
-  if not Triangle.at(from.positions, hit.corners).faces(cone) {
-    panic("the search returned a triangle that faces away")
-  }
+  triangle = Triangle.at(from.positions, hit.corners)
+  if not triangle.faces(cone) { panic("the search returned a triangle that faces away") }
 
-  :found(hit.spot.distance_squared.sqrt(), Known { detail: from.detail_at(hit), part })
+  :found(hit.spot.distance_squared.sqrt(), Known { detail: from.detail_at(hit), part, triangle })
 }
 
 // Blames the closest surface within reach, if there is one. A tie goes to an excluded one.
