@@ -33,11 +33,11 @@ def save(name, properties, vertices, faces):
         file.writelines(struct.pack("<B3i", 3, *face) for face in faces)
 
 
-def check(name, original, simplified, direct):
+def check(name, original, simplified, direct, *options):
     save("original.ply", SKINNED, *original)
     save("simplified.ply", AIMED, *simplified)
     command = [os.environ["PROGRAM"], "original.ply", "simplified.ply", "--max-distance", "0.02",
-               "--out", "out.ply", "--report", "list.csv"]
+               "--out", "out.ply", "--report", "list.csv", *options]
     try:
         summary = subprocess.run(command, check=True, stdout=subprocess.PIPE, timeout=30).stdout
     except subprocess.TimeoutExpired:
@@ -65,6 +65,18 @@ check("loose vertices that follow a pile", small, with_vertices(simple, [(0, 0, 
 vertices, faces = with_vertices(small, [(0, 0, 0.01, 2, 1)] * 3)
 hidden = vertices, faces + [range(len(vertices) - 3, len(vertices))] * PILE
 check("a prop with no size", hidden, with_vertices(simple, [(0, 0, 0.01, *UP)] * PILE), matched + PILE)
+
+# A pile is on a floor, beside a wall and under a ceiling, which each have a bone. A third of it faces
+# each one's way. All of it gets the floor's bone, and the third that matched the ceiling is flagged.
+room = ([(x, y, 0, 1, 1) for x, y in ((-1, -1), (1, -1), (0, 1))]
+        + [(-0.01, y, z, 2, 1) for y, z in ((-1, -1), (1, -1), (0, 1))]
+        + [(x, y, 0.01, 3, 1) for x, y in ((-1, -1), (0, 1), (1, -1))])
+trio = [(0, 0, 0, 1, 0, 0), (0, 0, 0, 0, 0, -1), (0, 0, 0, *UP)]
+check("a pile whose seam is closed", (room, [(0, 1, 2), (3, 4, 5), (6, 7, 8)]), (trio * (PILE // 3), []),
+      2 * (PILE // 3), "--close-seams")
+with open("out.ply", "rb") as file:
+    rows = struct.iter_unpack("<24xHB9xB", file.read().split(b"end_header\n", 1)[1])
+assert list(rows) == [(1, 255, 0), (1, 255, 1), (1, 255, 0)] * (PILE // 3)
 
 
 def with_stray(mesh, distance):
