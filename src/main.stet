@@ -157,6 +157,9 @@ fn run(options: Options) -> Text {
       and every at, material in options.exclude { excluded[at] == material }
   }
 
+  // Seams are closed just when that was asked for.
+  claim before transfer.run(_, _, _, closes_seams) { closes_seams == options.close_seams }
+
   // The mesh has the transfer's results and their flags, and the report on them has been saved.
   claim before save_mesh(_, mesh) {
     any transfer.run(_, to, _, _) returned finished {

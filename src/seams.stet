@@ -3,7 +3,17 @@ import parallel
 import ./matching { Match }
 import ./points { Points }
 import ./simplified { Simplified }
+import ./skin { Skin }
 import ./transfer { Finished }
+import ./triangle { Triangle, Vector }
+
+spec fn is_kept(before: Skin, after: Skin) -> Bool {
+  every weight in after.weights() { before.weights().has(weight) }
+}
+
+spec fn is_behind(triangle: Triangle, normal: Vector) -> Bool {
+  (triangle.b - triangle.a).cross(triangle.c - triangle.a).dot(normal) < 0.0
+}
 
 // `sources` has, for each site, the vertex whose weights all of its vertices get. `corners` are the
 // original's positions.
@@ -14,6 +24,33 @@ pub fn close(
   matches: [Match],
   corners: Points,
 ) -> List<Finished> {
+  claim result.size == finished.size
+
+  // Each vertex keeps its color, and takes its source's weights and what they lost.
+  claim every at, vertex in result {
+    source = finished[sources[to.sites[at]]]
+    vertex.color == finished[at].color
+      and identical(vertex.skin, source.skin)
+      and identical(vertex.lost_share, source.lost_share)
+  }
+
+  // Its origin stays, unless it was direct and its weights have changed.
+  claim every at, vertex in result {
+    identical(vertex.origin, finished[at].origin)
+      or (finished[at].origin is :direct(_)
+        and vertex.origin is :filled(:faces_away)
+        and not is_kept(finished[at].skin, vertex.skin))
+  }
+
+  // One that's still direct has its own weights, or those of a triangle that isn't turned away.
+  claim every at, vertex in result {
+    if vertex.origin is :direct(_) and not is_kept(finished[at].skin, vertex.skin) {
+      matches[sources[to.sites[at]]] is :found(hit)
+        and to.normal(at) is some(normal)
+        and not is_behind(corners.placed(hit.facet.corners), normal)
+    }
+  }
+
   parallel.filled_by(finished.size, at => {
     source = sources[to.sites[at]]
     own = finished[at]

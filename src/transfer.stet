@@ -56,11 +56,21 @@ pub fn run(
     every vertex in result { vertex.skin.count <= limits.bones }
   }
 
-  // Each vertex reports a verdict on that very vertex.
+  // A seam that's been closed can't open.
+  claim if succeeds and closes_seams {
+    every at, vertex in result {
+      every other, twin in result {
+        if to.sites[at] == to.sites[other] { identical(vertex.skin, twin.skin) }
+      }
+    }
+  }
+
+  // Each vertex reports a verdict on that very vertex, unless closing its seam filled it in.
   claim if succeeds {
     every at, vertex in result {
       any own: Match {
-        reports(vertex, own)
+        (reports(vertex, own)
+            or (closes_seams and own is :found(_) and vertex.origin is :filled(:faces_away)))
           and matching.is_verdict_on(
             to,
             at,
