@@ -24,6 +24,7 @@ that sticks out of the elbow:
 | `--exclude M` | Never transfer from faces whose `material_index` is M. It can be repeated | |
 | `--parts NAME` | Keep each body part to its own surface. NAME is the face property that numbers them | |
 | `--pair NEW:OLD` | Have the simplified mesh's part NEW take from the original's part OLD, or from `any`. It can be repeated | |
+| `--close-seams` | Give vertices at exactly the same position the same bones and weights | Off |
 
 It exits with 0 if both files were written, even if there are places to inspect. It exits with 1 if
 no vertex matched, 2 for a bad option or input, and 3 if an output couldn't be saved. If an output is
@@ -52,6 +53,22 @@ has strayed over the other leg, but gets bone 1. Without the two options it gets
   borders too. A loose piece follows the nearest vertices that took from a part that it may take
   from, but if there are none, the nearest of any part. Each such vertex is flagged.
 
+## Closing seams
+
+A hard edge splits a vertex into several in one spot. Each finds its own point, so their weights can
+differ, and the mesh can crack open there. With `--close-seams`, they all get the weights of that
+spot's closest direct transfer, or of the lowest numbered vertex among those that are as close. It's
+off by default, since lips have to part.
+
+- Each vertex keeps its own color. It takes `lost_percent` and flag 4 along with the weights, and
+  none gets flag 8.
+- Holes and loose pieces get the same weights as without it. No vertex is moved or merged, and those
+  that are only near each other aren't a seam.
+- **Weights from the other side are flagged.** If a vertex's weights are changed to those of a
+  surface that's turned more than 90 degrees from its normal, it's listed as `filled`, with
+  `faces_away`. Its seam is closed all the same. That happens on lips, on the two sides of a cape
+  and on sharp edges, and can on a square one.
+
 ## Speed
 
 This is a character of 9 million triangles and 400,000 new vertices, on four cores with AVX-512,
@@ -67,6 +84,7 @@ from reading the two meshes to saving both outputs:
 
 Only the original's shape is held in memory. The colors and weights that get blended are read from
 the file again after the search. An input that's a pipe can't be read twice, so it's held whole.
+`--close-seams` takes about as long, and 55 MB more.
 
 `python3 slow/time.py tmp/character tmp/mesh-transfer` makes that character, and times the program.
 For the one in 200 parts, add `--parts` and name another folder.
@@ -118,7 +136,9 @@ where neighbors share a `place`, and the largest place is first. Vertices are co
 
 Each item says what's proved, and then where that proof stops. The proofs cover runs that finish, and
 don't rule out a crash or a needless refusal. No rule relies on a check at run time. That the
-options' angle and distance reach the proved code, and their defaults, are only tested.
+options' angle and distance reach the proved code, and their defaults, are only tested. "A direct
+transfer's triangle" is the one that the vertex itself found. With `--close-seams` its weights can be
+from another's, which "Seams" covers.
 
 - **Weights.** Each vertex's weights total exactly 255, on no more bones than the limit, with no
   bone twice and the strongest first. The limit keeps as many of the blend's strongest bones as it
@@ -145,8 +165,15 @@ options' angle and distance reach the proved code, and their defaults, are only 
   node lists the parts below it, and that rounding never makes a bound rule one out, are only
   tested. src/pruning.stet says exactly what's assumed.
 - **Verdicts.** Whether a vertex counts as direct is decided by the search for that very vertex, and
-  no vertex is left without a verdict. That its color and weights are the blend on that triangle,
-  and which reason a doubtful one is given, are only tested.
+  no vertex is left without a verdict. Only `--close-seams` can turn a direct one into a filled one.
+  That its color and weights are the blend on that triangle, and which reason a doubtful one is
+  given, are only tested.
+- **Seams.** With `--close-seams`, the vertices that were found to be in one spot have the same bones
+  and weights. Closing gives each the weights and the loss of the vertex that was chosen there, and
+  changes no color. A vertex that's still direct has kept its weights, or else the chosen vertex's
+  triangle isn't turned away from it, and one only becomes filled if its weights change. Finding
+  which vertices share a spot, choosing the closest, that holes and loose pieces stay as they were,
+  and that only a triangle that's turned away makes a vertex filled, are only tested.
 - **Flags and the report.** Just the vertices that aren't direct are flagged as filled in. The
   report has a line for every flagged vertex and for no other, which names it and gives its origin.
   The other three flags, the places and the rest of each line are only tested.
@@ -164,7 +191,7 @@ options' angle and distance reach the proved code, and their defaults, are only 
 **Also tested:**
 - Closest distances match a plain search of the same 32-bit positions, to within a millionth of the
   mesh's size.
-- Nothing comes from the back of a thin sheet, and its normals are right, however it's cut into
+- No vertex matches the back of a thin sheet, and its normals are right, however it's cut into
   faces.
 - Nothing comes from an excluded surface, directly or through a fill, wherever it is in the file.
 - A triangle has no area only within both of the limits in NOTES.md.
@@ -172,8 +199,8 @@ options' angle and distance reach the proved code, and their defaults, are only 
   Names come back byte for byte, even if they aren't UTF-8.
 - Reading PLY and the options, and that a failed save leaves the old mesh or the new one.
 - On generated and damaged meshes, both outputs and the refusals are just those of the slow, plain
-  version in src/plain, with parts and without. The two share only the PLY types, and one triangle's
-  normal, facing and closest point.
+  version in src/plain, with parts and without. So are the outputs with seams closed, on generated
+  meshes. The two share only the PLY types, and one triangle's normal, facing and closest point.
 - The built program's files for 100,000 vertices, in binary and as text, are read back and compared
   with a formula.
 - With 65,536 parts and up to 20,000 pairs, each vertex gets the right part's bone, in binary and as
