@@ -205,4 +205,5 @@ from another's, which "Seams" covers.
   with a formula.
 - With 65,536 parts and up to 20,000 pairs, each vertex gets the right part's bone, in binary and as
   text.
-- Half a million vertices in one spot, or a stray far from a large mesh, take seconds at most.
+- Half a million vertices in one spot, or a stray far from a large mesh, take seconds at most. It's
+  slower if they each have a face and their normals have to be worked out: 80,000 take 5 s.
