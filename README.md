@@ -134,59 +134,59 @@ where neighbors share a `place`, and the largest place is first. Vertices are co
 
 ## What's proved, and what isn't
 
-Each item says what's proved, and then where that proof stops. The proofs cover runs that finish, and
-don't rule out a crash or a needless refusal. No rule relies on a check at run time. That the
-options' angle and distance reach the proved code, and their defaults, are only tested. "A direct
-transfer's triangle" is the one that the vertex itself found. With `--close-seams` its weights can be
-from another's, which "Seams" covers.
+Each item says what's proved, and then what's only tested. These limits apply to them all:
+
+- The proofs cover runs that finish. They don't rule out a crash or a needless refusal.
+- Reading the files and the options is only tested. So is that the angle and distance that you give,
+  or their defaults, are the ones that get used.
+- The geometry is only tested: cutting quads, working out a vertex's normal, and a triangle's angle,
+  closest point and area. The proofs take those as they were computed, so rounding can decide
+  between two surfaces that are exactly as close (see REVIEWS.md).
+
+"A direct transfer's triangle" is the one that the vertex itself found. With `--close-seams` its
+weights can be from another vertex's, which "Seams" covers.
 
 - **Weights.** Each vertex's weights total exactly 255, on no more bones than the limit, with no
-  bone twice and the strongest first. The limit keeps as many of the blend's strongest bones as it
-  allows, and each gets within 1 of its exact share, which can round to 0. Blending, filling and
-  turning a blend's shares into whole numbers to compare are only tested.
-- **Facing and distance.** A direct transfer's triangle is in the tree of allowed triangles, faces
-  that vertex's way and is within the distance limit. The test of facing never passes a triangle
-  that's edge-on or turned away, going by its corners as they were rounded. The rest of one
-  triangle's geometry, which is its angle, its closest point and whether it has area, is only
-  tested. So are cutting quads and working out a vertex's normal.
-- **Exclusion.** The original's reader is given just the materials in the options, however many. A
-  block of faces allows no triangle that's excluded or has no area, and joining blocks and building
-  the tree bring in no other. Reading each face's material, handing the list to each block, and
-  handing those blocks to the tree, are only tested.
-- **Parts.** A direct transfer's triangle is in one of the parts that were worked out for its
-  vertex's position. For any parts that meet, those are just the ones that the pairs, or else their
-  own numbers, allow. A block of faces gives each triangle its face's part, and joining blocks and
-  building the tree change none. Reading the pairs and each face's part, finding which parts meet at
-  each position and storing the answer there, the refusals, and what a loose vertex follows are only
+  bone twice and the strongest first. Trimming to a limit keeps the strongest bones, and gives each
+  within 1 of its exact share among them, which can round to 0. Blending, filling, and that trimming
+  is given the blend's shares and your whole limit, are only tested.
+- **Facing and distance.** A direct transfer's triangle is never edge-on to the vertex's normal or
+  turned away from it, and is within the angle and distance limits.
+- **Exclusion.** Every material that you list reaches the code that reads the original. The step
+  that picks the allowed triangles keeps none that's excluded or has no area, and the search uses
+  only the triangles that it's given. Passing the materials to that step, and its triangles to the
+  search, is only tested.
+- **Parts.** A direct transfer's triangle is in a part that its vertex may take from. Given the parts
+  that meet at a vertex, those are just the ones that the pairs, or else their own numbers, allow. A
+  triangle is given its face's part, and the search doesn't change it. Finding which parts meet at
+  each vertex and keeping the answer for it, the refusals, and what a loose vertex follows are only
   tested.
-- **Closest, if the tree's bounds are right.** The search finds the closest compatible triangle of
-  those that are in the vertex's parts and that the bounds let through, and a vertex that has a
-  normal is only doubtful if there's none. That the tree leads to every allowed triangle, that each
-  node lists the parts below it, and that rounding never makes a bound rule one out, are only
-  tested. src/pruning.stet says exactly what's assumed.
-- **Verdicts.** Whether a vertex counts as direct is decided by the search for that very vertex, and
-  no vertex is left without a verdict. Only `--close-seams` can turn a direct one into a filled one.
-  That its color and weights are the blend on that triangle, and which reason a doubtful one is
-  given, are only tested.
+- **Closest point.** For speed, the search skips groups of triangles that seem too far off, turned
+  away or in other parts. Among the rest, it finds the closest compatible triangle, and a vertex
+  that has a normal goes without one only if there's none. **That it never skips the right triangle
+  is only tested.** src/pruning.stet says exactly what's assumed.
+- **Direct or filled.** Every vertex is searched for, unless it has no normal, and is direct just if
+  its own search found a triangle. Only `--close-seams` can then turn it into a filled one. That its
+  color and weights are the blend on that triangle, and the reason in `doubt`, are only tested.
 - **Seams.** With `--close-seams`, the vertices that were found to be in one spot have the same bones
-  and weights. Closing gives each the weights and the loss of the vertex that was chosen there, and
-  changes no color. A vertex that's still direct has kept its weights, or else the chosen vertex's
-  triangle isn't turned away from it, and one only becomes filled if its weights change. Finding
-  which vertices share a spot, choosing the closest, that holes and loose pieces stay as they were,
-  and that only a triangle that's turned away makes a vertex filled, are only tested.
+  and weights. Closing gives each the weights and the loss of one chosen vertex, and changes no
+  color. If a vertex's weights don't change, it stays direct. If they change and it's still direct,
+  the chosen vertex's triangle isn't turned away from it. These are only tested: finding which
+  vertices share a spot, choosing the closest, giving that step the original's shape, that holes and
+  loose pieces stay as they were, and that no vertex is flagged needlessly.
 - **Flags and the report.** Just the vertices that aren't direct are flagged as filled in. The
   report has a line for every flagged vertex and for no other, which names it and gives its origin.
   The other three flags, the places and the rest of each line are only tested.
-- **The finished mesh.** Each block of vertices is written from columns that hold those vertices'
-  weights and flags, so a row's weights total 255. Every property that the block had is among them
-  with the same name, type and values, apart from old bones, weights and flags, and the color
-  channels that the original has. In a binary file whose vertices have no list property, each row's
-  bytes are proved to be those columns'. Finding which channels the original has, blended colors,
-  where a kept alpha goes, text, rows with lists, the header, and numbering and joining the blocks
-  are only tested.
+- **The finished mesh.** The vertices are written in batches. Each vertex in a batch gets its own
+  weights and flags, and keeps its other properties with the same name, type and values. The
+  exceptions are old bones, weights and flags, and the color channels that the original has. That's
+  proved down to the bytes for a binary file whose vertices have no list property. These are only
+  tested: the bytes of any other file, the header, the faces, the colors and alpha, finding which
+  channels the original has, and numbering and joining the batches.
 - **Saving.** Nothing is written to a file until the system has said that it's neither input. The
   mesh is only saved after the report on the same results. The line that sums up only goes to
-  standard output once the system has said that it's neither output.
+  standard output once the system has said that it's neither output. That the mesh goes to `--out`,
+  and never over the report, is only tested.
 
 **Also tested:**
 - Closest distances match a plain search of the same 32-bit positions, to within a millionth of the
@@ -197,7 +197,7 @@ from another's, which "Seams" covers.
 - A triangle has no area only within both of the limits in NOTES.md.
 - The properties that are kept read back from the finished file as they went in, in text and binary.
   Names come back byte for byte, even if they aren't UTF-8.
-- Reading PLY and the options, and that a failed save leaves the old mesh or the new one.
+- A failed save leaves the old mesh or the new one.
 - On generated and damaged meshes, both outputs and the refusals are just those of the slow, plain
   version in src/plain, with parts and without. So are the outputs with seams closed, on generated
   meshes. The two share only the PLY types, and one triangle's normal, facing and closest point.
