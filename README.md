@@ -170,10 +170,11 @@ weights can be from another vertex's, which "Seams" covers.
   color and weights are the blend on that triangle, and the reason in `doubt`, are only tested.
 - **Seams.** With `--close-seams`, the vertices that were found to be in one spot have the same bones
   and weights. Closing gives each the weights and the loss of one chosen vertex, and changes no
-  color. If a vertex's weights don't change, it stays direct. If they change and it's still direct,
-  the chosen vertex's triangle isn't turned away from it. These are only tested: finding which
-  vertices share a spot, choosing the closest, giving that step the original's shape, that holes and
-  loose pieces stay as they were, and that no vertex is flagged needlessly.
+  color. A direct vertex stays direct if its weights don't change. If they do, it only stays direct
+  where the chosen vertex's triangle isn't turned away from it. (That the chosen vertex has a
+  triangle is checked on every call.) These are only tested: finding which vertices share a spot,
+  choosing the closest, giving that step the original's shape, that holes and loose pieces stay as
+  they were, and that no vertex is flagged needlessly.
 - **Flags and the report.** Just the vertices that aren't direct are flagged as filled in. The
   report has a line for every flagged vertex and for no other, which names it and gives its origin.
   The other three flags, the places and the rest of each line are only tested.
