@@ -111,3 +111,111 @@ Flagged or refused, or slow:
   160,000.
 
 I didn't try the 30,000 pairs that README.md says need 2 GB.
+
+## 2027-01-09, at 4b09e64
+
+Two more bugs: fur can be 600 times slower than it need be, and loose pieces are averaged. I found
+no crash, lost data or wrong total. The code hasn't changed since the review above, so its two bugs
+still stand.
+
+### What I tried
+- Times on awkward shapes: fur, hair cards, fans, one mesh inside another and a long, thin hole.
+- Loose pieces that span several bones, closed lips, and tiny, huge and `-0` normals.
+- 156,400 vertices against a plain search of my own, on up to 20,000 slivers, stacked layers and
+  triangles of very mixed sizes, near the origin and far from it. They all agreed.
+- Every float from 2.4e-7 to 2.6e8, with one sign each, through a kept property in text. All came
+  back unchanged.
+- 51,670 runs on damaged files, inputs and an output of over 4 GB, and the same run on one core and
+  without AVX-512.
+- Options in any order and spelling, odd file names, other routes to an input, and 300 runs that
+  were sent a signal to stop. Each output was always whole, and no stray file was left.
+- The 30,000 pairs that the last review left. They take 2 s and 1.8 GB, and the bones are right.
+
+### Bug 1: fur that's listed in no special order takes minutes
+This makes a ball with 200,000 strands, in the order that they were scattered. That's 380,000
+triangles in all. The simplified mesh is the bare ball, of 90,601 vertices.
+
+    import math, random, sys
+    random.seed(1)
+    def at(u, v, r): return r*math.cos(u)*math.cos(v), r*math.sin(u)*math.cos(v), r*math.sin(v)
+    def save(name, more):
+        with open(name, "w") as f:
+            print("ply\nformat ascii 1.0\nelement vertex", len(points), file=f)
+            for p in ["x", "y", "z"] + more: print("property float", p, file=f)
+            print("element face", len(faces), file=f)
+            print("property list uchar int vertex_indices\nend_header", file=f)
+            for p in points: print(*p, *[1] * len(more), file=f)
+            for c in faces: print(len(c), *c, file=f)
+    points = [at(i*math.pi/150, j/100 - 1.5, 1) for j in range(301) for i in range(301)]
+    faces = [(a, a+1, a+302, a+301) for a in range(300*301) if a % 301 < 300]
+    save("simple.ply", [])
+    roots = [(random.uniform(0, math.tau), math.asin(random.uniform(-1, 1))) for _ in range(200000)]
+    if "sorted" in sys.argv: roots.sort(key=lambda root: (round(root[1] * 30), root[0]))
+    for u, v in roots:
+        faces.append(range(len(points), len(points) + 3))
+        points += [at(u, v, 1), at(u, v + 0.002, 1), at(u, v, 1.2)]
+    save("fur.ply", ["bone0", "weight0"])
+
+Run `mesh-transfer fur.ply simple.ply --out out.ply --report list.csv`. It should take well under a
+second. With `sorted`, the same triangles take 0.12 s, and README.md gives 1.2 s for 9 million in a
+random order. **It took 69 s on four cores,** and wrote the same mesh. With 600,000 strands it took
+252 s, against 0.18 s sorted.
+
+It shows on smaller meshes too. With 10,000 simplified vertices, 100,000 one-quad strands took 6 s
+against 0.03 s sorted, and 50,000 hair cards of three quads, 0.6 long, took 4 s against 0.06 s.
+Strands half as long, cards of eight quads, and excluding the fur were all quick.
+
+### Bug 2: a loose piece gets an average, and doesn't follow its nearest vertices
+The original has two legs. Each is one triangle, with its own bone and part:
+
+    ply
+    format ascii 1.0
+    element vertex 6
+    property float x
+    property float y
+    property float z
+    property ushort bone0
+    property float weight0
+    element face 2
+    property list uchar int vertex_indices
+    property uchar limb
+    end_header
+    0 0 0 1 1
+    4 0 0 1 1
+    0 4 0 1 1
+    10 0 0 2 1
+    14 0 0 2 1
+    10 4 0 2 1
+    3 0 1 2 1
+    3 3 4 5 2
+
+The simplified mesh is the same file, with a loose apron 1 above the legs. Add the vertices
+`0 0 1 1 1`, `14 0 1 1 1`, `10 4 1 1 1`, `0 4 1 1 1`, `7 0 1 1 1` and `7 4 1 1 1`, and the faces
+`4 6 10 11 9 1` and `4 10 7 8 11 2`, so that the counts are 12 and 4. Run it with `--parts limb`.
+
+Vertex 6 should get 255 on bone 1. It's just above vertex 0, which has that, and it may take only
+from part 1. NOTES.md says that a loose vertex follows the nearest position whose transfer came from
+a part that it may take from, and speaks of smoothing only for holes. Likewise, vertex 7 should get
+255 on bone 2.
+
+**All six got 146 on bone 2 and 109 on bone 1,** so vertex 6 mostly follows the wrong leg, and with
+`--max-bones 1` it does so wholly. They're flagged as `detached`. It happens without `--parts` too:
+on a loose skirt around two legs, the vertex just outside a leg got 128 of that leg's bone with 8
+columns, 164 with 16, and 231 with 32. If the averaging is wanted, NOTES.md and README.md are wrong.
+
+### For the owner to decide
+I saw each of these. README.md or NOTES.md allows them, or doesn't say.
+
+- **Closed lips can be sealed with no flag, without `--close-seams`.** Two lips met in a shallow
+  crease, each with its own vertices and bone, and I transferred the mesh onto itself. The lower
+  lip's edge got the upper's bone, and nothing was listed. Neither normals nor `--parts` helped.
+  Normals with `--max-angle 40` did.
+- **With one output on `/dev/stdout` and the other on `/dev/stderr`,** the line that sums up is added
+  to the end of the second, and it exits with 0. `/dev/fd/3` works if it's open on a file, but
+  `>(command)` is refused.
+- **Two runs at once with the same outputs** left one's mesh beside the other's report in 18 of 100
+  tries, and both exited with 0.
+- **`--out new.ply --report ./new.ply`** is refused, but only once the report is saved as new.ply.
+- **Nearly equal distances are slow.** A ball of 100,000 vertices at the center of one of 2 million
+  triangles took 51 s with a distance limit that reached it. A fan of 200,000 triangles took 11 s
+  for 90,000 vertices.
