@@ -466,6 +466,57 @@ test "a loose piece follows what came from a part that it may take from" with sc
   )
 }
 
+// The finished mesh's vertices, with commas between them.
+fn finished_rows() -> Text {
+  count = samples.parse(written("out.ply").bytes).element("vertex").rows
+  (written("out.ply").cut_text("end_header\n").1 else "").lines()[..count].join(", ")
+}
+
+test "each side of a loose apron follows the leg that it hangs over" with scenarios {
+  original = samples.text(
+    "x y z bone0 weight0",
+    "0 0 0 1 1, 4 0 0 1 1, 0 4 0 1 1, 10 0 0 2 1, 14 0 0 2 1, 10 4 0 2 1",
+    "0 1 2 1, 3 4 5 2",
+  )
+
+  simplified = samples.text(
+    "x y z",
+    "0 0 0, 4 0 0, 0 4 0, 10 0 0, 14 0 0, 10 4 0, 0 0 1, 14 0 1, 10 4 1, 0 4 1, 7 0 1, 7 4 1",
+    "0 1 2 1, 3 4 5 2, 6 10 11 9 1, 10 7 8 11 2",
+  )
+
+  with_tool(() => {
+    options = "--max-bones 2 --parts material_index"
+    expect transfer_with(original, simplified, options).exit_code == 0
+    expect finished_rows()
+      == "0 0 0 1 255 0 0 0, 4 0 0 1 255 0 0 0, 0 4 0 1 255 0 0 0, "
+        + "10 0 0 2 255 0 0 0, 14 0 0 2 255 0 0 0, 10 4 0 2 255 0 0 0, "
+        + "0 0 1 1 255 0 0 3, 14 0 1 2 255 0 0 3, 10 4 1 2 255 0 0 3, "
+        + "0 4 1 1 255 0 0 3, 7 0 1 1 255 0 0 3, 7 4 1 2 255 0 0 3"
+  })
+}
+
+test "each corner of a loose strap has the color, weights and loss of the nearest" with scenarios {
+  original = samples.text(
+    "x y z red green blue bone0 weight0 bone1 weight1 bone2 weight2",
+    "0 0 0 200 0 0 1 48 2 32 3 20, 10 0 0 0 0 200 4 1 0 0 0 0,"
+      + "10 2 0 0 100 200 4 4 5 1 0 0, 0 2 0 200 100 0 1 1 0 0 0 0",
+    "0 1 2 3 0",
+  )
+
+  vertices = "0 0 0, 10 0 0, 10 2 0, 0 2 0, 1 0 1, 9 0 1, 9 2 1, 1 2 1"
+  simplified = samples.text("x y z", vertices, "0 1 2 3 0, 4 5 6 7 0")
+  with_tool(() => {
+    expect transfer_with(original, simplified, "--max-bones 2").exit_code == 0
+    expect finished_rows()
+      == "0 0 0 200 0 0 255 1 153 2 102 4, 10 0 0 0 0 200 255 4 255 0 0 0, "
+        + "10 2 0 0 100 200 255 4 204 5 51 0, 0 2 0 200 100 0 255 1 255 0 0 0, "
+        + "1 0 1 200 0 0 255 1 153 2 102 7, 9 0 1 0 0 200 255 4 255 0 0 3, "
+        + "9 2 1 0 100 200 255 4 204 5 51 3, 1 2 1 200 100 0 255 1 255 0 0 3"
+    expect written("list.csv").contains(",4,1,0,1,detached,too_far,20.0,no\n")
+  })
+}
+
 // A square whose first half has the value 1.
 fn halved_square(property: Str, second: Str) -> Text {
   samples.tagged(placed, "1 1 0, 2 1 0, 1 2 0, 2 2 0", property, "0 1 2 1, 1 3 2 {second}")
