@@ -309,6 +309,65 @@ test "closing seams leaves no crack, no other color and no unflagged bone from t
   }
 }
 
+// Each triangle's strongest bone is its own, and tells its part. The new vertices are in four
+// strips that cross parts, and all but the first are out of reach. Some of them share a spot.
+test "a loose vertex has just the detail of the position that it follows" (
+  seed: u32,
+  bones: BoneLimit,
+  has_parts: Bool,
+  closes_seams: Bool,
+) {
+  var rng = random.new(seed), corner_rows = "", face_rows = ""
+  triangles = List.filled_by(30, _ => List.filled_by(3, _ => random_point(edit rng)))
+  for at, corners in triangles {
+    for p in corners {
+      corner_rows.add("{p.x} {p.y} {p.z} {rng.below(256)} 0 0 {at} 9 {30 + at} {rng.below(4)},")
+    }
+
+    face_rows.add("{3 * at} {3 * at + 1} {3 * at + 2} {at % 3},")
+  }
+
+  var points = List<Vector>(), rows = "", faces = "", touches = List<(Vector, Int)>()
+  for at in 0..40 {
+    point = (random_point(edit rng) + vec3(0.0, 0.0, 20.0 * F64(at / 10))).to_f32().to_f64()
+    points.push(
+      if at == 0 { triangles[0][0] } else if rng.chance(0.2) { points[at - 1] } else { point }
+    )
+
+    // At least the first one matches.
+    front = (triangles[0][1] - triangles[0][0]).cross(triangles[0][2] - triangles[0][0])
+    (p, n) = (points[at], if at == 0 { front } else { random_point(edit rng) })
+    rows.add("{p.x} {p.y} {p.z} {n.x} {n.y} {n.z},")
+    if at % 10 < 2 { continue }
+    part = if at == 2 { 0 } else { rng.below(3) }
+    faces.add("{at - 2} {at - 1} {at} {part},")
+    for corner in points[at - 2..] { touches.push((corner, part)) }
+  }
+
+  pairing: Pairing? = if has_parts { Pairing.new("material_index", []) } else { none }
+  file = samples.text("{detail_names} bone1 weight1", corner_rows, face_rows)
+  from = Original.read(Source.of(file.bytes), [], pairing?.property)
+  to = Simplified.from_ply(samples.file("x y z nx ny nz", rows, faces), pairing)
+  finished = run(from, to, Limits { bones, distance: 1.0, degrees: 60.0 }, closes_seams)
+
+  // Each position's closest direct transfer.
+  distances = finished.map(each => if each.origin is :direct(gap) { gap } else { F64.infinity() })
+  ranked = List
+    .filled_by(40, at => at)
+    .filter(at => distances[at].is_finite())
+    .sorted_by(at => distances[at])
+  leaders = ranked.filter(at => ranked.first_where(other => points[other] == points[at]) == at)
+  for at, vertex in finished {
+    if vertex.origin is not :detached(_) { continue }
+    leader = leaders.min_by(other => {
+      part = Int(finished[other].skin.weights()[0].bone) % 3
+      (has_parts and not touches.has((points[at], part)), (points[other] - points[at]).length())
+    }) else panic("one vertex matched")
+
+    expect vertex == Finished { ..finished[leader], origin: vertex.origin }
+  }
+}
+
 type Outcome = finished(List<Finished>) | refused(Text) | nothing_matched
 
 fn outcome(scene: scenes.Scene, block_size: source.BlockSize, has_parts: Bool) -> Outcome {
