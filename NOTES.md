@@ -26,6 +26,7 @@
 10. With `--close-seams`, vertices in one spot have the same bones and weights, and no color changes.
     Holes and loose pieces get the same weights as without it.
 11. Without `--close-seams`, each direct transfer keeps its own weights, and the option costs no time.
+12. A loose vertex has the color and weights of the position that it follows.
 
 ## Other rules
 - The files are PLY, with `boneN` and `weightN` as vertex properties.
@@ -42,7 +43,8 @@
   it's listed in several parts that the vertex may take from, it counts as in the lowest of them.
 - A loose vertex follows the nearest position whose closest direct transfer came from a part that
   the loose vertex may take from, or the nearest that has a match if there's none. Of positions that
-  are as near, it takes the one with the lowest numbered vertex.
+  are as near, it takes the one with the lowest numbered vertex. It gets that transfer's color,
+  weights, `lost_percent` and flag 4, and isn't smoothed.
 - A vertex may take from whatever any simplified face with a corner at exactly its position takes
   from, even a face with no area. If there's no such face, it may take from every part.
 - A part whose faces are all excluded, or have no area, still counts as there. Their values have to

@@ -116,7 +116,7 @@ where neighbors share a `place`, and the largest place is first. Vertices are co
 | Flag | In the report | Meaning |
 |-|-|-|
 | 1 | `origin` isn't `direct` | It was filled in. `doubt` says why: `too_far`, `faces_away`, `excluded`, `other_part` or `no_normal` |
-| 2 | `origin` is `detached` | It's on a loose piece that matched nowhere, and follows the nearest vertices that did |
+| 2 | `origin` is `detached` | It's on a loose piece that matched nowhere, and copies the nearest vertex that did |
 | 4 | `lost_percent` is over 10 | The bone limit dropped that much of its weight |
 | 8 | `seam` is `yes` | Another vertex in the same spot has other weights, so the mesh can open there |
 
@@ -195,6 +195,7 @@ weights can be from another vertex's, which "Seams" covers.
 - No vertex matches the back of a thin sheet, and its normals are right, however it's cut into
   faces.
 - Nothing comes from an excluded surface, directly or through a fill, wherever it is in the file.
+- A loose vertex has just the color, weights and loss of the position that it follows.
 - A triangle has no area only within both of the limits in NOTES.md.
 - The properties that are kept read back from the finished file as they went in, in text and binary.
   Names come back byte for byte, even if they aren't UTF-8.

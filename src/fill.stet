@@ -63,7 +63,7 @@ pub fn from_neighbors(
   for at, detail in take in_batches(closest, known) { details[loose[at]] = detail }
 
   // Each ring only saw the one outside it, which leaves a crease where two sides meet.
-  holes.smooth(edit details)
+  holes.smooth(is_detached, edit details)
   Filled { places: take holes.places, details, is_detached }
 }
 
@@ -173,14 +173,15 @@ fn closest_known(
   })
 }
 
-fn Holes.smooth(self, edit details: List<Detail>) {
+// A loose piece is left alone. With no rim to hold it, it would fade to its own average.
+fn Holes.smooth(self, is_detached: [Bool], edit details: List<Detail>) {
   var next = copy details
   for _ in 0..smoothing_passes {
     next[..@gap_count].parallel_chunks(batch_size, (first, edit batch) => {
       var mixer = Mixer.new(@bone_count)
       for at, edit detail in batch {
-        links = @links_of(first + at)
-        if not links.is_empty() { average(links, details, edit mixer, edit detail) }
+        if is_detached[first + at] { continue }
+        average(@links_of(first + at), details, edit mixer, edit detail)
       }
     })
 

@@ -231,7 +231,7 @@ fn from_neighbors(sites: [Site], known: [Known?], pairs: [Pair]) -> Filled {
   if is_detached.has(true) { copy_closest(sites, anchors, known, pairs, edit details) }
 
   // Each ring only saw the one outside it, which leaves a crease where two sides meet.
-  gaps.retain(at => not sites[at].neighbors.is_empty())
+  gaps.retain(at => not is_detached[at])
   for _ in 0..smoothing_passes { average_at(gaps, sites, edit details) }
 
   var filled = List<Detail>()
