@@ -89,6 +89,8 @@ the file again after the search. An input that's a pipe can't be read twice, so 
 `python3 slow/time.py tmp/character tmp/mesh-transfer` makes that character, and times the program.
 For the one in 200 parts, add `--parts` and name another folder.
 
+Fur and hair cards can be listed in any order. A ball with 200,000 strands takes 0.2 s.
+
 Parts cost more the more they're mixed. With each face in one of 200 at random, it takes about twice
 as long as without them, and in one of 65,536, six times. Each different meeting of parts keeps its
 own list of what it may take from, so a part with 30,000 pairs that borders 30,000 others needs 2 GB.
@@ -207,5 +209,6 @@ weights can be from another vertex's, which "Seams" covers.
   with a formula.
 - With 65,536 parts and up to 20,000 pairs, each vertex gets the right part's bone, in binary and as
   text.
+- Fur gives the same files in any order, for about the same work.
 - Half a million vertices in one spot, or a stray far from a large mesh, take seconds at most. It's
   slower if they each have a face and their normals have to be worked out: 80,000 take 5 s.

@@ -123,7 +123,7 @@ pub data Fit {
   shells: Shells = Shells {},
   low: Positions = Positions {},  // These are the exact bounds, and aren't shrunk.
   high: Positions = Positions {},
-  is_scattered: [Bool; lanes] = [false; lanes],  // Its triangles are too far apart to be touching.
+  is_scattered: [Bool; lanes] = [false; lanes],  // Its triangles are too far apart for one shell.
 }
 
 // Fits a shell to each of sixteen leaves. Each lane is a leaf, and each packet has one triangle of
@@ -148,23 +148,44 @@ pub simd fn Fit.of(triangles: [Packet; lanes]) -> Fit {
   var fit = Fit { low, high }
   fit.aim(triangles, scale)
   fit.measure(triangles)
+  fit.find_scattered(triangles, scale)
   fit
+}
+
+// A shell's three sides may have this many times the area of its triangles. A flat patch's have
+// about as much as they do, and a ring around a finger's about twice as much.
+const most_slack: F32 = 4.0
+
+// Small triangles are scattered if they can't reach across their leaf. Long ones, such as strands
+// of fur, can do that and still be far apart, which shows in a shell that's mostly empty.
+inline fn Fit.find_scattered(edit self, triangles: [Packet; lanes], scale: Row) {
+  var edges: Row = [0.0; lanes], areas: Row = [0.0; lanes]
+  for packet in triangles {
+    for lane in 0..lanes {
+      (ab, ac) = scaled_edges(packet, lane, scale[lane])
+      edges[lane] += greater(squared(ab), squared(ac))
+      areas[lane] += 0.5 * squared(cross(ab, ac)).sqrt()
+    }
+  }
+
+  for lane in 0..lanes {
+    Position { x, y, z } = @shells.radii_in(lane) * scale[lane] * (2.0 / shrink)
+    @is_scattered[lane] =
+      (edges[lane] * F32(lanes) < 1.0) | (x * y + y * z + z * x > most_slack * areas[lane])
+  }
 }
 
 // Chooses the axes, and finds how far the normals spread.
 inline fn Fit.aim(edit self, triangles: [Packet; lanes], scale: Row) {
-  var sum = Positions {}, edges: Row = [0.0; lanes]
+  var sum = Positions {}
   for packet in triangles {
     for lane in 0..lanes {
       (ab, ac) = scaled_edges(packet, lane, scale[lane])
       sum.set(lane, sum.get(lane) + cross(ab, ac))
-      edges[lane] += greater(squared(ab), squared(ac))
     }
   }
 
   var normal = Positions {}, along = Positions {}
-  for lane in 0..lanes { @is_scattered[lane] = edges[lane] * F32(lanes) < 1.0 }
-
   for lane in 0..lanes {
     up = if is_usable(sum.get(lane), 1e-20) { unit(sum.get(lane)) } else { vec3(F32(0), 0.0, 1.0) }
     normal.set(lane, up)
