@@ -736,6 +736,41 @@ test "a sheet's two sides are closed, and the one whose weights change is listed
   })
 }
 
+// A slanted triangle on bone 1, and another at the same positions on bone 2. At each of two spots,
+// one new vertex faces up and one down.
+fn transfer_doubled(faces: Str, options: Str) {
+  corners = "0 0 0 1 1, 4 0 1 1 1, 0 4 2 1 1, 0 0 0 2 1, 4 0 1 2 1, 0 4 2 2 1"
+  original = samples.text("x y z bone0 weight0", corners, faces)
+  simplified = samples.typed(aimed, "1 2 1 0 0 1, 1 2 1 0 0 -1, 1 1 0 0 0 1, 1 1 0 0 0 -1", "")
+  expect transfer_with(original, simplified, "--max-bones 1 --max-distance 3 {options}").exit_code
+    == 0
+}
+
+const all_on_first_bone =
+  "1 2 1 0 0 1 1 255 0, 1 2 1 0 0 -1 1 255 1, 1 1 0 0 0 1 1 255 0, 1 1 0 0 0 -1 1 255 1"
+
+test "a cape's two sides tie, so each closed seam takes its first vertex's bone" with scenarios {
+  with_tool(() => {
+    transfer_doubled("0 1 2 0, 5 4 3 1", "--close-seams")
+    expect finished_rows() == all_on_first_bone
+  })
+}
+
+test "a cape's two sides tie, so the one that's excluded takes the blame" with scenarios {
+  with_tool(() => {
+    transfer_doubled("0 1 2 0, 5 4 3 1", "--exclude 1")
+    expect written("list.csv")
+      == "{csv_header}1,1,1,2,1,filled,excluded,0.0,no\n2,3,1,1,0,filled,excluded,0.0,no\n"
+  })
+}
+
+test "a triangle ties with a copy that starts at another corner, and wins" with scenarios {
+  with_tool(() => {
+    transfer_doubled("0 1 2 0, 4 5 3 1", "")
+    expect finished_rows() == all_on_first_bone
+  })
+}
+
 test "the help gives --close-seams, which takes no value" with scenarios {
   with_tool(() => {
     expect run_command("--help").stdout.contains("\n  --close-seams  ")
