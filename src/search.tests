@@ -138,9 +138,9 @@ test "a triangle that's just inside a cone, however narrow, is found" (seed: u32
   }
 }
 
-test "a triangle that's in several parts is found in the lowest" {
+test "a triangle that's in several parts is found in the lowest, whichever corner is first" {
   points = Points.of([vec3(0.0, 0.0, 0.0), vec3(1.0, 0.0, 0.0), vec3(0.0, 1.0, 0.0)])
-  facets = Facets.of(List.filled(3, [0, 1, 2]), [9, 4, 300])
+  facets = Facets.of([[0, 1, 2], each([0, 1, 2], [1, 2, 0], [2, 1, 0]), [0, 1, 2]], [9, 4, 300])
   tree = Tree.new(points, Leaves.of(points, facets))
   query = Query { point: Position.zero(), cone: none }
   expect Surface { tree, positions: points }.closest(query, 1.0)?.facet.part == 4

@@ -368,6 +368,74 @@ test "a loose vertex has just the detail of the position that it follows" (
   }
 }
 
+// A wavy sheet that's there twice, with each face starting at any corner. The first copy faces up,
+// has bone 1 and material 1, and has the lower vertex in each spot. The second has bone 2 and
+// material 2, and writes 0 as -0.
+fn doubled_sheet(edit rng: random.Rng, second_faces_up: Bool) -> Text {
+  (stride, offset) = if rng.chance(0.5) { (1, 25) } else { (2, 1) }
+  var rows = List<Text>.filled(50, ""), faces = List<Text>()
+  for at in 0..25 {
+    rest = "{at / 5} {0.3 * rng.float()}"
+    rows[at * stride] = "{at % 5} {rest} 1 1"
+    rows[at * stride + offset] = "{if at % 5 == 0 { "-" } else { "" }}{at % 5} {rest} 2 1"
+    if at % 5 == 4 or at >= 20 { continue }
+    for face in [[at, at + 1, at + 6], [at, at + 6, at + 5]] {
+      for layer in 0..2 {
+        var corners = face.map(corner => "{corner * stride + layer * offset}")
+        if layer == 1 and not second_faces_up { corners.reverse() }
+        start = rng.below(3)
+        faces.push("{(corners[start..] + corners[..start]).join(" ")} {layer + 1}")
+      }
+    }
+  }
+
+  rng.shuffle(edit faces)
+  samples.text("x y z bone0 weight0", rows.join(","), faces.join(","))
+}
+
+// At each of 40 spots on the sheet, near it or past its rim, a vertex faces up and the next one
+// down. They're all in part 1.
+fn onto_doubled(
+  edit rng: random.Rng,
+  second_faces_up: Bool,
+  excluded: [Int],
+  has_parts: Bool,
+  closes_seams: Bool = false,
+) -> List<Finished> {
+  var rows = "", points = ""
+  for at in 0..40 {
+    spot = "{6.0 * rng.float() - 1.0} {6.0 * rng.float() - 1.0} {rng.float() - 0.35}"
+    rows.add("{spot} 0 0 1, {spot} 0 0 -1,")
+    points.add("{2 * at} {2 * at} {2 * at} 1,")
+  }
+
+  pairing: Pairing? = if has_parts { Pairing.new("material_index", []) } else { none }
+  file = doubled_sheet(edit rng, second_faces_up)
+  from = Original.read(Source.of(file.bytes), excluded, pairing?.property)
+  to = Simplified.from_ply(samples.file("x y z nx ny nz", rows, points), pairing)
+  run(from, to, Limits { bones: 4, distance: 3.0, degrees: 60.0 }, closes_seams)
+}
+
+test "every rule for ties holds on a doubled sheet, however its faces are listed" (seed: u32) {
+  var rng = random.new(seed)
+  for finished in [
+    onto_doubled(edit rng, true, [], false),
+    onto_doubled(edit rng, false, [], false, closes_seams: true),
+  ] {
+    expect finished.all(vertex => vertex.skin.weights().map(weight => weight.bone) == [1])
+  }
+
+  for second_faces_up in [false, true] {
+    for (finished, doubt) in [
+      (onto_doubled(edit rng, second_faces_up, [2], false), Doubt.excluded),
+      (onto_doubled(edit rng, second_faces_up, [2], true), Doubt.excluded),
+      (onto_doubled(edit rng, second_faces_up, [], true), Doubt.other_part),
+    ] {
+      expect finished.chunks(2).all(pair => pair[1].origin == :filled(doubt))
+    }
+  }
+}
+
 type Outcome = finished(List<Finished>) | refused(Text) | nothing_matched
 
 fn outcome(scene: scenes.Scene, block_size: source.BlockSize, has_parts: Bool) -> Outcome {

@@ -80,6 +80,17 @@ pub inline fn Triangle.closest_to(self, point: Vector) -> Spot {
   if is_inside { closer(on_edge, below) } else { on_edge }
 }
 
+// Triangles at the same three positions are exactly as close to any point. Every other order of the
+// corners is made of these two.
+pub proof fn corner_order_is_ignored(a: Vector, b: Vector, c: Vector, point: Vector) {
+  require a.is_finite() and b.is_finite() and c.is_finite()
+  require a != b and b != c and c != a
+
+  spec distance = Triangle { a, b, c }.closest_to(point).distance_squared
+  claim identical(Triangle { a: b, b: a, c }.closest_to(point).distance_squared, distance)
+  claim identical(Triangle { a, b: c, c: b }.closest_to(point).distance_squared, distance)
+}
+
 // How far along `edge`, from 0 to 1, its closest point to `offset` is. It's 0 if it has no length.
 inline fn share_along(edge: Vector, offset: Vector) -> F64 {
   share = offset.dot(edge) / edge.length_squared()

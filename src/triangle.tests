@@ -104,3 +104,25 @@ test "a sliver has area if the plain one does, wherever it is and however it's t
 
   expect answers.size == 2
 }
+
+fn Triangle.in_any_order(edit rng: random.Rng, corners: [Vector; 3]) -> Triangle {
+  var shuffled = corners
+  rng.shuffle(edit shuffled)
+  Triangle.of(shuffled[0].to_f32(), shuffled[1].to_f32(), shuffled[2].to_f32())
+}
+
+// The point is straight out from the edge or the corner, and both triangles fall away behind it.
+test "triangles tie where the closest point is on an edge or a corner that they share" (seed: u32) {
+  var rng = random.new(seed)
+  (a, out) = (any_direction(edit rng), any_direction(edit rng))
+  b = a + out.cross(any_direction(edit rng))
+  behind = List.filled_by(4, _ => a - out + any_direction(edit rng) * 0.9)
+  for (point, first, second) in [
+    (a.mix(b, 0.1 + 0.8 * rng.float()) + out, [a, b, behind[0]], [a, b, behind[1]]),
+    (a + out, [a, behind[0], behind[1]], [a, behind[2], behind[3]]),
+  ] {
+    from = point.to_f32().to_f64()
+    expect Triangle.in_any_order(edit rng, first).closest_to(from).distance_squared
+      == Triangle.in_any_order(edit rng, second).closest_to(from).distance_squared
+  }
+}
