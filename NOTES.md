@@ -27,6 +27,8 @@
     Holes and loose pieces get the same weights as without it.
 11. Without `--close-seams`, each direct transfer keeps its own weights, and the option costs no time.
 12. A loose vertex has the color and weights of the position that it follows.
+13. Triangles with the same three positions always tie, whichever corner comes first and whichever
+    way they wind.
 
 ## Other rules
 - The files are PLY, with `boneN` and `weightN` as vertex properties.
@@ -39,8 +41,9 @@
   distance is its farthest corner's. Any other sliver can be a source, whichever way it faces.
 - The original's quads are cut from their first corner, and the simplified mesh's from their lowest
   numbered one, unless the other diagonal avoids a half that faces backward or has no area.
-- Of triangles that are exactly as close, the one with the lowest vertex numbers is the source. If
-  it's listed in several parts that the vertex may take from, it counts as in the lowest of them.
+- Of triangles that are exactly as close, the one with the lowest vertex numbers is the source.
+  They're compared from the lowest up, and not in the order that they're listed. If it's listed in
+  several parts that the vertex may take from, it counts as in the lowest of them.
 - A loose vertex follows the nearest position whose closest direct transfer came from a part that
   the loose vertex may take from, or the nearest that has a match if there's none. Of positions that
   are as near, it takes the one with the lowest numbered vertex. It gets that transfer's color,

@@ -134,6 +134,20 @@ where neighbors share a `place`, and the largest place is first. Vertices are co
   face may get a wrong corner or material. Compare a copy's size or checksum with the exported
   file's, or export in binary, where a file that's cut anywhere is refused.
 
+## Near ties
+
+Triangles with the same three positions are exactly as close to any point, whichever corner comes
+first and whichever way they wind, so NOTES.md's rules for ties decide between them. Between others
+that should be as close, rounding can decide instead. That picks the source, a closed seam's weights
+and the `doubt`, and can go either way from one vertex to the next. It can happen with:
+
+- **Two-sided quads that are cut along different diagonals.** A quad is cut from its first corner,
+  so `0 1 2 3` and its back `7 6 5 4` are. If it isn't flat, its sides then aren't even in the same
+  place. Start both at the same corner, or cut the sheet into triangles before you double it.
+- **Other surfaces that overlap** but have different corners, such as a patch that lies on a sheet.
+- **Two triangles side by side,** for a vertex that's on their edge or straight over it.
+- **Separate surfaces** that are equally far from a vertex.
+
 ## What's proved, and what isn't
 
 Each item says what's proved, and then what's only tested. These limits apply to them all:
@@ -142,8 +156,8 @@ Each item says what's proved, and then what's only tested. These limits apply to
 - Reading the files and the options is only tested. So is that the angle and distance that you give,
   or their defaults, are the ones that get used.
 - The geometry is only tested: cutting quads, working out a vertex's normal, and a triangle's angle,
-  closest point and area. The proofs take those as they were computed, so rounding can decide
-  between two surfaces that are exactly as close (see REVIEWS.md).
+  closest point and area. The proofs take those as they were computed, so rounding can decide a near
+  tie.
 
 "A direct transfer's triangle" is the one that the vertex itself found. With `--close-seams` its
 weights can be from another vertex's, which "Seams" covers.
@@ -167,6 +181,10 @@ weights can be from another vertex's, which "Seams" covers.
   away or in other parts. Among the rest, it finds the closest compatible triangle, and a vertex
   that has a normal goes without one only if there's none. **That it never skips the right triangle
   is only tested.** src/pruning.stet says exactly what's assumed.
+- **Ties.** A triangle's distance from a point is exactly the same for every order of its three
+  corners. Of the triangles that the search doesn't skip and that are exactly as close, it takes the
+  one with the lowest vertex numbers. That -0 counts as 0, and the ties in `doubt` and at a closed
+  seam, are only tested.
 - **Direct or filled.** Every vertex is searched for, unless it has no normal, and is direct just if
   its own search found a triangle. Only `--close-seams` can then turn it into a filled one. That its
   color and weights are the blend on that triangle, and the reason in `doubt`, are only tested.

@@ -4,16 +4,29 @@ import ./triangle { Corners }
 
 pub data Facet { corners: Corners, part: Part = 0 }
 
-// Its corners and then its part, as the digits of one number.
+// Its vertices from the lowest up, its part and then its corners as they're listed, as the digits
+// of one number.
 pub spec fn Facet.rank(self) -> Int {
-  ((Int(@corners[0]) * (1 << 32) + @corners[1]) * (1 << 32) + @corners[2]) * (1 << 16) + @part
+  (as_digits(ascending(@corners)) * (1 << 16) + @part) * (1 << 96) + as_digits(@corners)
+}
+
+spec fn as_digits(corners: Corners) -> Int {
+  (Int(corners[0]) * (1 << 32) + corners[1]) * (1 << 32) + corners[2]
+}
+
+inline fn ascending(corners: Corners) -> Corners {
+  claim result.is_sorted() and is_permutation(result, corners)
+
+  [a, b, c] = corners
+  (low, high) = (min(a, b), max(a, b))
+  [min(low, c), max(low, min(high, c)), max(high, c)]
 }
 
 // Of two that are exactly as close, the one that precedes the other is the source.
 pub inline fn Facet.precedes(self, other: Facet) -> Bool {
   claim result == (@rank() < other.rank())
 
-  @corners < other.corners or (@corners == other.corners and @part < other.part)
+  (ascending(@corners), @part, @corners) < (ascending(other.corners), other.part, other.corners)
 }
 
 // The parts have a list of their own, so that a mesh that isn't cut into any pays nothing for them.

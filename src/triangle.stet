@@ -57,27 +57,20 @@ pub inline fn Triangle.faces(self, cone: Cone) -> Bool {
   (along > 0.0) & (along * along >= cone.min_cosine * cone.min_cosine * normal.length_squared())
 }
 
-// The closest point is on an edge, or else straight below `point`. Each candidate's distance is
-// measured to a real point of the triangle, so rounding in a sliver can't make it seem too close.
+// The corners are sorted by position first, so that the distance rounds alike however they're
+// listed. Their shares then go back through the same swaps.
 pub inline fn Triangle.closest_to(self, point: Vector) -> Spot {
-  ab = @b - @a
-  ac = @c - @a
-  ap = point - @a
+  var a = @a, b = @b, c = @c
+  first = put_in_order(edit a, edit b)
+  second = put_in_order(edit b, edit c)
+  third = put_in_order(edit a, edit b)
 
-  on_ab = share_along(ab, ap)
-  on_ac = share_along(ac, ap)
-  on_bc = share_along(@c - @b, point - @b)
-  on_edge = closer(
-    closer(spot_at(ab, ac, ap, on_ab, 0.0), spot_at(ab, ac, ap, 0.0, on_ac)),
-    spot_at(ab, ac, ap, 1.0 - on_bc, on_bc),
-  )
-
-  // With no area the shares are NaNs, which aren't inside.
-  normal = @normal()
-  across = ap.cross(normal) * (1.0 / normal.length_squared())
-  below = spot_at(ab, ac, ap, -ac.dot(across), ab.dot(across))
-  is_inside = (below.b_share >= 0.0) & (below.c_share >= 0.0) & (below.a_share() >= 0.0)
-  if is_inside { closer(on_edge, below) } else { on_edge }
+  spot = Triangle { a, b, c }.closest_as_listed(point)
+  var a_share = max(spot.a_share(), 0.0), b_share = spot.b_share, c_share = spot.c_share
+  swap_if(third, edit a_share, edit b_share)
+  swap_if(second, edit b_share, edit c_share)
+  swap_if(first, edit a_share, edit b_share)
+  Spot { ..spot, b_share, c_share }
 }
 
 // Triangles at the same three positions are exactly as close to any point. Every other order of the
@@ -91,6 +84,42 @@ pub proof fn corner_order_is_ignored(a: Vector, b: Vector, c: Vector, point: Vec
   claim identical(Triangle { a, b: c, c: b }.closest_to(point).distance_squared, distance)
 }
 
+// Returns whether it swapped them.
+inline fn put_in_order(edit low: Vector, edit high: Vector) -> Bool {
+  is_backward = (high.x < low.x)
+    | ((high.x == low.x) & ((high.y < low.y) | ((high.y == low.y) & (high.z < low.z))))
+  swap_if(is_backward, edit low, edit high)
+  is_backward
+}
+
+inline fn swap_if<T: Plain + Copy>(is_wanted: Bool, edit first: T, edit second: T) {
+  (first, second) = if is_wanted { (second, first) } else { (first, second) }
+}
+
+// The closest point is on an edge, or else straight below `point`. Each candidate's distance is
+// measured to a real point of the triangle, so rounding in a sliver can't make it seem too close.
+// An edge's is measured from its own first end, so that it's the same for the triangle beside it.
+inline fn Triangle.closest_as_listed(self, point: Vector) -> Spot {
+  (ab, ac, bc) = (@b - @a, @c - @a, @c - @b)
+  (ap, bp) = (point - @a, point - @b)
+
+  on_ab = share_along(ab, ap)
+  on_ac = share_along(ac, ap)
+  on_bc = share_along(bc, bp)
+  on_edge = closer(
+    closer(spot_at(on_ab, 0.0, ap - ab * on_ab), spot_at(0.0, on_ac, ap - ac * on_ac)),
+    spot_at(1.0 - on_bc, on_bc, bp - bc * on_bc),
+  )
+
+  // With no area the shares are NaNs, which aren't inside.
+  normal = @normal()
+  across = ap.cross(normal) * (1.0 / normal.length_squared())
+  (b_share, c_share) = (-ac.dot(across), ab.dot(across))
+  below = spot_at(b_share, c_share, ap - ab * b_share - ac * c_share)
+  is_inside = (below.b_share >= 0.0) & (below.c_share >= 0.0) & (below.a_share() >= 0.0)
+  if is_inside { closer(on_edge, below) } else { on_edge }
+}
+
 // How far along `edge`, from 0 to 1, its closest point to `offset` is. It's 0 if it has no length.
 inline fn share_along(edge: Vector, offset: Vector) -> F64 {
   share = offset.dot(edge) / edge.length_squared()
@@ -98,8 +127,9 @@ inline fn share_along(edge: Vector, offset: Vector) -> F64 {
   if from_start < 1.0 { from_start } else { 1.0 }
 }
 
-inline fn spot_at(ab: Vector, ac: Vector, ap: Vector, b_share: F64, c_share: F64) -> Spot {
-  Spot { b_share, c_share, distance_squared: (ap - ab * b_share - ac * c_share).length_squared() }
+// `gap` leads from the spot to the query.
+inline fn spot_at(b_share: F64, c_share: F64, gap: Vector) -> Spot {
+  Spot { b_share, c_share, distance_squared: gap.length_squared() }
 }
 
 inline fn closer(first: Spot, second: Spot) -> Spot {

@@ -83,15 +83,17 @@ pub fn Soup.closest(self, point: Vector, cone: Cone?, reach: F64) -> Hit? {
     if cone is some(wanted) and not triangle.faces(wanted) { continue }
     spot = triangle.closest_to(point)
     if spot.distance_squared > reach * reach { continue }
-    if best is some(known)
-        and (known.spot.distance_squared, known.corners) <= (spot.distance_squared, corners) {
-      continue
-    }
-
-    best = Hit { corners, spot }
+    hit = Hit { corners, spot }
+    if best is some(known) and rank_of(known, 0) <= rank_of(hit, 0) { continue }
+    best = hit
   }
 
   best
+}
+
+// The least is the source.
+fn rank_of(hit: Hit, part: Int) -> (F64, List<u32>, Int, Corners) {
+  (hit.spot.distance_squared, hit.corners.sorted(), part, hit.corners)
 }
 
 fn diagonal(from: Original) -> F64 {
@@ -138,7 +140,7 @@ fn Surfaces.closest(self, point: Vector, cone: Cone?, is_wanted: fn(Int) -> Bool
     if is_wanted(part) { soup.closest(point, cone, @reach).map(hit => (hit, part)) } else { none }
   })
 
-  copy found.min_by(((hit, part)) => (hit.spot.distance_squared, hit.corners, part))
+  copy found.min_by(((hit, part)) => rank_of(hit, part))
 }
 
 fn Surfaces.match_for(
