@@ -771,6 +771,25 @@ test "a triangle ties with a copy that starts at another corner, and wins" with 
   })
 }
 
+// A red face and a blue one meet at an edge. Rounding has left them just under 90 degrees apart.
+test "each side of a turned square edge keeps its own color" with scenarios {
+  original = samples.typed(
+    "{colored}, ushort bone0, float weight0",
+    "0 0 0 200 0 0 1 1, 0 2 0 200 0 0 1 1, -1.73205 0 -1 200 0 0 1 1,"
+      + "0 0 0 0 0 200 1 1, 1 0 -1.732 0 0 200 1 1, 0 2 0 0 0 200 1 1",
+    "0 1 2, 3 4 5",
+  )
+
+  vertices = "0 0 0, 0 2 0, -1.73205 0 -1, 0 0 0, 1 0 -1.732, 0 2 0"
+  with_tool(() => {
+    simplified = samples.typed(placed, vertices, "0 1 2, 3 4 5")
+    expect transfer_with(original, simplified, "--max-bones 1").exit_code == 0
+    expect finished_rows()
+      == "0 0 0 {red} 1 255 0, 0 2 0 {red} 1 255 0, -1.73205 0 -1 {red} 1 255 0, "
+        + "0 0 0 {blue} 1 255 0, 1 0 -1.732 {blue} 1 255 0, 0 2 0 {blue} 1 255 0"
+  })
+}
+
 test "the help gives --close-seams, which takes no value" with scenarios {
   with_tool(() => {
     expect run_command("--help").stdout.contains("\n  --close-seams  ")
