@@ -109,6 +109,33 @@ test "a crumpled sheet's two sides cancel, whichever corner each face starts at"
   expect normals_on(sheet).all(normal => normal is none)
 }
 
+// Two faces of any size meet at an edge, each with its own vertices, and are saved as exporters do.
+test "a crease's sides keep their own normals from 89 degrees on, however it's turned" (seed: u32) {
+  var rng = random.new(seed)
+  cape = Cape.any(edit rng)
+  (start, end) = (cape.corner, cape.corner + cape.along)
+  for degrees in [88.99 * rng.float(), 88.99, 89.0, 90.0, 89.0 + 91.0 * rng.float()] {
+    (sine, cosine) = (degrees.to_radians().sin(), degrees.to_radians().cos())
+    other_up = cape.up * cosine - cape.across.normalize_or_zero() * sine
+    wing = cape.along.cross(other_up) * (1.0 + rng.float())
+    sheet = Sheet {
+      points: [start, end, start + cape.across, start, start + wing, end],
+      faces: [[0, 1, 2], [3, 4, 5]],
+    }
+
+    normals = normals_on(if degrees == 90.0 { sheet.to_six_digits() } else { sheet })
+    if degrees < 89.0 {
+      expect normals[0] == normals[3] and normals[1] == normals[5]
+      continue
+    }
+
+    for at, found in normals {
+      wanted = if at < 3 { cape.up } else { other_up }
+      expect found is some(normal) and (normal - wanted).length() < 0.01
+    }
+  }
+}
+
 // The sums are shared among the cores by vertex, and each core goes through every block of faces.
 test "a large mesh's normals don't depend on how its faces are cut into blocks" {
   var vertices = "", faces = ""
