@@ -54,8 +54,8 @@
   be valid parts too.
 - A pair's numbers are decimal digits with no sign or space, and `any` is in lower case.
 - A missing or zero normal on the simplified mesh is worked out from its faces. Vertices in one spot
-  share their faces for that, unless they face apart. A vertex whose own faces are back to back, to
-  within about a degree, has no normal.
+  share their faces for that, unless their own faces' normals are 89 degrees or more apart, to three
+  decimals. A vertex whose own faces are back to back, to within about a degree, has no normal.
 - The default distance is measured on all the faces that aren't excluded, however far off they are,
   and whatever their parts.
 - A color channel is from 0 to 1 as a float, to 65535 as a `ushort`, and otherwise to 255. Colors are

@@ -124,6 +124,11 @@ where neighbors share a `place`, and the largest place is first. Vertices are co
 
 ## Wrong answers that get no flag
 
+- **A gentle crease, such as closed lips.** Where two sides with their own vertices meet at under 89
+  degrees, a vertex on the crease is as close to both, and can take the other side's color and bones.
+  That can seal the lips, even with `--parts`. Export the simplified mesh with each side's own
+  normals, and give a `--max-angle` that's less than the angle between the two sides' normals. Or
+  model the lips slightly apart in both meshes.
 - **Positions with few digits.** If the original's positions have fewer than six significant digits,
   a triangle that closes a T-junction can be rounded to face the wrong way, and pass on the weights
   of a thin sheet's far side. Export in binary, or with more digits.
@@ -214,6 +219,7 @@ weights can be from another vertex's, which "Seams" covers.
   mesh's size.
 - No vertex matches the back of a thin sheet, and its normals are right, however it's cut into
   faces.
+- The sides of a crease of 89 degrees or more keep their own normals, however it's turned.
 - Nothing comes from an excluded surface, directly or through a fill, wherever it is in the file.
 - A loose vertex has just the color, weights and loss of the position that it follows.
 - A triangle has no area only within both of the limits in NOTES.md.

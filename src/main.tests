@@ -790,6 +790,21 @@ test "each side of a turned square edge keeps its own color" with scenarios {
   })
 }
 
+// README.md gives this way to keep them apart. The lips' normals are 53 degrees from each other.
+test "closed lips keep their own bones, with normals and a small enough angle" with scenarios {
+  original = samples.typed(
+    skinned,
+    "0 0 0 1 1, 4 0 0 1 1, 2 2 1 1 1, 4 0 0 2 1, 0 0 0 2 1, 2 -2 1 2 1",
+    "0 1 2, 3 4 5",
+  )
+
+  simplified = samples.typed(aimed, "0 0 0 0 -1 2, 0 0 0 0 1 2", "")
+  with_tool(() => {
+    expect transfer_with(original, simplified, "--max-bones 1 --max-angle 50").exit_code == 0
+    expect finished_rows() == "0 0 0 0 -1 2 1 255 8, 0 0 0 0 1 2 2 255 8"
+  })
+}
+
 test "the help gives --close-seams, which takes no value" with scenarios {
   with_tool(() => {
     expect run_command("--help").stdout.contains("\n  --close-seams  ")

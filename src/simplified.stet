@@ -11,7 +11,7 @@ import ./pairs { Pairing }
 import ./parts { Choice }
 import ./ply { Blocks }
 import ./points { Points }
-import ./triangle { Corners, Position, Vector }
+import ./triangle { Cone, Corners, Position, Vector, angle_slack }
 
 pub type Simplified {
   pub readonly positions: Points,
@@ -154,21 +154,23 @@ pub fn Simplified.edges_from(self, is_wanted: [Bool]) -> List<Edge> {
   edges
 }
 
+// Vertices face apart from 89 degrees on. At 90, rounding would decide for a square edge.
+const sharing_cosine = (89.0 - angle_slack).to_radians().cos()
+
 // Its length is 1. A vertex in no face, for instance, may have none.
 //
 // If the file doesn't give it, it's worked out. The vertices at a site share their faces, so that
-// both sides of a seam agree, unless they face apart, as the two sides of a cape do.
+// both sides of a seam agree, unless they face apart, as those of a cape or a box do.
 pub fn Simplified.normal(self, vertex: Size) -> Vector? {
   if vertex < @given_normals.size()
       and @given_normals.at(vertex).to_f64().normalize() is some(given) {
     return given
   }
 
-  own = @face_normals[vertex]
-  if own == Vector.zero() { return none }
+  own_side = Cone { normal: try @face_normals[vertex].normalize(), min_cosine: sharing_cosine }
   var sum = Vector.zero()
   for twin in @twins(@sites[vertex]) {
-    if @face_normals[twin].dot(own) > 0.0 { sum += @face_normals[twin] }
+    if own_side.has(@face_normals[twin]) { sum += @face_normals[twin] }
   }
 
   sum.normalize()

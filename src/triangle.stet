@@ -22,6 +22,15 @@ pub inline fn Spot.a_share(self) -> F64 { 1.0 - @b_share - @c_share }
 // The side that a compatible triangle faces: within some angle of `normal`, whose length is 1.
 pub data Cone { normal: Vector, min_cosine: F64 }
 
+// `direction` can have any length.
+pub inline fn Cone.has(self, direction: Vector) -> Bool {
+  along = direction.dot(@normal)
+  (along > 0.0) & (along * along >= @min_cosine * @min_cosine * direction.length_squared())
+}
+
+// Rounding moves an angle a little, so one that's within this many degrees of a limit is at it.
+pub const angle_slack = 0.0005
+
 pub inline fn Triangle.of(a: Position, b: Position, c: Position) -> Triangle {
   Triangle { a: a.to_f64(), b: b.to_f64(), c: c.to_f64() }
 }
@@ -52,9 +61,7 @@ inline fn longest_squared(a: Vector, b: Vector, c: Vector) -> F64 {
 pub inline fn Triangle.faces(self, cone: Cone) -> Bool {
   claim if result { (@b - @a).cross(@c - @a).dot(cone.normal) > 0.0 }
 
-  normal = @normal()
-  along = normal.dot(cone.normal)
-  (along > 0.0) & (along * along >= cone.min_cosine * cone.min_cosine * normal.length_squared())
+  cone.has(@normal())
 }
 
 // The corners are sorted by position first, so that the distance rounds alike however they're

@@ -320,14 +320,15 @@ fn welded(shape: Mesh) -> Simplified {
 }
 
 // Works out the normals that the file doesn't give. The vertices at a site share their faces, so
-// that both sides of a seam agree, unless they face apart, as the two sides of a cape do.
+// that both sides of a seam agree, unless they're 89 degrees or more apart, to three decimals.
 fn Simplified.add_normals(edit self, shape: Mesh) {
   sums = face_normal_sums(shape)
   for at, edit vertex in @vertices {
     if vertex.normal is not none or sums[at] == Vector.zero() { continue }
     var sum = Vector.zero()
     for twin in @sites[vertex.site].vertices {
-      if sums[twin].dot(sums[at]) > 0.0 { sum += sums[twin] }
+      degrees = sums[twin].cross(sums[at]).length().atan2(sums[twin].dot(sums[at])).to_degrees()
+      if degrees < 88.9995 { sum += sums[twin] }
     }
 
     vertex.normal = sum.normalize()
