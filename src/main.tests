@@ -268,6 +268,36 @@ test "the default angle is 60 degrees" with scenarios {
   })
 }
 
+// The last normal is three thousandths of a degree past it.
+test "a triangle at exactly the angle limit matches" with scenarios {
+  original = samples.typed(skinned, "0 0 0 1 1, 10 0 0 1 1, 0 10 0 1 1")
+  vertices = "1 1 0 0 0 1, 2 1 0 1 0 1, 2 2 0 0 -3 3, 3 2 0 3 4 5, 5 1 0 1.0001 0 1"
+  with_tool(() => {
+    expect transfer_with(original, samples.typed(aimed, vertices, ""), "--max-angle 45").exit_code
+      == 0
+    expect written("list.csv") == "{csv_header}1,4,5,1,0,detached,faces_away,0.0,no\n"
+  })
+}
+
+// The first two triangles lose 10 percent, the third 10.04 and the last 10.1.
+test "a loss is only flagged if the report has it as over 10.0" with scenarios {
+  var corners = ""
+  for at, (kept, lost) in [(90.0, 10.0), (0.9, 0.1), (8996.0, 1004.0), (899.0, 101.0)] {
+    (x, rest) = (20 * at, "0 1 {kept} 2 {lost}")
+    corners.add("{x} 0 {rest}, {x + 10} 0 {rest}, {x} 10 {rest},")
+  }
+
+  properties = "{skinned}, ushort bone1, float weight1"
+  original = samples.typed(properties, corners, "0 1 2, 3 4 5, 6 7 8, 9 10 11")
+  vertices =
+    ["0 2", "1 1", "2 2", "3 1", "21 1", "41 1", "61 1"].map(spot => "{spot} 0 0 0 1,").join("")
+  with_tool(() => {
+    expect transfer_with(original, samples.typed(aimed, vertices, ""), "--max-bones 1").exit_code
+      == 0
+    expect written("list.csv") == "{csv_header}1,6,61,1,0,direct,,10.1,no\n"
+  })
+}
+
 // The first sliver is within only the limit that goes by its distance, and the second within only
 // the one that goes by its length. The third is within both.
 test "a sliver is a source unless it's within both limits" with scenarios {
