@@ -50,3 +50,21 @@ test "exactly the filled vertices are listed, once each" (origins: [Origin; 8]) 
   listed = Inspection.of(strip(), finished).rows.map(row => Int(row.vertex))
   expect listed.sorted() == List.filled_by(8, at => at).filter(at => origins[at] is not :direct(_))
 }
+
+// The second vertex is filled in, so the report always says what it lost.
+fn check_loss(share: F64) {
+  var finished = List.filled(8, vertex_from(:direct(0.0)))
+  finished[1] = vertex_from(:filled(:too_far), lost_share: share)
+  inspection = Inspection.of(strip(), finished)
+  percent = inspection.csv(strip(), finished).lines()[1].split(',').get(7)?.to_float()
+  expect percent is some(shown) and (inspection.flags[1] == 5) == (shown > 10.0)
+}
+
+test "flag 4 is set just when the report's lost_percent is over 10.0" (step: u16) {
+  check_loss(F64(step) / 65_535.0)
+  check_loss(0.099 + 0.002 * F64(step) / 65_535.0)
+}
+
+test "so it is within a few roundings of 10 percent, and of where the report rounds up" {
+  check_loss(F64.from_bits(F64(each(0.1, 0.1005)).bits() - 8 + u64(each(0..17))))
+}

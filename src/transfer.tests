@@ -436,6 +436,47 @@ test "every rule for ties holds on a doubled sheet, however its faces are listed
   }
 }
 
+// Whether a vertex on a triangle's corner matches it, for each of `normals`.
+fn matches_at(corners: [Vector], normals: [Vector], degrees: Degrees) -> List<Bool> {
+  corner_rows = corners.map(p => "{p.x} {p.y} {p.z} 1 1,").join("")
+  file = samples.text("x y z bone0 weight0", corner_rows, "0 1 2 0")
+
+  // The first one always does.
+  (p, front) = (corners[0], (corners[1] - corners[0]).cross(corners[2] - corners[0]))
+  rows = ([front] + normals).map(n => "{p.x} {p.y} {p.z} {n.x} {n.y} {n.z},").join("")
+  to = Simplified.from_ply(samples.file("x y z nx ny nz", rows, ""))
+  finished =
+    run(Original.read(Source.of(file.bytes), []), to, Limits { bones: 1, distance: 1.0, degrees })
+  finished[1..].map(vertex => vertex.origin is :direct(_))
+}
+
+test "a triangle matches at any limit, and not a thousandth of a degree past it" (seed: u32) {
+  var rng = random.new(seed)
+  (a, up) = (random_point(edit rng), random_point(edit rng).normalize_or_zero())
+  along = up.cross(random_point(edit rng)).normalize_or_zero()
+  for degrees in [F64(rng.between(1, 89)), 89.9 * (1.0 - rng.float()), 1e-9, 89.99] {
+    normals = [degrees, degrees + 0.001].map(turn => {
+      up * turn.to_radians().cos() + along * turn.to_radians().sin()
+    })
+
+    corners = [a, a + along * 4.0, a + up.cross(along) * 4.0]
+    expect matches_at(corners, normals, degrees) == [true, false]
+  }
+}
+
+// Whole numbers are stored exactly, so a normal that lies along a side is exactly edge-on.
+test "at 90 degrees, a triangle that's edge-on or turned away doesn't match" (seed: u32) {
+  var rng = random.new(seed)
+  corners = List.filled_by(3, _ => random_point(edit rng).map(x => (20.0 * x).round()))
+  front = (corners[1] - corners[0]).cross(corners[2] - corners[0]).normalize() else return
+  for at in 0..3 {
+    side = corners[at] - corners[(at + 1) % 3]
+    tilt = front * (side.length() * F64(0.001).to_radians())
+    expect matches_at(corners, [side, -side, side - tilt, side + tilt], 90.0)
+      == [false, false, false, true]
+  }
+}
+
 type Outcome = finished(List<Finished>) | refused(Text) | nothing_matched
 
 fn outcome(scene: scenes.Scene, block_size: source.BlockSize, has_parts: Bool) -> Outcome {
