@@ -39,6 +39,8 @@
   default distance. It has none if its height is within both a hundredth of its length and a
   hundred-thousandth of its distance from the origin. Its length is its longest side, and its
   distance is its farthest corner's. Any other sliver can be a source, whichever way it faces.
+- A triangle that's at most 0.0005 degrees past `--max-angle` is at the limit, and matches. One
+  that's within 0.00001 degrees of edge-on is edge-on, and never does.
 - The original's quads are cut from their first corner, and the simplified mesh's from their lowest
   numbered one, unless the other diagonal avoids a half that faces backward or has no area.
 - Of triangles that are exactly as close, the one with the lowest vertex numbers is the source.
@@ -66,6 +68,7 @@
 - Weights and flags that the simplified mesh already has are replaced, and so is each color channel
   that the original has.
 - The bone limit keeps the strongest bones. A tie goes to the lower number.
+- Flag 4 is set just when `lost_percent`, rounded to one decimal as in the report, is over 10.0.
 - Vertices at exactly the same position count as joined. A doubtful one copies the closest direct
   transfer among them, if there is one, and the lowest numbered if several are as close.
 - With `--close-seams`, every vertex there takes that transfer's weights, `lost_percent` and flag 4.

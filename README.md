@@ -20,7 +20,7 @@ that sticks out of the elbow:
 |-|-|-|
 | `--max-bones N` | The most bones that may move one vertex, from 1 to 8 | 4 |
 | `--max-distance D` | How far a vertex may be from its point, in the meshes' units | 2% of the original's diagonal |
-| `--max-angle A` | How far a triangle may be turned from the vertex's normal, up to 90 degrees | 60 |
+| `--max-angle A` | How far a triangle may be turned from the vertex's normal, up to 90 degrees. One at exactly A matches, unless it's edge-on | 60 |
 | `--exclude M` | Never transfer from faces whose `material_index` is M. It can be repeated | |
 | `--parts NAME` | Keep each body part to its own surface. NAME is the face property that numbers them | |
 | `--pair NEW:OLD` | Have the simplified mesh's part NEW take from the original's part OLD, or from `any`. It can be repeated | |
@@ -119,7 +119,7 @@ where neighbors share a `place`, and the largest place is first. Vertices are co
 |-|-|-|
 | 1 | `origin` isn't `direct` | It was filled in. `doubt` says why: `too_far`, `faces_away`, `excluded`, `other_part` or `no_normal` |
 | 2 | `origin` is `detached` | It's on a loose piece that matched nowhere, and copies the nearest vertex that did |
-| 4 | `lost_percent` is over 10 | The bone limit dropped that much of its weight |
+| 4 | `lost_percent` is over 10.0 | The bone limit dropped that much of its weight |
 | 8 | `seam` is `yes` | Another vertex in the same spot has other weights, so the mesh can open there |
 
 ## Wrong answers that get no flag
@@ -172,7 +172,9 @@ weights can be from another vertex's, which "Seams" covers.
   within 1 of its exact share among them, which can round to 0. Blending, filling, and that trimming
   is given the blend's shares and your whole limit, are only tested.
 - **Facing and distance.** A direct transfer's triangle is never edge-on to the vertex's normal or
-  turned away from it, and is within the angle and distance limits.
+  turned away from it, and is within the angle and distance limits. The allowance for rounding in the
+  angle, which lets in a triangle at exactly the limit and keeps out one that's exactly edge-on, is
+  only tested.
 - **Exclusion.** Every material that you list reaches the code that reads the original. The step
   that picks the allowed triangles keeps none that's excluded or has no area, and the search uses
   only the triangles that it's given. Passing the materials to that step, and its triangles to the

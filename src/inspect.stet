@@ -9,8 +9,11 @@ pub const detached_bit = 2
 pub const trimmed_bit = 4
 pub const seam_bit = 8
 
-// Losing more of its weight than this to the bone limit changes how a vertex moves.
-const max_lost_share = 0.1
+// Losing over 10.0 percent of its weight to the bone limit changes how a vertex moves. This is the
+// least that the report rounds to more.
+const least_flagged_percent = 10.05
+
+fn lost_percent(vertex: Finished) -> F64 { 100.0 * vertex.lost_share }
 
 pub data Row { place: Size, vertex: Size }
 
@@ -62,7 +65,7 @@ fn flags_for(vertex: Finished, can_open: Bool) -> u8 {
     :detached(_) => filled_bit + detached_bit
   }
 
-  trimmed = if vertex.lost_share > max_lost_share { trimmed_bit } else { 0 }
+  trimmed = if lost_percent(vertex) >= least_flagged_percent { trimmed_bit } else { 0 }
   u8(origin + trimmed + if can_open { seam_bit } else { 0 })
 }
 
@@ -167,7 +170,7 @@ fn Inspection.line(self, row: Row, shape: Simplified, finished: [Finished]) -> T
     :detached(doubt) => "detached,{doubt.name}"
   }
 
-  lost = (100.0 * finished[vertex].lost_share).to_fixed(1)
+  lost = lost_percent(finished[vertex]).to_fixed(1)
   seam = if (@flags[vertex] & seam_bit) != 0 { "yes" } else { "no" }
   var out = "{place},{vertex},{position.x},{position.y},{position.z}"
   spec at = out.size

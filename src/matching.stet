@@ -7,7 +7,7 @@ import ./pruning { is_closest }
 import ./search { Hit, Query, Surface }
 import ./simplified { Simplified }
 import ./sweep { Aim, Sweep }
-import ./triangle { Position }
+import ./triangle { Position, angle_slack }
 
 // Why a vertex has no direct transfer.
 pub type Doubt = no_normal | too_far | faces_away | excluded | other_part
@@ -19,7 +19,13 @@ const run_size = 512
 
 data Surfaces { allowed: Surface, excluded: Surface, reach: F64, degrees: F64, has_parts: Bool }
 
-pub fn cosine(degrees: F64) -> F64 { degrees.to_radians().cos() }
+// Past this, a triangle may be edge-on to a normal that was only rounded to F32s.
+const widest_degrees = 89.999_99
+
+// The least cosine that's within a limit.
+pub fn cosine(degrees: F64) -> F64 {
+  min(degrees + angle_slack, widest_degrees).to_radians().cos()
+}
 
 pub fn aim_of(to: Simplified, vertex: Size) -> Aim? {
   Aim { point: to.positions.at(vertex), normal: try to.normal(vertex), choice: to.choice(vertex) }

@@ -10,8 +10,7 @@ pub const detached_bit = 2
 pub const trimmed_bit = 4
 pub const seam_bit = 8
 
-// Losing more of its weight than this to the bone limit changes how a vertex moves.
-const max_lost_share = 0.1
+fn lost_percent(vertex: Finished) -> Text { (100.0 * vertex.lost_share).to_fixed(1) }
 
 pub data Row { place: Size, vertex: Size }
 
@@ -43,7 +42,8 @@ fn flags_for(vertex: Finished, can_open: Bool) -> u8 {
     :detached(_) => filled_bit + detached_bit
   }
 
-  trimmed = if vertex.lost_share > max_lost_share { trimmed_bit } else { 0 }
+  shown = lost_percent(vertex).to_float() else panic("it's a number")
+  trimmed = if shown > 10.0 { trimmed_bit } else { 0 }
   u8(origin + trimmed + if can_open { seam_bit } else { 0 })
 }
 
@@ -95,7 +95,7 @@ pub fn Inspection.csv(self, shape: Simplified, finished: [Finished]) -> Text {
       :detached(doubt) => "detached,{doubt.name}"
     }
 
-    lost = (100.0 * finished[vertex].lost_share).to_fixed(1)
+    lost = lost_percent(finished[vertex])
     seam = if (@flags[vertex] & seam_bit) != 0 { "yes" } else { "no" }
     out.add("{place},{vertex},{position.x},{position.y},{position.z},{origin},{lost},{seam}\n")
   }

@@ -129,7 +129,7 @@ fn Surfaces.new(from: Original, limits: Limits, has_parts: Bool) -> Surfaces {
     allowed,
     excluded: Soup { positions: from.positions, triangles: from.excluded },
     reach: limits.distance else (default_reach * diagonal(from)),
-    min_cosine: limits.degrees.to_radians().cos(),
+    min_cosine: min(limits.degrees + 0.0005, 89.999_99).to_radians().cos(),
     has_parts,
   }
 }
