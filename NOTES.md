@@ -1,12 +1,9 @@
 # Notes
 
 ## Open questions about the spec
-- With `--close-seams`, what should happen where a vertex has to take weights from a surface that
-  faces the other way, as on lips, the two sides of a cape or an edge that's sharper than a right
-  angle? It can't count as direct then, by rule 3, and it can't keep its own, by rule 10. So the
-  seam is closed, and that vertex is flagged and listed as `filled`, with `faces_away`. A square
-  edge can be just past a right angle, so some of those are listed too. The other ways are to leave
-  such a seam open, or to make it an exception to rule 3 and not list it.
+- Should `--max-distance` allow for rounding, as `--max-angle` does? It doesn't, so a vertex that's
+  written as 0.1 above a floor is `too_far` at `--max-distance 0.1`, since its 32-bit float is a
+  little more.
 
 ## Rules that must always hold
 1. Each vertex's weights total exactly 255.
@@ -73,7 +70,9 @@
   transfer among them, if there is one, and the lowest numbered if several are as close.
 - With `--close-seams`, every vertex there takes that transfer's weights, `lost_percent` and flag 4.
   A direct one stays direct, unless its weights change and that transfer's triangle is turned more
-  than 90 degrees from its normal, whatever `--max-angle` is.
+  than 90 degrees from its normal, whatever `--max-angle` is. Its seam is then closed all the same,
+  and it's listed as `filled`, with `faces_away`. A square edge can be just past a right angle, so
+  some of those are listed too.
 - A hole is filled from its rim inward and then smoothed 32 times, with nearer neighbors counting for
   more. In a hole that's dozens of edges wide, the fade is mostly near the middle. A fill crosses
   the borders between parts.

@@ -237,4 +237,4 @@ weights can be from another vertex's, which "Seams" covers.
   text.
 - Fur gives the same files in any order, for about the same work.
 - Half a million vertices in one spot, or a stray far from a large mesh, take seconds at most. It's
-  slower if they each have a face and their normals have to be worked out: 80,000 take 5 s.
+  slower if they each have a face and their normals have to be worked out: 80,000 take 7 s.
