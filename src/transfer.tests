@@ -247,9 +247,8 @@ test "direct transfers match a plain search, and nothing else gets in" (
     for at, [a, b, c] in triangles {
       angle = plain.degrees_from(normal, a, b, c) else continue
       distance = plain.distance(point, a, b, c)
-      if at % 3 != 2 and angle <= degrees and distance <= (best?.0 else 1.0) {
-        best = (distance, at)
-      }
+      is_facing = angle <= min(degrees + 0.0005, 89.999_99)  // NOTES.md gives both numbers.
+      if at % 3 != 2 and is_facing and distance <= (best?.0 else 1.0) { best = (distance, at) }
     }
 
     best
