@@ -1,10 +1,5 @@
 # Notes
 
-## Open questions about the spec
-- Should `--max-distance` allow for rounding, as `--max-angle` does? It doesn't, so a vertex that's
-  written as 0.1 above a floor is `too_far` at `--max-distance 0.1`, since its 32-bit float is a
-  little more.
-
 ## Rules that must always hold
 1. Each vertex's weights total exactly 255.
 2. No vertex is moved by more bones than the console allows.

@@ -26,6 +26,9 @@ that sticks out of the elbow:
 | `--pair NEW:OLD` | Have the simplified mesh's part NEW take from the original's part OLD, or from `any`. It can be repeated | |
 | `--close-seams` | Give vertices at exactly the same position the same bones and weights | Off |
 
+`--max-distance` has no allowance for rounding. A vertex that's written as 0.1 above a floor is
+`too_far` at `--max-distance 0.1`, since its 32-bit float is a little more.
+
 It exits with 0 if both files were written, even if there are places to inspect. It exits with 1 if
 no vertex matched, 2 for a bad option or input, and 3 if an output couldn't be saved. If an output is
 `/dev/stdout`, the line that sums up goes to standard error.
