@@ -3,18 +3,17 @@
 // matter.
 import random { Rng }
 import vectors { vec3 }
+import ./draw
 import ./triangle { Vector }
 
 // A square whose sides are `along` and `across`. Its front faces `up`, whose length is 1.
 pub data Cape { corner: Vector, along: Vector, across: Vector, up: Vector }
 
-fn any_vector(edit rng: Rng) -> Vector { vec3(rng.normal(), rng.normal(), rng.normal()) }
-
 pub fn Cape.any(edit rng: Rng) -> Cape {
-  size = rng.choice([1.0, 1.0, 250.0, 1e-20, 1e20]) else panic("there are choices")
-  up = any_vector(edit rng).normalize_or_zero()
-  along = up.cross(any_vector(edit rng)).normalize_or_zero() * size
-  corner = any_vector(edit rng) * (size * 10.0 * rng.float())
+  size = draw.pick(edit rng, [1.0, 1.0, 250.0, 1e-20, 1e20])
+  up = draw.direction(edit rng)
+  along = up.cross(draw.vector(edit rng)).normalize_or_zero() * size
+  corner = draw.vector(edit rng) * (size * 10.0 * rng.float())
   Cape { corner, along, across: up.cross(along), up }
 }
 

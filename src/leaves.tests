@@ -1,26 +1,22 @@
 import random { Rng }
-import vectors { vec3 }
+import ./draw
 import ./packet { shrink }
 import ./shell { Shells }
-
-fn any_direction(edit rng: Rng) -> Vector {
-  vec3(rng.normal(), rng.normal(), rng.normal()).normalize_or_zero()
-}
 
 data Fur { positions: List<Position> = [], triangles: List<Corners> = [] }
 
 // Hairs of one shape, scattered over a ball. Each is a strip of up to sixteen triangles.
 fn Fur.any(edit rng: Rng, count: Size) -> Fur {
-  radius = rng.choice([1.0, 1.0, 1e-20, 1e20]) else panic("there are choices")
+  radius = draw.pick(edit rng, [1.0, 1.0, 1e-20, 1e20])
   (per_hair, lean) = (rng.between(1, 1 << rng.between(0, 4)), rng.float())
   length = radius * F64(10).pow(-1.5 * rng.float())
   width = length * F64(10).pow(-0.7 - 2.0 * rng.float())
 
   var fur = Fur {}
   while fur.triangles.size < count {
-    root = any_direction(edit rng)
-    along = (root + any_direction(edit rng) * lean).normalize_or_zero() * length
-    across = along.cross(any_direction(edit rng)).normalize_or_zero() * width
+    root = draw.direction(edit rng)
+    along = (root + draw.direction(edit rng) * lean).normalize_or_zero() * length
+    across = along.cross(draw.direction(edit rng)).normalize_or_zero() * width
     for at in 0..per_hair + 2 {
       step = F64(at / 2) / F64((per_hair + 1) / 2)
       fur.positions.push((root * radius + along * step + across * F64(at % 2)).to_f32())

@@ -3,6 +3,7 @@ import random
 import sim
 import system
 import ./detail { Detail }
+import ./draw
 import ./samples
 import ./search { Hit }
 import ./triangle { Spot }
@@ -60,7 +61,7 @@ test "faces are excluded by their material" {
 // Scattered vertices make most of the triangles strays, which take another way into the tree.
 test "each tree has just its own faces, however the file is cut into blocks" (seed: u32) {
   var rng = random.new(seed)
-  spread = rng.choice([0.0, 500.0]) else panic("there are choices")
+  spread = draw.pick(edit rng, [0.0, 500.0])
   var materials: List<Int> = [0], vertex_rows = "", face_rows = ""
   for _ in 0..rng.between(1, 8) { materials.grow_by(rng.between(1, 40), rng.below(5)) }
   to_exclude = Set.of(materials).keys().filter(material => material != 0 and rng.chance(0.7))

@@ -1,21 +1,18 @@
 import random
+import ./draw
 import ./points { Points }
-
-fn random_position(edit rng: random.Rng, unit: F64) -> Position {
-  (vec3(rng.normal(), rng.normal(), rng.normal()) * unit).to_f32()
-}
 
 // With only six vertices, many of the triangles are lines or points.
 test "no lane's triangle is closer than its least distance" (seed: u32) {
   var rng = random.new(seed)
-  unit = rng.choice([1.0, 1.0, 1e-42, 1e-30, 1e30, 5e37]) else panic("there are choices")
-  var positions = List.filled_by(6, _ => random_position(edit rng, unit))
+  unit = draw.pick(edit rng, [1.0, 1.0, 1e-42, 1e-30, 1e30, 5e37])
+  var positions = List.filled_by(6, _ => (draw.vector(edit rng) * unit).to_f32())
   positions[5] = positions[3] * 0.3 + positions[4] * 0.7
   points = Points.of(positions)
   triangles = List.filled_by(lanes, _ => [u32(rng.below(6)), u32(rng.below(6)), u32(rng.below(6))])
   packet = points.packet((lane, k) => triangles[lane][k])
   for point in [
-    random_position(edit rng, unit),
+    (draw.vector(edit rng) * unit).to_f32(),
     positions[0],
     positions[0] * 0.5 + positions[1] * 0.5,
   ] {

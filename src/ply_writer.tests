@@ -1,4 +1,5 @@
 import random
+import ./draw
 import ./plain/writer as plain
 import ./ply { Invalid, Kind }
 import ./samples
@@ -31,13 +32,13 @@ test "a text file is written as it was read" {
 // Any bytes but white space can be a name. The second is the first, give or take a byte.
 fn similar_names(edit rng: random.Rng) -> (List<u8>, List<u8>) {
   letters = List.filled_by(256, at => u8(at)).filter(byte => not byte.is_space())
-  first = List.filled_by(rng.between(1, 4), _ => letters[rng.below(letters.size)])
+  first = List.filled_by(rng.between(1, 4), _ => draw.pick(edit rng, letters))
   var second = first
   at = rng.below(first.size)
   match rng.below(4) {
     0 => {}
-    1 => second[at] = letters[rng.below(letters.size)]
-    2 => second.insert(at, letters[rng.below(letters.size)])
+    1 => second[at] = draw.pick(edit rng, letters)
+    2 => second.insert(at, draw.pick(edit rng, letters))
     else => second = second.upper_ascii()
   }
 

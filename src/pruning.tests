@@ -1,7 +1,7 @@
 // Checks what the proofs of the search take on trust. Comparing answers only tries a bound on the
 // closest triangle, so these try each bound on every triangle that's inside it.
 import random { Rng }
-import vectors { vec3 }
+import ./draw
 import ./facets { Facets }
 import ./leaves { Leaves }
 import ./parts { Part, PartSet }
@@ -63,20 +63,21 @@ fn check_way(tree: Tree, way: Way, part: Part, probe: Probe, radii: [F32]) {
   }
 }
 
-fn any_vector(edit rng: Rng) -> Vector { vec3(rng.normal(), rng.normal(), rng.normal()) }
-
-fn pick<T: Copy>(edit rng: Rng, choices: [T]) -> T { choices[rng.below(choices.size)] }
-
 // A point that's on the triangle, just off it or far away, and a cone that only just takes it in.
 fn query_for(edit rng: Rng, surface: Surface, corners: Corners, unit: F64) -> Query {
   triangle = surface.positions.triangle(corners)
   up = triangle.normal().normalize_or_zero()
-  away =
-    pick(edit rng, [up, -up, any_vector(edit rng), (triangle.a - triangle.b).normalize_or_zero()])
-  start = pick(edit rng, [triangle.a, triangle.a, triangle.b.mix(triangle.c, 0.5)])
-  point = (start + away * (unit * pick(edit rng, [0.0, 1e-6, 1e-3, 1.0, 1e3]))).to_f32()
+  away = draw.pick(edit rng, [
+    up,
+    -up,
+    draw.vector(edit rng),
+    (triangle.a - triangle.b).normalize_or_zero(),
+  ])
+  start = draw.pick(edit rng, [triangle.a, triangle.a, triangle.b.mix(triangle.c, 0.5)])
+  point = (start + away * (unit * draw.pick(edit rng, [0.0, 1e-6, 1e-3, 1.0, 1e3]))).to_f32()
 
-  normal = (up + any_vector(edit rng) * pick(edit rng, [0.0, 1e-4, 0.01, 0.5])).normalize_or_zero()
+  normal =
+    (up + draw.vector(edit rng) * draw.pick(edit rng, [0.0, 1e-4, 0.01, 0.5])).normalize_or_zero()
   cone = Cone { normal, min_cosine: max(normal.dot(up) - 1e-12, 0.0) }
   Query { point, cone: if triangle.faces(cone) { cone } else { none } }
 }
@@ -88,19 +89,20 @@ data Soup { positions: List<Position> = [], triangles: List<Facet> = [] }
 // changes at every triangle, now and then, or never.
 fn strips(edit rng: Rng, count: Size, unit: F64, center: Vector) -> Soup {
   var soup = Soup {}, part = Part(rng.below(3))
-  changes = pick(edit rng, [0.0, 0.01, 0.1, 1.0])
+  changes = draw.pick(edit rng, [0.0, 0.01, 0.1, 1.0])
   while soup.triangles.size < count {
-    (start, along, across) = (any_vector(edit rng), any_vector(edit rng), any_vector(edit rng))
+    (start, along, across) = (draw.vector(edit rng), draw.vector(edit rng), draw.vector(edit rng))
     (length, width) =
-      (pick(edit rng, [0.1, 0.1, 1e-4]), pick(edit rng, [1.0, 1.0, 1e-3, 1e-6, 0.0]))
-    (crumple, scatter) = (pick(edit rng, [0.0, 0.0, 0.3]), pick(edit rng, [0.0, 0.0, 0.0, 1.0]))
+      (draw.pick(edit rng, [0.1, 0.1, 1e-4]), draw.pick(edit rng, [1.0, 1.0, 1e-3, 1e-6, 0.0]))
+    (crumple, scatter) =
+      (draw.pick(edit rng, [0.0, 0.0, 0.3]), draw.pick(edit rng, [0.0, 0.0, 0.0, 1.0]))
     for at in 0..min(lanes, count - soup.triangles.size) {
       first = u32(soup.positions.size)
-      if rng.chance(changes) { part = Part(rng.below(pick(edit rng, [4, 65_536]))) }
+      if rng.chance(changes) { part = Part(rng.below(draw.pick(edit rng, [4, 65_536]))) }
       soup.triangles.push(Facet { corners: [first, first + 1, first + 2], part })
-      corner = start + along * (length * F64(at)) + any_vector(edit rng) * scatter
+      corner = start + along * (length * F64(at)) + draw.vector(edit rng) * scatter
       for edge in [Vector.zero(), along, along * 0.5 + across * width] {
-        offset = corner + (edge + any_vector(edit rng) * crumple) * length
+        offset = corner + (edge + draw.vector(edit rng) * crumple) * length
         soup.positions.push((center + offset * unit).to_f32())
       }
     }
@@ -139,9 +141,9 @@ fn check_bounds(edit rng: Rng, count: Size, unit: F64, center: Vector, queries: 
 
 test "the tree leads to every triangle, and no bound rules one out" (seed: u32) {
   var rng = random.new(seed)
-  unit = pick(edit rng, [1.0, 1.0, 1.0, 1e-42, 1e-36, 1e-20, 1e20, 1e33])
-  center = any_vector(edit rng) * (unit * pick(edit rng, [0.0, 0.0, 100.0, 1e4]))
-  check_bounds(edit rng, pick(edit rng, [1, 2, 16, 17, 48]), unit, center, 4)
+  unit = draw.pick(edit rng, [1.0, 1.0, 1.0, 1e-42, 1e-36, 1e-20, 1e20, 1e33])
+  center = draw.vector(edit rng) * (unit * draw.pick(edit rng, [0.0, 0.0, 100.0, 1e4]))
+  check_bounds(edit rng, draw.pick(edit rng, [1, 2, 16, 17, 48]), unit, center, 4)
 }
 
 test "the same in a tree of several levels and pages" {

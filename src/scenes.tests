@@ -1,6 +1,7 @@
 // Generates pairs of meshes in many layouts, to compare the program with its plain version on.
 import random { Rng }
 import vectors { vec3 }
+import ./draw
 import ./plain/parts { Pair }
 import ./plain/writer
 import ./ply { Column, Element, Kind, Ply }
@@ -17,9 +18,9 @@ pub data Scene { original: List<u8>, simplified: List<u8>, pairs: List<Pair> }
 // The simplified mesh lies near them. It has seams, loose pieces, and patches that are too far away
 // or face the wrong way.
 pub fn generate(edit rng: Rng, side: Size) -> Scene {
-  unit = pick(edit rng, [1.0, 1.0, 250.0, 1e-20, 1e20])
+  unit = draw.pick(edit rng, [1.0, 1.0, 250.0, 1e-20, 1e20])
   numbers =
-    List.filled_by(pick(edit rng, [1, 2, 3, 5, 30]), _ => rng.below(1 << rng.between(3, 16)))
+    List.filled_by(draw.pick(edit rng, [1, 2, 3, 5, 30]), _ => rng.below(1 << rng.between(3, 16)))
   (old_file, from) = original(edit rng, side, unit, numbers)
   (new_file, to) = simplified(edit rng, side / 2 + 2, unit, numbers)
   Scene { original: old_file, simplified: new_file, pairs: pairs_between(edit rng, from, to) }
@@ -31,7 +32,10 @@ fn pairs_between(edit rng: Rng, original: [Int], simplified: [Int]) -> List<Pair
   for to in Set.of(simplified) {
     if original.has(to) and rng.chance(0.6) { continue }
     for _ in 0..rng.between(1, 3) {
-      pairs.push(Pair { to, from: if rng.chance(0.1) { none } else { pick(edit rng, original) } })
+      pairs.push(Pair {
+        to,
+        from: if rng.chance(0.1) { none } else { draw.pick(edit rng, original) },
+      })
     }
   }
 
@@ -49,13 +53,11 @@ pub fn damage(edit rng: Rng, edit bytes: List<u8>) {
     match rng.below(4) {
       0 => bytes[at] = u8(rng.below(256))
       1 => bytes.remove(at)
-      2 => bytes.insert(at, pick(edit rng, "-.9e\n \t".bytes))
-      else => bytes[at] = pick(edit rng, "-.09\n ".bytes)
+      2 => bytes.insert(at, draw.pick(edit rng, "-.9e\n \t".bytes))
+      else => bytes[at] = draw.pick(edit rng, "-.09\n ".bytes)
     }
   }
 }
-
-fn pick<T: Copy>(edit rng: Rng, choices: [T]) -> T { choices[rng.below(choices.size)] }
 
 data Face { corners: List<Int>, material: Int }
 data Sheets { points: List<Vector> = [], faces: List<Face> = [] }
@@ -70,14 +72,14 @@ fn Sheets.add(edit self, edit rng: Rng, side: Size, corner: Vector, size: F64, m
     }
   }
 
-  quads = pick(edit rng, [0.0, 0.0, 0.5, 1.0])
+  quads = draw.pick(edit rng, [0.0, 0.0, 0.5, 1.0])
   for i in 0..side {
     for j in 0..side {
       a = first + i * (side + 1) + j
       b = a + side + 1
       if rng.chance(quads) {
         @faces.push(Face {
-          corners: pick(edit rng, [[a, b, b + 1, a + 1], [b, b + 1, a + 1, a]]),
+          corners: draw.pick(edit rng, [[a, b, b + 1, a + 1], [b, b + 1, a + 1, a]]),
           material,
         })
       } else {
@@ -131,7 +133,7 @@ fn add_tags(edit rng: Rng, edit element: Element) {
 // A property of any type, which may be a list, with any values. Text has only one NaN.
 fn add_anything(edit rng: Rng, edit element: Element, name: Str) {
   length_kind: Kind? = if rng.chance(0.2) { :uint8 } else { none }
-  var column = Column { name: name.bytes, kind: pick(edit rng, Kind.all), length_kind }
+  var column = Column { name: name.bytes, kind: draw.pick(edit rng, Kind.all), length_kind }
   for _ in 0..element.rows {
     for _ in 0..if length_kind is none { 1 } else { rng.below(3) } {
       item = rng.bytes(column.kind.size)
@@ -146,7 +148,7 @@ fn add_anything(edit rng: Rng, edit element: Element, name: Str) {
 
 fn Sheets.vertices(self, edit rng: Rng, unit: F64) -> Element {
   var vertices = Element { name: "vertex", rows: @points.size }
-  kind = pick(edit rng, [Kind.float32, :float32, :float64])
+  kind = draw.pick(edit rng, [Kind.float32, :float32, :float64])
   for axis, name in ["x", "y", "z"] {
     add_column(edit vertices, name, kind, at => @points[at].component(axis) * unit)
   }
@@ -156,10 +158,10 @@ fn Sheets.vertices(self, edit rng: Rng, unit: F64) -> Element {
 
 // The parts are bands, with none, some or all of the faces in a part at random.
 fn Sheets.parts(self, edit rng: Rng, numbers: [Int]) -> List<Int> {
-  strays = pick(edit rng, [0.0, 0.0, 0.1, 1.0])
+  strays = draw.pick(edit rng, [0.0, 0.0, 0.1, 1.0])
   @faces.map(face => {
     band = (@points[face.corners[0]].y * F64(numbers.size)).to_int_clamped(0, numbers.size - 1)
-    if rng.chance(strays) { pick(edit rng, numbers) } else { numbers[band] }
+    if rng.chance(strays) { draw.pick(edit rng, numbers) } else { numbers[band] }
   })
 }
 
@@ -174,8 +176,8 @@ fn Sheets.encode(
   if rng.chance(0.3) { rng.shuffle(edit vertices.columns) }
   var indices = Column {
     name: "vertex_indices",
-    kind: pick(edit rng, [Kind.int32, :uint32, :uint16]),
-    length_kind: pick(edit rng, [Kind.uint8, :int32]),
+    kind: draw.pick(edit rng, [Kind.int32, :uint32, :uint16]),
+    length_kind: draw.pick(edit rng, [Kind.uint8, :int32]),
   }
 
   for face in @faces {
@@ -184,10 +186,10 @@ fn Sheets.encode(
   }
 
   var faces = Element { name: "face", rows: @faces.size, columns: [indices] }
-  kind = pick(edit rng, [Kind.uint8, :int32, :float32])
+  kind = draw.pick(edit rng, [Kind.uint8, :int32, :float32])
   add_column(edit faces, "material_index", kind, at => F64(@faces[at].material))
   face_parts = @parts(edit rng, numbers)
-  part_kind = pick(edit rng, [Kind.uint16, :int32, :uint32, :float32, :float64])
+  part_kind = draw.pick(edit rng, [Kind.uint16, :int32, :uint32, :float32, :float64])
   add_column(edit faces, part_name, part_kind, at => F64(face_parts[at]))
   if rng.chance(0.3) { rng.shuffle(edit faces.columns) }
 
@@ -201,7 +203,7 @@ fn Sheets.encode(
   }
 
   text = writer.encode(Ply { format: :ascii, comments, elements })
-  (text.replace("\n", pick(edit rng, ["\n", "\n", " \r\n", "\n \n"])), face_parts)
+  (text.replace("\n", draw.pick(edit rng, ["\n", "\n", " \r\n", "\n \n"])), face_parts)
 }
 
 fn original(edit rng: Rng, side: Size, unit: F64, numbers: [Int]) -> (List<u8>, List<Int>) {
@@ -214,17 +216,18 @@ fn original(edit rng: Rng, side: Size, unit: F64, numbers: [Int]) -> (List<u8>, 
 
   var vertices = sheets.vertices(edit rng, unit)
   if rng.chance(0.2) { add_tags(edit rng, edit vertices) }
-  (color_kind, full) = pick(edit rng, [(Kind.uint8, 255.0), (:uint16, 65535.0), (:float32, 1.0)])
-  for name in ["red", "green", "blue", "alpha"][..pick(edit rng, [0, 3, 4])] {
+  (color_kind, full) =
+    draw.pick(edit rng, [(Kind.uint8, 255.0), (:uint16, 65535.0), (:float32, 1.0)])
+  for name in ["red", "green", "blue", "alpha"][..draw.pick(edit rng, [0, 3, 4])] {
     add_column(edit vertices, name, color_kind, _ => full * rng.float())
   }
 
   // The last prop has no weights, and a slot that's unused may name any bone.
-  bone_kind = pick(edit rng, [Kind.uint8, :uint16, :int32, :float32])
-  weight_kind = pick(edit rng, [Kind.float32, :float32, :float64, :uint8])
-  bones = pick(edit rng, [3, 12, 200])
-  lowest = pick(edit rng, [0, (if bone_kind is :uint8 { 256 } else { 65_536 }) - bones])
-  for slot in 0..pick(edit rng, [1, 4, 6, 10]) {
+  bone_kind = draw.pick(edit rng, [Kind.uint8, :uint16, :int32, :float32])
+  weight_kind = draw.pick(edit rng, [Kind.float32, :float32, :float64, :uint8])
+  bones = draw.pick(edit rng, [3, 12, 200])
+  lowest = draw.pick(edit rng, [0, (if bone_kind is :uint8 { 256 } else { 65_536 }) - bones])
+  for slot in 0..draw.pick(edit rng, [1, 4, 6, 10]) {
     add_column(edit vertices, "bone{slot}", bone_kind, _ => F64(lowest + rng.below(bones)))
     add_column(edit vertices, "weight{slot}", weight_kind, at => {
       if at >= body or (slot > 0 and rng.chance(0.4)) { 0.0 } else { 1.0 + 200.0 * rng.float() }

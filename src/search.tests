@@ -1,5 +1,6 @@
 import random
 import vectors { vec3 }
+import ./draw
 import ./facets { Facets }
 import ./leaves { Leaves }
 import ./plain/transfer as plain_transfer
@@ -8,16 +9,14 @@ import ./triangle { Corners, Triangle }
 
 data Soup { positions: List<Position> = [], triangles: List<Corners> = [] }
 
-fn random_vector(edit rng: random.Rng) -> Vector { vec3(rng.normal(), rng.normal(), rng.normal()) }
-
 // Small triangles for the most part, with some large ones, slivers, lines and points.
 fn random_soup(edit rng: random.Rng, count: Size, unit: F64, center: Vector) -> Soup {
   var soup = Soup {}
   for at in 0..count {
-    a = center + random_vector(edit rng) * unit
+    a = center + draw.vector(edit rng) * unit
     size = if rng.chance(0.05) { unit } else { 0.1 * unit }
-    b = a + random_vector(edit rng) * size
-    c = a + random_vector(edit rng) * size
+    b = a + draw.vector(edit rng) * size
+    c = a + draw.vector(edit rng) * size
     corners = match rng.below(12) {
       0 => [a, a, a]
       1 => [a, b, b]
@@ -51,9 +50,9 @@ fn compare_with_plain_search(seed: Int, count: Size, unit: F64, center: Vector) 
   surface = Surface { tree, positions: points }
   every_triangle = plain_transfer.Soup { positions: soup.positions, triangles: soup.triangles }
   for _ in 0..12 {
-    point = (center + random_vector(edit rng) * unit).to_f32().to_f64()
+    point = (center + draw.vector(edit rng) * unit).to_f32().to_f64()
     reach = if rng.chance(0.5) { F64.infinity() } else { rng.float() * unit }
-    normal = random_vector(edit rng).normalize_or_zero()
+    normal = draw.direction(edit rng)
     facing = if rng.chance(0.25) { none } else { some((normal, 5.0 + 85.0 * rng.float())) }
 
     var least = F64.infinity()
@@ -127,7 +126,7 @@ test "triangles that all lie in one point are found" {
 // With one triangle, the box around the normals is a single rounded point.
 test "a triangle that's just inside a cone, however narrow, is found" (seed: u32) {
   var rng = random.new(seed)
-  corners = List.filled_by(3, _ => random_vector(edit rng).to_f32())
+  corners = List.filled_by(3, _ => draw.vector(edit rng).to_f32())
   Triangle { a, b, c } = Triangle.at(corners, [0, 1, 2])
   for tilt in [1e-4, 1e-2, 1.0] {
     normal = (

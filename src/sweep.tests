@@ -1,4 +1,5 @@
 import random
+import ./draw
 import ./facets { Facets }
 import ./leaves { Leaves }
 import ./parts { Part, PartSet }
@@ -26,18 +27,15 @@ fn sheet(edit rng: random.Rng, side: Size, gap: Size, unit: F64) -> Soup {
 fn compare_with_plain(edit rng: random.Rng, soup: Soup, unit: F64) {
   points = Points.of(soup.positions)
   tree = Tree.new(points, Leaves.of(points, Facets.of(soup.triangles)))
-  reach = unit * (rng.choice([0.3, 2.0, 50.0, F64.infinity()]) else panic("there are choices"))
+  reach = unit * draw.pick(edit rng, [0.3, 2.0, 50.0, F64.infinity()])
   min_cosine = rng.float()
   var sweep = Sweep.new(Surface { tree, positions: points }, reach, min_cosine)
   for _ in 0..3 {
-    height = unit * (rng.choice([0.0, 0.2, 0.2, 3.0, 40.0]) else panic("there are choices"))
+    height = unit * draw.pick(edit rng, [0.0, 0.2, 0.2, 3.0, 40.0])
     aims = List.filled_by(rng.between(1, lanes), _ => {
-      corner = soup.positions[soup.triangles[rng.below(soup.triangles.size)][0]].to_f64()
+      corner = soup.positions[draw.pick(edit rng, soup.triangles)[0]].to_f64()
       normal = vec3(rng.normal(), rng.normal(), 1.0 + rng.normal()).normalize_or_zero()
-      Aim {
-        point: (corner + vec3(rng.normal(), rng.normal(), rng.normal()) * height).to_f32(),
-        normal,
-      }
+      Aim { point: (corner + draw.vector(edit rng) * height).to_f32(), normal }
     })
 
     hits = sweep.closest(aims)
@@ -50,7 +48,7 @@ fn compare_with_plain(edit rng: random.Rng, soup: Soup, unit: F64) {
 
 test "a sweep finds just what testing every triangle finds" (seed: u32) {
   var rng = random.new(seed)
-  unit = rng.choice([1.0, 1.0, 1e-42, 1e-30, 1e30]) else panic("there are choices")
+  unit = draw.pick(edit rng, [1.0, 1.0, 1e-42, 1e-30, 1e30])
   soup = sheet(edit rng, rng.between(2, 18), 1, unit)
   compare_with_plain(edit rng, soup, unit)
 }
@@ -73,7 +71,7 @@ fn compare_among_parts(edit rng: random.Rng, soup: Soup, longest: Size) {
   numbers = List.filled_by(rng.between(1, 12), at => Part(at * rng.below(5000)))
   var parts = List<Part>()
   while parts.size < soup.triangles.size {
-    parts.grow_by(rng.between(1, longest), numbers[rng.below(numbers.size)])
+    parts.grow_by(rng.between(1, longest), draw.pick(edit rng, numbers))
   }
 
   parts.truncate(soup.triangles.size)
@@ -81,15 +79,15 @@ fn compare_among_parts(edit rng: random.Rng, soup: Soup, longest: Size) {
   tree = Tree.new(points, Leaves.of(points, Facets.of(soup.triangles, parts)))
   surface = Surface { tree, positions: points }
   sets = List.filled_by(lanes, _ => PartSet.of(numbers.filter(_ => rng.chance(0.3))))
-  reach = rng.choice([0.5, 3.0, F64.infinity()]) else panic("there are choices")
+  reach = draw.pick(edit rng, [0.5, 3.0, F64.infinity()])
   var sweep = Sweep.new(surface, reach, 0.3)
   for _ in 0..2 {
     kinds = List.filled_by(rng.between(1, lanes), _ => rng.below(4))
     var aims = List<Aim>()
     for at, kind in kinds {
-      corner = soup.positions[rng.below(soup.positions.size)].to_f64()
+      corner = draw.pick(edit rng, soup.positions).to_f64()
       aims.push(Aim {
-        point: (corner + vec3(rng.normal(), rng.normal(), rng.normal()) * 0.3).to_f32(),
+        point: (corner + draw.vector(edit rng) * 0.3).to_f32(),
         normal: vec3(rng.normal(), rng.normal(), 2.0).normalize_or_zero(),
         choice: match kind {
           0 => :all

@@ -1,6 +1,7 @@
 import random
 import vectors { vec3 }
 import ./capes { Cape, Sheet }
+import ./draw
 import ./pairs { Pair, Pairing }
 import ./parts { Part }
 import ./plain/geometry as plain
@@ -209,10 +210,6 @@ test "nothing comes from the back of a cape that was saved with six digits" (see
   check_front_only(cape, front.to_six_digits(), back.to_six_digits(), 60.0)
 }
 
-fn random_point(edit rng: random.Rng) -> Vector {
-  vec3(rng.normal(), rng.normal(), rng.normal()).to_f32().to_f64()
-}
-
 // Each triangle has a bone to itself, so a vertex's weights show where they came from. Every third
 // triangle is excluded.
 test "direct transfers match a plain search, and nothing else gets in" (
@@ -220,12 +217,9 @@ test "direct transfers match a plain search, and nothing else gets in" (
   bones: BoneLimit,
 ) {
   var rng = random.new(seed)
-  triangles = List.filled_by(30, _ => [
-    random_point(edit rng),
-    random_point(edit rng),
-    random_point(edit rng),
-  ])
-  var queries = List.filled_by(24, _ => (random_point(edit rng), random_point(edit rng)))
+  triangles =
+    List.filled_by(30, _ => [draw.point(edit rng), draw.point(edit rng), draw.point(edit rng)])
+  var queries = List.filled_by(24, _ => (draw.point(edit rng), draw.point(edit rng)))
   degrees = 30.0 + 60.0 * rng.float()
 
   // At least this one matches.
@@ -275,9 +269,9 @@ test "closing seams leaves no crack, no other color and no unflagged bone from t
   seed: u32,
 ) {
   var rng = random.new(seed)
-  triangles = List.filled_by(30, _ => List.filled_by(3, _ => random_point(edit rng)))
-  spots = List.filled_by(12, _ => random_point(edit rng))
-  var queries = List.filled_by(40, _ => (spots[rng.below(spots.size)], random_point(edit rng)))
+  triangles = List.filled_by(30, _ => List.filled_by(3, _ => draw.point(edit rng)))
+  spots = List.filled_by(12, _ => draw.point(edit rng))
+  var queries = List.filled_by(40, _ => (draw.pick(edit rng, spots), draw.point(edit rng)))
   fronts = triangles.map(corners => (corners[1] - corners[0]).cross(corners[2] - corners[0]))
   queries[0] = (triangles[0][0], fronts[0])  // At least this one matches.
 
@@ -317,7 +311,7 @@ test "a loose vertex has just the detail of the position that it follows" (
   closes_seams: Bool,
 ) {
   var rng = random.new(seed), corner_rows = "", face_rows = ""
-  triangles = List.filled_by(30, _ => List.filled_by(3, _ => random_point(edit rng)))
+  triangles = List.filled_by(30, _ => List.filled_by(3, _ => draw.point(edit rng)))
   for at, corners in triangles {
     for p in corners {
       corner_rows.add("{p.x} {p.y} {p.z} {rng.below(256)} 0 0 {at} 9 {30 + at} {rng.below(4)},")
@@ -328,14 +322,14 @@ test "a loose vertex has just the detail of the position that it follows" (
 
   var points = List<Vector>(), rows = "", faces = "", touches = List<(Vector, Int)>()
   for at in 0..40 {
-    point = (random_point(edit rng) + vec3(0.0, 0.0, 20.0 * F64(at / 10))).to_f32().to_f64()
+    point = (draw.point(edit rng) + vec3(0.0, 0.0, 20.0 * F64(at / 10))).to_f32().to_f64()
     points.push(
       if at == 0 { triangles[0][0] } else if rng.chance(0.2) { points[at - 1] } else { point }
     )
 
     // At least the first one matches.
     front = (triangles[0][1] - triangles[0][0]).cross(triangles[0][2] - triangles[0][0])
-    (p, n) = (points[at], if at == 0 { front } else { random_point(edit rng) })
+    (p, n) = (points[at], if at == 0 { front } else { draw.point(edit rng) })
     rows.add("{p.x} {p.y} {p.z} {n.x} {n.y} {n.z},")
     if at % 10 < 2 { continue }
     part = if at == 2 { 0 } else { rng.below(3) }
@@ -451,8 +445,8 @@ fn matches_at(corners: [Vector], normals: [Vector], degrees: Degrees) -> List<Bo
 
 test "a triangle matches at any limit, and not a thousandth of a degree past it" (seed: u32) {
   var rng = random.new(seed)
-  (a, up) = (random_point(edit rng), random_point(edit rng).normalize_or_zero())
-  along = up.cross(random_point(edit rng)).normalize_or_zero()
+  (a, up) = (draw.point(edit rng), draw.point(edit rng).normalize_or_zero())
+  along = up.cross(draw.point(edit rng)).normalize_or_zero()
   for degrees in [F64(rng.between(1, 89)), 89.9 * (1.0 - rng.float()), 1e-9, 89.99] {
     normals = [degrees, degrees + 0.001].map(turn => {
       up * turn.to_radians().cos() + along * turn.to_radians().sin()
@@ -466,7 +460,7 @@ test "a triangle matches at any limit, and not a thousandth of a degree past it"
 // Whole numbers are stored exactly, so a normal that lies along a side is exactly edge-on.
 test "at 90 degrees, a triangle that's edge-on or turned away doesn't match" (seed: u32) {
   var rng = random.new(seed)
-  corners = List.filled_by(3, _ => random_point(edit rng).map(x => (20.0 * x).round()))
+  corners = List.filled_by(3, _ => draw.point(edit rng).map(x => (20.0 * x).round()))
   front = (corners[1] - corners[0]).cross(corners[2] - corners[0]).normalize() else return
   for at in 0..3 {
     side = corners[at] - corners[(at + 1) % 3]

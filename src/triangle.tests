@@ -1,5 +1,6 @@
 import random
 import vectors { vec3 }
+import ./draw
 import ./plain/geometry as plain
 
 const flat = Triangle { a: vec3(0.0, 0.0, 0.0), b: vec3(4.0, 0.0, 0.0), c: vec3(0.0, 4.0, 0.0) }
@@ -79,17 +80,13 @@ test "a triangle has area as soon as it's past either limit" {
   expect has_area_at(9.0, 1.0, 0.000_100_1) and not has_area_at(9.0, 1.0, 0.000_099_9)
 }
 
-fn any_direction(edit rng: random.Rng) -> Vector {
-  vec3(rng.normal(), rng.normal(), rng.normal()).normalize_or_zero()
-}
-
 // The heights go in small steps from below the lower limit to above it.
 test "a sliver has area if the plain one does, wherever it is and however it's turned" (seed: u32) {
   var rng = random.new(seed)
   length = F64(10).pow(40.0 * rng.float() - 20.0)
-  a = any_direction(edit rng) * length * F64(10).pow(7.0 * rng.float() - 1.0)
-  along = any_direction(edit rng) * length
-  across = along.cross(any_direction(edit rng)).normalize_or_zero() * length
+  a = draw.direction(edit rng) * length * F64(10).pow(7.0 * rng.float() - 1.0)
+  along = draw.direction(edit rng) * length
+  across = along.cross(draw.direction(edit rng)).normalize_or_zero() * length
   (b, foot) = (a + along, a + along * rng.float())
 
   var answers = Set<Bool>(), height = 1e-6 * (1.0 + rng.float())
@@ -114,9 +111,9 @@ fn Triangle.in_any_order(edit rng: random.Rng, corners: [Vector; 3]) -> Triangle
 // The point is straight out from the edge or the corner, and both triangles fall away behind it.
 test "triangles tie where the closest point is on an edge or a corner that they share" (seed: u32) {
   var rng = random.new(seed)
-  (a, out) = (any_direction(edit rng), any_direction(edit rng))
-  b = a + out.cross(any_direction(edit rng))
-  behind = List.filled_by(4, _ => a - out + any_direction(edit rng) * 0.9)
+  (a, out) = (draw.direction(edit rng), draw.direction(edit rng))
+  b = a + out.cross(draw.direction(edit rng))
+  behind = List.filled_by(4, _ => a - out + draw.direction(edit rng) * 0.9)
   for (point, first, second) in [
     (a.mix(b, 0.1 + 0.8 * rng.float()) + out, [a, b, behind[0]], [a, b, behind[1]]),
     (a + out, [a, behind[0], behind[1]], [a, behind[2], behind[3]]),
