@@ -1,6 +1,6 @@
 import random
 import vectors { vec3 }
-import ./points { Points }
+import ./surfaces { points_of }
 
 test "keys are sorted, however they're split" (keys: List<u64>, repeats: u8) {
   var found = keys.repeat(repeats % 5)
@@ -21,7 +21,7 @@ test "points along a line come out in order, however far off some of them are" (
   strays: [F32] = [1e10, 1e20, 1e30]
   var xs = List.filled_by(rng.between(100, 300), at => F32(at)) + strays[..rng.below(4)]
   rng.shuffle(edit xs)
-  points = Points.of(xs.map(x => vec3(x, 0.0, 0.0)))
+  points = points_of(xs.map(x => vec3(x, 0.0, 0.0)))
   path = Curve.through(points.bounds(), xs.size)
   var keys = List.filled_by(xs.size, at => path.key(points.at(at).to_f64(), at))
   path.sort(edit keys, at => points.at(at))

@@ -1,10 +1,11 @@
 import vectors { vec3, vec4 }
 import ./points { Points }
 import ./skin { Pull }
+import ./surfaces { points_of }
 import ./triangle { Corners }
 
 fn along_x(xs: [F32], take triangles: List<Corners>) -> Simplified {
-  Simplified.of(Points.of(xs.map(x => vec3(x, 0.0, 0.0))), [triangles], Points.empty())
+  Simplified.of(points_of(xs.map(x => vec3(x, 0.0, 0.0))), [triangles], Points.empty())
 }
 
 // Sites along the x axis. Each is joined to the next, unless the chain breaks before that one.

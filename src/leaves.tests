@@ -2,6 +2,7 @@ import random { Rng }
 import ./draw
 import ./packet { shrink }
 import ./shell { Shells }
+import ./surfaces { points_of }
 
 data Fur { positions: List<Position> = [], triangles: List<Corners> = [] }
 
@@ -44,7 +45,7 @@ fn Leaves.opened_from(self, points: Points) -> Int {
 test "hairs of any shape, in any order, cost a search little more than sorted ones" (seed: u32) {
   var rng = random.new(seed)
   Fur { positions, triangles } = Fur.any(edit rng, 4000)
-  points = Points.of(positions)
+  points = points_of(positions)
   path = Curve.through(points.bounds(), 0)
   sorted = triangles.sorted_by(corners => path.key(center_of(points.triangle(corners)), 0))
   usual = Leaves.of(points, Facets.of(sorted), is_sorted: true).opened_from(points)

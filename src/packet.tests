@@ -1,6 +1,6 @@
 import random
 import ./draw
-import ./points { Points }
+import ./surfaces { points_of }
 
 // With only six vertices, many of the triangles are lines or points.
 test "no lane's triangle is closer than its least distance" (seed: u32) {
@@ -8,7 +8,7 @@ test "no lane's triangle is closer than its least distance" (seed: u32) {
   unit = draw.pick(edit rng, [1.0, 1.0, 1e-42, 1e-30, 1e30, 5e37])
   var positions = List.filled_by(6, _ => (draw.vector(edit rng) * unit).to_f32())
   positions[5] = positions[3] * 0.3 + positions[4] * 0.7
-  points = Points.of(positions)
+  points = points_of(positions)
   triangles = List.filled_by(lanes, _ => [u32(rng.below(6)), u32(rng.below(6)), u32(rng.below(6))])
   packet = points.packet((lane, k) => triangles[lane][k])
   for point in [
@@ -24,7 +24,7 @@ test "no lane's triangle is closer than its least distance" (seed: u32) {
 }
 
 test "it's nearly exact over a triangle, beside an edge and beyond a corner" {
-  points = Points.of([vec3(0.0, 0.0, 0.0), vec3(4.0, 0.0, 0.0), vec3(0.0, 4.0, 0.0)])
+  points = points_of([vec3(0.0, 0.0, 0.0), vec3(4.0, 0.0, 0.0), vec3(0.0, 4.0, 0.0)])
   packet = points.packet((_, k) => u32(k))
   point: Position = vec3(each(-2.0, 1.0, 2.5, 7.0), each(-1.0, 0.5, 3.0), each(-2.0, 0.5))
   exact = points.triangle([0, 1, 2]).closest_to(point.to_f64()).distance_squared.sqrt()

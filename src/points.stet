@@ -20,10 +20,6 @@ pub inline fn Points.made_by(count: Size, position_at: fn(Size) -> Position) -> 
   Points { coordinates }
 }
 
-pub fn Points.of(positions: [Position]) -> Points {
-  Points.made_by(positions.size, at => positions[at])
-}
-
 pub fn Points.reserve(edit self, more: Size) { @coordinates.reserve_exact(3 * more) }
 
 pub fn Points.extend(edit self, more: Points) {

@@ -2,10 +2,8 @@
 // closest triangle, so these try each bound on every triangle that's inside it.
 import random { Rng }
 import ./draw
-import ./facets { Facets }
-import ./leaves { Leaves }
 import ./parts { Part, PartSet }
-import ./points { Points }
+import ./surfaces
 import ./tree { Tree }
 import ./triangle { Cone, Corners, Position, Vector }
 
@@ -113,11 +111,11 @@ fn strips(edit rng: Rng, count: Size, unit: F64, center: Vector) -> Soup {
 
 fn check_bounds(edit rng: Rng, count: Size, unit: F64, center: Vector, queries: Size) {
   soup = strips(edit rng, count, unit, center)
-  points = Points.of(soup.positions)
-  facets =
-    Facets.of(soup.triangles.map(each => each.corners), soup.triangles.map(each => each.part))
-  tree = Tree.new(points, Leaves.of(points, facets))
-  surface = Surface { tree, positions: points }
+  (corners, parts) =
+    (soup.triangles.map(each => each.corners), soup.triangles.map(each => each.part))
+  built = surfaces.build(soup.positions, corners, parts)
+  surface = built.surface()
+  tree = built.tree
   ways = ways_below(tree, tree.twigs.size + tree.branches.size - 1, [])
 
   var reached = Set<Facet>()

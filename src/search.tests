@@ -1,17 +1,14 @@
 import random
 import vectors { vec3 }
 import ./draw
-import ./facets { Facets }
-import ./leaves { Leaves }
-import ./plain/transfer as plain_transfer
 import ./plain/geometry as plain
+import ./plain/transfer { Soup }
+import ./surfaces
 import ./triangle { Corners, Triangle }
-
-data Soup { positions: List<Position> = [], triangles: List<Corners> = [] }
 
 // Small triangles for the most part, with some large ones, slivers, lines and points.
 fn random_soup(edit rng: random.Rng, count: Size, unit: F64, center: Vector) -> Soup {
-  var soup = Soup {}
+  var soup = Soup { positions: [], triangles: [] }
   for at in 0..count {
     a = center + draw.vector(edit rng) * unit
     size = if rng.chance(0.05) { unit } else { 0.1 * unit }
@@ -45,10 +42,8 @@ fn Soup.plain_distance(self, corners: Corners, point: Vector, facing: (Vector, F
 fn compare_with_plain_search(seed: Int, count: Size, unit: F64, center: Vector) {
   var rng = random.new(seed)
   soup = random_soup(edit rng, count, unit, center)
-  points = Points.of(soup.positions)
-  tree = Tree.new(points, Leaves.of(points, Facets.of(soup.triangles)))
-  surface = Surface { tree, positions: points }
-  every_triangle = plain_transfer.Soup { positions: soup.positions, triangles: soup.triangles }
+  built = surfaces.build(soup.positions, soup.triangles)
+  surface = built.surface()
   for _ in 0..12 {
     point = (center + draw.vector(edit rng) * unit).to_f32().to_f64()
     reach = if rng.chance(0.5) { F64.infinity() } else { rng.float() * unit }
@@ -62,9 +57,9 @@ fn compare_with_plain_search(seed: Int, count: Size, unit: F64, center: Vector) 
 
     cone = facing.map(((_, degrees)) => Cone { normal, min_cosine: degrees.to_radians().cos() })
     found = surface.closest(Query { point: point.to_f32(), cone }, reach)
-    expect found?.facet.corners == every_triangle.closest(point, cone, reach)?.corners
+    expect found?.facet.corners == soup.closest(point, cone, reach)?.corners
     expect surface.has_any_within(point.to_f32(), reach)
-      == (every_triangle.closest(point, none, reach) is not none)
+      == (soup.closest(point, none, reach) is not none)
     expect (found is not none) == (least.is_finite() and least <= reach)
     if found is some(hit) {
       expect hit.spot.distance_squared.sqrt().is_near(least, 1e-6 * unit)
@@ -101,15 +96,15 @@ fn closest_among(
   cone: Cone?,
   reach: F64,
 ) -> Hit? {
-  points = Points.of(positions)
-  tree = Tree.new(points, Leaves.of(points, Facets.of(triangles)))
-  Surface { tree, positions: points }.closest(Query { point: point.to_f32(), cone }, reach)
+  built = surfaces.build(positions, triangles)
+  built.surface().closest(Query { point: point.to_f32(), cone }, reach)
 }
 
+const flat: [Position] = [vec3(0.0, 0.0, 0.0), vec3(1.0, 0.0, 0.0), vec3(0.0, 1.0, 0.0)]
+
 test "a triangle at exactly the reach is found" {
-  corners: [Position] = [vec3(0.0, 0.0, 0.0), vec3(1.0, 0.0, 0.0), vec3(0.0, 1.0, 0.0)]
-  expect closest_among(corners, [[0, 1, 2]], vec3(0.25, 0.25, 2.0), none, 2.0) is not none
-  expect closest_among(corners, [[0, 1, 2]], vec3(0.25, 0.25, 2.0), none, 1.999) is none
+  expect closest_among(flat, [[0, 1, 2]], vec3(0.25, 0.25, 2.0), none, 2.0) is not none
+  expect closest_among(flat, [[0, 1, 2]], vec3(0.25, 0.25, 2.0), none, 1.999) is none
 }
 
 test "triangles that all lie in one point are found" {
@@ -127,7 +122,7 @@ test "triangles that all lie in one point are found" {
 test "a triangle that's just inside a cone, however narrow, is found" (seed: u32) {
   var rng = random.new(seed)
   corners = List.filled_by(3, _ => draw.vector(edit rng).to_f32())
-  Triangle { a, b, c } = Triangle.at(corners, [0, 1, 2])
+  Triangle { a, b, c } = Triangle.of(corners[0], corners[1], corners[2])
   for tilt in [1e-4, 1e-2, 1.0] {
     normal = (
       (b - a).cross(c - a).normalize_or_zero() + (b - a).normalize_or_zero() * tilt
@@ -138,9 +133,8 @@ test "a triangle that's just inside a cone, however narrow, is found" (seed: u32
 }
 
 test "a triangle that's in several parts is found in the lowest, whichever corner is first" {
-  points = Points.of([vec3(0.0, 0.0, 0.0), vec3(1.0, 0.0, 0.0), vec3(0.0, 1.0, 0.0)])
-  facets = Facets.of([[0, 1, 2], each([0, 1, 2], [1, 2, 0], [2, 1, 0]), [0, 1, 2]], [9, 4, 300])
-  tree = Tree.new(points, Leaves.of(points, facets))
+  triangles: [Corners] = [[0, 1, 2], each([0, 1, 2], [1, 2, 0], [2, 1, 0]), [0, 1, 2]]
+  built = surfaces.build(flat, triangles, [9, 4, 300])
   query = Query { point: Position.zero(), cone: none }
-  expect Surface { tree, positions: points }.closest(query, 1.0)?.facet.part == 4
+  expect built.surface().closest(query, 1.0)?.facet.part == 4
 }

@@ -1,11 +1,8 @@
 import random
 import ./draw
-import ./facets { Facets }
-import ./leaves { Leaves }
 import ./parts { Part, PartSet }
 import ./plain/transfer { Soup }
-import ./points { Points }
-import ./tree { Tree }
+import ./surfaces
 import ./triangle { Corners }
 
 // A bumpy sheet in strips, whose vertices are numbered `gap` apart.
@@ -25,11 +22,10 @@ fn sheet(edit rng: random.Rng, side: Size, gap: Size, unit: F64) -> Soup {
 }
 
 fn compare_with_plain(edit rng: random.Rng, soup: Soup, unit: F64) {
-  points = Points.of(soup.positions)
-  tree = Tree.new(points, Leaves.of(points, Facets.of(soup.triangles)))
+  built = surfaces.build(soup.positions, soup.triangles)
   reach = unit * draw.pick(edit rng, [0.3, 2.0, 50.0, F64.infinity()])
   min_cosine = rng.float()
-  var sweep = Sweep.new(Surface { tree, positions: points }, reach, min_cosine)
+  var sweep = Sweep.new(built.surface(), reach, min_cosine)
   for _ in 0..3 {
     height = unit * draw.pick(edit rng, [0.0, 0.2, 0.2, 3.0, 40.0])
     aims = List.filled_by(rng.between(1, lanes), _ => {
@@ -60,9 +56,8 @@ test "so it does in a tree of several levels, and where a page's vertices are fa
 }
 
 test "it finds nothing in an empty tree" {
-  points = Points.of([])
-  tree = Tree.new(points, Leaves.of(points, Facets.of([])))
-  var sweep = Sweep.new(Surface { tree, positions: points }, 1.0, 0.5)
+  built = surfaces.build([], [])
+  var sweep = Sweep.new(built.surface(), 1.0, 0.5)
   expect sweep.closest([Aim { point: Position.zero(), normal: vec3(0.0, 0.0, 1.0) }])[0] is none
 }
 
@@ -75,9 +70,8 @@ fn compare_among_parts(edit rng: random.Rng, soup: Soup, longest: Size) {
   }
 
   parts.truncate(soup.triangles.size)
-  points = Points.of(soup.positions)
-  tree = Tree.new(points, Leaves.of(points, Facets.of(soup.triangles, parts)))
-  surface = Surface { tree, positions: points }
+  built = surfaces.build(soup.positions, soup.triangles, parts)
+  surface = built.surface()
   sets = List.filled_by(lanes, _ => PartSet.of(numbers.filter(_ => rng.chance(0.3))))
   reach = draw.pick(edit rng, [0.5, 3.0, F64.infinity()])
   var sweep = Sweep.new(surface, reach, 0.3)

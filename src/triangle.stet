@@ -35,10 +35,6 @@ pub inline fn Triangle.of(a: Position, b: Position, c: Position) -> Triangle {
   Triangle { a: a.to_f64(), b: b.to_f64(), c: c.to_f64() }
 }
 
-pub inline fn Triangle.at(positions: [Position], corners: Corners) -> Triangle {
-  Triangle.of(positions[corners[0]], positions[corners[1]], positions[corners[2]])
-}
-
 // Points out of the front. Its length is twice the triangle's area.
 pub inline fn Triangle.normal(self) -> Vector { (@b - @a).cross(@c - @a) }
 

@@ -8,9 +8,14 @@ import ./parts
 
 pub data Hit { corners: Corners, spot: Spot }
 
+pub fn triangle_at(positions: [Position], corners: Corners) -> Triangle {
+  [a, b, c] = corners
+  Triangle { a: positions[a].to_f64(), b: positions[b].to_f64(), c: positions[c].to_f64() }
+}
+
 pub data Mesh { positions: List<Position>, triangles: List<Corners> }
 
-pub fn Mesh.triangle(self, corners: Corners) -> Triangle { Triangle.at(@positions, corners) }
+pub fn Mesh.triangle(self, corners: Corners) -> Triangle { triangle_at(@positions, corners) }
 
 fn has_area(triangle: Triangle) -> Bool { geometry.has_area(triangle.a, triangle.b, triangle.c) }
 
@@ -112,7 +117,7 @@ pub fn Original.from_ply(file: Ply, excluded_materials: [Int], property: Text?) 
   var allowed_parts = List<Int>()
   for at, corners in triangles {
     if not is_excluded[triangle_faces[at]] { used.push(corners) }
-    if not has_area(Triangle.at(positions, corners)) { continue }
+    if not has_area(triangle_at(positions, corners)) { continue }
     if is_excluded[triangle_faces[at]] { excluded.push(corners) } else { allowed.push(corners) }
     allowed_parts.grow_to(allowed.size, face_parts.get(triangle_faces[at]) else 0)
   }

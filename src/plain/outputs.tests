@@ -81,10 +81,6 @@ fn number_places(sites: [Site], flags: [u8]) -> List<Size> {
   places
 }
 
-pub fn Inspection.place_count(self) -> Size { @rows.last()?.place else 0 }
-
-pub fn Inspection.count_with(self, bit: u8) -> Int { @flags.count(bits => (bits & bit) != 0) }
-
 pub fn Inspection.csv(self, shape: Simplified, finished: [Finished]) -> Text {
   var out = "place,vertex,x,y,z,origin,doubt,lost_percent,seam\n"
   for Row { place, vertex } in @rows {

@@ -1,7 +1,7 @@
 // The plain way to transfer and fill, which tests every triangle for every vertex.
 import /src/triangle { Cone, Corners, Position, Triangle, Vector }
 import ./blending { BoneLimit, Detail, Skin }
-import ./meshes { Hit, Original, Simplified, Site }
+import ./meshes { Hit, Original, Simplified, Site, triangle_at }
 import ./parts { Pair, Pairing }
 
 pub type Distance = F64 where it > 0.0, "has to be above 0"
@@ -79,7 +79,7 @@ pub data Soup { positions: List<Position>, triangles: List<Corners> }
 pub fn Soup.closest(self, point: Vector, cone: Cone?, reach: F64) -> Hit? {
   var best: Hit? = none
   for corners in @triangles {
-    triangle = Triangle.at(@positions, corners)
+    triangle = triangle_at(@positions, corners)
     if cone is some(wanted) and not triangle.faces(wanted) { continue }
     spot = triangle.closest_to(point)
     if spot.distance_squared > reach * reach { continue }
@@ -155,7 +155,7 @@ fn Surfaces.match_for(
     else return :doubtful(if @has_parts { @doubt_among(point, may_take) } else { @doubt_at(point) })
 
   // This asks the corners that are about to be blended, and not the search's copy of them.
-  triangle = Triangle.at(from.positions, hit.corners)
+  triangle = triangle_at(from.positions, hit.corners)
   if not triangle.faces(cone) { panic("the search returned a triangle that faces away") }
 
   :found(hit.spot.distance_squared.sqrt(), Known { detail: from.detail_at(hit), part, triangle })
