@@ -112,5 +112,5 @@ pub fn Sheet.vertex_rows(self, more: Str = "") -> Text {
 
 // `first` is the number of its first vertex.
 pub fn Sheet.face_rows(self, first: Int = 0) -> Text {
-  @faces.map(face => "{face.map(corner => "{first + corner}").join(" ")} 0,").join("")
+  @faces.map(face => "{face.map(corner => "{first + corner}").join(" ")},").join("")
 }

@@ -6,9 +6,9 @@ import ./transfer { Origin }
 fn strip() -> Simplified {
   Simplified.from_ply(
     samples.file(
-      "x y z",
+      samples.placed,
       "0 0 0, 0 1 0, 1 0 0, 1 1 0, 2 0 0, 2 1 0, 3 0.1 0, 3 0.1 0",
-      "0 2 3 1 0, 2 4 5 3 0, 4 6 5 0",
+      "0 2 3 1, 2 4 5 3, 4 6 5",
     )
   )
 }

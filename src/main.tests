@@ -4,7 +4,7 @@ import server/scenarios { CommandResult, check_all_or_nothing, read_file, run_co
 import ./plain/command as plain
 import ./plain/parts as plain_parts
 import ./plain/transfer as plain_transfer
-import ./samples
+import ./samples { aimed, colored, material, placed, skinned }
 import ./scenes { Scene }
 
 const arm: [u8] = embed "../examples/arm.ply"
@@ -122,25 +122,23 @@ fn transfer_with(original: [u8], simplified: [u8], options: Str) -> CommandResul
   run_command("old.ply new.ply -o out.ply --report list.csv {options}")
 }
 
-const painted_corners = samples.typed(
-  "float x, float y, float z, uchar red, uchar green, uchar blue, ushort bone0, float weight0",
+const painted_corners = samples.text(
+  "{colored}, ushort bone0, float weight0",
   "0 0 0 200 0 0 7 1, 4 0 0 0 200 0 7 1, 0 4 0 0 0 200 7 1",
+  "0 1 2",
 )
 
-const colored = "float x, float y, float z, uchar red, uchar green, uchar blue"
-
-const aimed = "float x, float y, float z, float nx, float ny, float nz"
-
 const masked =
-  samples.typed("{colored}, uchar alpha", "1 1 0 9 9 9 0, 2 1 0 9 9 9 128, 1 2 0 9 9 9 77")
+  samples.text("{colored}, uchar alpha", "1 1 0 9 9 9 0, 2 1 0 9 9 9 128, 1 2 0 9 9 9 77", "0 1 2")
 
 const one_bone = "ushort bone0, uchar weight0, uchar inspect"
 
 fn with_alphas(first: u8, second: u8, third: u8) -> Text {
-  samples.typed(
+  samples.text(
     "{colored}, uchar alpha, {one_bone}",
     "1 1 0 100 50 50 {first} 7 255 0, 2 1 0 50 100 50 {second} 7 255 0,"
       + "1 2 0 50 50 100 {third} 7 255 0",
+    "0 1 2",
   )
 }
 
@@ -152,27 +150,29 @@ test "the simplified mesh keeps its alpha if the original has none" with scenari
 }
 
 test "an alpha that's kept has its own type, follows blue, and isn't filled in" with scenarios {
-  simplified = samples.typed(
-    "float x, float y, float z, float alpha, float s, float nx, float ny, float nz",
+  simplified = samples.text(
+    "{placed}, float alpha s nx ny nz",
     "1 1 0 0.25 3 0 0 1, 3 1 0 1.5 4 0 0 1, 2 2 1 0.125 5 0 0 1",
+    "0 1 2",
   )
 
   with_tool(() => {
     expect transfer_with(painted_corners, simplified, "--max-bones 1").stdout
       .contains("1 filled in")
-    expect written("out.ply") == samples.typed(
-      "float x, float y, float z, float s, float nx, float ny, float nz,"
-        + "uchar red, uchar green, uchar blue, float alpha, {one_bone}",
+    expect written("out.ply") == samples.text(
+      "{placed}, float s nx ny nz," + "uchar red green blue, float alpha, {one_bone}",
       "1 1 0 3 0 0 1 100 50 50 0.25 7 255 0, 3 1 0 4 0 0 1 0 150 50 1.5 7 255 0,"
         + "2 2 1 5 0 0 1 50 100 50 0.125 7 255 1",
+      "0 1 2",
     )
   })
 }
 
 test "the original's alpha replaces the simplified mesh's" with scenarios {
-  original = samples.typed(
+  original = samples.text(
     "{colored}, uchar alpha, ushort bone0, float weight0",
     "0 0 0 200 0 0 40 7 1, 4 0 0 0 200 0 80 7 1, 0 4 0 0 0 200 120 7 1",
+    "0 1 2",
   )
 
   with_tool(() => {
@@ -182,7 +182,7 @@ test "the original's alpha replaces the simplified mesh's" with scenarios {
 }
 
 test "alpha is 255 if neither mesh has one" with scenarios {
-  simplified = samples.typed(colored, "1 1 0 9 9 9, 2 1 0 9 9 9, 1 2 0 9 9 9")
+  simplified = samples.text(colored, "1 1 0 9 9 9, 2 1 0 9 9 9, 1 2 0 9 9 9", "0 1 2")
   with_tool(() => {
     expect transfer_with(painted_corners, simplified, "--max-bones 1").stdout
       .starts_with("3 direct")
@@ -192,7 +192,7 @@ test "alpha is 255 if neither mesh has one" with scenarios {
 
 // A mesh of one vertex, with more `elements` after its faces. Its é and è aren't in UTF-8.
 fn latin1_vertex(properties: Str, row: Str, elements: Str) -> List<u8> {
-  text = samples.typed(properties, row, "").replace("end_header", "{elements}end_header")
+  text = samples.text(properties, row, "").replace("end_header", "{elements}end_header")
   text.bytes.replace("é", [0xe9]).replace("è", [0xe8])
 }
 
@@ -206,7 +206,7 @@ test "names that aren't UTF-8 are written back, and aren't taken for each other"
   (own, row) = ("{aimed}, {properties}", "1 1 0 0 0 1 {values}")
   simplified = latin1_vertex(own, row, elements)
   finished = latin1_vertex(
-    "{own}, uchar red, uchar green, uchar blue, uchar alpha, {one_bone}",
+    "{own}, uchar red green blue alpha, {one_bone}",
     "{row} 100 50 50 255 7 255 0",
     elements,
   )
@@ -221,23 +221,23 @@ test "names that aren't UTF-8 are written back, and aren't taken for each other"
 // so on. All but the first are excluded, and the new vertices are over the last.
 fn check_first_material_only(materials: [Int]) {
   var corners = "", faces = ""
-  for at, material in materials {
+  for at, number in materials {
     rest = "{0.25 * F64(at)} {at + 1} 1"
     corners.add("0 0 {rest}, 4 0 {rest}, 0 4 {rest},")
-    faces.add("{3 * at} {3 * at + 1} {3 * at + 2} {material},")
+    faces.add("{3 * at} {3 * at + 1} {3 * at + 2}: {number},")
   }
 
-  original = samples.text("x y z bone0 weight0", corners, faces)
-    .replace("uchar material_index", "uint material_index")
+  original = samples.text(skinned, corners, faces, "uint material_index")
   z = 0.25 * F64(materials.size)
-  simplified = samples.typed("float x, float y, float z", "1 1 {z}, 2 1 {z}, 1 2 {z}")
-  exclusions = materials[1..].map(material => "--exclude {material}").join(" ")
+  simplified = samples.text(placed, "1 1 {z}, 2 1 {z}, 1 2 {z}", "0 1 2")
+  exclusions = materials[1..].map(number => "--exclude {number}").join(" ")
   with_tool(() => {
     options = "--max-bones 1 --max-distance {2.0 * z} {exclusions}"
     expect transfer_with(original, simplified, options).stdout.starts_with("3 direct")
-    expect written("out.ply") == samples.typed(
-      "float x, float y, float z, {one_bone}",
+    expect written("out.ply") == samples.text(
+      "{placed}, {one_bone}",
       "1 1 {z} 1 255 0, 2 1 {z} 1 255 0, 1 2 {z} 1 255 0",
+      "0 1 2",
     )
   })
 }
@@ -261,7 +261,7 @@ test "any number of materials can be excluded" (seed: u32) with scenarios {
 // The second and third normals are 59.5 and 60.3 degrees from the original's, or 59.999 and 60.001.
 test "the default angle is 60 degrees" with scenarios {
   (inside, outside) = each((1.7, 1.75), (1.731_98, 1.732_12))
-  simplified = samples.typed(aimed, "1 1 0 0 0 1, 2 1 0 {inside} 0 1, 1 2 0 {outside} 0 1")
+  simplified = samples.text(aimed, "1 1 0 0 0 1, 2 1 0 {inside} 0 1, 1 2 0 {outside} 0 1", "0 1 2")
   with_tool(() => {
     expect transfer_with(painted_corners, simplified, "").stdout.starts_with("2 direct")
     expect written("list.csv") == "{csv_header}1,2,1,2,0,filled,faces_away,0.0,no\n"
@@ -270,10 +270,10 @@ test "the default angle is 60 degrees" with scenarios {
 
 // The last normal is three thousandths of a degree past it.
 test "a triangle at exactly the angle limit matches" with scenarios {
-  original = samples.typed(skinned, "0 0 0 1 1, 10 0 0 1 1, 0 10 0 1 1")
+  original = samples.text(skinned, "0 0 0 1 1, 10 0 0 1 1, 0 10 0 1 1", "0 1 2")
   vertices = "1 1 0 0 0 1, 2 1 0 1 0 1, 2 2 0 0 -3 3, 3 2 0 3 4 5, 5 1 0 1.0001 0 1"
   with_tool(() => {
-    expect transfer_with(original, samples.typed(aimed, vertices, ""), "--max-angle 45").exit_code
+    expect transfer_with(original, samples.text(aimed, vertices, ""), "--max-angle 45").exit_code
       == 0
     expect written("list.csv") == "{csv_header}1,4,5,1,0,detached,faces_away,0.0,no\n"
   })
@@ -288,11 +288,11 @@ test "a loss is only flagged if the report has it as over 10.0" with scenarios {
   }
 
   properties = "{skinned}, ushort bone1, float weight1"
-  original = samples.typed(properties, corners, "0 1 2, 3 4 5, 6 7 8, 9 10 11")
+  original = samples.text(properties, corners, "0 1 2, 3 4 5, 6 7 8, 9 10 11")
   vertices =
     ["0 2", "1 1", "2 2", "3 1", "21 1", "41 1", "61 1"].map(spot => "{spot} 0 0 0 1,").join("")
   with_tool(() => {
-    expect transfer_with(original, samples.typed(aimed, vertices, ""), "--max-bones 1").exit_code
+    expect transfer_with(original, samples.text(aimed, vertices, ""), "--max-bones 1").exit_code
       == 0
     expect written("list.csv") == "{csv_header}1,6,61,1,0,direct,,10.1,no\n"
   })
@@ -301,19 +301,19 @@ test "a loss is only flagged if the report has it as over 10.0" with scenarios {
 // The first sliver is within only the limit that goes by its distance, and the second within only
 // the one that goes by its length. The third is within both.
 test "a sliver is a source unless it's within both limits" with scenarios {
-  original = samples.typed(
-    "float x, float y, float z, ushort bone0, float weight0",
+  original = samples.text(
+    skinned,
     "1000 0 0 1 1, 1000.25 0 0 1 1, 1000 0.00390625 0 1 1,"
       + "1000 1 0 2 1, 1004 1 0 2 1, 1000 1.015625 0 2 1,"
       + "1000 3 0 3 1, 1000.5 3 0 3 1, 1000 3.00390625 0 3 1",
     "0 1 2, 3 4 5, 6 7 8",
   )
 
-  simplified = samples.typed(aimed, "1000 0 0 0 0 1, 1000 1 0 0 0 1, 1000 3 0 0 0 1", "")
+  simplified = samples.text(aimed, "1000 0 0 0 0 1, 1000 1 0 0 0 1, 1000 3 0 0 0 1", "")
   with_tool(() => {
     options = "--max-bones 1 --max-distance 0.5"
     expect transfer_with(original, simplified, options).stdout.starts_with("2 direct")
-    expect written("out.ply") == samples.typed(
+    expect written("out.ply") == samples.text(
       "{aimed}, {one_bone}",
       "1000 0 0 0 0 1 1 255 0, 1000 1 0 0 0 1 2 255 0, 1000 3 0 0 0 1 2 255 3",
       "",
@@ -334,8 +334,6 @@ test "the corner that strays gets the other leg's bone, unless it keeps to its p
   })
 }
 
-const placed = "float x, float y, float z"
-const skinned = "{placed}, ushort bone0, float weight0"
 const two_bones = "ushort bone0, uchar weight0, ushort bone1, uchar weight1, uchar inspect"
 
 // The corners of a level triangle for each pair of a height and a bone.
@@ -343,11 +341,11 @@ fn layers(heights: [(F64, Int)]) -> Text {
   heights.map(((z, bone)) => "0 0 {z} {bone} 1, 8 0 {z} {bone} 1, 0 8 {z} {bone} 1,").join("")
 }
 
-const three_parts = samples.tagged(
+const three_parts = samples.text(
   skinned,
   layers([(0.0, 10), (1.0, 20), (2.0, 30)]),
+  "0 1 2: 1, 3 4 5: 2, 6 7 8: 3",
   "ushort part",
-  "0 1 2 1, 3 4 5 2, 6 7 8 3",
 )
 
 // Each of `rows` is a simplified vertex, a bar, and what the finished mesh adds to it.
@@ -363,31 +361,31 @@ fn check_parts_case(
 ) {
   own = rows.split(',').map(row => row.cut('|').0).join(",")
   with_tool(() => {
-    result = transfer_with(original, samples.tagged(properties, own, face_property, faces), options)
+    result = transfer_with(original, samples.text(properties, own, faces, face_property), options)
     expect result.exit_code == 0 and result.stdout.contains(summary)
     expect written("out.ply")
-      == samples.tagged("{properties}, {added}", rows.replace("| ", ""), face_property, faces)
+      == samples.text("{properties}, {added}", rows.replace("| ", ""), faces, face_property)
   })
 }
 
 test "each part takes from its own number, though the other is nearer" with scenarios {
-  original = samples.tagged(
+  original = samples.text(
     "{colored}, ushort bone0, float weight0",
     "0 0 0 200 0 0 10 1, 8 0 0 40 0 0 11 1, 0 8 0 200 0 0 10 1,"
       + "0 0 1 0 0 200 20 1, 8 0 1 0 0 40 21 1, 0 8 1 0 0 200 20 1",
+    "0 1 2: 1, 3 4 5: 2",
     "uchar part",
-    "0 1 2 1, 3 4 5 2",
   )
 
   check_parts_case(
     original,
     placed,
-    "uchar red, uchar green, uchar blue, uchar alpha, {two_bones}",
+    "uchar red green blue alpha, {two_bones}",
     "1 1 0.75 | 180 0 0 255 10 223 11 32 0, 2 1 0.75 | 160 0 0 255 10 191 11 64 0,"
       + "1 2 0.75 | 180 0 0 255 10 223 11 32 0, 1 1 0.25 | 0 0 180 255 20 223 21 32 0,"
       + "2 1 0.25 | 0 0 160 255 20 191 21 64 0, 1 2 0.25 | 0 0 180 255 20 223 21 32 0",
     "int part",
-    "0 1 2 1, 3 4 5 2",
+    "0 1 2: 1, 3 4 5: 2",
     "--max-bones 2 --max-distance 2 --parts part",
     "6 direct",
   )
@@ -402,7 +400,7 @@ test "a part that has pairs takes only from those" with scenarios {
       + "3 1 0 0 0 1 | 10 255 0, 4 1 1 0 0 1 | 20 255 0, 3 2 2 0 0 1 | 30 255 0,"
       + "1 3 2 0 0 1 | 10 255 0, 2 3 2 0 0 1 | 10 255 0, 1 4 2 0 0 1 | 10 255 0",
     "ushort part",
-    "0 1 2 3, 3 4 5 65535, 6 7 8 1",
+    "0 1 2: 3, 3 4 5: 65535, 6 7 8: 1",
     "--max-bones 1 --max-distance 3 --parts part "
       + "--pair 3:1 --pair 3:2 --pair 65535:any --pair 65535:1 --pair 3:1",
     "9 direct",
@@ -418,26 +416,26 @@ test "a vertex may take from what any face at its position does" with scenarios 
       + "2 2 0.25 0 0 1 | 20 255 0, 1 2 1.75 0 0 1 | 20 255 0, 3 3 1.75 0 0 1 | 30 255 0,"
       + "4 1 1.75 0 0 1 | 10 255 0",
     "float part",
-    "0 1 2 1, 1 3 4 2, 0 6 6 1",
+    "0 1 2: 1, 1 3 4: 2, 0 6 6: 1",
     "--max-bones 1 --max-distance 3 --parts part",
     "7 direct",
   )
 }
 
 test "the report says when the closest surface is another part's" with scenarios {
-  original = samples.tagged(
+  original = samples.text(
     skinned,
     layers([(0.0, 10), (8.0, 70), (12.0, 20), (16.0, 11), (24.0, 21), (32.0, 71)]),
+    "0 1 2: 0 1, 3 4 5: 7 1, 6 7 8: 0 2, 9 11 10: 0 1, 12 14 13: 0 2, 15 16 17: 7 2",
     "uchar material_index, uchar group",
-    "0 1 2 0 1, 3 4 5 7 1, 6 7 8 0 2, 9 11 10 0 1, 12 14 13 0 2, 15 16 17 7 2",
   )
 
-  simplified = samples.tagged(
+  simplified = samples.text(
     aimed,
     "1.5 1.5 0 0 0 1, 2.5 1.5 8 0 0 1, 1.5 1.5 10 0 0 1, 2.5 1.5 12 0 0 1, 1.5 1.5 14 0 0 1,"
       + "2.5 1.5 16 0 0 1, 1.5 1.5 24 0 0 1, 2.5 1.5 32 0 0 1, 1.5 1.5 40 0 0 1",
+    "0 1 2: 1, 1 2 3: 1, 2 3 4: 1, 3 4 5: 1, 4 5 6: 1, 5 6 7: 1, 6 7 8: 1",
     "uchar group",
-    "0 1 2 1, 1 2 3 1, 2 3 4 1, 3 4 5 1, 4 5 6 1, 5 6 7 1, 6 7 8 1",
   )
 
   with_tool(() => {
@@ -458,11 +456,11 @@ test "the report says when the closest surface is another part's" with scenarios
 }
 
 test "a part that's all excluded is there, and is filled in across its borders" with scenarios {
-  original = samples.tagged(
+  original = samples.text(
     skinned,
     layers([(0.0, 10), (1.0, 20), (0.5, 70)]),
+    "0 1 2: 1, 3 4 5: 2, 6 7 8: 7",
     "uchar material_index",
-    "0 1 2 1, 3 4 5 2, 6 7 8 7",
   )
 
   check_parts_case(
@@ -473,7 +471,7 @@ test "a part that's all excluded is there, and is filled in across its borders" 
       + "4 3 0.5 | 20 255 0 0 0, 4 4 0.5 | 20 255 0 0 0, 3 4 0.5 | 20 255 0 0 0,"
       + "2 3 0.5 | 10 170 20 85 1",
     "uchar material_index",
-    "0 1 2 1, 3 4 5 2, 2 3 6 7",
+    "0 1 2: 1, 3 4 5: 2, 2 3 6: 7",
     "--max-bones 2 --max-distance 2 --parts material_index --exclude 7 {each("", "--pair 7:7")}",
     "1 filled in",
   )
@@ -490,7 +488,7 @@ test "a loose piece follows what came from a part that it may take from" with sc
       + "1 1 12 | 20 255 3, 2 1 12 | 20 255 3, 1 2 12 | 20 255 3,"
       + "1 1 -10 | 20 255 3, 2 1 -10 | 20 255 3, 1 2 -10 | 20 255 3",
     "ushort part",
-    "0 1 2 4, 3 4 5 2, 6 7 8 1, 9 10 11 3, 12 13 14 8",
+    "0 1 2: 4, 3 4 5: 2, 6 7 8: 1, 9 10 11: 3, 12 13 14: 8",
     "--max-bones 1 --max-distance 0.5 --parts part --pair 4:1 --pair 8:2",
     "9 filled in",
   )
@@ -504,15 +502,17 @@ fn finished_rows() -> Text {
 
 test "each side of a loose apron follows the leg that it hangs over" with scenarios {
   original = samples.text(
-    "x y z bone0 weight0",
+    skinned,
     "0 0 0 1 1, 4 0 0 1 1, 0 4 0 1 1, 10 0 0 2 1, 14 0 0 2 1, 10 4 0 2 1",
-    "0 1 2 1, 3 4 5 2",
+    "0 1 2: 1, 3 4 5: 2",
+    material,
   )
 
   simplified = samples.text(
-    "x y z",
+    placed,
     "0 0 0, 4 0 0, 0 4 0, 10 0 0, 14 0 0, 10 4 0, 0 0 1, 14 0 1, 10 4 1, 0 4 1, 7 0 1, 7 4 1",
-    "0 1 2 1, 3 4 5 2, 6 10 11 9 1, 10 7 8 11 2",
+    "0 1 2: 1, 3 4 5: 2, 6 10 11 9: 1, 10 7 8 11: 2",
+    material,
   )
 
   with_tool(() => {
@@ -528,14 +528,15 @@ test "each side of a loose apron follows the leg that it hangs over" with scenar
 
 test "each corner of a loose strap has the color, weights and loss of the nearest" with scenarios {
   original = samples.text(
-    "x y z red green blue bone0 weight0 bone1 weight1 bone2 weight2",
+    "{colored}, int bone0, float weight0, int bone1, float weight1, int bone2, float weight2",
     "0 0 0 200 0 0 1 48 2 32 3 20, 10 0 0 0 0 200 4 1 0 0 0 0,"
       + "10 2 0 0 100 200 4 4 5 1 0 0, 0 2 0 200 100 0 1 1 0 0 0 0",
-    "0 1 2 3 0",
+    "0 1 2 3: 0",
+    material,
   )
 
   vertices = "0 0 0, 10 0 0, 10 2 0, 0 2 0, 1 0 1, 9 0 1, 9 2 1, 1 2 1"
-  simplified = samples.text("x y z", vertices, "0 1 2 3 0, 4 5 6 7 0")
+  simplified = samples.text(placed, vertices, "0 1 2 3: 0, 4 5 6 7: 0", material)
   with_tool(() => {
     expect transfer_with(original, simplified, "--max-bones 2").exit_code == 0
     expect finished_rows()
@@ -549,7 +550,7 @@ test "each corner of a loose strap has the color, weights and loss of the neares
 
 // A square whose first half has the value 1.
 fn halved_square(property: Str, second: Str) -> Text {
-  samples.tagged(placed, "1 1 0, 2 1 0, 1 2 0, 2 2 0", property, "0 1 2 1, 1 3 2 {second}")
+  samples.text(placed, "1 1 0, 2 1 0, 1 2 0, 2 2 0", "0 1 2: 1, 1 3 2: {second}", property)
 }
 
 test "parts that don't fit are refused by name, and nothing is written" with scenarios {
@@ -579,7 +580,8 @@ test "the simplified mesh needs the property too, and not as a list" with scenar
   with_tool(() => {
     expect transfer_with(three_parts, halved_square("int limb", "2"), "--parts part")
       == refusal(2, "new.ply: there's no face property part")
-    listed = samples.tagged(placed, "1 1 0, 2 1 0, 1 2 0", "list uchar int part", "0 1 2 1 1")
+    listed = samples.text(placed, "1 1 0, 2 1 0, 1 2 0", "0 1 2: 1 1", "int part")
+      .replace("int part", "list uchar int part")
     expect transfer_with(three_parts, listed, "--parts part")
       == refusal(2, "new.ply: face property part is a list")
   })
@@ -599,15 +601,16 @@ test "it exits with 1 if only other parts are in reach" with scenarios {
 
 // A red floor on bones 1 and 2, and a blue wall on bone 3 that has material 1.
 const floor_and_wall = samples.text(
-  "x y z red green blue bone0 weight0 bone1 weight1",
+  "{colored}, int bone0, float weight0, int bone1, float weight1",
   "0 0 0 200 0 0 1 3 2 2, 8 0 0 200 0 0 1 3 2 2, 8 8 0 200 0 0 1 3 2 2, 0 8 0 200 0 0 1 3 2 2,"
     + "0 0 0 0 0 200 3 1 0 0, 0 8 0 0 0 200 3 1 0 0, 0 8 8 0 0 200 3 1 0 0, 0 0 8 0 0 200 3 1 0 0",
-  "0 1 2 3 0, 4 5 6 7 1",
+  "0 1 2 3: 0, 4 5 6 7: 1",
+  material,
 )
 
 // The square of the distance to both is 3, whose root squares to less.
 test "an excluded surface takes the blame from one that's as close and faces away" with scenarios {
-  simplified = samples.typed(aimed, "-1 -1 -1 0 0 -1, 4 1 0 0 0 1, 4 4 0 0 0 1")
+  simplified = samples.text(aimed, "-1 -1 -1 0 0 -1, 4 1 0 0 0 1, 4 4 0 0 0 1", "0 1 2")
   with_tool(() => {
     expect transfer_with(floor_and_wall, simplified, "--max-distance 3 --exclude 1").exit_code == 0
     expect written("list.csv") == "{csv_header}1,0,-1,-1,-1,filled,excluded,0.0,no\n"
@@ -618,10 +621,9 @@ test "an excluded surface takes the blame from one that's as close and faces awa
 // The excluded one is farther by that much, or by two roundings.
 test "without parts, a near tie is blamed as it always was" with scenarios {
   (height, doubt) = each((2e-8, "excluded"), (3e-8, "faces_away"))
-  original =
-    samples.text("x y z bone0 weight0", layers([(0.0, 1), (height, 2)]), "0 1 2 0, 3 4 5 1")
+  original = samples.text(skinned, layers([(0.0, 1), (height, 2)]), "0 1 2: 0, 3 4 5: 1", material)
 
-  simplified = samples.typed(aimed, "-1 -1 0 0 0 -1, 4 1 0 0 0 1, 4 4 0 0 0 1")
+  simplified = samples.text(aimed, "-1 -1 0 0 0 -1, 4 1 0 0 0 1, 4 4 0 0 0 1", "0 1 2")
   with_tool(() => {
     expect transfer_with(original, simplified, "--max-distance 3 --exclude 1").exit_code == 0
     expect written("list.csv") == "{csv_header}1,0,-1,-1,0,filled,{doubt},0.0,no\n"
@@ -644,20 +646,20 @@ fn check_closed(vertices: Str, face_property: Str, faces: Str, options: Str, add
   with_tool(() => {
     expect transfer_with(
       floor_and_wall,
-      samples.tagged(aimed, vertices, face_property, faces),
+      samples.text(aimed, vertices, faces, face_property),
       "--max-bones 2 --max-distance 3 --close-seams {options}",
     ).exit_code == 0
-    expect written("out.ply") == samples.tagged(
-      "{aimed}, uchar red, uchar green, uchar blue, uchar alpha, {two_bones}",
+    expect written("out.ply") == samples.text(
+      "{aimed}, uchar red green blue alpha, {two_bones}",
       List.filled_by(rows.size, at => "{rows[at]} {added[at]}").join(","),
-      face_property,
       faces,
+      face_property,
     )
   })
 }
 
 test "a seam stays open and is listed, unless it's asked to be closed" with scenarios {
-  simplified = samples.typed(aimed, hard_edge, "0 1 2, 3 4 5")
+  simplified = samples.text(aimed, hard_edge, "0 1 2, 3 4 5")
   with_tool(() => {
     expect transfer_with(floor_and_wall, simplified, "--max-distance 3").exit_code == 0
     expect written("list.csv") == csv_header + """
@@ -677,7 +679,7 @@ test "a seam stays open and is listed, unless it's asked to be closed" with scen
 test "a closed seam has its closest transfer's weights, and each side's own color" with scenarios {
   (face_property, faces, options) = each(
     ("", "0 1 2, 3 4 5", ""),
-    ("uchar material_index", "0 1 2 1, 3 4 5 0", "--parts material_index"),
+    ("uchar material_index", "0 1 2: 1, 3 4 5: 0", "--parts material_index"),
   )
 
   check_closed(hard_edge, face_property, faces, options, [
@@ -718,7 +720,7 @@ test "vertices that are only near aren't a seam, and a filled one stays flagged"
 // Vertex 0 gains the floor's loss, and vertex 5 is rid of it.
 test "what the bone limit dropped goes with the weights" with scenarios {
   vertices = "2 2 1 3 0 1, 1 6 2 3 0 1, 1 4 4 3 0 1, 2 2 1 1 0 3, 5 4 0 1 0 3, 1 6 2 1 0 3"
-  simplified = samples.typed(aimed, vertices, "0 1 2, 3 4 5")
+  simplified = samples.text(aimed, vertices, "0 1 2, 3 4 5")
   with_tool(() => {
     options = "--max-distance 3 --close-seams --max-bones 1"
     expect transfer_with(floor_and_wall, simplified, options).exit_code == 0
@@ -752,13 +754,13 @@ test "it's the surface's side that counts, and not the other vertex's normal" wi
 
 test "a sheet's two sides are closed, and the one whose weights change is listed" with scenarios {
   (back_bone, flags, listed) = each((2, 1, "1,0,1,1,0.75,filled,faces_away,0.0,no\n"), (1, 0, ""))
-  original = samples.typed(skinned, layers([(1.0, 1), (0.0, back_bone)]), "0 1 2, 3 5 4")
-  simplified = samples.typed(aimed, "1 1 0.75 0 0 -1, 1 1 0.75 0 0 1", "")
+  original = samples.text(skinned, layers([(1.0, 1), (0.0, back_bone)]), "0 1 2, 3 5 4")
+  simplified = samples.text(aimed, "1 1 0.75 0 0 -1, 1 1 0.75 0 0 1", "")
   with_tool(() => {
     options = "--max-bones 1 --max-distance 1 --close-seams"
     expect transfer_with(original, simplified, options).exit_code == 0
     expect written("list.csv") == csv_header + listed
-    expect written("out.ply") == samples.typed(
+    expect written("out.ply") == samples.text(
       "{aimed}, {one_bone}",
       "1 1 0.75 0 0 -1 1 255 {flags}, 1 1 0.75 0 0 1 1 255 0",
       "",
@@ -770,8 +772,8 @@ test "a sheet's two sides are closed, and the one whose weights change is listed
 // one new vertex faces up and one down.
 fn transfer_doubled(faces: Str, options: Str) {
   corners = "0 0 0 1 1, 4 0 1 1 1, 0 4 2 1 1, 0 0 0 2 1, 4 0 1 2 1, 0 4 2 2 1"
-  original = samples.text("x y z bone0 weight0", corners, faces)
-  simplified = samples.typed(aimed, "1 2 1 0 0 1, 1 2 1 0 0 -1, 1 1 0 0 0 1, 1 1 0 0 0 -1", "")
+  original = samples.text(skinned, corners, faces, material)
+  simplified = samples.text(aimed, "1 2 1 0 0 1, 1 2 1 0 0 -1, 1 1 0 0 0 1, 1 1 0 0 0 -1", "")
   expect transfer_with(original, simplified, "--max-bones 1 --max-distance 3 {options}").exit_code
     == 0
 }
@@ -781,14 +783,14 @@ const all_on_first_bone =
 
 test "a cape's two sides tie, so each closed seam takes its first vertex's bone" with scenarios {
   with_tool(() => {
-    transfer_doubled("0 1 2 0, 5 4 3 1", "--close-seams")
+    transfer_doubled("0 1 2: 0, 5 4 3: 1", "--close-seams")
     expect finished_rows() == all_on_first_bone
   })
 }
 
 test "a cape's two sides tie, so the one that's excluded takes the blame" with scenarios {
   with_tool(() => {
-    transfer_doubled("0 1 2 0, 5 4 3 1", "--exclude 1")
+    transfer_doubled("0 1 2: 0, 5 4 3: 1", "--exclude 1")
     expect written("list.csv")
       == "{csv_header}1,1,1,2,1,filled,excluded,0.0,no\n2,3,1,1,0,filled,excluded,0.0,no\n"
   })
@@ -796,14 +798,14 @@ test "a cape's two sides tie, so the one that's excluded takes the blame" with s
 
 test "a triangle ties with a copy that starts at another corner, and wins" with scenarios {
   with_tool(() => {
-    transfer_doubled("0 1 2 0, 4 5 3 1", "")
+    transfer_doubled("0 1 2: 0, 4 5 3: 1", "")
     expect finished_rows() == all_on_first_bone
   })
 }
 
 // A red face and a blue one meet at an edge. Rounding has left them just under 90 degrees apart.
 test "each side of a turned square edge keeps its own color" with scenarios {
-  original = samples.typed(
+  original = samples.text(
     "{colored}, ushort bone0, float weight0",
     "0 0 0 200 0 0 1 1, 0 2 0 200 0 0 1 1, -1.73205 0 -1 200 0 0 1 1,"
       + "0 0 0 0 0 200 1 1, 1 0 -1.732 0 0 200 1 1, 0 2 0 0 0 200 1 1",
@@ -812,7 +814,7 @@ test "each side of a turned square edge keeps its own color" with scenarios {
 
   vertices = "0 0 0, 0 2 0, -1.73205 0 -1, 0 0 0, 1 0 -1.732, 0 2 0"
   with_tool(() => {
-    simplified = samples.typed(placed, vertices, "0 1 2, 3 4 5")
+    simplified = samples.text(placed, vertices, "0 1 2, 3 4 5")
     expect transfer_with(original, simplified, "--max-bones 1").exit_code == 0
     expect finished_rows()
       == "0 0 0 {red} 1 255 0, 0 2 0 {red} 1 255 0, -1.73205 0 -1 {red} 1 255 0, "
@@ -822,13 +824,13 @@ test "each side of a turned square edge keeps its own color" with scenarios {
 
 // README.md gives this way to keep them apart. The lips' normals are 53 degrees from each other.
 test "closed lips keep their own bones, with normals and a small enough angle" with scenarios {
-  original = samples.typed(
+  original = samples.text(
     skinned,
     "0 0 0 1 1, 4 0 0 1 1, 2 2 1 1 1, 4 0 0 2 1, 0 0 0 2 1, 2 -2 1 2 1",
     "0 1 2, 3 4 5",
   )
 
-  simplified = samples.typed(aimed, "0 0 0 0 -1 2, 0 0 0 0 1 2", "")
+  simplified = samples.text(aimed, "0 0 0 0 -1 2, 0 0 0 0 1 2", "")
   with_tool(() => {
     expect transfer_with(original, simplified, "--max-bones 1 --max-angle 50").exit_code == 0
     expect finished_rows() == "0 0 0 0 -1 2 1 255 8, 0 0 0 0 1 2 2 255 8"
@@ -877,7 +879,7 @@ fn compare_with_plain(
   with_tool(() => {
     write_file("arm.ply", scene.original)
     write_file("simple.ply", scene.simplified)
-    exclusions = scenes.prop_materials.map(material => "--exclude {material}").join(" ")
+    exclusions = scenes.prop_materials.map(number => "--exclude {number}").join(" ")
     result = run_command("{command} {exclusions} {options}")
     match expected {
       :written(mesh, report) => {

@@ -1,9 +1,9 @@
-import ./samples
+import ./samples { placed }
 
 const square = "0 0 0, 1 0 0, 1 1 0, 0 1 0"
 
 test "triangles and quads are read" {
-  file = samples.file("x y z", square, "0 1 2 3 0, 3 2 1 0")
+  file = samples.file(placed, square, "0 1 2 3, 3 2 1")
   mesh = Mesh.from_ply(file)
   expect mesh.positions.at(2) == vec3(1.0, 1.0, 0.0)
   expect mesh.triangles.flatten() == [[0, 1, 2], [0, 2, 3], [3, 2, 1]]
@@ -12,19 +12,19 @@ test "triangles and quads are read" {
 }
 
 test "both halves of a concave quad face its way, whichever corner comes first" {
-  face = each("0 1 2 3 0", "1 2 3 0 0", "2 3 0 1 0", "3 0 1 2 0")
-  mesh = Mesh.from_ply(samples.file("x y z", "0 0 0, 4 0 0, 1 1 0, 0 4 0", face))
+  face = each("0 1 2 3", "1 2 3 0", "2 3 0 1", "3 0 1 2")
+  mesh = Mesh.from_ply(samples.file(placed, "0 0 0, 4 0 0, 1 1 0, 0 4 0", face))
   expect mesh.triangles.flatten().all(corners => mesh.positions.triangle(corners).normal().z > 0.0)
 }
 
 test "a quad with a spike isn't cut so that a half faces backward" {
-  face = each("0 1 2 3 0", "1 2 3 0 0", "2 3 0 1 0", "3 0 1 2 0")
-  mesh = Mesh.from_ply(samples.file("x y z", "0 0 0, 1 -1 0, 2 0 0, 3 0 0", face))
+  face = each("0 1 2 3", "1 2 3 0", "2 3 0 1", "3 0 1 2")
+  mesh = Mesh.from_ply(samples.file(placed, "0 0 0, 1 -1 0, 2 0 0, 3 0 0", face))
   expect mesh.triangles.flatten().all(corners => mesh.positions.triangle(corners).normal().z >= 0.0)
 }
 
 fn problem_after_replacing(part: Str, by: Str) -> Text {
-  file = samples.blocks(samples.text("x y z", square, "0 1 2 0").replace(part, by))
+  file = samples.blocks(samples.text(placed, square, "0 1 2").replace(part, by))
   _ = Mesh.from_ply(file) catch e { return e.message }
   "none"
 }

@@ -4,16 +4,19 @@ import sim
 import system
 import ./detail { Detail }
 import ./draw
-import ./samples
+import ./samples { placed }
 import ./search { Hit }
 import ./triangle { Spot }
+
+const slot = "int bone0, float weight0"
 
 // The weights are on three different scales. The last vertex is a prop's, and has none.
 fn sample() -> Text {
   samples.text(
-    "x y z red green blue bone0 weight0 bone1 weight1",
+    "{samples.colored}, {slot}, int bone1, float weight1",
     "0 0 0 200 0 0 4 1 -1 0, 1 0 0 0 100 0 5 51 4 204, 0 1 0 0 0 40 6 3 6 3, 0 0 1 0 0 0 0 0 0 0",
-    "0 1 2 0, 0 1 3 7",
+    "0 1 2: 0, 0 1 3: 7",
+    samples.material,
   )
 }
 
@@ -77,10 +80,10 @@ test "each tree has just its own faces, however the file is cut into blocks" (se
     side.push(Facet { corners: [a, a + 1, a + 2], part })
     is_quad = rng.chance(0.2)
     if is_quad { side.push(Facet { corners: [a, a + 2, a + 3], part }) }
-    face_rows.add("{a} {a + 1} {a + 2} {if is_quad { "{a + 3}" } else { "" }} {material},")
+    face_rows.add("{a} {a + 1} {a + 2}{if is_quad { " {a + 3}" } else { "" }}: {material},")
   }
 
-  file = samples.text("x y z bone0 weight0", vertex_rows, face_rows)
+  file = samples.text("{placed}, {slot}", vertex_rows, face_rows, samples.material)
   part_name: Name? = if has_parts { copy "material_index".bytes } else { none }
   original = Original.read(Source.of(file.bytes, 1 << rng.between(3, 12)), to_exclude, part_name)
   expect facets_in(original.shape.allowed) == allowed
@@ -92,9 +95,8 @@ test "each tree has just its own faces, however the file is cut into blocks" (se
 
 // The second face has no area.
 fn parts_read(property: Str, value: Str) -> Text {
-  file = samples.text("x y z bone0 weight0", "0 0 0 1 1, 1 0 0 1 1, 0 1 0 1 1", "0 1 2 1, 0 1 1 ?")
-    .replace("uchar material_index", property)
-    .replace("?", value)
+  corners = "0 0 0 1 1, 1 0 0 1 1, 0 1 0 1 1"
+  file = samples.text("{placed}, {slot}", corners, "0 1 2: 1, 0 1 1: {value}", property)
   original = Original.read(Source.of(file.bytes), [], copy "limb".bytes) catch Invalid(e) {
     return e.message
   }
@@ -119,14 +121,14 @@ test parts_read {
 }
 
 // One triangle, whose corners all have the same detail.
-fn triangle_with(names: Str, detail: Str) -> Text {
-  samples.text("x y z {names}", "0 0 0 {detail}, 1 0 0 {detail}, 0 1 0 {detail}", "0 1 2 0")
+fn triangle_with(properties: Str, detail: Str) -> Text {
+  samples.text("{placed}, {properties}", "0 0 0 {detail}, 1 0 0 {detail}, 0 1 0 {detail}", "0 1 2")
 }
 
 test "colors may be floats or 16 bits, and alpha is carried" {
   (kind, full, fifth) = each(("float", "1", "0.2"), ("ushort", "65535", "13107"))
-  text = triangle_with("red green blue alpha bone0 weight0", "{full} 0 {fifth} {fifth} 0 1")
-  detail = detail_in_middle(text.replace("property uchar", "property {kind}"), [])
+  text = triangle_with("{kind} red green blue alpha, {slot}", "{full} 0 {fifth} {fifth} 0 1")
+  detail = detail_in_middle(text, [])
   expect detail.rounded_color() == [255, 0, 51, 51]
 }
 
@@ -139,8 +141,8 @@ test "the highest bone that each kind can name is carried" {
     ("uint", 65_535),
     ("float", 65_535),
   )
-  text = triangle_with("bone0 weight0", "{bone} 1")
-  detail = detail_in_middle(text.replace("int bone", "{kind} bone"), [])
+  text = triangle_with("{kind} bone0, float weight0", "{bone} 1")
+  detail = detail_in_middle(text, [])
   expect detail.influences.map(each => Int(each.bone)) == [bone]
 }
 

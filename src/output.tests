@@ -5,8 +5,8 @@ import ./skin { Pull, Skin }
 
 // The properties of a vertex that had stale detail, after it's given two bones.
 fn properties_with(slots: BoneLimit, colors: Colors) -> Text {
-  var file =
-    samples.parse(samples.text("x red s bone7 weight7 inspect boneless", "1 2 0.5 3 4 5 6", ""))
+  properties = "float x, uchar red, float s, int bone7, float weight7 inspect, int boneless"
+  var file = samples.parse(samples.text(properties, "1 2 0.5 3 4 5 6", ""))
   skin = Skin.of([Pull { bone: 300, strength: 4 }, Pull { bone: 2, strength: 1 }], slots)
   vertex = Finished { origin: :filled(:too_far), color: [10, 20, 30, 40], skin, lost_share: 0.0 }
   add_detail(edit file.element("vertex"), [vertex], [1], slots, colors)
@@ -30,7 +30,7 @@ test "a vertex's own alpha is kept once, and stays where it is if the original h
     (Colors.absent, "alpha x bone0 weight0 inspect"),
     (:rgb, "x red green blue alpha bone0 weight0 inspect"),
   ] {
-    var file = samples.parse(samples.typed("double alpha, float x", "", ""))
+    var file = samples.parse(samples.text("double alpha, float x", "", ""))
     edit vertices = file.element("vertex")
     add_detail(edit vertices, [], [], 1, colors)
     expect vertices.columns.map(column => column.name.utf8_lossy()).join(" ") == names

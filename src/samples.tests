@@ -4,48 +4,49 @@ import ./ply { Blocks, Ply }
 import ./ply_reader
 import ./source { BlockSize, Source }
 
+// Properties that many tests' vertices have.
+pub const placed = "float x y z"
+pub const aimed = "{placed} nx ny nz"
+pub const colored = "{placed}, uchar red green blue"
+pub const skinned = "{placed}, ushort bone0, float weight0"
+
+// The face property that `--exclude` goes by.
+pub const material = "uchar material_index"
+
 fn items(list: Str) -> List<Str> {
   list.split(',').filter(item => not item.is_blank()).map(item => item.trim())
 }
 
-fn declaration(name: Str) -> Text {
-  is_color = name is "red" | "green" | "blue" | "alpha"
-  kind = if is_color { "uchar" } else if name.starts_with("bone") { "int" } else { "float" }
-  "property {kind} {name}\n"
+fn declarations(properties: Str) -> Text {
+  var lines = ""
+  for group in items(properties) {
+    words = group.words().list()
+    for name in words[1..] { lines.add("property {words[0]} {name}\n") }
+  }
+
+  lines
 }
 
-// `names` are the vertex properties. Rows are separated by commas, and a face is its corners,
-// followed by its material.
-pub fn text(names: Str, vertices: Str, faces: Str) -> Text {
-  vertex_rows = items(vertices).map(row => "{row}\n")
-  face_rows = items(faces).map(row => "{row.words().count() - 1} {row}\n")
-
-  var out = "ply\nformat ascii 1.0\nelement vertex {vertex_rows.size}\n"
-  for name in names.words() { out.add(declaration(name)) }
-  out.add("element face {face_rows.size}\nproperty list uchar int vertex_indices\n")
-  out.add("property uchar material_index\nend_header\n")
-  out + vertex_rows.join("") + face_rows.join("")
-}
-
-// As `text`, but each property has its type and a comma, and the faces are triangles with no
-// material.
-pub fn typed(properties: Str, vertices: Str, faces: Str = "0 1 2") -> Text {
-  var out = "ply\nformat ascii 1.0\nelement vertex {items(vertices).size}\n"
-  for property in items(properties) { out.add("property {property}\n") }
-  out.add("element face {items(faces).size}\nproperty list uchar int vertex_indices\nend_header\n")
+// A mesh as text. Properties are listed as a type and its names, as in "float x y z, uchar red".
+// Rows are separated by commas. A face's row is its corners, and then a colon and the values of
+// `face_properties` if there are any, as in "0 1 2: 5".
+pub fn text(properties: Str, vertices: Str, faces: Str, face_properties: Str = "") -> Text {
+  var out = "ply\nformat ascii 1.0\n"
+  out.add("element vertex {items(vertices).size}\n{declarations(properties)}")
+  out.add("element face {items(faces).size}\nproperty list uchar int vertex_indices\n")
+  out.add("{declarations(face_properties)}end_header\n")
   for row in items(vertices) { out.add("{row}\n") }
-  for row in items(faces) { out.add("3 {row}\n") }
+  for row in items(faces) {
+    (corners, values) = row.cut(':')
+    out.add("{corners.words().count()} {corners}{values else ""}\n")
+  }
+
   out
 }
 
-// As `typed`, but the faces have more properties, whose values follow their corners.
-pub fn tagged(properties: Str, vertices: Str, face_properties: Str, faces: Str) -> Text {
-  more = items(face_properties).map(property => "property {property}\n").join("")
-  typed(properties, vertices, faces).replace("end_header", "{more}end_header")
-}
-
-pub fn file(names: Str, vertices: Str, faces: Str) -> Blocks {
-  blocks(text(names, vertices, faces))
+// The same mesh, once it's been read.
+pub fn file(properties: Str, vertices: Str, faces: Str, face_properties: Str = "") -> Blocks {
+  blocks(text(properties, vertices, faces, face_properties))
 }
 
 pub fn blocks(bytes: [u8], block_size: BlockSize = 1 << 20) -> Blocks {

@@ -1,10 +1,10 @@
 import random
 import vectors { vec3 }
 import ./capes { Cape, Sheet }
-import ./samples
+import ./samples { aimed, placed }
 
-fn normals_of(names: Str, vertices: Str, faces: Str) -> List<Vector?> {
-  simplified = Simplified.from_ply(samples.file(names, vertices, faces))
+fn normals_of(properties: Str, vertices: Str, faces: Str) -> List<Vector?> {
+  simplified = Simplified.from_ply(samples.file(properties, vertices, faces))
   List.filled_by(simplified.size(), vertex => simplified.normal(vertex))
 }
 
@@ -12,10 +12,10 @@ const up = vec3(0.0, 0.0, 1.0)
 
 // Two slopes of a roof, each with its own copy of the ridge.
 const roof = "0 0 1, 0 1 1, -2 0 0, -0 0 1, 2 0 0, 0 1 1"
-const roof_faces = "0 1 2 0, 3 4 5 0"
+const roof_faces = "0 1 2, 3 4 5"
 
 test "vertices at one position share a site and its neighbors" {
-  simplified = Simplified.from_ply(samples.file("x y z", roof, roof_faces))
+  simplified = Simplified.from_ply(samples.file(placed, roof, roof_faces))
   sites: [u32] = [0, 1, 2, 4]
   expect simplified.sites == [0, 1, 2, 0, 4, 1]
   expect sites.map(site => simplified.twins(site).list()) == [[0, 3], [1, 5], [2], [4]]
@@ -26,24 +26,24 @@ test "vertices at one position share a site and its neighbors" {
 }
 
 test "both sides of a seam get one normal" {
-  normals = normals_of("x y z", roof, roof_faces)
+  normals = normals_of(placed, roof, roof_faces)
   expect normals[0] == normals[3] and normals[1] == normals[5]
   expect normals[0] is some(normal) and (normal - up).length() < 1e-12
 }
 
 test "the two sides of a sheet keep their own normals" {
-  normals = normals_of("x y z", "0 0 0, 1 0 0, 0 1 0,".repeat(2), "0 1 2 0, 5 4 3 0")
+  normals = normals_of(placed, "0 0 0, 1 0 0, 0 1 0,".repeat(2), "0 1 2, 5 4 3")
   expect normals[0] == up and normals[3] == -up
 }
 
 test "the file's normals are used, unless they're zero" {
-  normals = normals_of("x y z nx ny nz", "0 0 0 0 -8 0, 1 0 0 0 0 0, 0 1 0 0 0 1", "0 1 2 0")
+  normals = normals_of(aimed, "0 0 0 0 -8 0, 1 0 0 0 0 0, 0 1 0 0 0 1", "0 1 2")
   expect normals == [vec3(0.0, -1.0, 0.0), up, up]
 }
 
 test "a vertex has no normal if its faces cancel, have no area or are missing" {
-  faces = each("0 1 2 0, 2 1 0 0", "0 1 1 0", "")
-  expect normals_of("x y z", "0 0 0, 1 0.3 0, 0.1 1 0.7", faces) == [none, none, none]
+  faces = each("0 1 2, 2 1 0", "0 1 1", "")
+  expect normals_of(placed, "0 0 0, 1 0.3 0, 0.1 1 0.7", faces) == [none, none, none]
 }
 
 test "a quad that's there once for each side leaves its corners with no normal" {
@@ -52,11 +52,11 @@ test "a quad that's there once for each side leaves its corners with no normal" 
     "0 0 0, 1 0 0, 1 1 0.2, 0 1 0",
   )
 
-  expect normals_of("x y z", corners, "0 1 2 3 0, 3 2 1 0 0") == [none, none, none, none]
+  expect normals_of(placed, corners, "0 1 2 3, 3 2 1 0") == [none, none, none, none]
 }
 
 test "the edge of a thin blade keeps its normal" {
-  normals = normals_of("x y z", "0 0 0, 0 1 0, -1 0 0.02, -1 0 -0.02", "0 1 2 0, 1 0 3 0")
+  normals = normals_of(placed, "0 0 0, 0 1 0, -1 0 0.02, -1 0 -0.02", "0 1 2, 1 0 3")
   expect normals[0] == vec3(1.0, 0.0, 0.0)
 }
 
@@ -64,14 +64,14 @@ test "the edge of a thin blade keeps its normal" {
 const junction = "0.1 0.3 0.7, 0.2 0.6 0.9, 0.7 2.1 1.9, 2 0 0"
 
 test "a vertex partway along an edge faces the way that its faces do" {
-  faces = each("0 1 3 0, 1 2 3 0, 0 2 1 0", "0 1 2 3 0")
-  normals = normals_of("x y z", junction, faces)
+  faces = each("0 1 3, 1 2 3, 0 2 1", "0 1 2 3")
+  normals = normals_of(placed, junction, faces)
   wanted = normals[3] else panic("it's a plain corner")
   expect normals[1] is some(normal) and (normal - wanted).length() < 1e-5
 }
 
 fn normals_on(sheet: Sheet) -> List<Vector?> {
-  normals_of("x y z", sheet.vertex_rows(), sheet.face_rows())
+  normals_of(placed, sheet.vertex_rows(), sheet.face_rows())
 }
 
 test "a flat sheet's normals all point up, however it's turned and cut" (seed: u32) {
@@ -140,9 +140,9 @@ test "a crease's sides keep their own normals from 89 degrees on, however it's t
 test "a large mesh's normals don't depend on how its faces are cut into blocks" {
   var vertices = "", faces = ""
   for at in 0..2500 { vertices.add("{at / 2} {at % 2} {at * at % 7},") }
-  for at in 0..2498 by 2 { faces.add("{at} {at + 2} {at + 3} {at + 1} 0,") }
+  for at in 0..2498 by 2 { faces.add("{at} {at + 2} {at + 3} {at + 1},") }
 
-  file = samples.text("x y z", vertices, faces)
+  file = samples.text(placed, vertices, faces)
   whole = Simplified.from_ply(samples.blocks(file))
   cut = Simplified.from_ply(samples.blocks(file, 256))
   for vertex in 0..whole.size() {

@@ -6,25 +6,27 @@ import ./pairs { Pair, Pairing }
 import ./parts { Part }
 import ./plain/geometry as plain
 import ./ply { Invalid }
-import ./samples
+import ./samples { aimed, material }
 import ./scenes
 import ./source { Source }
 import ./triangle { Vector }
 
-const detail_names = "x y z red green blue bone0 weight0"
+const skinned = "{samples.placed}, int bone0, float weight0"
+const painted = "{samples.colored}, int bone0, float weight0"
 
 // Three sheets over one another. The lowest faces up, and fades from bone 1 to bone 2. Above it are
 // one on bone 8 that faces down, and one on bone 9 that faces up and has material 5.
 const sheets = samples.text(
-  detail_names,
+  painted,
   "0 0 0 0 0 0 1 1, 4 0 0 200 0 0 2 1, 4 4 0 200 0 0 2 1, 0 4 0 0 0 0 1 1,"
     + "0 0 1 0 99 0 8 1, 4 0 1 0 99 0 8 1, 4 4 1 0 99 0 8 1, 0 4 1 0 99 0 8 1,"
     + "0 0 2 0 0 99 9 1, 4 0 2 0 0 99 9 1, 4 4 2 0 0 99 9 1, 0 4 2 0 0 99 9 1",
-  "0 1 2 3 0, 7 6 5 4 0, 8 9 10 11 5",
+  "0 1 2 3: 0, 7 6 5 4: 0, 8 9 10 11: 5",
+  material,
 )
 
 fn onto(vertices: Str, faces: Str, distance: Distance?, bones: BoneLimit = 4) -> List<Text> {
-  to = Simplified.from_ply(samples.file("x y z nx ny nz", vertices, faces))
+  to = Simplified.from_ply(samples.file(aimed, vertices, faces))
   run(Original.read(Source.of(sheets.bytes), [5]), to, Limits { bones, distance, degrees: 60.0 })
     .map(vertex => {
       weights = vertex.skin.weights().map(each => "{each.bone}:{each.amount}").join(" ")
@@ -46,12 +48,12 @@ test "a doubtful vertex is filled from its neighbor, and says why" {
     ("1 1 2 0 0 1", "excluded"),
     ("2 1 0 0 0 0", "no_normal"),
   ] {
-    expect onto("1 1 0 0 0 1, {vertex}", "0 1 1 0", 0.5)[1] == "filled({doubt}) red 50 1:191 2:64"
+    expect onto("1 1 0 0 0 1, {vertex}", "0 1 1", 0.5)[1] == "filled({doubt}) red 50 1:191 2:64"
   }
 }
 
 test "a doubtful vertex copies its twin, so the seam between them can't open" {
-  finished = onto("3 1 0 0 0 1, 1 1 0 0 0 -1, 1 1 0 0 0 1", "0 1 1 0", 0.5)
+  finished = onto("3 1 0 0 0 1, 1 1 0 0 0 -1, 1 1 0 0 0 1", "0 1 1", 0.5)
   expect finished[1..] == ["filled(faces_away) red 50 1:191 2:64", "direct(0) red 50 1:191 2:64"]
 }
 
@@ -87,23 +89,23 @@ fn among_parts(
   vertices: [(Str, Int)],
   distance: Distance,
 ) -> List<Text> {
-  var corners = "0 0 -99 0 1, 8 0 -99 0 1, 0 8 -99 0 1,", faces = "0 1 2 7,"
+  var corners = "0 0 -99 0 1, 8 0 -99 0 1, 0 8 -99 0 1,", faces = "0 1 2: 7,"
   for at, (z, part, is_up) in layers {
     (a, rest) = (3 * at + 3, "{z} {at + 1} 1")
     corners.add("0 0 {rest}, 8 0 {rest}, 0 8 {rest},")
-    faces.add(if is_up { "{a} {a + 1} {a + 2} {part}," } else { "{a} {a + 2} {a + 1} {part}," })
+    faces.add(if is_up { "{a} {a + 1} {a + 2}: {part}," } else { "{a} {a + 2} {a + 1}: {part}," })
   }
 
   var rows = "", points = ""
   for at, (position, part) in vertices {
     rows.add("{position} 0 0 1,")
-    points.add("{at} {at} {at} {part},")
+    points.add("{at} {at} {at}: {part},")
   }
 
   pairing = Pairing.new("material_index", [])
-  file = samples.text("x y z bone0 weight0", corners, faces)
+  file = samples.text(skinned, corners, faces, material)
   from = Original.read(Source.of(file.bytes), [7], pairing.property)
-  to = Simplified.from_ply(samples.file("x y z nx ny nz", rows, points), pairing)
+  to = Simplified.from_ply(samples.file(aimed, rows, points, material), pairing)
   run(from, to, Limits { bones: 1, distance, degrees: 60.0 })
     .map(vertex => "{vertex.origin} {vertex.skin.weights()[0].bone}")
 }
@@ -151,15 +153,16 @@ test "doubt goes to the closest surface, and a tie to excluded, other_part and t
 // A small block has one prop or the other, and never both.
 test "nothing comes from a prop at either end of the file, however it's cut into blocks" {
   file = samples.text(
-    detail_names,
+    painted,
     "0 0 1 0 0 0 8 1, 4 0 1 0 0 0 8 1, 0 4 1 0 0 0 8 1,"
       + "0 0 0 0 0 0 1 1, 4 0 0 0 0 0 1 1, 0 4 0 0 0 0 1 1,"
       + "0 0 2 0 0 0 9 1, 4 0 2 0 0 0 9 1, 0 4 2 0 0 0 9 1",
-    "0 1 2 5," + "3 4 5 0,".repeat(40) + "6 7 8 6",
+    "0 1 2: 5," + "3 4 5: 0,".repeat(40) + "6 7 8: 6",
+    material,
   )
 
   from = Original.read(Source.of(file.bytes, each(1, 64, 1 << 20)), [5, 6])
-  to = Simplified.from_ply(samples.file("x y z nx ny nz", "1 1 1 0 0 1, 1 1 2 0 0 1", ""))
+  to = Simplified.from_ply(samples.file(aimed, "1 1 1 0 0 1, 1 1 2 0 0 1", ""))
   finished = run(from, to, Limits { bones: 4, distance: 3.0, degrees: 60.0 })
   expect finished.map(vertex => vertex.origin) == [:direct(1.0), :direct(2.0)]
   expect finished.all(vertex => vertex.skin.weights().map(weight => weight.bone) == [1])
@@ -168,12 +171,12 @@ test "nothing comes from a prop at either end of the file, however it's cut into
 // Its corners are in line as they're written, but not quite once they're rounded.
 test "a triangle with no area, in a sheet that faces away, isn't a source" {
   file = samples.text(
-    "x y z bone0 weight0",
+    skinned,
     "0 0 0 1 1, 4 0 0 1 1, 0 4 0 1 1," + "0.1 0.3 1 8 1, 0.2 0.6 1 8 1, 0.7 2.1 1 8 1, 2 0 1 8 1",
-    "0 1 2 0, 3 4 6 0, 4 5 6 0, {each("3 5 4", "3 4 5")} 0",
+    "0 1 2, 3 4 6, 4 5 6, {each("3 5 4", "3 4 5")}",
   )
 
-  to = Simplified.from_ply(samples.file("x y z nx ny nz", "0.2 0.6 1 0 0 1", ""))
+  to = Simplified.from_ply(samples.file(aimed, "0.2 0.6 1 0 0 1", ""))
   limits = Limits { bones: 4, distance: 3.0, degrees: 60.0 }
   vertex = run(Original.read(Source.of(file.bytes), []), to, limits)[0]
   expect vertex.skin.weights().map(weight => weight.bone) == [1]
@@ -182,13 +185,13 @@ test "a triangle with no area, in a sheet that faces away, isn't a source" {
 // The new vertices face the front, but each is right on a vertex of the back.
 fn check_front_only(cape: Cape, front: Sheet, back: Sheet, degrees: Degrees) {
   file = samples.text(
-    "x y z bone0 weight0",
+    skinned,
     front.vertex_rows("1 1") + back.vertex_rows("2 1"),
     front.face_rows() + back.face_rows(front.points.size),
   )
 
   rows = back.vertex_rows("{cape.up.x} {cape.up.y} {cape.up.z}")
-  to = Simplified.from_ply(samples.file("x y z nx ny nz", rows, ""))
+  to = Simplified.from_ply(samples.file(aimed, rows, ""))
   limits = Limits { bones: 4, distance: none, degrees }
   for vertex in run(Original.read(Source.of(file.bytes), []), to, limits) {
     expect vertex.origin is :direct(_)
@@ -230,11 +233,11 @@ test "direct transfers match a plain search, and nothing else gets in" (
   var corner_rows = "", face_rows = "", query_rows = "", strip = ""
   for at, corners in triangles {
     for p in corners { corner_rows.add("{p.x} {p.y} {p.z} {at} 0 0 {at} 1,") }
-    face_rows.add("{3 * at} {3 * at + 1} {3 * at + 2} {at % 3},")
+    face_rows.add("{3 * at} {3 * at + 1} {3 * at + 2}: {at % 3},")
   }
 
   for (p, n) in queries { query_rows.add("{p.x} {p.y} {p.z} {n.x} {n.y} {n.z},") }
-  for at in 0..18 { strip.add("{at} {at + 1} {at + 2} 0,") }
+  for at in 0..18 { strip.add("{at} {at + 1} {at + 2},") }
 
   closest = queries.map(((point, normal)) => {
     var best: (F64, Int)? = none
@@ -248,8 +251,8 @@ test "direct transfers match a plain search, and nothing else gets in" (
     best
   })
 
-  file = samples.text(detail_names, corner_rows, face_rows)
-  to = Simplified.from_ply(samples.file("x y z nx ny nz", query_rows, strip))
+  file = samples.text(painted, corner_rows, face_rows, material)
+  to = Simplified.from_ply(samples.file(aimed, query_rows, strip))
   limits = Limits { bones, distance: 1.0, degrees }
   matched_bones = closest.filter_map(best => best?.1)
   for at, vertex in run(Original.read(Source.of(file.bytes), [2]), to, limits) {
@@ -278,14 +281,14 @@ test "closing seams leaves no crack, no other color and no unflagged bone from t
   var corner_rows = "", face_rows = "", query_rows = "", strip = ""
   for at, corners in triangles {
     for p in corners { corner_rows.add("{p.x} {p.y} {p.z} {at} 0 0 {at} 1,") }
-    face_rows.add("{3 * at} {3 * at + 1} {3 * at + 2} 0,")
+    face_rows.add("{3 * at} {3 * at + 1} {3 * at + 2},")
   }
 
   for (p, n) in queries { query_rows.add("{p.x} {p.y} {p.z} {n.x} {n.y} {n.z},") }
-  for at in 0..6 { strip.add("{at} {at + 1} {at + 2} 0,") }
+  for at in 0..6 { strip.add("{at} {at + 1} {at + 2},") }
 
-  file = samples.text(detail_names, corner_rows, face_rows)
-  to = Simplified.from_ply(samples.file("x y z nx ny nz", query_rows, strip))
+  file = samples.text(painted, corner_rows, face_rows)
+  to = Simplified.from_ply(samples.file(aimed, query_rows, strip))
   limits = Limits { bones: 4, distance: 0.7, degrees: 60.0 }
   open = run(Original.read(Source.of(file.bytes), []), to, limits)
   closed = run(Original.read(Source.of(file.bytes), []), to, limits, closes_seams: true)
@@ -317,7 +320,7 @@ test "a loose vertex has just the detail of the position that it follows" (
       corner_rows.add("{p.x} {p.y} {p.z} {rng.below(256)} 0 0 {at} 9 {30 + at} {rng.below(4)},")
     }
 
-    face_rows.add("{3 * at} {3 * at + 1} {3 * at + 2} {at % 3},")
+    face_rows.add("{3 * at} {3 * at + 1} {3 * at + 2}: {at % 3},")
   }
 
   var points = List<Vector>(), rows = "", faces = "", touches = List<(Vector, Int)>()
@@ -333,14 +336,14 @@ test "a loose vertex has just the detail of the position that it follows" (
     rows.add("{p.x} {p.y} {p.z} {n.x} {n.y} {n.z},")
     if at % 10 < 2 { continue }
     part = if at == 2 { 0 } else { rng.below(3) }
-    faces.add("{at - 2} {at - 1} {at} {part},")
+    faces.add("{at - 2} {at - 1} {at}: {part},")
     for corner in points[at - 2..] { touches.push((corner, part)) }
   }
 
   pairing: Pairing? = if has_parts { Pairing.new("material_index", []) } else { none }
-  file = samples.text("{detail_names} bone1 weight1", corner_rows, face_rows)
+  file = samples.text("{painted}, int bone1, float weight1", corner_rows, face_rows, material)
   from = Original.read(Source.of(file.bytes), [], pairing?.property)
-  to = Simplified.from_ply(samples.file("x y z nx ny nz", rows, faces), pairing)
+  to = Simplified.from_ply(samples.file(aimed, rows, faces, material), pairing)
   finished = run(from, to, Limits { bones, distance: 1.0, degrees: 60.0 }, closes_seams)
 
   // Each position's closest direct transfer.
@@ -377,13 +380,13 @@ fn doubled_sheet(edit rng: random.Rng, second_faces_up: Bool) -> Text {
         var corners = face.map(corner => "{corner * stride + layer * offset}")
         if layer == 1 and not second_faces_up { corners.reverse() }
         start = rng.below(3)
-        faces.push("{(corners[start..] + corners[..start]).join(" ")} {layer + 1}")
+        faces.push("{(corners[start..] + corners[..start]).join(" ")}: {layer + 1}")
       }
     }
   }
 
   rng.shuffle(edit faces)
-  samples.text("x y z bone0 weight0", rows.join(","), faces.join(","))
+  samples.text(skinned, rows.join(","), faces.join(","), material)
 }
 
 // At each of 40 spots on the sheet, near it or past its rim, a vertex faces up and the next one
@@ -399,13 +402,13 @@ fn onto_doubled(
   for at in 0..40 {
     spot = "{6.0 * rng.float() - 1.0} {6.0 * rng.float() - 1.0} {rng.float() - 0.35}"
     rows.add("{spot} 0 0 1, {spot} 0 0 -1,")
-    points.add("{2 * at} {2 * at} {2 * at} 1,")
+    points.add("{2 * at} {2 * at} {2 * at}: 1,")
   }
 
   pairing: Pairing? = if has_parts { Pairing.new("material_index", []) } else { none }
   file = doubled_sheet(edit rng, second_faces_up)
   from = Original.read(Source.of(file.bytes), excluded, pairing?.property)
-  to = Simplified.from_ply(samples.file("x y z nx ny nz", rows, points), pairing)
+  to = Simplified.from_ply(samples.file(aimed, rows, points, material), pairing)
   run(from, to, Limits { bones: 4, distance: 3.0, degrees: 60.0 }, closes_seams)
 }
 
@@ -432,12 +435,12 @@ test "every rule for ties holds on a doubled sheet, however its faces are listed
 // Whether a vertex on a triangle's corner matches it, for each of `normals`.
 fn matches_at(corners: [Vector], normals: [Vector], degrees: Degrees) -> List<Bool> {
   corner_rows = corners.map(p => "{p.x} {p.y} {p.z} 1 1,").join("")
-  file = samples.text("x y z bone0 weight0", corner_rows, "0 1 2 0")
+  file = samples.text(skinned, corner_rows, "0 1 2")
 
   // The first one always does.
   (p, front) = (corners[0], (corners[1] - corners[0]).cross(corners[2] - corners[0]))
   rows = ([front] + normals).map(n => "{p.x} {p.y} {p.z} {n.x} {n.y} {n.z},").join("")
-  to = Simplified.from_ply(samples.file("x y z nx ny nz", rows, ""))
+  to = Simplified.from_ply(samples.file(aimed, rows, ""))
   finished =
     run(Original.read(Source.of(file.bytes), []), to, Limits { bones: 1, distance: 1.0, degrees })
   finished[1..].map(vertex => vertex.origin is :direct(_))
