@@ -9,8 +9,8 @@ import random
 import struct
 import subprocess
 
-SKINNED = ["float x", "float y", "float z", "float bone0", "float weight0"]
-AIMED = ["float x", "float y", "float z", "float nx", "float ny", "float nz"]
+import ply
+
 UP = (0, 0, 1)
 
 
@@ -23,19 +23,9 @@ def sheet(side, rest):
                       for face in ((a, a + side + 1, a + side + 2), (a, a + side + 2, a + 1))]
 
 
-def save(name, properties, vertices, faces):
-    header = ["ply", "format binary_little_endian 1.0", f"element vertex {len(vertices)}"]
-    header += [f"property {each}" for each in properties]
-    header += [f"element face {len(faces)}", "property list uchar int vertex_indices", "end_header\n"]
-    with open(name, "wb") as file:
-        file.write("\n".join(header).encode())
-        file.writelines(struct.pack(f"<{len(properties)}f", *vertex) for vertex in vertices)
-        file.writelines(struct.pack("<B3i", 3, *face) for face in faces)
-
-
 def check(name, original, simplified, direct, *options):
-    save("original.ply", SKINNED, *original)
-    save("simplified.ply", AIMED, *simplified)
+    ply.save("original.ply", ply.SKINNED, *original)
+    ply.save("simplified.ply", ply.AIMED, *simplified)
     command = [os.environ["PROGRAM"], "original.ply", "simplified.ply", "--max-distance", "0.02",
                "--out", "out.ply", "--report", "list.csv", *options]
     try:
@@ -74,8 +64,7 @@ room = ([(x, y, 0, 1, 1) for x, y in ((-1, -1), (1, -1), (0, 1))]
 trio = [(0, 0, 0, 1, 0, 0), (0, 0, 0, 0, 0, -1), (0, 0, 0, *UP)]
 check("a pile whose seam is closed", (room, [(0, 1, 2), (3, 4, 5), (6, 7, 8)]), (trio * (PILE // 3), []),
       2 * (PILE // 3), "--close-seams")
-with open("out.ply", "rb") as file:
-    rows = struct.iter_unpack("<24xHB9xB", file.read().split(b"end_header\n", 1)[1])
+rows = struct.iter_unpack("<24xHB9xB", ply.body("out.ply"))
 assert list(rows) == [(1, 255, 0), (1, 255, 1), (1, 255, 0)] * (PILE // 3)
 
 

@@ -7,8 +7,9 @@ import math
 import os
 import random
 import resource
-import struct
 import subprocess
+
+import ply
 
 
 def on_ball(longitude, latitude, radius):
@@ -16,20 +17,14 @@ def on_ball(longitude, latitude, radius):
     return ring * math.cos(longitude), ring * math.sin(longitude), radius * math.sin(latitude)
 
 
-def save(name, points, faces):
+def skinned(points):
     """Each vertex has a bone that goes by its number."""
-    header = ["ply", "format binary_little_endian 1.0", f"element vertex {len(points)}"]
-    header += [f"property float {each}" for each in ("x", "y", "z", "bone0", "weight0")]
-    header += [f"element face {len(faces)}", "property list uchar int vertex_indices", "end_header\n"]
-    with open(name, "wb") as file:
-        file.write("\n".join(header).encode())
-        file.writelines(struct.pack("<5f", *point, at % 200, 1) for at, point in enumerate(points))
-        file.writelines(struct.pack(f"<B{len(face)}i", len(face), *face) for face in faces)
+    return [(*point, at % 200, 1) for at, point in enumerate(points)]
 
 
 def transfer(points, faces):
     """Returns both outputs, and the processor's seconds, which a busy machine changes little."""
-    save("fur.ply", points, faces)
+    ply.save("fur.ply", ply.SKINNED, skinned(points), faces)
     start = resource.getrusage(resource.RUSAGE_CHILDREN).ru_utime
     subprocess.run([os.environ["PROGRAM"], "fur.ply", "ball.ply", "--out", "out.ply", "--report", "list.csv"],
                    check=True, stdout=subprocess.DEVNULL, timeout=30)
@@ -49,7 +44,7 @@ def card(u, v):
 
 ball = [on_ball(i * math.pi / 150, j / 100 - 1.5, 1) for j in range(301) for i in range(301)]
 skin = [(a, a + 1, a + 302, a + 301) for a in range(300 * 301) if a % 301 < 300]
-save("ball.ply", ball, skin)
+ply.save("ball.ply", ply.SKINNED, skinned(ball), skin)
 
 for hair, count in (card, 50_000), (strand, 200_000):
     rng, points, hairs = random.Random(1), list(ball), []

@@ -13,8 +13,11 @@ import struct
 import subprocess
 import time
 
+import ply
+
 BONES = 48
 SHELL_BONE = 900
+MATERIAL = ["uchar material_index"]
 RING, LINING, SIMPLIFIED, ARMOR, BUMP = 0.40, 0.408, 0.41, 0.412, 0.6  # Radii of the tube.
 
 
@@ -47,39 +50,29 @@ def grid_faces(rows, columns, first, material, is_reversed=False):
             a = first + i * (columns + 1) + j
             b = a + columns + 1
             for corners in (a, b, b + 1), (a, b + 1, a + 1):
-                yield struct.pack("<B3iB", 3, *(corners[::-1] if is_reversed else corners), material)
-
-
-def save(name, properties, vertices, faces, encoding="binary_little_endian"):
-    header = ["ply", f"format {encoding} 1.0", f"element vertex {len(vertices)}"]
-    header += [f"property {each}" for each in ["float x", "float y", "float z"] + properties]
-    header += [f"element face {len(faces)}", "property list uchar int vertex_indices"]
-    header += ["property uchar material_index", "end_header\n"]
-    with open(name, "wb") as file:
-        file.write("\n".join(header).encode() + b"".join(vertices) + b"".join(faces))
+                yield *(corners[::-1] if is_reversed else corners), material
 
 
 def save_original():
-    pack = struct.Struct("<3f3B" + "Hf" * 6).pack
     vertices, faces = [], list(grid_faces(1400, 600, 0, 0))
     slots = {}
     for u, v in grid(1400, 600):
         if u not in slots:
             slots[u] = [number for pair in influences(u) for number in pair]
-        vertices.append(pack(*point(u, v, RING), *map(round, color(u, v)), *slots[u]))
+        vertices.append((*point(u, v, RING), *map(round, color(u, v)), *slots[u]))
 
     for radius, material in (LINING, 0), (ARMOR, 3):
         faces += grid_faces(400, 200, len(vertices), material, is_reversed=radius == LINING)
-        vertices += [pack(*point(u, v, radius), 0, 0, 255, SHELL_BONE, 1, *[0] * 10)
+        vertices += [(*point(u, v, radius), 0, 0, 255, SHELL_BONE, 1, *[0] * 10)
                      for u, v in grid(400, 200)]
 
     # The armor's second half gets material 4, and moves to the front.
     half = 400 * 200
-    faces = [face[:-1] + bytes([4]) for face in faces[-half:]] + faces[:-half]
+    faces = [(*face[:-1], 4) for face in faces[-half:]] + faces[:-half]
 
-    properties = ["uchar red", "uchar green", "uchar blue"]
+    properties = ply.PLACED + ["uchar red", "uchar green", "uchar blue"]
     properties += [each for k in range(6) for each in (f"ushort bone{k}", f"float weight{k}")]
-    save("original.ply", properties, vertices, faces)
+    ply.save("original.ply", properties, vertices, faces, MATERIAL)
 
 
 def is_on_bump(u, v):
@@ -93,26 +86,26 @@ def transfer(simplified, out, report):
 
 save_original()
 places = grid(500, 200)
-vertices = [struct.pack("<3f", *point(u, v, BUMP if is_on_bump(u, v) else SIMPLIFIED))
-            for u, v in places]
+positions = [struct.pack("<3f", *point(u, v, BUMP if is_on_bump(u, v) else SIMPLIFIED))
+             for u, v in places]
+vertices = [struct.unpack("<3f", position) for position in positions]
 faces = list(grid_faces(500, 200, 0, 0))
-save("simplified.ply", [], vertices, faces)
+ply.save("simplified.ply", ply.PLACED, vertices, faces, MATERIAL)
 
 start = time.monotonic()
 transfer("simplified.ply", "out.ply", "list.csv")
 print(f"took {time.monotonic() - start:.2f} s")
 
-with open("out.ply", "rb") as file:
-    body = file.read().split(b"end_header\n", 1)[1]
+body = ply.body("out.ply")
 layout = struct.Struct("<12s4B" + "HB" * 4 + "B")
 end = layout.size * len(places)
-assert body[end:] == b"".join(faces)
+assert body[end:] == b"".join(struct.pack("<B3iB", 3, *face) for face in faces)
 
 flagged = []
 for at, (position, *row, flags) in enumerate(layout.iter_unpack(body[:end])):
     u, v = places[at]
     weights = {bone: amount for bone, amount in zip(row[4::2], row[5::2]) if amount}
-    assert position == vertices[at], at
+    assert position == positions[at], at
     assert sum(weights.values()) == 255 and SHELL_BONE not in weights and row[2] == 60, at
     assert bool(flags & 1) == is_on_bump(u, v), at
     if flags:
@@ -134,17 +127,13 @@ for row in report:
     assert (row["origin"] != "direct") == is_on_bump(*places[at]), at
 
 # The same mesh as text gets the same numbers. It's more than the 16 blocks that are saved at once.
-face_lines = ["%d %d %d %d %d" % struct.unpack("<B3iB", face) for face in faces]
-vertex_lines = ["%r %r %r" % struct.unpack("<3f", vertex) for vertex in vertices]
-save("simplified.txt.ply", [], *([f"{line}\n".encode() for line in lines]
-                                 for lines in (vertex_lines, face_lines)), "ascii")
+ply.save("simplified.txt.ply", ply.PLACED, vertices, faces, MATERIAL, ply.TEXT)
 assert os.path.getsize("simplified.txt.ply") > 17 << 19
 transfer("simplified.txt.ply", "out.txt.ply", "list.txt.csv")
 assert filecmp.cmp("list.txt.csv", "list.csv", shallow=False)
 
-with open("out.txt.ply") as file:
-    lines = file.read().split("end_header\n", 1)[1].splitlines()
-assert lines[len(places):] == face_lines
+lines = ply.body("out.txt.ply").decode().splitlines()
+assert lines[len(places):] == ["3 %d %d %d %d" % face for face in faces]
 for line, wanted in zip(lines, layout.iter_unpack(body[:end])):
     words = line.split()
     assert (struct.pack("<3f", *map(float, words[:3])), *map(int, words[3:])) == wanted, line

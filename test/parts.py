@@ -9,26 +9,21 @@ import random
 import struct
 import subprocess
 
+import ply
+
 PARTS = 65_536
 FLOOR, ROW, GAP = PARTS // 2, 256, 0.25
-NAME = b"r\xe9gion"  # It isn't UTF-8.
-SKINNED, AIMED = ["x", "y", "z", "bone0", "weight0"], ["x", "y", "z", "nx", "ny", "nz"]
+NAME = b"r\xe9gion".decode(errors="surrogateescape")  # It isn't UTF-8.
 
 
-def save(name, encoding, properties, kind, faces):
-    """A face is its part and its own three vertices. They're saved in a random order."""
-    faces = random.Random(1).sample(faces, len(faces))
-    header = ["ply", f"format {encoding} 1.0", f"element vertex {3 * len(faces)}"]
-    header += [f"property float {each}" for each in properties]
-    header += [f"element face {len(faces)}", "property list uchar int vertex_indices", f"property {kind} "]
-    rows = [("f" * len(properties), vertex) for _, vertices in faces for vertex in vertices]
-    codes = "Biii" + {"ushort": "H", "double": "d"}[kind]
-    rows += [(codes, (3, 3 * at, 3 * at + 1, 3 * at + 2, part)) for at, (part, _) in enumerate(faces)]
-    with open(name, "wb") as file:
-        file.write("\n".join(header).encode() + NAME + b"\nend_header\n")
-        file.writelines(" ".join(map(str, row)).encode() + b"\n" if encoding == "ascii"
-                        else struct.pack("<" + codes, *row) for codes, row in rows)
-    return faces
+def shuffled(faces):
+    return random.Random(1).sample(faces, len(faces))
+
+
+def rows(faces):
+    """The vertices and faces to save, for faces that are each a part and three vertices of their own."""
+    return ([vertex for _, vertices in faces for vertex in vertices],
+            [(3 * at, 3 * at + 1, 3 * at + 2, part) for at, (part, _) in enumerate(faces)])
 
 
 def tile(part):
@@ -48,14 +43,14 @@ def across(part):
 
 def check(name, encoding, faces, pairs, bones_for):
     """`bones_for` gives the bones that a face's corners should get, by direct transfer."""
-    faces = save("new.ply", encoding, AIMED, "double", faces)
+    faces = shuffled(faces)
+    ply.save("new.ply", ply.AIMED, *rows(faces), [f"double {NAME}"], encoding)
     command = [os.environ["PROGRAM"], "old.ply", "new.ply", "--out", "out.ply", "--report", "list.csv",
                "--max-bones", "1", "--max-distance", "1000", "--parts", NAME]
     subprocess.run(command + [f"--pair={to}:{source}" for to, source in pairs], check=True, timeout=60)
-    with open("out.ply", "rb") as file:
-        body = file.read().split(b"end_header\n", 1)[1]
+    body = ply.body("out.ply")
     count = 3 * len(faces)
-    if encoding == "ascii":
+    if encoding == ply.TEXT:
         found = [tuple(map(int, line.split()[6:])) for line in body.splitlines()[:count]]
     else:
         found = list(struct.iter_unpack("<24xHBB", body[:28 * count]))
@@ -67,8 +62,9 @@ def under(vertex):
     return int(x) + ROW * int(y) + (FLOOR if z else 0)
 
 
-for encoding in "binary_little_endian", "ascii":
-    save("old.ply", encoding, SKINNED, "ushort", [(part, tile(part)) for part in range(PARTS)])
+for encoding in ply.BINARY, ply.TEXT:
+    tiles = shuffled([(part, tile(part)) for part in range(PARTS)])
+    ply.save("old.ply", ply.SKINNED, *rows(tiles), [f"ushort {NAME}"], encoding)
 
     swapped = [(part, patch(across(part))) for part in range(PARTS)]
     check("each patch is on the wrong floor", encoding, swapped, [], lambda part, _: [part] * 3)
