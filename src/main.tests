@@ -122,6 +122,24 @@ fn transfer_with(original: [u8], simplified: [u8], options: Str) -> CommandResul
   run_command("old.ply new.ply -o out.ply --report list.csv {options}")
 }
 
+// The same for a run that has to succeed. Returns the line that sums it up.
+fn summary_of(original: [u8], simplified: [u8], options: Str) -> Text {
+  result = transfer_with(original, simplified, options)
+  expect result.exit_code == 0
+  result.stdout
+}
+
+// Properties that a finished mesh gains.
+const rgba = "uchar red green blue alpha"
+const one_bone = "ushort bone0, uchar weight0 inspect"
+const two_bones = "ushort bone0, uchar weight0, ushort bone1, uchar weight1 inspect"
+
+// The finished mesh has to be `simplified` with the properties in `added`, and nothing else
+// changed. `values` has a row of them for each vertex.
+fn check_finished(simplified: Str, added: Str, values: Str) {
+  expect written("out.ply") == samples.extended(simplified, added, values)
+}
+
 const painted_corners = samples.text(
   "{colored}, ushort bone0, float weight0",
   "0 0 0 200 0 0 7 1, 4 0 0 0 200 0 7 1, 0 4 0 0 0 200 7 1",
@@ -130,8 +148,6 @@ const painted_corners = samples.text(
 
 const masked =
   samples.text("{colored}, uchar alpha", "1 1 0 9 9 9 0, 2 1 0 9 9 9 128, 1 2 0 9 9 9 77", "0 1 2")
-
-const one_bone = "ushort bone0, uchar weight0, uchar inspect"
 
 fn with_alphas(first: u8, second: u8, third: u8) -> Text {
   samples.text(
@@ -144,7 +160,7 @@ fn with_alphas(first: u8, second: u8, third: u8) -> Text {
 
 test "the simplified mesh keeps its alpha if the original has none" with scenarios {
   with_tool(() => {
-    expect transfer_with(painted_corners, masked, "--max-bones 1").stdout.starts_with("3 direct")
+    expect summary_of(painted_corners, masked, "--max-bones 1").starts_with("3 direct")
     expect written("out.ply") == with_alphas(0, 128, 77)
   })
 }
@@ -157,10 +173,9 @@ test "an alpha that's kept has its own type, follows blue, and isn't filled in" 
   )
 
   with_tool(() => {
-    expect transfer_with(painted_corners, simplified, "--max-bones 1").stdout
-      .contains("1 filled in")
+    expect summary_of(painted_corners, simplified, "--max-bones 1").contains("1 filled in")
     expect written("out.ply") == samples.text(
-      "{placed}, float s nx ny nz," + "uchar red green blue, float alpha, {one_bone}",
+      "{placed}, float s nx ny nz, uchar red green blue, float alpha, {one_bone}",
       "1 1 0 3 0 0 1 100 50 50 0.25 7 255 0, 3 1 0 4 0 0 1 0 150 50 1.5 7 255 0,"
         + "2 2 1 5 0 0 1 50 100 50 0.125 7 255 1",
       "0 1 2",
@@ -176,7 +191,7 @@ test "the original's alpha replaces the simplified mesh's" with scenarios {
   )
 
   with_tool(() => {
-    expect transfer_with(original, masked, "--max-bones 1").stdout.starts_with("3 direct")
+    expect summary_of(original, masked, "--max-bones 1").starts_with("3 direct")
     expect written("out.ply") == with_alphas(70, 80, 90)
   })
 }
@@ -184,8 +199,7 @@ test "the original's alpha replaces the simplified mesh's" with scenarios {
 test "alpha is 255 if neither mesh has one" with scenarios {
   simplified = samples.text(colored, "1 1 0 9 9 9, 2 1 0 9 9 9, 1 2 0 9 9 9", "0 1 2")
   with_tool(() => {
-    expect transfer_with(painted_corners, simplified, "--max-bones 1").stdout
-      .starts_with("3 direct")
+    expect summary_of(painted_corners, simplified, "--max-bones 1").starts_with("3 direct")
     expect written("out.ply") == with_alphas(255, 255, 255)
   })
 }
@@ -205,11 +219,7 @@ test "names that aren't UTF-8 are written back, and aren't taken for each other"
 
   (own, row) = ("{aimed}, {properties}", "1 1 0 0 0 1 {values}")
   simplified = latin1_vertex(own, row, elements)
-  finished = latin1_vertex(
-    "{own}, uchar red green blue alpha, {one_bone}",
-    "{row} 100 50 50 255 7 255 0",
-    elements,
-  )
+  finished = latin1_vertex("{own}, {rgba}, {one_bone}", "{row} 100 50 50 255 7 255 0", elements)
 
   with_tool(() => {
     expect transfer_with(painted_corners, simplified, "--max-bones 1").exit_code == 0
@@ -233,12 +243,8 @@ fn check_first_material_only(materials: [Int]) {
   exclusions = materials[1..].map(number => "--exclude {number}").join(" ")
   with_tool(() => {
     options = "--max-bones 1 --max-distance {2.0 * z} {exclusions}"
-    expect transfer_with(original, simplified, options).stdout.starts_with("3 direct")
-    expect written("out.ply") == samples.text(
-      "{placed}, {one_bone}",
-      "1 1 {z} 1 255 0, 2 1 {z} 1 255 0, 1 2 {z} 1 255 0",
-      "0 1 2",
-    )
+    expect summary_of(original, simplified, options).starts_with("3 direct")
+    check_finished(simplified, one_bone, "1 255 0, 1 255 0, 1 255 0")
   })
 }
 
@@ -263,7 +269,7 @@ test "the default angle is 60 degrees" with scenarios {
   (inside, outside) = each((1.7, 1.75), (1.731_98, 1.732_12))
   simplified = samples.text(aimed, "1 1 0 0 0 1, 2 1 0 {inside} 0 1, 1 2 0 {outside} 0 1", "0 1 2")
   with_tool(() => {
-    expect transfer_with(painted_corners, simplified, "").stdout.starts_with("2 direct")
+    expect summary_of(painted_corners, simplified, "").starts_with("2 direct")
     expect written("list.csv") == "{csv_header}1,2,1,2,0,filled,faces_away,0.0,no\n"
   })
 }
@@ -312,12 +318,8 @@ test "a sliver is a source unless it's within both limits" with scenarios {
   simplified = samples.text(aimed, "1000 0 0 0 0 1, 1000 1 0 0 0 1, 1000 3 0 0 0 1", "")
   with_tool(() => {
     options = "--max-bones 1 --max-distance 0.5"
-    expect transfer_with(original, simplified, options).stdout.starts_with("2 direct")
-    expect written("out.ply") == samples.text(
-      "{aimed}, {one_bone}",
-      "1000 0 0 0 0 1 1 255 0, 1000 1 0 0 0 1 2 255 0, 1000 3 0 0 0 1 2 255 3",
-      "",
-    )
+    expect summary_of(original, simplified, options).starts_with("2 direct")
+    check_finished(simplified, one_bone, "1 255 0, 2 255 0, 2 255 3")
   })
 }
 
@@ -328,13 +330,10 @@ test "the corner that strays gets the other leg's bone, unless it keeps to its p
     with scenarios {
   (options, bone) = each(("", 2), ("--parts limb --pair 5:2", 1))
   with_tool(() => {
-    expect transfer_with(legs, simple_legs, options).stdout
-      == "6 direct, 0 filled in, 0 places to inspect\n"
+    expect summary_of(legs, simple_legs, options) == "6 direct, 0 filled in, 0 places to inspect\n"
     expect written("out.ply").contains("\n0.08 7 0 {bone} 255 ")
   })
 }
-
-const two_bones = "ushort bone0, uchar weight0, ushort bone1, uchar weight1, uchar inspect"
 
 // The corners of a level triangle for each pair of a height and a bone.
 fn layers(heights: [(F64, Int)]) -> Text {
@@ -348,26 +347,6 @@ const three_parts = samples.text(
   "ushort part",
 )
 
-// Each of `rows` is a simplified vertex, a bar, and what the finished mesh adds to it.
-fn check_parts_case(
-  original: Str,
-  properties: Str,
-  added: Str,
-  rows: Str,
-  face_property: Str,
-  faces: Str,
-  options: Str,
-  summary: Str,
-) {
-  own = rows.split(',').map(row => row.cut('|').0).join(",")
-  with_tool(() => {
-    result = transfer_with(original, samples.text(properties, own, faces, face_property), options)
-    expect result.exit_code == 0 and result.stdout.contains(summary)
-    expect written("out.ply")
-      == samples.text("{properties}, {added}", rows.replace("| ", ""), faces, face_property)
-  })
-}
-
 test "each part takes from its own number, though the other is nearer" with scenarios {
   original = samples.text(
     "{colored}, ushort bone0, float weight0",
@@ -377,49 +356,65 @@ test "each part takes from its own number, though the other is nearer" with scen
     "uchar part",
   )
 
-  check_parts_case(
-    original,
+  simplified = samples.text(
     placed,
-    "uchar red green blue alpha, {two_bones}",
-    "1 1 0.75 | 180 0 0 255 10 223 11 32 0, 2 1 0.75 | 160 0 0 255 10 191 11 64 0,"
-      + "1 2 0.75 | 180 0 0 255 10 223 11 32 0, 1 1 0.25 | 0 0 180 255 20 223 21 32 0,"
-      + "2 1 0.25 | 0 0 160 255 20 191 21 64 0, 1 2 0.25 | 0 0 180 255 20 223 21 32 0",
-    "int part",
+    "1 1 0.75, 2 1 0.75, 1 2 0.75, 1 1 0.25, 2 1 0.25, 1 2 0.25",
     "0 1 2: 1, 3 4 5: 2",
-    "--max-bones 2 --max-distance 2 --parts part",
-    "6 direct",
+    "int part",
   )
+
+  with_tool(() => {
+    options = "--max-bones 2 --max-distance 2 --parts part"
+    expect summary_of(original, simplified, options).starts_with("6 direct")
+    check_finished(
+      simplified,
+      "{rgba}, {two_bones}",
+      "180 0 0 255 10 223 11 32 0, 160 0 0 255 10 191 11 64 0, 180 0 0 255 10 223 11 32 0,"
+        + "0 0 180 255 20 223 21 32 0, 0 0 160 255 20 191 21 64 0, 0 0 180 255 20 223 21 32 0",
+    )
+  })
 }
 
 test "a part that has pairs takes only from those" with scenarios {
-  check_parts_case(
-    three_parts,
+  simplified = samples.text(
     aimed,
-    one_bone,
-    "1 1 0.25 0 0 1 | 10 255 0, 2 1 0.75 0 0 1 | 20 255 0, 1 2 2 0 0 1 | 20 255 0,"
-      + "3 1 0 0 0 1 | 10 255 0, 4 1 1 0 0 1 | 20 255 0, 3 2 2 0 0 1 | 30 255 0,"
-      + "1 3 2 0 0 1 | 10 255 0, 2 3 2 0 0 1 | 10 255 0, 1 4 2 0 0 1 | 10 255 0",
-    "ushort part",
+    "1 1 0.25 0 0 1, 2 1 0.75 0 0 1, 1 2 2 0 0 1,"
+      + "3 1 0 0 0 1, 4 1 1 0 0 1, 3 2 2 0 0 1,"
+      + "1 3 2 0 0 1, 2 3 2 0 0 1, 1 4 2 0 0 1",
     "0 1 2: 3, 3 4 5: 65535, 6 7 8: 1",
-    "--max-bones 1 --max-distance 3 --parts part "
-      + "--pair 3:1 --pair 3:2 --pair 65535:any --pair 65535:1 --pair 3:1",
-    "9 direct",
+    "ushort part",
   )
+
+  with_tool(() => {
+    options = "--max-bones 1 --max-distance 3 --parts part "
+      + "--pair 3:1 --pair 3:2 --pair 65535:any --pair 65535:1 --pair 3:1"
+    expect summary_of(three_parts, simplified, options).starts_with("9 direct")
+    check_finished(
+      simplified,
+      one_bone,
+      "10 255 0, 20 255 0, 20 255 0," + "10 255 0, 20 255 0, 30 255 0," + "10 255 0,".repeat(3),
+    )
+  })
 }
 
 test "a vertex may take from what any face at its position does" with scenarios {
-  check_parts_case(
-    three_parts,
+  simplified = samples.text(
     aimed,
-    one_bone,
-    "1 1 1.75 0 0 1 | 10 255 0, 2 1 1.75 0 0 1 | 20 255 0, 1 2 1.75 0 0 1 | 20 255 0,"
-      + "2 2 0.25 0 0 1 | 20 255 0, 1 2 1.75 0 0 1 | 20 255 0, 3 3 1.75 0 0 1 | 30 255 0,"
-      + "4 1 1.75 0 0 1 | 10 255 0",
-    "float part",
+    "1 1 1.75 0 0 1, 2 1 1.75 0 0 1, 1 2 1.75 0 0 1, 2 2 0.25 0 0 1,"
+      + "1 2 1.75 0 0 1, 3 3 1.75 0 0 1, 4 1 1.75 0 0 1",
     "0 1 2: 1, 1 3 4: 2, 0 6 6: 1",
-    "--max-bones 1 --max-distance 3 --parts part",
-    "7 direct",
+    "float part",
   )
+
+  with_tool(() => {
+    options = "--max-bones 1 --max-distance 3 --parts part"
+    expect summary_of(three_parts, simplified, options).starts_with("7 direct")
+    check_finished(
+      simplified,
+      one_bone,
+      "10 255 0, 20 255 0, 20 255 0, 20 255 0, 20 255 0, 30 255 0, 10 255 0",
+    )
+  })
 }
 
 test "the report says when the closest surface is another part's" with scenarios {
@@ -439,7 +434,7 @@ test "the report says when the closest surface is another part's" with scenarios
   )
 
   with_tool(() => {
-    expect transfer_with(original, simplified, "--max-distance 3 --parts group --exclude 7").stdout
+    expect summary_of(original, simplified, "--max-distance 3 --parts group --exclude 7")
       .contains("8 filled in")
     expect written("list.csv") == csv_header + """
       1,1,2.5,1.5,8,filled,excluded,0.0,no
@@ -460,44 +455,42 @@ test "a part that's all excluded is there, and is filled in across its borders" 
     skinned,
     layers([(0.0, 10), (1.0, 20), (0.5, 70)]),
     "0 1 2: 1, 3 4 5: 2, 6 7 8: 7",
-    "uchar material_index",
+    material,
   )
 
-  check_parts_case(
-    original,
+  simplified = samples.text(
     placed,
-    two_bones,
-    "2 1 0.5 | 10 255 0 0 0, 3 1 0.5 | 10 255 0 0 0, 2 2 0.5 | 10 255 0 0 0,"
-      + "4 3 0.5 | 20 255 0 0 0, 4 4 0.5 | 20 255 0 0 0, 3 4 0.5 | 20 255 0 0 0,"
-      + "2 3 0.5 | 10 170 20 85 1",
-    "uchar material_index",
+    "2 1 0.5, 3 1 0.5, 2 2 0.5, 4 3 0.5, 4 4 0.5, 3 4 0.5, 2 3 0.5",
     "0 1 2: 1, 3 4 5: 2, 2 3 6: 7",
-    "--max-bones 2 --max-distance 2 --parts material_index --exclude 7 {each("", "--pair 7:7")}",
-    "1 filled in",
+    material,
   )
+
+  pair = each("", "--pair 7:7")
+  with_tool(() => {
+    options = "--max-bones 2 --max-distance 2 --parts material_index --exclude 7 {pair}"
+    expect summary_of(original, simplified, options).contains("1 filled in")
+    check_finished(
+      simplified,
+      two_bones,
+      "10 255 0 0 0,".repeat(3) + "20 255 0 0 0,".repeat(3) + "10 170 20 85 1",
+    )
+  })
 }
 
 test "a loose piece follows what came from a part that it may take from" with scenarios {
-  check_parts_case(
-    three_parts,
+  simplified = samples.text(
     placed,
-    one_bone,
-    "1 1 0 | 10 255 0, 2 1 0 | 10 255 0, 1 2 0 | 10 255 0,"
-      + "1 1 1 | 20 255 0, 2 1 1 | 20 255 0, 1 2 1 | 20 255 0,"
-      + "1 1 10 | 10 255 3, 2 1 10 | 10 255 3, 1 2 10 | 10 255 3,"
-      + "1 1 12 | 20 255 3, 2 1 12 | 20 255 3, 1 2 12 | 20 255 3,"
-      + "1 1 -10 | 20 255 3, 2 1 -10 | 20 255 3, 1 2 -10 | 20 255 3",
-    "ushort part",
+    [0, 1, 10, 12, -10].map(z => "1 1 {z}, 2 1 {z}, 1 2 {z},").join(""),
     "0 1 2: 4, 3 4 5: 2, 6 7 8: 1, 9 10 11: 3, 12 13 14: 8",
-    "--max-bones 1 --max-distance 0.5 --parts part --pair 4:1 --pair 8:2",
-    "9 filled in",
+    "ushort part",
   )
-}
 
-// The finished mesh's vertices, with commas between them.
-fn finished_rows() -> Text {
-  count = samples.parse(written("out.ply").bytes).element("vertex").rows
-  (written("out.ply").cut_text("end_header\n").1 else "").lines()[..count].join(", ")
+  with_tool(() => {
+    options = "--max-bones 1 --max-distance 0.5 --parts part --pair 4:1 --pair 8:2"
+    expect summary_of(three_parts, simplified, options).contains("9 filled in")
+    each_face = ["10 255 0,", "20 255 0,", "10 255 3,", "20 255 3,", "20 255 3,"]
+    check_finished(simplified, one_bone, each_face.map(row => row.repeat(3)).join(""))
+  })
 }
 
 test "each side of a loose apron follows the leg that it hangs over" with scenarios {
@@ -518,11 +511,13 @@ test "each side of a loose apron follows the leg that it hangs over" with scenar
   with_tool(() => {
     options = "--max-bones 2 --parts material_index"
     expect transfer_with(original, simplified, options).exit_code == 0
-    expect finished_rows()
-      == "0 0 0 1 255 0 0 0, 4 0 0 1 255 0 0 0, 0 4 0 1 255 0 0 0, "
-        + "10 0 0 2 255 0 0 0, 14 0 0 2 255 0 0 0, 10 4 0 2 255 0 0 0, "
-        + "0 0 1 1 255 0 0 3, 14 0 1 2 255 0 0 3, 10 4 1 2 255 0 0 3, "
-        + "0 4 1 1 255 0 0 3, 7 0 1 1 255 0 0 3, 7 4 1 2 255 0 0 3"
+    check_finished(
+      simplified,
+      two_bones,
+      "1 255 0 0 0,".repeat(3)
+        + "2 255 0 0 0,".repeat(3)
+        + "1 255 0 0 3, 2 255 0 0 3, 2 255 0 0 3, 1 255 0 0 3, 1 255 0 0 3, 2 255 0 0 3",
+    )
   })
 }
 
@@ -539,11 +534,15 @@ test "each corner of a loose strap has the color, weights and loss of the neares
   simplified = samples.text(placed, vertices, "0 1 2 3: 0, 4 5 6 7: 0", material)
   with_tool(() => {
     expect transfer_with(original, simplified, "--max-bones 2").exit_code == 0
-    expect finished_rows()
-      == "0 0 0 200 0 0 255 1 153 2 102 4, 10 0 0 0 0 200 255 4 255 0 0 0, "
-        + "10 2 0 0 100 200 255 4 204 5 51 0, 0 2 0 200 100 0 255 1 255 0 0 0, "
-        + "1 0 1 200 0 0 255 1 153 2 102 7, 9 0 1 0 0 200 255 4 255 0 0 3, "
-        + "9 2 1 0 100 200 255 4 204 5 51 3, 1 2 1 200 100 0 255 1 255 0 0 3"
+    check_finished(
+      simplified,
+      "{rgba}, {two_bones}",
+      "200 0 0 255 1 153 2 102 4, 0 0 200 255 4 255 0 0 0,"
+        + "0 100 200 255 4 204 5 51 0, 200 100 0 255 1 255 0 0 0,"
+        + "200 0 0 255 1 153 2 102 7, 0 0 200 255 4 255 0 0 3,"
+        + "0 100 200 255 4 204 5 51 3, 200 100 0 255 1 255 0 0 3",
+    )
+
     expect written("list.csv").contains(",4,1,0,1,detached,too_far,20.0,no\n")
   })
 }
@@ -640,23 +639,7 @@ const blue = "0 0 200 255"
 const on_floor = "1 153 2 102"
 const on_wall = "3 255 0 0"
 
-// `added` is what the finished mesh adds to each vertex.
-fn check_closed(vertices: Str, face_property: Str, faces: Str, options: Str, added: [Text]) {
-  rows = vertices.split(',').list()
-  with_tool(() => {
-    expect transfer_with(
-      floor_and_wall,
-      samples.text(aimed, vertices, faces, face_property),
-      "--max-bones 2 --max-distance 3 --close-seams {options}",
-    ).exit_code == 0
-    expect written("out.ply") == samples.text(
-      "{aimed}, uchar red green blue alpha, {two_bones}",
-      List.filled_by(rows.size, at => "{rows[at]} {added[at]}").join(","),
-      faces,
-      face_property,
-    )
-  })
-}
+const closing = "--max-bones 2 --max-distance 3 --close-seams"
 
 test "a seam stays open and is listed, unless it's asked to be closed" with scenarios {
   simplified = samples.text(aimed, hard_edge, "0 1 2, 3 4 5")
@@ -670,51 +653,53 @@ test "a seam stays open and is listed, unless it's asked to be closed" with scen
 
       """
 
-    expect transfer_with(floor_and_wall, simplified, "--max-distance 3 --close-seams").stdout
+    expect summary_of(floor_and_wall, simplified, "--max-distance 3 --close-seams")
       == "6 direct, 0 filled in, 0 places to inspect\n"
     expect written("list.csv") == csv_header
   })
 }
 
 test "a closed seam has its closest transfer's weights, and each side's own color" with scenarios {
-  (face_property, faces, options) = each(
-    ("", "0 1 2, 3 4 5", ""),
-    ("uchar material_index", "0 1 2: 1, 3 4 5: 0", "--parts material_index"),
-  )
-
-  check_closed(hard_edge, face_property, faces, options, [
-    "{blue} {on_floor} 0",
-    "{blue} {on_floor} 0",
-    "{blue} {on_wall} 0",
-    "{red} {on_floor} 0",
-    "{red} {on_floor} 0",
-    "{red} {on_floor} 0",
-  ])
+  (faces, face_property, options) =
+    each(("0 1 2, 3 4 5", "", ""), ("0 1 2: 1, 3 4 5: 0", material, "--parts material_index"))
+  simplified = samples.text(aimed, hard_edge, faces, face_property)
+  with_tool(() => {
+    expect transfer_with(floor_and_wall, simplified, "{closing} {options}").exit_code == 0
+    check_finished(
+      simplified,
+      "{rgba}, {two_bones}",
+      "{blue} {on_floor} 0, {blue} {on_floor} 0, {blue} {on_wall} 0,"
+        + "{red} {on_floor} 0, {red} {on_floor} 0, {red} {on_floor} 0",
+    )
+  })
 }
 
 test "of transfers that are as close, a seam takes the lowest numbered vertex's" with scenarios {
   vertices = "2 2 2 3 0 1, 2 6 2 1 0 3, 1 4 5 3 0 1, 2 2 2 1 0 3, 5 4 1 1 0 3, 2 6 2 3 0 1"
-  check_closed(vertices, "", "0 5 2, 3 4 1", "", [
-    "{blue} {on_wall} 0",
-    "{red} {on_floor} 0",
-    "{blue} {on_wall} 0",
-    "{red} {on_wall} 0",
-    "{red} {on_floor} 0",
-    "{blue} {on_floor} 0",
-  ])
+  simplified = samples.text(aimed, vertices, "0 5 2, 3 4 1")
+  with_tool(() => {
+    expect transfer_with(floor_and_wall, simplified, closing).exit_code == 0
+    check_finished(
+      simplified,
+      "{rgba}, {two_bones}",
+      "{blue} {on_wall} 0, {red} {on_floor} 0, {blue} {on_wall} 0,"
+        + "{red} {on_wall} 0, {red} {on_floor} 0, {blue} {on_floor} 0",
+    )
+  })
 }
 
 test "vertices that are only near aren't a seam, and a filled one stays flagged" with scenarios {
   vertices = hard_edge.replace("2 6 1 3 0 1", "2 6.001 1 3 0 1") + ", 2 2 1 0 1 0"
-  check_closed(vertices, "", "0 1 2, 3 4 5", "", [
-    "{blue} {on_floor} 0",
-    "{blue} {on_wall} 0",
-    "{blue} {on_wall} 0",
-    "{red} {on_floor} 0",
-    "{red} {on_floor} 0",
-    "{red} {on_floor} 0",
-    "{red} {on_floor} 1",
-  ])
+  simplified = samples.text(aimed, vertices, "0 1 2, 3 4 5")
+  with_tool(() => {
+    expect transfer_with(floor_and_wall, simplified, closing).exit_code == 0
+    check_finished(
+      simplified,
+      "{rgba}, {two_bones}",
+      "{blue} {on_floor} 0, {blue} {on_wall} 0, {blue} {on_wall} 0,"
+        + "{red} {on_floor} 0, {red} {on_floor} 0, {red} {on_floor} 0, {red} {on_floor} 1",
+    )
+  })
 }
 
 // Vertex 0 gains the floor's loss, and vertex 5 is rid of it.
@@ -737,19 +722,30 @@ test "what the bone limit dropped goes with the weights" with scenarios {
 test "weights from a surface that's turned past a right angle are flagged as filled in"
     with scenarios {
   (normal, flags) = each(("1 0 0.001", 0), ("1 0 0", 0), ("1 0 -0.001", 1), ("1 0 -1", 1))
-  check_closed("2 2 1 0 0 1, 2 2 1 {normal}", "", "", each("", "--max-angle 50"), [
-    "{red} {on_floor} 0",
-    "{blue} {on_floor} {flags}",
-  ])
+  angle = each("", "--max-angle 50")
+  simplified = samples.text(aimed, "2 2 1 0 0 1, 2 2 1 {normal}", "")
+  with_tool(() => {
+    expect transfer_with(floor_and_wall, simplified, "{closing} {angle}").exit_code == 0
+    check_finished(
+      simplified,
+      "{rgba}, {two_bones}",
+      "{red} {on_floor} 0, {blue} {on_floor} {flags}",
+    )
+  })
 }
 
 // The two vertices' normals are 100 degrees apart, or 80.
 test "it's the surface's side that counts, and not the other vertex's normal" with scenarios {
   (first, second, flags) = each(("-0.36 0 1", "1 0 0.18", 0), ("0.36 0 1", "1 0 -0.18", 1))
-  check_closed("2 2 1 {first}, 2 2 1 {second}", "", "", "", [
-    "{red} {on_floor} 0",
-    "{blue} {on_floor} {flags}",
-  ])
+  simplified = samples.text(aimed, "2 2 1 {first}, 2 2 1 {second}", "")
+  with_tool(() => {
+    expect transfer_with(floor_and_wall, simplified, closing).exit_code == 0
+    check_finished(
+      simplified,
+      "{rgba}, {two_bones}",
+      "{red} {on_floor} 0, {blue} {on_floor} {flags}",
+    )
+  })
 }
 
 test "a sheet's two sides are closed, and the one whose weights change is listed" with scenarios {
@@ -760,37 +756,31 @@ test "a sheet's two sides are closed, and the one whose weights change is listed
     options = "--max-bones 1 --max-distance 1 --close-seams"
     expect transfer_with(original, simplified, options).exit_code == 0
     expect written("list.csv") == csv_header + listed
-    expect written("out.ply") == samples.text(
-      "{aimed}, {one_bone}",
-      "1 1 0.75 0 0 -1 1 255 {flags}, 1 1 0.75 0 0 1 1 255 0",
-      "",
-    )
+    check_finished(simplified, one_bone, "1 255 {flags}, 1 255 0")
   })
 }
 
-// A slanted triangle on bone 1, and another at the same positions on bone 2. At each of two spots,
-// one new vertex faces up and one down.
-fn transfer_doubled(faces: Str, options: Str) {
+// A slanted triangle on bone 1, and `second` at the same positions on bone 2, with material 1.
+fn doubled(second: Str) -> Text {
   corners = "0 0 0 1 1, 4 0 1 1 1, 0 4 2 1 1, 0 0 0 2 1, 4 0 1 2 1, 0 4 2 2 1"
-  original = samples.text(skinned, corners, faces, material)
-  simplified = samples.text(aimed, "1 2 1 0 0 1, 1 2 1 0 0 -1, 1 1 0 0 0 1, 1 1 0 0 0 -1", "")
-  expect transfer_with(original, simplified, "--max-bones 1 --max-distance 3 {options}").exit_code
-    == 0
+  samples.text(skinned, corners, "0 1 2: 0, {second}: 1", material)
 }
 
-const all_on_first_bone =
-  "1 2 1 0 0 1 1 255 0, 1 2 1 0 0 -1 1 255 1, 1 1 0 0 0 1 1 255 0, 1 1 0 0 0 -1 1 255 1"
+// At each of two spots near that triangle, one vertex faces up and one down.
+const both_ways = samples.text(aimed, "1 2 1 0 0 1, 1 2 1 0 0 -1, 1 1 0 0 0 1, 1 1 0 0 0 -1", "")
 
 test "a cape's two sides tie, so each closed seam takes its first vertex's bone" with scenarios {
   with_tool(() => {
-    transfer_doubled("0 1 2: 0, 5 4 3: 1", "--close-seams")
-    expect finished_rows() == all_on_first_bone
+    options = "--max-bones 1 --max-distance 3 --close-seams"
+    expect transfer_with(doubled("5 4 3"), both_ways, options).exit_code == 0
+    check_finished(both_ways, one_bone, "1 255 0, 1 255 1, 1 255 0, 1 255 1")
   })
 }
 
 test "a cape's two sides tie, so the one that's excluded takes the blame" with scenarios {
   with_tool(() => {
-    transfer_doubled("0 1 2: 0, 5 4 3: 1", "--exclude 1")
+    options = "--max-bones 1 --max-distance 3 --exclude 1"
+    expect transfer_with(doubled("5 4 3"), both_ways, options).exit_code == 0
     expect written("list.csv")
       == "{csv_header}1,1,1,2,1,filled,excluded,0.0,no\n2,3,1,1,0,filled,excluded,0.0,no\n"
   })
@@ -798,8 +788,9 @@ test "a cape's two sides tie, so the one that's excluded takes the blame" with s
 
 test "a triangle ties with a copy that starts at another corner, and wins" with scenarios {
   with_tool(() => {
-    transfer_doubled("0 1 2: 0, 4 5 3: 1", "")
-    expect finished_rows() == all_on_first_bone
+    options = "--max-bones 1 --max-distance 3"
+    expect transfer_with(doubled("4 5 3"), both_ways, options).exit_code == 0
+    check_finished(both_ways, one_bone, "1 255 0, 1 255 1, 1 255 0, 1 255 1")
   })
 }
 
@@ -813,12 +804,11 @@ test "each side of a turned square edge keeps its own color" with scenarios {
   )
 
   vertices = "0 0 0, 0 2 0, -1.73205 0 -1, 0 0 0, 1 0 -1.732, 0 2 0"
+  simplified = samples.text(placed, vertices, "0 1 2, 3 4 5")
   with_tool(() => {
-    simplified = samples.text(placed, vertices, "0 1 2, 3 4 5")
     expect transfer_with(original, simplified, "--max-bones 1").exit_code == 0
-    expect finished_rows()
-      == "0 0 0 {red} 1 255 0, 0 2 0 {red} 1 255 0, -1.73205 0 -1 {red} 1 255 0, "
-        + "0 0 0 {blue} 1 255 0, 1 0 -1.732 {blue} 1 255 0, 0 2 0 {blue} 1 255 0"
+    values = "200 0 0 255 1 255 0,".repeat(3) + "0 0 200 255 1 255 0,".repeat(3)
+    check_finished(simplified, "{rgba}, {one_bone}", values)
   })
 }
 
@@ -833,7 +823,7 @@ test "closed lips keep their own bones, with normals and a small enough angle" w
   simplified = samples.text(aimed, "0 0 0 0 -1 2, 0 0 0 0 1 2", "")
   with_tool(() => {
     expect transfer_with(original, simplified, "--max-bones 1 --max-angle 50").exit_code == 0
-    expect finished_rows() == "0 0 0 0 -1 2 1 255 8, 0 0 0 0 1 2 2 255 8"
+    check_finished(simplified, one_bone, "1 255 8, 2 255 8")
   })
 }
 
@@ -877,18 +867,16 @@ fn compare_with_plain(
   }
 
   with_tool(() => {
-    write_file("arm.ply", scene.original)
-    write_file("simple.ply", scene.simplified)
     exclusions = scenes.prop_materials.map(number => "--exclude {number}").join(" ")
-    result = run_command("{command} {exclusions} {options}")
+    result = transfer_with(scene.original, scene.simplified, "{exclusions} {options}")
     match expected {
       :written(mesh, report) => {
         expect result.exit_code == 0
         expect written("list.csv") == report
         expect scenarios.read_file_bytes("out.ply") == mesh
       }
-      :bad_original(message) => expect result == refusal(2, logged("arm.ply: {message}"))
-      :bad_simplified(message) => expect result == refusal(2, logged("simple.ply: {message}"))
+      :bad_original(message) => expect result == refusal(2, logged("old.ply: {message}"))
+      :bad_simplified(message) => expect result == refusal(2, logged("new.ply: {message}"))
       :nothing_matched => expect result.exit_code == 1
     }
   })

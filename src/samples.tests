@@ -44,7 +44,21 @@ pub fn text(properties: Str, vertices: Str, faces: Str, face_properties: Str = "
   out
 }
 
-// The same mesh, once it's been read.
+// A mesh from `text`, with more vertex properties. `values` has a row of them for each vertex.
+pub fn extended(mesh: Str, properties: Str, values: Str) -> Text {
+  (header, some(body)) = mesh.cut_text("end_header\n") else panic("it has a header")
+  expect header.contains("element vertex {items(values).size}\n")
+
+  var out = header.replace("element face", "{declarations(properties)}element face")
+  out.add("end_header\n")
+  for at, line in body.lines() {
+    out.add(if items(values).get(at) is some(more) { "{line} {more}\n" } else { "{line}\n" })
+  }
+
+  out
+}
+
+// A mesh as `text` writes it, once it's been read.
 pub fn file(properties: Str, vertices: Str, faces: Str, face_properties: Str = "") -> Blocks {
   blocks(text(properties, vertices, faces, face_properties))
 }
