@@ -241,7 +241,7 @@ inline fn may_be_stdout(file: cli.File) -> Bool {
   io.is_same_file(file.path(), stdout) catch _ { true }
 }
 
-fn main() -> u8 {
+pub fn main() -> u8 {
   options = cli.read<Options>("mesh-transfer") catch e { return cli.report(e) }
   summary = run(options) catch e {
     return io.report(e.exit_code, "mesh-transfer: {system.unquoted_line(e.message)}")
