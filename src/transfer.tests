@@ -9,10 +9,32 @@ import ./ply { Invalid }
 import ./samples { aimed, material }
 import ./scenes
 import ./source { Source }
-import ./triangle { Vector }
+import ./triangle { Triangle, Vector }
 
 const skinned = "{samples.placed}, int bone0, float weight0"
 const painted = "{samples.colored}, int bone0, float weight0"
+
+// With `has_parts`, a face's material is its part.
+fn finished_from(
+  original: Str,
+  simplified: Str,
+  distance: Distance?,
+  bones: BoneLimit = 4,
+  degrees: Degrees = 60.0,
+  excluded: [Int] = [],
+  has_parts: Bool = false,
+  closes_seams: Bool = false,
+  block_size: source.BlockSize = 1 << 20,
+) -> List<Finished> {
+  pairing: Pairing? = if has_parts { Pairing.new("material_index", []) } else { none }
+  from = Original.read(Source.of(original.bytes, block_size), excluded, pairing?.property)
+  to = Simplified.from_ply(samples.blocks(simplified), pairing)
+  run(from, to, Limits { bones, distance, degrees }, closes_seams)
+}
+
+fn Finished.bones(self) -> List<Int> { @skin.weights().map(weight => Int(weight.bone)) }
+
+fn words(vector: Vector) -> Text { "{vector.x} {vector.y} {vector.z}" }
 
 // Three sheets over one another. The lowest faces up, and fades from bone 1 to bone 2. Above it are
 // one on bone 8 that faces down, and one on bone 9 that faces up and has material 5.
@@ -26,8 +48,7 @@ const sheets = samples.text(
 )
 
 fn onto(vertices: Str, faces: Str, distance: Distance?, bones: BoneLimit = 4) -> List<Text> {
-  to = Simplified.from_ply(samples.file(aimed, vertices, faces))
-  run(Original.read(Source.of(sheets.bytes), [5]), to, Limits { bones, distance, degrees: 60.0 })
+  finished_from(sheets, samples.text(aimed, vertices, faces), distance, bones, excluded: [5])
     .map(vertex => {
       weights = vertex.skin.weights().map(each => "{each.bone}:{each.amount}").join(" ")
       "{vertex.origin} red {vertex.color[0]} {weights}"
@@ -102,12 +123,10 @@ fn among_parts(
     points.add("{at} {at} {at}: {part},")
   }
 
-  pairing = Pairing.new("material_index", [])
-  file = samples.text(skinned, corners, faces, material)
-  from = Original.read(Source.of(file.bytes), [7], pairing.property)
-  to = Simplified.from_ply(samples.file(aimed, rows, points, material), pairing)
-  run(from, to, Limits { bones: 1, distance, degrees: 60.0 })
-    .map(vertex => "{vertex.origin} {vertex.skin.weights()[0].bone}")
+  original = samples.text(skinned, corners, faces, material)
+  simplified = samples.text(aimed, rows, points, material)
+  finished_from(original, simplified, distance, bones: 1, excluded: [7], has_parts: true)
+    .map(vertex => "{vertex.origin} {vertex.bones()[0]}")
 }
 
 test "a vertex passes over another part that's nearer" {
@@ -152,7 +171,7 @@ test "doubt goes to the closest surface, and a tie to excluded, other_part and t
 
 // A small block has one prop or the other, and never both.
 test "nothing comes from a prop at either end of the file, however it's cut into blocks" {
-  file = samples.text(
+  original = samples.text(
     painted,
     "0 0 1 0 0 0 8 1, 4 0 1 0 0 0 8 1, 0 4 1 0 0 0 8 1,"
       + "0 0 0 0 0 0 1 1, 4 0 0 0 0 0 1 1, 0 4 0 0 0 0 1 1,"
@@ -161,41 +180,37 @@ test "nothing comes from a prop at either end of the file, however it's cut into
     material,
   )
 
-  from = Original.read(Source.of(file.bytes, each(1, 64, 1 << 20)), [5, 6])
-  to = Simplified.from_ply(samples.file(aimed, "1 1 1 0 0 1, 1 1 2 0 0 1", ""))
-  finished = run(from, to, Limits { bones: 4, distance: 3.0, degrees: 60.0 })
+  simplified = samples.text(aimed, "1 1 1 0 0 1, 1 1 2 0 0 1", "")
+  block_size = each(1, 64, 1 << 20)
+  finished = finished_from(original, simplified, 3.0, excluded: [5, 6], block_size: block_size)
   expect finished.map(vertex => vertex.origin) == [:direct(1.0), :direct(2.0)]
-  expect finished.all(vertex => vertex.skin.weights().map(weight => weight.bone) == [1])
+  expect finished.all(vertex => vertex.bones() == [1])
 }
 
 // Its corners are in line as they're written, but not quite once they're rounded.
 test "a triangle with no area, in a sheet that faces away, isn't a source" {
-  file = samples.text(
+  original = samples.text(
     skinned,
     "0 0 0 1 1, 4 0 0 1 1, 0 4 0 1 1," + "0.1 0.3 1 8 1, 0.2 0.6 1 8 1, 0.7 2.1 1 8 1, 2 0 1 8 1",
     "0 1 2, 3 4 6, 4 5 6, {each("3 5 4", "3 4 5")}",
   )
 
-  to = Simplified.from_ply(samples.file(aimed, "0.2 0.6 1 0 0 1", ""))
-  limits = Limits { bones: 4, distance: 3.0, degrees: 60.0 }
-  vertex = run(Original.read(Source.of(file.bytes), []), to, limits)[0]
-  expect vertex.skin.weights().map(weight => weight.bone) == [1]
+  simplified = samples.text(aimed, "0.2 0.6 1 0 0 1", "")
+  expect finished_from(original, simplified, 3.0)[0].bones() == [1]
 }
 
 // The new vertices face the front, but each is right on a vertex of the back.
 fn check_front_only(cape: Cape, front: Sheet, back: Sheet, degrees: Degrees) {
-  file = samples.text(
+  original = samples.text(
     skinned,
     front.vertex_rows("1 1") + back.vertex_rows("2 1"),
     front.face_rows() + back.face_rows(front.points.size),
   )
 
-  rows = back.vertex_rows("{cape.up.x} {cape.up.y} {cape.up.z}")
-  to = Simplified.from_ply(samples.file(aimed, rows, ""))
-  limits = Limits { bones: 4, distance: none, degrees }
-  for vertex in run(Original.read(Source.of(file.bytes), []), to, limits) {
+  rows = back.vertex_rows(words(cape.up))
+  for vertex in finished_from(original, samples.text(aimed, rows, ""), none, degrees: degrees) {
     expect vertex.origin is :direct(_)
-    expect vertex.skin.weights().map(weight => weight.bone) == [1]
+    expect vertex.bones() == [1]
   }
 }
 
@@ -213,35 +228,56 @@ test "nothing comes from the back of a cape that was saved with six digits" (see
   check_front_only(cape, front.to_six_digits(), back.to_six_digits(), 60.0)
 }
 
-// Each triangle has a bone to itself, so a vertex's weights show where they came from. Every third
-// triangle is excluded.
+// It doesn't go by the program's own `normal`.
+fn Triangle.front(self) -> Vector { (@b - @a).cross(@c - @a) }
+
+// Thirty triangles at random. Each one's number is its red and its strongest bone, so a vertex
+// shows where it took from. Its material is that number modulo 3.
+data Scatter { triangles: List<Triangle>, file: Text }
+
+// With `varies`, each corner has a red of its own, and most have a weaker bone too.
+fn Scatter.any(edit rng: random.Rng, varies: Bool = false) -> Scatter {
+  var triangles = List<Triangle>(), corners = "", faces = ""
+  for at in 0..30 {
+    (a, b, c) = (draw.point(edit rng), draw.point(edit rng), draw.point(edit rng))
+    triangles.push(Triangle { a, b, c })
+    for corner in [a, b, c] {
+      (red, weaker) = if varies { (rng.below(256), rng.below(4)) } else { (at, 0) }
+      corners.add("{words(corner)} {red} 0 0 {at} 9 {30 + at} {weaker},")
+    }
+
+    faces.add("{3 * at} {3 * at + 1} {3 * at + 2}: {at % 3},")
+  }
+
+  file = samples.text("{painted}, int bone1, float weight1", corners, faces, material)
+  Scatter { triangles, file }
+}
+
+// A vertex for each point and normal. The first of them are joined by a strip of `face_count`
+// faces.
+fn strip_of(vertices: [(Vector, Vector)], face_count: Size) -> Text {
+  rows = vertices.map(((point, normal)) => "{words(point)} {words(normal)}")
+  faces = List.filled_by(face_count, at => "{at} {at + 1} {at + 2}")
+  samples.text(aimed, rows.join(","), faces.join(","))
+}
+
+// Every third triangle is excluded.
 test "direct transfers match a plain search, and nothing else gets in" (
   seed: u32,
   bones: BoneLimit,
 ) {
   var rng = random.new(seed)
-  triangles =
-    List.filled_by(30, _ => [draw.point(edit rng), draw.point(edit rng), draw.point(edit rng)])
+  Scatter { triangles, file } = Scatter.any(edit rng)
   var queries = List.filled_by(24, _ => (draw.point(edit rng), draw.point(edit rng)))
   degrees = 30.0 + 60.0 * rng.float()
 
   // At least this one matches.
-  [first, second, third] = triangles[0]
-  queries[0] =
-    (((first + second + third) / 3.0).to_f32().to_f64(), (second - first).cross(third - first))
-
-  var corner_rows = "", face_rows = "", query_rows = "", strip = ""
-  for at, corners in triangles {
-    for p in corners { corner_rows.add("{p.x} {p.y} {p.z} {at} 0 0 {at} 1,") }
-    face_rows.add("{3 * at} {3 * at + 1} {3 * at + 2}: {at % 3},")
-  }
-
-  for (p, n) in queries { query_rows.add("{p.x} {p.y} {p.z} {n.x} {n.y} {n.z},") }
-  for at in 0..18 { strip.add("{at} {at + 1} {at + 2},") }
+  first = triangles[0]
+  queries[0] = (((first.a + first.b + first.c) / 3.0).to_f32().to_f64(), first.front())
 
   closest = queries.map(((point, normal)) => {
     var best: (F64, Int)? = none
-    for at, [a, b, c] in triangles {
+    for at, Triangle { a, b, c } in triangles {
       angle = plain.degrees_from(normal, a, b, c) else continue
       distance = plain.distance(point, a, b, c)
       is_facing = angle <= min(degrees + 0.0005, 89.999_99)  // NOTES.md gives both numbers.
@@ -251,15 +287,13 @@ test "direct transfers match a plain search, and nothing else gets in" (
     best
   })
 
-  file = samples.text(painted, corner_rows, face_rows, material)
-  to = Simplified.from_ply(samples.file(aimed, query_rows, strip))
-  limits = Limits { bones, distance: 1.0, degrees }
   matched_bones = closest.filter_map(best => best?.1)
-  for at, vertex in run(Original.read(Source.of(file.bytes), [2]), to, limits) {
-    expect vertex.skin.weights().all(weight => matched_bones.has(weight.bone))
+  finished = finished_from(file, strip_of(queries, 18), 1.0, bones, degrees, excluded: [2])
+  for at, vertex in finished {
+    expect vertex.bones().all(bone => matched_bones.has(bone))
     if closest[at] is some((distance, bone)) {
       expect vertex.origin is :direct(found) and found.is_near(distance, 1e-6)
-      expect vertex.skin.weights().map(weight => Int(weight.bone)) == [bone]
+      expect vertex.bones() == [bone]
       expect vertex.color[0] == bone
     } else {
       expect vertex.origin is not :direct(_)
@@ -267,36 +301,23 @@ test "direct transfers match a plain search, and nothing else gets in" (
   }
 }
 
-// Each triangle has a bone to itself again. The vertices are in a dozen spots and face every way.
+// The vertices are in a dozen spots and face every way.
 test "closing seams leaves no crack, no other color and no unflagged bone from the other side" (
   seed: u32,
 ) {
   var rng = random.new(seed)
-  triangles = List.filled_by(30, _ => List.filled_by(3, _ => draw.point(edit rng)))
+  Scatter { triangles, file } = Scatter.any(edit rng)
   spots = List.filled_by(12, _ => draw.point(edit rng))
   var queries = List.filled_by(40, _ => (draw.pick(edit rng, spots), draw.point(edit rng)))
-  fronts = triangles.map(corners => (corners[1] - corners[0]).cross(corners[2] - corners[0]))
-  queries[0] = (triangles[0][0], fronts[0])  // At least this one matches.
+  queries[0] = (triangles[0].a, triangles[0].front())  // At least this one matches.
 
-  var corner_rows = "", face_rows = "", query_rows = "", strip = ""
-  for at, corners in triangles {
-    for p in corners { corner_rows.add("{p.x} {p.y} {p.z} {at} 0 0 {at} 1,") }
-    face_rows.add("{3 * at} {3 * at + 1} {3 * at + 2},")
-  }
-
-  for (p, n) in queries { query_rows.add("{p.x} {p.y} {p.z} {n.x} {n.y} {n.z},") }
-  for at in 0..6 { strip.add("{at} {at + 1} {at + 2},") }
-
-  file = samples.text(painted, corner_rows, face_rows)
-  to = Simplified.from_ply(samples.file(aimed, query_rows, strip))
-  limits = Limits { bones: 4, distance: 0.7, degrees: 60.0 }
-  open = run(Original.read(Source.of(file.bytes), []), to, limits)
-  closed = run(Original.read(Source.of(file.bytes), []), to, limits, closes_seams: true)
+  open = finished_from(file, strip_of(queries, 6), 0.7)
+  closed = finished_from(file, strip_of(queries, 6), 0.7, closes_seams: true)
   for at, (point, normal) in queries {
     expect closed[at].color == open[at].color
     if open[at].origin is not :direct(_) { expect closed[at] == open[at] }
     if closed[at].origin is :direct(_) {
-      expect closed[at].skin.weights().all(weight => fronts[weight.bone].dot(normal) >= 0.0)
+      expect closed[at].bones().all(bone => triangles[bone].front().dot(normal) >= 0.0)
     }
 
     twins = List.filled_by(queries.size, other => other).filter(other => queries[other].0 == point)
@@ -305,46 +326,35 @@ test "closing seams leaves no crack, no other color and no unflagged bone from t
   }
 }
 
-// Each triangle's strongest bone is its own, and tells its part. The new vertices are in four
-// strips that cross parts, and all but the first are out of reach. Some of them share a spot.
+// The new vertices are in four strips that cross parts, and all but the first are out of reach.
+// Some of them share a spot.
 test "a loose vertex has just the detail of the position that it follows" (
   seed: u32,
   bones: BoneLimit,
   has_parts: Bool,
   closes_seams: Bool,
 ) {
-  var rng = random.new(seed), corner_rows = "", face_rows = ""
-  triangles = List.filled_by(30, _ => List.filled_by(3, _ => draw.point(edit rng)))
-  for at, corners in triangles {
-    for p in corners {
-      corner_rows.add("{p.x} {p.y} {p.z} {rng.below(256)} 0 0 {at} 9 {30 + at} {rng.below(4)},")
-    }
-
-    face_rows.add("{3 * at} {3 * at + 1} {3 * at + 2}: {at % 3},")
-  }
-
+  var rng = random.new(seed)
+  Scatter { triangles, file } = Scatter.any(edit rng, varies: true)
   var points = List<Vector>(), rows = "", faces = "", touches = List<(Vector, Int)>()
   for at in 0..40 {
     point = (draw.point(edit rng) + vec3(0.0, 0.0, 20.0 * F64(at / 10))).to_f32().to_f64()
     points.push(
-      if at == 0 { triangles[0][0] } else if rng.chance(0.2) { points[at - 1] } else { point }
+      if at == 0 { triangles[0].a } else if rng.chance(0.2) { points[at - 1] } else { point }
     )
 
     // At least the first one matches.
-    front = (triangles[0][1] - triangles[0][0]).cross(triangles[0][2] - triangles[0][0])
-    (p, n) = (points[at], if at == 0 { front } else { draw.point(edit rng) })
-    rows.add("{p.x} {p.y} {p.z} {n.x} {n.y} {n.z},")
+    normal = if at == 0 { triangles[0].front() } else { draw.point(edit rng) }
+    rows.add("{words(points[at])} {words(normal)},")
     if at % 10 < 2 { continue }
     part = if at == 2 { 0 } else { rng.below(3) }
     faces.add("{at - 2} {at - 1} {at}: {part},")
     for corner in points[at - 2..] { touches.push((corner, part)) }
   }
 
-  pairing: Pairing? = if has_parts { Pairing.new("material_index", []) } else { none }
-  file = samples.text("{painted}, int bone1, float weight1", corner_rows, face_rows, material)
-  from = Original.read(Source.of(file.bytes), [], pairing?.property)
-  to = Simplified.from_ply(samples.file(aimed, rows, faces, material), pairing)
-  finished = run(from, to, Limits { bones, distance: 1.0, degrees: 60.0 }, closes_seams)
+  simplified = samples.text(aimed, rows, faces, material)
+  finished =
+    finished_from(file, simplified, 1.0, bones, has_parts: has_parts, closes_seams: closes_seams)
 
   // Each position's closest direct transfer.
   distances = finished.map(each => if each.origin is :direct(gap) { gap } else { F64.infinity() })
@@ -356,7 +366,7 @@ test "a loose vertex has just the detail of the position that it follows" (
   for at, vertex in finished {
     if vertex.origin is not :detached(_) { continue }
     leader = leaders.min_by(other => {
-      part = Int(finished[other].skin.weights()[0].bone) % 3
+      part = finished[other].bones()[0] % 3
       (has_parts and not touches.has((points[at], part)), (points[other] - points[at]).length())
     }) else panic("one vertex matched")
 
@@ -405,11 +415,16 @@ fn onto_doubled(
     points.add("{2 * at} {2 * at} {2 * at}: 1,")
   }
 
-  pairing: Pairing? = if has_parts { Pairing.new("material_index", []) } else { none }
-  file = doubled_sheet(edit rng, second_faces_up)
-  from = Original.read(Source.of(file.bytes), excluded, pairing?.property)
-  to = Simplified.from_ply(samples.file(aimed, rows, points, material), pairing)
-  run(from, to, Limits { bones: 4, distance: 3.0, degrees: 60.0 }, closes_seams)
+  original = doubled_sheet(edit rng, second_faces_up)
+  simplified = samples.text(aimed, rows, points, material)
+  finished_from(
+    original,
+    simplified,
+    3.0,
+    excluded: excluded,
+    has_parts: has_parts,
+    closes_seams: closes_seams,
+  )
 }
 
 test "every rule for ties holds on a doubled sheet, however its faces are listed" (seed: u32) {
@@ -418,7 +433,7 @@ test "every rule for ties holds on a doubled sheet, however its faces are listed
     onto_doubled(edit rng, true, [], false),
     onto_doubled(edit rng, false, [], false, closes_seams: true),
   ] {
-    expect finished.all(vertex => vertex.skin.weights().map(weight => weight.bone) == [1])
+    expect finished.all(vertex => vertex.bones() == [1])
   }
 
   for second_faces_up in [false, true] {
@@ -434,15 +449,12 @@ test "every rule for ties holds on a doubled sheet, however its faces are listed
 
 // Whether a vertex on a triangle's corner matches it, for each of `normals`.
 fn matches_at(corners: [Vector], normals: [Vector], degrees: Degrees) -> List<Bool> {
-  corner_rows = corners.map(p => "{p.x} {p.y} {p.z} 1 1,").join("")
-  file = samples.text(skinned, corner_rows, "0 1 2")
+  original = samples.text(skinned, corners.map(corner => "{words(corner)} 1 1").join(","), "0 1 2")
 
   // The first one always does.
-  (p, front) = (corners[0], (corners[1] - corners[0]).cross(corners[2] - corners[0]))
-  rows = ([front] + normals).map(n => "{p.x} {p.y} {p.z} {n.x} {n.y} {n.z},").join("")
-  to = Simplified.from_ply(samples.file(aimed, rows, ""))
-  finished =
-    run(Original.read(Source.of(file.bytes), []), to, Limits { bones: 1, distance: 1.0, degrees })
+  front = (corners[1] - corners[0]).cross(corners[2] - corners[0])
+  simplified = strip_of(([front] + normals).map(normal => (corners[0], normal)), 0)
+  finished = finished_from(original, simplified, 1.0, bones: 1, degrees: degrees)
   finished[1..].map(vertex => vertex.origin is :direct(_))
 }
 
@@ -499,7 +511,7 @@ fn outcome(scene: scenes.Scene, block_size: source.BlockSize, has_parts: Bool) -
   :finished(finished)
 }
 
-// main.tests compares the result from one block with the plain version's.
+// command/against_plain.tests checks the result from one block.
 test "it makes no difference where the meshes are cut into blocks" (seed: u32) {
   var rng = random.new(seed)
   var scene = scenes.generate(edit rng, rng.between(2, 14))
