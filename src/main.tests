@@ -1,6 +1,8 @@
 // The example arm, and the command's options and files. Each other subject has a file in command/.
 import server/scenarios { CommandResult, check_all_or_nothing, read_file, run_command, write_file }
-import ./command/tool { csv_header, refusal, with_tool, written }
+import ./command/originals { one_triangle }
+import ./command/tool { csv_header, refusal, transfer_with, with_tool, written }
+import ./samples { placed }
 
 const arm: [u8] = embed "../examples/arm.ply"
 const simple_arm: [u8] = embed "../examples/arm_simple.ply"
@@ -85,6 +87,14 @@ test "bad input is refused, and nothing is written" with scenarios {
   })
 }
 
+test "a mesh that's wound the other way matches nowhere, and nothing is written" with scenarios {
+  with_tool(() => {
+    result = transfer_with(one_triangle, samples.text(placed, "1 1 0, 2 1 0, 1 2 0", "0 2 1"), "")
+    expect result.exit_code == 1 and result.stdout == "" and result.stderr.contains("winding")
+    expect read_file("out.ply") is none and read_file("list.csv") is none
+  })
+}
+
 test "an output never overwrites an input or the other output" with scenarios {
   with_arms(() => {
     for (out, report, message) in [
@@ -99,6 +109,14 @@ test "an output never overwrites an input or the other output" with scenarios {
     }
 
     expect written("arm.ply").bytes == arm and written("simple.ply").bytes == simple_arm
+  })
+}
+
+test "nothing is written if an output is an input by another name" with scenarios {
+  with_arms(() => {
+    expect run_command("arm.ply simple.ply --out ./simple.ply --report list.csv")
+      == refusal(2, "./simple.ply would overwrite simple.ply")
+    expect written("simple.ply").bytes == simple_arm and read_file("list.csv") is none
   })
 }
 

@@ -168,6 +168,38 @@ test problem_with {
   "5 51", "65535 51", [7]        => "none"
 }
 
+// Each fault is some text, what replaces it, and the message. They pile up, and each outranks
+// those before it. Only the first face has area.
+test "of several faults, the same one is reported however the file is cut into blocks" {
+  var file = samples.text(
+    "{placed}, {slot}",
+    "0 0 0 1 1, 1 0 0 1 1, 0 1 0 1 1, 0 0 5 1 1",
+    "0 1 2: 0 1, 0 3 3: 7 2, 3 3 0: 7 3",
+    "{samples.material}, int limb",
+  )
+
+  block_size = each(1, 1 << 20)
+  for (good, bad, message) in [
+    ("\n0 0 0 1 1", "\n0 0 0 1 0", "vertex 0 has no bone weights"),
+    ("weight0", "mass0", "there's no vertex property weight0"),
+    ("3 0 1 2 ", "3 0 1 1 ", "there are no faces left to transfer from"),
+    (" 7 ", " 0 ", "no face has material 7"),
+    (" 0 2\n", " 0 -2\n", not_a_part),
+    ("3 3 3 0 ", "3 3 3 9 ", "face 2 uses vertex 9, which doesn't exist"),
+    ("0 0 5 ", "0 0 nan ", "vertex 3: x, y, z have to be finite 32-bit floats"),
+    ("int limb", "int leg", "there's no face property limb"),
+    (" 0 3\n", " 0 3\nmore\n", "there's more data than the header declares"),
+  ] {
+    file = file.replace(good, bad)
+    _ = Original.read(Source.of(file.bytes, block_size), [7], copy "limb".bytes) catch Invalid(e) {
+      expect e.message == message
+      continue
+    }
+
+    panic("it wasn't refused")
+  }
+}
+
 test "a bone that's stored as a float has to be whole" {
   text = sample().replace("int bone", "float bone").replace("5 51", "5.5 51")
   expect original_of(text, [7]) fails Invalid {

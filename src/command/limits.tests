@@ -1,7 +1,7 @@
 // Answers that are just inside or outside a limit.
 import server/scenarios
 import /src/samples { aimed, skinned }
-import ./originals { painted_corners }
+import ./originals { one_triangle, painted_corners }
 import ./tool {
   check_finished, csv_header, one_bone, summary_of, transfer_with, with_tool, written,
 }
@@ -18,12 +18,23 @@ test "the default angle is 60 degrees" with scenarios {
 
 // The last normal is three thousandths of a degree past it.
 test "a triangle at exactly the angle limit matches" with scenarios {
-  original = samples.text(skinned, "0 0 0 1 1, 10 0 0 1 1, 0 10 0 1 1", "0 1 2")
   vertices = "1 1 0 0 0 1, 2 1 0 1 0 1, 2 2 0 0 -3 3, 3 2 0 3 4 5, 5 1 0 1.0001 0 1"
   with_tool(() => {
-    expect transfer_with(original, samples.text(aimed, vertices, ""), "--max-angle 45").exit_code
-      == 0
+    expect transfer_with(
+      one_triangle,
+      samples.text(aimed, vertices, ""),
+      "--max-angle 45",
+    ).exit_code == 0
     expect written("list.csv") == "{csv_header}1,4,5,1,0,detached,faces_away,0.0,no\n"
+  })
+}
+
+// As a 32-bit float, 0.1 is a little more than the limit.
+test "the distance limit has no allowance for rounding" with scenarios {
+  simplified = samples.text(aimed, "1 1 0.09999999 0 0 1, 2 1 0.1 0 0 1, 1 2 0 0 0 1", "0 1 2")
+  with_tool(() => {
+    expect transfer_with(one_triangle, simplified, "--max-distance 0.1").exit_code == 0
+    expect written("list.csv") == "{csv_header}1,1,2,1,0.1,filled,too_far,0.0,no\n"
   })
 }
 

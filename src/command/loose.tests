@@ -1,9 +1,25 @@
 // Loose pieces, which match nowhere and follow the nearest vertices that did.
 import server/scenarios
 import /src/samples { colored, material, placed, skinned }
-import ./originals { three_parts }
+import ./originals { one_triangle, three_parts }
 import ./tool {
-  check_finished, one_bone, rgba, summary_of, transfer_with, two_bones, with_tool, written,
+  check_finished, csv_header, one_bone, rgba, summary_of, transfer_with, two_bones, with_tool,
+  written,
+}
+
+test "a loose piece and a vertex in no face are listed, the larger place first" with scenarios {
+  simplified =
+    samples.text(placed, "1 1 0, 2 1 0, 1 2 0, 5 1 0, 1 1 5, 2 1 5, 1 2 5", "0 1 2, 4 5 6")
+  with_tool(() => {
+    expect transfer_with(one_triangle, simplified, "").exit_code == 0
+    expect written("list.csv") == csv_header + """
+      1,4,1,1,5,detached,too_far,0.0,no
+      1,5,2,1,5,detached,too_far,0.0,no
+      1,6,1,2,5,detached,too_far,0.0,no
+      2,3,5,1,0,detached,no_normal,0.0,no
+
+      """
+  })
 }
 
 test "each side of a loose apron follows the leg that it hangs over" with scenarios {

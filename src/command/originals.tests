@@ -1,6 +1,8 @@
 // Original meshes that the tests of several subjects transfer from.
 import /src/samples { colored, material, skinned }
 
+pub const one_triangle = samples.text(skinned, "0 0 0 1 1, 10 0 0 1 1, 0 10 0 1 1", "0 1 2")
+
 pub const painted_corners = samples.text(
   "{colored}, ushort bone0, float weight0",
   "0 0 0 200 0 0 7 1, 4 0 0 0 200 0 7 1, 0 4 0 0 0 200 7 1",

@@ -188,6 +188,17 @@ test "the simplified mesh needs the property too, and not as a list" with scenar
   })
 }
 
+test "a face's bad corner is reported before an earlier face's bad part" with scenarios {
+  corners = "0 0 0 1 1, 10 0 0 1 1, 0 10 0 1 1"
+  original = samples.text(skinned, corners, "0 1 2: -1, 0 1 741: 1", "int limb")
+  simplified = samples.text(placed, "1 1 0, 2 1 0, 1 2 0", "0 1 2: 1", "int limb")
+  with_tool(() => {
+    expect transfer_with(original, simplified, "--parts limb")
+      == refusal(2, "old.ply: face 1 uses vertex 741, which doesn't exist")
+    expect read_file("out.ply") is none and read_file("list.csv") is none
+  })
+}
+
 test "it exits with 1 if only other parts are in reach" with scenarios {
   with_tool(() => {
     options = "--max-distance 0.5 --parts part"

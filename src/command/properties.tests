@@ -64,6 +64,41 @@ test "alpha is 255 if neither mesh has one" with scenarios {
   })
 }
 
+// A mesh of one triangle, with a comment and an element of edges.
+fn annotated(properties: Str, vertices: Str) -> Text {
+  edges = "element edge 1\nproperty int vertex1\nproperty int vertex2\n"
+  text = samples.text(properties, vertices, "0 1 2") + "0 2\n"
+  text
+    .replace("element vertex", "comment TextureFile hero.png\nelement vertex")
+    .replace("end_header", "{edges}end_header")
+}
+
+test "doubles, comments and other elements are kept, and old weights and flags aren't"
+    with scenarios {
+  original = samples.text(
+    "{placed} red green blue alpha, int bone0, float weight0",
+    "0 0 0 1 0 0 1 3 1, 4 0 0 0 1 0 1 300 10, 0 4 0 0 0 1 0 3 255",
+    "0 1 2",
+  )
+
+  z = "0.0123456789012345"
+  simplified = annotated(
+    "double x y z, uchar bone0, float weight0 s, uchar inspect",
+    "1 0.5 {z} 9 1 0.25 7, 2.5 0.5 {z} 9 1 0.5 7, 0.5 2.5 {z} 9 1 0.75 7",
+  )
+
+  with_tool(() => {
+    expect transfer_with(original, simplified, "--max-bones 3").exit_code == 0
+    expect written("out.ply") == annotated(
+      "double x y z, float s, {rgba}, ushort bone0, uchar weight0,"
+        + "ushort bone1, uchar weight1, ushort bone2, uchar weight2 inspect",
+      "1 0.5 {z} 0.25 159 64 32 223 3 191 300 64 0 0 0,"
+        + "2.5 0.5 {z} 0.5 64 159 32 223 300 159 3 96 0 0 0,"
+        + "0.5 2.5 {z} 0.75 64 32 159 96 3 223 300 32 0 0 0",
+    )
+  })
+}
+
 // A mesh of one vertex, with more `elements` after its faces. Its é and è aren't in UTF-8.
 fn latin1_vertex(properties: Str, row: Str, elements: Str) -> List<u8> {
   text = samples.text(properties, row, "").replace("end_header", "{elements}end_header")

@@ -49,13 +49,19 @@ test "an excluded surface takes the blame from one that's as close and faces awa
 
 // The square of the distance to the lower triangle is 2, whose root squares to one rounding more.
 // The excluded one is farther by that much, or by two roundings.
-test "without parts, a near tie is blamed as it always was" with scenarios {
-  (height, doubt) = each((2e-8, "excluded"), (3e-8, "faces_away"))
-  original = samples.text(skinned, layers([(0.0, 1), (height, 2)]), "0 1 2: 0, 3 4 5: 1", material)
+test "an excluded surface that's one rounding farther is blamed, but only without parts"
+    with scenarios {
+  (height, parts, doubt) = each(
+    (2e-8, "", "excluded"),
+    (3e-8, "", "faces_away"),
+    (2e-8, "--parts material_index", "faces_away"),
+  )
 
-  simplified = samples.text(aimed, "-1 -1 0 0 0 -1, 4 1 0 0 0 1, 4 4 0 0 0 1", "0 1 2")
+  original = samples.text(skinned, layers([(0.0, 1), (height, 2)]), "0 1 2: 0, 3 4 5: 1", material)
+  simplified = samples.text(aimed, "-1 -1 0 0 0 -1, 4 1 0 0 0 1, 3 3 0 0 0 1", "0 1 2: 0", material)
   with_tool(() => {
-    expect transfer_with(original, simplified, "--max-distance 3 --exclude 1").exit_code == 0
+    expect transfer_with(original, simplified, "--max-distance 3 --exclude 1 {parts}").exit_code
+      == 0
     expect written("list.csv") == "{csv_header}1,0,-1,-1,0,filled,{doubt},0.0,no\n"
   })
 }
