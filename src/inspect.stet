@@ -1,7 +1,7 @@
 // Decides which vertices someone should look at, and groups them into places.
 import parallel
+import ./finish { Finished, Origin }
 import ./simplified { Simplified }
-import ./transfer { Finished, Origin }
 
 // The bits of a vertex's flags.
 pub const filled_bit = 1

@@ -1,6 +1,6 @@
+import ./finish { Origin }
 import ./samples
 import ./skin { Pull, Skin }
-import ./transfer { Origin }
 
 // A strip of seven vertices. An eighth is the twin of the last.
 fn strip() -> Simplified {

@@ -1,9 +1,9 @@
 // Adds the transferred detail to the simplified mesh's file.
+import ./finish { Finished }
 import ./palette { Colors, channel_names, is_color, is_numbered }
 import ./ply { Block, Blocks, Column, Element, Kind, Ply }
 import ./ply_writer
 import ./skin { BoneLimit, Skin, unused }
-import ./transfer { Finished }
 
 const flags_name = "inspect"
 

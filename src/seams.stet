@@ -1,10 +1,10 @@
 // Gives the vertices in one spot the same weights, so that the mesh can't open there.
 import parallel
+import ./finish { Finished }
 import ./matching { Match }
 import ./points { Points }
 import ./simplified { Simplified }
 import ./skin { Skin }
-import ./transfer { Finished }
 import ./triangle { Triangle, Vector }
 
 spec fn is_kept(before: Skin, after: Skin) -> Bool {

@@ -2,6 +2,7 @@ import random
 import vectors { vec3 }
 import ./capes { Cape, Sheet }
 import ./draw
+import ./matching { Doubt }
 import ./pairs { Pair, Pairing }
 import ./parts { Part }
 import ./plain/geometry as plain
@@ -89,7 +90,7 @@ test "a loose vertex takes after a direct one, and not the excluded sheet that i
 }
 
 test "a whole batch of vertices may have nothing to blend" {
-  finished = onto("1 1 0 0 0 1," + "1 1 9 0 0 1,".repeat(2 * batch_size), "", 0.5)
+  finished = onto("1 1 0 0 0 1," + "1 1 9 0 0 1,".repeat(2 * finish.batch_size), "", 0.5)
   expect finished[1..].all(vertex => vertex == "detached(too_far) red 50 1:191 2:64")
 }
 
