@@ -1,5 +1,6 @@
 // Gives the vertices in one spot the same weights, so that the mesh can't open there.
 import parallel
+import ./findings { Findings }
 import ./finish { Finished }
 import ./matching { Match }
 import ./points { Points }
@@ -15,23 +16,21 @@ spec fn is_behind(triangle: Triangle, normal: Vector) -> Bool {
   (triangle.b - triangle.a).cross(triangle.c - triangle.a).dot(normal) < 0.0
 }
 
-// `sources` has, for each site, the vertex whose weights all of its vertices get. `corners` are the
-// original's positions.
+// All of a site's vertices get the weights of its stand-in.
 pub fn close(
   to: Simplified,
   finished: [Finished],
-  sources: [u32],
-  matches: [Match],
-  corners: Points,
+  found: Findings,
+  original_positions: Points,
 ) -> List<Finished> {
   claim result.size == finished.size
 
-  // Each vertex keeps its color, and takes its source's weights and what they lost.
+  // Each vertex keeps its color, and takes its stand-in's weights and what they lost.
   claim every at, vertex in result {
-    source = finished[sources[to.sites[at]]]
+    stand_in = finished[found.stand_ins[to.sites[at]]]
     vertex.color == finished[at].color
-      and identical(vertex.skin, source.skin)
-      and identical(vertex.lost_share, source.lost_share)
+      and identical(vertex.skin, stand_in.skin)
+      and identical(vertex.lost_share, stand_in.lost_share)
   }
 
   // Its origin stays, unless it was direct and its weights have changed.
@@ -45,21 +44,21 @@ pub fn close(
   // One that's still direct has its own weights, or those of a triangle that isn't turned away.
   claim every at, vertex in result {
     if vertex.origin is :direct(_) and not is_kept(finished[at].skin, vertex.skin) {
-      matches[sources[to.sites[at]]] is :found(hit)
+      found.matches[found.stand_ins[to.sites[at]]] is :found(hit)
         and to.normal(at) is some(normal)
-        and not is_behind(corners.placed(hit.facet.corners), normal)
+        and not is_behind(original_positions.placed(hit.facet.corners), normal)
     }
   }
 
   parallel.filled_by(finished.size, at => {
-    source = sources[to.sites[at]]
+    stand_in = found.stand_ins[to.sites[at]]
     own = finished[at]
-    Finished { skin, lost_share, .. } = finished[source]
+    Finished { skin, lost_share, .. } = finished[stand_in]
 
     // Weights from a surface that faces the other way never pass for a direct transfer.
     is_filled = own.origin is :direct(_)
       and not skin.moves_like(own.skin)
-      and faces_away(matches[source], corners, to, at)
+      and faces_away(found.matches[stand_in], original_positions, to, at)
     Finished {
       origin: if is_filled { :filled(:faces_away) } else { own.origin },
       color: own.color,
@@ -70,8 +69,8 @@ pub fn close(
 }
 
 // Whether a match's triangle is turned more than 90 degrees from a vertex's normal.
-fn faces_away(source: Match, corners: Points, to: Simplified, vertex: Size) -> Bool {
-  :found(hit) = source else panic("a site with a direct transfer takes from one")
+fn faces_away(taken: Match, original_positions: Points, to: Simplified, vertex: Size) -> Bool {
+  :found(hit) = taken else panic("a site with a direct transfer takes from one")
   normal = to.normal(vertex) else panic("a direct transfer has a normal")
-  corners.triangle(hit.facet.corners).normal().dot(normal) < 0.0
+  original_positions.triangle(hit.facet.corners).normal().dot(normal) < 0.0
 }

@@ -3,7 +3,6 @@ import ./findings { Findings }
 import ./finish { Finished, reports }
 import ./matching { Match }
 import ./original { Original, Shape }
-import ./points { Points }
 import ./seams
 import ./simplified { Simplified }
 import ./skin { BoneLimit }
@@ -61,17 +60,46 @@ pub fn run(
     }
   }
 
+  if not closes_seams { return with_open_seams(from, to, limits).0 }
+
+  // The search frees the original's shape, but closing needs to know which way its triangles face.
+  original_positions = copy from.shape.positions
+  (finished, found) = with_open_seams(from, to, limits)
+  seams.close(to, finished, found, original_positions)
+}
+
+fn with_open_seams(
+  take from: Original,
+  to: Simplified,
+  limits: Limits,
+) -> (List<Finished>, Findings) {
+  claim if succeeds {
+    result.0.size == to.size() and result.1.matches.size == to.size()
+  }
+
+  claim if succeeds {
+    every at, vertex in result.0 {
+      own = result.1.matches[at]
+      vertex.skin.count <= limits.bones
+        and reports(vertex, own)
+        and matching.is_verdict_on(
+          to,
+          at,
+          own,
+          from.shape.surface(),
+          limits.reach(from.shape),
+          limits.degrees,
+        )
+    }
+  }
+
   Original { shape, stored, .. } = take from
   reach = limits.reach(shape)
   vertex_count = shape.positions.size()
-
-  // The search frees the shape, and only closing seams needs any of it afterward.
-  seam_corners: Points? = if closes_seams { copy shape.positions } else { none }
   found = Findings.of(to, matching.match_all(shape, to, reach, limits.degrees))
   palette = stored.palette(found.corners_hit(vertex_count))
   if not found.has_any_hit() { fail NothingMatched { reach } }
 
   finished = finish.every_vertex(to, found, palette, limits.bones)
-  corners = seam_corners else return finished
-  seams.close(to, finished, found.stand_ins, found.matches, corners)
+  (finished, found)
 }
