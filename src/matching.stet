@@ -17,7 +17,7 @@ pub type Match = found(Hit) | doubtful(Doubt)
 // How many vertices one core takes at a time.
 const run_size = 512
 
-data Surfaces { allowed: Surface, excluded: Surface, reach: F64, degrees: F64, has_parts: Bool }
+data Surfaces { allowed: Surface, excluded: Surface, reach: F64, degrees: F64 }
 
 // Past this, a triangle may be edge-on to a normal that was only rounded to F32s.
 const widest_degrees = 89.999_99
@@ -71,7 +71,6 @@ fn match_runs(take from: Shape, to: Simplified, reach: F64, degrees: F64) -> Lis
     excluded: Surface { tree: from.excluded, positions: from.positions },
     reach,
     degrees,
-    has_parts: to.choices is not none,
   }
 
   parallel.filled_by(
@@ -126,7 +125,7 @@ fn Surfaces.match_run(self, to: Simplified, run: [u32]) -> List<Match> {
       matches[places[first + at]] = if hits[at] is some(hit) {
         :found(hit)
       } else {
-        :doubtful(@doubt_at(aim.point, aim.choice))
+        :doubtful(@doubt_at(to, aim))
       }
     }
   }
@@ -152,36 +151,50 @@ fn aims_of(to: Simplified, run: [u32]) -> (List<Aim>, List<Size>) {
   (aims, places)
 }
 
-// Blames the closest surface within reach, if there is one. Of those that are as close, an excluded
-// one comes first, and one that only faces away comes last.
-fn Surfaces.doubt_at(self, point: Position, choice: Choice) -> Doubt {
+// Blames the closest surface within reach, if there is one.
+fn Surfaces.doubt_at(self, to: Simplified, aim: Aim) -> Doubt {
   claim result is not :no_normal
 
-  var barred = @excluded.closest(Query { point, cone: none }, @reach), doubt = Doubt.excluded
-  if choice is :only(own) {
-    others = Query { point, cone: none, choice: :all_but(own) }
-    if @allowed.closest(others, @reach_past(barred)) is some(other)
-        and other.spot.distance_squared < (barred?.spot.distance_squared else F64.infinity()) {
-      (barred, doubt) = (other, :other_part)
-    }
+  // Each of these is the square of the distance to the closest surface of one kind.
+  Aim { point, choice, .. } = aim
+  excluded = @square_to(@excluded, point, :all, out_of_reach)
+  other_part = if choice is :only(own) {
+    @square_to(@allowed, point, :all_but(own), excluded)
+  } else {
+    out_of_reach
   }
 
-  limit = barred?.spot.distance_squared else {
+  // If there's neither, then any triangle at all takes the blame, and that's quicker to look for.
+  barred = min(excluded, other_part)
+  if barred == out_of_reach {
     return if @allowed.has_any_within(point, @reach) { :faces_away } else { :too_far }
   }
 
-  turned =
-    @allowed.closest(Query { point, cone: none, choice }, @reach_past(barred)) else return doubt
+  turned = @square_to(@allowed, point, choice, barred)
+  doubt = closest_of(excluded, other_part, turned)
 
-  if limit <= turned.spot.distance_squared { return doubt }
-
-  // Squaring the root can round up, and a report without parts has to keep the ties that this
-  // makes.
-  distance = turned.distance()
-  if not @has_parts and limit <= distance * distance { doubt } else { :faces_away }
+  // The one exception: without parts, an excluded surface also wins if it's within the other's
+  // distance once that's been rounded. Ties were judged that way before there was `--parts`, and
+  // the reports of runs that don't use it had to stay the same, byte for byte.
+  if to.choices is none and excluded <= turned.sqrt() * turned.sqrt() { :excluded } else { doubt }
 }
 
-// A surface that's much farther than one that's been found can't take the blame.
-fn Surfaces.reach_past(self, found: Hit?) -> F64 {
-  if found is some(hit) { min(@reach, 1.01 * hit.distance()) } else { @reach }
+// Of those that are as close, the first that's listed takes the blame.
+fn closest_of(excluded: F64, other_part: F64, turned: F64) -> Doubt {
+  if excluded <= min(other_part, turned) {
+    :excluded
+  } else if other_part <= turned {
+    :other_part
+  } else {
+    :faces_away
+  }
+}
+
+const out_of_reach = F64.infinity()
+
+// The square of the distance to a surface's chosen parts, whichever way they face. It doesn't look
+// much farther than the `rival` square, since nothing there could take the blame.
+fn Surfaces.square_to(self, surface: Surface, point: Position, choice: Choice, rival: F64) -> F64 {
+  hit = surface.closest(Query { point, cone: none, choice }, min(@reach, 1.01 * rival.sqrt()))
+  hit?.spot.distance_squared else out_of_reach
 }
