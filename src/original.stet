@@ -37,23 +37,17 @@ pub fn Original.read(
   part_name: Name? = none,
 ) -> Original {
   var reader = Reader.new(from)
-  (vertices, faces) = scan_mesh(edit reader, excluded_materials, part_name) catch Invalid(problem) {
+  (vertices, faces, layout) = scan_and_check(
+    edit reader,
+    excluded_materials,
+    part_name,
+  ) catch Invalid(problem) {
     reader.finish()  // A file that isn't valid PLY is refused for that, wherever the fault is.
     fail problem
   }
 
   reader.finish()
-  check_materials(reader.header.element("face"), excluded_materials, faces.has_material)
-  if faces.allowed.is_empty() {
-    fail Invalid { message: "there are no faces left to transfer from" }
-  }
-
   element = reader.header.place_of("vertex")
-  layout = Layout.of(reader.header.elements[element])
-  if faces.first_flawed is some(vertex) {
-    fail Invalid { message: "vertex {vertex} has {vertices.flaws[vertex].description}" }
-  }
-
   reader.set_needs(element, column => if layout.uses(column) { :items } else { :nothing })
   Vertices { positions, spans, .. } = take vertices
   allowed = Tree.new(positions, take faces.allowed)
@@ -76,35 +70,75 @@ pub fn Stored.palette(self, take members: RowSet) -> Palette {
   Palette.new(@layout, members, rows)
 }
 
-fn scan_mesh(
+// Of several faults in a valid PLY file, the one that's reported is the first that this tests for.
+fn scan_and_check(
   edit reader: Reader,
   excluded_materials: [Int],
   part_name: Name?,
-) -> (Vertices, Faces) {
+) -> (Vertices, Faces, Layout) {
   part = part_name.map(name => reader.header.element("face").place_of(name))
   indices = mesh.indices_column(reader.header.element("face"))
+
   vertices = scan_vertices(edit reader)
-  if vertices.problem is some(problem) { fail problem }
-  faces = scan_faces(edit reader, indices, part, vertices, excluded_materials)
-  if (faces.problem else faces.bad_part) is some(problem) { fail problem }
-  (vertices, faces)
+  if vertices.bad_shape is some(problem) { fail problem }
+
+  // Within a block, all the corners are checked before any part. So a bad part waits for the later
+  // blocks' corners too, or the message would depend on where the file was cut into blocks.
+  faces = scan_faces(edit reader, indices, part, vertices.total, excluded_materials)
+  if faces.bad_shape is some(problem) { fail problem }
+  if faces.bad_part is some(problem) { fail problem }
+
+  check_materials(reader.header.element("face"), excluded_materials, faces.total.has_material)
+  if faces.total.allowed.is_empty() {
+    fail Invalid { message: "there are no faces left to transfer from" }
+  }
+
+  layout = Layout.of(reader.header.element("vertex"))
+  if faces.total.first_flawed is some(vertex) {
+    fail Invalid { message: "vertex {vertex} has {vertices.total.flaws[vertex].description}" }
+  }
+
+  (take vertices.total, take faces.total, layout)
+}
+
+// What one block of rows comes to. A bad shape is a vertex's position or a face's corners.
+type Digest<T> = good(T) | bad_shape(BadRow) | bad_part(BadRow)
+
+// What an element's good blocks add up to, and the first fault of each kind in the others.
+data Scanned<T> { total: T, bad_shape: Invalid? = none, bad_part: Invalid? = none }
+
+fn scan_element<T: Owned, B: Copy + Owned>(
+  edit reader: Reader,
+  name: Str,
+  take empty: T,
+  digest_of: concurrent fn(take Element) -> Digest<B>,
+  add: concurrent fn(edit T, Span, take B),
+) -> Scanned<T> {
+  reader.scan(
+    reader.header.place_of(name),
+    Scanned { total: empty },
+    digest_of,
+    (edit all, span, take digest) => match take digest {
+      :good(block) => add(edit all.total, span, block)
+      :bad_shape(row) => all.bad_shape = all.bad_shape else row.invalid(name, span.first_row)
+      :bad_part(row) => all.bad_part = all.bad_part else row.invalid(name, span.first_row)
+    },
+  )
 }
 
 data Vertices {
   positions: Points = Points.empty(),
   flaws: List<Flaw> = [],  // This stops after the last block that has any.
   spans: List<Span> = [],
-  problem: Invalid? = none,
 }
 
-type VertexBlock = (Points, List<Flaw>?)
-type Digest<T> = good(T) | bad(BadRow)
+data VertexBlock { positions: Points, flaws: List<Flaw>? }
 
-fn scan_vertices(edit reader: Reader) -> Vertices {
+fn scan_vertices(edit reader: Reader) -> Scanned<Vertices> {
   element = reader.header.place_of("vertex")
   axes = mesh.vector_columns(reader.header.elements[element], ["x", "y", "z"])
 
-  // It's reported later.
+  // `scan_and_check` reports a bad layout in its turn.
   layout: Layout? = Layout.of(reader.header.elements[element]) catch _ { none }
   declared = copy reader.header.elements[element]
   reader.set_needs(element, column => {
@@ -113,27 +147,28 @@ fn scan_vertices(edit reader: Reader) -> Vertices {
 
   var empty = Vertices {}
   empty.positions.reserve(reader.most_rows(element))
-  reader.scan(
-    element,
+  scan_element(
+    edit reader,
+    "vertex",
     empty,
     block => {
-      positions = mesh.vectors_in(block, axes) catch e { return Digest<VertexBlock>.bad(e) }
-      Digest.good((positions, layout?.flaws(block)))
+      positions = mesh.vectors_in(block, axes) catch e { return Digest<VertexBlock>.bad_shape(e) }
+      Digest.good(VertexBlock { positions, flaws: layout?.flaws(block) })
     },
-    (edit all, span, take digest) => match take digest {
-      :bad(row) => all.problem = all.problem else row.invalid("vertex", span.first_row)
-      :good((positions, found_flaws)) => {
-        all.positions.extend(positions)
-        all.spans.push(span)
-        if found_flaws is some(flaws) {
-          all.flaws.grow_to(span.first_row, :sound)
-          all.flaws.extend(flaws)
-        }
-      }
-    },
+    (edit all, span, take block) => all.append(span, block),
   )
 }
 
+fn Vertices.append(edit self, span: Span, block: VertexBlock) {
+  @positions.extend(block.positions)
+  @spans.push(span)
+  if block.flaws is some(flaws) {
+    @flaws.grow_to(span.first_row, :sound)
+    @flaws.extend(flaws)
+  }
+}
+
+// The faces of one block, or of several.
 data Faces {
   allowed: Leaves = Leaves {},
   excluded: Leaves = Leaves {},
@@ -142,11 +177,7 @@ data Faces {
 
   // A vertex that only excluded faces use, such as a prop's, doesn't need any weights.
   first_flawed: u32? = none,
-  problem: Invalid? = none,
-  bad_part: Invalid? = none,
 }
-
-type FaceDigest = good(Faces) | bad(BadRow) | bad_part(BadRow)
 
 fn scan_faces(
   edit reader: Reader,
@@ -154,7 +185,7 @@ fn scan_faces(
   part: Size?,
   vertices: Vertices,
   excluded_materials: [Int],
-) -> Faces {
+) -> Scanned<Faces> {
   element = reader.header.place_of("face")
   material: Size? = reader.header.elements[element].place_of("material_index") catch _ { none }
   reader.set_needs(element, column => if column == indices or column == material or column == part {
@@ -163,16 +194,17 @@ fn scan_faces(
     :validity
   })
 
-  reader.scan(
-    element,
+  scan_element(
+    edit reader,
+    "face",
     Faces { has_material: excluded_materials.map(_ => false) },
     block => {
       triangles = Triangles.of(block.columns[indices], vertices.positions, :first_corner) catch e {
-        return FaceDigest.bad(e)
+        return Digest<Faces>.bad_shape(e)
       }
 
       parts = if part is some(at) {
-        mesh.parts_in(block.columns[at]) catch e { return FaceDigest.bad_part(e) }
+        mesh.parts_in(block.columns[at]) catch e { return Digest<Faces>.bad_part(e) }
       } else {
         []
       }
@@ -183,13 +215,9 @@ fn scan_faces(
         []
       }
 
-      FaceDigest.good(Faces.of(triangles, parts, materials, vertices, excluded_materials))
+      Digest.good(Faces.of(triangles, parts, materials, vertices, excluded_materials))
     },
-    (edit all, span, take digest) => match take digest {
-      :bad(row) => all.problem = all.problem else row.invalid("face", span.first_row)
-      :bad_part(row) => all.bad_part = all.bad_part else row.invalid("face", span.first_row)
-      :good(faces) => all.append(faces)
-    },
+    (edit all, _, take more) => all.append(more),
   )
 }
 
