@@ -114,6 +114,6 @@ fn sort_keys(edit keys: [Key], splits: Int = 3, least_to_split: Size = 1 << 14) 
   parallel.parts(
     edit keys,
     [0, below, keys.size],
-    (_, edit part) => sort_keys(edit part, splits - 1, least_to_split),
+    (_, edit range) => sort_keys(edit range, splits - 1, least_to_split),
   )
 }

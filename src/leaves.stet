@@ -219,13 +219,13 @@ pub inline fn Leaves.of_neighbors(
     }
   }
 
-  parts = parallel.filled_by(count.ceil_div(page_triangles), number => {
+  pieces = parallel.filled_by(count.ceil_div(page_triangles), number => {
     first = number * page_triangles
     run = Facets.made_by(min(count - first, page_triangles), at => facet_at(first + at))
     Leaves.of_run(positions, run)
   })
 
-  Leaves.joined(parts)
+  Leaves.joined(pieces)
 }
 
 fn Leaves.of_run(positions: Points, take run: Facets) -> Leaves {
@@ -234,18 +234,22 @@ fn Leaves.of_run(positions: Points, take run: Facets) -> Leaves {
   Leaves.of(positions, spaced_at_jumps(positions, run) else run, is_sorted: true)
 }
 
-fn Leaves.joined(take parts: List<Leaves>) -> Leaves {
+fn Leaves.joined(take pieces: List<Leaves>) -> Leaves {
   claim every facet: Facet {
     if result.holds(facet) {
-      any part in parts { part.holds(facet) }
+      any piece in pieces { piece.holds(facet) }
     }
   }
 
   var all = Leaves {}
-  for part in take parts { all.append(part) }
+  for piece in take pieces { all.append(piece) }
 
   all
 }
+
+// A step of more than this many of a triangle's sides is a jump. A leaf's sixteen triangles make a
+// strip about that long, so a shorter step can no more than double its length.
+const jump_sides: F32 = 8.0
 
 // Repeats triangles so that a new leaf starts wherever the next one is far off, since a leaf that
 // spanned the jump would be in the way of everything between. Returns none if that's too often.
@@ -261,7 +265,7 @@ fn spaced_at_jumps(positions: Points, triangles: Facets) -> Facets? {
     for corner in triangles.corners.get(at + 16) else corners { positions.prefetch(corner) }
     (a, b, c) = (positions.at(corners[0]), positions.at(corners[1]), positions.at(corners[2]))
     size = greater(squared(b - a), squared(c - a))
-    if squared(a - last) > 64.0 * size {
+    if squared(a - last) > jump_sides * jump_sides * size {
       spaced.pad(lanes)
       if spaced.size() > 2 * page_triangles { return none }
     }

@@ -10,8 +10,7 @@ import ./triangle { Corners }
 // The triangles are in runs, one for each block of faces.
 pub data Mesh { positions: Points, triangles: List<List<Corners>> }
 
-// The two sides of a cape may list a quad from different corners, and have to be cut alike for
-// their normals to cancel.
+// Reads the whole shape at once, as the simplified mesh needs.
 pub fn Mesh.from_ply(file: Blocks) -> Mesh {
   indices = indices_column(file.header.element("face"))
   positions = vertex_vectors(file, ["x", "y", "z"])
@@ -52,13 +51,13 @@ pub fn vector_columns(vertices: Element, names: [Str; 3]) -> [Size; 3] {
 pub fn vertex_vectors(file: Blocks, names: [Str; 3]) -> Points {
   vertices = file.header.element("vertex")
   columns = vector_columns(vertices, names)
-  parts = parallel.map(file.of("vertex"), block => {
+  pieces = parallel.map(file.of("vertex"), block => {
     vectors_in(block.rows, columns) catch e { fail e.invalid("vertex", block.first_row) }
   })
 
   var all = Points.empty()
   all.reserve(vertices.rows)
-  for part in parts { all.extend(part) }
+  for piece in pieces { all.extend(piece) }
   all
 }
 
@@ -136,7 +135,9 @@ pub fn Triangles.into_facets(take self, parts: [Part]) -> Facets {
   Facets.of(take @corners, own)
 }
 
-// Where a quad is usually cut from.
+// Where a quad is usually cut from. The simplified mesh goes by `lowest_vertex`, since the two
+// sides of a cape may list a quad from different corners, and have to be cut alike for their
+// normals to cancel.
 pub type Cut = first_corner | lowest_vertex
 
 pub fn Triangles.of(indices: Column, positions: Points, cut: Cut) -> Triangles {

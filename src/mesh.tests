@@ -23,8 +23,8 @@ test "a quad with a spike isn't cut so that a half faces backward" {
   expect mesh.triangles.flatten().all(corners => mesh.positions.triangle(corners).normal().z >= 0.0)
 }
 
-fn problem_after_replacing(part: Str, by: Str) -> Text {
-  file = samples.blocks(samples.text(placed, square, "0 1 2").replace(part, by))
+fn problem_after_replacing(text: Str, by: Str) -> Text {
+  file = samples.blocks(samples.text(placed, square, "0 1 2").replace(text, by))
   _ = Mesh.from_ply(file) catch e { return e.message }
   "none"
 }

@@ -146,8 +146,8 @@ test "the highest bone that each kind can name is carried" {
   expect detail.influences.map(each => Int(each.bone)) == [bone]
 }
 
-fn problem_with(part: Str, by: Str, excluded: [Int]) -> Text {
-  _ = original_of(sample().replace(part, by), excluded) catch Invalid(e) { return e.message }
+fn problem_with(text: Str, by: Str, excluded: [Int]) -> Text {
+  _ = original_of(sample().replace(text, by), excluded) catch Invalid(e) { return e.message }
   "none"
 }
 

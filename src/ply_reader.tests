@@ -47,7 +47,7 @@ test "binary, and text with CR LF and blank lines, give the same columns" {
   expect parse(text_file.replace("\n", " \r\n\r\n")) == parse(text_file)
 }
 
-fn problem_after_replacing(part: Str, by: Str) -> Text { problem_with(text_file.replace(part, by)) }
+fn problem_after_replacing(text: Str, by: Str) -> Text { problem_with(text_file.replace(text, by)) }
 
 test problem_after_replacing {
   "ply", "obj"                       => "it isn't a PLY file"

@@ -197,24 +197,24 @@ fn face_normal_sums(
   sites: [u32],
   is_needed: [Bool],
 ) -> List<Vector> {
-  // Each part goes through all the triangles, so that a vertex adds up its faces in their order.
+  // Each batch goes through all the triangles, so that a vertex adds up its faces in their order.
   var sums = List.filled(positions.size(), Vector.zero())
-  sums.parallel_chunks(max(positions.size().ceil_div(8), 1024), (first, edit part) => {
-    var wedges = List<Corners>(), total_angles = List.filled(part.size, 0.0)
+  sums.parallel_chunks(max(positions.size().ceil_div(8), 1024), (first, edit batch) => {
+    var wedges = List<Corners>(), total_angles = List.filled(batch.size, 0.0)
     for triangles in runs {
       wedges.clear()
       for [a, b, c] in triangles {
         for corners in [[a, b, c], [b, c, a], [c, a, b]] {
-          if first <= corners[0] < first + part.size and is_needed[sites[corners[0]]] {
+          if first <= corners[0] < first + batch.size and is_needed[sites[corners[0]]] {
             wedges.push(corners)
           }
         }
       }
 
-      add_wedges(positions, wedges, first, edit part, edit total_angles)
+      add_wedges(positions, wedges, first, edit batch, edit total_angles)
     }
 
-    for at, edit sum in part {
+    for at, edit sum in batch {
       if sum.length() < least_uncanceled * total_angles[at] { sum = Vector.zero() }
     }
   })

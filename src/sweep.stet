@@ -18,8 +18,8 @@ import ./search { Best, Hit, Probe, Query, Surface, is_near }
 import ./tree { Leaf, Tree }
 import ./triangle { Cone, Position, Spot, Vector }
 
-// With more pairs of a point and a twig than this, searching one point at a time is quicker.
-const max_pairs = 256
+// With more surveys of a twig from a point than this, searching one point at a time is quicker.
+const max_surveys = 256
 
 // A point, the way that it faces, and the parts that it may take from. The normal's length is 1.
 pub data Aim { point: Position, normal: Vector, choice: Choice = :all }
@@ -32,7 +32,7 @@ pub inline fn Aim.query(self, min_cosine: F64) -> Query {
 data Near { twig: u32, queries: u16 }
 
 // The distances from one query to a twig's leaves.
-data Pair { distances: Row, twig: u32, query: u8 }
+data Survey { distances: Row, twig: u32, query: u8 }
 
 // A leaf that may have a query's answer.
 data Visit { leaf: Leaf, query: u8 }
@@ -49,7 +49,7 @@ pub type Sweep {
   // These are only kept for their memory.
   branches: List<Size> = [],
   near: List<Near> = [],
-  pairs: List<Pair> = [],
+  surveys: List<Survey> = [],
   visits: List<Visit> = [],
   views: List<View> = [],
   distances: List<Row> = [],  // For each visit, the least distance to each of its triangles.
@@ -166,7 +166,7 @@ simd fn Sweep.search_within(edit self, aims: [Aim], edit best: [Best; lanes]) ->
   prove every goal: Goal {
     if @is_left(goal, aims, best) {
       goal.is_of(@surface, probes)
-        and (goal.is_in_pairs(@pairs, radius) or goal.is_in_rows(@visits, @distances))
+        and (goal.is_in_surveys(@surveys, radius) or goal.is_in_rows(@visits, @distances))
     }
   }
 
@@ -308,7 +308,7 @@ inline fn Sweep.find_twigs(edit self, aims: [Aim], probes: [Probe; lanes], radiu
   (points, around) = spread_of(probes)
   asked = u16((1 << aims.size) - 1)
   is_choosy = aims.any(aim => aim.choice is not :all)
-  var pair_count = 0
+  var survey_count = 0
   @near.clear()
   @branches.clear()
   if not tree.branches.is_empty() { @branches.push(tree.branches.size - 1) }
@@ -354,11 +354,11 @@ inline fn Sweep.find_twigs(edit self, aims: [Aim], probes: [Probe; lanes], radiu
       } else {
         tree.twigs.prefetch(branch.first_child + child)
         @near.push(Near { twig: u32(branch.first_child + child), queries })
-        pair_count += queries.count_ones()
+        survey_count += queries.count_ones()
       }
     }
 
-    if pair_count > max_pairs { return false }
+    if survey_count > max_surveys { return false }
   }
 
   true
@@ -369,22 +369,22 @@ inline fn Sweep.find_twigs(edit self, aims: [Aim], probes: [Probe; lanes], radiu
 inline fn Sweep.plan_nearest(edit self, probes: [Probe; lanes], radius: F32) {
   claim every goal: Goal {
     if goal.is_of(@surface, probes) and goal.target.is_within(radius) and goal.is_in_near(@near) {
-      goal.is_in_pairs(@pairs, radius) or goal.is_in_visits(@visits)
+      goal.is_in_surveys(@surveys, radius) or goal.is_in_visits(@visits)
     }
   }
 
   scale = 1.0 / radius
 
-  // A key sorts as its distance does, and its low bits say which pair and lane it's from.
-  place_bits: u32 = max_pairs * lanes - 1
+  // A key sorts as its distance does, and its low bits say which survey and lane it's from.
+  place_bits: u32 = max_surveys * lanes - 1
   var keys = [[u32.max_value(); lanes]; lanes]
-  @pairs.clear()
+  @surveys.clear()
   for at, Near { twig, queries } in @near {
     invariant every goal: Goal {
       if goal.is_of(@surface, probes)
           and goal.target.is_within(radius)
           and goal.is_in_near(@near[..at]) {
-        goal.is_in_pairs(@pairs, radius)
+        goal.is_in_surveys(@surveys, radius)
       }
     }
 
@@ -395,14 +395,15 @@ inline fn Sweep.plan_nearest(edit self, probes: [Probe; lanes], radius: F32) {
         if goal.is_of(@surface, probes)
             and goal.target.is_within(radius)
             and goal.is_in_near(@near[..at + 1]) {
-          goal.is_in_pairs(@pairs, radius) or (has_bit(left, goal.query) and goal.is_in_twig(twig))
+          goal.is_in_surveys(@surveys, radius)
+            or (has_bit(left, goal.query) and goal.is_in_twig(twig))
         }
       }
 
       query = masks.first_set_bit(left)
       left = masks.clear_first_set_bit(left)
       distances = search.leaf_distances(@surface.tree.twigs[twig], probes[query], scale)
-      first = u32(@pairs.size * lanes)
+      first = u32(@surveys.size * lanes)
       for lane in 0..lanes {
         across = squared(shells.gap_across(lane, probes[query].point) * scale)
         key = (across.bits() & ~place_bits) | first | u32(lane)
@@ -410,7 +411,7 @@ inline fn Sweep.plan_nearest(edit self, probes: [Probe; lanes], radius: F32) {
           min(keys[query][lane], if distances[lane] <= 1.0 { key } else { u32.max_value() })
       }
 
-      @pairs.push(Pair { distances, twig, query: u8(query) })
+      @surveys.push(Survey { distances, twig, query: u8(query) })
     }
   }
 
@@ -418,18 +419,18 @@ inline fn Sweep.plan_nearest(edit self, probes: [Probe; lanes], radius: F32) {
   for row in keys {
     invariant every goal: Goal {
       if goal.is_of(@surface, probes) and goal.target.is_within(radius) and goal.is_in_near(@near) {
-        goal.is_in_pairs(@pairs, radius) or goal.is_in_visits(@visits)
+        goal.is_in_surveys(@surveys, radius) or goal.is_in_visits(@visits)
       }
     }
 
     var key = u32.max_value()
     for lane in 0..lanes { key = min(key, row[lane]) }
     if key == u32.max_value() { continue }
-    edit pair = @pairs[(key & place_bits) / lanes]
-    pair.distances[key % lanes] = F32.infinity()
+    edit survey = @surveys[(key & place_bits) / lanes]
+    survey.distances[key % lanes] = F32.infinity()
     @visits.push(Visit {
-      leaf: @surface.tree.twigs[pair.twig].leaves[key % lanes],
-      query: pair.query,
+      leaf: @surface.tree.twigs[survey.twig].leaves[key % lanes],
+      query: survey.query,
     })
   }
 }
@@ -440,7 +441,7 @@ inline fn Sweep.plan_rest(edit self, aims: [Aim], radii: Row, radius: F32) {
     if identical(goal.target.surface, @surface)
         and goal.is_for(aims)
         and goal.target.is_within(radii[goal.query])
-        and goal.is_in_pairs(@pairs, radius) {
+        and goal.is_in_surveys(@surveys, radius) {
       goal.is_in_visits(@visits[old @visits.size..])
     }
   }
@@ -454,38 +455,38 @@ inline fn Sweep.plan_rest(edit self, aims: [Aim], radii: Row, radius: F32) {
     limits[at] = search.scaled_limit(radii[at], 1.0 / radius)
   }
 
-  for at, pair in @pairs {
+  for at, survey in @surveys {
     invariant every goal: Goal {
       if identical(goal.target.surface, @surface)
           and goal.is_for(aims)
           and goal.target.is_within(radii[goal.query])
-          and goal.is_in_pairs(@pairs[..at], radius) {
+          and goal.is_in_surveys(@surveys[..at], radius) {
         goal.is_in_visits(@visits[old @visits.size..])
       }
     }
 
-    twig = @surface.tree.twigs[pair.twig]
-    var left = search.lanes_within(pair.distances, limits[pair.query]) & twig.used
+    twig = @surface.tree.twigs[survey.twig]
+    var left = search.lanes_within(survey.distances, limits[survey.query]) & twig.used
     while left != 0 {
       invariant every goal: Goal {
         if identical(goal.target.surface, @surface)
             and goal.is_for(aims)
             and goal.target.is_within(radii[goal.query])
             and not goal.is_in_visits(@visits[old @visits.size..]) {
-          not goal.is_in_pairs(@pairs[..at], radius) and every lane in 0..lanes {
-            if goal.is_in_pair(pair, lane, radius) { has_bit(left, lane) }
+          not goal.is_in_surveys(@surveys[..at], radius) and every lane in 0..lanes {
+            if goal.is_in_survey(survey, lane, radius) { has_bit(left, lane) }
           }
         }
       }
 
       lane = masks.first_set_bit(left)
       left = masks.clear_first_set_bit(left)
-      visit = Visit { leaf: twig.leaves[lane], query: pair.query }
+      visit = Visit { leaf: twig.leaves[lane], query: survey.query }
       chosen = @chosen(visit, aims)
       prove every goal: Goal {
         if identical(goal.target.surface, @surface)
             and goal.is_for(aims)
-            and goal.is_in_pair(pair, lane, radius) {
+            and goal.is_in_survey(survey, lane, radius) {
           chosen != 0 and goal.target.passes_leaf(visit.leaf)
         }
       }

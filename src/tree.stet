@@ -153,9 +153,9 @@ fn sorted_keys(all: Leaves, path: Curve) -> List<Key> {
   for shells in all.shells { starts.push(starts[starts.size - 1] + shells.size) }
 
   var keys = List<Key>.filled(starts[starts.size - 1], 0)
-  parallel.parts(edit keys, starts, (page, edit part) => {
+  parallel.parts(edit keys, starts, (page, edit page_keys) => {
     for at, shell in all.shells[page] {
-      part[at] = path.key(shell.center.to_f64(), page * page_leaves + at)
+      page_keys[at] = path.key(shell.center.to_f64(), page * page_leaves + at)
     }
   })
 

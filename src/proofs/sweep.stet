@@ -28,15 +28,15 @@ spec fn Goal.is_in_near(self, near: [Near]) -> Bool {
   }
 }
 
-spec fn Goal.is_in_pair(self, pair: Pair, lane: Lane, radius: F32) -> Bool {
-  pair.query == @query
-    and @target.passes_twig(pair.twig, lane)
-    and @target.passes(pair.distances[lane], radius)
+spec fn Goal.is_in_survey(self, survey: Survey, lane: Lane, radius: F32) -> Bool {
+  survey.query == @query
+    and @target.passes_twig(survey.twig, lane)
+    and @target.passes(survey.distances[lane], radius)
 }
 
-spec fn Goal.is_in_pairs(self, pairs: [Pair], radius: F32) -> Bool {
-  any pair in pairs {
-    any lane in 0..lanes { @is_in_pair(pair, lane, radius) }
+spec fn Goal.is_in_surveys(self, surveys: [Survey], radius: F32) -> Bool {
+  any survey in surveys {
+    any lane in 0..lanes { @is_in_survey(survey, lane, radius) }
   }
 }
 
