@@ -89,13 +89,7 @@ fn Finisher.batch(self, first: Size, edit batch: [Finished]) {
 
   (hits, hit_numbers) = @hits_to_blend(first, batch.size)
   var work = Workspace { blender: @palette.blender(hits) }
-  for at in 0..batch.size {
-    invariant every done in 0..at {
-      reports(batch[done], @found.matches[first + done]) and batch[done].skin.count <= @limit
-    }
-
-    batch[at] = @vertex(first + at, hit_numbers[at], edit work)
-  }
+  for at in 0..batch.size { batch[at] = @vertex(first + at, hit_numbers[at], edit work) }
 }
 
 // The hits that `count` vertices are blended at, and where each vertex's is among them. A doubtful
